@@ -1,0 +1,222 @@
+// Runs a test on the invented machine. A run depends only on the program, the test and the limits,
+// so running it again makes the same calls.
+import fnv
+import random
+import ./program { Condition, Instruction, Operator, Program, Register, Routine }
+
+// No list can be larger than this.
+pub type WordCount = Int where 1 <= it <= 1 << 48
+
+// What one test may use. Each word of memory that it takes also costs a step.
+pub data Limits { steps: Int = 1_000_000_000, memory: WordCount = 1 << 25 }
+
+// Why a test failed.
+pub data Fault { line: Int, reason: Text }
+
+// The words of memory that keep track of one call, and of one array.
+const call_overhead = 8
+const array_overhead = 3
+
+// Stops the test. `run` adds the line.
+data Trap { reason: Text }
+
+// A call in progress.
+data Activation {
+  function: Size?,     // none for the test itself
+  base: Size,          // where its frame starts in `registers`
+  first_array: Size,   // where its own arrays start in `arrays`
+  position: Size = 0,  // the instruction that it's running
+}
+
+// An array's register holds its position in `arrays`. An array can only be passed down to a callee,
+// so it can be freed when the call that made it returns.
+type Machine {
+  program: read Program,
+  test: read Routine,
+  rng: random.Rng,
+  steps_left: Int,
+  memory_left: Int,
+  registers: List<Int> = [],
+  arrays: List<List<Int>> = [],
+  current: Activation = Activation { function: none, base: 0, first_array: 0 },
+  callers: List<Activation> = [],
+}
+
+// Returns none if the test passes.
+pub fn run(program: Program, test: Routine, limits: Limits) -> Fault? {
+  rng = random.new(fnv.hash_64(test.signature.name))
+  var machine = Machine { program, test, rng, steps_left: limits.steps, memory_left: limits.memory }
+  machine.run() catch Trap(trap) {
+    routine = routine_of(machine.current, program, test)
+    return Fault { line: routine.lines[machine.current.position], reason: trap.reason }
+  }
+
+  none
+}
+
+fn routine_of(activation: Activation, program: Program, test: Routine) -> read Routine {
+  if activation.function is some(index) { program.functions[index] } else { test }
+}
+
+fn Machine.run(edit self) {
+  program = @program
+  test = @test
+  @open_frame(test)
+  loop {
+    routine = routine_of(@current, program, test)
+    @run_simple_instructions(routine)
+    match routine.code[@current.position] {
+      :call(_, index, arguments) => @enter(index, program.functions[index], arguments)
+      :leave(value) => {
+        result = value.map(register => @word(register))
+        if result is none and routine.signature.result_name is not none {
+          fail Trap { reason: "'{routine.signature.name}' ended without a result" }
+        }
+
+        caller = @callers.pop() else return
+        @close_frame(routine)
+        @resume(caller, routine_of(caller, program, test), result)
+      }
+      :new_array(array, size) => @replace_array(array, @word(size), (edit _) => {})
+      :list_array(array, items) => {
+        words = items.map(item => @word(item))
+        @replace_array(array, words.size, (edit fresh) => fresh.copy_from(words))
+      }
+      else => panic("a simple instruction wasn't run")
+    }
+  }
+}
+
+// The inner loop. It stops at the first instruction that takes or frees memory.
+fn Machine.run_simple_instructions(edit self, routine: Routine) {
+  edit frame = @registers[@current.base..]
+  loop {
+    if @steps_left <= 0 { fail out_of_steps() }
+    @steps_left -= 1
+
+    var next = @current.position + 1
+    match routine.code[@current.position] {
+      :move(to, source) => frame[to] = frame[source]
+      :compute(to, left, operator, right) =>
+        frame[to] = compute(frame[left], operator, frame[right])
+      :draw(to, low, high) => frame[to] = draw(edit @rng, frame[low], frame[high])
+      :jump(label) => next = routine.labels[label]
+      :jump_if(condition, label) => if is_met(condition, frame) { next = routine.labels[label] }
+      :assert(condition) => if not is_met(condition, frame) { fail refuted(condition, frame) }
+      :measure(to, array) => frame[to] = @arrays[frame[array]].size
+      :load(to, array, index) => {
+        items = @arrays[frame[array]]
+        frame[to] = items.get(frame[index]) else fail outside(frame[index], items.size)
+      }
+      :store(array, index, source) => {
+        edit items = @arrays[frame[array]]
+        if not 0 <= frame[index] < items.size { fail outside(frame[index], items.size) }
+        items[frame[index]] = frame[source]
+      }
+      :call(_, _, _) | :leave(_) | :new_array(_, _) | :list_array(_, _) => return
+    }
+
+    @current.position = next
+  }
+}
+
+inline fn is_met(condition: Condition, frame: [Int]) -> Bool {
+  condition.comparison.holds(frame[condition.left], frame[condition.right])
+}
+
+// The machine's own arithmetic wraps, as a real processor's does.
+inline fn compute(left: Int, operator: Operator, right: Int) -> Int {
+  match operator {
+    :add => left +% right
+    :subtract => left -% right
+    :multiply => left *% right
+    :divide | :remainder if right == 0 => fail Trap { reason: "division by zero" }
+    :divide => if right == -1 { 0 -% left } else { left / right }
+    :remainder => if right == -1 { 0 } else { left % right }
+    :bit_and => left & right
+    :bit_or => left | right
+    :bit_xor => left ^ right
+    :shift_left | :shift_right if not 0 <= right < 64 => fail Trap { reason: "a shift by {right}" }
+    :shift_left => left <<% right
+    :shift_right => left >> right
+  }
+}
+
+fn draw(edit rng: random.Rng, low: Int, high: Int) -> Int {
+  if low > high {
+    fail Trap { reason: "there's no number from {low} to {high}" }
+  }
+
+  if i128(high) - low < Int.max_value() { return rng.between(low, high) }
+
+  // The range has about half of all words or more, so this soon ends.
+  loop {
+    word = Int.wrap(rng.next())
+    if low <= word <= high { return word }
+  }
+}
+
+fn out_of_steps() -> Trap { Trap { reason: "out of steps (see --max-steps)" } }
+
+fn outside(index: Int, size: Size) -> Trap {
+  Trap { reason: "index {index} is outside an array of size {size}" }
+}
+
+fn refuted(condition: Condition, frame: [Int]) -> Trap {
+  symbol = condition.comparison.symbol
+  Trap { reason: "assertion failed: {frame[condition.left]} {symbol} {frame[condition.right]}" }
+}
+
+fn Machine.word(self, register: Register) -> Int { @registers[@current.base + register] }
+
+fn Machine.take_memory(edit self, words: Int) {
+  if words > @memory_left { fail Trap { reason: "out of memory (see --max-memory)" } }
+  if words > @steps_left { fail out_of_steps() }
+  @memory_left -= words
+  @steps_left -= words
+}
+
+fn Machine.replace_array(edit self, array: Register, size: Int, fill: fn(edit [Int])) {
+  if size < 0 { fail Trap { reason: "an array can't have size {size}" } }
+  slot = @word(array)
+  @memory_left += replace(edit @arrays[slot], []).size
+  @take_memory(size)
+  @arrays[slot] = List.filled(size, 0)
+  fill(edit @arrays[slot])
+  @current.position += 1
+}
+
+fn frame_words(routine: Routine) -> Int {
+  call_overhead + routine.frame.size + array_overhead * routine.own_arrays.size
+}
+
+fn Machine.open_frame(edit self, routine: Routine) {
+  @take_memory(frame_words(routine))
+  base = @registers.size
+  @registers.extend(routine.frame)
+  for array in routine.own_arrays {
+    @registers[base + array] = @arrays.size
+    @arrays.push([])
+  }
+}
+
+fn Machine.close_frame(edit self, routine: Routine) {
+  @memory_left += frame_words(routine) + @arrays[@current.first_array..].sum(array => array.size)
+  @arrays.truncate(@current.first_array)
+  @registers.truncate(@current.base)
+}
+
+fn Machine.enter(edit self, index: Size, function: Routine, arguments: [Register]) {
+  callee = Activation { function: index, base: @registers.size, first_array: @arrays.size }
+  @open_frame(function)
+  for at, argument in arguments { @registers[callee.base + at] = @word(argument) }
+  @callers.push(replace(edit @current, callee))
+}
+
+fn Machine.resume(edit self, caller: Activation, routine: Routine, result: Int?) {
+  if routine.code[caller.position] is :call(some(to), _, _) {
+    @registers[caller.base + to] = result else panic("the callee was declared with a result")
+  }
+
+  @current = Activation { ..caller, position: caller.position + 1 }
+}

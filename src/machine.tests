@@ -1,0 +1,110 @@
+import ./assembler
+
+const functions = """
+  func factorial(n) -> product
+    if n > 1 goto recurse
+    return 1
+  recurse:
+    less = n - 1
+    rest = factorial(less)
+    product = n * rest
+    return product
+  end
+  func copy_first(from[], to[])
+    scratch = array(100)
+    first = from[0]
+    to[1] = first
+  end
+  func forgetful() -> nothing
+  end
+  func forever()
+    forever()
+  end
+  """
+
+const small = Limits { steps: 1_000_000, memory: 1000 }
+
+// Runs a test whose lines are separated by semicolons. The first is line 2.
+fn outcome(body: Str, limits: Limits = small) -> Text {
+  program = assembler.assemble("test t\n{body.replace(";", "\n")}\nend\n{functions}")
+  fault = run(program, program.tests[0], limits) else return "passed"
+  "{fault.line}: {fault.reason}"
+}
+
+const lowest = Int.min_value()
+const highest = Int.max_value()
+
+test "arithmetic wraps, and division rounds toward zero" {
+  (formula, answer) = each(
+    ("7 + -9", -2),
+    ("7 - 9", -2),
+    ("7 * -3", -21),
+    ("-7 / 2", -3),
+    ("-7 % 2", -1),
+    ("6 & 3", 2),
+    ("6 | 3", 7),
+    ("6 ^ 3", 5),
+    ("3 << 2", 12),
+    ("-7 >> 1", -4),
+    ("{highest} + 1", lowest),
+    ("{lowest} - 1", highest),
+    ("{highest} * 2", -2),
+    ("{lowest} / -1", lowest),
+    ("{lowest} % -1", 0),
+    ("3 << 63", lowest),
+  )
+  expect outcome("x = {formula}; assert x != x") == "3: assertion failed: {answer} != {answer}"
+}
+
+test "each comparison" {
+  (symbol, truths) =
+    each(("==", "-+-"), ("!=", "+-+"), ("<", "+--"), ("<=", "++-"), (">", "--+"), (">=", "-++"))
+  for left in 0..3 {
+    expect (outcome("assert {left} {symbol} 1") == "passed") == (truths[left] == '+')
+  }
+}
+
+test "a call has its own registers, and shares the caller's arrays" {
+  expect outcome("n = 20; x = factorial(n); assert x == 2432902008176640000; assert n == 20")
+    == "passed"
+  expect outcome("a = [7, 0]; copy_first(a, a); x = a[1]; assert x == 7") == "passed"
+}
+
+test "a register that was jumped over is 0, or an empty array" {
+  expect outcome("goto on; x = 5; a = [1]; on:; n = size(a); assert n == 0; assert x == 0")
+    == "passed"
+}
+
+test "memory is given back when an array is replaced, and when a call returns" {
+  body = "i = 0; again:; a = array(600); copy_first(a, a); i = i + 1; if i < 50 goto again"
+  expect outcome(body) == "passed"
+}
+
+test "a random number is in its range" (a: Int, b: Int) {
+  (low, high) = (min(a, b), max(a, b))
+  expect outcome("x = random({low}, {high}); assert x >= {low}; assert x <= {high}") == "passed"
+}
+
+test "a test draws the same numbers each time" {
+  body = "x = random({lowest}, {highest}); assert x != x"
+  expect outcome(body) == outcome(body)
+}
+
+test "a crash fails the test at its line" {
+  expect outcome(each("x = 1 / 0", "x = 1 % 0")) == "2: division by zero"
+  expect outcome("x = 1 << 64") == "2: a shift by 64"
+  expect outcome("x = 1 >> -1") == "2: a shift by -1"
+  expect outcome("a = [1]; x = a[1]") == "3: index 1 is outside an array of size 1"
+  expect outcome("a = [1]; a[-1] = 0") == "3: index -1 is outside an array of size 1"
+  expect outcome("a = array(-1)") == "2: an array can't have size -1"
+  expect outcome("x = random(2, 1)") == "2: there's no number from 2 to 1"
+  expect outcome("forgetful()") == "19: 'forgetful' ended without a result"
+}
+
+test "a test that would never end runs into a limit" {
+  expect outcome("again:; goto again") == "3: out of steps (see --max-steps)"
+  expect outcome("again:; a = array(900); goto again") == "3: out of steps (see --max-steps)"
+  expect outcome("forever()") == "21: out of memory (see --max-memory)"
+  expect outcome("a = array({highest})") == "2: out of memory (see --max-memory)"
+  expect outcome("x = 1", Limits { memory: 1 }) == "2: out of memory (see --max-memory)"
+}
