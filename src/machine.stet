@@ -2,6 +2,7 @@
 // so running it again makes the same calls.
 import fnv
 import random
+import ./observation { Observation, Point }
 import ./program { Condition, Instruction, Operator, Program, Register, Routine }
 
 // No list can be larger than this.
@@ -13,8 +14,11 @@ pub data Limits { steps: Int = 1_000_000_000, memory: WordCount = 1 << 25 }
 // Why a test failed.
 pub data Fault { line: Int, reason: Text }
 
+// A function has been entered, or is about to return. `line` is where it was called.
+pub data Event { function: Size, point: Point, line: Int, observation: Observation }
+
 // The words of memory that keep track of one call, and of one array.
-const call_overhead = 8
+const call_overhead = 10
 const array_overhead = 3
 
 // Stops the test. `run` adds the line.
@@ -22,10 +26,12 @@ data Trap { reason: Text }
 
 // A call in progress.
 data Activation {
-  function: Size?,     // none for the test itself
-  base: Size,          // where its frame starts in `registers`
-  first_array: Size,   // where its own arrays start in `arrays`
-  position: Size = 0,  // the instruction that it's running
+  function: Size?,              // none for the test itself
+  base: Size,                   // where its frame starts in `registers`
+  first_array: Size,            // where its own arrays start in `arrays`
+  first_saved_word: Size = 0,   // where its observation starts in `saved_words`
+  first_saved_array: Size = 0,  // and in `saved_arrays`
+  position: Size = 0,           // the instruction that it's running
 }
 
 // An array's register holds its position in `arrays`. An array can only be passed down to a callee,
@@ -38,15 +44,18 @@ type Machine {
   memory_left: Int,
   registers: List<Int> = [],
   arrays: List<List<Int>> = [],
+  saved_words: List<Int> = [],
+  saved_arrays: List<List<Int>> = [],
   current: Activation = Activation { function: none, base: 0, first_array: 0 },
   callers: List<Activation> = [],
 }
 
-// Returns none if the test passes.
-pub fn run(program: Program, test: Routine, limits: Limits) -> Fault? {
+// Returns none if the test passes. The copies that observations need count toward the limits,
+// whether or not `watch` looks at them, so that watching a test can't change how it ends.
+pub fn run<E>(program: Program, test: Routine, limits: Limits, watch: fn(Event) fails E) -> Fault? {
   rng = random.new(fnv.hash_64(test.signature.name))
   var machine = Machine { program, test, rng, steps_left: limits.steps, memory_left: limits.memory }
-  machine.run() catch Trap(trap) {
+  machine.run(watch) catch Trap(trap) {
     routine = routine_of(machine.current, program, test)
     return Fault { line: routine.lines[machine.current.position], reason: trap.reason }
   }
@@ -58,7 +67,7 @@ fn routine_of(activation: Activation, program: Program, test: Routine) -> read R
   if activation.function is some(index) { program.functions[index] } else { test }
 }
 
-fn Machine.run(edit self) {
+fn Machine.run<E>(edit self, watch: fn(Event) fails E) {
   program = @program
   test = @test
   @open_frame(test)
@@ -66,16 +75,29 @@ fn Machine.run(edit self) {
     routine = routine_of(@current, program, test)
     @run_simple_instructions(routine)
     match routine.code[@current.position] {
-      :call(_, index, arguments) => @enter(index, program.functions[index], arguments)
+      :call(_, function, arguments) => {
+        line = routine.lines[@current.position]
+        @enter(function, program.functions[function], arguments)
+        watch(Event { function, point: :entry, line, observation: @observation() })
+      }
       :leave(value) => {
         result = value.map(register => @word(register))
         if result is none and routine.signature.result_name is not none {
           fail Trap { reason: "'{routine.signature.name}' ended without a result" }
         }
 
-        caller = @callers.pop() else return
+        function = @current.function else return
+        caller = @callers.pop() else panic("a function has a caller")
+        calling_routine = routine_of(caller, program, test)
+        line = calling_routine.lines[caller.position]
+        if result is some(word) { @saved_words.push(word) }
+        for at, parameter in routine.signature.parameters {
+          if parameter.kind is :array { @save_array(@word(u32(at))) }
+        }
+
+        watch(Event { function, point: :exit, line, observation: @observation() })
         @close_frame(routine)
-        @resume(caller, routine_of(caller, program, test), result)
+        @resume(caller, calling_routine, result)
       }
       :new_array(array, size) => @replace_array(array, @word(size), (edit _) => {})
       :list_array(array, items) => {
@@ -187,7 +209,8 @@ fn Machine.replace_array(edit self, array: Register, size: Int, fill: fn(edit [I
 }
 
 fn frame_words(routine: Routine) -> Int {
-  call_overhead + routine.frame.size + array_overhead * routine.own_arrays.size
+  saved_words = routine.signature.parameters.size
+  call_overhead + routine.frame.size + saved_words + array_overhead * routine.own_arrays.size
 }
 
 fn Machine.open_frame(edit self, routine: Routine) {
@@ -202,15 +225,43 @@ fn Machine.open_frame(edit self, routine: Routine) {
 
 fn Machine.close_frame(edit self, routine: Routine) {
   @memory_left += frame_words(routine) + @arrays[@current.first_array..].sum(array => array.size)
+  @memory_left += @observation().arrays.sum(array => array_overhead + array.size)
+  @saved_words.truncate(@current.first_saved_word)
+  @saved_arrays.truncate(@current.first_saved_array)
   @arrays.truncate(@current.first_array)
   @registers.truncate(@current.base)
 }
 
 fn Machine.enter(edit self, index: Size, function: Routine, arguments: [Register]) {
-  callee = Activation { function: index, base: @registers.size, first_array: @arrays.size }
+  callee = Activation {
+    function: index,
+    base: @registers.size,
+    first_array: @arrays.size,
+    first_saved_word: @saved_words.size,
+    first_saved_array: @saved_arrays.size,
+  }
+
   @open_frame(function)
-  for at, argument in arguments { @registers[callee.base + at] = @word(argument) }
+  for at, parameter in function.signature.parameters {
+    argument = @word(arguments[at])
+    @registers[callee.base + at] = argument
+    @saved_words.push(if parameter.kind is :array { @arrays[argument].size } else { argument })
+    if parameter.kind is :array { @save_array(argument) }
+  }
+
   @callers.push(replace(edit @current, callee))
+}
+
+fn Machine.save_array(edit self, slot: Int) {
+  @take_memory(array_overhead + @arrays[slot].size)
+  @saved_arrays.push(@arrays[slot])
+}
+
+fn Machine.observation(self) -> Observation {
+  Observation {
+    words: @saved_words[@current.first_saved_word..],
+    arrays: @saved_arrays[@current.first_saved_array..],
+  }
 }
 
 fn Machine.resume(edit self, caller: Activation, routine: Routine, result: Int?) {

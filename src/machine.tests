@@ -27,7 +27,7 @@ const small = Limits { steps: 1_000_000, memory: 1000 }
 // Runs a test whose lines are separated by semicolons. The first is line 2.
 fn outcome(body: Str, limits: Limits = small) -> Text {
   program = assembler.assemble("test t\n{body.replace(";", "\n")}\nend\n{functions}")
-  fault = run(program, program.tests[0], limits) else return "passed"
+  fault = run(program, program.tests[0], limits, _ => {}) else return "passed"
   "{fault.line}: {fault.reason}"
 }
 
@@ -76,7 +76,7 @@ test "a register that was jumped over is 0, or an empty array" {
 }
 
 test "memory is given back when an array is replaced, and when a call returns" {
-  body = "i = 0; again:; a = array(600); copy_first(a, a); i = i + 1; if i < 50 goto again"
+  body = "i = 0; again:; a = array(150); copy_first(a, a); i = i + 1; if i < 50 goto again"
   expect outcome(body) == "passed"
 }
 
@@ -107,4 +107,24 @@ test "a test that would never end runs into a limit" {
   expect outcome("forever()") == "21: out of memory (see --max-memory)"
   expect outcome("a = array({highest})") == "2: out of memory (see --max-memory)"
   expect outcome("x = 1", Limits { memory: 1 }) == "2: out of memory (see --max-memory)"
+}
+
+test "the watcher sees each call's entry and exit, with the arguments as they came in" {
+  program =
+    assembler.assemble("test t\nx = factorial(2)\na = [7, 0]\ncopy_first(a, a)\nend\n{functions}")
+  var seen = List<Text>()
+  fault = run(program, program.tests[0], small, event => {
+    values = "{event.observation.words} {event.observation.arrays}"
+    seen.push("{event.line} {event.point.name} {event.function} {values}")
+  })
+
+  expect fault is none
+  expect seen == [
+    "2 entry 0 [2] []",
+    "11 entry 0 [1] []",
+    "11 exit 0 [1, 1] []",
+    "2 exit 0 [2, 2] []",
+    "4 entry 1 [2, 2] [[7, 0], [7, 0]]",
+    "4 exit 1 [2, 2] [[7, 0], [7, 0], [7, 7], [7, 7]]",
+  ]
 }

@@ -4,7 +4,8 @@ import io
 import system
 import ./assembler
 import ./machine { Limits }
-import ./program { Program }
+import ./observation { Layout }
+import ./program { Program, Routine }
 import ./report
 import ./source_line { SourceError }
 
@@ -16,7 +17,8 @@ data Options {
 }
 
 type Command =
-  | test(file: cli.File)  // say which tests pass
+  | test(file: cli.File)               // say which tests pass
+  | trace(file: cli.File, test: Text)  // print the values at each entry and exit in one test
 
 type Positive = Int where it >= 1
 
@@ -46,6 +48,7 @@ fn run(options: Options) -> Bool {
   limits = Limits { steps: options.max_steps, memory: options.max_memory }
   match options.command {
     :test(file) => run_tests(load(file), limits)
+    :trace(file, name) => trace_test(load(file), name, limits)
   }
 }
 
@@ -59,10 +62,29 @@ fn load(file: cli.File) -> Program {
 fn run_tests(program: Program, limits: Limits) -> Bool {
   var all_passed = true
   for test in program.tests {
-    fault = machine.run(program, test, limits)
+    fault = machine.run(program, test, limits, _ => {})
     if fault is not none { all_passed = false }
     io.write_stdout(report.outcome(test.signature.name, fault))
   }
 
   all_passed
+}
+
+fn find_test(program: Program, name: Str) -> read Routine {
+  program.tests.first_where(test => test.signature.name == name)
+    else fail Refusal { message: "there's no test '{name}'" }
+}
+
+fn trace_test(program: Program, name: Str, limits: Limits) -> Bool {
+  test = find_test(program, name)
+  layouts = program.functions.map(function => Layout(function.signature))
+  var has_passed = false
+  io.with_stdout(add => {
+    fault =
+      machine.run(program, test, limits, event => add(report.event(event, layouts[event.function])))
+    has_passed = fault is none
+    add(report.outcome(name, fault))
+  })
+
+  has_passed
 }

@@ -55,3 +55,17 @@ test "output that can't be written exits with 3" with scenarios {
     expect process.wait_for_exit(1m) == 3
   })
 }
+
+test "trace prints the values at each entry and exit" with scenarios {
+  with_tool(() => {
+    stdout = """
+      line 67: entry find(key = 35, items = [35, 20, 30, 40])
+      line 67: exit find(key = 35, index = -1, old(items) = [35, 20, 30, 40], items = [35, 20, 30, 40])
+      {search_failure}
+      """
+    expect run_command("trace search.asm finds_a_new_price")
+      == CommandResult { exit_code: 1, stdout }
+    expect run_command("trace search.asm x")
+      == CommandResult { exit_code: 2, stderr: "likely: there's no test 'x'\n" }
+  })
+}

@@ -1,0 +1,54 @@
+// The values that are seen at a function's entry or exit, and their names.
+import ./program { Signature }
+
+pub type Point = entry | exit
+
+// At an entry, `words` has each argument, or its size if it's an array, and `arrays` has the
+// arrays. An exit repeats those as they were on entry, and then adds the result and the arrays as
+// they are now. So a position means the same at both points.
+pub data Observation { words: [Int], arrays: [List<Int>] }
+
+// What each position in one function's observations holds.
+pub type Layout { pub readonly signature: Signature, array_names: List<Text> }
+
+pub fn Layout.new(signature: Signature) -> Layout {
+  arrays = signature.parameters.filter(parameter => parameter.kind is :array)
+  Layout { signature, array_names: arrays.map(parameter => parameter.name) }
+}
+
+pub fn Layout.word_count(self, point: Point) -> Size {
+  @signature.parameters.size + Int(point is :exit and @signature.result_name is not none)
+}
+
+pub fn Layout.array_count(self, point: Point) -> Size {
+  if point is :exit { 2 * @array_names.size } else { @array_names.size }
+}
+
+pub fn Layout.is_size(self, word: Size) -> Bool {
+  @signature.parameters.get(word) is some(parameter) and parameter.kind is :array
+}
+
+pub fn Layout.word_name(self, word: Size) -> Text {
+  if @signature.parameters.get(word) is some(parameter) {
+    return if @is_size(word) { "size({parameter.name})" } else { parameter.name }
+  }
+
+  @signature.result_name else panic("only the result comes after the parameters")
+}
+
+pub fn Layout.array_name(self, array: Size, point: Point) -> Text {
+  if array >= @array_names.size { return @array_names[array - @array_names.size] }
+  if point is :exit { "old({@array_names[array]})" } else { @array_names[array] }
+}
+
+// Lists the values, as in "key = 3, items = [1, 3]".
+pub fn Layout.describe(self, observation: Observation, point: Point) -> Text {
+  var parts = List<Text>()
+  for word, value in observation.words {
+    if not @is_size(word) { parts.push("{@word_name(word)} = {value}") }
+  }
+
+  for array, items in observation.arrays { parts.push("{@array_name(array, point)} = {items}") }
+
+  parts.join(", ")
+}
