@@ -1,0 +1,113 @@
+// The kinds of fact: what each one means, which calls put it to the test, and how it's written.
+import ./observation { Layout, Observation, Point }
+import ./program { Comparison }
+
+// What a fact is about: one word, or each item of an array.
+pub type Subject = word(Size) | items(Size)
+
+pub type Modulus = Int where it >= 2
+
+pub type Fact =
+  | compare(Subject, Comparison, number: Int)
+  | congruent(Subject, Modulus, remainder: Int)
+  | power_of_two(Subject)
+
+// The largest unsigned numbers of 8, 16 and 32 bits.
+pub const width_limits: List<Int> = [0xff, 0xffff, 0xffff_ffff]
+
+pub inline fn Subject.values(self, observation: Observation) -> [Int] {
+  match self {
+    :word(word) => observation.words[word..word + 1]
+    :items(array) => observation.arrays[array]
+  }
+}
+
+pub fn Fact.holds(self, observation: Observation) -> Bool {
+  match self {
+    :compare(subject, comparison, number) =>
+      subject.values(observation).all(value => comparison.holds(value, number))
+    :congruent(subject, modulus, remainder) =>
+      subject.values(observation).all(value => value.floor_mod(modulus) == remainder)
+    :power_of_two(subject) => subject.values(observation).all(value => value.is_power_of_two())
+  }
+}
+
+// Whether a call in which the fact holds is evidence for it. An empty array is evidence for
+// nothing.
+pub fn Fact.is_supported_by(self, observation: Observation) -> Bool {
+  match self {
+    :compare(subject, comparison, number) =>
+      subject.values(observation).any(value => supports(value, comparison, number))
+    :congruent(subject, _, _) | :power_of_two(subject) => not subject.values(observation).is_empty()
+  }
+}
+
+// Any set of numbers has a largest one and leaves gaps, so a limit other than a sign only counts as
+// seen when a value comes up against it.
+fn supports(value: Int, comparison: Comparison, number: Int) -> Bool {
+  match (comparison, number) {
+    (:at_least, 0 | 1) | (:at_most, 0 | -1) => true
+    (:at_most, _) if width_limits.has(number) => value > number / 2
+    (:not_equal, _) => (i128(value) - number).abs() == 1
+    else => value == number
+  }
+}
+
+// Some facts would survive by luck if the same few values came again and again: any two numbers
+// share a remainder. For those, this is how many different cases it takes just to fit one.
+pub fn Fact.cases_to_fit(self) -> Size? {
+  match self {
+    :congruent(_, _, _) => 2
+    :power_of_two(_) => 0
+    :compare(_, _, _) => none
+  }
+}
+
+// Passes on the cases in this call, if the fact is one that needs different cases.
+pub fn Fact.each_case(self, observation: Observation, visit: fn([Int])) {
+  match self {
+    :congruent(subject, _, _) | :power_of_two(subject) => for value in subject.values(observation) {
+      visit([value])
+    }
+    :compare(_, _, _) => {}
+  }
+}
+
+// The values that the fact mentions.
+pub fn Fact.subjects(self) -> List<Subject> {
+  match self {
+    :compare(subject, _, _) | :congruent(subject, _, _) | :power_of_two(subject) => [subject]
+  }
+}
+
+pub fn Subject.point(self, layout: Layout) -> Point {
+  is_known_on_entry = match self {
+    :word(word) => word < layout.word_count(:entry)
+    :items(array) => array < layout.array_count(:entry)
+  }
+
+  if is_known_on_entry { :entry } else { :exit }
+}
+
+// The first point at which all of the fact's values are known.
+pub fn Fact.point(self, layout: Layout) -> Point {
+  if @subjects().all(subject => subject.point(layout) is :entry) { :entry } else { :exit }
+}
+
+pub fn Fact.text(self, layout: Layout) -> Text {
+  point = @point(layout)
+  match self {
+    :compare(subject, comparison, number) =>
+      "{subject.text(layout, point)} {comparison.symbol} {number}"
+    :congruent(subject, modulus, remainder) =>
+      "{subject.text(layout, point)} mod {modulus} == {remainder}"
+    :power_of_two(subject) => "{subject.text(layout, point)} is a power of two"
+  }
+}
+
+fn Subject.text(self, layout: Layout, point: Point) -> Text {
+  match self {
+    :word(word) => layout.word_name(word)
+    :items(array) => "{layout.array_name(array, point)}[*]"
+  }
+}

@@ -1,0 +1,42 @@
+import ./assembler
+
+// Its words are n, size(xs) and r, and its arrays are old(xs) and xs.
+const layout = Layout(assembler.assemble("func f(n, xs[]) -> r\nend").functions[0].signature)
+
+fn holds_of(fact: Fact, words: [Int], arrays: List<List<Int>> = []) -> Bool {
+  fact.holds(Observation { words, arrays })
+}
+
+fn is_evidence(fact: Fact, words: [Int], arrays: List<List<Int>> = []) -> Bool {
+  fact.is_supported_by(Observation { words, arrays })
+}
+
+test "a fact about an array's items needs all of them, and an empty array is no evidence" {
+  positive = Fact.compare(:items(0), :at_least, 1)
+  expect holds_of(positive, [], [[3, 1]]) and not holds_of(positive, [], [[3, 0]])
+  expect holds_of(positive, [], [[]]) and not is_evidence(positive, [], [[]])
+}
+
+test "a remainder is never negative, and nor is a power of two" {
+  expect holds_of(:congruent(:word(0), 8, 5), [-3])
+  expect not holds_of(:power_of_two(:word(0)), [each(0, -2, 6, Int.min_value())])
+  expect holds_of(:power_of_two(:word(0)), [each(1, 1 << 62)])
+}
+
+test "a limit other than a sign has to be approached" {
+  expect is_evidence(:compare(:word(0), :at_least, each(0, 1)), [900])
+  expect is_evidence(:compare(:word(0), :at_most, 937), [937])
+  expect not is_evidence(:compare(:word(0), :at_most, 937), [936])
+  expect is_evidence(:compare(:word(0), :at_most, 255), [128])
+  expect not is_evidence(:compare(:word(0), :at_most, 255), [127])
+  expect is_evidence(:compare(:word(0), :not_equal, 0), [each(-1, 1)])
+  expect not is_evidence(:compare(:word(0), :not_equal, 0), [each(2, Int.min_value())])
+}
+
+test "a fact belongs to the first point that has its values" {
+  expect Fact.compare(:word(1), :at_most, 9).text(layout) == "size(xs) <= 9"
+  expect Fact.congruent(:word(2), 8, 0).text(layout) == "r mod 8 == 0"
+  expect Fact.power_of_two(:items(each(0, 1))).text(layout) == "xs[*] is a power of two"
+  expect Fact.power_of_two(each(Subject.word(1), Subject.items(0))).point(layout) == :entry
+  expect Fact.power_of_two(each(Subject.word(2), Subject.items(1))).point(layout) == :exit
+}

@@ -1,0 +1,49 @@
+// Checks candidate facts against one function's calls. Every printed fact comes through here, so a
+// mistake in proposing candidates can lose a fact, but can't print a false one.
+import ./facts { Fact }
+import ./observation { Observation }
+
+pub type MinSupport = Int where it >= 1
+
+// A fact that held in every call, and how many of those were evidence for it.
+pub data Finding { fact: Fact, support: Int }
+
+data Candidate {
+  fact: Fact,
+  support: Int = 0,
+  missing_cases: i128,  // how many more different cases it needs
+  cases: Set<List<Int>> = Set(),
+}
+
+pub type Sieve { min_support: MinSupport, candidates: List<Candidate> }
+
+pub fn Sieve.new(proposals: [Fact], min_support: MinSupport) -> Sieve {
+  candidates =
+    proposals.map(fact => Candidate { fact, missing_cases: cases_needed(fact, min_support) })
+  Sieve { min_support, candidates }
+}
+
+fn cases_needed(fact: Fact, min_support: MinSupport) -> i128 {
+  if fact.cases_to_fit() is some(count) { i128(count) + min_support } else { 0 }
+}
+
+pub fn Sieve.observe(edit self, observation: Observation) {
+  @candidates.retain(candidate => candidate.fact.holds(observation))
+  for edit candidate in @candidates { candidate.count(observation) }
+}
+
+fn Candidate.count(edit self, observation: Observation) {
+  @support += Int(@fact.is_supported_by(observation))
+  if @missing_cases == 0 { return }
+
+  @fact.each_case(observation, case => {
+    if @missing_cases > 0 and @cases.add(case) { @missing_cases -= 1 }
+  })
+}
+
+// The survivors that were seen often enough.
+pub fn Sieve.findings(self) -> List<Finding> {
+  @candidates
+    .filter(candidate => candidate.support >= @min_support and candidate.missing_cases == 0)
+    .map(candidate => Finding { fact: candidate.fact, support: candidate.support })
+}
