@@ -7,16 +7,20 @@ import ./machine { Limits }
 import ./observation { Layout }
 import ./program { Program, Routine }
 import ./report
+import ./sieve { MinSupport }
 import ./source_line { SourceError }
+import ./training
 
 // Runs a program's tests on an invented machine, and proposes the facts that held in every call.
 data Options {
+  min_support: MinSupport = 5,                       // withhold a fact that was seen fewer times
   max_steps: Positive = Limits {}.steps,             // fail a test that takes more steps
   max_memory: machine.WordCount = Limits {}.memory,  // fail a test that needs more words
   command: Command,
 }
 
 type Command =
+  | infer(file: cli.File)              // print the facts that held in the passing tests
   | test(file: cli.File)               // say which tests pass
   | trace(file: cli.File, test: Text)  // print the values at each entry and exit in one test
 
@@ -47,6 +51,7 @@ fn main() -> u8 {
 fn run(options: Options) -> Bool {
   limits = Limits { steps: options.max_steps, memory: options.max_memory }
   match options.command {
+    :infer(file) => infer(load(file), limits, options.min_support)
     :test(file) => run_tests(load(file), limits)
     :trace(file, name) => trace_test(load(file), name, limits)
   }
@@ -57,6 +62,12 @@ fn load(file: cli.File) -> Program {
   assembler.assemble(source) catch SourceError(e) {
     fail Refusal { message: "line {e.line}: {e.message}" }
   }
+}
+
+fn infer(program: Program, limits: Limits, min_support: MinSupport) -> Bool {
+  learned = training.train(program, program.tests, limits, min_support)
+  io.write_stdout(report.training(learned))
+  learned.failures.is_empty()
 }
 
 fn run_tests(program: Program, limits: Limits) -> Bool {

@@ -69,3 +69,37 @@ test "trace prints the values at each entry and exit" with scenarios {
       == CommandResult { exit_code: 2, stderr: "likely: there's no test 'x'\n" }
   })
 }
+
+test "infer prints each function's facts, and names the tests that it left out" with scenarios {
+  with_tool(() => {
+    write_file(
+      "few.asm",
+      """
+        func f(n)
+        end
+        func unused()
+        end
+        test good
+          f(3)
+          f(3)
+        end
+        test bad
+          f(4)
+          assert 1 == 2
+        end
+        """,
+    )
+    rest = """
+
+      unused(): 0 calls
+
+      Left out of training:
+        bad fails at line 11: assertion failed: 1 == 2
+
+      """
+    expect run_command("infer few.asm")
+      == CommandResult { exit_code: 1, stdout: "f(n): 2 calls\n{rest}" }
+    expect run_command("infer few.asm --min-support 2").stdout
+      == "f(n): 2 calls\n  on entry\n    2  n == 3\n{rest}"
+  })
+}

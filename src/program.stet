@@ -61,6 +61,12 @@ pub data Parameter { name: Text, kind: Kind }
 // A function's first line. A test has just a name.
 pub data Signature { name: Text, parameters: List<Parameter> = [], result_name: Text? = none }
 
+pub fn Signature.text(self) -> Text {
+  names = @parameters.map(each => if each.kind is :array { "{each.name}[]" } else { each.name })
+  call: Text = "{@name}({names.join(", ")})"
+  if @result_name is some(name) { "{call} -> {name}" } else { call }
+}
+
 // A function or a test. Its parameters are its first registers.
 pub data Routine {
   signature: Signature,

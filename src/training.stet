@@ -1,0 +1,68 @@
+// Learns facts from the tests that pass. They run twice, once to propose candidates and once to
+// check them, so that no observation has to be kept.
+import ./machine { Fault, Limits }
+import ./observation { Layout, Observation }
+import ./program { Program, Routine }
+import ./sieve { Finding, MinSupport, Sieve }
+import ./survey { Survey }
+
+pub data Summary { layout: Layout, calls: Int, findings: List<Finding> }
+pub data FailedTest { name: Text, fault: Fault }
+
+// There's a summary for each of the program's functions, in order.
+pub data Training { summaries: List<Summary>, failures: List<FailedTest> }
+
+pub fn train(
+  program: Program,
+  tests: [Routine],
+  limits: Limits,
+  min_support: MinSupport,
+) -> Training {
+  var surveys = new_surveys(program), passing = List<Routine>(), failures = List<FailedTest>()
+  for test in tests {
+    match watch_calls(program, test, limits, (function, call) => surveys[function].observe(call)) {
+      some(fault) => failures.push(FailedTest { name: test.signature.name, fault })
+      none => passing.push(test)
+    }
+  }
+
+  // The surveys have seen the calls of failed tests, so start again without those.
+  if not failures.is_empty() {
+    surveys = new_surveys(program)
+    replay(program, passing, limits, (function, call) => surveys[function].observe(call))
+  }
+
+  var sieves = surveys.map(survey => Sieve(survey.propose(), min_support))
+  replay(program, passing, limits, (function, call) => sieves[function].observe(call))
+
+  summaries = List.filled_by(surveys.size, function => {
+    survey = surveys[function]
+    Summary { layout: survey.layout, calls: survey.calls, findings: sieves[function].findings() }
+  })
+
+  Training { summaries, failures }
+}
+
+fn new_surveys(program: Program) -> List<Survey> {
+  program.functions.map(function => Survey(Layout(function.signature)))
+}
+
+// Only exits are needed, since they repeat their entries, and in a test that passes every call
+// exits.
+fn watch_calls(
+  program: Program,
+  test: Routine,
+  limits: Limits,
+  observe: fn(Size, Observation),
+) -> Fault? {
+  machine.run(program, test, limits, event => {
+    if event.point is :exit { observe(event.function, event.observation) }
+  })
+}
+
+fn replay(program: Program, passing: [Routine], limits: Limits, observe: fn(Size, Observation)) {
+  for test in passing {
+    fault = watch_calls(program, test, limits, observe)
+    if fault is not none { panic("a test that has passed passes again") }
+  }
+}
