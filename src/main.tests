@@ -103,3 +103,13 @@ test "infer prints each function's facts, and names the tests that it left out" 
       == "f(n): 2 calls\n  on entry\n    2  n == 3\n{rest}"
   })
 }
+
+test "a weaker bound is printed in place of one that's withheld" with scenarios {
+  with_tool(() => {
+    write_file("f.asm", "func f(n)\nend\ntest t\nf(3)\nf(3)\nf(6)\nend")
+    expect run_command("infer f.asm --min-support 2").stdout
+      == "f(n): 3 calls\n  on entry\n    2  n >= 3\n"
+    expect run_command("infer f.asm --min-support 3").stdout
+      == "f(n): 3 calls\n  on entry\n    3  n >= 1\n"
+  })
+}

@@ -1,5 +1,6 @@
 // Learns facts from the tests that pass. They run twice, once to propose candidates and once to
 // check them, so that no observation has to be kept.
+import ./bounds
 import ./machine { Fault, Limits }
 import ./observation { Layout, Observation }
 import ./program { Program, Routine }
@@ -37,7 +38,8 @@ pub fn train(
 
   summaries = List.filled_by(surveys.size, function => {
     survey = surveys[function]
-    Summary { layout: survey.layout, calls: survey.calls, findings: sieves[function].findings() }
+    findings = bounds.strongest(sieves[function].findings())
+    Summary { layout: survey.layout, calls: survey.calls, findings }
   })
 
   Training { summaries, failures }
