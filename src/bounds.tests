@@ -20,3 +20,9 @@ test "bounds on other values or other sides are all kept" {
   ]
   expect kept(all) == all
 }
+
+test "a strict order stands in for the loose one between the same values" {
+  below = Fact.relate(:word(1), :below, 0)
+  other = Fact.relate(:word(1), :at_most, 2)
+  expect kept([:relate(:word(1), :at_most, 0), below, other]) == [below, other]
+}

@@ -11,6 +11,8 @@ pub type Fact =
   | compare(Subject, Comparison, number: Int)
   | congruent(Subject, Modulus, remainder: Int)
   | power_of_two(Subject)
+  | relate(Subject, Comparison, word: Size)
+  | multiple(word: Size, factor: Size)
 
 // The largest unsigned numbers of 8, 16 and 32 bits.
 pub const width_limits: List<Int> = [0xff, 0xffff, 0xffff_ffff]
@@ -29,8 +31,13 @@ pub fn Fact.holds(self, observation: Observation) -> Bool {
     :congruent(subject, modulus, remainder) =>
       subject.values(observation).all(value => value.floor_mod(modulus) == remainder)
     :power_of_two(subject) => subject.values(observation).all(value => value.is_power_of_two())
+    :relate(subject, comparison, word) =>
+      subject.values(observation).all(value => comparison.holds(value, observation.words[word]))
+    :multiple(word, factor) => is_multiple(observation.words[word], observation.words[factor])
   }
 }
+
+fn is_multiple(value: Int, factor: Int) -> Bool { factor > 0 and value % factor == 0 }
 
 // Whether a call in which the fact holds is evidence for it. An empty array is evidence for
 // nothing.
@@ -38,7 +45,12 @@ pub fn Fact.is_supported_by(self, observation: Observation) -> Bool {
   match self {
     :compare(subject, comparison, number) =>
       subject.values(observation).any(value => supports(value, comparison, number))
-    :congruent(subject, _, _) | :power_of_two(subject) => not subject.values(observation).is_empty()
+    :congruent(subject, _, _) | :power_of_two(subject) | :relate(subject, _, _) =>
+      not subject.values(observation).is_empty()
+    :multiple(word, factor) => {
+      (value, divisor) = (observation.words[word], observation.words[factor])
+      divisor > 1 and value != 0 and value != divisor
+    }
   }
 }
 
@@ -59,7 +71,7 @@ pub fn Fact.cases_to_fit(self) -> Size? {
   match self {
     :congruent(_, _, _) => 2
     :power_of_two(_) => 0
-    :compare(_, _, _) => none
+    else => none
   }
 }
 
@@ -69,7 +81,7 @@ pub fn Fact.each_case(self, observation: Observation, visit: fn([Int])) {
     :congruent(subject, _, _) | :power_of_two(subject) => for value in subject.values(observation) {
       visit([value])
     }
-    :compare(_, _, _) => {}
+    else => {}
   }
 }
 
@@ -77,6 +89,8 @@ pub fn Fact.each_case(self, observation: Observation, visit: fn([Int])) {
 pub fn Fact.subjects(self) -> List<Subject> {
   match self {
     :compare(subject, _, _) | :congruent(subject, _, _) | :power_of_two(subject) => [subject]
+    :relate(subject, _, word) => [subject, :word(word)]
+    :multiple(word, factor) => [:word(word), :word(factor)]
   }
 }
 
@@ -102,6 +116,9 @@ pub fn Fact.text(self, layout: Layout) -> Text {
     :congruent(subject, modulus, remainder) =>
       "{subject.text(layout, point)} mod {modulus} == {remainder}"
     :power_of_two(subject) => "{subject.text(layout, point)} is a power of two"
+    :relate(subject, comparison, word) =>
+      "{subject.text(layout, point)} {comparison.symbol} {layout.word_name(word)}"
+    :multiple(word, factor) => "{layout.word_name(word)} mod {layout.word_name(factor)} == 0"
   }
 }
 

@@ -40,3 +40,15 @@ test "a fact belongs to the first point that has its values" {
   expect Fact.power_of_two(each(Subject.word(1), Subject.items(0))).point(layout) == :entry
   expect Fact.power_of_two(each(Subject.word(2), Subject.items(1))).point(layout) == :exit
 }
+
+test "a multiple needs a positive factor, and the easy cases are no evidence" {
+  aligned = Fact.multiple(0, 1)
+  expect holds_of(aligned, [-16, 8]) and is_evidence(aligned, [-16, 8])
+  expect not holds_of(aligned, each([12, 8], [0, 0], [Int.min_value(), -1]))
+  expect not is_evidence(aligned, each([0, 8], [8, 8], [7, 1]))
+}
+
+test "an array from before the call is called old beside a value from after it" {
+  expect Fact.relate(:items(0), :below, 0).text(layout) == "xs[*] < n"
+  expect Fact.relate(:items(0), :below, 2).text(layout) == "old(xs)[*] < r"
+}

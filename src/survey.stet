@@ -1,12 +1,15 @@
 // The first look at one function's calls. It fits the numbers in each kind of fact, and proposes
 // candidates for the sieve.
-import ./facts { Fact }
+import ./facts { Fact, Subject }
+import ./groups { Groups }
 import ./observation { Layout, Observation }
+import ./program { Comparison }
 import ./spread { Spread }
 
 pub type Survey {
   pub readonly layout: Layout,
   pub readonly calls: Int = 0,
+  word_groups: Groups,
   word_spreads: List<Spread>,
   item_spreads: List<Spread>,
 }
@@ -16,6 +19,7 @@ pub fn Survey.new(take layout: Layout) -> Survey {
   array_count = layout.array_count(:exit)
   Survey {
     layout,
+    word_groups: Groups(word_count),
     word_spreads: List.filled(word_count, Spread()),
     item_spreads: List.filled(array_count, Spread()),
   }
@@ -24,6 +28,7 @@ pub fn Survey.new(take layout: Layout) -> Survey {
 // Takes the observation at a call's exit, which includes the one at its entry.
 pub fn Survey.observe(edit self, observation: Observation) {
   @calls += 1
+  @word_groups.observe(observation.words)
   for word, value in observation.words { @word_spreads[word].add(value) }
   for array, items in observation.arrays {
     edit spread = @item_spreads[array]
@@ -31,14 +36,62 @@ pub fn Survey.observe(edit self, observation: Observation) {
   }
 }
 
+const orders: List<Comparison> = [:below, :at_most, :above, :at_least]
+
 pub fn Survey.propose(self) -> List<Fact> {
   var proposals = List<Fact>()
-  for word, spread in @word_spreads { proposals.append(spread.propose(:word(word))) }
-  for array, spread in @item_spreads { proposals.append(spread.propose(:items(array))) }
+  if @calls == 0 { return proposals }
+
+  for word in 0..@word_spreads.size { proposals.append(@propose_for_word(word)) }
+  for array in 0..@item_spreads.size { proposals.append(@propose_for_array(array)) }
+
+  proposals
+}
+
+// The words that are worth comparing with others. A constant isn't, since its value says it all.
+fn Survey.varying_leaders(self) -> List<Size> {
+  var leaders = List<Size>()
+  for word, spread in @word_spreads {
+    if @word_groups.is_leader(word) and spread.varies() { leaders.push(word) }
+  }
+
+  leaders
+}
+
+// Proposes facts about the word itself, and about how it relates to the words before it.
+fn Survey.propose_for_word(self, word: Size) -> List<Fact> {
+  subject = Subject.word(word)
+  spread = @word_spreads[word]
+  if not spread.varies() { return spread.propose(subject) }
+  if not @word_groups.is_leader(word) {
+    return [:relate(subject, :equal, @word_groups.leader_of(word))]
+  }
+
+  var proposals = spread.propose(subject)
 
   // No size is negative, so that isn't worth saying.
-  proposals.retain(
-    fact => not (fact is :compare(:word(word), :at_least, 0) and @layout.is_size(word))
-  )
+  if @layout.is_size(word) {
+    proposals.retain(fact => fact != :compare(subject, :at_least, 0))
+  }
+
+  for other in @varying_leaders().filter(leader => leader < word) {
+    for order in orders { proposals.push(:relate(subject, order, other)) }
+    proposals.extend([:multiple(word, other), :multiple(other, word)])
+  }
+
+  proposals
+}
+
+fn Survey.propose_for_array(self, array: Size) -> List<Fact> {
+  subject = Subject.items(array)
+  spread = @item_spreads[array]
+  var proposals = spread.propose(subject)
+  if not spread.varies() { return proposals }
+
+  for word in @varying_leaders() {
+    for order in orders { proposals.push(:relate(subject, order, word)) }
+    proposals.push(:relate(subject, :equal, word))
+  }
+
   proposals
 }

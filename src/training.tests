@@ -1,0 +1,35 @@
+import ./assembler
+
+// Returns the facts about f that start with `prefix`, after a test has run `step` for each i from 0
+// to
+// 39. Semicolons separate lines.
+fn learned(function: Str, step: Str, prefix: Str = "") -> List<Text> {
+  source = "{function};end;test t;i = 0;again:;{step};i = i + 1;if i < 40 goto again;end"
+  program = assembler.assemble(source.replace(";", "\n"))
+  training = train(program, program.tests, Limits {}, 5)
+  expect training.failures.is_empty()
+  summary = training.summaries[0]
+  summary.findings
+    .map(finding => finding.fact.text(summary.layout))
+    .filter(text => text.starts_with(prefix))
+}
+
+test "facts about equal values are printed once, for the first of them" {
+  expect learned("func f(a, b, c) -> r;return b", "f(i, i, i)")
+    == ["a >= 0", "b == a", "c == a", "r == a"]
+}
+
+test "values that were equal until the last call keep the facts that they shared" {
+  expect learned("func f(a, b)", "b = i / 39;b = b + i;f(i, b)") == ["a >= 0", "b >= 0", "b >= a"]
+}
+
+test "a result is a multiple of an argument" {
+  function = "func f(n, unit) -> r;r = n / unit;r = r * unit;return r"
+  expect learned(function, "unit = i % 7;unit = unit + 1;f(i, unit)", "r ")
+    == ["r >= 0", "r <= n", "r mod unit == 0"]
+}
+
+test "an array's items are compared with words" {
+  expect learned("func f(n, xs[])", "xs = [i, i];f(i, xs)", "xs").has("xs[*] == n")
+  expect learned("func f(n, xs[])", "xs = [i, 0];f(i, xs)", "xs").has("xs[*] <= n")
+}
