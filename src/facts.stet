@@ -1,4 +1,5 @@
 // The kinds of fact: what each one means, which calls put it to the test, and how it's written.
+import ./equation { Equation }
 import ./observation { Layout, Observation, Point }
 import ./program { Comparison }
 
@@ -13,6 +14,7 @@ pub type Fact =
   | power_of_two(Subject)
   | relate(Subject, Comparison, word: Size)
   | multiple(word: Size, factor: Size)
+  | linear(Equation)
 
 // The largest unsigned numbers of 8, 16 and 32 bits.
 pub const width_limits: List<Int> = [0xff, 0xffff, 0xffff_ffff]
@@ -34,6 +36,7 @@ pub fn Fact.holds(self, observation: Observation) -> Bool {
     :relate(subject, comparison, word) =>
       subject.values(observation).all(value => comparison.holds(value, observation.words[word]))
     :multiple(word, factor) => is_multiple(observation.words[word], observation.words[factor])
+    :linear(equation) => equation.holds(observation.words)
   }
 }
 
@@ -51,6 +54,7 @@ pub fn Fact.is_supported_by(self, observation: Observation) -> Bool {
       (value, divisor) = (observation.words[word], observation.words[factor])
       divisor > 1 and value != 0 and value != divisor
     }
+    :linear(_) => true
   }
 }
 
@@ -71,6 +75,7 @@ pub fn Fact.cases_to_fit(self) -> Size? {
   match self {
     :congruent(_, _, _) => 2
     :power_of_two(_) => 0
+    :linear(equation) => equation.terms.size
     else => none
   }
 }
@@ -81,6 +86,7 @@ pub fn Fact.each_case(self, observation: Observation, visit: fn([Int])) {
     :congruent(subject, _, _) | :power_of_two(subject) => for value in subject.values(observation) {
       visit([value])
     }
+    :linear(equation) => visit(equation.terms.map(term => observation.words[term.word]))
     else => {}
   }
 }
@@ -91,6 +97,7 @@ pub fn Fact.subjects(self) -> List<Subject> {
     :compare(subject, _, _) | :congruent(subject, _, _) | :power_of_two(subject) => [subject]
     :relate(subject, _, word) => [subject, :word(word)]
     :multiple(word, factor) => [:word(word), :word(factor)]
+    :linear(equation) => equation.terms.map(term => Subject.word(term.word))
   }
 }
 
@@ -119,6 +126,7 @@ pub fn Fact.text(self, layout: Layout) -> Text {
     :relate(subject, comparison, word) =>
       "{subject.text(layout, point)} {comparison.symbol} {layout.word_name(word)}"
     :multiple(word, factor) => "{layout.word_name(word)} mod {layout.word_name(factor)} == 0"
+    :linear(equation) => equation.text(layout)
   }
 }
 

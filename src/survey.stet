@@ -2,6 +2,7 @@
 // candidates for the sieve.
 import ./facts { Fact, Subject }
 import ./groups { Groups }
+import ./linear_fit { LinearFit }
 import ./observation { Layout, Observation }
 import ./program { Comparison }
 import ./spread { Spread }
@@ -12,6 +13,7 @@ pub type Survey {
   word_groups: Groups,
   word_spreads: List<Spread>,
   item_spreads: List<Spread>,
+  linear_fit: LinearFit = LinearFit(),
 }
 
 pub fn Survey.new(take layout: Layout) -> Survey {
@@ -28,6 +30,7 @@ pub fn Survey.new(take layout: Layout) -> Survey {
 // Takes the observation at a call's exit, which includes the one at its entry.
 pub fn Survey.observe(edit self, observation: Observation) {
   @calls += 1
+  @linear_fit.observe(observation.words)
   @word_groups.observe(observation.words)
   for word, value in observation.words { @word_spreads[word].add(value) }
   for array, items in observation.arrays {
@@ -72,6 +75,10 @@ fn Survey.propose_for_word(self, word: Size) -> List<Fact> {
   // No size is negative, so that isn't worth saying.
   if @layout.is_size(word) {
     proposals.retain(fact => fact != :compare(subject, :at_least, 0))
+  }
+
+  for equation in @linear_fit.equations() {
+    if equation.terms.last()?.word == word { proposals.push(:linear(equation)) }
   }
 
   for other in @varying_leaders().filter(leader => leader < word) {

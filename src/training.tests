@@ -33,3 +33,14 @@ test "an array's items are compared with words" {
   expect learned("func f(n, xs[])", "xs = [i, i];f(i, xs)", "xs").has("xs[*] == n")
   expect learned("func f(n, xs[])", "xs = [i, 0];f(i, xs)", "xs").has("xs[*] <= n")
 }
+
+test "a linear relation is found, but not one that holds only by wrapping" {
+  function = "func f(n) -> r;r = n + 1;return r"
+  expect learned(function, "f(i)", "r ==") == ["r == n + 1"]
+  expect learned(function, "n = i + {Int.max_value() - 39};f(n)", "r ==").is_empty()
+}
+
+test "a line through a few points is withheld, however often they come" {
+  function = "func f(n, other) -> r;r = n * n;return r"
+  expect learned(function, "n = i % 2;n = n + 1;f(n, i)", "r ==").is_empty()
+}

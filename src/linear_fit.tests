@@ -1,0 +1,51 @@
+import ./assembler
+import ./observation { Layout }
+
+const layout = Layout(assembler.assemble("func f(a, b, c, d)\nend").functions[0].signature)
+
+fn fitted(calls: [[Int; 4]]) -> List<Equation> {
+  var fit = LinearFit()
+  for call in calls { fit.observe(call) }
+  fit.equations()
+}
+
+fn texts(calls: [[Int; 4]]) -> List<Text> { fitted(calls).map(equation => equation.text(layout)) }
+
+expect texts([]).is_empty()
+expect texts([[1, 7, 3, 0], [3, 7, 4, -2]]) == ["b == 7", "2*c == a + 5", "d == -a + 1"]
+
+test "a hidden formula is found, whatever else is seen" (
+  weights: [i16; 3],
+  constant: i32,
+  more: List<[i32; 3]>,
+) {
+  var inputs: List<[i32; 3]> = more + [[0, 0, 0], [1, 0, 0], [0, 1, 0], [0, 0, 1]]
+  calls = inputs.map(x => {
+    total = Int(weights[0]) * x[0] + Int(weights[1]) * x[1] + Int(weights[2]) * x[2] + constant
+    [Int(x[0]), Int(x[1]), Int(x[2]), total]
+  })
+
+  terms = List
+    .filled_by(3, word => Term { coefficient: -Int(weights[word]), word })
+    .filter(term => term.coefficient != 0)
+  expect fitted(calls) == [Equation { terms: terms + [Term { coefficient: 1, word: 3 }], constant }]
+}
+
+test "each equation holds in every call, and their order makes no difference" (
+  calls: List<[Int; 4]>,
+) {
+  equations = fitted(calls)
+  expect equations.all(equation => calls.all(call => equation.holds(call)))
+  expect fitted(calls.reversed()) == equations
+}
+
+test "a relation outlives steps whose coefficients are huge" {
+  (low, high) = (Int.min_value(), Int.max_value())
+  calls: List<[Int; 4]> = [
+    [low, high, 5, -1],
+    [high, low + 7, -high, 6],
+    [3, high - 9, high, high - 6],
+    [low, 0, 1, low],
+  ]
+  expect texts(calls) == ["d == a + b"]
+}
