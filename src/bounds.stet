@@ -10,6 +10,8 @@ fn implies(strong: Fact, weak: Fact) -> Bool {
     (:compare(a, :at_most, tight), :compare(b, :at_most, loose)) => a == b and tight <= loose
     (:relate(a, tight, a_word), :relate(b, loose, b_word)) =>
       a == b and a_word == b_word and is_as_strict(tight, loose)
+    (:sorted(a, tight), :sorted(b, loose)) =>
+      a == b and is_as_strict(tight.comparison, loose.comparison)
     else => false
   }
 }

@@ -8,6 +8,14 @@ pub type Subject = word(Size) | items(Size)
 
 pub type Modulus = Int where it >= 2
 
+// `comparison` is how each item compares with the next.
+pub table Order       | comparison: Comparison | words: Str {
+  ascending           | :at_most               | "sorted"
+  strictly_ascending  | :below                 | "sorted, with no repeats"
+  descending          | :at_least              | "sorted in reverse"
+  strictly_descending | :above                 | "sorted in reverse, with no repeats"
+}
+
 pub type Fact =
   | compare(Subject, Comparison, number: Int)
   | congruent(Subject, Modulus, remainder: Int)
@@ -15,6 +23,10 @@ pub type Fact =
   | relate(Subject, Comparison, word: Size)
   | multiple(word: Size, factor: Size)
   | linear(Equation)
+  | sorted(array: Size, Order)
+  | contains(array: Size, word: Size)
+  | same_items(array: Size, other: Size)
+  | permutation(array: Size, other: Size)
 
 // The largest unsigned numbers of 8, 16 and 32 bits.
 pub const width_limits: List<Int> = [0xff, 0xffff, 0xffff_ffff]
@@ -37,10 +49,27 @@ pub fn Fact.holds(self, observation: Observation) -> Bool {
       subject.values(observation).all(value => comparison.holds(value, observation.words[word]))
     :multiple(word, factor) => is_multiple(observation.words[word], observation.words[factor])
     :linear(equation) => equation.holds(observation.words)
+    :sorted(array, order) => is_in_order(observation.arrays[array], order.comparison)
+    :contains(array, word) => observation.arrays[array].has(observation.words[word])
+    :same_items(array, other) => observation.arrays[array] == observation.arrays[other]
+    :permutation(array, other) =>
+      is_rearranged(observation.arrays[array], observation.arrays[other])
   }
 }
 
 fn is_multiple(value: Int, factor: Int) -> Bool { factor > 0 and value % factor == 0 }
+
+fn is_in_order(items: [Int], comparison: Comparison) -> Bool {
+  for at in 1..items.size {
+    if not comparison.holds(items[at - 1], items[at]) { return false }
+  }
+
+  true
+}
+
+fn is_rearranged(items: [Int], others: [Int]) -> Bool {
+  items.size == others.size and items.sorted() == others.sorted()
+}
 
 // Whether a call in which the fact holds is evidence for it. An empty array is evidence for
 // nothing.
@@ -54,7 +83,10 @@ pub fn Fact.is_supported_by(self, observation: Observation) -> Bool {
       (value, divisor) = (observation.words[word], observation.words[factor])
       divisor > 1 and value != 0 and value != divisor
     }
-    :linear(_) => true
+    :linear(_) | :contains(_, _) => true
+    :sorted(array, _) => observation.arrays[array].first() != observation.arrays[array].last()
+    :same_items(array, _) => not observation.arrays[array].is_empty()
+    :permutation(array, other) => observation.arrays[array] != observation.arrays[other]
   }
 }
 
@@ -98,6 +130,9 @@ pub fn Fact.subjects(self) -> List<Subject> {
     :relate(subject, _, word) => [subject, :word(word)]
     :multiple(word, factor) => [:word(word), :word(factor)]
     :linear(equation) => equation.terms.map(term => Subject.word(term.word))
+    :sorted(array, _) => [:items(array)]
+    :contains(array, word) => [:items(array), :word(word)]
+    :same_items(array, other) | :permutation(array, other) => [:items(array), :items(other)]
   }
 }
 
@@ -127,6 +162,12 @@ pub fn Fact.text(self, layout: Layout) -> Text {
       "{subject.text(layout, point)} {comparison.symbol} {layout.word_name(word)}"
     :multiple(word, factor) => "{layout.word_name(word)} mod {layout.word_name(factor)} == 0"
     :linear(equation) => equation.text(layout)
+    :sorted(array, order) => "{layout.array_name(array, point)} is {order.words}"
+    :contains(array, word) => "{layout.word_name(word)} is in {layout.array_name(array, point)}"
+    :same_items(array, other) =>
+      "{layout.array_name(array, point)} == {layout.array_name(other, point)}"
+    :permutation(array, other) =>
+      "{layout.array_name(array, point)} is a permutation of {layout.array_name(other, point)}"
   }
 }
 

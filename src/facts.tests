@@ -52,3 +52,27 @@ test "an array from before the call is called old beside a value from after it" 
   expect Fact.relate(:items(0), :below, 0).text(layout) == "xs[*] < n"
   expect Fact.relate(:items(0), :below, 2).text(layout) == "old(xs)[*] < r"
 }
+
+test "each order" {
+  (items, orders) = each(
+    ([1, 2, 3], "++--"),
+    ([1, 1, 2], "+---"),
+    ([3, 2, 1], "--++"),
+    ([2, 2, 1], "--+-"),
+    ([1, 3, 2], "----"),
+  )
+  for at, order in Order.all {
+    expect holds_of(:sorted(0, order), [], [copy items[..]]) == (orders[at] == '+')
+  }
+}
+
+test "an array needs two different items to be evidence of an order" {
+  expect is_evidence(:sorted(0, :ascending), [], [[1, 2]])
+  expect not is_evidence(:sorted(0, :ascending), [], [List.filled(each(0..3), 7)])
+}
+
+test "a permutation keeps how many there are of each item" {
+  expect holds_of(:permutation(0, 1), [], [[1, 2, 1], [2, 1, 1]])
+  expect not holds_of(:permutation(0, 1), [], [[1, 2, 1], [2, 2, 1]])
+  expect not holds_of(:permutation(0, 1), [], [[1, 1], [1]])
+}

@@ -1,6 +1,6 @@
 // The first look at one function's calls. It fits the numbers in each kind of fact, and proposes
 // candidates for the sieve.
-import ./facts { Fact, Subject }
+import ./facts { Fact, Order, Subject }
 import ./groups { Groups }
 import ./linear_fit { LinearFit }
 import ./observation { Layout, Observation }
@@ -11,6 +11,7 @@ pub type Survey {
   pub readonly layout: Layout,
   pub readonly calls: Int = 0,
   word_groups: Groups,
+  array_groups: Groups,
   word_spreads: List<Spread>,
   item_spreads: List<Spread>,
   linear_fit: LinearFit = LinearFit(),
@@ -22,6 +23,7 @@ pub fn Survey.new(take layout: Layout) -> Survey {
   Survey {
     layout,
     word_groups: Groups(word_count),
+    array_groups: Groups(array_count),
     word_spreads: List.filled(word_count, Spread()),
     item_spreads: List.filled(array_count, Spread()),
   }
@@ -32,6 +34,7 @@ pub fn Survey.observe(edit self, observation: Observation) {
   @calls += 1
   @linear_fit.observe(observation.words)
   @word_groups.observe(observation.words)
+  @array_groups.observe(observation.arrays)
   for word, value in observation.words { @word_spreads[word].add(value) }
   for array, items in observation.arrays {
     edit spread = @item_spreads[array]
@@ -90,6 +93,10 @@ fn Survey.propose_for_word(self, word: Size) -> List<Fact> {
 }
 
 fn Survey.propose_for_array(self, array: Size) -> List<Fact> {
+  if not @array_groups.is_leader(array) {
+    return [:same_items(array, @array_groups.leader_of(array))]
+  }
+
   subject = Subject.items(array)
   spread = @item_spreads[array]
   var proposals = spread.propose(subject)
@@ -97,7 +104,12 @@ fn Survey.propose_for_array(self, array: Size) -> List<Fact> {
 
   for word in @varying_leaders() {
     for order in orders { proposals.push(:relate(subject, order, word)) }
-    proposals.push(:relate(subject, :equal, word))
+    proposals.extend([:relate(subject, :equal, word), :contains(array, word)])
+  }
+
+  for order in Order.all { proposals.push(:sorted(array, order)) }
+  for other in 0..array {
+    if @array_groups.is_leader(other) { proposals.push(:permutation(array, other)) }
   }
 
   proposals

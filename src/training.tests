@@ -44,3 +44,16 @@ test "a line through a few points is withheld, however often they come" {
   function = "func f(n, other) -> r;r = n * n;return r"
   expect learned(function, "n = i % 2;n = n + 1;f(n, i)", "r ==").is_empty()
 }
+
+test "an array that's left alone is only said to be that" {
+  expect learned("func f(xs[])", "j = i + 1;xs = [i, j];f(xs)")
+    == ["size(xs) == 2", "xs[*] >= 0", "xs is sorted, with no repeats", "xs == old(xs)"]
+}
+
+test "an array that's changed has facts of its own" {
+  swap = "func f(xs[]) -> r;r = xs[0];last = xs[1];xs[0] = last;xs[1] = r;return r"
+  found = learned(swap, "j = i + 1;xs = [i, j];f(xs)")
+  expect found.has("xs is a permutation of old(xs)") and found.has("r is in old(xs)")
+  expect found.has("xs is sorted in reverse, with no repeats")
+  expect not found.has("xs == old(xs)")
+}
