@@ -3,6 +3,7 @@ import cli
 import io
 import system
 import ./assembler
+import ./breaches
 import ./machine { Limits }
 import ./observation { Layout }
 import ./program { Program, Routine }
@@ -20,7 +21,9 @@ data Options {
 }
 
 type Command =
-  | infer(file: cli.File)              // print the facts that held in the passing tests
+  | infer(file: cli.File)  // print the facts that held in the passing tests
+  // show the facts that each failing test breaks, or one test
+  | explain(file: cli.File, test: Text?)
   | test(file: cli.File)               // say which tests pass
   | trace(file: cli.File, test: Text)  // print the values at each entry and exit in one test
 
@@ -47,11 +50,12 @@ fn main() -> u8 {
   if all_passed { 0 } else { test_failed }
 }
 
-// Returns whether every test that ran passed.
+// Returns whether every test that the command reports on passed.
 fn run(options: Options) -> Bool {
   limits = Limits { steps: options.max_steps, memory: options.max_memory }
   match options.command {
     :infer(file) => infer(load(file), limits, options.min_support)
+    :explain(file, name) => explain(load(file), name, limits, options.min_support)
     :test(file) => run_tests(load(file), limits)
     :trace(file, name) => trace_test(load(file), name, limits)
   }
@@ -68,6 +72,29 @@ fn infer(program: Program, limits: Limits, min_support: MinSupport) -> Bool {
   learned = training.train(program, program.tests, limits, min_support)
   io.write_stdout(report.training(learned))
   learned.failures.is_empty()
+}
+
+// A test that's named is left out of training even if it passes, or it could break nothing.
+fn explain(program: Program, named: Text?, limits: Limits, min_support: MinSupport) -> Bool {
+  if named is some(name) { _ = find_test(program, name) }
+  others = program.tests.filter(test => test.signature.name != named)
+  learned = training.train(program, others, limits, min_support)
+  names: List<Text> = if named is some(name) {
+    [name]
+  } else {
+    learned.failures.map(test => test.name)
+  }
+
+  if names.is_empty() { io.write_stdout("No test fails.\n") }
+
+  var all_passed = true
+  for name in names {
+    found = breaches.explain(program, find_test(program, name), limits, learned.summaries)
+    if found.fault is not none { all_passed = false }
+    io.write_stdout(report.explanation(name, found, learned.summaries))
+  }
+
+  all_passed
 }
 
 fn run_tests(program: Program, limits: Limits) -> Bool {

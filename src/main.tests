@@ -113,3 +113,63 @@ test "a weaker bound is printed in place of one that's withheld" with scenarios 
       == "f(n): 3 calls\n  on entry\n    3  n >= 1\n"
   })
 }
+
+test "explain shows the facts that a failing test breaks, in the order that it broke them"
+    with scenarios {
+  with_tool(() => {
+    stdout = """
+      {search_failure}  find, on entry: items is sorted
+          support 191, broken by 1 call, first at line 67: key = 35, items = [35, 20, 30, 40]
+        find, on exit: index >= 0
+          support 200, broken by 1 call, first at line 67: key = 35, index = -1, old(items) = [35, 20, 30, 40], items = [35, 20, 30, 40]
+
+      """
+    expect run_command("explain search.asm") == CommandResult { exit_code: 1, stdout }
+    expect run_command("explain layout.asm") == CommandResult { stdout: "No test fails.\n" }
+    expect run_command("explain layout.asm x").exit_code == 2
+  })
+}
+
+const held_out = """
+  func f(n, xs[])
+    x = 1 / n
+  end
+  test usual
+    xs = array(22)
+    f(1, xs)
+  end
+  test unusual
+    xs = array(22)
+    f(2, xs)
+    f(3, xs)
+  end
+  test crashes
+    xs = array(22)
+    f(0, xs)
+  end
+  test unrelated
+    assert 0 == 1
+  end
+  """
+
+test "explain checks a call that never returns, and a passing test that's named" with scenarios {
+  with_tool(() => {
+    write_file("f.asm", held_out)
+    xs = "xs = {List.filled(20, 0)} and 2 more"
+    expect run_command("explain f.asm --min-support 1").stdout == """
+      crashes fails at line 2: division by zero
+        f, on entry: n >= 1
+          support 3, broken by 1 call, first at line 15: n = 0, {xs}
+      unrelated fails at line 18: assertion failed: 0 == 1
+        It breaks none of the facts.
+
+      """
+    stdout = """
+      unusual passes
+        f, on entry: n == 1
+          support 1, broken by 2 calls, first at line 10: n = 2, {xs}
+
+      """
+    expect run_command("explain f.asm unusual --min-support 1") == CommandResult { stdout }
+  })
+}

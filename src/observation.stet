@@ -42,13 +42,25 @@ pub fn Layout.array_name(self, array: Size, point: Point) -> Text {
 }
 
 // Lists the values, as in "key = 3, items = [1, 3]".
-pub fn Layout.describe(self, observation: Observation, point: Point) -> Text {
+pub fn Layout.describe(
+  self,
+  observation: Observation,
+  point: Point,
+  max_items: Size? = none,
+) -> Text {
   var parts = List<Text>()
   for word, value in observation.words {
     if not @is_size(word) { parts.push("{@word_name(word)} = {value}") }
   }
 
-  for array, items in observation.arrays { parts.push("{@array_name(array, point)} = {items}") }
+  for array, items in observation.arrays {
+    parts.push("{@array_name(array, point)} = {list_text(items, max_items)}")
+  }
 
   parts.join(", ")
+}
+
+fn list_text(items: [Int], max_items: Size?) -> Text {
+  shown = items.first_items(max_items else items.size)
+  if shown.size == items.size { "{items}" } else { "{shown} and {items.size - shown.size} more" }
 }

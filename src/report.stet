@@ -1,6 +1,8 @@
 // Lays out what the commands print.
+import ./breaches { Explanation }
 import ./machine { Event, Fault }
 import ./observation { Layout, Point }
+import ./sieve { Finding }
 import ./training { Summary, Training }
 
 pub fn outcome(test_name: Str, fault: Fault?) -> Text {
@@ -28,11 +30,25 @@ fn summary(function: Summary) -> Text {
   var text = "{layout.signature.text()}: {function.calls.with_noun("call")}\n"
   width = "{function.calls}".size
   for point in Point.all {
-    findings = function.findings.filter(finding => finding.fact.point(layout) == point)
+    findings = function.findings_at(point)
     if not findings.is_empty() { text.add("  on {point.name}\n") }
     for finding in findings {
       text.add("    {"{finding.support}".pad_start(width)}  {finding.fact.text(layout)}\n")
     }
+  }
+
+  text
+}
+
+pub fn explanation(test_name: Str, found: Explanation, summaries: [Summary]) -> Text {
+  var text = outcome(test_name, found.fault)
+  if found.breaches.is_empty() { text.add("  It breaks none of the facts.\n") }
+  for breach in found.breaches {
+    layout = summaries[breach.function].layout
+    Finding { fact, support } = breach.finding
+    text.add("  {layout.signature.name}, on {fact.point(layout).name}: {fact.text(layout)}\n")
+    text.add("    support {support}, broken by {breach.count.with_noun("call")}, ")
+    text.add("first at line {breach.first_line}: {breach.first_values}\n")
   }
 
   text

@@ -2,7 +2,7 @@
 // check them, so that no observation has to be kept.
 import ./bounds
 import ./machine { Fault, Limits }
-import ./observation { Layout, Observation }
+import ./observation { Layout, Observation, Point }
 import ./program { Program, Routine }
 import ./sieve { Finding, MinSupport, Sieve }
 import ./survey { Survey }
@@ -12,6 +12,10 @@ pub data FailedTest { name: Text, fault: Fault }
 
 // There's a summary for each of the program's functions, in order.
 pub data Training { summaries: List<Summary>, failures: List<FailedTest> }
+
+pub fn Summary.findings_at(self, point: Point) -> List<Finding> {
+  @findings.filter(finding => finding.fact.point(@layout) == point)
+}
 
 pub fn train(
   program: Program,
