@@ -6,19 +6,19 @@ pub data Term { coefficient: Int, word: Size }
 // The terms add up to the constant.
 pub data Equation { terms: List<Term>, constant: i128 }
 
-const split: i128 = 1 << 64
+const low_bits: i128 = (1 << 64) - 1
 
 // A product always fits in an i128, but a sum of several may not. So the high and low halves are
 // added up separately.
 pub fn Equation.holds(self, words: [Int]) -> Bool {
-  var high = -(@constant / split), low = -(@constant % split)
+  var high = -(@constant >> 64), low = -(@constant & low_bits)
   for term in @terms {
     product = i128(term.coefficient) * words[term.word]
-    high += product / split
-    low += product % split
+    high += product >> 64
+    low += product & low_bits
   }
 
-  low % split == 0 and high + low / split == 0
+  (low & low_bits) == 0 and high + (low >> 64) == 0
 }
 
 // Solves for the last term's word, as in "2*mid == low + high - 1".

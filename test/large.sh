@@ -1,0 +1,69 @@
+#!/bin/sh
+# Runs the built program, $PROGRAM, on many calls, on large arrays and on wide functions.
+set -eu
+
+expect_fact() {
+  grep -qxE " *$1" out || { echo "expected '$1', but got: $(head -40 out)"; exit 1; }
+}
+
+cat > calls.asm <<'END'
+func pixel(row, column) -> offset
+  offset = row * 640
+  offset = offset + column
+  return offset
+end
+test many
+  count = 0
+again:
+  row = random(0, 479)
+  column = random(0, 639)
+  pixel(row, column)
+  count = count + 1
+  if count < 10000000 goto again
+end
+END
+"$PROGRAM" infer calls.asm > out
+expect_fact '10000000  offset == 640\*row \+ column'
+expect_fact '[0-9]+  column <= 639'
+
+cat > arrays.asm <<'END'
+func swap_with_first(items[], at)
+  first = items[0]
+  other = items[at]
+  items[0] = other
+  items[at] = first
+end
+test million
+  items = array(1000000)
+  at = 0
+fill:
+  item = at * 8
+  items[at] = item
+  at = at + 1
+  if at < 1000000 goto fill
+  at = 1
+again:
+  swap_with_first(items, at)
+  at = at + 1
+  if at <= 10 goto again
+end
+END
+"$PROGRAM" infer arrays.asm > out
+expect_fact '10  items\[\*\] mod 8 == 0'
+expect_fact '10  items is a permutation of old\(items\)'
+
+# A thousand equal arguments are one group, so they don't make half a million facts.
+{
+  echo "func wide($(seq -s, -f 'p%g' 1 1000))"
+  printf 'end\ntest equal\ni = 0\nagain:\n'
+  echo "wide($(seq -s, 1 1000 | sed 's/[0-9][0-9]*/i/g'))"
+  printf 'i = i + 1\nif i < 5000 goto again\nend\n'
+} > wide.asm
+"$PROGRAM" infer wide.asm > out
+expect_fact '5000  p1000 == p1'
+[ "$(wc -l < out)" = 1002 ]
+
+# The default limit on steps ends a test that loops forever.
+printf 'test spins\nagain:\ngoto again\nend\n' > spin.asm
+if "$PROGRAM" infer spin.asm > out; then exit 1; fi
+expect_fact 'spins fails at line 3: out of steps.*'
