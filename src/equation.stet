@@ -6,13 +6,24 @@ pub data Term { coefficient: Int, word: Size }
 // The terms add up to the constant.
 pub data Equation { terms: List<Term>, constant: i128 }
 
+// A claim's arithmetic is on whole numbers of any size.
+pub spec fn Equation.is_true_of(self, words: [Int]) -> Bool { total(@terms, words) == @constant }
+
+spec fn total(terms: [Term], words: [Int]) -> Int {
+  terms.sum(term => term.coefficient * (words.get(term.word) else 0))
+}
+
 const low_bits: i128 = (1 << 64) - 1
 
 // A product always fits in an i128, but a sum of several may not. So the high and low halves are
 // added up separately.
 pub fn Equation.holds(self, words: [Int]) -> Bool {
+  claim result == @is_true_of(words)
+
   var high = -(@constant >> 64), low = -(@constant & low_bits)
-  for term in @terms {
+  for at, term in @terms {
+    invariant high * (1 << 64) + low == total(@terms[..at], words) - @constant
+
     product = i128(term.coefficient) * words[term.word]
     high += product >> 64
     low += product & low_bits

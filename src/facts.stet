@@ -38,7 +38,60 @@ pub inline fn Subject.values(self, observation: Observation) -> [Int] {
   }
 }
 
+// What each fact means. This and the next two give a value even for a position that the observation
+// doesn't have, where the code would panic.
+pub spec fn Fact.is_true_of(self, seen: Observation) -> Bool {
+  match self {
+    :compare(subject, comparison, number) => every value in values_of(subject, seen) {
+      compares(value, comparison, number)
+    }
+    :congruent(subject, modulus, remainder) => every value in values_of(subject, seen) {
+      value.floor_mod(modulus) == remainder
+    }
+    :power_of_two(subject) => every value in values_of(subject, seen) { value.is_power_of_two() }
+    :relate(subject, comparison, word) => every value in values_of(subject, seen) {
+      compares(value, comparison, word_of(word, seen))
+    }
+    :multiple(word, factor) =>
+      word_of(factor, seen) > 0 and word_of(word, seen) % word_of(factor, seen) == 0
+    :linear(equation) => equation.is_true_of(seen.words)
+    :sorted(array, order) => is_ordered(values_of(:items(array), seen), order)
+    :contains(array, word) => values_of(:items(array), seen).has(word_of(word, seen))
+    :same_items(array, other) => values_of(:items(array), seen) == values_of(:items(other), seen)
+    :permutation(array, other) =>
+      is_permutation(values_of(:items(array), seen), values_of(:items(other), seen))
+  }
+}
+
+spec fn word_of(word: Size, seen: Observation) -> Int { seen.words.get(word) else 0 }
+
+spec fn values_of(subject: Subject, seen: Observation) -> [Int] {
+  match subject {
+    :word(word) => [word_of(word, seen)]
+    :items(array) => if array < seen.arrays.size { seen.arrays[array] } else { [] }
+  }
+}
+
+spec fn compares(left: Int, comparison: Comparison, right: Int) -> Bool {
+  if left < right { return comparison is :below | :at_most | :not_equal }
+  if left > right { return comparison is :above | :at_least | :not_equal }
+  comparison is :equal | :at_most | :at_least
+}
+
+spec fn is_ordered(items: [Int], order: Order) -> Bool {
+  every at in 1..items.size {
+    match order {
+      :ascending => items[at - 1] <= items[at]
+      :strictly_ascending => items[at - 1] < items[at]
+      :descending => items[at - 1] >= items[at]
+      :strictly_descending => items[at - 1] > items[at]
+    }
+  }
+}
+
 pub fn Fact.holds(self, observation: Observation) -> Bool {
+  claim result == @is_true_of(observation)
+
   match self {
     :compare(subject, comparison, number) =>
       subject.values(observation).all(value => comparison.holds(value, number))
