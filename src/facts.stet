@@ -48,7 +48,9 @@ pub spec fn Fact.is_true_of(self, seen: Observation) -> Bool {
     :congruent(subject, modulus, remainder) => every value in values_of(subject, seen) {
       value.floor_mod(modulus) == remainder
     }
-    :power_of_two(subject) => every value in values_of(subject, seen) { value.is_power_of_two() }
+    :power_of_two(subject) => every value in values_of(subject, seen) {
+      0 < value <= Int.max_value() and value.is_power_of_two()
+    }
     :relate(subject, comparison, word) => every value in values_of(subject, seen) {
       compares(value, comparison, word_of(word, seen))
     }

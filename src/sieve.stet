@@ -15,12 +15,30 @@ data Candidate {
   cases: Set<List<Int>> = Set(),
 }
 
-pub type Sieve { min_support: MinSupport, candidates: List<Candidate> }
+pub type Sieve {
+  pub readonly min_support: MinSupport,
+  candidates: List<Candidate>,
+  pub readonly proposed: ProofOnly<List<Fact>>,
+  pub readonly history: ProofOnly<List<Observation>> = proof_only([]),
+}
+  // The candidates are the proposals that have met no counterexample.
+  claim every candidate in @candidates { always_held(candidate.fact, @history) }
+  claim every fact in @proposed {
+    if always_held(fact, @history) {
+      any candidate in @candidates { candidate.fact == fact }
+    }
+  }
+
+pub spec fn always_held(fact: Fact, history: [Observation]) -> Bool {
+  every seen in history { fact.is_true_of(seen) }
+}
 
 pub fn Sieve.new(proposals: [Fact], min_support: MinSupport) -> Sieve {
+  claim result.proposed == proposals, result.history.is_empty(), result.min_support == min_support
+
   candidates =
     proposals.map(fact => Candidate { fact, missing_cases: cases_needed(fact, min_support) })
-  Sieve { min_support, candidates }
+  Sieve { min_support, candidates, proposed: proof_only(proposals) }
 }
 
 fn cases_needed(fact: Fact, min_support: MinSupport) -> i128 {
@@ -28,6 +46,9 @@ fn cases_needed(fact: Fact, min_support: MinSupport) -> i128 {
 }
 
 pub fn Sieve.observe(edit self, observation: Observation) {
+  claim @history == old @history + [observation], @proposed == old @proposed
+
+  @history = proof_only(@history + [observation])
   @candidates.retain(candidate => candidate.fact.holds(observation))
   for edit candidate in @candidates { candidate.count(observation) }
 }
@@ -43,6 +64,14 @@ fn Candidate.count(edit self, observation: Observation) {
 
 // The survivors that were seen often enough.
 pub fn Sieve.findings(self) -> List<Finding> {
+  claim every finding in result { always_held(finding.fact, @history) }
+  claim every finding in result { finding.support >= @min_support }
+  claim every candidate in @candidates {
+    if candidate.support >= @min_support and candidate.missing_cases == 0 {
+      any finding in result { finding.fact == candidate.fact }
+    }
+  }
+
   @candidates
     .filter(candidate => candidate.support >= @min_support and candidate.missing_cases == 0)
     .map(candidate => Finding { fact: candidate.fact, support: candidate.support })
