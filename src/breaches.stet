@@ -50,6 +50,8 @@ pub fn explain(
 }
 
 fn broken_by(observation: Observation, findings: [Finding]) -> List<Finding> {
+  claim result == findings.filter(finding => not finding.fact.is_true_of(observation))
+
   findings.filter(finding => not finding.fact.holds(observation))
 }
 

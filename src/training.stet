@@ -23,6 +23,10 @@ pub fn train(
   limits: Limits,
   min_support: MinSupport,
 ) -> Training {
+  claim every summary in result.summaries, finding in summary.findings {
+    finding.support >= min_support
+  }
+
   var surveys = new_surveys(program), passing = List<Routine>(), failures = List<FailedTest>()
   for test in tests {
     match watch_calls(program, test, limits, (function, call) => surveys[function].observe(call)) {
