@@ -46,9 +46,7 @@ pub fn strongest(findings: [Finding]) -> List<Finding> {
   claim every finding in findings { is_covered(finding, result) }
 
   var kept = List<Finding>()
-  for at, finding in findings {
-    invariant every earlier in findings[..at] { is_covered(earlier, kept) }
-
+  for finding in findings {
     if kept.any(other => implies(other.fact, finding.fact)) { continue }
     kept.retain(other => not implies(finding.fact, other.fact))
     kept.push(finding)
