@@ -52,6 +52,8 @@ fn read_blocks(source: Str) -> List<Block> {
       line.finish()
       blocks[blocks.size - 1].last_line = line.number
       is_open = false
+    } else if line.eat_keyword("func") or line.eat_keyword("test") {
+      break
     } else {
       blocks[blocks.size - 1].body.push(line)
     }

@@ -39,6 +39,7 @@ test "a mistake in the outline names its line" {
   expect error_in("") == "none"
   expect error_in("x = 1") == "1: expected 'func' or 'test'"
   expect error_in("\ntest t\nx = 1") == "2: 't' has no 'end'"
+  expect error_in("func f()\ntest t\nend") == "1: 'f' has no 'end'"
   expect error_in("test t\nend\ntest t\nend") == "3: 't' is defined twice"
   expect error_in("func f()\nend\nfunc f()\nend") == "3: 'f' is defined twice"
   expect error_in("func f()\nend\ntest f\nend") == "none"
