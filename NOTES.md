@@ -17,3 +17,20 @@
 5. A candidate is dropped only for a real counterexample.
 6. For a failing run, I'm shown every printed fact that it breaks, and no other.
 7. A program that crashes, loops or recurses forever fails its own test, and the command carries on.
+
+## Other rules that a user would notice
+- A value that never changed is printed as a constant, and isn't compared with other values. An array
+  whose items were all one number gets no facts about its order or its contents beyond that.
+- A fact that mentions only arguments is printed on entry, and isn't repeated on exit.
+- `size(a) >= 0` is never printed.
+- Only the largest modulus that fits a value is printed.
+- Each linear equation gives one value in terms of the values before it, with the result last.
+  Equations that follow from those aren't printed, and nor is one that needs a coefficient of more than
+  64 bits or a constant of more than 128.
+- A bound is left out only for one other bound on the same value. One that follows from several facts
+  together, or from an equation, is still printed.
+- A step is one instruction, or one word of memory that a test takes. A call takes memory for its
+  registers and for two copies of each array that it's passed, under every command.
+- A register whose assignment was jumped over holds 0, or an empty array.
+- A function can't replace or return an array, and reaching its `end` without its result fails the test.
+- `explain` shows the first 20 items of an array, and `trace` shows them all.
