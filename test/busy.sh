@@ -1,0 +1,13 @@
+#!/bin/sh
+# Runs the built program, $PROGRAM, on the load that it's tuned on. busy.expected was printed by the
+# first, plain version of the command.
+set -eu
+here=$(dirname "$0")
+
+for command in infer explain; do
+  code=0
+  "$PROGRAM" $command "$here/../examples/busy.asm" >> out || code=$?
+  [ $code = 1 ] || { echo "$command: expected exit code 1, but got $code"; exit 1; }
+done
+
+diff "$here/busy.expected" out
