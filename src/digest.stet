@@ -1,0 +1,123 @@
+// What the facts ask about an array's items, kept up to date at a fixed cost for each write.
+import ./outcomes { Outcomes }
+import ./scans
+
+pub data Digest {
+  size: Size = 0,
+  low: Int = Int.max_value(),
+  high: Int = Int.min_value(),
+  step: u64 = 0,  // the greatest common divisor of the items' differences
+  has_zero: Bool = false,
+  has_unit: Bool = false,  // 1 or -1
+  is_all_powers: Bool = true,
+  neighbors: Outcomes = Outcomes {},  // how each item compares with the next
+  do_ends_differ: Bool = false,
+}
+
+// Two words can be further apart than an Int can say.
+pub inline fn distance(first: Int, second: Int) -> u64 {
+  u64.wrap(max(first, second) -% min(first, second))
+}
+
+// The greatest common divisor, with a shortcut for the usual cases.
+pub inline fn common_step(step: u64, gap: u64) -> u64 {
+  if step == 1 or gap == 0 or (step != 0 and gap % step == 0) { step } else { step.gcd(gap) }
+}
+
+// Counts the items of each kind. A write can take away the last item at `low` or `high`, or the
+// one that made `step` small. So those three are only bounds, which `digest` makes exact again.
+pub type Census {
+  low: Int = Int.max_value(),
+  at_low: Int = 0,
+  high: Int = Int.min_value(),
+  at_high: Int = 0,
+  step: u64 = 1,
+  zeros: Int = 0,
+  units: Int = 0,
+  powers: Int = 0,
+  rises: Int = 0,
+  falls: Int = 0,
+}
+
+pub simd fn Census.of(items: [Int]) -> Census {
+  var zeros = 0, units = 0, powers = 0, rises = 0, falls = 0
+  for item in items {
+    zeros += Int(item == 0)
+    units += Int(is_unit(item))
+    powers += Int(is_power(item))
+  }
+
+  for at in 1..items.size {
+    rises += Int(items[at - 1] < items[at])
+    falls += Int(items[at - 1] > items[at])
+  }
+
+  Census { zeros, units, powers, rises, falls }
+}
+
+pub inline fn is_unit(value: Int) -> Bool { (value == 1) | (value == -1) }
+pub inline fn is_power(value: Int) -> Bool { (value > 0) & (value & (value -% 1) == 0) }
+
+// Call this just before `value` is written to `items[at]`.
+pub fn Census.replace(edit self, items: [Int], at: Size, value: Int) {
+  before = items[at]
+  @step = common_step(@step, distance(before, value))
+  @zeros += Int(value == 0) - Int(before == 0)
+  @units += Int(is_unit(value)) - Int(is_unit(before))
+  @powers += Int(is_power(value)) - Int(is_power(before))
+
+  if items.get(at - 1) is some(left) {
+    @rises += Int(left < value) - Int(left < before)
+    @falls += Int(left > value) - Int(left > before)
+  }
+
+  if items.get(at + 1) is some(right) {
+    @rises += Int(value < right) - Int(before < right)
+    @falls += Int(value > right) - Int(before > right)
+  }
+
+  @at_low += Int(value == @low) - Int(before == @low)
+  @at_high += Int(value == @high) - Int(before == @high)
+  if value < @low { (@low, @at_low) = (value, 1) }
+  if value > @high { (@high, @at_high) = (value, 1) }
+}
+
+// A new census needs a digest before its first `replace`.
+pub fn Census.digest(edit self, items: [Int]) -> Digest {
+  if items.is_empty() { return Digest {} }
+  if @at_low == 0 or @at_high == 0 { @find_extremes(items) }
+  @find_step(items)
+
+  Digest {
+    size: items.size,
+    low: @low,
+    high: @high,
+    step: @step,
+    has_zero: @zeros > 0,
+    has_unit: @units > 0,
+    is_all_powers: @powers == items.size,
+    neighbors: Outcomes {
+      less: @rises > 0,
+      equal: @rises + @falls < items.size - 1,
+      greater: @falls > 0,
+    },
+    do_ends_differ: items[0] != items[items.size - 1],
+  }
+}
+
+fn Census.find_extremes(edit self, items: [Int]) {
+  (@low, @high) = scans.extremes(items)
+  @at_low = scans.count_between(items, @low, @low)
+  @at_high = scans.count_between(items, @high, @high)
+}
+
+// The real step is a multiple of the one that's kept, so the search can stop when it reaches that.
+fn Census.find_step(edit self, items: [Int]) {
+  var step = distance(@low, @high)
+  for item in items {
+    if step == @step or step == 0 { break }
+    step = common_step(step, distance(@low, item))
+  }
+
+  @step = step
+}

@@ -1,0 +1,44 @@
+// Vector loops over a list of words.
+
+// The words in the widest vector. Loops over rows of this size also get a version for AVX-512.
+const width = 8
+
+// The least and the greatest.
+pub simd fn extremes(values: [Int]) -> (Int, Int) {
+  var lows = [Int.max_value(); width], highs = [Int.min_value(); width], at: Size = 0
+  while at + width <= values.size {
+    for k in 0..width {
+      lows[k] = min(lows[k], values[at + k])
+      highs[k] = max(highs[k], values[at + k])
+    }
+
+    at += width
+  }
+
+  var low = Int.max_value(), high = Int.min_value()
+  for k in 0..width { (low, high) = (min(low, lows[k]), max(high, highs[k])) }
+  for value in values[at..] { (low, high) = (min(low, value), max(high, value)) }
+  (low, high)
+}
+
+// How many of the positions below `size` pass the test. Call it from a `simd fn`.
+pub inline fn count(size: Size, passes: fn(Size) -> Bool) -> Int {
+  var counts = [0; width], at: Size = 0
+  while at + width <= size {
+    for k in 0..width { counts[k] +%= Int(passes(at + k)) }
+    at += width
+  }
+
+  var total = 0
+  for k in 0..width { total +%= counts[k] }
+  for rest in at..size { total += Int(passes(rest)) }
+  total
+}
+
+// How many are from `low` to `high`.
+pub simd fn count_between(values: [Int], low: Int, high: Int) -> Int {
+  require low <= high
+
+  span = u64.wrap(high -% low)
+  count(values.size, at => u64.wrap(values[at] -% low) <= span)
+}
