@@ -42,3 +42,11 @@ pub simd fn count_between(values: [Int], low: Int, high: Int) -> Int {
   span = u64.wrap(high -% low)
   count(values.size, at => u64.wrap(values[at] -% low) <= span)
 }
+
+pub simd fn has(values: [Int], value: Int) -> Bool {
+  for block in values.chunks(256) {
+    if count(block.size, at => block[at] == value) > 0 { return true }
+  }
+
+  false
+}

@@ -1,0 +1,184 @@
+// The machine's arrays. Watching one at a call's entry and exit usually costs time only for the
+// writes in between, since it logs those in place of being copied.
+import ./digest { Census, Digest }
+import ./scans
+
+data Write { at: Size, before: Int, after: Int }
+
+// The array as a call that's still running was given it.
+data Version {
+  digest: Digest,
+  first_write: Size,         // undoing the log from here on gives the items,
+  items: List<Int>? = none,  // unless the log grew so long that they were copied instead
+}
+
+pub type Array {
+  pub readonly items: List<Int> = [],
+  last_used: Size = 0,     // where the program last read or wrote, which is a good place to search
+  census: Census? = none,  // none if it's cheaper to count afresh
+  digest: Digest = Digest {},
+  writes_since_digest: Size = 0,
+  versions: List<Version> = [],  // oldest first, and those that were copied come first
+  log: List<Write> = [],
+}
+
+pub fn Array.new(take items: List<Int>) -> Array { Array { items } }
+
+pub inline fn Array.load(edit self, at: Size) -> Int {
+  @last_used = at
+  @items[at]
+}
+
+pub inline fn Array.store(edit self, at: Size, value: Int) {
+  @last_used = at
+  if @census is not none and @items[at] != value { @note_write(at, value) }
+  @items[at] = value
+}
+
+// Following this many writes costs about as much as going through all the items.
+fn Array.patience(self) -> Size { @items.size / 16 + 8 }
+
+fn Array.note_write(edit self, at: Size, value: Int) {
+  if @writes_since_digest >= @patience() {
+    @copy_versions()
+    @census = none
+    return
+  }
+
+  @writes_since_digest += 1
+  if edit @census is some(census) { census.replace(@items, at, value) }
+  if @log.size >= @patience() { @copy_versions() }
+  if @needs_log() { @log.push(Write { at, before: @items[at], after: value }) }
+}
+
+fn Array.needs_log(self) -> Bool { @versions.last() is some(newest) and newest.items is none }
+
+fn Array.copy_versions(edit self) {
+  for at in reverse 0..@versions.size {
+    edit version = @versions[at]
+    if version.items is not none { break }
+    version.items = undone(@items, @log[version.first_write..])
+  }
+
+  @log.clear()
+}
+
+fn undone(items: [Int], writes: [Write]) -> List<Int> {
+  var earlier = copy items
+  for write in reverse writes { earlier[write.at] = write.before }
+  earlier
+}
+
+// Brings the digest up to date, as a view of the present items needs.
+pub fn Array.settle(edit self) {
+  if @census is none { @census = Census.of(@items) } else if @writes_since_digest == 0 { return }
+
+  if edit @census is some(census) { @digest = census.digest(@items) }
+  @writes_since_digest = 0
+}
+
+// Remembers the items as they are now, until `close_version`.
+pub fn Array.open_version(edit self) {
+  @settle()
+  @versions.push(Version { digest: @digest, first_write: @log.size })
+}
+
+pub fn Array.close_version(edit self) {
+  _ = @versions.pop()
+  if not @needs_log() { @log.clear() }
+}
+
+// An array at the entry of the innermost call that has it, or at present.
+pub type View { array: read Array, id: Size, is_old: Bool }
+
+// Views of one array have the same id.
+pub fn Array.view(self, id: Size, is_old: Bool) -> View { View { array: self, id, is_old } }
+
+fn View.version(self) -> read Version { @array.versions[@array.versions.size - 1] }
+
+pub fn View.digest(self) -> read Digest {
+  if @is_old { @version().digest } else { @array.digest }
+}
+
+// The writes since the call's entry, if the log still has them.
+fn View.writes(self) -> [Write]? {
+  version = @version()
+  if version.items is none { @array.log[version.first_write..] } else { none }
+}
+
+// This has to copy the items of an old view, if they've changed since.
+pub fn View.with_items<T: Owned>(self, use: fn([Int]) -> T) -> T {
+  if not @is_old { return use(@array.items) }
+  if @version().items is some(items) { return use(items) }
+  writes = @array.log[@version().first_write..]
+  if writes.is_empty() { use(@array.items) } else { use(undone(@array.items, writes)) }
+}
+
+pub fn View.has(self, value: Int) -> Bool {
+  digest = @digest()
+  if value <= digest.low or value >= digest.high {
+    return digest.size > 0 and (value == digest.low or value == digest.high)
+  }
+
+  writes = @writes() else {
+    return if @is_old {
+      @with_items(items => search(items, digest, value))
+    } else {
+      @array.has(value)
+    }
+  }
+
+  gain = writes.sum(write => Int(write.after == value) - Int(write.before == value))
+  if not @is_old { return gain > 0 or @array.has(value) }
+  if gain > 0 {
+    return scans.count_between(@array.items, value, value) > gain
+  }
+
+  gain < 0 or @array.has(value)
+}
+
+fn Array.has(self, value: Int) -> Bool {
+  @items[@last_used] == value or search(@items, @digest, value)
+}
+
+fn search(items: [Int], digest: Digest, value: Int) -> Bool {
+  if digest.neighbors.greater { return scans.has(items, value) }
+  items.get(items.partition_point(item => item < value)) == value
+}
+
+pub fn View.has_same_items(self, other: View) -> Bool {
+  if @id == other.id {
+    if @is_old == other.is_old { return true }
+    if @writes() is some(writes) { return do_cancel(writes, @array.items) }
+  }
+
+  @digest() == other.digest() and @with_items(items => other.with_items(others => items == others))
+}
+
+// Whether each item that was written is back to what it was before the first write to it.
+fn do_cancel(writes: [Write], items: [Int]) -> Bool {
+  first = writes.first() else return true
+  if items[first.at] != first.before { return false }
+
+  var seen = Set<Size>()
+  writes.all(write => not seen.add(write.at) or items[write.at] == write.before)
+}
+
+pub fn View.is_permutation_of(self, other: View) -> Bool {
+  if @id == other.id {
+    if @is_old == other.is_old { return true }
+    if @writes() is some(writes) {
+      return are_rearranged(writes.map(write => write.before), writes.map(write => write.after))
+    }
+  }
+
+  @digest().size == other.digest().size and are_rearranged(@copy_items(), other.copy_items())
+}
+
+pub fn View.copy_items(self) -> List<Int> { @with_items(items => copy items) }
+
+fn are_rearranged(take first: List<Int>, take second: List<Int>) -> Bool {
+  first.sort_by_int(item => item)
+  second.sort_by_int(item => item)
+  first == second
+}

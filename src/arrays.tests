@@ -1,0 +1,47 @@
+import random
+import ./digest
+
+// Checks every question about the innermost call's two views, against plain copies.
+fn check_views(array: Array, before: [Int], now: [Int]) {
+  (old_view, new_view) = (array.view(0, true), array.view(0, false))
+  for (view, items) in [(old_view, before), (new_view, now)] {
+    expect view.copy_items() == items and view.digest() == digest.plain_digest(items)
+    for value in -1..=7 { expect view.has(value) == items.has(value) }
+  }
+
+  // With another id, it's taken for a different array, which gives the same answers more slowly.
+  for other in [new_view, array.view(1, false)] {
+    expect old_view.has_same_items(other) == (before == now)
+    expect old_view.is_permutation_of(other) == (before.sorted() == now.sorted())
+  }
+}
+
+test "an array remembers each open call's items, through short and long runs of writes" (
+  seed: u32,
+  size: u8,
+) {
+  var rng = random.new(seed), items = List.filled_by(size % 12, _ => rng.below(7))
+  if rng.chance(0.3) { items.sort() }
+  var array = Array(items), entries = List<List<Int>>()
+  for _ in 0..60 {
+    match rng.below(4) {
+      0 => {
+        array.open_version()
+        entries.push(items)
+      }
+      1 => if entries.pop() is some(before) {
+        array.settle()
+        check_views(array, before, items)
+        array.close_version()
+      }
+      else => if not items.is_empty() {
+        for _ in 0..(if rng.chance(0.1) { 12 } else { 1 }) {
+          (i, j) = (rng.below(items.size), rng.below(items.size))
+          if rng.chance(0.7) { items.swap(i, j) } else { items[i] = rng.below(7) }
+          array.store(i, items[i])
+          array.store(j, items[j])
+        }
+      }
+    }
+  }
+}
