@@ -1,4 +1,5 @@
 // Turns source text into a Program. It checks names and kinds, so that the machine needn't.
+import ./ops
 import ./program {
   Comparison, Condition, Instruction, Kind, Operator, Parameter, Program, Register, Routine,
   Signature,
@@ -105,6 +106,7 @@ fn assemble_block(take block: Block, callees: Map<Text, Callee>) -> Routine {
     builder.routine.labels.push(position)
   }
 
+  builder.routine.ops = ops.of(builder.routine)
   builder.routine
 }
 

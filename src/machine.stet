@@ -2,8 +2,9 @@
 // so running it again makes the same calls.
 import fnv
 import random
+import ./arrays { Array, View }
 import ./observation { Observation, Point }
-import ./program { Condition, Instruction, Operator, Program, Register, Routine }
+import ./program { Condition, Program, Register, Routine }
 
 // No list can be larger than this.
 pub type WordCount = Int where 1 <= it <= 1 << 48
@@ -17,6 +18,9 @@ pub data Fault { line: Int, reason: Text }
 // A function has been entered, or is about to return. `line` is where it was called.
 pub data Event { function: Size, point: Point, line: Int, observation: Observation }
 
+// The same, with views of the arrays in place of copies.
+pub data Call { function: Size, point: Point, line: Int, words: [Int], arrays: [View] }
+
 // The words of memory that keep track of one call, and of one array.
 const call_overhead = 10
 const array_overhead = 3
@@ -26,78 +30,80 @@ data Trap { reason: Text }
 
 // A call in progress.
 data Activation {
-  function: Size?,              // none for the test itself
-  base: Size,                   // where its frame starts in `registers`
-  first_array: Size,            // where its own arrays start in `arrays`
-  first_saved_word: Size = 0,   // where its observation starts in `saved_words`
-  first_saved_array: Size = 0,  // and in `saved_arrays`
-  position: Size = 0,           // the instruction that it's running
+  routine: read Routine,
+  function: Size,      // which means nothing for the test itself
+  base: Size,          // where its frame starts in `registers`
+  position: Size = 0,  // the instruction that it's running
 }
 
 // An array's register holds its position in `arrays`. An array can only be passed down to a callee,
-// so it can be freed when the call that made it returns.
+// so it can be freed when the call that made it returns. In `registers`, each frame is followed by
+// the words of its call's observation.
 type Machine {
   program: read Program,
-  test: read Routine,
   rng: random.Rng,
   steps_left: Int,
   memory_left: Int,
-  registers: List<Int> = [],
-  arrays: List<List<Int>> = [],
-  saved_words: List<Int> = [],
-  saved_arrays: List<List<Int>> = [],
-  current: Activation = Activation { function: none, base: 0, first_array: 0 },
+  current: Activation,
   callers: List<Activation> = [],
+  registers: List<Int> = [],
+  arrays: List<Array> = [],
 }
 
-// Returns none if the test passes. The copies that observations need count toward the limits,
-// whether or not `watch` looks at them, so that watching a test can't change how it ends.
+// Returns none if the test passes. Copies of the arrays in each observation count toward the
+// limits, whether or not they're made, so that watching a test can't change how it ends.
 pub fn run<E>(program: Program, test: Routine, limits: Limits, watch: fn(Event) fails E) -> Fault? {
-  rng = random.new(fnv.hash_64(test.signature.name))
-  var machine = Machine { program, test, rng, steps_left: limits.steps, memory_left: limits.memory }
+  run_without_copies(program, test, limits, call => {
+    copies = call.arrays.map(view => view.copy_items())
+    observation = Observation { words: call.words, arrays: copies }
+    watch(Event { function: call.function, point: call.point, line: call.line, observation })
+  })
+}
+
+pub fn run_without_copies<E>(
+  program: Program,
+  test: Routine,
+  limits: Limits,
+  watch: fn(Call) fails E,
+) -> Fault? {
+  var machine = Machine {
+    program,
+    rng: random.new(fnv.hash_64(test.signature.name)),
+    steps_left: limits.steps,
+    memory_left: limits.memory,
+    current: Activation { routine: test, function: 0, base: 0 },
+  }
+
   machine.run(watch) catch Trap(trap) {
-    routine = routine_of(machine.current, program, test)
-    return Fault { line: routine.lines[machine.current.position], reason: trap.reason }
+    return Fault { line: machine.current.line(), reason: trap.reason }
   }
 
   none
 }
 
-fn routine_of(activation: Activation, program: Program, test: Routine) -> read Routine {
-  if activation.function is some(index) { program.functions[index] } else { test }
-}
+fn Activation.line(self) -> Int { @routine.lines[@position] }
 
-fn Machine.run<E>(edit self, watch: fn(Event) fails E) {
-  program = @program
-  test = @test
-  @open_frame(test)
+fn Machine.run<E>(edit self, watch: fn(Call) fails E) {
+  @open_frame(@current.routine, 0)
   loop {
-    routine = routine_of(@current, program, test)
-    @run_simple_instructions(routine)
+    routine = @current.routine
+    @run_ops(routine)
     match routine.code[@current.position] {
       :call(_, function, arguments) => {
-        line = routine.lines[@current.position]
-        @enter(function, program.functions[function], arguments)
-        watch(Event { function, point: :entry, line, observation: @observation() })
+        @enter(function, arguments)
+        @show(:entry, watch)
       }
       :leave(value) => {
-        result = value.map(register => @word(register))
-        if result is none and routine.signature.result_name is not none {
+        if value is none and routine.signature.result_name is not none {
           fail Trap { reason: "'{routine.signature.name}' ended without a result" }
         }
 
-        function = @current.function else return
-        caller = @callers.pop() else panic("a function has a caller")
-        calling_routine = routine_of(caller, program, test)
-        line = calling_routine.lines[caller.position]
-        if result is some(word) { @saved_words.push(word) }
-        for at, parameter in routine.signature.parameters {
-          if parameter.kind is :array { @save_array(@word(u32(at))) }
-        }
-
-        watch(Event { function, point: :exit, line, observation: @observation() })
-        @close_frame(routine)
-        @resume(caller, calling_routine, result)
+        if @callers.is_empty() { return }
+        result = if value is some(register) { @word(register) } else { 0 }
+        @registers[@current.base + frame_size(routine) - 1] = result
+        @settle_arrays()
+        @show(:exit, watch)
+        @leave(result)
       }
       :new_array(array, size) => @replace_array(array, @word(size), (edit _) => {})
       :list_array(array, items) => {
@@ -110,61 +116,89 @@ fn Machine.run<E>(edit self, watch: fn(Event) fails E) {
 }
 
 // The inner loop. It stops at the first instruction that takes or frees memory.
-fn Machine.run_simple_instructions(edit self, routine: Routine) {
+inline fn Machine.run_ops(edit self, routine: Routine) {
   edit frame = @registers[@current.base..]
+  ops = routine.ops[..]
+  var position = @current.position, steps_left = @steps_left
   loop {
-    if @steps_left <= 0 { fail out_of_steps() }
-    @steps_left -= 1
+    @current.position = position
+    if steps_left <= 0 { fail out_of_steps() }
+    steps_left -= 1
+    op = ops[position]
+    position += 1
 
-    var next = @current.position + 1
-    match routine.code[@current.position] {
+    match op {
       :move(to, source) => frame[to] = frame[source]
-      :compute(to, left, operator, right) =>
-        frame[to] = compute(frame[left], operator, frame[right])
+      :add(to, left, right) => frame[to] = frame[left] +% frame[right]
+      :subtract(to, left, right) => frame[to] = frame[left] -% frame[right]
+      :multiply(to, left, right) => frame[to] = frame[left] *% frame[right]
+      :divide(to, left, right) => frame[to] = divide(frame[left], divisor(frame[right]))
+      :remainder(to, left, right) => frame[to] = remainder(frame[left], divisor(frame[right]))
+      :bit_and(to, left, right) => frame[to] = frame[left] & frame[right]
+      :bit_or(to, left, right) => frame[to] = frame[left] | frame[right]
+      :bit_xor(to, left, right) => frame[to] = frame[left] ^ frame[right]
+      :shift_left(to, left, right) => frame[to] = frame[left] <<% shift(frame[right])
+      :shift_right(to, left, right) => frame[to] = frame[left] >> shift(frame[right])
       :draw(to, low, high) => frame[to] = draw(edit @rng, frame[low], frame[high])
-      :jump(label) => next = routine.labels[label]
-      :jump_if(condition, label) => if is_met(condition, frame) { next = routine.labels[label] }
-      :assert(condition) => if not is_met(condition, frame) { fail refuted(condition, frame) }
-      :measure(to, array) => frame[to] = @arrays[frame[array]].size
+      :jump(target) => position = target
+      :jump_if_equal(left, right, target) => if frame[left] == frame[right] { position = target }
+      :jump_if_not_equal(left, right, target) => if frame[left] != frame[right] {
+        position = target
+      }
+      :jump_if_below(left, right, target) => if frame[left] < frame[right] { position = target }
+      :jump_if_at_most(left, right, target) => if frame[left] <= frame[right] { position = target }
+      :assert(condition) => check(condition, frame)
+      :measure(to, array) => frame[to] = @arrays[frame[array]].items.size
       :load(to, array, index) => {
-        items = @arrays[frame[array]]
-        frame[to] = items.get(frame[index]) else fail outside(frame[index], items.size)
+        edit source = @arrays[frame[array]]
+        frame[to] = source.load(inside(frame[index], source.items.size))
       }
       :store(array, index, source) => {
-        edit items = @arrays[frame[array]]
-        if not 0 <= frame[index] < items.size { fail outside(frame[index], items.size) }
-        items[frame[index]] = frame[source]
+        edit target = @arrays[frame[array]]
+        target.store(inside(frame[index], target.items.size), frame[source])
       }
-      :call(_, _, _) | :leave(_) | :new_array(_, _) | :list_array(_, _) => return
+      :other => break
     }
-
-    @current.position = next
   }
-}
 
-inline fn is_met(condition: Condition, frame: [Int]) -> Bool {
-  condition.comparison.holds(frame[condition.left], frame[condition.right])
+  @steps_left = steps_left
 }
 
 // The machine's own arithmetic wraps, as a real processor's does.
-inline fn compute(left: Int, operator: Operator, right: Int) -> Int {
-  match operator {
-    :add => left +% right
-    :subtract => left -% right
-    :multiply => left *% right
-    :divide | :remainder if right == 0 => fail Trap { reason: "division by zero" }
-    :divide => if right == -1 { 0 -% left } else { left / right }
-    :remainder => if right == -1 { 0 } else { left % right }
-    :bit_and => left & right
-    :bit_or => left | right
-    :bit_xor => left ^ right
-    :shift_left | :shift_right if not 0 <= right < 64 => fail Trap { reason: "a shift by {right}" }
-    :shift_left => left <<% right
-    :shift_right => left >> right
+inline fn divide(left: Int, right: Int) -> Int {
+  if right == -1 { 0 -% left } else { left / right }
+}
+
+inline fn remainder(left: Int, right: Int) -> Int {
+  if right == -1 { 0 } else { left % right }
+}
+
+inline fn divisor(word: Int) -> Int {
+  if word == 0 { fail Trap { reason: "division by zero" } }
+  word
+}
+
+inline fn shift(bits: Int) -> Int {
+  if not 0 <= bits < 64 { fail Trap { reason: "a shift by {bits}" } }
+  bits
+}
+
+inline fn inside(index: Int, size: Size) -> Size {
+  if not 0 <= index < size {
+    fail Trap { reason: "index {index} is outside an array of size {size}" }
+  }
+
+  index
+}
+
+inline fn check(condition: Condition, frame: [Int]) {
+  (left, right) = (frame[condition.left], frame[condition.right])
+  if not condition.comparison.holds(left, right) {
+    fail Trap { reason: "assertion failed: {left} {condition.comparison.symbol} {right}" }
   }
 }
 
-fn draw(edit rng: random.Rng, low: Int, high: Int) -> Int {
+inline fn draw(edit rng: random.Rng, low: Int, high: Int) -> Int {
   if low > high {
     fail Trap { reason: "there's no number from {low} to {high}" }
   }
@@ -180,18 +214,9 @@ fn draw(edit rng: random.Rng, low: Int, high: Int) -> Int {
 
 fn out_of_steps() -> Trap { Trap { reason: "out of steps (see --max-steps)" } }
 
-fn outside(index: Int, size: Size) -> Trap {
-  Trap { reason: "index {index} is outside an array of size {size}" }
-}
+inline fn Machine.word(self, register: Register) -> Int { @registers[@current.base + register] }
 
-fn refuted(condition: Condition, frame: [Int]) -> Trap {
-  symbol = condition.comparison.symbol
-  Trap { reason: "assertion failed: {frame[condition.left]} {symbol} {frame[condition.right]}" }
-}
-
-fn Machine.word(self, register: Register) -> Int { @registers[@current.base + register] }
-
-fn Machine.take_memory(edit self, words: Int) {
+inline fn Machine.take_memory(edit self, words: Int) {
   if words > @memory_left { fail Trap { reason: "out of memory (see --max-memory)" } }
   if words > @steps_left { fail out_of_steps() }
   @memory_left -= words
@@ -201,73 +226,111 @@ fn Machine.take_memory(edit self, words: Int) {
 fn Machine.replace_array(edit self, array: Register, size: Int, fill: fn(edit [Int])) {
   if size < 0 { fail Trap { reason: "an array can't have size {size}" } }
   slot = @word(array)
-  @memory_left += replace(edit @arrays[slot], []).size
+  @memory_left += replace(edit @arrays[slot], Array([])).items.size
   @take_memory(size)
-  @arrays[slot] = List.filled(size, 0)
-  fill(edit @arrays[slot])
+  var items = List.filled(size, 0)
+  fill(edit items)
+  @arrays[slot] = Array(items)
   @current.position += 1
 }
 
-fn frame_words(routine: Routine) -> Int {
+// What a call counts as taking, apart from its arrays' items.
+inline fn frame_words(routine: Routine) -> Int {
   saved_words = routine.signature.parameters.size
   call_overhead + routine.frame.size + saved_words + array_overhead * routine.own_arrays.size
 }
 
-fn Machine.open_frame(edit self, routine: Routine) {
+// What it takes in `registers`, where the last word is for its result.
+inline fn frame_size(routine: Routine) -> Size {
+  routine.frame.size + routine.signature.parameters.size + 1
+}
+
+inline fn Machine.open_frame(edit self, routine: Routine, base: Size) {
   @take_memory(frame_words(routine))
-  base = @registers.size
-  @registers.extend(routine.frame)
+  @registers.grow_to(base + frame_size(routine), 0)
+  @registers[base..base + routine.frame.size].copy_from(routine.frame)
   for array in routine.own_arrays {
     @registers[base + array] = @arrays.size
-    @arrays.push([])
+    @arrays.push(Array([]))
   }
 }
 
-fn Machine.close_frame(edit self, routine: Routine) {
-  @memory_left += frame_words(routine) + @arrays[@current.first_array..].sum(array => array.size)
-  @memory_left += @observation().arrays.sum(array => array_overhead + array.size)
-  @saved_words.truncate(@current.first_saved_word)
-  @saved_arrays.truncate(@current.first_saved_array)
-  @arrays.truncate(@current.first_array)
-  @registers.truncate(@current.base)
-}
+inline fn Machine.enter(edit self, function: Size, arguments: [Register]) {
+  routine = @program.functions[function]
+  base = @current.base + frame_size(@current.routine)
+  @open_frame(routine, base)
+  for at, parameter in routine.signature.parameters {
+    var argument = @word(arguments[at])
+    @registers[base + at] = argument
+    if parameter.kind is :array {
+      slot = argument
+      argument = @arrays[slot].items.size
+      @take_memory(array_overhead + argument)
+      @arrays[slot].open_version()
+    }
 
-fn Machine.enter(edit self, index: Size, function: Routine, arguments: [Register]) {
-  callee = Activation {
-    function: index,
-    base: @registers.size,
-    first_array: @arrays.size,
-    first_saved_word: @saved_words.size,
-    first_saved_array: @saved_arrays.size,
+    @registers[base + routine.frame.size + at] = argument
   }
 
-  @open_frame(function)
-  for at, parameter in function.signature.parameters {
-    argument = @word(arguments[at])
-    @registers[callee.base + at] = argument
-    @saved_words.push(if parameter.kind is :array { @arrays[argument].size } else { argument })
-    if parameter.kind is :array { @save_array(argument) }
-  }
-
-  @callers.push(replace(edit @current, callee))
+  @callers.push(replace(edit @current, Activation { routine, function, base }))
 }
 
-fn Machine.save_array(edit self, slot: Int) {
-  @take_memory(array_overhead + @arrays[slot].size)
-  @saved_arrays.push(@arrays[slot])
-}
-
-fn Machine.observation(self) -> Observation {
-  Observation {
-    words: @saved_words[@current.first_saved_word..],
-    arrays: @saved_arrays[@current.first_saved_array..],
+inline fn Machine.settle_arrays(edit self) {
+  routine = @current.routine
+  for at, parameter in routine.signature.parameters {
+    if parameter.kind is :array {
+      slot = @word(u32(at))
+      @take_memory(array_overhead + @arrays[slot].items.size)
+      @arrays[slot].settle()
+    }
   }
 }
 
-fn Machine.resume(edit self, caller: Activation, routine: Routine, result: Int?) {
-  if routine.code[caller.position] is :call(some(to), _, _) {
-    @registers[caller.base + to] = result else panic("the callee was declared with a result")
+inline fn Machine.show<E>(self, point: Point, watch: fn(Call) fails E) {
+  signature = @current.routine.signature
+  start = @current.base + @current.routine.frame.size
+  has_result = point is :exit and signature.result_name is not none
+  words = @registers[start..start + signature.parameters.size + Int(has_result)]
+
+  var views = List<View>()
+  @add_views(edit views, is_old: true)
+  if point is :exit { @add_views(edit views, is_old: false) }
+
+  line = @callers[@callers.size - 1].line()
+  watch(Call { function: @current.function, point, line, words, arrays: views })
+}
+
+inline fn Machine.add_views(self, edit views: List<View>, is_old: Bool) {
+  from self
+
+  for at, parameter in @current.routine.signature.parameters {
+    if parameter.kind is :array {
+      slot = @word(u32(at))
+      views.push(@arrays[slot].view(slot, is_old))
+    }
+  }
+}
+
+inline fn Machine.leave(edit self, result: Int) {
+  routine = @current.routine
+  @memory_left += frame_words(routine)
+  for at, parameter in routine.signature.parameters {
+    if parameter.kind is :array {
+      edit array = @arrays[@word(u32(at))]
+      @memory_left += 2 * (array_overhead + array.items.size)
+      array.close_version()
+    }
   }
 
-  @current = Activation { ..caller, position: caller.position + 1 }
+  for _ in routine.own_arrays {
+    array = @arrays.pop() else panic("a call's own arrays are the last")
+    @memory_left += array.items.size
+  }
+
+  @current = @callers.pop() else panic("a function has a caller")
+  if @current.routine.code[@current.position] is :call(some(to), _, _) {
+    @registers[@current.base + to] = result
+  }
+
+  @current.position += 1
 }

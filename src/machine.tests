@@ -1,4 +1,6 @@
 import ./assembler
+import ./made_up
+import ./plain_machine
 
 const functions = """
   func factorial(n) -> product
@@ -127,4 +129,28 @@ test "the watcher sees each call's entry and exit, with the arguments as they ca
     "4 entry 1 [2, 2] [[7, 0], [7, 0]]",
     "4 exit 1 [2, 2] [[7, 0], [7, 0], [7, 7], [7, 7]]",
   ]
+}
+
+fn event_text(event: Event) -> Text {
+  values = "{event.observation.words} {event.observation.arrays}"
+  "{event.line} {event.point.name} {event.function} {values}"
+}
+
+fn check_against_plain(seed: Int, limits: Limits) {
+  program = made_up.program(seed, max_rounds: 20)
+  for test in program.tests {
+    var seen = List<Text>(), expected = List<Text>()
+    fault = run(program, test, limits, event => seen.push(event_text(event)))
+    expect fault
+      == plain_machine.run(program, test, limits, event => expected.push(event_text(event)))
+    expect seen == expected
+  }
+}
+
+test "it agrees with the plain machine" (seed: Int) {
+  check_against_plain(seed, Limits { steps: 50_000 })
+}
+
+test "it runs into a limit just where the plain machine does" (seed: Int, steps: u16, memory: u8) {
+  check_against_plain(seed, Limits { steps: steps % 2000, memory: 1 + Int(memory) })
 }

@@ -1,4 +1,5 @@
 // The invented machine's instruction set, and an assembled program.
+import ./ops { Op }
 
 // A position in a routine's frame. Each number in the source has a register too, which starts out
 // holding it, so that the machine has just one kind of operand.
@@ -75,6 +76,7 @@ pub data Routine {
   code: List<Instruction> = [],
   lines: List<Int> = [],    // the source line of each instruction
   labels: List<Size> = [],  // the position in `code` of each label
+  ops: List<Op> = [],       // each instruction again, as the machine's inner loop reads it
 }
 
 pub data Program { functions: List<Routine>, tests: List<Routine> }

@@ -1,0 +1,213 @@
+// Makes up programs, on which the fast code is compared with the plain. They favor what real ones
+// seldom have: equal and extreme values, one array under two names, recursion and crashes.
+import random { Rng }
+import ./assembler
+import ./program { Comparison, Operator, Program }
+
+const numbers: List<Int> = [
+  0,
+  0,
+  1,
+  1,
+  2,
+  3,
+  4,
+  8,
+  16,
+  -1,
+  -7,
+  200,
+  255,
+  40_000,
+  3_000_000_000,
+  Int.max_value(),
+  Int.min_value(),
+]
+
+data Callee { name: Text, words: Int, arrays: Int, has_result: Bool }
+
+// Writes one function or test.
+data Writer {
+  rng: Rng,
+  callees: List<Callee>,
+  risk: F64,  // the chance of leaving out the guard on an instruction that could crash
+  words: List<Text> = [],
+  arrays: List<Text> = [],
+  names: Int = 0,
+  text: Text = "",
+}
+
+fn Writer.pick(edit self, choices: [Text]) -> Text {
+  @rng.choice(choices) else panic("there's a choice")
+}
+
+fn Writer.number(edit self) -> Int {
+  numbers[@rng.below(if @rng.chance(0.8) { 11 } else { 17 })]
+}
+
+fn Writer.operand(edit self) -> Text {
+  if @words.is_empty() or @rng.chance(0.25) { "{@number()}" } else { @pick(copy @words) }
+}
+
+fn Writer.fresh(edit self, prefix: Str) -> Text {
+  @names += 1
+  "{prefix}{@names}"
+}
+
+fn Writer.line(edit self, text: Str) { @text.add("{text}\n") }
+
+// Sets a new register or an old one, but never a loop's counter.
+fn Writer.set(edit self, formula: Str) -> Text {
+  reusable = @words.filter(name => not name.starts_with("i"))
+  name = if reusable.is_empty() or @rng.chance(0.75) { @fresh("x") } else { @pick(reusable) }
+  @line("{name} = {formula}")
+  _ = @words.push_unique(name)
+  name
+}
+
+fn Writer.condition(edit self) -> Text {
+  "{@operand()} {Comparison.all[@rng.below(6)].symbol} {@operand()}"
+}
+
+fn Writer.compute(edit self) {
+  operator = Operator.all[@rng.below(if @rng.chance(0.5) { 3 } else { 10 })]
+  var right = @operand()
+  if not @rng.chance(@risk) {
+    if operator is :divide | :remainder { right = @set("{right} | {1 << @rng.below(4)}") }
+    if operator is :shift_left | :shift_right { right = @set("{right} & 7") }
+  }
+
+  _ = @set("{@operand()} {operator.symbol} {right}")
+}
+
+fn Writer.draw(edit self) {
+  (a, b) = (@number(), @number())
+  if @rng.chance(@risk) {
+    _ = @set("random({@operand()}, {@operand()})")
+  } else if @rng.chance(0.2) {
+    _ = @set("random(0, {@set("{@operand()} & 31")})")
+  } else {
+    _ = @set("random({min(a, b)}, {max(a, b)})")
+  }
+}
+
+fn Writer.new_array(edit self) {
+  name = @fresh("a")
+  if @rng.chance(0.4) {
+    @line("{name} = array({[0, 1, 5, 40][@rng.below(4)]})")
+  } else {
+    @line("{name} = [{List.filled_by(@rng.below(5), _ => @operand()).join(", ")}]")
+  }
+
+  @arrays.push(name)
+}
+
+fn Writer.use_array(edit self) {
+  if @arrays.is_empty() { return }
+  (array, skip, i, j) = (@pick(copy @arrays), @fresh("skip"), @fresh("at"), @fresh("at"))
+  @line("n = size({array})\nif n == 0 goto {skip}")
+  for index in [i, j] {
+    @line("{index} = {@operand()}")
+    if not @rng.chance(@risk) { @line("{index} = {index} & 63\n{index} = {index} % n") }
+  }
+
+  match @rng.below(3) {
+    0 => _ = @set("{array}[{i}]")
+    1 => @line("{array}[{i}] = {@operand()}")
+    else => @line("p = {array}[{i}]\nq = {array}[{j}]\n{array}[{i}] = q\n{array}[{j}] = p")
+  }
+
+  @line("{skip}:")
+}
+
+fn Writer.call(edit self) {
+  callee = @rng.choice(@callees) else return
+  if callee.arrays > 0 and @arrays.is_empty() { @new_array() }
+  arguments = List.filled_by(callee.words, _ => @operand())
+    + List.filled_by(callee.arrays, _ => @pick(copy @arrays))
+  text: Text = "{callee.name}({arguments.join(", ")})"
+  if callee.has_result and @rng.chance(0.7) { _ = @set(text) } else { @line(text) }
+}
+
+fn Writer.branch(edit self, depth: Int) {
+  (other, done) = (@fresh("other"), @fresh("done"))
+  @line("if {@condition()} goto {other}")
+  @statements(1 + @rng.below(2), depth + 1)
+  @line("goto {done}\n{other}:")
+  @statements(@rng.below(2), depth + 1)
+  @line("{done}:")
+}
+
+fn Writer.repeat(edit self, count: Str, depth: Int) {
+  (counter, again, done) = (@fresh("i"), @fresh("again"), @fresh("done"))
+  is_tested_first = @rng.chance(0.3)
+  @line("{counter} = 0\n{again}:")
+  @words.push(counter)
+  if is_tested_first { @line("if {counter} >= {count} goto {done}") }
+  @statements(2 + @rng.below(5), depth + 1)
+  @line("{counter} = {counter} + 1")
+  @line(if is_tested_first { "goto {again}" } else { "if {counter} < {count} goto {again}" })
+  @line("{done}:")
+}
+
+fn Writer.statements(edit self, count: Int, depth: Int) {
+  for _ in 0..count {
+    match @rng.below(20) {
+      0..=4 => @compute()
+      5..=7 => @draw()
+      8..=12 => @call()
+      13 => _ = @set(@operand())
+      14..=16 => @use_array()
+      17 => if depth < 2 { @branch(depth) }
+      18 => if depth < 2 { @repeat(@set("{@operand()} & 3"), depth) }
+      else => if @rng.chance(@risk) { @line("assert {@condition()}") }
+    }
+  }
+}
+
+fn function_text(edit rng: Rng, callee: Callee, callees: [Callee], risk: F64) -> Text {
+  words = List.filled_by(callee.words, at => "w{at}")
+  arrays = List.filled_by(callee.arrays, at => "v{at}")
+  var writer = Writer { rng: random.new(rng.next()), callees, risk, words, arrays }
+  parameters = (words + arrays.map(name => "{name}[]")).join(", ")
+  writer.line("func {callee.name}({parameters}){if callee.has_result { " -> r" } else { "" }}")
+  writer.statements(rng.below(4), 1)
+  if rng.chance(0.1) {
+    writer.line("deeper = random(0, 2)\nif deeper > 0 goto stop")
+    writer.line("{callee.name}({(words + arrays).join(", ")})\nstop:")
+  }
+
+  if callee.has_result and not rng.chance(risk) { writer.line("return {writer.operand()}") }
+  "{writer.text}end\n"
+}
+
+// Each test is mostly one loop, of up to `max_rounds` rounds.
+pub fn source(seed: Int, max_rounds: Int) -> Text {
+  var rng = random.new(seed), callees = List<Callee>(), text = ""
+  (risk, max_arrays) = ([0.0, 0.0, 0.1][rng.below(3)], [0, 0, 1, 2][rng.below(4)])
+  for index in 0..1 + rng.below(3) {
+    (words, arrays) = (rng.below(5), rng.below(max_arrays + 1))
+    callee = Callee { name: "f{index}", words, arrays, has_result: rng.chance(0.8) }
+    text.add(function_text(edit rng, callee, callees, risk))
+    callees.push(callee)
+  }
+
+  for index in 0..1 + rng.below(4) {
+    var writer = Writer { rng: random.new(rng.next()), callees, risk }
+    writer.line("test t{index}")
+    for _ in 0..rng.below(max_arrays + 2) { writer.new_array() }
+    writer.statements(rng.below(3), 2)
+    writer.repeat("{rng.below(max_rounds)}", 0)
+
+    // This shows what the loop left in the registers.
+    writer.statements(rng.below(3), 2)
+    if rng.chance(0.2) { writer.line("assert {writer.condition()}") }
+    text.add("{writer.text}end\n")
+  }
+
+  text
+}
+
+pub fn program(seed: Int, max_rounds: Int) -> Program {
+  assembler.assemble(source(seed, max_rounds))
+}
