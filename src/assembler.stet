@@ -94,7 +94,8 @@ fn read_signature(edit line: SourceLine) -> Signature {
 fn assemble_block(take block: Block, callees: Map<Text, Callee>) -> Routine {
   var builder = Builder { routine: Routine { signature: block.signature }, callees }
   for parameter in block.signature.parameters {
-    _ = builder.declare(parameter.name, parameter.kind)
+    register = builder.declare(parameter.name, parameter.kind)
+    if parameter.kind is :array { builder.routine.array_parameters.push(register) }
   }
 
   for edit line in block.body { builder.read_line(edit line) }

@@ -3,6 +3,7 @@
 import fnv
 import random
 import ./arrays { Array, View }
+import ./batch { Batch }
 import ./observation { Observation, Point }
 import ./program { Condition, Program, Register, Routine }
 
@@ -18,8 +19,11 @@ pub data Fault { line: Int, reason: Text }
 // A function has been entered, or is about to return. `line` is where it was called.
 pub data Event { function: Size, point: Point, line: Int, observation: Observation }
 
-// The same, with views of the arrays in place of copies.
-pub data Call { function: Size, point: Point, line: Int, words: [Int], arrays: [View] }
+// What `run_in_batches` reports. Every call that returns is in one batch, in no particular order.
+pub type News =
+  | calls(function: Size, read Batch)
+  | arrays(function: Size, words: [Int], arrays: [View])  // a call that has arrays is returning
+  | passed                                                // the last batches come after this
 
 // The words of memory that keep track of one call, and of one array.
 const call_overhead = 10
@@ -53,37 +57,62 @@ type Machine {
 // Returns none if the test passes. Copies of the arrays in each observation count toward the
 // limits, whether or not they're made, so that watching a test can't change how it ends.
 pub fn run<E>(program: Program, test: Routine, limits: Limits, watch: fn(Event) fails E) -> Fault? {
-  run_without_copies(program, test, limits, call => {
-    copies = call.arrays.map(view => view.copy_items())
-    observation = Observation { words: call.words, arrays: copies }
-    watch(Event { function: call.function, point: call.point, line: call.line, observation })
-  })
+  var machine = Machine(program, test, limits)
+  machine.run((point, running) => {
+    copies = running.views(point).map(view => view.copy_items())
+    observation = Observation { words: running.words(point), arrays: copies }
+    line = running.callers[running.callers.size - 1].line()
+    watch(Event { function: running.current.function, point, line, observation })
+  }) catch Trap(trap) {
+    return machine.fault(trap)
+  }
+
+  none
 }
 
-pub fn run_without_copies<E>(
-  program: Program,
-  test: Routine,
-  limits: Limits,
-  watch: fn(Call) fails E,
-) -> Fault? {
-  var machine = Machine {
+// Like `run`, but much faster. It shows only exits, and copies no array.
+pub fn run_in_batches(program: Program, test: Routine, limits: Limits, tell: fn(News)) -> Fault? {
+  var machine = Machine(program, test, limits)
+  var batches = program.functions.map(function => Batch(function.signature.word_count()))
+  machine.run((point, running) => if point is :exit {
+    (function, words) = (running.current.function, running.words(:exit))
+    if running.current.routine.array_parameters.size > 0 {
+      tell(:arrays(function, words, running.views(:exit)))
+    }
+
+    edit batch = batches[function]
+    batch.push(words)
+    if batch.is_ready() {
+      tell(:calls(function, batch))
+      batch.resize(0)
+    }
+  }) catch Trap(trap) {
+    return machine.fault(trap)
+  }
+
+  tell(:passed)
+  for function, batch in batches {
+    if batch.calls > 0 { tell(:calls(function, batch)) }
+  }
+
+  none
+}
+
+fn Machine.new(program: Program, test: Routine, limits: Limits) -> Machine {
+  Machine {
     program,
     rng: random.new(fnv.hash_64(test.signature.name)),
     steps_left: limits.steps,
     memory_left: limits.memory,
     current: Activation { routine: test, function: 0, base: 0 },
   }
-
-  machine.run(watch) catch Trap(trap) {
-    return Fault { line: machine.current.line(), reason: trap.reason }
-  }
-
-  none
 }
+
+fn Machine.fault(self, trap: Trap) -> Fault { Fault { line: @current.line(), reason: trap.reason } }
 
 fn Activation.line(self) -> Int { @routine.lines[@position] }
 
-fn Machine.run<E>(edit self, watch: fn(Call) fails E) {
+inline fn Machine.run<E>(edit self, watch: fn(Point, Machine) fails E) {
   @open_frame(@current.routine, 0)
   loop {
     routine = @current.routine
@@ -91,7 +120,7 @@ fn Machine.run<E>(edit self, watch: fn(Call) fails E) {
     match routine.code[@current.position] {
       :call(_, function, arguments) => {
         @enter(function, arguments)
-        @show(:entry, watch)
+        watch(:entry, self)
       }
       :leave(value) => {
         if value is none and routine.signature.result_name is not none {
@@ -102,7 +131,7 @@ fn Machine.run<E>(edit self, watch: fn(Call) fails E) {
         result = if value is some(register) { @word(register) } else { 0 }
         @registers[@current.base + frame_size(routine) - 1] = result
         @settle_arrays()
-        @show(:exit, watch)
+        watch(:exit, self)
         @leave(result)
       }
       :new_array(array, size) => @replace_array(array, @word(size), (edit _) => {})
@@ -259,17 +288,19 @@ inline fn Machine.enter(edit self, function: Size, arguments: [Register]) {
   routine = @program.functions[function]
   base = @current.base + frame_size(@current.routine)
   @open_frame(routine, base)
-  for at, parameter in routine.signature.parameters {
-    var argument = @word(arguments[at])
+  observed = base + routine.frame.size
+  for at, register in arguments {
+    argument = @word(register)
     @registers[base + at] = argument
-    if parameter.kind is :array {
-      slot = argument
-      argument = @arrays[slot].items.size
-      @take_memory(array_overhead + argument)
-      @arrays[slot].open_version()
-    }
+    @registers[observed + at] = argument
+  }
 
-    @registers[base + routine.frame.size + at] = argument
+  for at in routine.array_parameters {
+    slot = @registers[base + at]
+    size = @arrays[slot].items.size
+    @take_memory(array_overhead + size)
+    @arrays[slot].open_version()
+    @registers[observed + at] = size
   }
 
   @callers.push(replace(edit @current, Activation { routine, function, base }))
@@ -277,49 +308,38 @@ inline fn Machine.enter(edit self, function: Size, arguments: [Register]) {
 
 inline fn Machine.settle_arrays(edit self) {
   routine = @current.routine
-  for at, parameter in routine.signature.parameters {
-    if parameter.kind is :array {
-      slot = @word(u32(at))
-      @take_memory(array_overhead + @arrays[slot].items.size)
-      @arrays[slot].settle()
-    }
+  for array in routine.array_parameters {
+    slot = @word(array)
+    @take_memory(array_overhead + @arrays[slot].items.size)
+    @arrays[slot].settle()
   }
 }
 
-inline fn Machine.show<E>(self, point: Point, watch: fn(Call) fails E) {
+// The words in the current call's observation.
+inline fn Machine.words(self, point: Point) -> [Int] {
   signature = @current.routine.signature
   start = @current.base + @current.routine.frame.size
-  has_result = point is :exit and signature.result_name is not none
-  words = @registers[start..start + signature.parameters.size + Int(has_result)]
-
-  var views = List<View>()
-  @add_views(edit views, is_old: true)
-  if point is :exit { @add_views(edit views, is_old: false) }
-
-  line = @callers[@callers.size - 1].line()
-  watch(Call { function: @current.function, point, line, words, arrays: views })
+  count = if point is :exit { signature.word_count() } else { signature.parameters.size }
+  @registers[start..start + count]
 }
 
-inline fn Machine.add_views(self, edit views: List<View>, is_old: Bool) {
-  from self
-
-  for at, parameter in @current.routine.signature.parameters {
-    if parameter.kind is :array {
-      slot = @word(u32(at))
-      views.push(@arrays[slot].view(slot, is_old))
-    }
-  }
+// The arrays in it.
+fn Machine.views(self, point: Point) -> List<View> {
+  passed = @current.routine.array_parameters
+  List.filled_by(if point is :exit { 2 * passed.size } else { passed.size }, at => {
+    is_old = at < passed.size
+    slot = @word(passed[if is_old { at } else { at - passed.size }])
+    @arrays[slot].view(slot, is_old)
+  })
 }
 
 inline fn Machine.leave(edit self, result: Int) {
   routine = @current.routine
   @memory_left += frame_words(routine)
-  for at, parameter in routine.signature.parameters {
-    if parameter.kind is :array {
-      edit array = @arrays[@word(u32(at))]
-      @memory_left += 2 * (array_overhead + array.items.size)
-      array.close_version()
-    }
+  for register in routine.array_parameters {
+    edit array = @arrays[@word(register)]
+    @memory_left += 2 * (array_overhead + array.items.size)
+    array.close_version()
   }
 
   for _ in routine.own_arrays {

@@ -144,7 +144,23 @@ fn check_against_plain(seed: Int, limits: Limits) {
     expect fault
       == plain_machine.run(program, test, limits, event => expected.push(event_text(event)))
     expect seen == expected
+    check_batches(program, test, limits)
   }
+}
+
+// The batches have the calls that the plain machine makes, in any order.
+fn check_batches(program: Program, test: Routine, limits: Limits) {
+  var seen = List<(Size, List<Int>)>(), expected = List<(Size, List<Int>)>()
+  fault = run_in_batches(program, test, limits, news => if news is :calls(function, batch) {
+    for call in 0..batch.calls { seen.push((function, batch.row(call))) }
+  })
+
+  expected_fault = plain_machine.run(program, test, limits, event => if event.point is :exit {
+    expected.push((event.function, copy event.observation.words))
+  })
+
+  expect fault == expected_fault
+  if fault is none { expect seen.sorted() == expected.sorted() }
 }
 
 test "it agrees with the plain machine" (seed: Int) {

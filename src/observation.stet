@@ -17,7 +17,7 @@ pub fn Layout.new(signature: Signature) -> Layout {
 }
 
 pub fn Layout.word_count(self, point: Point) -> Size {
-  @signature.parameters.size + Int(point is :exit and @signature.result_name is not none)
+  if point is :exit { @signature.word_count() } else { @signature.parameters.size }
 }
 
 pub fn Layout.array_count(self, point: Point) -> Size {

@@ -62,6 +62,11 @@ pub data Parameter { name: Text, kind: Kind }
 // A function's first line. A test has just a name.
 pub data Signature { name: Text, parameters: List<Parameter> = [], result_name: Text? = none }
 
+// How many words are seen at an exit: one for each parameter, and any result.
+pub inline fn Signature.word_count(self) -> Size {
+  @parameters.size + Int(@result_name is not none)
+}
+
 pub fn Signature.text(self) -> Text {
   names = @parameters.map(each => if each.kind is :array { "{each.name}[]" } else { each.name })
   call: Text = "{@name}({names.join(", ")})"
@@ -71,7 +76,8 @@ pub fn Signature.text(self) -> Text {
 // A function or a test. Its parameters are its first registers.
 pub data Routine {
   signature: Signature,
-  frame: List<Int> = [],            // what each register holds when the routine starts
+  frame: List<Int> = [],  // what each register holds when the routine starts
+  array_parameters: List<Register> = [],
   own_arrays: List<Register> = [],  // the arrays that aren't parameters
   code: List<Instruction> = [],
   lines: List<Int> = [],    // the source line of each instruction

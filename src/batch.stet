@@ -1,0 +1,52 @@
+// The words from a number of one function's calls, with a column for each word, so that vector
+// instructions can check a fact against many calls at once.
+
+// A batch is worth checking once it has this many calls.
+const enough_calls = 256
+
+pub type Batch {
+  pub readonly width: Size,
+  pub readonly calls: Size = 0,
+  room: Size = 0,  // for calls, in each column
+  words: List<Int> = [],
+}
+
+pub fn Batch.new(width: Size) -> Batch { Batch { width } }
+
+pub inline fn Batch.is_ready(self) -> Bool { @calls >= enough_calls }
+
+pub inline fn Batch.column(self, word: Size) -> edit [Int] {
+  @words[word * @room..word * @room + @calls]
+}
+
+pub fn Batch.row(self, call: Size) -> List<Int> {
+  List.filled_by(@width, word => @column(word)[call])
+}
+
+pub inline fn Batch.push(edit self, words: [Int]) {
+  require words.size == @width
+
+  var at = @calls
+  @resize(@calls + 1)
+  for word in words {
+    @words[at] = word
+    at += @room
+  }
+}
+
+// The caller has to fill in the words of any calls that this adds.
+pub inline fn Batch.resize(edit self, calls: Size) {
+  if calls > @room { @grow(calls) }
+  @calls = calls
+}
+
+fn Batch.grow(edit self, calls: Size) {
+  // Columns that are a power of two apart would compete for the same lines of the cache.
+  room = (calls + calls / 4).round_up(16) + 8
+  var words = List.filled(@width * room, 0)
+  for word in 0..@width {
+    words[word * room..word * room + @calls].copy_from(@column(word))
+  }
+
+  (@room, @words) = (room, words)
+}
