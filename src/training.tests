@@ -1,4 +1,7 @@
 import ./assembler
+import ./made_up
+import ./plain_training
+import ./report
 
 // Returns the facts about f that start with `prefix`, after a test has run `step` for each i from 0
 // to
@@ -56,4 +59,24 @@ test "an array that's changed has facts of its own" {
   expect found.has("xs is a permutation of old(xs)") and found.has("r is in old(xs)")
   expect found.has("xs is sorted in reverse, with no repeats")
   expect not found.has("xs == old(xs)")
+}
+
+fn check_against_plain(program: Program, min_support: MinSupport, limits: Limits) {
+  expected = plain_training.train(program, program.tests, limits, min_support)
+  learned = train(program, program.tests, limits, min_support)
+  expect report.training(learned) == report.training(expected)
+}
+
+const layout_example: [u8] = embed "../examples/layout.asm"
+const search_example: [u8] = embed "../examples/search.asm"
+
+test "it agrees with plain training on the examples" {
+  for example in [layout_example, search_example] {
+    check_against_plain(assembler.assemble(try example.utf8()), each(1, 5), Limits {})
+  }
+}
+
+test "it agrees with plain training on made-up programs" (seed: Int, support: u8) {
+  program = made_up.program(seed, max_rounds: if support < 128 { 30 } else { 600 })
+  check_against_plain(program, 1 + support % 5, Limits { steps: 100_000 })
 }
