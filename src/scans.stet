@@ -50,3 +50,23 @@ pub simd fn has(values: [Int], value: Int) -> Bool {
 
   false
 }
+
+// Whether each is `low` plus a multiple of `step`, given that none is below `low`.
+pub simd fn are_in_step(values: [Int], low: Int, step: u64) -> Bool {
+  require step > 0
+
+  // There's no vector division. But multiplying by the inverse of an odd number, modulo 2^64, takes
+  // its multiples to their quotients, and so takes everything else to larger numbers.
+  twos = step.trailing_zeros()
+  (odd, low_bits) = (step >> twos, (u64(1) << twos) - 1)
+  var inverse = odd
+  for _ in 0..5 { inverse *%= 2 -% odd *% inverse }  // Each round doubles the bits that are right.
+
+  largest = u64.max_value() / odd
+  misses = count(values.size, at => {
+    gap = u64.wrap(values[at] -% low)
+    (gap & low_bits != 0) | (gap *% inverse > largest)
+  })
+
+  misses == 0
+}

@@ -10,3 +10,10 @@ test "a search goes past the first block" {
   expect has(List.filled_by(1000, at => at), each(0, 255, 256, 999))
   expect not has(List.filled_by(1000, at => at), 1000)
 }
+
+test "a step is checked exactly" (step: u64, multiples: List<u8>, low: Int, other: u64) {
+  if step == 0 { return }
+  gaps = multiples.map(count => step *% u64(count)) + List.filled(each(0, 9), other)
+  expect are_in_step(gaps.map(gap => low +% Int.wrap(gap)), low, step)
+    == gaps.all(gap => gap % step == 0)
+}

@@ -41,7 +41,7 @@ pub fn Sieve.new(proposals: [Fact], min_support: MinSupport) -> Sieve {
   Sieve { min_support, candidates, proposed: proof_only(proposals) }
 }
 
-fn cases_needed(fact: Fact, min_support: MinSupport) -> i128 {
+pub fn cases_needed(fact: Fact, min_support: MinSupport) -> i128 {
   if fact.cases_to_fit() is some(count) { i128(count) + min_support } else { 0 }
 }
 

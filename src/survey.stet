@@ -5,6 +5,7 @@ import ./groups { Groups }
 import ./linear_fit { LinearFit }
 import ./observation { Layout, Observation }
 import ./program { Comparison }
+import ./scans
 import ./spread { Spread }
 
 pub type Survey {
@@ -24,8 +25,8 @@ pub fn Survey.new(take layout: Layout) -> Survey {
     layout,
     word_groups: Groups(word_count),
     array_groups: Groups(array_count),
-    word_spreads: List.filled(word_count, Spread()),
-    item_spreads: List.filled(array_count, Spread()),
+    word_spreads: List.filled(word_count, Spread(2, 1)),
+    item_spreads: List.filled(array_count, Spread(2, 1)),
   }
 }
 
@@ -35,10 +36,13 @@ pub fn Survey.observe(edit self, observation: Observation) {
   @linear_fit.observe(observation.words)
   @word_groups.observe(observation.words)
   @array_groups.observe(observation.arrays)
-  for word, value in observation.words { @word_spreads[word].add(value) }
+  for word, value in observation.words { @word_spreads[word].add_words([value], value, value) }
   for array, items in observation.arrays {
     edit spread = @item_spreads[array]
-    for item in items { spread.add(item) }
+    if not items.is_empty() {
+      (low, high) = scans.extremes(items)
+      spread.add_words(items, low, high)
+    }
   }
 }
 
