@@ -106,7 +106,8 @@ pub fn Census.digest(edit self, items: [Int]) -> Digest {
 }
 
 fn Census.find_extremes(edit self, items: [Int]) {
-  (@low, @high) = scans.extremes(items)
+  extremes = scans.extremes(items)
+  (@low, @high) = (extremes.low, extremes.high)
   @at_low = scans.count_between(items, @low, @low)
   @at_high = scans.count_between(items, @high, @high)
 }

@@ -1,5 +1,7 @@
 // A linear equation over words, which is checked without any wrapping or rounding.
+import ./batch { Batch }
 import ./observation { Layout }
+import ./scans { Extremes }
 
 pub data Term { coefficient: Int, word: Size }
 
@@ -30,6 +32,35 @@ pub fn Equation.holds(self, words: [Int]) -> Bool {
   }
 
   (low & low_bits) == 0 and high + (low >> 64) == 0
+}
+
+// A quick check of a whole batch, whose columns have these extremes. If it returns false, the
+// equation may still hold, with numbers too large for the check.
+pub fn Equation.surely_holds(self, calls: Batch, extremes: [Extremes]) -> Bool {
+  (least, most) = @error_range(extremes) else return false
+  if least == most { return least == 0 }
+
+  // An error that's a multiple of 2^64 has to be 0, if it can't be as large as that.
+  if least < -low_bits or most > low_bits { return false }
+  var totals = List.filled(calls.calls, 0)
+  for term in @terms {
+    scans.add_multiples(edit totals, term.coefficient, calls.column(term.word))
+  }
+
+  scans.count_between(totals, Int.wrap(@constant), Int.wrap(@constant)) == totals.size
+}
+
+// Limits on the sum of the terms less the constant, if they fit.
+fn Equation.error_range(self, extremes: [Extremes]) -> (i128, i128)? {
+  var least = try i128(0).checked_sub(@constant), most = least
+  for term in @terms {
+    Extremes { low, high } = extremes[term.word]
+    (from_low, from_high) = (i128(term.coefficient) * low, i128(term.coefficient) * high)
+    least = try least.checked_add(min(from_low, from_high))
+    most = try most.checked_add(max(from_low, from_high))
+  }
+
+  (least, most)
 }
 
 // Solves for the last term's word, as in "2*mid == low + high - 1".

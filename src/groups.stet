@@ -9,15 +9,34 @@ pub fn Groups.new(count: Size) -> Groups { Groups { leaders: List.filled(count, 
 pub fn Groups.leader_of(self, member: Size) -> Size { @leaders[member] }
 pub fn Groups.is_leader(self, member: Size) -> Bool { @leaders[member] == member }
 
+// A variable that has left its group, and leads a new one. It was equal to `parent` until now, so
+// it starts with all that's known about that.
+pub data Split { leader: Size, parent: Size }
+
 // Splits each group whose members differ in this call.
 pub fn Groups.observe<T: Equal>(edit self, values: [T]) {
+  _ = @split((first, second) => values[first] == values[second])
+}
+
+// The same, given a way to compare two members.
+pub inline fn Groups.split(edit self, are_equal: fn(Size, Size) -> Bool) -> List<Split> {
+  var splits = List<Split>()
+
   // From the back, so that the members before this one still have their old leaders.
-  for member in reverse 0..values.size {
+  for member in reverse 0..@leaders.size {
     leader = @leaders[member]
-    if leader == member or values[leader] == values[member] { continue }
+    if leader == member or are_equal(leader, member) { continue }
 
     var mate = leader + 1
-    while @leaders[mate] != leader or values[mate] != values[member] { mate += 1 }
+    while mate < member and (@leaders[mate] != leader or not are_equal(mate, member)) { mate += 1 }
     @leaders[member] = mate
+    if mate == member { splits.push(Split { leader: member, parent: leader }) }
   }
+
+  splits
+}
+
+// Splits each group whose members aren't together in `other`.
+pub fn Groups.split_like(edit self, other: Groups) -> List<Split> {
+  @split((first, second) => other.leaders[first] == other.leaders[second])
 }

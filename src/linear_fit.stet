@@ -4,7 +4,9 @@
 // them costs just one: the first is dropped, and a multiple of it mends each of the others. So it
 // does big arithmetic about once for each word, however many calls there are.
 import big { Integer, Nat }
+import ./batch { Batch }
 import ./equation { Equation, Term }
+import ./scans { Extremes }
 
 // Says that the sum of each coefficient times its word is the constant. The last coefficient is
 // positive, and no number divides them all.
@@ -14,22 +16,46 @@ data Row {
   narrow: Equation?,  // the same, if its numbers fit
 }
 
-pub type LinearFit { rows: List<Row>? = none }  // none before the first call
+pub type LinearFit {
+  rows: List<Row>? = none,          // none before the first call
+  witnesses: List<List<Int>> = [],  // the calls that changed the rows, which alone would give them
+}
 
 pub fn LinearFit.new() -> LinearFit { LinearFit {} }
 
 pub fn LinearFit.observe(edit self, words: [Int]) {
   some(rows) = edit @rows else {
     @rows = List.filled_by(words.size, word => Row.fixing(word, words[word]))
+    @witnesses.push(copy words)
     return
   }
 
   first_broken = rows.find_where(row => not row.holds(words)) else return
+  @witnesses.push(copy words)
   pivot = rows.remove(first_broken)
   pivot_error = pivot.error(words)
   for edit row in rows[first_broken..] {
     if not row.holds(words) { row = row.cancel(row.error(words), pivot, pivot_error) }
   }
+}
+
+pub fn LinearFit.observe_batch(edit self, calls: Batch, extremes: [Extremes]) {
+  is_settled = @rows is some(rows)
+    and rows.all(row => row.narrow is some(equation) and equation.surely_holds(calls, extremes))
+  if is_settled { return }
+
+  var words = List.filled(calls.width, 0)
+  for call in 0..calls.calls {
+    for word in 0..calls.width { words[word] = calls.column(word)[call] }
+    @observe(words)
+  }
+}
+
+// Takes in the calls that another has seen.
+pub fn LinearFit.merge(edit self, take other: LinearFit) {
+  // The one with more witnesses has less big arithmetic left to do.
+  fewer = if other.witnesses.size > @witnesses.size { replace(edit self, other) } else { other }
+  for words in fewer.witnesses { @observe(words) }
 }
 
 // Each equation's last term is a word that no other mentions. One with a coefficient of more than

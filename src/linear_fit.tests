@@ -1,4 +1,5 @@
 import ./assembler
+import ./batch
 import ./observation { Layout }
 
 const layout = Layout(assembler.assemble("func f(a, b, c, d)\nend").functions[0].signature)
@@ -48,4 +49,34 @@ test "a relation outlives steps whose coefficients are huge" {
     [low, 0, 1, low],
   ]
   expect texts(calls) == ["d == a + b"]
+}
+
+fn observe_as_batch(edit fit: LinearFit, calls: [[Int; 4]]) {
+  if calls.is_empty() { return }
+  whole = batch.of(calls)
+  fit.observe_batch(whole, List.filled_by(4, word => scans.extremes(whole.column(word))))
+}
+
+test "batches and merging give the equations that single calls do" (
+  inputs: List<(Int, Int)>,
+  factor: Int,
+  cut: u8,
+) {
+  calls = inputs.map(((a, b)) => [a, b, a *% factor, a +% b])
+  (first, second) = (calls.first_items(cut % 8), calls[min(cut % 8, calls.size)..])
+  var whole = LinearFit(), part = LinearFit(), other_part = LinearFit()
+  observe_as_batch(edit whole, first)
+  observe_as_batch(edit whole, second)
+  observe_as_batch(edit part, first)
+  observe_as_batch(edit other_part, second)
+  part.merge(other_part)
+  expect whole.equations() == fitted(calls) and part.equations() == fitted(calls)
+}
+
+test "a batch breaks an equation that holds in it only by wrapping" {
+  var fit = LinearFit()
+  observe_as_batch(edit fit, [[0, 0, 0, 0], [1, 4, 0, 0]])
+  expect fit.equations().size == 3
+  observe_as_batch(edit fit, [[2, 8, 0, 0], [1 << 62, 0, 0, 0]])
+  expect fit.equations().size == 2
 }

@@ -3,8 +3,9 @@
 // The words in the widest vector. Loops over rows of this size also get a version for AVX-512.
 const width = 8
 
-// The least and the greatest.
-pub simd fn extremes(values: [Int]) -> (Int, Int) {
+pub data Extremes { low: Int, high: Int }
+
+pub simd fn extremes(values: [Int]) -> Extremes {
   var lows = [Int.max_value(); width], highs = [Int.min_value(); width], at: Size = 0
   while at + width <= values.size {
     for k in 0..width {
@@ -18,7 +19,7 @@ pub simd fn extremes(values: [Int]) -> (Int, Int) {
   var low = Int.max_value(), high = Int.min_value()
   for k in 0..width { (low, high) = (min(low, lows[k]), max(high, highs[k])) }
   for value in values[at..] { (low, high) = (min(low, value), max(high, value)) }
-  (low, high)
+  Extremes { low, high }
 }
 
 // How many of the positions below `size` pass the test. Call it from a `simd fn`.
@@ -69,4 +70,25 @@ pub simd fn are_in_step(values: [Int], low: Int, step: u64) -> Bool {
   })
 
   misses == 0
+}
+
+// How many are below the value at the same place in `others`.
+pub simd fn count_below(values: [Int], others: [Int]) -> Int {
+  require others.size == values.size
+
+  count(values.size, at => values[at] < others[at])
+}
+
+// Adds a multiple of each value to the total at its place, modulo 2^64.
+pub simd fn add_multiples(edit totals: [Int], factor: Int, values: [Int]) {
+  require totals.size == values.size
+
+  var at: Size = 0, row = [0; width]
+  while at + width <= values.size {
+    for k in 0..width { row[k] = totals[at + k] +% factor *% values[at + k] }
+    for k in 0..width { totals[at + k] = row[k] }
+    at += width
+  }
+
+  for rest in at..values.size { totals[rest] +%= factor *% values[rest] }
 }

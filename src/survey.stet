@@ -40,7 +40,7 @@ pub fn Survey.observe(edit self, observation: Observation) {
   for array, items in observation.arrays {
     edit spread = @item_spreads[array]
     if not items.is_empty() {
-      (low, high) = scans.extremes(items)
+      scans.Extremes { low, high } = scans.extremes(items)
       spread.add_words(items, low, high)
     }
   }
