@@ -13,12 +13,7 @@ pub fn Groups.is_leader(self, member: Size) -> Bool { @leaders[member] == member
 // it starts with all that's known about that.
 pub data Split { leader: Size, parent: Size }
 
-// Splits each group whose members differ in this call.
-pub fn Groups.observe<T: Equal>(edit self, values: [T]) {
-  _ = @split((first, second) => values[first] == values[second])
-}
-
-// The same, given a way to compare two members.
+// Splits each group whose members are no longer equal.
 pub inline fn Groups.split(edit self, are_equal: fn(Size, Size) -> Bool) -> List<Split> {
   var splits = List<Split>()
 

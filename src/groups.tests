@@ -1,3 +1,5 @@
+fn Groups.observe(edit self, values: [Int]) { _ = @split((a, b) => values[a] == values[b]) }
+
 test "a group splits into as many parts as it has values" {
   var groups = Groups(5)
   groups.observe([1, 1, 1, 1, 1])

@@ -167,7 +167,7 @@ fn Spread.support(self, proposal: Fact) -> Int? {
 }
 
 // Proposes weak bounds beside the tight ones, since a tight one may not get enough support.
-pub fn Spread.propose(self, subject: Subject) -> List<Fact> {
+fn Spread.propose(self, subject: Subject) -> List<Fact> {
   if @is_empty() { return [] }
   if not @varies() { return [:compare(subject, :equal, @low)] }
 

@@ -1,11 +1,11 @@
-// Learns facts from the tests that pass. They run twice, once to propose candidates and once to
-// check them, so that no observation has to be kept.
+// Learns facts from the tests that pass. No observation is kept, and they seldom have to run twice.
 import ./bounds
+import ./facts { Fact }
+import ./learner { Learner, Tally }
 import ./machine { Fault, Limits }
 import ./observation { Layout, Observation, Point }
 import ./program { Program, Routine }
 import ./sieve { Finding, MinSupport, Sieve }
-import ./survey { Survey }
 
 pub data Summary { layout: Layout, calls: Int, findings: List<Finding> }
 pub data FailedTest { name: Text, fault: Fault }
@@ -27,52 +27,67 @@ pub fn train(
     finding.support >= min_support
   }
 
-  var surveys = new_surveys(program), passing = List<Routine>(), failures = List<FailedTest>()
+  var learned = Learner(program, min_support)
+  var passing = List<read Routine>()
+  var failures = List<FailedTest>()
   for test in tests {
-    match watch_calls(program, test, limits, (function, call) => surveys[function].observe(call)) {
+    match learned.learn(program, test, limits) {
       some(fault) => failures.push(FailedTest { name: test.signature.name, fault })
       none => passing.push(test)
     }
   }
 
-  // The surveys have seen the calls of failed tests, so start again without those.
-  if not failures.is_empty() {
-    surveys = new_surveys(program)
-    replay(program, passing, limits, (function, call) => surveys[function].observe(call))
-  }
+  undecided = List.filled_by(program.functions.size, function => {
+    if learned.tally(function) is some(tally) { tally.words.undecided() } else { [] }
+  })
 
-  var sieves = surveys.map(survey => Sieve(survey.propose(), min_support))
-  replay(program, passing, limits, (function, call) => sieves[function].observe(call))
-
-  summaries = List.filled_by(surveys.size, function => {
-    survey = surveys[function]
-    findings = bounds.strongest(sieves[function].findings())
-    Summary { layout: survey.layout, calls: survey.calls, findings }
+  confirmed = confirm(undecided, program, passing, limits, min_support)
+  summaries = List.filled_by(program.functions.size, function => {
+    layout = Layout(program.functions[function].signature)
+    some(tally) = learned.tally(function) else return Summary { layout, calls: 0, findings: [] }
+    summarize(tally, layout, confirmed[function], min_support)
   })
 
   Training { summaries, failures }
 }
 
-fn new_surveys(program: Program) -> List<Survey> {
-  program.functions.map(function => Survey(Layout(function.signature)))
+fn summarize(
+  tally: Tally,
+  take layout: Layout,
+  confirmed: [Fact],
+  min_support: MinSupport,
+) -> Summary {
+  claim every finding in result.findings { finding.support >= min_support }
+
+  held = tally.words.findings(layout, confirmed)
+    + tally.arrays.findings(tally.words.varying_leaders(), min_support)
+  findings = bounds.strongest(held.filter(finding => finding.support >= min_support))
+  Summary { layout, calls: tally.words.calls, findings }
 }
 
-// Only exits are needed, since they repeat their entries, and in a test that passes every call
-// exits.
-fn watch_calls(
+// Returns those of each function's equations that have enough different cases. If there are any to
+// decide, that takes another run of the tests.
+fn confirm(
+  equations: [List<Fact>],
   program: Program,
-  test: Routine,
+  passing: [read Routine],
   limits: Limits,
-  observe: fn(Size, Observation),
-) -> Fault? {
-  machine.run(program, test, limits, event => {
-    if event.point is :exit { observe(event.function, event.observation) }
-  })
-}
+  min_support: MinSupport,
+) -> List<List<Fact>> {
+  if equations.all(each => each.is_empty()) { return copy equations }
 
-fn replay(program: Program, passing: [Routine], limits: Limits, observe: fn(Size, Observation)) {
+  var sieves = equations.map(each => Sieve(each, min_support))
   for test in passing {
-    fault = watch_calls(program, test, limits, observe)
+    fault = machine.run_in_batches(program, test, limits, news => {
+      if news is :calls(function, batch) and not equations[function].is_empty() {
+        for call in 0..batch.calls {
+          sieves[function].observe(Observation { words: batch.row(call), arrays: [] })
+        }
+      }
+    })
+
     if fault is not none { panic("a test that has passed passes again") }
   }
+
+  sieves.map(each => each.findings().map(finding => finding.fact))
 }

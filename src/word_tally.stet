@@ -142,7 +142,7 @@ pub fn WordTally.undecided(self) -> List<Fact> {
     .map(equation => Fact.linear(equation))
 }
 
-pub const orders: List<Comparison> = [:below, :at_most, :above, :at_least]
+const orders: List<Comparison> = [:below, :at_most, :above, :at_least]
 
 // Each word's facts about itself, and about the words before it. Their support may be too low.
 // `confirmed` has those of the undecided facts that turned out to have enough cases.
