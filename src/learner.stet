@@ -46,6 +46,19 @@ pub fn Learner.learn(edit self, program: Program, test: Routine, limits: Limits)
   fault
 }
 
+// Takes in the tests that another has learned from.
+pub fn Learner.merge(edit self, take other: Learner) {
+  for function, edit record in @records {
+    more = other.records[function].tally.take() else continue
+    if edit record.tally is some(tally) { tally.merge(more.value) } else { record.tally = more }
+  }
+}
+
+fn Tally.merge(edit self, take other: Tally) {
+  @words.merge(other.words)
+  @arrays.merge(other.arrays)
+}
+
 // A function's tally, ready for more calls. It needs no backup once the test is known to pass.
 fn Learner.open(edit self, program: Program, function: Size, has_passed: Bool) -> edit Tally {
   from self

@@ -1,5 +1,6 @@
 // The command line. Only this module reads files or prints.
 import cli
+import cores
 import io
 import system
 import ./assembler
@@ -69,7 +70,7 @@ fn load(file: cli.File) -> Program {
 }
 
 fn infer(program: Program, limits: Limits, min_support: MinSupport) -> Bool {
-  learned = training.train(program, program.tests, limits, min_support)
+  learned = training.train(program, program.tests, limits, min_support, cores.count())
   io.write_stdout(report.training(learned))
   learned.failures.is_empty()
 }
@@ -78,7 +79,7 @@ fn infer(program: Program, limits: Limits, min_support: MinSupport) -> Bool {
 fn explain(program: Program, named: Text?, limits: Limits, min_support: MinSupport) -> Bool {
   if named is some(name) { _ = find_test(program, name) }
   others = program.tests.filter(test => test.signature.name != named)
-  learned = training.train(program, others, limits, min_support)
+  learned = training.train(program, others, limits, min_support, cores.count())
   names: List<Text> = if named is some(name) {
     [name]
   } else {

@@ -1,4 +1,5 @@
 // Learns facts from the tests that pass. No observation is kept, and they seldom have to run twice.
+import parallel
 import ./bounds
 import ./facts { Fact }
 import ./learner { Learner, Tally }
@@ -6,6 +7,8 @@ import ./machine { Fault, Limits }
 import ./observation { Layout, Observation, Point }
 import ./program { Program, Routine }
 import ./sieve { Finding, MinSupport, Sieve }
+
+pub type Workers = Int where it >= 1
 
 pub data Summary { layout: Layout, calls: Int, findings: List<Finding> }
 pub data FailedTest { name: Text, fault: Fault }
@@ -17,21 +20,22 @@ pub fn Summary.findings_at(self, point: Point) -> List<Finding> {
   @findings.filter(finding => finding.fact.point(@layout) == point)
 }
 
+// Runs up to `workers` tests at once, which makes no difference to the result.
 pub fn train(
   program: Program,
   tests: [Routine],
   limits: Limits,
   min_support: MinSupport,
+  workers: Workers = 1,
 ) -> Training {
   claim every summary in result.summaries, finding in summary.findings {
     finding.support >= min_support
   }
 
-  var learned = Learner(program, min_support)
-  var passing = List<read Routine>()
-  var failures = List<FailedTest>()
-  for test in tests {
-    match learned.learn(program, test, limits) {
+  (learned, faults) = learn_all(program, tests, limits, min_support, workers)
+  var passing = List<read Routine>(), failures = List<FailedTest>()
+  for at, test in tests {
+    match faults[at] {
       some(fault) => failures.push(FailedTest { name: test.signature.name, fault })
       none => passing.push(test)
     }
@@ -49,6 +53,49 @@ pub fn train(
   })
 
   Training { summaries, failures }
+}
+
+// Hands out the tests in order, each with a learner that's idle.
+data Agenda { idle: Deque<Learner>, next_test: Size = 0, faults: List<Fault?> }
+data Job { learner: Learner, test: Size, fault: Fault? = none }
+
+fn Agenda.next(edit self) -> Job? {
+  if @next_test == @faults.size { return none }
+  learner = try @idle.pop_front()
+  @next_test += 1
+  Job { learner, test: @next_test - 1 }
+}
+
+fn Agenda.finish(edit self, take job: Job) {
+  @faults[job.test] = job.fault
+  @idle.push_back(job.learner)
+}
+
+// Also returns how each test ended.
+fn learn_all(
+  program: Program,
+  tests: [Routine],
+  limits: Limits,
+  min_support: MinSupport,
+  workers: Workers,
+) -> (Learner, List<Fault?>) {
+  var idle = Deque<Learner>()
+  for _ in 0..min(workers, tests.size) { idle.push_back(Learner(program, min_support)) }
+
+  var done = parallel.work_through(
+    Agenda { idle, faults: List.filled(tests.size, none) },
+    at_once: workers,
+    next: (edit agenda) => agenda.next(),
+    run: (take job) => {
+      job.fault = job.learner.learn(program, tests[job.test], limits)
+      job
+    },
+    finish: (edit agenda, take job) => agenda.finish(job),
+  )
+
+  var learned = Learner(program, min_support)
+  while done.idle.pop_front() is some(part) { learned.merge(part) }
+  (learned, done.faults)
 }
 
 fn summarize(

@@ -63,8 +63,10 @@ test "an array that's changed has facts of its own" {
 
 fn check_against_plain(program: Program, min_support: MinSupport, limits: Limits) {
   expected = plain_training.train(program, program.tests, limits, min_support)
-  learned = train(program, program.tests, limits, min_support)
-  expect report.training(learned) == report.training(expected)
+  for workers in [1, 3] {
+    learned = train(program, program.tests, limits, min_support, workers)
+    expect report.training(learned) == report.training(expected)
+  }
 }
 
 const layout_example: [u8] = embed "../examples/layout.asm"
