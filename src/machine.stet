@@ -5,7 +5,7 @@ import random
 import ./arrays { Array, View }
 import ./batch { Batch }
 import ./observation { Observation, Point }
-import ./program { Condition, Program, Register, Routine }
+import ./program { Condition, Program, Register, Routine, array_overhead }
 
 // No list can be larger than this.
 pub type WordCount = Int where 1 <= it <= 1 << 48
@@ -24,10 +24,6 @@ pub type News =
   | calls(function: Size, read Batch)
   | arrays(function: Size, words: [Int], arrays: [View])  // a call that has arrays is returning
   | passed                                                // the last batches come after this
-
-// The words of memory that keep track of one call, and of one array.
-const call_overhead = 10
-const array_overhead = 3
 
 // Stops the test. `run` adds the line.
 data Trap { reason: Text }
@@ -263,19 +259,13 @@ fn Machine.replace_array(edit self, array: Register, size: Int, fill: fn(edit [I
   @current.position += 1
 }
 
-// What a call counts as taking, apart from its arrays' items.
-inline fn frame_words(routine: Routine) -> Int {
-  saved_words = routine.signature.parameters.size
-  call_overhead + routine.frame.size + saved_words + array_overhead * routine.own_arrays.size
-}
-
-// What it takes in `registers`, where the last word is for its result.
+// What a call takes in `registers`, where the last word is for its result.
 inline fn frame_size(routine: Routine) -> Size {
   routine.frame.size + routine.signature.parameters.size + 1
 }
 
 inline fn Machine.open_frame(edit self, routine: Routine, base: Size) {
-  @take_memory(frame_words(routine))
+  @take_memory(routine.frame_words())
   @registers.grow_to(base + frame_size(routine), 0)
   @registers[base..base + routine.frame.size].copy_from(routine.frame)
   for array in routine.own_arrays {
@@ -335,7 +325,7 @@ fn Machine.views(self, point: Point) -> List<View> {
 
 inline fn Machine.leave(edit self, result: Int) {
   routine = @current.routine
-  @memory_left += frame_words(routine)
+  @memory_left += routine.frame_words()
   for register in routine.array_parameters {
     edit array = @arrays[@word(register)]
     @memory_left += 2 * (array_overhead + array.items.size)

@@ -56,6 +56,33 @@ pub type Instruction =
   | call(to: Register?, function: Size, arguments: List<Register>)
   | leave(value: Register?)
 
+// The word that it sets, if any.
+pub fn Instruction.word_set(self) -> Register? {
+  match self {
+    :move(to, _) | :compute(to, _, _, _) | :draw(to, _, _) | :measure(to, _) | :load(to, _, _) => to
+    :call(to, _, _) => to
+    :jump(_) | :jump_if(_, _) | :assert(_) | :store(_, _, _) | :leave(_) => none
+    :new_array(_, _) | :list_array(_, _) => none
+  }
+}
+
+// Each word that it sets or reads, once for each mention. A call's arrays count as words here.
+pub fn Instruction.words_used(self) -> List<Register> {
+  var used: List<Register> = match self {
+    :move(_, only) | :new_array(_, only) | :load(_, _, only) | :leave(some(only)) => [only]
+    :compute(_, first, _, second) | :draw(_, first, second) | :store(_, first, second) => [
+      first,
+      second,
+    ]
+    :jump_if(condition, _) | :assert(condition) => [condition.left, condition.right]
+    :list_array(_, several) | :call(_, _, several) => several
+    :jump(_) | :measure(_, _) | :leave(none) => []
+  }
+
+  if @word_set() is some(to) { used.push(to) }
+  used
+}
+
 pub type Kind = word | array
 pub data Parameter { name: Text, kind: Kind }
 
@@ -83,6 +110,16 @@ pub data Routine {
   lines: List<Int> = [],    // the source line of each instruction
   labels: List<Size> = [],  // the position in `code` of each label
   ops: List<Op> = [],       // each instruction again, as the machine's inner loop reads it
+}
+
+// The words of memory that keep track of one call, and of one array.
+const call_overhead = 10
+pub const array_overhead = 3
+
+// What a call counts as taking, apart from its arrays' items.
+pub inline fn Routine.frame_words(self) -> Int {
+  saved_words = @signature.parameters.size
+  call_overhead + @frame.size + saved_words + array_overhead * @own_arrays.size
 }
 
 pub data Program { functions: List<Routine>, tests: List<Routine> }

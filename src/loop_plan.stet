@@ -1,0 +1,219 @@
+// Rewrites a loop so that many of its rounds can run side by side (see lanes.stet). The functions
+// that it calls are copied in, and each register becomes a column, with a value for each round.
+import ./program { Comparison, Instruction, Operator, Program, Register, Routine }
+
+// A position in the list of columns.
+pub type Column = Size
+
+pub type Action =
+  | move(to: Column, source: Column)
+  | compute(to: Column, left: Column, operator: Operator, right: Column)
+  | draw(to: Column, low: Column, high: Column, ordinal: Size)
+  | jump(label: Size)
+  | jump_if(left: Column, comparison: Comparison, right: Column, label: Size)
+  | assert(left: Column, comparison: Comparison, right: Column)
+  | measure(to: Column, array: Register)
+  | load(to: Column, array: Register, index: Column)
+  | record(function: Size, words: List<Column>)  // a call is returning
+  | stop  // the round leaves the loop, or does something that only the machine can
+
+// `cost` is in the machine's steps.
+pub data Step { action: Action, cost: Int }
+
+// What the loop does with one of its own frame's registers.
+pub type Role =
+  | fixed  // only reads it
+  | variable
+  | total(Operator)  // only adds or xors to it, in one place, so that the order doesn't matter
+
+pub data Binding { register: Register, column: Column, role: Role }
+
+pub data Plan {
+  steps: List<Step> = [],
+  labels: List<Size> = [],  // the position in `steps` of each label
+  columns: Size = 0,
+  bindings: List<Binding> = [],
+  constants: Map<Int, Column> = Map(),
+  draws: Size = 0,
+  functions: List<Size> = [],  // those that it records calls of
+  memory: Int = 0,             // the most that its calls take at once
+}
+
+// Larger loops are left to the machine, as are calls that would make a plan larger.
+const max_steps = 1000
+
+// Plans the loop that goes from `head` to the last jump back there.
+pub fn of(program: Program, routine: Routine, head: Size) -> Plan? {
+  last = try routine.code.find_last_where(instruction => target_of(instruction, routine) == head)
+  if not 0 <= last - head < max_steps { return none }
+
+  var planner = Planner { program }
+  body = routine.code[head..=last]
+  var scope = Scope {
+    routine,
+    first: head,
+    labels: List.filled_by(body.size, _ => planner.label()),
+  }
+
+  for instruction in body {
+    for register in instruction.words_used() {
+      if not scope.columns.has(register) {
+        column = planner.column()
+        scope.columns.put(register, column)
+        planner.plan.bindings.push(Binding { register, column, role: role_of(register, body) })
+      }
+    }
+  }
+
+  // A jump to the head ends the round.
+  (outside, next_round) = (planner.label(), scope.labels[0])
+  planner.add_body(scope, outside)
+  planner.place(outside)
+  planner.add(:stop, 0)
+  planner.place(next_round)
+  planner.plan
+}
+
+fn target_of(instruction: Instruction, routine: Routine) -> Size? {
+  if instruction is :jump(label) | :jump_if(_, label) { routine.labels[label] } else { none }
+}
+
+fn role_of(register: Register, body: [Instruction]) -> Role {
+  setter = body.first_where(instruction => instruction.word_set() == register) else return :fixed
+  :compute(_, left, operator, _) = setter else return :variable
+  uses = body.sum(instruction => instruction.words_used().count(used => used == register))
+  if left != register or uses > 2 { return :variable }
+
+  match operator {
+    :add | :subtract => :total(:add)
+    :bit_xor => :total(:bit_xor)
+    else => :variable
+  }
+}
+
+// The loop itself, or one copy of a function.
+data Scope {
+  routine: read Routine,
+  first: Size = 0,     // the position of its first instruction
+  labels: List<Size>,  // one for each instruction
+  columns: Map<Register, Column> = Map(),
+  result: Column? = none,
+  is_call: Bool = false,
+  memory: Int = 0,  // that's taken by this call and those around it
+}
+
+data Planner { program: read Program, plan: Plan = Plan {}, open_calls: List<Size> = [] }
+
+fn Planner.add(edit self, take action: Action, cost: Int) {
+  @plan.steps.push(Step { action, cost })
+}
+
+fn Planner.column(edit self) -> Column {
+  @plan.columns += 1
+  @plan.columns - 1
+}
+
+fn Planner.constant(edit self, value: Int) -> Column {
+  if @plan.constants.get(value) is some(known) { return known }
+  column = @column()
+  @plan.constants.put(value, column)
+  column
+}
+
+fn Planner.label(edit self) -> Size {
+  @plan.labels.push(0)
+  @plan.labels.size - 1
+}
+
+fn Planner.place(edit self, label: Size) { @plan.labels[label] = @plan.steps.size }
+
+// A call returns to `outside`, and the loop jumps there to leave.
+fn Planner.add_body(edit self, scope: Scope, outside: Size) {
+  columns = scope.columns
+  for at, own_label in scope.labels {
+    @place(own_label)
+    instruction = scope.routine.code[scope.first + at]
+    target = target_of(instruction, scope.routine) else scope.first
+    label = scope.labels.get(target - scope.first) else outside
+
+    action: Action = match instruction {
+      :move(to, source) => :move(columns[to], columns[source])
+      :compute(to, left, operator, right) =>
+        :compute(columns[to], columns[left], operator, columns[right])
+      :draw(to, low, high) => {
+        @plan.draws += 1
+        :draw(columns[to], columns[low], columns[high], @plan.draws - 1)
+      }
+      :jump(_) => :jump(label)
+      :jump_if(test, _) => :jump_if(columns[test.left], test.comparison, columns[test.right], label)
+      :assert(test) => :assert(columns[test.left], test.comparison, columns[test.right])
+      :measure(to, array) => :measure(columns[to], array)
+      :load(to, array, index) => :load(columns[to], array, columns[index])
+      :call(to, function, arguments) if @can_copy_in(function) => {
+        result = @add_call(function, arguments.map(argument => columns[argument]), scope.memory)
+        if (to, result) is (some(register), some(source)) {
+          @add(:move(columns[register], source), 0)
+        }
+
+        continue
+      }
+      :leave(value) if scope.is_call and (value is none) == (scope.result is none) => {
+        if (scope.result, value) is (some(to), some(source)) { @add(:move(to, columns[source]), 0) }
+        :jump(outside)
+      }
+      else => :stop
+    }
+
+    @add(action, 1)
+  }
+}
+
+fn Planner.can_copy_in(self, function: Size) -> Bool {
+  routine = @program.functions[function]
+  routine.array_parameters.is_empty()
+    and routine.own_arrays.is_empty()
+    and not @open_calls.has(function)
+    and @plan.labels.size + routine.code.size <= max_steps
+}
+
+// Returns the column that has the result.
+fn Planner.add_call(edit self, function: Size, arguments: [Column], memory: Int) -> Column? {
+  program = @program
+  routine = program.functions[function]
+  frame_words = routine.frame_words()
+  var scope = Scope {
+    routine,
+    labels: List.filled_by(routine.code.size, _ => @label()),
+    result: if routine.signature.result_name is none { none } else { @column() },
+    is_call: true,
+    memory: memory + frame_words,
+  }
+
+  @plan.memory = max(@plan.memory, scope.memory)
+  _ = @plan.functions.push_unique(function)
+
+  // A register that the function never sets needs no column of its own. Without a jump, none but an
+  // argument can be read before it's set.
+  set = Set.of(routine.code.filter_map(instruction => instruction.word_set()))
+  has_jumps = not routine.labels.is_empty()
+  for register, start in routine.frame {
+    source = arguments.get(register) else @constant(start)
+    column = if set.has(u32(register)) { @column() } else { source }
+    if column != source and (has_jumps or register < arguments.size) {
+      @add(:move(column, source), 0)
+    }
+
+    scope.columns.put(u32(register), column)
+  }
+
+  done = @label()
+  @open_calls.push(function)
+  @add_body(scope, done)
+  _ = @open_calls.pop()
+  @place(done)
+
+  var words = copy arguments
+  if scope.result is some(result) { words.push(result) }
+  @add(:record(function, words), 1 + frame_words)
+  scope.result
+}
