@@ -44,25 +44,20 @@ const max_steps = 1000
 
 // Plans the loop that goes from `head` to the last jump back there.
 pub fn of(program: Program, routine: Routine, head: Size) -> Plan? {
-  last = try routine.code.find_last_where(instruction => target_of(instruction, routine) == head)
-  if not 0 <= last - head < max_steps { return none }
+  ahead = routine.code[head..].first_items(max_steps)
+  body = ahead[..=try ahead.find_last_where(instruction => target_of(instruction, routine) == head)]
 
   var planner = Planner { program }
-  body = routine.code[head..=last]
   var scope = Scope {
     routine,
     first: head,
     labels: List.filled_by(body.size, _ => planner.label()),
   }
 
-  for instruction in body {
-    for register in instruction.words_used() {
-      if not scope.columns.has(register) {
-        column = planner.column()
-        scope.columns.put(register, column)
-        planner.plan.bindings.push(Binding { register, column, role: role_of(register, body) })
-      }
-    }
+  for register, role in roles_in(body) {
+    column = planner.column()
+    scope.columns.put(register, column)
+    planner.plan.bindings.push(Binding { register, column, role })
   }
 
   // A jump to the head ends the round.
@@ -78,17 +73,26 @@ fn target_of(instruction: Instruction, routine: Routine) -> Size? {
   if instruction is :jump(label) | :jump_if(_, label) { routine.labels[label] } else { none }
 }
 
-fn role_of(register: Register, body: [Instruction]) -> Role {
-  setter = body.first_where(instruction => instruction.word_set() == register) else return :fixed
-  :compute(_, left, operator, _) = setter else return :variable
-  uses = body.sum(instruction => instruction.words_used().count(used => used == register))
-  if left != register or uses > 2 { return :variable }
-
-  match operator {
-    :add | :subtract => :total(:add)
-    :bit_xor => :total(:bit_xor)
-    else => :variable
+fn roles_in(body: [Instruction]) -> Map<Register, Role> {
+  var mentions = Map<Register, Int>(), roles = Map<Register, Role>()
+  for instruction in body {
+    for register in instruction.words_used() {
+      mentions.increment(register)
+      roles.put(register, :fixed)
+    }
   }
+
+  for instruction in body {
+    to = instruction.word_set() else continue
+    roles[to] = match instruction {
+      :compute(_, left, _, _) if left != to or mentions[to] > 2 => :variable
+      :compute(_, _, :add | :subtract, _) => :total(:add)
+      :compute(_, _, :bit_xor, _) => :total(:bit_xor)
+      else => :variable
+    }
+  }
+
+  roles
 }
 
 // The loop itself, or one copy of a function.

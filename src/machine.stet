@@ -4,8 +4,10 @@ import fnv
 import random
 import ./arrays { Array, View }
 import ./batch { Batch }
+import ./lanes { Progress }
+import ./loops { Head, Loops }
 import ./observation { Observation, Point }
-import ./program { Condition, Program, Register, Routine, array_overhead }
+import ./program { Condition, Program, Register, Routine, array_overhead, quotient, remainder }
 
 // No list can be larger than this.
 pub type WordCount = Int where 1 <= it <= 1 << 48
@@ -24,6 +26,9 @@ pub type News =
   | calls(function: Size, read Batch)
   | arrays(function: Size, words: [Int], arrays: [View])  // a call that has arrays is returning
   | passed                                                // the last batches come after this
+
+// Where the machine lets its caller act.
+type Stop = call(Point) | loop_head
 
 // Stops the test. `run` adds the line.
 data Trap { reason: Text }
@@ -48,13 +53,14 @@ type Machine {
   callers: List<Activation> = [],
   registers: List<Int> = [],
   arrays: List<Array> = [],
+  jumps_until_stop: Int = loops.first_interval,  // which counts only jumps back
 }
 
 // Returns none if the test passes. Copies of the arrays in each observation count toward the
 // limits, whether or not they're made, so that watching a test can't change how it ends.
 pub fn run<E>(program: Program, test: Routine, limits: Limits, watch: fn(Event) fails E) -> Fault? {
   var machine = Machine(program, test, limits)
-  machine.run((point, running) => {
+  machine.run((stop, edit running) => if stop is :call(point) {
     copies = running.views(point).map(view => view.copy_items())
     observation = Observation { words: running.words(point), arrays: copies }
     line = running.callers[running.callers.size - 1].line()
@@ -70,18 +76,19 @@ pub fn run<E>(program: Program, test: Routine, limits: Limits, watch: fn(Event) 
 pub fn run_in_batches(program: Program, test: Routine, limits: Limits, tell: fn(News)) -> Fault? {
   var machine = Machine(program, test, limits)
   var batches = program.functions.map(function => Batch(function.signature.word_count()))
-  machine.run((point, running) => if point is :exit {
-    (function, words) = (running.current.function, running.words(:exit))
-    if running.current.routine.array_parameters.size > 0 {
-      tell(:arrays(function, words, running.views(:exit)))
-    }
+  var busy_loops = Loops()
+  machine.run((stop, edit running) => match stop {
+    :call(:entry) => {}
+    :call(:exit) => {
+      (function, words) = (running.current.function, running.words(:exit))
+      if running.current.routine.array_parameters.size > 0 {
+        tell(:arrays(function, words, running.views(:exit)))
+      }
 
-    edit batch = batches[function]
-    batch.push(words)
-    if batch.is_ready() {
-      tell(:calls(function, batch))
-      batch.resize(0)
+      batches[function].push(words)
+      drain(function, edit batches[function], tell)
     }
+    :loop_head => running.try_lanes(edit busy_loops, edit batches, tell)
   }) catch Trap(trap) {
     return machine.fault(trap)
   }
@@ -92,6 +99,32 @@ pub fn run_in_batches(program: Program, test: Routine, limits: Limits, tell: fn(
   }
 
   none
+}
+
+inline fn drain(function: Size, edit batch: Batch, tell: fn(News)) {
+  if batch.is_ready() {
+    tell(:calls(function, batch))
+    batch.resize(0)
+  }
+}
+
+fn Machine.try_lanes(edit self, edit busy_loops: Loops, edit batches: [Batch], tell: fn(News)) {
+  function: Size? = if @callers.is_empty() { none } else { @current.function }
+  head = Head { function, position: @current.position }
+  var progress = Progress { rng: @rng, steps_left: @steps_left }
+  edit frame = @registers[@current.base..]
+  busy_loops.stop_at(head, @program, @current.routine, (edit tried) => {
+    tried.plan.memory <= @memory_left
+      and tried.run(
+        edit frame,
+        edit progress,
+        @arrays,
+        edit batches,
+        (callee, edit batch) => drain(callee, edit batch, tell),
+      )
+  })
+
+  (@rng, @steps_left, @jumps_until_stop) = (progress.rng, progress.steps_left, busy_loops.interval)
 }
 
 fn Machine.new(program: Program, test: Routine, limits: Limits) -> Machine {
@@ -108,15 +141,19 @@ fn Machine.fault(self, trap: Trap) -> Fault { Fault { line: @current.line(), rea
 
 fn Activation.line(self) -> Int { @routine.lines[@position] }
 
-inline fn Machine.run<E>(edit self, watch: fn(Point, Machine) fails E) {
+inline fn Machine.run<E>(edit self, watch: fn(Stop, edit Machine) fails E) {
   @open_frame(@current.routine, 0)
   loop {
     routine = @current.routine
-    @run_ops(routine)
+    if @run_ops(routine) {
+      watch(:loop_head, edit self)
+      continue
+    }
+
     match routine.code[@current.position] {
       :call(_, function, arguments) => {
         @enter(function, arguments)
-        watch(:entry, self)
+        watch(:call(:entry), edit self)
       }
       :leave(value) => {
         if value is none and routine.signature.result_name is not none {
@@ -127,7 +164,7 @@ inline fn Machine.run<E>(edit self, watch: fn(Point, Machine) fails E) {
         result = if value is some(register) { @word(register) } else { 0 }
         @registers[@current.base + frame_size(routine) - 1] = result
         @settle_arrays()
-        watch(:exit, self)
+        watch(:call(:exit), edit self)
         @leave(result)
       }
       :new_array(array, size) => @replace_array(array, @word(size), (edit _) => {})
@@ -140,11 +177,12 @@ inline fn Machine.run<E>(edit self, watch: fn(Point, Machine) fails E) {
   }
 }
 
-// The inner loop. It stops at the first instruction that takes or frees memory.
-inline fn Machine.run_ops(edit self, routine: Routine) {
+// The inner loop. It stops at the first instruction that takes or frees memory, or else returns
+// true at the head of a loop.
+inline fn Machine.run_ops(edit self, routine: Routine) -> Bool {
   edit frame = @registers[@current.base..]
   ops = routine.ops[..]
-  var position = @current.position, steps_left = @steps_left
+  var position: Size = @current.position, steps_left = @steps_left, jumps = @jumps_until_stop
   loop {
     @current.position = position
     if steps_left <= 0 { fail out_of_steps() }
@@ -157,7 +195,7 @@ inline fn Machine.run_ops(edit self, routine: Routine) {
       :add(to, left, right) => frame[to] = frame[left] +% frame[right]
       :subtract(to, left, right) => frame[to] = frame[left] -% frame[right]
       :multiply(to, left, right) => frame[to] = frame[left] *% frame[right]
-      :divide(to, left, right) => frame[to] = divide(frame[left], divisor(frame[right]))
+      :divide(to, left, right) => frame[to] = quotient(frame[left], divisor(frame[right]))
       :remainder(to, left, right) => frame[to] = remainder(frame[left], divisor(frame[right]))
       :bit_and(to, left, right) => frame[to] = frame[left] & frame[right]
       :bit_or(to, left, right) => frame[to] = frame[left] | frame[right]
@@ -165,13 +203,23 @@ inline fn Machine.run_ops(edit self, routine: Routine) {
       :shift_left(to, left, right) => frame[to] = frame[left] <<% shift(frame[right])
       :shift_right(to, left, right) => frame[to] = frame[left] >> shift(frame[right])
       :draw(to, low, high) => frame[to] = draw(edit @rng, frame[low], frame[high])
-      :jump(target) => position = target
-      :jump_if_equal(left, right, target) => if frame[left] == frame[right] { position = target }
-      :jump_if_not_equal(left, right, target) => if frame[left] != frame[right] {
-        position = target
+      :jump(target) => if jump(edit position, target, edit jumps) { break }
+      :jump_if_equal(left, right, target) => if frame[left] == frame[right]
+          and jump(edit position, target, edit jumps) {
+        break
       }
-      :jump_if_below(left, right, target) => if frame[left] < frame[right] { position = target }
-      :jump_if_at_most(left, right, target) => if frame[left] <= frame[right] { position = target }
+      :jump_if_not_equal(left, right, target) => if frame[left] != frame[right]
+          and jump(edit position, target, edit jumps) {
+        break
+      }
+      :jump_if_below(left, right, target) => if frame[left] < frame[right]
+          and jump(edit position, target, edit jumps) {
+        break
+      }
+      :jump_if_at_most(left, right, target) => if frame[left] <= frame[right]
+          and jump(edit position, target, edit jumps) {
+        break
+      }
       :assert(condition) => check(condition, frame)
       :measure(to, array) => frame[to] = @arrays[frame[array]].items.size
       :load(to, array, index) => {
@@ -182,20 +230,22 @@ inline fn Machine.run_ops(edit self, routine: Routine) {
         edit target = @arrays[frame[array]]
         target.store(inside(frame[index], target.items.size), frame[source])
       }
-      :other => break
+      :other => {
+        (@steps_left, @jumps_until_stop) = (steps_left, jumps)
+        return false
+      }
     }
   }
 
-  @steps_left = steps_left
+  (@current.position, @steps_left, @jumps_until_stop) = (position, steps_left, Int.max_value())
+  true
 }
 
-// The machine's own arithmetic wraps, as a real processor's does.
-inline fn divide(left: Int, right: Int) -> Int {
-  if right == -1 { 0 -% left } else { left / right }
-}
-
-inline fn remainder(left: Int, right: Int) -> Int {
-  if right == -1 { 0 } else { left % right }
+// Returns whether it's time to stop.
+inline fn jump(edit position: Size, target: Size, edit jumps_until_stop: Int) -> Bool {
+  jumps_until_stop -= Int(target < position)
+  position = target
+  jumps_until_stop == 0
 }
 
 inline fn divisor(word: Int) -> Int {

@@ -167,6 +167,13 @@ test "it agrees with the plain machine" (seed: Int) {
   check_against_plain(seed, Limits { steps: 50_000 })
 }
 
+test "long loops, which run in lanes, make the plain machine's calls" (seed: Int, steps: u16) {
+  program = made_up.program(seed, max_rounds: 500)
+  for test in program.tests {
+    check_batches(program, test, Limits { steps: 1 + 2 * Int(steps) })
+  }
+}
+
 test "it runs into a limit just where the plain machine does" (seed: Int, steps: u16, memory: u8) {
   check_against_plain(seed, Limits { steps: steps % 2000, memory: 1 + Int(memory) })
 }

@@ -18,6 +18,15 @@ pub table Operator | symbol: Str {
   shift_right      | ">>"
 }
 
+// The machine's own arithmetic wraps, as a real processor's does.
+pub inline fn quotient(left: Int, right: Int) -> Int {
+  if right == -1 { 0 -% left } else { left / right }
+}
+
+pub inline fn remainder(left: Int, right: Int) -> Int {
+  if right == -1 { 0 } else { left % right }
+}
+
 // "<=" comes before "<", and ">=" before ">", since the assembler takes the first that matches.
 pub table Comparison | symbol: Str {
   equal              | "=="

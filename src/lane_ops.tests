@@ -1,0 +1,38 @@
+import random
+
+// The size of the range is 2^width, or near that.
+test "a draw is the generator's, and fails just where that takes more bits" (
+  seed: Int,
+  low: Int,
+  width: u8,
+  extra: i8,
+) {
+  high = low +% (1 <<% (width % 64)) *% each(1, 3) +% extra % 3
+  var rng = random.new(seed), bits = [0; lane_count], states = List<random.Rng>()
+  for k in 0..lane_count {
+    states.push(rng)
+    bits[k] = Int.wrap(rng.next())
+  }
+
+  var out = [0; lane_count]
+  failed = draw(edit out, [low; lane_count], [high; lane_count], bits)
+  if not 0 <= i128(high) - low < Int.max_value() {
+    expect failed == all_lanes
+    return
+  }
+
+  for k, edit state in states {
+    var after_one = copy state
+    _ = after_one.next()
+    number = state.between(low, high)
+    took_more = state.next() != after_one.next()
+    expect took_more == ((failed >> k) & 1 == 1) and (took_more or out[k] == number)
+  }
+}
+
+test "bits that a small range rejects are noticed" {
+  var out = [0; lane_count], bits = [-1; lane_count]
+  bits[5] = 0
+  expect draw(edit out, [1; lane_count], [3; lane_count], bits) == 1 << 5
+  expect out[0] == 3
+}

@@ -1,0 +1,287 @@
+// Runs 64 rounds of a loop side by side, one in each lane, so that finding out what an instruction
+// is costs little. That takes a guess at what each round starts with: that a register which is
+// carried from round to round, such as a counter, goes up by a fixed stride.
+//
+// An attempt is kept only if every lane ends where the next was guessed to start, and none leaves
+// the loop or traps. Otherwise nothing has changed, and the machine runs those rounds itself.
+import masks
+import random { Rng }
+import ./arrays { Array }
+import ./batch { Batch }
+import ./lane_ops { Lanes, all_lanes, each_lane, first_lanes, lane_count }
+import ./loop_plan { Column, Plan }
+
+// The parts of the machine that a loop changes, apart from its frame.
+pub data Progress { rng: Rng, steps_left: Int }
+
+// How one column has been used in an attempt.
+data Usage {
+  unset: u64 = 0,  // the lanes that still have their guess
+  was_guess_read: Bool = false,
+}
+
+pub type Loop {
+  pub readonly plan: Plan,
+  columns: List<Lanes>,
+  usages: List<Usage>,
+  strides: List<Int>,        // for each binding
+  random_bits: List<Lanes>,  // for each draw
+  waiting: List<u64>,        // the lanes that have jumped ahead to each step, or to the end
+}
+
+pub fn Loop.new(take plan: Plan) -> Loop {
+  var columns = List.filled(plan.columns, [0; lane_count])
+  for value, column in plan.constants { columns[column].fill(value) }
+  Loop {
+    columns,
+    usages: List.filled(plan.columns, Usage {}),
+    strides: List.filled(plan.bindings.size, 0),
+    random_bits: List.filled(plan.draws, [0; lane_count]),
+    waiting: List.filled(plan.steps.size + 1, 0),
+    plan,
+  }
+}
+
+// Below this many lanes at work in the average step, the machine is as quick.
+const fewest_lanes = 8
+
+// An attempt is given up after this many steps, since a lane may be in an endless inner loop.
+const max_work = 8192
+
+data Attempt {
+  good_lanes: Int,  // how many rounds, from the first, ran as they would on the machine
+  steps: Int = 0,   // on the machine
+  work: Int = 0,    // here
+}
+
+// Runs as many whole rounds as it can, from the head of the loop, and returns whether that was
+// worth doing. The calls that they make go in `batches`, and `drain` is called now and then.
+pub fn Loop.run(
+  edit self,
+  edit frame: [Int],
+  edit progress: Progress,
+  arrays: [Array],
+  edit batches: [Batch],
+  drain: fn(Size, edit Batch),
+) -> Bool {
+  for binding in @plan.bindings {
+    if binding.role is :fixed { @columns[binding.column].fill(frame[binding.register]) }
+  }
+
+  var lanes = lane_count, rounds = 0, may_guess_again = true
+  var calls_before = List.filled(@plan.functions.size, 0)
+  while lanes >= fewest_lanes {
+    for at, function in @plan.functions { calls_before[at] = batches[function].calls }
+    var rng = progress.rng
+    attempt = @attempt(lanes, frame, edit rng, arrays, edit batches)
+
+    if attempt.good_lanes == lanes and attempt.steps <= progress.steps_left {
+      @keep(lanes, edit frame)
+      progress = Progress { rng, steps_left: progress.steps_left - attempt.steps }
+      for function in @plan.functions { drain(function, edit batches[function]) }
+      if attempt.steps < fewest_lanes * attempt.work { return false }
+      rounds += lanes
+      if lanes < lane_count { break }
+    } else {
+      for at, function in @plan.functions { batches[function].resize(calls_before[at]) }
+      if attempt.good_lanes == 1 and may_guess_again {
+        @learn_strides(frame)
+        may_guess_again = false
+      } else {
+        lanes = if attempt.good_lanes < lanes { attempt.good_lanes } else { 0 }
+      }
+    }
+  }
+
+  rounds >= lane_count / 2
+}
+
+// The first lane needs no guess, so it shows how far each register really moves in a round.
+fn Loop.learn_strides(edit self, frame: [Int]) {
+  for at, binding in @plan.bindings {
+    @strides[at] = @columns[binding.column][0] -% frame[binding.register]
+  }
+}
+
+// Puts in the frame what the rounds left in each register.
+fn Loop.keep(self, lanes: Int, edit frame: [Int]) {
+  for binding in @plan.bindings {
+    edit register = frame[binding.register]
+    values = @columns[binding.column][..lanes]
+    match binding.role {
+      :fixed => {}
+      :variable => {
+        set = first_lanes(lanes) & ~@usages[binding.column].unset
+        if set != 0 { register = values[set.bit_width() - 1] }
+      }
+      :total(:bit_xor) => for value in values { register ^= value }
+      :total(_) => for value in values { register +%= value }
+    }
+  }
+}
+
+inline fn Loop.guess(edit self, frame: [Int]) {
+  for at, binding in @plan.bindings {
+    edit column = @columns[binding.column]
+    if binding.role is :total(_) {
+      for k in 0..lane_count { column[k] = 0 }
+    } else if binding.role is :variable {
+      (start, stride) = (frame[binding.register], @strides[at])
+      for k in 0..lane_count { column[k] = start +% stride *% k }
+      @usages[binding.column] = Usage { unset: all_lanes }
+    }
+  }
+}
+
+// The lanes that read a guess which the lane before them didn't bear out.
+inline fn Loop.wrong_guesses(self, frame: [Int]) -> u64 {
+  var wrong: u64 = 0
+  for at, binding in @plan.bindings {
+    if not @usages[binding.column].was_guess_read { continue }
+    (start, stride, column) = (frame[binding.register], @strides[at], @columns[binding.column])
+    wrong |= masks.bitmask_x64(k => column[k] != start +% stride *% (k + 1)) <<% 1
+  }
+
+  wrong
+}
+
+inline fn Loop.note_read(edit self, column: Column, active: u64) {
+  edit usage = @usages[column]
+  usage.was_guess_read |= usage.unset & active != 0
+}
+
+// No lane after a failed one can be kept.
+inline fn lanes_before(failed: u64) -> u64 { (failed -% 1) & ~failed }
+
+fn fill_with_random_bits(edit columns: [Lanes], lanes: Int, edit rng: Rng) {
+  require 0 <= lanes <= lane_count
+
+  var local = rng
+  for k in 0..lanes {
+    for edit column in columns { column[k] = Int.wrap(local.next()) }
+  }
+
+  rng = local
+}
+
+// Every lane goes through the steps in order, and sits out those that it jumps over.
+simd fn Loop.attempt(
+  edit self,
+  lanes: Int,
+  frame: [Int],
+  edit rng: Rng,
+  arrays: [Array],
+  edit batches: [Batch],
+) -> Attempt {
+  @guess(frame)
+  @waiting.fill(0)
+  fill_with_random_bits(edit @random_bits, lanes, edit rng)
+
+  var alive = first_lanes(lanes), active = alive, out = [0; lane_count]
+  var at: Size = 0, steps = 0, work = 0, draws = 0
+  while at < @plan.steps.size {
+    active = (active | replace(edit @waiting[at], 0)) & alive
+    step = @plan.steps[at]
+    at += 1
+    if active == 0 { continue }
+
+    steps += step.cost * active.count_ones()
+    work += 1
+    if work > max_work { return Attempt { good_lanes: 0 } }
+
+    var failed: u64 = 0, changed: Column? = none
+    match step.action {
+      :move(to, source) => {
+        @note_read(source, active)
+        for k in 0..lane_count { out[k] = @columns[source][k] }
+        changed = to
+      }
+      :compute(to, left, operator, right) => {
+        @note_read(left, active)
+        @note_read(right, active)
+        failed = lane_ops.compute(edit out, @columns[left], operator, @columns[right], active)
+        changed = to
+      }
+      :draw(to, low, high, ordinal) => {
+        // The bits were dealt out on the basis that each round makes each draw once.
+        if ordinal != draws { return Attempt { good_lanes: 0 } }
+        alive &= lanes_before(alive & ~active)
+        draws += 1
+        @note_read(low, active)
+        @note_read(high, active)
+        failed = lane_ops.draw(edit out, @columns[low], @columns[high], @random_bits[ordinal])
+        changed = to
+      }
+      :jump(label) => {
+        target = @plan.labels[label]
+        if target < at { at = target } else { @waiting[target] |= replace(edit active, 0) }
+      }
+      :jump_if(left, comparison, right, label) => {
+        @note_read(left, active)
+        @note_read(right, active)
+        taken = active & lane_ops.compare(@columns[left], comparison, @columns[right])
+        target = @plan.labels[label]
+        if target >= at {
+          @waiting[target] |= taken
+          active &= ~taken
+        } else if taken != 0 {
+          @waiting[at] |= active & ~taken
+          (at, active) = (target, taken)
+        }
+      }
+      :assert(left, comparison, right) => {
+        @note_read(left, active)
+        @note_read(right, active)
+        failed = ~lane_ops.compare(@columns[left], comparison, @columns[right])
+      }
+      :measure(to, array) => {
+        out.fill(arrays[frame[array]].items.size)
+        changed = to
+      }
+      :load(to, array, index) => {
+        @note_read(index, active)
+        (items, indexes) = (arrays[frame[array]].items[..], @columns[index])
+        failed = masks.bitmask_x64(k => u64.wrap(indexes[k]) >= u64(items.size))
+        each_lane(active & ~failed, k => out[k] = items[indexes[k]])
+        changed = to
+      }
+      :record(function, words) => {
+        for column in words { @note_read(column, active) }
+        record(edit batches[function], @columns, words, active)
+        work += words.size / 4
+      }
+      :stop => failed = all_lanes
+    }
+
+    if changed is some(to) {
+      // Lanes that are no longer alive needn't keep their values.
+      lane_ops.blend(edit @columns[to], active | ~alive, out)
+      @usages[to].unset &= ~active
+    }
+
+    alive &= lanes_before(failed & active)
+  }
+
+  if draws != @plan.draws { return Attempt { good_lanes: 0 } }
+  alive &= lanes_before(@wrong_guesses(frame))
+  Attempt { good_lanes: alive.count_ones(), steps, work }
+}
+
+// Adds a call to the batch for each active lane.
+inline fn record(edit batch: Batch, columns: [Lanes], words: [Column], active: u64) {
+  first = batch.calls
+  batch.resize(first + active.count_ones())
+  for word, column in words {
+    edit fresh = batch.column(word)[first..]
+    source = columns[column]
+    if active == all_lanes {
+      for k in 0..lane_count { fresh[k] = source[k] }
+    } else {
+      var call = 0
+      each_lane(active, k => {
+        fresh[call] = source[k]
+        call += 1
+      })
+    }
+  }
+}

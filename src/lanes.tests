@@ -1,0 +1,53 @@
+import random
+import ./assembler
+
+// Runs the loop `again: BODY; i = i + 1; if i < 1000 goto again` in lanes, with i and x at 0.
+// Returns what those two come to, and how many calls were made.
+fn run_in_lanes(body: Str, steps_left: Int = 1_000_000) -> (Int, Int, Int) {
+  source = "func f(n);end;test t;i = 0;x = 0;again:;{body};i = i + 1;if i < 1000 goto again;end"
+  program = assembler.assemble(source.replace(";", "\n"))
+  test = program.tests[0]
+  var tried = Loop(loop_plan.of(program, test, 2) else panic("it's a small loop"))
+  var frame = copy test.frame
+  var progress = Progress { rng: random.new(1), steps_left }
+  var batches = [Batch(1)]
+  _ = tried.run(edit frame, edit progress, [], edit batches, (_, edit _) => {})
+
+  // The constant 0 has the first register.
+  (frame[1], frame[2], batches[0].calls)
+}
+
+test "it runs all but the round that leaves the loop" {
+  expect run_in_lanes("f(i)") == (999, 0, 999)
+  expect run_in_lanes("x = x - 3;f(x)") == (999, -2997, 999)
+  expect run_in_lanes("y = random(0, i);f(y)") == (999, 0, 999)
+}
+
+test "a total needn't have a stride" { expect run_in_lanes("x = x + i") == (999, 999 * 998 / 2, 0) }
+
+test "a register keeps what the last round to set it left there" {
+  expect run_in_lanes("y = i % 100;if y != 7 goto on;x = i;f(x);on:") == (999, 907, 10)
+}
+
+test "lanes go round an inner loop different numbers of times" {
+  expect run_in_lanes("y = i & 3;more:;f(y);y = y - 1;if y >= 0 goto more") == (999, 0, 2496)
+}
+
+test "it stops before a round that traps, and forgets the calls from there on" {
+  trap = each(
+    "assert i != 500",
+    "y = i - 500;y = 1 / y",
+    "y = i / 500;y = y * 64;y = 1 << y",
+    "y = random(i, 499)",
+  )
+  expect run_in_lanes("f(i);{trap}") == (500, 0, 500)
+}
+
+test "it leaves to the machine a loop whose rounds depend on each other" {
+  expect run_in_lanes("x = x * 3;x = x + 1;f(x)") == (0, 0, 0)
+}
+
+test "it gives up on an endless inner loop, and doesn't overdraw the steps" {
+  expect run_in_lanes("f(i);spin:;goto spin") == (0, 0, 0)
+  expect run_in_lanes("x = i", steps_left: 3 * 128 - 1) == (64, 63, 0)
+}
