@@ -1,6 +1,8 @@
 // The machine's instructions, on 64 values at once. Each value is in a lane, and a mask has a bit
 // for each lane. The lanes that aren't active may hold anything.
+import hint
 import masks
+import ./generator
 import ./program { Comparison, Operator, quotient }
 
 pub const lane_count = 64
@@ -83,35 +85,35 @@ simd fn divide(edit out: Lanes, left: Lanes, operator: Operator, right: Lanes, a
 
 const low_half: u64 = 0xffff_ffff
 
-// Turns 64 random bits into a number from `low` to `high`, as `Rng.between` does: by the top of
-// their product with the size of the range. Returns the lanes in which the machine would trap, or
-// would need more bits.
-pub inline fn draw(edit out: Lanes, low: Lanes, high: Lanes, bits: Lanes) -> u64 {
+// Turns each of the generator's words into a number from `low` to `high`. Returns the lanes in
+// which the machine would trap, or would need another word.
+pub inline fn draw(edit out: Lanes, low: Lanes, high: Lanes, words: Lanes) -> u64 {
   // Vectors can only multiply 32-bit halves. That will do for a small range, unless the bottom of
   // the product is so small that the draw may have to be rejected.
   var doubts: u64 = 0
   for k in 0..lane_count {
-    (span, word) = (u64.wrap(high[k] -% low[k]), u64.wrap(bits[k]))
+    (span, bits) = (u64.wrap(high[k] -% low[k]), generator.scramble(u64.wrap(words[k])))
     size = (span +% 1) & low_half
-    middle = (word >> 32) *% size +% (((word & low_half) *% size) >> 32)
+    middle = (bits >> 32) *% size +% (((bits & low_half) *% size) >> 32)
     out[k] = low[k] +% Int.wrap(middle >> 32)
-    doubts |= span | u64.wrap((Int.wrap(middle & low_half) -% 1) | Int(low[k] > high[k]) <<% 63)
+    doubts |= (if low[k] > high[k] { all_lanes } else { span }) | ((middle & low_half) -% 1)
   }
 
-  if doubts <= low_half { 0 } else { draw_exactly(edit out, low, high, bits) }
+  if doubts <= low_half { 0 } else { draw_exactly(edit out, low, high, words) }
 }
 
-fn draw_exactly(edit out: Lanes, low: Lanes, high: Lanes, bits: Lanes) -> u64 {
+fn draw_exactly(edit out: Lanes, low: Lanes, high: Lanes, words: Lanes) -> u64 {
+  hint.no_inline()
+
   var failed: u64 = 0
   for k in 0..lane_count {
-    span = i128(high[k]) - low[k]
-    if 0 <= span < Int.max_value() {
-      (size, word) = (u64(span + 1), u64.wrap(bits[k]))
-      out[k] = low[k] + Int(word.mul_high(size))
-      if word *% size >= size or word *% size >= (0 -% size) % size { continue }
+    bits = generator.scramble(u64.wrap(words[k]))
+    if generator.scaled_size(low[k], high[k]) is some(size)
+        and generator.scale(bits, size) is some(offset) {
+      out[k] = low[k] + Int(offset)
+    } else {
+      failed |= u64(1) << k
     }
-
-    failed |= u64(1) << k
   }
 
   failed

@@ -1,21 +1,23 @@
 import random
 
 // The size of the range is 2^width, or near that.
-test "a draw is the generator's, and fails just where that takes more bits" (
-  seed: Int,
+test "a draw is the generator's, and fails just where that takes more words" (
+  seed: u64,
   low: Int,
   width: u8,
   extra: i8,
 ) {
   high = low +% (1 <<% (width % 64)) *% each(1, 3) +% extra % 3
-  var rng = random.new(seed), bits = [0; lane_count], states = List<random.Rng>()
+  var rng = random.new(seed), words = [0; lane_count], states = List<random.Rng>()
+  var source = generator.Generator(seed)
   for k in 0..lane_count {
     states.push(rng)
-    bits[k] = Int.wrap(rng.next())
+    _ = rng.next()
+    words[k] = Int.wrap(source.advance())
   }
 
   var out = [0; lane_count]
-  failed = draw(edit out, [low; lane_count], [high; lane_count], bits)
+  failed = draw(edit out, [low; lane_count], [high; lane_count], words)
   if not 0 <= i128(high) - low < Int.max_value() {
     expect failed == all_lanes
     return
@@ -30,9 +32,9 @@ test "a draw is the generator's, and fails just where that takes more bits" (
   }
 }
 
-test "bits that a small range rejects are noticed" {
-  var out = [0; lane_count], bits = [-1; lane_count]
-  bits[5] = 0
-  expect draw(edit out, [1; lane_count], [3; lane_count], bits) == 1 << 5
+test "words that a small range rejects are noticed" {
+  var out = [0; lane_count], words = [-1; lane_count]
+  words[5] = 0
+  expect draw(edit out, [1; lane_count], [3; lane_count], words) == 1 << 5
   expect out[0] == 3
 }

@@ -4,15 +4,16 @@
 //
 // An attempt is kept only if every lane ends where the next was guessed to start, and none leaves
 // the loop or traps. Otherwise nothing has changed, and the machine runs those rounds itself.
+import hint
 import masks
-import random { Rng }
 import ./arrays { Array }
 import ./batch { Batch }
+import ./generator { Generator }
 import ./lane_ops { Lanes, all_lanes, each_lane, first_lanes, lane_count }
 import ./loop_plan { Column, Plan }
 
 // The parts of the machine that a loop changes, apart from its frame.
-pub data Progress { rng: Rng, steps_left: Int }
+pub data Progress { rng: Generator, steps_left: Int }
 
 // How one column has been used in an attempt.
 data Usage {
@@ -24,9 +25,9 @@ pub type Loop {
   pub readonly plan: Plan,
   columns: List<Lanes>,
   usages: List<Usage>,
-  strides: List<Int>,        // for each binding
-  random_bits: List<Lanes>,  // for each draw
-  waiting: List<u64>,        // the lanes that have jumped ahead to each step, or to the end
+  strides: List<Int>,         // for each binding
+  random_words: List<Lanes>,  // for each draw
+  waiting: List<u64>,         // the lanes that have jumped ahead to each step, or to the end
 }
 
 pub fn Loop.new(take plan: Plan) -> Loop {
@@ -36,7 +37,7 @@ pub fn Loop.new(take plan: Plan) -> Loop {
     columns,
     usages: List.filled(plan.columns, Usage {}),
     strides: List.filled(plan.bindings.size, 0),
-    random_bits: List.filled(plan.draws, [0; lane_count]),
+    random_words: List.filled(plan.draws, [0; lane_count]),
     waiting: List.filled(plan.steps.size + 1, 0),
     plan,
   }
@@ -153,12 +154,24 @@ inline fn Loop.note_read(edit self, column: Column, active: u64) {
 // No lane after a failed one can be kept.
 inline fn lanes_before(failed: u64) -> u64 { (failed -% 1) & ~failed }
 
-fn fill_with_random_bits(edit columns: [Lanes], lanes: Int, edit rng: Rng) {
+// Gives each lane a word for each of its draws, in the order that the machine would take them.
+fn deal(edit columns: [Lanes], lanes: Int, edit rng: Generator) {
   require 0 <= lanes <= lane_count
+
+  hint.no_inline()
 
   var local = rng
   for k in 0..lanes {
-    for edit column in columns { column[k] = Int.wrap(local.next()) }
+    var at: Size = 0
+    while at + 4 <= columns.size {
+      columns[at][k] = Int.wrap(local.advance())
+      columns[at + 1][k] = Int.wrap(local.advance())
+      columns[at + 2][k] = Int.wrap(local.advance())
+      columns[at + 3][k] = Int.wrap(local.advance())
+      at += 4
+    }
+
+    for edit column in columns[at..] { column[k] = Int.wrap(local.advance()) }
   }
 
   rng = local
@@ -169,13 +182,13 @@ simd fn Loop.attempt(
   edit self,
   lanes: Int,
   frame: [Int],
-  edit rng: Rng,
+  edit rng: Generator,
   arrays: [Array],
   edit batches: [Batch],
 ) -> Attempt {
   @guess(frame)
   @waiting.fill(0)
-  fill_with_random_bits(edit @random_bits, lanes, edit rng)
+  deal(edit @random_words, lanes, edit rng)
 
   var alive = first_lanes(lanes), active = alive, out = [0; lane_count]
   var at: Size = 0, steps = 0, work = 0, draws = 0
@@ -209,7 +222,7 @@ simd fn Loop.attempt(
         draws += 1
         @note_read(low, active)
         @note_read(high, active)
-        failed = lane_ops.draw(edit out, @columns[low], @columns[high], @random_bits[ordinal])
+        failed = lane_ops.draw(edit out, @columns[low], @columns[high], @random_words[ordinal])
         changed = to
       }
       :jump(label) => {

@@ -1,4 +1,3 @@
-import random
 import ./assembler
 
 // Runs the loop `again: BODY; i = i + 1; if i < 1000 goto again` in lanes, with i and x at 0.
@@ -9,7 +8,7 @@ fn run_in_lanes(body: Str, steps_left: Int = 1_000_000) -> (Int, Int, Int) {
   test = program.tests[0]
   var tried = Loop(loop_plan.of(program, test, 2) else panic("it's a small loop"))
   var frame = copy test.frame
-  var progress = Progress { rng: random.new(1), steps_left }
+  var progress = Progress { rng: Generator(1), steps_left }
   var batches = [Batch(1)]
   _ = tried.run(edit frame, edit progress, [], edit batches, (_, edit _) => {})
 

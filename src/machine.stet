@@ -1,9 +1,9 @@
 // Runs a test on the invented machine. A run depends only on the program, the test and the limits,
 // so running it again makes the same calls.
 import fnv
-import random
 import ./arrays { Array, View }
 import ./batch { Batch }
+import ./generator { Generator }
 import ./lanes { Progress }
 import ./loops { Head, Loops }
 import ./observation { Observation, Point }
@@ -46,7 +46,7 @@ data Activation {
 // the words of its call's observation.
 type Machine {
   program: read Program,
-  rng: random.Rng,
+  rng: Generator,
   steps_left: Int,
   memory_left: Int,
   current: Activation,
@@ -130,7 +130,7 @@ fn Machine.try_lanes(edit self, edit busy_loops: Loops, edit batches: [Batch], t
 fn Machine.new(program: Program, test: Routine, limits: Limits) -> Machine {
   Machine {
     program,
-    rng: random.new(fnv.hash_64(test.signature.name)),
+    rng: Generator(fnv.hash_64(test.signature.name)),
     steps_left: limits.steps,
     memory_left: limits.memory,
     current: Activation { routine: test, function: 0, base: 0 },
@@ -273,18 +273,12 @@ inline fn check(condition: Condition, frame: [Int]) {
   }
 }
 
-inline fn draw(edit rng: random.Rng, low: Int, high: Int) -> Int {
+inline fn draw(edit rng: Generator, low: Int, high: Int) -> Int {
   if low > high {
     fail Trap { reason: "there's no number from {low} to {high}" }
   }
 
-  if i128(high) - low < Int.max_value() { return rng.between(low, high) }
-
-  // The range has about half of all words or more, so this soon ends.
-  loop {
-    word = Int.wrap(rng.next())
-    if low <= word <= high { return word }
-  }
+  rng.between(low, high)
 }
 
 fn out_of_steps() -> Trap { Trap { reason: "out of steps (see --max-steps)" } }
