@@ -46,31 +46,53 @@ pub inline fn compare(left: Lanes, comparison: Comparison, right: Lanes) -> u64 
   }
 }
 
-// Returns the lanes in which the machine would trap.
+// Sets the lanes of one column that are in the mask, from two others. Returns the lanes in which
+// the machine would trap.
 pub inline fn compute(
-  edit out: Lanes,
-  left: Lanes,
+  edit columns: [Lanes],
+  to: Size,
+  mask: u64,
+  left: Size,
   operator: Operator,
-  right: Lanes,
-  active: u64,
+  right: Size,
 ) -> u64 {
-  match operator {
-    :add => for k in 0..lane_count { out[k] = left[k] +% right[k] }
-    :subtract => for k in 0..lane_count { out[k] = left[k] -% right[k] }
-    :multiply => for k in 0..lane_count { out[k] = left[k] *% right[k] }
-    :bit_and => for k in 0..lane_count { out[k] = left[k] & right[k] }
-    :bit_or => for k in 0..lane_count { out[k] = left[k] | right[k] }
-    :bit_xor => for k in 0..lane_count { out[k] = left[k] ^ right[k] }
-    :shift_left => for k in 0..lane_count { out[k] = left[k] <<% (right[k] & 63) }
-    :shift_right => for k in 0..lane_count { out[k] = left[k] >> (right[k] & 63) }
-    :divide | :remainder => return divide(edit out, left, operator, right, active)
+  var traps: u64 = 0
+  if operator is :shift_left | :shift_right {
+    traps = masks.bitmask_x64(k => u64.wrap(columns[right][k]) > 63)
   }
 
-  if operator is :shift_left | :shift_right {
-    masks.bitmask_x64(k => u64.wrap(right[k]) > 63)
-  } else {
-    0
+  match operator {
+    :add => combine(edit columns, to, mask, left, right, (a, b) => a +% b)
+    :subtract => combine(edit columns, to, mask, left, right, (a, b) => a -% b)
+    :multiply => combine(edit columns, to, mask, left, right, (a, b) => a *% b)
+    :bit_and => combine(edit columns, to, mask, left, right, (a, b) => a & b)
+    :bit_or => combine(edit columns, to, mask, left, right, (a, b) => a | b)
+    :bit_xor => combine(edit columns, to, mask, left, right, (a, b) => a ^ b)
+    :shift_left => combine(edit columns, to, mask, left, right, (a, b) => a <<% (b & 63))
+    :shift_right => combine(edit columns, to, mask, left, right, (a, b) => a >> (b & 63))
+    :divide | :remainder => {
+      var out = [0; lane_count]
+      traps = divide(edit out, columns[left], operator, columns[right], mask)
+      blend(edit columns[to], mask, out)
+    }
   }
+
+  traps
+}
+
+// Each use has its own copy of this, so that `out` can stay in vector registers.
+pub inline fn combine(
+  edit columns: [Lanes],
+  to: Size,
+  mask: u64,
+  left: Size,
+  right: Size,
+  value: fn(Int, Int) -> Int,
+) {
+  var out = [0; lane_count]
+  (lefts, rights) = (columns[left], columns[right])
+  for k in 0..lane_count { out[k] = value(lefts[k], rights[k]) }
+  blend(edit columns[to], mask, out)
 }
 
 simd fn divide(edit out: Lanes, left: Lanes, operator: Operator, right: Lanes, active: u64) -> u64 {
@@ -87,19 +109,46 @@ const low_half: u64 = 0xffff_ffff
 
 // Turns each of the generator's words into a number from `low` to `high`. Returns the lanes in
 // which the machine would trap, or would need another word.
-pub inline fn draw(edit out: Lanes, low: Lanes, high: Lanes, words: Lanes) -> u64 {
-  // Vectors can only multiply 32-bit halves. That will do for a small range, unless the bottom of
-  // the product is so small that the draw may have to be rejected.
-  var doubts: u64 = 0
-  for k in 0..lane_count {
-    (span, bits) = (u64.wrap(high[k] -% low[k]), generator.scramble(u64.wrap(words[k])))
-    size = (span +% 1) & low_half
-    middle = (bits >> 32) *% size +% (((bits & low_half) *% size) >> 32)
-    out[k] = low[k] +% Int.wrap(middle >> 32)
-    doubts |= (if low[k] > high[k] { all_lanes } else { span }) | ((middle & low_half) -% 1)
+pub inline fn draw(
+  edit out: Lanes,
+  low: Lanes,
+  high: Lanes,
+  is_range_fixed: Bool,
+  words: Lanes,
+) -> u64 {
+  (first_low, first_high) = (low[0], high[0])
+  is_sure = if is_range_fixed {
+    draw_quickly(edit out, _ => first_low, _ => first_high, words)
+  } else {
+    draw_quickly(edit out, k => low[k], k => high[k], words)
   }
 
-  if doubts <= low_half { 0 } else { draw_exactly(edit out, low, high, words) }
+  if is_sure { 0 } else { draw_exactly(edit out, low, high, words) }
+}
+
+// Vectors can only multiply 32-bit halves. That will do for a small range, unless the bottom of the
+// product is so small that the draw may have to be rejected. Returns whether it did in every lane.
+inline fn draw_quickly(
+  edit out: Lanes,
+  low: fn(Size) -> Int,
+  high: fn(Size) -> Int,
+  words: Lanes,
+) -> Bool {
+  var doubts = [u64(0); 8]
+  for row in 0..lane_count / 8 {
+    for at in 0..8 {
+      k = 8 * row + at
+      (span, bits) = (u64.wrap(high(k) -% low(k)), generator.scramble(u64.wrap(words[k])))
+      size = u64(u32.wrap(span +% 1))
+      middle = u64(u32.wrap(bits >> 32)) *% size +% ((u64(u32.wrap(bits)) *% size) >> 32)
+      out[k] = low(k) +% Int.wrap(middle >> 32)
+      doubts[at] |= (if low(k) > high(k) { all_lanes } else { span }) | ((middle & low_half) -% 1)
+    }
+  }
+
+  var any_doubts: u64 = 0
+  for at in 0..8 { any_doubts |= doubts[at] }
+  any_doubts <= low_half
 }
 
 fn draw_exactly(edit out: Lanes, low: Lanes, high: Lanes, words: Lanes) -> u64 {

@@ -17,7 +17,7 @@ test "a draw is the generator's, and fails just where that takes more words" (
   }
 
   var out = [0; lane_count]
-  failed = draw(edit out, [low; lane_count], [high; lane_count], words)
+  failed = draw(edit out, [low; lane_count], [high; lane_count], each(false, true), words)
   if not 0 <= i128(high) - low < Int.max_value() {
     expect failed == all_lanes
     return
@@ -35,6 +35,6 @@ test "a draw is the generator's, and fails just where that takes more words" (
 test "words that a small range rejects are noticed" {
   var out = [0; lane_count], words = [-1; lane_count]
   words[5] = 0
-  expect draw(edit out, [1; lane_count], [3; lane_count], words) == 1 << 5
+  expect draw(edit out, [1; lane_count], [3; lane_count], each(false, true), words) == 1 << 5
   expect out[0] == 3
 }

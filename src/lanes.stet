@@ -10,22 +10,22 @@ import ./arrays { Array }
 import ./batch { Batch }
 import ./generator { Generator }
 import ./lane_ops { Lanes, all_lanes, each_lane, first_lanes, lane_count }
-import ./loop_plan { Column, Plan }
+import ./loop_plan { Binding, Column, Plan }
 
 // The parts of the machine that a loop changes, apart from its frame.
 pub data Progress { rng: Generator, steps_left: Int }
 
-// How one column has been used in an attempt.
+// What's known about a variable's column.
 data Usage {
-  unset: u64 = 0,  // the lanes that still have their guess
-  was_guess_read: Bool = false,
+  unset: u64 = 0,            // the lanes that haven't set it in this attempt
+  is_carried: Bool = false,  // some round has read it before setting it
+  stride: Int? = none,       // none if there's no guess, so that only the first lane has a value
 }
 
 pub type Loop {
   pub readonly plan: Plan,
   columns: List<Lanes>,
   usages: List<Usage>,
-  strides: List<Int>,         // for each binding
   random_words: List<Lanes>,  // for each draw
   waiting: List<u64>,         // the lanes that have jumped ahead to each step, or to the end
 }
@@ -36,7 +36,6 @@ pub fn Loop.new(take plan: Plan) -> Loop {
   Loop {
     columns,
     usages: List.filled(plan.columns, Usage {}),
-    strides: List.filled(plan.bindings.size, 0),
     random_words: List.filled(plan.draws, [0; lane_count]),
     waiting: List.filled(plan.steps.size + 1, 0),
     plan,
@@ -65,9 +64,7 @@ pub fn Loop.run(
   edit batches: [Batch],
   drain: fn(Size, edit Batch),
 ) -> Bool {
-  for binding in @plan.bindings {
-    if binding.role is :fixed { @columns[binding.column].fill(frame[binding.register]) }
-  }
+  for Binding { register, column } in @plan.fixed { @columns[column].fill(frame[register]) }
 
   var lanes = lane_count, rounds = 0, may_guess_again = true
   var calls_before = List.filled(@plan.functions.size, 0)
@@ -99,48 +96,55 @@ pub fn Loop.run(
 
 // The first lane needs no guess, so it shows how far each register really moves in a round.
 fn Loop.learn_strides(edit self, frame: [Int]) {
-  for at, binding in @plan.bindings {
-    @strides[at] = @columns[binding.column][0] -% frame[binding.register]
+  for Binding { register, column } in @plan.variables {
+    edit usage = @usages[column]
+    if usage.is_carried { usage.stride = @columns[column][0] -% frame[register] }
   }
 }
 
 // Puts in the frame what the rounds left in each register.
 fn Loop.keep(self, lanes: Int, edit frame: [Int]) {
-  for binding in @plan.bindings {
-    edit register = frame[binding.register]
-    values = @columns[binding.column][..lanes]
-    match binding.role {
-      :fixed => {}
-      :variable => {
-        set = first_lanes(lanes) & ~@usages[binding.column].unset
-        if set != 0 { register = values[set.bit_width() - 1] }
-      }
-      :total(:bit_xor) => for value in values { register ^= value }
-      :total(_) => for value in values { register +%= value }
-    }
+  kept = first_lanes(lanes)
+  for Binding { register, column } in @plan.variables {
+    set = kept & ~@usages[column].unset
+    if set != 0 { frame[register] = @columns[column][set.bit_width() - 1] }
+  }
+
+  for Binding { register, column } in @plan.sums {
+    var total = frame[register]
+    for part in @columns[column][..lanes] { total +%= part }
+    frame[register] = total
+  }
+
+  for Binding { register, column } in @plan.xors {
+    var total = frame[register]
+    for part in @columns[column][..lanes] { total ^= part }
+    frame[register] = total
   }
 }
 
 inline fn Loop.guess(edit self, frame: [Int]) {
-  for at, binding in @plan.bindings {
-    edit column = @columns[binding.column]
-    if binding.role is :total(_) {
-      for k in 0..lane_count { column[k] = 0 }
-    } else if binding.role is :variable {
-      (start, stride) = (frame[binding.register], @strides[at])
-      for k in 0..lane_count { column[k] = start +% stride *% k }
-      @usages[binding.column] = Usage { unset: all_lanes }
+  for total in @plan.sums { @columns[total.column] = [0; lane_count] }
+  for total in @plan.xors { @columns[total.column] = [0; lane_count] }
+  for Binding { register, column } in @plan.variables {
+    @usages[column].unset = all_lanes
+    edit values = @columns[column]
+    start = frame[register]
+    values[0] = start
+    if @usages[column].stride is some(stride) {
+      for k in 0..lane_count { values[k] = start +% stride *% k }
     }
   }
 }
 
-// The lanes that read a guess which the lane before them didn't bear out.
+// The lanes that didn't start with what the lane before them ended with.
 inline fn Loop.wrong_guesses(self, frame: [Int]) -> u64 {
   var wrong: u64 = 0
-  for at, binding in @plan.bindings {
-    if not @usages[binding.column].was_guess_read { continue }
-    (start, stride, column) = (frame[binding.register], @strides[at], @columns[binding.column])
-    wrong |= masks.bitmask_x64(k => column[k] != start +% stride *% (k + 1)) <<% 1
+  for Binding { register, column } in @plan.variables {
+    if not @usages[column].is_carried { continue }
+    stride = @usages[column].stride else return all_lanes <<% 1
+    (start, values) = (frame[register], @columns[column])
+    wrong |= masks.bitmask_x64(k => values[k] != start +% stride *% (k + 1)) <<% 1
   }
 
   wrong
@@ -148,7 +152,16 @@ inline fn Loop.wrong_guesses(self, frame: [Int]) -> u64 {
 
 inline fn Loop.note_read(edit self, column: Column, active: u64) {
   edit usage = @usages[column]
-  usage.was_guess_read |= usage.unset & active != 0
+  usage.is_carried |= usage.unset & active != 0
+}
+
+inline fn Loop.note_write(edit self, column: Column, active: u64) {
+  @usages[column].unset &= ~active
+}
+
+inline fn Loop.set(edit self, column: Column, active: u64, values: Lanes) {
+  @note_write(column, active)
+  lane_ops.blend(edit @columns[column], active, values)
 }
 
 // No lane after a failed one can be kept.
@@ -202,28 +215,31 @@ simd fn Loop.attempt(
     work += 1
     if work > max_work { return Attempt { good_lanes: 0 } }
 
-    var failed: u64 = 0, changed: Column? = none
+    // Lanes that are no longer alive needn't keep their values.
+    writable = active | ~alive
+    var failed: u64 = 0
     match step.action {
       :move(to, source) => {
         @note_read(source, active)
-        for k in 0..lane_count { out[k] = @columns[source][k] }
-        changed = to
+        @note_write(to, active)
+        lane_ops.combine(edit @columns, to, writable, source, source, (value, _) => value)
       }
       :compute(to, left, operator, right) => {
         @note_read(left, active)
         @note_read(right, active)
-        failed = lane_ops.compute(edit out, @columns[left], operator, @columns[right], active)
-        changed = to
+        @note_write(to, active)
+        failed = lane_ops.compute(edit @columns, to, writable, left, operator, right)
       }
-      :draw(to, low, high, ordinal) => {
+      :draw(to, low, high, ordinal, is_range_fixed) => {
         // The bits were dealt out on the basis that each round makes each draw once.
         if ordinal != draws { return Attempt { good_lanes: 0 } }
         alive &= lanes_before(alive & ~active)
         draws += 1
         @note_read(low, active)
         @note_read(high, active)
-        failed = lane_ops.draw(edit out, @columns[low], @columns[high], @random_words[ordinal])
-        changed = to
+        (lows, highs, words) = (@columns[low], @columns[high], @random_words[ordinal])
+        failed = lane_ops.draw(edit out, lows, highs, is_range_fixed, words)
+        @set(to, all_lanes, out)
       }
       :jump(label) => {
         target = @plan.labels[label]
@@ -249,14 +265,14 @@ simd fn Loop.attempt(
       }
       :measure(to, array) => {
         out.fill(arrays[frame[array]].items.size)
-        changed = to
+        @set(to, active, out)
       }
       :load(to, array, index) => {
         @note_read(index, active)
         (items, indexes) = (arrays[frame[array]].items[..], @columns[index])
         failed = masks.bitmask_x64(k => u64.wrap(indexes[k]) >= u64(items.size))
         each_lane(active & ~failed, k => out[k] = items[indexes[k]])
-        changed = to
+        @set(to, active, out)
       }
       :record(function, words) => {
         for column in words { @note_read(column, active) }
@@ -264,12 +280,6 @@ simd fn Loop.attempt(
         work += words.size / 4
       }
       :stop => failed = all_lanes
-    }
-
-    if changed is some(to) {
-      // Lanes that are no longer alive needn't keep their values.
-      lane_ops.blend(edit @columns[to], active | ~alive, out)
-      @usages[to].unset &= ~active
     }
 
     alive &= lanes_before(failed & active)

@@ -8,7 +8,7 @@ pub type Column = Size
 pub type Action =
   | move(to: Column, source: Column)
   | compute(to: Column, left: Column, operator: Operator, right: Column)
-  | draw(to: Column, low: Column, high: Column, ordinal: Size)
+  | draw(to: Column, low: Column, high: Column, ordinal: Size, is_range_fixed: Bool)
   | jump(label: Size)
   | jump_if(left: Column, comparison: Comparison, right: Column, label: Size)
   | assert(left: Column, comparison: Comparison, right: Column)
@@ -20,19 +20,18 @@ pub type Action =
 // `cost` is in the machine's steps.
 pub data Step { action: Action, cost: Int }
 
-// What the loop does with one of its own frame's registers.
-pub type Role =
-  | fixed  // only reads it
-  | variable
-  | total(Operator)  // only adds or xors to it, in one place, so that the order doesn't matter
-
-pub data Binding { register: Register, column: Column, role: Role }
+// The column for a register in the loop's own frame.
+pub data Binding { register: Register, column: Column }
 
 pub data Plan {
   steps: List<Step> = [],
   labels: List<Size> = [],  // the position in `steps` of each label
   columns: Size = 0,
-  bindings: List<Binding> = [],
+  fixed: List<Binding> = [],  // the registers that the loop only reads
+  // those that it only adds to, in one place, so that order doesn't matter
+  sums: List<Binding> = [],
+  xors: List<Binding> = [],       // the same for xor
+  variables: List<Binding> = [],  // the rest
   constants: Map<Int, Column> = Map(),
   draws: Size = 0,
   functions: List<Size> = [],  // those that it records calls of
@@ -54,11 +53,7 @@ pub fn of(program: Program, routine: Routine, head: Size) -> Plan? {
     labels: List.filled_by(body.size, _ => planner.label()),
   }
 
-  for register, role in roles_in(body) {
-    column = planner.column()
-    scope.columns.put(register, column)
-    planner.plan.bindings.push(Binding { register, column, role })
-  }
+  for register, role in roles_in(body) { scope.columns.put(register, planner.bind(register, role)) }
 
   // A jump to the head ends the round.
   (outside, next_round) = (planner.label(), scope.labels[0])
@@ -73,6 +68,8 @@ fn target_of(instruction: Instruction, routine: Routine) -> Size? {
   if instruction is :jump(label) | :jump_if(_, label) { routine.labels[label] } else { none }
 }
 
+type Role = fixed | sum | xor | variable
+
 fn roles_in(body: [Instruction]) -> Map<Register, Role> {
   var mentions = Map<Register, Int>(), roles = Map<Register, Role>()
   for instruction in body {
@@ -86,8 +83,8 @@ fn roles_in(body: [Instruction]) -> Map<Register, Role> {
     to = instruction.word_set() else continue
     roles[to] = match instruction {
       :compute(_, left, _, _) if left != to or mentions[to] > 2 => :variable
-      :compute(_, _, :add | :subtract, _) => :total(:add)
-      :compute(_, _, :bit_xor, _) => :total(:bit_xor)
+      :compute(_, _, :add | :subtract, _) => :sum
+      :compute(_, _, :bit_xor, _) => :xor
       else => :variable
     }
   }
@@ -106,7 +103,13 @@ data Scope {
   memory: Int = 0,  // that's taken by this call and those around it
 }
 
-data Planner { program: read Program, plan: Plan = Plan {}, open_calls: List<Size> = [] }
+// the columns that are the same in every lane
+data Planner {
+  program: read Program,
+  plan: Plan = Plan {},
+  open_calls: List<Size> = [],
+  uniform: Set<Column> = Set(),
+}
 
 fn Planner.add(edit self, take action: Action, cost: Int) {
   @plan.steps.push(Step { action, cost })
@@ -117,10 +120,24 @@ fn Planner.column(edit self) -> Column {
   @plan.columns - 1
 }
 
+fn Planner.bind(edit self, register: Register, role: Role) -> Column {
+  binding = Binding { register, column: @column() }
+  match role {
+    :fixed => @plan.fixed.push(binding)
+    :sum => @plan.sums.push(binding)
+    :xor => @plan.xors.push(binding)
+    :variable => @plan.variables.push(binding)
+  }
+
+  if role is :fixed { @uniform.add(binding.column) }
+  binding.column
+}
+
 fn Planner.constant(edit self, value: Int) -> Column {
   if @plan.constants.get(value) is some(known) { return known }
   column = @column()
   @plan.constants.put(value, column)
+  @uniform.add(column)
   column
 }
 
@@ -146,7 +163,8 @@ fn Planner.add_body(edit self, scope: Scope, outside: Size) {
         :compute(columns[to], columns[left], operator, columns[right])
       :draw(to, low, high) => {
         @plan.draws += 1
-        :draw(columns[to], columns[low], columns[high], @plan.draws - 1)
+        is_range_fixed = @uniform.has(columns[low]) and @uniform.has(columns[high])
+        :draw(columns[to], columns[low], columns[high], @plan.draws - 1, is_range_fixed)
       }
       :jump(_) => :jump(label)
       :jump_if(test, _) => :jump_if(columns[test.left], test.comparison, columns[test.right], label)

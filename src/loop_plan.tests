@@ -10,9 +10,10 @@ fn planned(before: Str, body: Str) -> Plan? {
   of(program, program.tests[0], before.split(';').count())
 }
 
-test "a register is fixed, variable or a total" {
+test "a register is fixed, variable or a sum" {
   plan = try planned("i = 0;sum = 0", "sum = sum - i;i = i + 1;if i < 9 goto again")
-  expect plan.bindings.map(binding => binding.role) == [:total(:add), :variable, :fixed, :fixed]
+  expect [plan.fixed, plan.variables, plan.sums].map(each => each.map(binding => binding.register))
+    == [[3, 4], [1], [2]]
 }
 
 test "a call on words is copied in, and takes the steps and memory that it does on the machine" {
