@@ -7,7 +7,8 @@ import ./generator { Generator }
 import ./lanes { Progress }
 import ./loops { Head, Loops }
 import ./observation { Observation, Point }
-import ./program { Condition, Program, Register, Routine, array_overhead, quotient, remainder }
+import ./ops { Cursor }
+import ./program { Program, Register, Routine, array_overhead }
 
 // No list can be larger than this.
 pub type WordCount = Int where 1 <= it <= 1 << 48
@@ -36,10 +37,12 @@ data Trap { reason: Text }
 // A call in progress.
 data Activation {
   routine: read Routine,
-  function: Size,      // which means nothing for the test itself
-  base: Size,          // where its frame starts in `registers`
-  position: Size = 0,  // the instruction that it's running
+  function: Size,  // which means nothing for the test itself
+  base: Size,      // where its frame starts in `registers`
 }
+
+// A call that's waiting for its callee to return.
+data Caller { activation: Activation, position: Size }
 
 // An array's register holds its position in `arrays`. An array can only be passed down to a callee,
 // so it can be freed when the call that made it returns. In `registers`, each frame is followed by
@@ -47,13 +50,12 @@ data Activation {
 type Machine {
   program: read Program,
   rng: Generator,
-  steps_left: Int,
+  cursor: Cursor,
   memory_left: Int,
   current: Activation,
-  callers: List<Activation> = [],
+  callers: List<Caller> = [],
   registers: List<Int> = [],
   arrays: List<Array> = [],
-  jumps_until_stop: Int = loops.first_interval,  // which counts only jumps back
 }
 
 // Returns none if the test passes. Copies of the arrays in each observation count toward the
@@ -110,8 +112,8 @@ inline fn drain(function: Size, edit batch: Batch, tell: fn(News)) {
 
 fn Machine.try_lanes(edit self, edit busy_loops: Loops, edit batches: [Batch], tell: fn(News)) {
   function: Size? = if @callers.is_empty() { none } else { @current.function }
-  head = Head { function, position: @current.position }
-  var progress = Progress { rng: @rng, steps_left: @steps_left }
+  head = Head { function, position: @cursor.position }
+  var progress = Progress { rng: @rng, steps_left: @cursor.steps_left }
   edit frame = @registers[@current.base..]
   busy_loops.stop_at(head, @program, @current.routine, (edit tried) => {
     tried.plan.memory <= @memory_left
@@ -124,33 +126,55 @@ fn Machine.try_lanes(edit self, edit busy_loops: Loops, edit batches: [Batch], t
       )
   })
 
-  (@rng, @steps_left, @jumps_until_stop) = (progress.rng, progress.steps_left, busy_loops.interval)
+  (@rng, @cursor.steps_left, @cursor.jumps_until_stop) =
+    (progress.rng, progress.steps_left, busy_loops.interval)
 }
 
 fn Machine.new(program: Program, test: Routine, limits: Limits) -> Machine {
   Machine {
     program,
     rng: Generator(fnv.hash_64(test.signature.name)),
-    steps_left: limits.steps,
+    cursor: Cursor {
+      position: 0,
+      steps_left: limits.steps,
+      jumps_until_stop: loops.first_interval,
+    },
     memory_left: limits.memory,
     current: Activation { routine: test, function: 0, base: 0 },
   }
 }
 
-fn Machine.fault(self, trap: Trap) -> Fault { Fault { line: @current.line(), reason: trap.reason } }
+fn Machine.fault(self, trap: Trap) -> Fault {
+  Fault { line: @current.routine.lines[@cursor.position], reason: trap.reason }
+}
 
-fn Activation.line(self) -> Int { @routine.lines[@position] }
+fn Caller.line(self) -> Int { @activation.routine.lines[@position] }
 
 inline fn Machine.run<E>(edit self, watch: fn(Stop, edit Machine) fails E) {
   @open_frame(@current.routine, 0)
   loop {
     routine = @current.routine
-    if @run_ops(routine) {
-      watch(:loop_head, edit self)
-      continue
+    match ops.run(
+      routine.ops,
+      edit @cursor,
+      edit @registers[@current.base..],
+      edit @arrays,
+      edit @rng,
+    ) {
+      :other => {}
+      :loop_head => {
+        @cursor.jumps_until_stop = Int.max_value()
+        watch(:loop_head, edit self)
+        continue
+      }
+      :trap => {
+        frame = @registers[@current.base..]
+        fail Trap { reason: ops.trap_reason(routine.code[@cursor.position], frame, @arrays) }
+      }
+      :out_of_steps => fail out_of_steps()
     }
 
-    match routine.code[@current.position] {
+    match routine.code[@cursor.position] {
       :call(_, function, arguments) => {
         @enter(function, arguments)
         watch(:call(:entry), edit self)
@@ -177,119 +201,15 @@ inline fn Machine.run<E>(edit self, watch: fn(Stop, edit Machine) fails E) {
   }
 }
 
-// The inner loop. It stops at the first instruction that takes or frees memory, or else returns
-// true at the head of a loop.
-inline fn Machine.run_ops(edit self, routine: Routine) -> Bool {
-  edit frame = @registers[@current.base..]
-  ops = routine.ops[..]
-  var position: Size = @current.position, steps_left = @steps_left, jumps = @jumps_until_stop
-  loop {
-    @current.position = position
-    if steps_left <= 0 { fail out_of_steps() }
-    steps_left -= 1
-    op = ops[position]
-    position += 1
-
-    match op {
-      :move(to, source) => frame[to] = frame[source]
-      :add(to, left, right) => frame[to] = frame[left] +% frame[right]
-      :subtract(to, left, right) => frame[to] = frame[left] -% frame[right]
-      :multiply(to, left, right) => frame[to] = frame[left] *% frame[right]
-      :divide(to, left, right) => frame[to] = quotient(frame[left], divisor(frame[right]))
-      :remainder(to, left, right) => frame[to] = remainder(frame[left], divisor(frame[right]))
-      :bit_and(to, left, right) => frame[to] = frame[left] & frame[right]
-      :bit_or(to, left, right) => frame[to] = frame[left] | frame[right]
-      :bit_xor(to, left, right) => frame[to] = frame[left] ^ frame[right]
-      :shift_left(to, left, right) => frame[to] = frame[left] <<% shift(frame[right])
-      :shift_right(to, left, right) => frame[to] = frame[left] >> shift(frame[right])
-      :draw(to, low, high) => frame[to] = draw(edit @rng, frame[low], frame[high])
-      :jump(target) => if jump(edit position, target, edit jumps) { break }
-      :jump_if_equal(left, right, target) => if frame[left] == frame[right]
-          and jump(edit position, target, edit jumps) {
-        break
-      }
-      :jump_if_not_equal(left, right, target) => if frame[left] != frame[right]
-          and jump(edit position, target, edit jumps) {
-        break
-      }
-      :jump_if_below(left, right, target) => if frame[left] < frame[right]
-          and jump(edit position, target, edit jumps) {
-        break
-      }
-      :jump_if_at_most(left, right, target) => if frame[left] <= frame[right]
-          and jump(edit position, target, edit jumps) {
-        break
-      }
-      :assert(condition) => check(condition, frame)
-      :measure(to, array) => frame[to] = @arrays[frame[array]].items.size
-      :load(to, array, index) => {
-        edit source = @arrays[frame[array]]
-        frame[to] = source.load(inside(frame[index], source.items.size))
-      }
-      :store(array, index, source) => {
-        edit target = @arrays[frame[array]]
-        target.store(inside(frame[index], target.items.size), frame[source])
-      }
-      :other => {
-        (@steps_left, @jumps_until_stop) = (steps_left, jumps)
-        return false
-      }
-    }
-  }
-
-  (@current.position, @steps_left, @jumps_until_stop) = (position, steps_left, Int.max_value())
-  true
-}
-
-// Returns whether it's time to stop.
-inline fn jump(edit position: Size, target: Size, edit jumps_until_stop: Int) -> Bool {
-  jumps_until_stop -= Int(target < position)
-  position = target
-  jumps_until_stop == 0
-}
-
-inline fn divisor(word: Int) -> Int {
-  if word == 0 { fail Trap { reason: "division by zero" } }
-  word
-}
-
-inline fn shift(bits: Int) -> Int {
-  if not 0 <= bits < 64 { fail Trap { reason: "a shift by {bits}" } }
-  bits
-}
-
-inline fn inside(index: Int, size: Size) -> Size {
-  if not 0 <= index < size {
-    fail Trap { reason: "index {index} is outside an array of size {size}" }
-  }
-
-  index
-}
-
-inline fn check(condition: Condition, frame: [Int]) {
-  (left, right) = (frame[condition.left], frame[condition.right])
-  if not condition.comparison.holds(left, right) {
-    fail Trap { reason: "assertion failed: {left} {condition.comparison.symbol} {right}" }
-  }
-}
-
-inline fn draw(edit rng: Generator, low: Int, high: Int) -> Int {
-  if low > high {
-    fail Trap { reason: "there's no number from {low} to {high}" }
-  }
-
-  rng.between(low, high)
-}
-
 fn out_of_steps() -> Trap { Trap { reason: "out of steps (see --max-steps)" } }
 
 inline fn Machine.word(self, register: Register) -> Int { @registers[@current.base + register] }
 
 inline fn Machine.take_memory(edit self, words: Int) {
   if words > @memory_left { fail Trap { reason: "out of memory (see --max-memory)" } }
-  if words > @steps_left { fail out_of_steps() }
+  if words > @cursor.steps_left { fail out_of_steps() }
   @memory_left -= words
-  @steps_left -= words
+  @cursor.steps_left -= words
 }
 
 fn Machine.replace_array(edit self, array: Register, size: Int, fill: fn(edit [Int])) {
@@ -300,7 +220,7 @@ fn Machine.replace_array(edit self, array: Register, size: Int, fill: fn(edit [I
   var items = List.filled(size, 0)
   fill(edit items)
   @arrays[slot] = Array(items)
-  @current.position += 1
+  @cursor.position += 1
 }
 
 // What a call takes in `registers`, where the last word is for its result.
@@ -337,7 +257,8 @@ inline fn Machine.enter(edit self, function: Size, arguments: [Register]) {
     @registers[observed + at] = size
   }
 
-  @callers.push(replace(edit @current, Activation { routine, function, base }))
+  @callers.push(Caller { activation: @current, position: @cursor.position })
+  (@current, @cursor.position) = (Activation { routine, function, base }, 0)
 }
 
 inline fn Machine.settle_arrays(edit self) {
@@ -381,10 +302,11 @@ inline fn Machine.leave(edit self, result: Int) {
     @memory_left += array.items.size
   }
 
-  @current = @callers.pop() else panic("a function has a caller")
-  if @current.routine.code[@current.position] is :call(some(to), _, _) {
+  caller = @callers.pop() else panic("a function has a caller")
+  (@current, @cursor.position) = (caller.activation, caller.position)
+  if @current.routine.code[@cursor.position] is :call(some(to), _, _) {
     @registers[@current.base + to] = result
   }
 
-  @current.position += 1
+  @cursor.position += 1
 }
