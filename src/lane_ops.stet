@@ -95,9 +95,25 @@ pub inline fn combine(
   blend(edit columns[to], mask, out)
 }
 
+// Vectors can only divide floats. Up to this size that's exact, since a quotient that isn't whole
+// is further from a whole number than rounding can move it.
+const float_limit = 1 << 51
+
 simd fn divide(edit out: Lanes, left: Lanes, operator: Operator, right: Lanes, active: u64) -> u64 {
   zeros = masks.bitmask_x64(k => right[k] == 0)
-  each_lane(active & ~zeros, k => out[k] = quotient(left[k], right[k]))
+  var sizes: u64 = 0
+  for k in 0..lane_count {
+    sizes |= u64.wrap(left[k] +% float_limit) | u64.wrap(right[k] +% float_limit)
+  }
+
+  if sizes < 2 * float_limit {
+    for k in 0..lane_count {
+      out[k] = (F64(left[k]) / F64(right[k])).to_int_clamped(-float_limit, float_limit)
+    }
+  } else {
+    each_lane(active & ~zeros, k => out[k] = quotient(left[k], right[k]))
+  }
+
   if operator is :remainder {
     for k in 0..lane_count { out[k] = left[k] -% out[k] *% right[k] }
   }

@@ -38,3 +38,24 @@ test "words that a small range rejects are noticed" {
   expect draw(edit out, [1; lane_count], [3; lane_count], each(false, true), words) == 1 << 5
   expect out[0] == 3
 }
+
+test "division is exact, on each side of the limit for floats" (
+  a: Int,
+  b: Int,
+  a_bits: u8,
+  b_bits: u8,
+) {
+  divisors = [b >> (b_bits % 64); lane_count]
+  var numbers = [0; lane_count], out = [0; lane_count]
+  near_multiple = quotient(a >> (a_bits % 64), divisors[0] | Int(divisors[0] == 0)) *% divisors[0]
+  for k in 0..lane_count { numbers[k] = near_multiple +% (k - 32) }
+
+  operator = each(Operator.divide, Operator.remainder)
+  traps = divide(edit out, numbers, operator, divisors, all_lanes)
+  expect traps == if divisors[0] == 0 { all_lanes } else { 0 }
+  if traps != 0 { return }
+  for k, number in numbers {
+    (wide, divisor) = (i128(number), divisors[0])
+    expect out[k] == Int.wrap(if operator is :divide { wide / divisor } else { wide % divisor })
+  }
+}
