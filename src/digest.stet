@@ -32,6 +32,7 @@ pub type Census {
   high: Int = Int.min_value(),
   at_high: Int = 0,
   step: u64 = 1,
+  step_shown_by: Size? = none,  // this many first items and the extremes, if none has changed
   zeros: Int = 0,
   units: Int = 0,
   powers: Int = 0,
@@ -61,7 +62,6 @@ pub inline fn is_power(value: Int) -> Bool { (value > 0) & (value & (value -% 1)
 // Call this just before `value` is written to `items[at]`.
 pub fn Census.replace(edit self, items: [Int], at: Size, value: Int) {
   before = items[at]
-  @step = common_step(@step, distance(before, value))
   @zeros += Int(value == 0) - Int(before == 0)
   @units += Int(is_unit(value)) - Int(is_unit(before))
   @powers += Int(is_power(value)) - Int(is_power(before))
@@ -78,6 +78,12 @@ pub fn Census.replace(edit self, items: [Int], at: Size, value: Int) {
 
   @at_low += Int(value == @low) - Int(before == @low)
   @at_high += Int(value == @high) - Int(before == @high)
+  step = common_step(@step, distance(before, value))
+  are_extremes_kept = @at_low > 0 and @at_high > 0 and @low <= value <= @high
+  is_step_kept =
+    step == @step and are_extremes_kept and @step_shown_by is some(count) and at >= count
+  if not is_step_kept { (@step, @step_shown_by) = (step, none) }
+
   if value < @low { (@low, @at_low) = (value, 1) }
   if value > @high { (@high, @at_high) = (value, 1) }
 }
@@ -86,7 +92,7 @@ pub fn Census.replace(edit self, items: [Int], at: Size, value: Int) {
 pub fn Census.digest(edit self, items: [Int]) -> Digest {
   if items.is_empty() { return Digest {} }
   if @at_low == 0 or @at_high == 0 { @find_extremes(items) }
-  @find_step(items)
+  if @step_shown_by is none { @find_step(items) }
 
   Digest {
     size: items.size,
@@ -114,11 +120,11 @@ fn Census.find_extremes(edit self, items: [Int]) {
 
 // The real step is a multiple of the one that's kept, so the search can stop when it reaches that.
 fn Census.find_step(edit self, items: [Int]) {
-  var step = distance(@low, @high)
-  for item in items {
-    if step == @step or step == 0 { break }
-    step = common_step(step, distance(@low, item))
+  var step = distance(@low, @high), count: Size = 0
+  while count < items.size and step != @step and step != 0 {
+    step = common_step(step, distance(@low, items[count]))
+    count += 1
   }
 
-  @step = step
+  (@step, @step_shown_by) = (step, count)
 }

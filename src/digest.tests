@@ -43,3 +43,13 @@ test "the step grows when the item that made it small is replaced" {
   items[1] = 32
   expect census.digest(items).step == 8
 }
+
+test "the step grows back after a write has made it small" {
+  var items: List<Int> = [0, 16, 0, 0], census = Census.of(items)
+  expect census.digest(items).step == 16
+  for (value, step) in [(8, 8), (0, 16)] {
+    census.replace(items, 3, value)
+    items[3] = value
+    expect census.digest(items).step == step
+  }
+}
