@@ -62,9 +62,16 @@ type Machine {
 // limits, whether or not they're made, so that watching a test can't change how it ends.
 pub fn run<E>(program: Program, test: Routine, limits: Limits, watch: fn(Event) fails E) -> Fault? {
   var machine = Machine(program, test, limits)
+  var copies = List<List<Int>>()  // These are reused, which saves allocating in each call.
   machine.run((stop, edit running) => if stop is :call(point) {
-    copies = running.views(point).map(view => view.copy_items())
-    observation = Observation { words: running.words(point), arrays: copies }
+    count = running.array_count(point)
+    copies.grow_to(count, [])
+    for at, edit own in copies[..count] {
+      own.clear()
+      running.view(at).with_items(items => own.extend(items))
+    }
+
+    observation = Observation { words: running.words(point), arrays: copies[..count] }
     line = running.callers[running.callers.size - 1].line()
     watch(Event { function: running.current.function, point, line, observation })
   }) catch Trap(trap) {
@@ -84,7 +91,8 @@ pub fn run_in_batches(program: Program, test: Routine, limits: Limits, tell: fn(
     :call(:exit) => {
       (function, words) = (running.current.function, running.words(:exit))
       if running.current.routine.array_parameters.size > 0 {
-        tell(:arrays(function, words, running.views(:exit)))
+        views = List.filled_by(running.array_count(:exit), at => running.view(at))
+        tell(:arrays(function, words, views))
       }
 
       batches[function].push(words)
@@ -278,14 +286,16 @@ inline fn Machine.words(self, point: Point) -> [Int] {
   @registers[start..start + count]
 }
 
-// The arrays in it.
-fn Machine.views(self, point: Point) -> List<View> {
+inline fn Machine.array_count(self, point: Point) -> Size {
+  @current.routine.array_parameters.size * if point is :exit { 2 } else { 1 }
+}
+
+// One of the arrays in it.
+inline fn Machine.view(self, at: Size) -> View {
   passed = @current.routine.array_parameters
-  List.filled_by(if point is :exit { 2 * passed.size } else { passed.size }, at => {
-    is_old = at < passed.size
-    slot = @word(passed[if is_old { at } else { at - passed.size }])
-    @arrays[slot].view(slot, is_old)
-  })
+  is_old = at < passed.size
+  slot = @word(passed[if is_old { at } else { at - passed.size }])
+  @arrays[slot].view(slot, is_old)
 }
 
 inline fn Machine.leave(edit self, result: Int) {
