@@ -1,6 +1,5 @@
 // The machine's instructions, on 64 values at once. Each value is in a lane, and a mask has a bit
 // for each lane. The lanes that aren't active may hold anything.
-import hint
 import masks
 import ./generator
 import ./program { Comparison, Operator, quotient }
@@ -168,8 +167,6 @@ inline fn draw_quickly(
 }
 
 fn draw_exactly(edit out: Lanes, low: Lanes, high: Lanes, words: Lanes) -> u64 {
-  hint.no_inline()
-
   var failed: u64 = 0
   for k in 0..lane_count {
     bits = generator.scramble(u64.wrap(words[k]))

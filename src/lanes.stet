@@ -4,7 +4,6 @@
 //
 // An attempt is kept only if every lane ends where the next was guessed to start, and none leaves
 // the loop or traps. Otherwise nothing has changed, and the machine runs those rounds itself.
-import hint
 import masks
 import ./arrays { Array }
 import ./batch { Batch }
@@ -170,8 +169,6 @@ inline fn lanes_before(failed: u64) -> u64 { (failed -% 1) & ~failed }
 // Gives each lane a word for each of its draws, in the order that the machine would take them.
 fn deal(edit columns: [Lanes], lanes: Int, edit rng: Generator) {
   require 0 <= lanes <= lane_count
-
-  hint.no_inline()
 
   var local = rng
   for k in 0..lanes {

@@ -1,6 +1,5 @@
 // Instructions in the form that's quickest to run. Most of an instruction's time goes on finding
 // out what it is, so each operator and comparison has a case of its own.
-import hint
 import ./arrays { Array }
 import ./generator { Generator }
 import ./program { Condition, Instruction, Register, Routine, quotient, remainder }
@@ -91,8 +90,6 @@ pub fn run(
   edit arrays: [Array],
   edit rng: Generator,
 ) -> Halt {
-  hint.no_inline()  // By itself, it has the processor's registers for its own variables.
-
   var next: Size = cursor.position, steps_left = cursor.steps_left
   loop {
     if steps_left <= 0 { return cursor.halt(:out_of_steps, next, 0) }
