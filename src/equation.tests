@@ -1,5 +1,6 @@
 import big { Integer }
 import ./assembler
+import ./batch
 
 const layout = Layout(assembler.assemble("func f(a, b, c)\nend").functions[0].signature)
 
@@ -19,6 +20,8 @@ test "a sum that only wraps around to the constant doesn't hold" {
   // These four products add up to 2^128.
   lowest = [Int.min_value(); 4]
   expect not equation_of(lowest, 0).holds(lowest)
+  extremes = [Extremes { low: lowest[0], high: lowest[0] }; 4]
+  expect not equation_of(lowest, 0).surely_holds(batch.of([lowest]), extremes)
 }
 
 test "agrees with big integers" (pairs: List<(Int, Int)>, error: i8) {

@@ -22,7 +22,15 @@ test "it runs all but the round that leaves the loop" {
   expect run_in_lanes("y = random(0, i);f(y)") == (999, 0, 999)
 }
 
-test "a total needn't have a stride" { expect run_in_lanes("x = x + i") == (999, 999 * 998 / 2, 0) }
+test "a sum or an xor needn't have a stride" {
+  expect run_in_lanes("x = x + i") == (999, 999 * 998 / 2, 0)
+  expect run_in_lanes("x = x ^ i") == (999, 999, 0)
+}
+
+test "it stops when most lanes would be idle" {
+  expect run_in_lanes("if i != 5 goto on;y = 0;more:;y = y + 1;if y < 99 goto more;on:")
+    == (64, 0, 0)
+}
 
 test "a register keeps what the last round to set it left there" {
   expect run_in_lanes("y = i % 100;if y != 7 goto on;x = i;f(x);on:") == (999, 907, 10)

@@ -73,6 +73,8 @@ type Role = fixed | sum | xor | variable
 fn roles_in(body: [Instruction]) -> Map<Register, Role> {
   var mentions = Map<Register, Int>(), roles = Map<Register, Role>()
   for instruction in body {
+    // No lane gets past this, and its items could take a great many columns.
+    if instruction is :list_array(_, _) { continue }
     for register in instruction.words_used() {
       mentions.increment(register)
       roles.put(register, :fixed)

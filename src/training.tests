@@ -82,3 +82,52 @@ test "it agrees with plain training on made-up programs" (seed: Int, support: u8
   program = made_up.program(seed, max_rounds: if support < 128 { 30 } else { 600 })
   check_against_plain(program, 1 + support % 5, Limits { steps: 100_000 })
 }
+
+// Runs the body for each i below `count`.
+fn looping_test(name: Str, count: Int, body: Str, rest: Str = "") -> Text {
+  "test {name};i = 0;again:;{body};i = i + 1;if i < {count} goto again;{rest};end;"
+}
+
+fn check_source(source: Str, min_support: MinSupport = 5) {
+  check_against_plain(assembler.assemble(source.replace(";", "\n")), min_support, Limits {})
+}
+
+test "a long test that fails is forgotten, by a learner that has other tests before and after it" {
+  call = "xs = [i, x];f(x, xs)"
+  good = "x = random(1, 9);x = x * 4;{call}"
+  tests = List.filled_by(7, at => {
+    if at % 3 == 1 {
+      looping_test("t{at}", 600, "x = 0 - i;{call}", "assert 0 == 1")
+    } else {
+      looping_test("t{at}", 300, good)
+    }
+  })
+
+  check_source("func f(n, xs[]);end;{tests.join("")}")
+}
+
+test "an equation among words with few numbers has its cases counted in a second run" {
+  // There are nine cases if b is drawn, and seven if it follows a pattern. Eight are needed.
+  (b, is_printed) = each(("b = random(0, 2)", true), ("b = a * i;b = b % 3", false))
+  function = "func f(a, b) -> r;r = a + b;return r"
+  expect learned(function, "a = random(0, 2);{b};f(a, b)", "r ==").is_empty() != is_printed
+}
+
+test "permutations are kept when groups of arrays split, and when learners are merged" {
+  swap = "func f(xs[], ys[], n);if n < 9 goto out;a = ys[0];b = ys[1];ys[0] = b;ys[1] = a;out:;end;"
+  tests = List.filled_by(3, at => {
+    looping_test("t{at}", 8 + 6 * at, "j = i + 1;xs = [i, j];ys = [j, i];f(xs, ys, i);f(xs, xs, i)")
+  })
+
+  check_source("{swap}{tests.join("")}")
+}
+
+test "a test can have many busy loops, and one that's too long to plan" {
+  loops = List.filled_by(
+    20,
+    at => "i = 0;l{at}:;f(i);i = i + {at + 1};if i < {200 * (at + 1)} goto l{at};",
+  )
+  check_source(
+    "func f(n);end;test many;{loops.join("")}end;{looping_test("long", 50, "f(i);".repeat(1001))}"
+  )
+}

@@ -4,10 +4,14 @@
 set -eu
 here=$(dirname "$0")
 
-for command in infer explain; do
-  code=0
-  "$PROGRAM" $command "$here/../examples/busy.asm" >> out || code=$?
-  [ $code = 1 ] || { echo "$command: expected exit code 1, but got $code"; exit 1; }
-done
+# The tests run at the same time, and how they're shared among the cores mustn't matter.
+for cores in 1 2 4 8; do
+  : > out
+  for command in infer explain; do
+    code=0
+    STET_CORES=$cores "$PROGRAM" $command "$here/../examples/busy.asm" >> out || code=$?
+    [ $code = 1 ] || { echo "$command: expected exit code 1, but got $code"; exit 1; }
+  done
 
-diff "$here/busy.expected" out
+  diff "$here/busy.expected" out
+done
