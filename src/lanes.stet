@@ -42,7 +42,7 @@ pub fn Loop.new(take plan: Plan) -> Loop {
 }
 
 // Below this many lanes at work in the average step, the machine is as quick.
-const fewest_lanes = 8
+pub const fewest_lanes = 8
 
 // An attempt is given up after this many steps, since a lane may be in an endless inner loop.
 const max_work = 8192

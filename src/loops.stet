@@ -44,7 +44,7 @@ pub fn Loops.stop_at(
   if not run(edit tried) { return }
 
   rest = Rest {}
-  @interval = 2
+  @interval = lanes.fewest_lanes + 2  // The machine finishes the loop's last few rounds first.
   if @ready.size == most_loops_kept { @ready.clear() }
   @ready.put(head, tried)
 }

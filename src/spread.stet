@@ -123,12 +123,8 @@ pub fn Spread.note_numbers(edit self, numbers: [Int]) {
   }
 }
 
-// For a word, these are limits on how many different numbers it has been.
-pub fn Spread.fewest_numbers(self) -> Int { @different.size }
-
-pub fn Spread.most_numbers(self) -> Int {
-  if @different.size < @wanted { @different.size } else { @calls }
-}
+// How many different numbers a word has been. It's exact for as long as more are wanted.
+pub fn Spread.different_count(self) -> Int { @different.size }
 
 // Takes in the calls that another has seen.
 pub fn Spread.merge(edit self, other: Spread) {

@@ -124,12 +124,12 @@ fn WordTally.equations(self) -> List<Equation> {
 // Returns none if that doesn't decide it.
 fn WordTally.has_enough_cases(self, equation: Equation) -> Bool? {
   needed = sieve.cases_needed(:linear(equation), @min_support)
-  if equation.terms.any(term => @spread_of(term.word).fewest_numbers() >= needed) { return true }
+  if equation.terms.any(term => @spread_of(term.word).different_count() >= needed) { return true }
 
   // The last word follows from the others.
   var most: i128 = 1
   for term in equation.terms[..equation.terms.size - 1] {
-    most = min(most * @spread_of(term.word).most_numbers(), @calls)
+    most = min(most * @spread_of(term.word).different_count(), @calls)
   }
 
   if most < needed { false } else { none }
