@@ -29,8 +29,10 @@
   64 bits or a constant of more than 128.
 - A bound is left out only for one other bound on the same value. One that follows from several facts
   together, or from an equation, is still printed.
-- A step is one instruction, or one word of memory that a test takes. A call takes memory for its
-  registers and for two copies of each array that it's passed, under every command.
+- A step is one instruction, or one word of memory that a test takes. Under every command, a call is
+  charged memory for its registers and for two copies of each array that it's passed, whether or not
+  those copies are made.
+- The output is the same on any number of cores.
 - A register whose assignment was jumped over holds 0, or an empty array.
 - A function can't replace or return an array, and reaching its `end` without its result fails the test.
 - `explain` shows the first 20 items of an array, and `trace` shows them all.

@@ -17,7 +17,7 @@ Part of what that prints is below. The number beside a fact is its support.
         300  total mod 16 == 8
         300  total > bytes
 
-In the other example a test fails, and `./likely explain examples/search.asm` begins with the cause:
+In another example a test fails, and `./likely explain examples/search.asm` begins with the cause:
 
     finds_a_new_price fails at line 68: assertion failed: -1 == 0
       find, on entry: items is sorted
@@ -94,25 +94,44 @@ any that reads it. A test also fails if it divides by zero, shifts by less than 
 goes outside an array, or runs out of steps or memory.
 
 ## How it works
-The passing tests run twice. The first run fits ranges, steps, groups and equations, and proposes
-candidates (src/survey.stet). The second checks each candidate against each call, drops it at its first
-counterexample and counts its support (src/sieve.stet). No trace is kept, so ten million calls take
-about two seconds and 2 MB. Each call costs time in proportion to the size of its arrays.
+Each test runs once, and as many run at a time as there are cores. `--max-memory` is for each of
+them, and `STET_CORES=1` runs one at a time. No trace is kept.
+
+- **Tallies** (src/word_tally.stet, src/array_tally.stet) group equal values, drop a candidate when a
+  call breaks it and count the support of the rest. Words are checked 256 calls at a time. Each core
+  has its own tallies, which forget a test that fails, and are merged at the end (src/learner.stet).
+- **Arrays** (src/arrays.stet) log their writes and keep a digest of their items, so a call usually
+  costs time for what it writes, and not for the size of its arrays.
+- **Busy loops** (src/lanes.stet) run 64 rounds side by side in vectors, along with the functions on
+  words that they call. The machine runs one round at a time where that doesn't work, as when a round
+  writes to an array, passes one to a function, or depends on the last by more than a counter or a sum.
+- **A second run** is needed only to count an equation's different cases, when each of its words has
+  been just a few numbers (src/training.stet).
+
+examples/busy.asm makes three million calls on words and 80,000 on arrays. On four cores with AVX-512,
+`infer` and `explain` each take about 55 ms and 3.5 MB on it, of which 2 MB is the program's own code.
+`explain` and `trace` run the test that they show one call at a time, and copy its arrays in each.
 
 ## What's proved, and what's tested
 Proved:
-- Checking a fact against a call gives the answer that whole-number arithmetic gives, for every kind.
-- The sieve reports only facts that held in every call that it was given, and it drops a candidate
-  only for a counterexample.
 - No fact comes out of training with a support below the minimum.
 - The step that leaves out bounds keeps at most one numeric bound on each side of a value, and one on
   each side against any other variable. Whatever it leaves out is implied by a fact that it keeps.
+- Checking one fact against one call gives the answer that whole-number arithmetic gives, for every
+  kind. `explain` and the sieve check facts that way, but the tallies don't.
 - Of the facts that `explain` checks against a call, it picks out exactly those that are false.
+- The sieve (src/sieve.stet) reports only facts that held in every call that it was given, and it drops
+  a candidate only for a counterexample. Most printed facts don't go through it.
 
-Only tested: the assembler and the machine, that the sieve is given every call of the passing tests,
-which candidates are proposed, how support and different cases are counted, which facts `explain`
-checks at each point, and the printed text. All but the first two are compared, on generated programs,
-with a plain finder that keeps every call and reads the printed facts (src/plain_model.tests).
-It checks the linear equations that are printed, and other tests check that hidden ones are found.
+**That every printed fact held in every call is only tested,** as is that a candidate is dropped only
+for a counterexample. On generated programs, training is compared with a plain version that puts every
+candidate and every call through the sieve (src/plain_training.tests), and the machine with one that
+runs an instruction at a time and copies its arrays (src/plain_machine.tests).
 
-Checked on every run: a test that passed passes again when it's replayed.
+Also only tested: the assembler, which candidates are proposed, how support and different cases are
+counted, which facts `explain` checks at each point, and the printed text. All but the first are
+compared, on generated programs, with a plain finder that keeps every call and reads the printed facts
+(src/plain_model.tests). It checks the linear equations that are printed, and other tests check that
+hidden ones are found.
+
+Checked whenever there's a second run: a test that passed passes again.

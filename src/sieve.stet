@@ -1,5 +1,6 @@
-// Checks candidate facts against one function's calls. Every printed fact comes through here, so a
-// mistake in proposing candidates can lose a fact, but can't print a false one.
+// Checks candidate facts against one function's calls, one call at a time. It's slow but proved,
+// and the tests hold the tallies to its answers. Training only uses it to count an equation's
+// cases.
 import ./facts { Fact }
 import ./observation { Observation }
 
