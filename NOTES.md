@@ -17,6 +17,7 @@
 5. A candidate is dropped only for a real counterexample.
 6. For a failing run, I'm shown every printed fact that it breaks, and no other.
 7. A program that crashes, loops or recurses forever fails its own test, and the command carries on.
+   On any number of cores, the tests that are running are never charged more than `--max-memory` in all.
 
 ## Other rules that a user would notice
 - A value that never changed is printed as a constant, and isn't compared with other values. An array

@@ -94,8 +94,9 @@ any that reads it. A test also fails if it divides by zero, shifts by less than 
 goes outside an array, or runs out of steps or memory.
 
 ## How it works
-Each test runs once, and as many run at a time as there are cores. `--max-memory` is for each of
-them, and `STET_CORES=1` runs one at a time. No trace is kept.
+As many tests run at a time as there are cores, and `STET_CORES=1` runs one at a time. They share
+`--max-memory` equally, and one that runs out of its share is run again alone, with all of it
+(src/agenda.stet). Other tests run once. No trace is kept.
 
 - **Tallies** (src/word_tally.stet, src/array_tally.stet) group equal values, drop a candidate when a
   call breaks it and count the support of the rest. Words are checked 256 calls at a time. Each core

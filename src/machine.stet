@@ -19,6 +19,11 @@ pub data Limits { steps: Int = 1_000_000_000, memory: WordCount = 1 << 25 }
 // Why a test failed.
 pub data Fault { line: Int, reason: Text }
 
+const out_of_memory = "out of memory (see --max-memory)"
+
+// A run that ends in any other way would end in the same way with more memory.
+pub fn Fault.is_out_of_memory(self) -> Bool { @reason == out_of_memory }
+
 // A function has been entered, or is about to return. `line` is where it was called.
 pub data Event { function: Size, point: Point, line: Int, observation: Observation }
 
@@ -214,7 +219,7 @@ fn out_of_steps() -> Trap { Trap { reason: "out of steps (see --max-steps)" } }
 inline fn Machine.word(self, register: Register) -> Int { @registers[@current.base + register] }
 
 inline fn Machine.take_memory(edit self, words: Int) {
-  if words > @memory_left { fail Trap { reason: "out of memory (see --max-memory)" } }
+  if words > @memory_left { fail Trap { reason: out_of_memory } }
   if words > @cursor.steps_left { fail out_of_steps() }
   @memory_left -= words
   @cursor.steps_left -= words

@@ -1,5 +1,6 @@
 // Learns facts from the tests that pass. No observation is kept, and they seldom have to run twice.
 import parallel
+import ./agenda { Agenda, Workers }
 import ./bounds
 import ./facts { Fact }
 import ./learner { Learner, Tally }
@@ -7,8 +8,6 @@ import ./machine { Fault, Limits }
 import ./observation { Layout, Observation, Point }
 import ./program { Program, Routine }
 import ./sieve { Finding, MinSupport, Sieve }
-
-pub type Workers = Int where it >= 1
 
 pub data Summary { layout: Layout, calls: Int, findings: List<Finding> }
 pub data FailedTest { name: Text, fault: Fault }
@@ -55,22 +54,6 @@ pub fn train(
   Training { summaries, failures }
 }
 
-// Hands out the tests in order, each with a learner that's idle.
-data Agenda { idle: Deque<Learner>, next_test: Size = 0, faults: List<Fault?> }
-data Job { learner: Learner, test: Size, fault: Fault? = none }
-
-fn Agenda.next(edit self) -> Job? {
-  if @next_test == @faults.size { return none }
-  learner = try @idle.pop_front()
-  @next_test += 1
-  Job { learner, test: @next_test - 1 }
-}
-
-fn Agenda.finish(edit self, take job: Job) {
-  @faults[job.test] = job.fault
-  @idle.push_back(job.learner)
-}
-
 // Also returns how each test ended.
 fn learn_all(
   program: Program,
@@ -79,23 +62,21 @@ fn learn_all(
   min_support: MinSupport,
   workers: Workers,
 ) -> (Learner, List<Fault?>) {
-  var idle = Deque<Learner>()
-  for _ in 0..min(workers, tests.size) { idle.push_back(Learner(program, min_support)) }
-
-  var done = parallel.work_through(
-    Agenda { idle, faults: List.filled(tests.size, none) },
+  done = parallel.work_through(
+    Agenda(tests.size, limits.memory, workers, Learner(program, min_support)),
     at_once: workers,
-    next: (edit agenda) => agenda.next(),
+    next: (edit pending) => pending.next(),
     run: (take job) => {
-      job.fault = job.learner.learn(program, tests[job.test], limits)
+      job.run(program, tests, limits)
       job
     },
-    finish: (edit agenda, take job) => agenda.finish(job),
+    finish: (edit pending, take job) => pending.finish(job),
   )
 
   var learned = Learner(program, min_support)
-  while done.idle.pop_front() is some(part) { learned.merge(part) }
-  (learned, done.faults)
+  (learners, faults) = done.results()
+  for part in take learners { learned.merge(part) }
+  (learned, faults)
 }
 
 fn summarize(

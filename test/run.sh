@@ -40,3 +40,21 @@ END
 expect_exit 1 "$PROGRAM" test endless.asm
 expect_text out 'recurses fails at line 2: out of memory'
 expect_text out 'ends passes'
+
+# On eight cores each test first gets 2,500 words, which is too few for `needs_most`.
+cat >> endless.asm <<'END'
+func keep(items[])
+end
+test needs_most
+  items = array(6000)
+  keep(items)
+end
+END
+for at in 1 2 3 4 5 6; do printf 'test endless%s\na = [1]\ndown(a)\nend\n' $at; done >> endless.asm
+for cores in 1 8; do
+  expect_exit 1 env STET_CORES=$cores "$PROGRAM" infer endless.asm --max-memory 20000
+  expect_text out 'keep(items[]): 1 call'
+  expect_text out 'endless6 fails at line 2: out of memory'
+  mv out out$cores
+done
+diff out1 out8
