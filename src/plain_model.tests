@@ -1,22 +1,41 @@
-// A slow, plain finder for the function f(a, b, xs[]) -> r, written from README.md. It keeps every
-// call, works on the facts as they're printed, and shares no code with the real finder.
+// A slow, plain finder for any function, written from README.md. It keeps every call, works on the
+// facts as they're printed, and shares no code with the real finder.
 import big { Integer }
+import ./program { Signature }
 
-pub data Call { a: Int, b: Int, before: List<Int>, after: List<Int>, r: Int }
+// One function's values, by the names that they have on exit.
+pub data Names { words: List<Text>, result: Text?, arrays: List<Text> }
+
+pub fn Names.new(signature: Signature) -> Names {
+  var words = List<Text>(), passed = List<Text>()
+  for parameter in signature.parameters {
+    words.push(if parameter.kind is :array { "size({parameter.name})" } else { parameter.name })
+    if parameter.kind is :array { passed.push(parameter.name) }
+  }
+
+  if signature.result_name is some(name) { words.push(name) }
+  olds: List<Text> = passed.map(name => "old({name})")
+  Names { words, result: signature.result_name, arrays: olds + passed }
+}
+
+// A word has one value. At an entry, those that come later are missing.
+pub type Call = Map<Text, List<Int>>
+
+pub fn Names.call(self, words: [Int], arrays: [List<Int>]) -> Call {
+  var call = Map<Text, List<Int>>()
+  for at, word in words { call.put(@words[at], [word]) }
+  for at, items in arrays { call.put(@arrays[at], items) }
+  call
+}
 
 // A printed fact, and whether it's under "on exit".
 pub data Line { is_exit: Bool, text: Text }
 
-fn values(name: Str, is_exit: Bool, call: Call) -> List<Int> {
-  match name.trim_suffix("[*]") {
-    "a" => [call.a]
-    "b" => [call.b]
-    "r" => [call.r]
-    "size(xs)" => [call.before.size]
-    "old(xs)" => call.before
-    "xs" => if is_exit { call.after } else { call.before }
-    else => [name.to_int() else panic("unknown name {name}")]
-  }
+fn values(printed: Str, is_exit: Bool, call: Call) -> List<Int> {
+  if printed.to_int() is some(number) { return [number] }
+  name = printed.trim_suffix("[*]")
+  if not is_exit and call.get("old({name})") is some(items) { return items }
+  call.get(name) else panic("unknown name {name}")
 }
 
 fn compares(x: Int, symbol: Str, y: Int) -> Bool {
@@ -41,11 +60,11 @@ fn total(side: Str, call: Call) -> Integer {
   sum
 }
 
-pub fn Line.is_linear(self) -> Bool {
+fn Line.is_linear(self) -> Bool {
   @text.contains(" + ")
     or @text.contains(" - ")
     or @text.replace("[*]", "").contains("*")
-    or ["a", "b", "size(xs)"].any(name => @text.ends_with("== -{name}"))
+    or (@text.cut_text(" == -").1 is some(rest) and not rest[0].is_digit())
 }
 
 // Returns whether the fact holds in the call, and whether the call would be evidence for it.
@@ -60,7 +79,10 @@ pub fn Line.judge(self, call: Call) -> (Bool, Bool) {
   is_seen = not xs.is_empty()
   match words {
     [_, "is", "a", "power", ..] => (xs.all(x => x > 0 and x.count_ones() == 1), is_seen)
-    [_, "is", "a", "permutation", ..] => (xs.sorted() == call.before.sorted(), xs != call.before)
+    [_, "is", "a", "permutation", "of", array] => {
+      ys = values(array, @is_exit, call)
+      (xs.sorted() == ys.sorted(), xs != ys)
+    }
     [_, "is", "in", array] => (values(array, @is_exit, call).has(xs[0]), true)
     [_, "is", ..] => {
       expected = if @text.contains("reverse") { xs.sorted().reversed() } else { xs.sorted() }
@@ -72,7 +94,8 @@ pub fn Line.judge(self, call: Call) -> (Bool, Bool) {
       holds = m > 0 and xs.all(x => "{x.floor_mod(m)}" == remainder)
       (holds, if divisor.to_int() is none { m > 1 and xs != [0] and xs != [m] } else { is_seen })
     }
-    ["xs", "==", "old(xs)"] => (xs == call.before, is_seen)
+    [left, "==", right] if not left.ends_with("[*]") =>
+      (xs == values(right, @is_exit, call), is_seen)
     [_, symbol, right] => {
       y = values(right, @is_exit, call)[0]
       is_evidence = match "{symbol} {right}" {
@@ -89,7 +112,7 @@ pub fn Line.judge(self, call: Call) -> (Bool, Bool) {
 }
 
 // Returns none if the fact is false or should be withheld.
-pub fn Line.support(self, calls: [Call], min_support: Int) -> Int? {
+fn Line.support(self, calls: [Call], min_support: Int) -> Int? {
   if calls.any(call => not @judge(call).0) { return none }
 
   words = @text.words().list()
@@ -102,7 +125,7 @@ fn Line.spare_cases(self, words: [Str], calls: [Call]) -> Int {
   if @is_linear() {
     names = words
       .map(word => word.trim_prefix("-").split('*').last() else "")
-      .filter(name => ["a", "b", "size(xs)", "r"].has(name))
+      .filter(name => calls[0].has(name))
     cases = calls.map(call => names.flat_map(name => values(name, true, call)))
     return Set.of(cases).size - names.size
   }
@@ -135,7 +158,8 @@ fn Finder.describe(edit self, name: Str, is_exit: Bool) -> Bool {
     return false
   }
 
-  floors = [low, 1, 0].sorted().reversed().filter(limit => name != "size(xs)" or limit > 0)
+  floors =
+    [low, 1, 0].sorted().reversed().filter(limit => not name.starts_with("size(") or limit > 0)
   @offer(is_exit, floors.map(limit => "{name} >= {limit}"))
   ceilings = [high, -1, 0, 255, 65535, 4294967295].sorted()
   @offer(is_exit, ceilings.map(limit => "{name} <= {limit}"))
@@ -159,43 +183,127 @@ fn Finder.compare(edit self, left: Str, right: Str, is_exit: Bool) {
   }
 }
 
-// Returns every fact that should be printed, apart from the linear ones, with its support.
-pub fn expected_facts(calls: [Call], min_support: Int) -> Map<Line, Int> {
-  var finder = Finder { calls, min_support }, leaders = List<Text>()
-  for name in ["a", "b", "size(xs)", "r"] {
-    is_exit = name == "r"
-    seen = finder.history(name, is_exit)
-    if leaders.first_where(other => finder.history(other, false) == seen) is some(leader) {
-      finder.offer(is_exit, ["{name} == {leader}"])
-    } else if finder.describe(name, is_exit) {
+// A sum of multiples of 1 and of the words, and what it comes to in each call.
+data Sum { multiples: List<Integer>, totals: List<Integer> }
+
+// Takes away a multiple of `other`, so that the total is 0 in the first call where its own isn't.
+fn Sum.reduce(edit self, other: Sum) {
+  call = other.totals.find_where(each => not each.is_zero()) else panic("it isn't always 0")
+  (scale, amount) = (other.totals[call], copy @totals[call])
+  for at, edit each in @multiples { each = each.mul(scale).sub(other.multiples[at].mul(amount)) }
+  for at, edit each in @totals { each = each.mul(scale).sub(other.totals[at].mul(amount)) }
+}
+
+// By Gaussian elimination, the equation for each word that the free words before it determine.
+fn equations(words: [Text], calls: [Call]) -> Map<Text, Text> {
+  var free = List<Sum>(), found = Map<Text, Text>()
+  columns = ["1"] + words.map(name => name[..])
+  for place, name in columns {
+    var sum = Sum {
+      multiples: List.filled_by(columns.size, at => Integer.from_int(Int(at == place))),
+      totals: calls.map(call => Integer.from_int(values(name, true, call)[0])),
+    }
+
+    for other in free { sum.reduce(other) }
+    if sum.totals.any(each => not each.is_zero()) {
+      free.push(sum)
+    } else if equation_text(sum.multiples[..=place], columns) is some(text) {
+      found.put(name, text)
+    }
+  }
+
+  found
+}
+
+// Solves for the last word, in lowest terms. Returns none if the numbers are too large to print.
+fn equation_text(multiples: [Integer], columns: [Str]) -> Text? {
+  last = multiples.size - 1
+  var common = multiples[last].magnitude
+  for multiple in multiples { common = common.gcd(multiple.magnitude) }
+  divisor = common.to_integer().mul_int(multiples[last].sign())
+  lowest = multiples.filter_map(multiple => multiple.div_rem_floor(divisor)?.quotient)
+  if lowest[1..].any(each => each.to_int() is none) { return none }
+
+  var parts = List<Text>()
+  for at in 1..last {
+    if not lowest[at].is_zero() { parts.push(product_text(lowest[at].neg(), columns[at])) }
+  }
+
+  constant = try lowest[0].neg().to_i128()
+  if constant != 0 { parts.push("{constant}") }
+  "{product_text(lowest[last], columns[last])} == {parts.join(" + ").replace("+ -", "- ")}"
+}
+
+fn product_text(multiple: Integer, name: Str) -> Text {
+  match multiple.to_int() {
+    some(1) => name
+    some(-1) => "-{name}"
+    else => "{multiple}*{name}"
+  }
+}
+
+// Returns the words that vary, and aren't always equal to an earlier one.
+fn Finder.describe_words(edit self, names: Names) -> List<Text> {
+  var leaders = List<Text>()
+  solved = equations(names.words, @calls)
+  for name in names.words {
+    (is_exit, seen) = (name == names.result, @history(name, true))
+    if leaders.first_where(other => @history(other, true) == seen) is some(leader) {
+      @offer(is_exit, ["{name} == {leader}"])
+    } else if @describe(name, is_exit) {
+      if solved.get(name) is some(equation) { @offer(is_exit, [equation]) }
       for other in leaders {
-        finder.compare(name, other, is_exit)
-        finder.offer(is_exit, ["{name} mod {other} == 0"])
-        finder.offer(is_exit, ["{other} mod {name} == 0"])
+        @compare(name, other, is_exit)
+        @offer(is_exit, ["{name} mod {other} == 0"])
+        @offer(is_exit, ["{other} mod {name} == 0"])
       }
 
       leaders.push(name)
     }
   }
 
-  for is_after in [false, true] {
-    if is_after and calls.all(call => call.after == call.before) {
-      finder.offer(true, ["xs == old(xs)"])
-    } else if finder.describe("xs[*]", is_after) {
-      for word in leaders {
-        is_exit = is_after or word == "r"
-        array = if is_exit and not is_after { "old(xs)" } else { "xs" }
-        finder.compare("{array}[*]", word, is_exit)
-        finder.offer(is_exit, ["{word} is in {array}"])
+  leaders
+}
+
+// On entry, an array goes by its plain name.
+fn array_name(name: Str, is_exit: Bool) -> Str {
+  if is_exit { name } else { name.trim_prefix("old(").trim_suffix(")") }
+}
+
+fn Finder.describe_arrays(edit self, names: Names, words: [Text]) {
+  var leaders = List<Text>()
+  for array in names.arrays {
+    is_after = not array.starts_with("old(")
+    name = array_name(array, is_after)
+    equal = leaders.find_where(other => @calls.all(call => call[other] == call[array]))
+    if equal is some(at) {
+      @offer(is_after, ["{name} == {array_name(leaders[at], is_after)}"])
+      continue
+    }
+
+    if @describe("{name}[*]", is_after) {
+      for word in words {
+        is_exit = is_after or word == names.result
+        @compare("{array_name(array, is_exit)}[*]", word, is_exit)
+        @offer(is_exit, ["{word} is in {array_name(array, is_exit)}"])
       }
 
       for order in ["sorted", "sorted in reverse"] {
-        finder.offer(is_after, ["xs is {order}, with no repeats", "xs is {order}"])
+        @offer(is_after, ["{name} is {order}, with no repeats", "{name} is {order}"])
       }
 
-      if is_after { finder.offer(true, ["xs is a permutation of old(xs)"]) }
+      for other in leaders {
+        @offer(is_after, ["{name} is a permutation of {array_name(other, is_after)}"])
+      }
     }
-  }
 
+    leaders.push(array)
+  }
+}
+
+// Returns every fact that should be printed, with its support.
+pub fn expected_facts(names: Names, calls: [Call], min_support: Int) -> Map<Line, Int> {
+  var finder = Finder { calls, min_support }
+  if not calls.is_empty() { finder.describe_arrays(names, finder.describe_words(names)) }
   finder.found
 }

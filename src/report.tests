@@ -2,8 +2,10 @@
 import random { Rng }
 import ./assembler
 import ./machine { Limits }
-import ./plain_model { Call, Line }
-import ./program { Program }
+import ./made_up
+import ./plain_machine
+import ./plain_model { Call, Line, Names }
+import ./program { Program, Routine }
 
 // How the values of one argument are drawn. `copied` and `scaled` follow the argument before it.
 type Pattern = constant | tiny | byte | negative | aligned | power | extreme | copied | scaled
@@ -73,22 +75,19 @@ fn made_up_program(plan: Plan) -> Program {
   assembler.assemble("func f(a, b, xs[]) -> r;{plan.body.code};end;{tests}".replace(";", "\n"))
 }
 
-fn calls_in(program: Program, test: Size) -> List<Call> {
-  var calls = List<Call>()
-  _ = machine.run(program, program.tests[test], Limits {}, seen => {
-    if seen.point is :exit {
-      (words, arrays) = (seen.observation.words, seen.observation.arrays)
-      calls.push(Call {
-        a: words[0],
-        b: words[1],
-        before: arrays[0],
-        after: arrays[1],
-        r: words[3],
-      })
-    }
+data Visit { function: Size, is_exit: Bool, call: Call }
+
+const limits = Limits { steps: 100_000 }
+
+// Also returns whether the test passed.
+fn visits_in(program: Program, test: Routine, names: [Names]) -> (List<Visit>, Bool) {
+  var visits = List<Visit>()
+  fault = plain_machine.run(program, test, limits, seen => {
+    call = names[seen.function].call(seen.observation.words, seen.observation.arrays)
+    visits.push(Visit { function: seen.function, is_exit: seen.point is :exit, call })
   })
 
-  calls
+  (visits, fault is none)
 }
 
 fn printed_facts(text: Str) -> Map<Line, Int> {
@@ -107,33 +106,50 @@ fn printed_facts(text: Str) -> Map<Line, Int> {
   printed
 }
 
-fn check_against_model(plan: Plan) {
-  program = made_up_program(plan)
-  learned = training.train(program, program.tests, Limits {}, plan.min_support)
-  printed = printed_facts(training(learned))
+fn check_program(program: Program, min_support: Int) {
+  learned = training.train(program, program.tests, limits, min_support)
+  printed = learned.summaries.map(each => printed_facts(summary(each)))
+  names = program.functions.map(function => Names(function.signature))
 
-  calls = calls_in(program, 1)
-  for line, support in printed { expect line.support(calls, plan.min_support) == support }
-  var simple = copy printed
-  simple.retain((line, _) => not line.is_linear())
-  expect simple == plain_model.expected_facts(calls, plan.min_support)
-
-  var broken = Map<Text, Int>()
-  for line, _ in printed {
-    count = calls_in(program, 0).count(call => not line.judge(call).0)
-    if count > 0 {
-      broken.put("  f, on {if line.is_exit { "exit" } else { "entry" }}: {line.text}", count)
+  var calls = List.filled(names.size, List<Call>())
+  for test in program.tests {
+    (visits, has_passed) = visits_in(program, test, names)
+    if has_passed {
+      for visit in visits {
+        if visit.is_exit { calls[visit.function].push(visit.call) }
+      }
+    } else {
+      found = breaches.explain(program, test, limits, learned.summaries)
+      check_explanation(explanation("t", found, learned.summaries), program, visits, printed)
     }
   }
 
-  found = breaches.explain(program, program.tests[0], Limits {}, learned.summaries)
-  lines = explanation("bad", found, learned.summaries).lines()
-  expect lines.count(line => line.starts_with("  f, on ")) == broken.size
-  for heading, count in broken {
-    at = lines.find_where(line => line == heading) else panic("{heading} wasn't shown")
-    expect lines[at + 1].contains("broken by {count} call")
+  for function, facts in printed {
+    expect learned.summaries[function].calls == calls[function].size
+    expect facts == plain_model.expected_facts(names[function], calls[function], min_support)
   }
 }
+
+fn check_explanation(text: Str, program: Program, visits: [Visit], printed: [Map<Line, Int>]) {
+  var broken = Map<Text, Int>()
+  for Visit { function, is_exit, call } in visits {
+    name = program.functions[function].signature.name
+    for line, _ in printed[function] {
+      if line.is_exit == is_exit and not line.judge(call).0 {
+        broken.increment("  {name}, on {if is_exit { "exit" } else { "entry" }}: {line.text}")
+      }
+    }
+  }
+
+  lines = text.lines()
+  expect lines.count(line => line.contains(", on ")) == broken.size
+  for heading, count in broken {
+    at = lines.find_where(line => line == heading) else panic("{heading} wasn't shown")
+    expect lines[at + 1].contains("broken by {count.with_commas()} call")
+  }
+}
+
+fn check_against_model(plan: Plan) { check_program(made_up_program(plan), plan.min_support) }
 
 test "infer and explain agree with the plain model" (plan: Plan) { check_against_model(plan) }
 
@@ -155,4 +171,33 @@ test "they agree for every body and pair of patterns" {
       }
     }
   }
+}
+
+// These have up to four words and two arrays in each function, in several functions and tests.
+test "they agree for any signature" (seed: Int, support: u8) {
+  check_program(made_up.program(seed, max_rounds: 16), 1 + support % 3)
+}
+
+test "they agree on which equations are printed" {
+  (low, high) = each((0, 1), (0, 2), (-50, 50), (1 << 40, 1 << 41))
+  formulas = each(
+    "c = a + b;d = c * -3;d = d + 7",
+    "c = a * 6;a = a * 4;d = b - a",
+    "c = a;b = 5;d = 0 - a",
+    "c = a * 0x1000000;d = c * b",
+  )
+  draws = "a = random({low}, {high});b = random({low}, {high})"
+  source = "func f(xs[], a, b, ys[], c) -> r;r = c + 1;return r;end;func g(d, c, b, a);end;"
+    + "test t;i = 0;again:;{draws};{formulas};n = i % 3;xs = array(n);ys = [c, d];"
+    + "f(xs, a, b, ys, c);f(xs, d, n, xs, c);g(d, c, b, a);i = i + 1;if i < 40 goto again;end"
+  check_program(assembler.assemble(source.replace(";", "\n")), each(1, 5, 6, 7))
+}
+
+test "they agree on arrays that are equal, rearranged or passed twice" {
+  arguments = each("xs, ys, zs", "xs, xs, ys", "zs, ys, xs", "ys, zs, ys")
+  own = each("a", "b", "c")
+  source = "func f(n, a[], b[], c[]);p = {own}[0];q = {own}[2];{own}[0] = q;{own}[2] = p;end;"
+    + "test t;i = 0;again:;j = random(0, 9);xs = [i, j, 4];ys = [4, j, i];zs = [j, i, 4];"
+    + "f(j, {arguments});i = i + 1;if i < 12 goto again;end"
+  check_program(assembler.assemble(source.replace(";", "\n")), 5)
 }
