@@ -1,5 +1,6 @@
 // What the facts ask about an array's items, kept up to date at a fixed cost for each write.
 import ./outcomes { Outcomes }
+import ./remainders { common_step, distance }
 import ./scans
 
 pub data Digest {
@@ -12,16 +13,6 @@ pub data Digest {
   is_all_powers: Bool = true,
   neighbors: Outcomes = Outcomes {},  // how each item compares with the next
   do_ends_differ: Bool = false,
-}
-
-// Two words can be further apart than an Int can say.
-pub inline fn distance(first: Int, second: Int) -> u64 {
-  u64.wrap(max(first, second) -% min(first, second))
-}
-
-// The greatest common divisor, with a shortcut for the usual cases.
-pub inline fn common_step(step: u64, gap: u64) -> u64 {
-  if step == 1 or gap == 0 or (step != 0 and gap % step == 0) { step } else { step.gcd(gap) }
 }
 
 // Counts the items of each kind. A write can take away the last item at `low` or `high`, or the
@@ -57,7 +48,12 @@ pub simd fn Census.of(items: [Int]) -> Census {
 }
 
 pub inline fn is_unit(value: Int) -> Bool { (value == 1) | (value == -1) }
-pub inline fn is_power(value: Int) -> Bool { (value > 0) & (value & (value -% 1) == 0) }
+
+pub inline fn is_power(value: Int) -> Bool {
+  claim result == value.is_power_of_two()
+
+  (value > 0) & (value & (value -% 1) == 0)
+}
 
 // Call this just before `value` is written to `items[at]`.
 pub fn Census.replace(edit self, items: [Int], at: Size, value: Int) {

@@ -1,13 +1,28 @@
 // Vector loops over a list of words.
+import ./divisor { Divisor }
+import ./remainders { residue }
 
 // The words in the widest vector. Loops over rows of this size also get a version for AVX-512.
 const width = 8
 
 pub data Extremes { low: Int, high: Int }
 
+pub spec fn Extremes.are_of(self, values: [Int]) -> Bool {
+  (every value in values { @low <= value <= @high })
+    and (values.is_empty() or (values.has(@low) and values.has(@high)))
+}
+
 pub simd fn extremes(values: [Int]) -> Extremes {
+  claim result.are_of(values)
+
   var lows = [Int.max_value(); width], highs = [Int.min_value(); width], at: Size = 0
   while at + width <= values.size {
+    invariant at <= values.size
+    invariant every i in 0..at { lows[i % width] <= values[i] <= highs[i % width] }
+    invariant at % width == 0
+    invariant every k in 0..width { lows[k] == Int.max_value() or values.has(lows[k]) }
+    invariant every k in 0..width { highs[k] == Int.min_value() or values.has(highs[k]) }
+
     for k in 0..width {
       lows[k] = min(lows[k], values[at + k])
       highs[k] = max(highs[k], values[at + k])
@@ -18,35 +33,75 @@ pub simd fn extremes(values: [Int]) -> Extremes {
 
   var low = Int.max_value(), high = Int.min_value()
   for k in 0..width { (low, high) = (min(low, lows[k]), max(high, highs[k])) }
-  for value in values[at..] { (low, high) = (min(low, value), max(high, value)) }
+  for done, value in values[at..] {
+    invariant every i in 0..at + done { low <= values[i] <= high }
+    invariant low == Int.max_value() or values.has(low)
+    invariant high == Int.min_value() or values.has(high)
+
+    (low, high) = (min(low, value), max(high, value))
+  }
+
   Extremes { low, high }
 }
 
 // How many of the positions below `size` pass the test. Call it from a `simd fn`.
 pub inline fn count(size: Size, passes: fn(Size) -> Bool) -> Int {
+  claim result == range_list(0, size).count(at => passes(at))
+
   var counts = [0; width], at: Size = 0
   while at + width <= size {
-    for k in 0..width { counts[k] +%= Int(passes(at + k)) }
+    invariant at <= size, every k in 0..width { 0 <= counts[k] <= at }
+    invariant counts.sum() == range_list(0, at).count(each => passes(each))
+
+    for k in 0..width {
+      invariant every j in 0..width { 0 <= counts[j] <= at + Int(j < k) }
+      invariant counts.sum() == range_list(0, at + k).count(each => passes(each))
+
+      counts[k] +%= Int(passes(at + k))
+    }
+
     at += width
   }
 
   var total = 0
-  for k in 0..width { total +%= counts[k] }
-  for rest in at..size { total += Int(passes(rest)) }
+  for k in 0..width {
+    invariant total == counts[..k].sum(), 0 <= total <= k * at
+
+    total +%= counts[k]
+  }
+
+  for rest in at..size {
+    invariant total == range_list(0, rest).count(each => passes(each))
+
+    total += Int(passes(rest))
+  }
+
   total
 }
 
 // How many are from `low` to `high`.
 pub simd fn count_between(values: [Int], low: Int, high: Int) -> Int {
   require low <= high
+  claim result == values.count(value => low <= value <= high)
 
   span = u64.wrap(high -% low)
   count(values.size, at => u64.wrap(values[at] -% low) <= span)
 }
 
 pub simd fn has(values: [Int], value: Int) -> Bool {
-  for block in values.chunks(256) {
-    if count(block.size, at => block[at] == value) > 0 { return true }
+  claim result == values.has(value)
+
+  var start: Size = 0
+  while start < values.size {
+    invariant start <= values.size, every i in 0..start { values[i] != value }
+
+    block = values[start..min(start + 256, values.size)]
+    matches = count(block.size, at => block[at] == value)
+    prove matches == block.count(each => each == value)
+    if matches > 0 { return true }
+    prove not block.has(value)
+    prove every i in start..start + block.size { values[i] == block[i - start] }
+    start += block.size
   }
 
   false
@@ -55,19 +110,19 @@ pub simd fn has(values: [Int], value: Int) -> Bool {
 // Whether each is `low` plus a multiple of `step`, given that none is below `low`.
 pub simd fn are_in_step(values: [Int], low: Int, step: u64) -> Bool {
   require step > 0
+  claim if every value in values { low <= value } {
+    result == every value in values { residue(value, step) == residue(low, step) }
+  }
 
-  // There's no vector division. But multiplying by the inverse of an odd number, modulo 2^64, takes
-  // its multiples to their quotients, and so takes everything else to larger numbers.
-  twos = step.trailing_zeros()
-  (odd, low_bits) = (step >> twos, (u64(1) << twos) - 1)
-  var inverse = odd
-  for _ in 0..5 { inverse *%= 2 -% odd *% inverse }  // Each round doubles the bits that are right.
-
-  largest = u64.max_value() / odd
-  misses = count(values.size, at => {
-    gap = u64.wrap(values[at] -% low)
-    (gap & low_bits != 0) | (gap *% inverse > largest)
-  })
+  divisor = Divisor(step)
+  misses = count(values.size, at => not divisor.divides(u64.wrap(values[at] -% low)))
+  prove every value in values {
+    if low <= value {
+      divisor.divides(u64.wrap(value -% low)) == (residue(value, step) == residue(low, step))
+    }
+  } by {
+    remainders.difference_divides(value, low, step)
+  }
 
   misses == 0
 }
@@ -75,6 +130,7 @@ pub simd fn are_in_step(values: [Int], low: Int, step: u64) -> Bool {
 // How many are below the value at the same place in `others`.
 pub simd fn count_below(values: [Int], others: [Int]) -> Int {
   require others.size == values.size
+  claim result == range_list(0, values.size).count(at => values[at] < others[at])
 
   count(values.size, at => values[at] < others[at])
 }
@@ -82,6 +138,8 @@ pub simd fn count_below(values: [Int], others: [Int]) -> Int {
 // Adds a multiple of each value to the total at its place, modulo 2^64.
 pub simd fn add_multiples(edit totals: [Int], factor: Int, values: [Int]) {
   require totals.size == values.size
+  claim totals.size == values.size,
+    every at in 0..values.size { totals[at] == (old totals)[at] +% factor *% values[at] }
 
   var at: Size = 0, row = [0; width]
   while at + width <= values.size {

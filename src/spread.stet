@@ -1,7 +1,8 @@
 // The numbers that one value has taken, in just enough detail to say which facts about it held in
 // every call, and what support each has.
-import ./digest { Digest, common_step, distance, is_power }
+import ./digest { Digest, is_power }
 import ./facts { Fact, Modulus, Subject }
+import ./remainders { common_step, distance }
 import ./scans
 import ./sieve { Finding, MinSupport }
 
