@@ -1,5 +1,6 @@
 // The words from a number of one function's calls, with a column for each word, so that vector
 // instructions can check a fact against many calls at once.
+import ./observation { Call, column }
 
 // A batch is worth checking once it has this many calls.
 const enough_calls = 256
@@ -17,6 +18,26 @@ pub inline fn Batch.is_ready(self) -> Bool { @calls >= enough_calls }
 
 pub inline fn Batch.column(self, word: Size) -> edit [Int] {
   @words[word * @room..word * @room + @calls]
+}
+
+// The calls that it holds.
+pub spec fn Batch.history(self) -> [Call] {
+  opaque
+
+  claim result.size == @calls, every call in result { call.words.size == @width }
+
+  range_list(0, @calls).map(call => Call {
+    words: range_list(0, @width).map(word => @words.get(word * @room + call) else 0),
+  })
+}
+
+// A column, for reading.
+pub inline fn Batch.values(self, word: Size) -> [Int] {
+  require word < @width
+  claim result == column(@history(), word)
+
+  proof unfold @history()
+  @column(word)
 }
 
 pub fn Batch.row(self, call: Size) -> List<Int> {

@@ -1,13 +1,13 @@
 // Leaves out each bound that a stronger one on the same value implies.
 import ./facts { Fact }
-import ./observation { Observation }
+import ./observation { Call }
 import ./program { Comparison }
 import ./sieve { Finding }
 
 // Whether two facts are bounds on the same value, and the first is at least as strong.
 fn implies(strong: Fact, weak: Fact) -> Bool {
-  claim every seen: Observation {
-    if result and strong.is_true_of(seen) { weak.is_true_of(seen) }
+  claim every call: Call {
+    if result and strong.is_true_of(call) { weak.is_true_of(call) }
   }
 
   match (strong, weak) {

@@ -50,7 +50,7 @@ pub fn explain(
 }
 
 fn broken_by(observation: Observation, findings: [Finding]) -> List<Finding> {
-  claim result == findings.filter(finding => not finding.fact.is_true_of(observation))
+  claim result == findings.filter(finding => not finding.fact.is_true_of(observation.call()))
 
   findings.filter(finding => not finding.fact.holds(observation))
 }

@@ -1,6 +1,6 @@
 // A linear equation over words, which is checked without any wrapping or rounding.
 import ./batch { Batch }
-import ./observation { Layout }
+import ./observation { Call, Layout }
 import ./scans { Extremes }
 
 pub data Term { coefficient: Int, word: Size }
@@ -34,30 +34,82 @@ pub fn Equation.holds(self, words: [Int]) -> Bool {
   (low & low_bits) == 0 and high + (low >> 64) == 0
 }
 
+pub spec fn lies_within(call: Call, extremes: [Extremes]) -> Bool {
+  every word in 0..extremes.size { extremes[word].low <= call.word(word) <= extremes[word].high }
+}
+
 // A quick check of a whole batch, whose columns have these extremes. If it returns false, the
 // equation may still hold, with numbers too large for the check.
 pub fn Equation.surely_holds(self, calls: Batch, extremes: [Extremes]) -> Bool {
+  claim every call in calls.history() {
+    if result and lies_within(call, extremes) { @is_true_of(call.words) }
+  }
+
+  spec history = calls.history()
   (least, most) = @error_range(extremes) else return false
   if least == most { return least == 0 }
 
   // An error that's a multiple of 2^64 has to be 0, if it can't be as large as that.
   if least < -low_bits or most > low_bits { return false }
   var totals = List.filled(calls.calls, 0)
-  for term in @terms {
-    scans.add_multiples(edit totals, term.coefficient, calls.column(term.word))
+  for at, term in @terms {
+    invariant totals.size == history.size
+    invariant every i in 0..totals.size {
+      (totals[i] - total(@terms[..at], history[i].words)) % (1 << 64) == 0
+    }
+
+    spec before = totals
+    values = calls.values(term.word)
+    scans.add_multiples(edit totals, term.coefficient, values)
+    prove every i in 0..totals.size {
+      (totals[i] - total(@terms[..at + 1], history[i].words)) % (1 << 64) == 0
+    } by {
+      prove total(@terms[..at + 1], history[i].words)
+        == total(@terms[..at], history[i].words) + term.coefficient * values[i]
+      wraps_alike(before[i], total(@terms[..at], history[i].words), term.coefficient, values[i])
+    }
   }
 
   scans.count_between(totals, Int.wrap(@constant), Int.wrap(@constant)) == totals.size
 }
 
+proof fn wraps_alike(wrapped: Int, exact: Int, factor: Int, value: Int) {
+  require (wrapped - exact) % (1 << 64) == 0
+  claim ((wrapped +% factor *% value) - (exact + factor * value)) % (1 << 64) == 0
+}
+
 // Limits on the sum of the terms less the constant, if they fit.
 fn Equation.error_range(self, extremes: [Extremes]) -> (i128, i128)? {
+  claim if result is some((least, most)) {
+    every call: Call {
+      if lies_within(call, extremes) { least <= total(@terms, call.words) - @constant <= most }
+    }
+  }
+
   var least = try i128(0).checked_sub(@constant), most = least
-  for term in @terms {
+  for at, term in @terms {
+    invariant every call: Call {
+      if lies_within(call, extremes) {
+        least <= total(@terms[..at], call.words) - @constant <= most
+      }
+    }
+
     Extremes { low, high } = extremes[term.word]
     (from_low, from_high) = (i128(term.coefficient) * low, i128(term.coefficient) * high)
     least = try least.checked_add(min(from_low, from_high))
     most = try most.checked_add(max(from_low, from_high))
+    prove every call: Call {
+      if lies_within(call, extremes) {
+        least <= total(@terms[..at + 1], call.words) - @constant <= most
+      }
+    } by {
+      prove low <= call.word(term.word) <= high
+      prove min(from_low, from_high)
+        <= term.coefficient * call.word(term.word)
+        <= max(from_low, from_high)
+      prove total(@terms[..at + 1], call.words)
+        == total(@terms[..at], call.words) + term.coefficient * call.word(term.word)
+    }
   }
 
   (least, most)

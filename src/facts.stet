@@ -1,6 +1,6 @@
 // The kinds of fact: what each one means, which calls put it to the test, and how it's written.
 import ./equation { Equation }
-import ./observation { Layout, Observation, Point }
+import ./observation { Call, Layout, Observation, Point }
 import ./program { Comparison }
 
 // What a fact is about: one word, or each item of an array.
@@ -38,43 +38,40 @@ pub inline fn Subject.values(self, observation: Observation) -> [Int] {
   }
 }
 
-// What each fact means. This and the next two give a value even for a position that the observation
-// doesn't have, where the code would panic.
-pub spec fn Fact.is_true_of(self, seen: Observation) -> Bool {
+// What each fact means.
+pub spec fn Fact.is_true_of(self, call: Call) -> Bool {
   match self {
-    :compare(subject, comparison, number) => every value in values_of(subject, seen) {
+    :compare(subject, comparison, number) => every value in subject.values_in(call) {
       compares(value, comparison, number)
     }
-    :congruent(subject, modulus, remainder) => every value in values_of(subject, seen) {
-      value.floor_mod(modulus) == remainder
+    :congruent(subject, modulus, remainder) => every value in subject.values_in(call) {
+      (value % modulus + modulus) % modulus == remainder
     }
-    :power_of_two(subject) => every value in values_of(subject, seen) {
-      0 < value <= Int.max_value() and value.is_power_of_two()
+    :power_of_two(subject) => every value in subject.values_in(call) { is_a_power(value) }
+    :relate(subject, comparison, word) => every value in subject.values_in(call) {
+      compares(value, comparison, call.word(word))
     }
-    :relate(subject, comparison, word) => every value in values_of(subject, seen) {
-      compares(value, comparison, word_of(word, seen))
-    }
-    :multiple(word, factor) =>
-      word_of(factor, seen) > 0 and word_of(word, seen) % word_of(factor, seen) == 0
-    :linear(equation) => equation.is_true_of(seen.words)
-    :sorted(array, order) => is_ordered(values_of(:items(array), seen), order)
-    :contains(array, word) => values_of(:items(array), seen).has(word_of(word, seen))
-    :same_items(array, other) => values_of(:items(array), seen) == values_of(:items(other), seen)
-    :permutation(array, other) =>
-      is_permutation(values_of(:items(array), seen), values_of(:items(other), seen))
+    :multiple(word, factor) => call.word(factor) > 0 and call.word(word) % call.word(factor) == 0
+    :linear(equation) => equation.is_true_of(call.words)
+    :sorted(array, order) => is_ordered(call.array(array), order)
+    :contains(array, word) => call.array(array).has(call.word(word))
+    :same_items(array, other) => call.array(array) == call.array(other)
+    :permutation(array, other) => is_permutation(call.array(array), call.array(other))
   }
 }
 
-spec fn word_of(word: Size, seen: Observation) -> Int { seen.words.get(word) else 0 }
-
-spec fn values_of(subject: Subject, seen: Observation) -> [Int] {
-  match subject {
-    :word(word) => [word_of(word, seen)]
-    :items(array) => if array < seen.arrays.size { seen.arrays[array] } else { [] }
+pub spec fn Subject.values_in(self, call: Call) -> [Int] {
+  match self {
+    :word(word) => [call.word(word)]
+    :items(array) => call.array(array)
   }
 }
 
-spec fn compares(left: Int, comparison: Comparison, right: Int) -> Bool {
+pub spec fn is_a_power(value: Int) -> Bool {
+  0 < value <= Int.max_value() and value.is_power_of_two()
+}
+
+pub spec fn compares(left: Int, comparison: Comparison, right: Int) -> Bool {
   if left < right { return comparison is :below | :at_most | :not_equal }
   if left > right { return comparison is :above | :at_least | :not_equal }
   comparison is :equal | :at_most | :at_least
@@ -92,7 +89,7 @@ spec fn is_ordered(items: [Int], order: Order) -> Bool {
 }
 
 pub fn Fact.holds(self, observation: Observation) -> Bool {
-  claim result == @is_true_of(observation)
+  claim result == @is_true_of(observation.call())
 
   match self {
     :compare(subject, comparison, number) =>

@@ -8,6 +8,21 @@ pub type Point = entry | exit
 // they are now. So a position means the same at both points.
 pub data Observation { words: [Int], arrays: [List<Int>] }
 
+// An observation as the claims see it. A list of these is a history, which no code keeps.
+pub spec data Call { words: [Int], arrays: [[Int]] = [] }
+
+pub spec fn Observation.call(self) -> Call { Call { words: @words, arrays: @arrays } }
+
+// These two give a value even for a position that the call doesn't have, where code would panic.
+pub spec fn Call.word(self, word: Int) -> Int { @words.get(word) else 0 }
+
+pub spec fn Call.array(self, array: Int) -> [Int] {
+  if 0 <= array < @arrays.size { @arrays[array] } else { [] }
+}
+
+// One word's value in each call.
+pub spec fn column(history: [Call], word: Int) -> [Int] { history.map(call => call.word(word)) }
+
 // What each position in one function's observations holds.
 pub type Layout { pub readonly signature: Signature, array_names: List<Text> }
 

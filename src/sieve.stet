@@ -2,7 +2,7 @@
 // and the tests hold the tallies to its answers. Training only uses it to count an equation's
 // cases.
 import ./facts { Fact }
-import ./observation { Observation }
+import ./observation { Call, Observation }
 
 pub type MinSupport = Int where it >= 1
 
@@ -20,7 +20,7 @@ pub type Sieve {
   pub readonly min_support: MinSupport,
   candidates: List<Candidate>,
   pub readonly proposed: ProofOnly<List<Fact>>,
-  pub readonly history: ProofOnly<List<Observation>> = proof_only([]),
+  pub readonly history: ProofOnly<List<Call>> = proof_only([]),
 }
   // The candidates are the proposals that have met no counterexample.
   claim every candidate in @candidates { always_held(candidate.fact, @history) }
@@ -30,8 +30,8 @@ pub type Sieve {
     }
   }
 
-pub spec fn always_held(fact: Fact, history: [Observation]) -> Bool {
-  every seen in history { fact.is_true_of(seen) }
+pub spec fn always_held(fact: Fact, history: [Call]) -> Bool {
+  every call in history { fact.is_true_of(call) }
 }
 
 pub fn Sieve.new(proposals: [Fact], min_support: MinSupport) -> Sieve {
@@ -47,9 +47,9 @@ pub fn cases_needed(fact: Fact, min_support: MinSupport) -> i128 {
 }
 
 pub fn Sieve.observe(edit self, observation: Observation) {
-  claim @history == old @history + [observation], @proposed == old @proposed
+  claim @history == old @history + [observation.call()], @proposed == old @proposed
 
-  @history = proof_only(@history + [observation])
+  @history = proof_only(@history + [observation.call()])
   @candidates.retain(candidate => candidate.fact.holds(observation))
   for edit candidate in @candidates { candidate.count(observation) }
 }
