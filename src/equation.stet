@@ -11,7 +11,7 @@ pub data Equation { terms: List<Term>, constant: i128 }
 // A claim's arithmetic is on whole numbers of any size.
 pub spec fn Equation.is_true_of(self, words: [Int]) -> Bool { total(@terms, words) == @constant }
 
-spec fn total(terms: [Term], words: [Int]) -> Int {
+pub spec fn total(terms: [Term], words: [Int]) -> Int {
   terms.sum(term => term.coefficient * (words.get(term.word) else 0))
 }
 
