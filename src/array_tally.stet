@@ -55,7 +55,7 @@ pub fn ArrayTally.observe(edit self, words: [Int], arrays: [View]) {
 
 fn Items.observe(edit self, words: [Int], array: View) {
   digest = array.digest()
-  @spread.add_array(digest)
+  @spread.add_array(digest, proof_only([]))
   if digest.size > 0 and @spread.needs_items() {
     array.with_items(items => @spread.note_numbers(items))
   }

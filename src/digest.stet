@@ -1,6 +1,7 @@
 // What the facts ask about an array's items, kept up to date at a fixed cost for each write.
+import ./facts { is_a_power }
 import ./outcomes { Outcomes }
-import ./remainders { common_step, distance }
+import ./remainders { common_step, distance, divides, residue }
 import ./scans
 
 pub data Digest {
@@ -13,6 +14,48 @@ pub data Digest {
   is_all_powers: Bool = true,
   neighbors: Outcomes = Outcomes {},  // how each item compares with the next
   do_ends_differ: Bool = false,
+}
+
+pub spec fn Digest.describes(self, items: [Int]) -> Bool {
+  @size == items.size
+    and (every item in items { @low <= item <= @high })
+    and (if items.is_empty() {
+      @low == Int.max_value() and @high == Int.min_value()
+    } else {
+      items.has(@low) and items.has(@high)
+    })
+    and is_step_of(@step, items, @low)
+    and @has_zero == items.has(0)
+    and @has_unit == (items.has(1) or items.has(-1))
+    and @is_all_powers == (every item in items { is_a_power(item) })
+    and @neighbors.less == (any at in 1..items.size { items[at - 1] < items[at] })
+    and @neighbors.equal == (any at in 1..items.size { items[at - 1] == items[at] })
+    and @neighbors.greater == (any at in 1..items.size { items[at - 1] > items[at] })
+    and @do_ends_differ == (items.first() != items.last())
+}
+
+// Whether `step` is the greatest common divisor of the items' distances from `anchor`.
+pub spec fn is_step_of(step: u64, items: [Int], anchor: Int) -> Bool {
+  every modulus: u64 { divides(modulus, step) == are_alike(items, anchor, modulus) }
+}
+
+pub spec fn are_alike(items: [Int], anchor: Int, modulus: Int) -> Bool {
+  every item in items { residue(item, modulus) == residue(anchor, modulus) }
+}
+
+pub proof fn stays_alike(items: [Int], anchor: Int, step: u64) {
+  require step == 1 or are_alike(items, anchor, step)
+  claim every modulus: u64 {
+    if divides(modulus, step) { are_alike(items, anchor, modulus) }
+  }
+
+  prove every modulus: u64 {
+    if divides(modulus, step) { are_alike(items, anchor, modulus) }
+  } by {
+    prove every item in items { residue(item, modulus) == residue(anchor, modulus) } by {
+      remainders.alike_modulo_divisor(item, anchor, step, modulus)
+    }
+  }
 }
 
 // Counts the items of each kind. A write can take away the last item at `low` or `high`, or the
@@ -50,7 +93,7 @@ pub simd fn Census.of(items: [Int]) -> Census {
 pub inline fn is_unit(value: Int) -> Bool { (value == 1) | (value == -1) }
 
 pub inline fn is_power(value: Int) -> Bool {
-  claim result == value.is_power_of_two()
+  claim result == is_a_power(value)
 
   (value > 0) & (value & (value -% 1) == 0)
 }

@@ -77,7 +77,7 @@ pub spec fn compares(left: Int, comparison: Comparison, right: Int) -> Bool {
   comparison is :equal | :at_most | :at_least
 }
 
-spec fn is_ordered(items: [Int], order: Order) -> Bool {
+pub spec fn is_ordered(items: [Int], order: Order) -> Bool {
   every at in 1..items.size {
     match order {
       :ascending => items[at - 1] <= items[at]
@@ -123,9 +123,68 @@ fn is_rearranged(items: [Int], others: [Int]) -> Bool {
   items.size == others.size and items.sorted() == others.sorted()
 }
 
+// Which calls support a fact that holds in them, as the table in README.md has it.
+pub spec fn Fact.is_tested_by(self, call: Call) -> Bool {
+  match self {
+    :compare(subject, comparison, number) => any value in subject.values_in(call) {
+      comes_up_against(value, comparison, number)
+    }
+    :congruent(subject, _, _) | :power_of_two(subject) | :relate(subject, _, _) =>
+      subject.values_in(call).size > 0
+    :multiple(word, factor) =>
+      call.word(factor) != 1 and call.word(word) != 0 and call.word(word) != call.word(factor)
+    :linear(_) | :contains(_, _) => true
+    :sorted(array, _) => has_different_items(call.array(array))
+    :same_items(array, _) => call.array(array).size > 0
+    :permutation(array, other) => call.array(array) != call.array(other)
+  }
+}
+
+pub spec fn comes_up_against(value: Int, comparison: Comparison, number: Int) -> Bool {
+  if comparison is :at_least and (number == 0 or number == 1) { return true }
+  if comparison is :at_most and (number == 0 or number == -1) { return true }
+  if comparison is :at_most and (number == 255 or number == 65_535 or number == 4_294_967_295) {
+    return 2 * value > number
+  }
+
+  if comparison is :not_equal {
+    value == number + 1 or value == number - 1
+  } else {
+    value == number
+  }
+}
+
+pub spec fn has_different_items(items: [Int]) -> Bool {
+  any at in 1..items.size { items[at - 1] != items[at] }
+}
+
+// In sorted items, the ends are enough to tell.
+pub proof fn ends_tell(items: [Int], order: Order) {
+  require is_ordered(items, order)
+  claim has_different_items(items) == (items.first() != items.last())
+
+  prove every at in 0..items.size {
+    if order is :ascending | :strictly_ascending {
+      items[0] <= items[at]
+    } else {
+      items[0] >= items[at]
+    }
+  }
+
+  prove every at in 0..items.size {
+    (items[0] != items[at]) == has_different_items(items[..at + 1])
+  }
+}
+
 // Whether a call in which the fact holds is evidence for it. An empty array is evidence for
 // nothing.
 pub fn Fact.is_supported_by(self, observation: Observation) -> Bool {
+  claim if @is_true_of(observation.call()) { result == @is_tested_by(observation.call()) }
+
+  proof if self is :sorted(array, order) and @is_true_of(observation.call()) {
+    ends_tell(observation.call().array(array), order)
+  }
+
   match self {
     :compare(subject, comparison, number) =>
       subject.values(observation).any(value => supports(value, comparison, number))
@@ -172,6 +231,13 @@ pub fn Fact.each_case(self, observation: Observation, visit: fn([Int])) {
     }
     :linear(equation) => visit(equation.terms.map(term => observation.words[term.word]))
     else => {}
+  }
+}
+
+pub spec fn Fact.is_only_about(self, subject: Subject) -> Bool {
+  match self {
+    :compare(own, _, _) | :congruent(own, _, _) | :power_of_two(own) => own == subject
+    else => false
   }
 }
 

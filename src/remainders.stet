@@ -26,6 +26,33 @@ pub proof fn residue_is_floor_mod(value: Int, modulus: Int) {
   claim residue(value, modulus) == value.floor_mod(modulus)
 }
 
+pub proof fn divides_itself(value: Int) {
+  require value >= 0
+  claim divides(value, value),
+    divides(value, 0),
+    divides(1, value),
+    divides(0, value) == (value == 0)
+  claim every divisor: u64 {
+    if divides(divisor, value) and value > 0 { 0 < divisor <= value }
+  }
+}
+
+// Numbers that are alike modulo a step are alike modulo each divisor of it.
+pub proof fn alike_modulo_divisor(first: Int, second: Int, step: Int, divisor: Int) {
+  require step >= 0,
+    divisor >= 0,
+    divides(divisor, step),
+    residue(first, step) == residue(second, step)
+  claim residue(first, divisor) == residue(second, divisor)
+
+  difference_divides(first, second, step)
+  difference_divides(first, second, divisor)
+  if step > 0 {
+    prove first - second == (first - second) / step * step and step == step / divisor * divisor
+    multiple_divides(divisor, (first - second) / step * (step / divisor), first - second)
+  }
+}
+
 pub proof fn euclid(a: Int, b: Int, divisor: Int) {
   require a >= 0, b > 0, divisor >= 0
   claim if divides(divisor, b) { divides(divisor, a) == divides(divisor, a % b) }

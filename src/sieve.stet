@@ -3,6 +3,7 @@
 // cases.
 import ./facts { Fact }
 import ./observation { Call, Observation }
+import ./rules { always_held }
 
 pub type MinSupport = Int where it >= 1
 
@@ -29,10 +30,6 @@ pub type Sieve {
       any candidate in @candidates { candidate.fact == fact }
     }
   }
-
-pub spec fn always_held(fact: Fact, history: [Call]) -> Bool {
-  every call in history { fact.is_true_of(call) }
-}
 
 pub fn Sieve.new(proposals: [Fact], min_support: MinSupport) -> Sieve {
   claim result.proposed == proposals, result.history.is_empty(), result.min_support == min_support

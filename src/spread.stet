@@ -1,10 +1,14 @@
 // The numbers that one value has taken, in just enough detail to say which facts about it held in
 // every call, and what support each has.
-import ./digest { Digest, is_power }
-import ./facts { Fact, Modulus, Subject }
-import ./remainders { common_step, distance }
-import ./scans
+import ./digest { Digest, are_alike, is_power, stays_alike }
+import ./facts { Fact, Modulus, Subject, is_a_power }
+import ./observation { Call }
+import ./remainders { common_step, distance, divides, residue }
+import ./rules { History, occurs, values_of }
+import ./scans { Extremes }
 import ./sieve { Finding, MinSupport }
+
+part proofs/spread
 
 pub type Spread {
   pub readonly low: Int = Int.max_value(),
@@ -22,18 +26,47 @@ pub type Spread {
   near_zero: Int = 0,
 
   different: Set<Int> = Set(),  // the numbers themselves, until there are `wanted` of them
-  wanted: i128,
+  pub readonly wanted: i128,
+  pub readonly seen: ProofOnly<List<List<Int>>> = proof_only([]),  // the numbers in each call
+}
+
+// Whether each field says the truth about the numbers in `seen`.
+pub spec fn Spread.is_exact(self) -> Bool {
+  opaque
+  @is_counted() and @knows_all_but([])
+}
+
+// The same, but these numbers have yet to be noted.
+pub spec fn Spread.awaits(self, numbers: [Int]) -> Bool {
+  opaque
+  @is_counted() and @knows_all_but(numbers) and every number in numbers { occurs(number, @seen) }
 }
 
 // It counts enough different numbers for a fact that's fitted from `cases_to_fit` of them.
 pub fn Spread.new(cases_to_fit: Size, min_support: MinSupport) -> Spread {
+  claim result.is_exact(),
+    result.seen.is_empty(),
+    result.wanted == max(cases_to_fit, 2) + min_support
+
   Spread { wanted: i128(max(cases_to_fit, 2)) + min_support }
 }
 
 pub fn Spread.is_empty(self) -> Bool { @low > @high }
-pub fn Spread.varies(self) -> Bool { @low < @high }
+
+pub fn Spread.varies(self) -> Bool {
+  claim result == (@low < @high), if @is_exact() { result == rules.varies(@seen) }
+
+  @low < @high
+}
+
+pub proof fn low_tells_the_sign(spread: Spread) {
+  require spread.is_exact()
+  claim (spread.low > 0) == every values in spread.seen, value in values { value > 0 }
+}
 
 fn width_for(high: Int) -> Int? {
+  claim result == narrowest_width(high)
+
   for limit in facts.width_limits {
     if limit >= high { return limit }
   }
@@ -43,6 +76,24 @@ fn width_for(high: Int) -> Int? {
 
 // Makes room for new numbers from `low` to `high`, which include those two.
 fn Spread.widen(edit self, low: Int, high: Int) {
+  proved require @is_counted(), low <= high
+  claim @has_counts(), @low == min(old @low, low), @high == max(old @high, high)
+  claim every modulus: u64 {
+    divides(modulus, @step)
+      == (are_all_alike(@seen, low, modulus) and residue(low, modulus) == residue(high, modulus))
+  }
+
+  claim identical(self, Spread {
+    ..old self,
+    low: @low,
+    high: @high,
+    step: @step,
+    at_low: @at_low,
+    at_high: @at_high,
+    near_width: @near_width,
+  })
+
+  spec before = self
   if not @is_empty() { @step = common_step(@step, distance(@low, low)) }
   @step = common_step(@step, distance(low, high))
   if low < @low { (@low, @at_low) = (low, 0) }
@@ -50,13 +101,48 @@ fn Spread.widen(edit self, low: Int, high: Int) {
     if width_for(high) != width_for(@high) { @near_width = 0 }
     (@high, @at_high) = (high, 0)
   }
+
+  proof {
+    counts_restart(before, self)
+    moves_anchor(before, low)
+  }
 }
 
 // Takes a word from each of several calls. `low` and `high` are the least and the greatest.
 pub fn Spread.add_words(edit self, words: [Int], low: Int, high: Int) {
   require not words.is_empty()
+  proved require @is_exact(), Extremes { low, high }.are_of(words)
+  claim @is_exact(), @seen == old @seen + singles(words), @wanted == old @wanted
 
+  spec before = self
+  proof unfold before.is_exact()
   @widen(low, high)
+  spec widened = self
+  @count_words(words, low, high)
+  @step = step_with(@step, words, low, high)
+  @seen = proof_only(@seen + singles(words))
+  proof {
+    words_as_calls(words, low, high)
+    takes_in(before, widened, self, singles(words), low, high)
+  }
+
+  proof awaits_words(before, self, words)
+  if @lacks_numbers() { @note_numbers(words) }
+}
+
+inline fn Spread.count_words(edit self, words: [Int], low: Int, high: Int) {
+  proved require words.size > 0, Extremes { low, high }.are_of(words), @low <= low, high <= @high
+  claim @adds_counts(old self, singles(words)), @step == old @step, @seen == old @seen
+  claim identical(@different, old @different), @wanted == old @wanted
+
+  proof {
+    words_as_calls(words, low, high)
+    counts_singles(words, @low, @low)
+    counts_singles(words, @high, @high)
+    counts_singles(words, -1, 1)
+  }
+
+  proof if narrowest_width(@high) is some(limit) { counts_singles(words, limit / 2 + 1, limit) }
   @calls += words.size
   if low == @low { @at_low += scans.count_between(words, low, low) }
   if high == @high { @at_high += scans.count_between(words, high, high) }
@@ -70,22 +156,56 @@ pub fn Spread.add_words(edit self, words: [Int], low: Int, high: Int) {
   }
 
   if @is_all_powers { @is_all_powers = are_powers(words) }
-  if @step > 1 and low < high and not scans.are_in_step(words, low, @step) {
-    for word in words { @step = common_step(@step, distance(low, word)) }
+}
+
+// The largest divisor of `step` that keeps the words in step with `low`.
+inline fn step_with(step: u64, words: [Int], low: Int, high: Int) -> u64 {
+  proved require Extremes { low, high }.are_of(words), low == high or step > 0
+  claim every modulus: u64 {
+    divides(modulus, result) == (divides(modulus, step) and are_alike(words, low, modulus))
   }
 
-  if @lacks_numbers() { @note_numbers(words) }
+  if step == 1 or low == high or scans.are_in_step(words, low, step) {
+    proof stays_alike(words, low, step)
+    return step
+  }
+
+  var smaller = step
+  for at, word in words {
+    invariant every modulus: u64 {
+      divides(modulus, smaller) == (divides(modulus, step) and are_alike(words[..at], low, modulus))
+    }
+
+    smaller = common_step(smaller, distance(low, word))
+  }
+
+  smaller
 }
 
 simd fn are_powers(words: [Int]) -> Bool {
-  scans.count(words.size, at => is_power(words[at])) == words.size
+  claim result == every word in words { is_a_power(word) }
+
+  powers = scans.count(words.size, at => is_power(words[at]))
+  prove powers == words.count(word => is_a_power(word))
+  powers == words.size
 }
 
-// Takes one call's array. Then pass its items to `note_numbers`, if `needs_items`.
-pub fn Spread.add_array(edit self, array: Digest) {
-  if array.size == 0 { return }
+// Takes the digest of one call's array. Then pass its items to `note_numbers`, if `needs_items`.
+pub fn Spread.add_array(edit self, array: Digest, items: ProofOnly<List<Int>>) {
+  proved require @is_exact(), array.describes(items)
+  claim @awaits(items), @seen == old @seen + [items], @wanted == old @wanted
+  claim if items.is_empty() { @is_exact() }
+
+  spec before = self
+  proof unfold before.is_exact()
+  if array.size == 0 {
+    @seen = proof_only(@seen + [items])
+    proof ignores_blanks(before, self, [items])
+    return
+  }
 
   @widen(array.low, array.high)
+  spec widened = self
   @step = common_step(@step, array.step)
   @has_zero |= array.has_zero
   @is_all_powers &= array.is_all_powers
@@ -94,16 +214,35 @@ pub fn Spread.add_array(edit self, array: Digest) {
   @at_high += Int(array.high == @high)
   @near_width += Int(width_for(@high) is some(limit) and array.high > limit / 2)
   @near_zero += Int(array.has_unit)
+  @seen = proof_only(@seen + [items])
+  proof {
+    array_as_call(items)
+    prove @adds_counts(widened, [items])
+    takes_in(before, widened, self, [items], array.low, array.high)
+  }
 }
 
 // Of the facts about an array's items, only a remainder and a power of two need different numbers.
-pub fn Spread.needs_items(self) -> Bool { (@step != 1 or @is_all_powers) and @lacks_numbers() }
+pub fn Spread.needs_items(self) -> Bool {
+  claim every numbers: rules.Numbers {
+    if not result and @awaits(numbers.items) { @is_exact() }
+  }
+
+  (@step != 1 or @is_all_powers) and @lacks_numbers()
+}
 
 // Whether it wants more different numbers, and the range has room for one that it hasn't seen.
-fn Spread.lacks_numbers(self) -> Bool { @different.size < min(@wanted, @places()) }
+fn Spread.lacks_numbers(self) -> Bool {
+  claim if not result and @is_counted() { @is_exact() }
+
+  proof if @is_counted() { fills_places(self) }
+  @different.size < min(@wanted, @places())
+}
 
 // How many numbers in the range are in step.
 fn Spread.places(self) -> i128 {
+  claim result == @place_count()
+
   if @is_empty() { 0 } else { i128(distance(@low, @high) / max(@step, 1)) + 1 }
 }
 
@@ -111,16 +250,35 @@ fn Spread.places(self) -> i128 {
 const few_numbers = 24
 
 pub fn Spread.note_numbers(edit self, numbers: [Int]) {
-  if @different.size <= few_numbers {
+  proved require @awaits(numbers)
+  claim @is_exact(), @seen == old @seen, @wanted == old @wanted
+
+  spec before = self
+  add_different(edit @different, numbers, min(@wanted, @places()))
+  proof has_noted(before, self, numbers)
+}
+
+inline fn add_different(edit different: Set<Int>, numbers: [Int], limit: i128) {
+  claim has_grown(different, old different, numbers)
+  claim different.size >= limit or every number in numbers { different.has(number) }
+
+  if different.size <= few_numbers {
     var known = 0
-    for number in @different { known += scans.count_between(numbers, number, number) }
+    for number in different {
+      invariant known == numbers.count(each => different.has(each) and not _rest.has(each))
+
+      known += scans.count_between(numbers, number, number)
+    }
+
     if known == numbers.size { return }
   }
 
-  limit = min(@wanted, @places())
-  for number in numbers {
-    if @different.size >= limit { return }
-    @different.add(number)
+  for at, number in numbers {
+    invariant has_grown(different, old different, numbers),
+      every i in 0..at { different.has(numbers[i]) }
+
+    if different.size >= limit { return }
+    different.add(number)
   }
 }
 
@@ -129,9 +287,23 @@ pub fn Spread.different_count(self) -> Int { @different.size }
 
 // Takes in the calls that another has seen.
 pub fn Spread.merge(edit self, other: Spread) {
-  if other.is_empty() { return }
+  proved require @is_exact(), other.is_exact(), other.wanted == @wanted
+  claim @is_exact(), @seen == old @seen + other.seen, @wanted == old @wanted
+
+  spec before = self
+  proof {
+    unfold before.is_exact()
+    unfold other.is_exact()
+  }
+
+  if other.is_empty() {
+    @seen = proof_only(@seen + other.seen)
+    proof ignores_blanks(before, self, other.seen)
+    return
+  }
 
   @widen(other.low, other.high)
+  spec widened = self
   @step = common_step(@step, other.step)
   @has_zero |= other.has_zero
   @is_all_powers &= other.is_all_powers
@@ -140,15 +312,72 @@ pub fn Spread.merge(edit self, other: Spread) {
   if other.high == @high { @at_high += other.at_high }
   if width_for(other.high) == width_for(@high) { @near_width += other.near_width }
   @near_zero += other.near_zero
-  for number in other.different { @different.add(number) }
+  @seen = proof_only(@seen + other.seen)
+  proof {
+    prove @adds_counts(widened, other.seen)
+    takes_in(before, widened, self, other.seen, other.low, other.high)
+  }
+
+  spec counted = self
+  @different.add_all(other.different)
+  proof has_merged(before, other, counted, self)
 }
 
 // The facts that held, apart from those that lack different cases. Their support may be too low.
 pub fn Spread.findings(self, subject: Subject, min_support: MinSupport) -> List<Finding> {
-  @propose(subject).filter_map(fact => {
-    if @different.size < sieve.cases_needed(fact, min_support) { return none }
-    Finding { fact, support: try @support(fact) }
-  })
+  proved require @is_exact(), @wanted >= min_support + 2
+  claim every finding in result { finding.fact.is_only_about(subject) }
+  claim every history: History {
+    if values_of(subject, history.calls) == @seen {
+      are_all_about(subject, result, history.calls, min_support)
+    }
+  }
+
+  proposals = @propose(subject)
+  found = proposals.filter_map(fact => @finding(fact, min_support))
+  prove every history: History {
+    if values_of(subject, history.calls) == @seen {
+      are_all_about(subject, found, history.calls, min_support)
+    }
+  } by {
+    prove every fact in proposals { @judges(fact, history.calls, min_support) } by {
+      judges_rightly(self, subject, fact, history.calls, min_support)
+    }
+
+    prove every finding in found { rules.is_sound(finding, history.calls, min_support) }
+    prove every fact: Fact {
+      if rules.describes_alone(fact, subject, history.calls)
+          and rules.has_survived(fact, history.calls, min_support) {
+        rules.is_among(fact, found)
+      }
+    } by {
+      proposes_survivors(self, subject, fact, history.calls, min_support)
+      prove proposals.has(fact) and @judges(fact, history.calls, min_support)
+    }
+  }
+
+  found
+}
+
+// Whether the findings are right, and have each fact about this value alone that survived.
+pub spec fn are_all_about(
+  subject: Subject,
+  findings: [Finding],
+  history: [Call],
+  min_support: Int,
+) -> Bool {
+  (every finding in findings { rules.is_sound(finding, history, min_support) })
+    and every fact: Fact {
+      if rules.describes_alone(fact, subject, history)
+          and rules.has_survived(fact, history, min_support) {
+        rules.is_among(fact, findings)
+      }
+    }
+}
+
+fn Spread.finding(self, proposal: Fact, min_support: MinSupport) -> Finding? {
+  if @different.size < sieve.cases_needed(proposal, min_support) { return none }
+  Finding { fact: proposal, support: try @support(proposal) }
 }
 
 // Returns none if a proposal has met a counterexample.
@@ -165,6 +394,8 @@ fn Spread.support(self, proposal: Fact) -> Int? {
 
 // Proposes weak bounds beside the tight ones, since a tight one may not get enough support.
 fn Spread.propose(self, subject: Subject) -> List<Fact> {
+  claim every fact: Fact { result.has(fact) == @proposes(fact, subject) }
+
   if @is_empty() { return [] }
   if not @varies() { return [:compare(subject, :equal, @low)] }
 
@@ -181,7 +412,7 @@ fn Spread.propose(self, subject: Subject) -> List<Fact> {
     }
   }
 
-  if facts.width_limits.first_where(limit => limit >= @high) is some(limit) and @high > limit / 2 {
+  if width_for(@high) is some(limit) and @high > limit / 2 {
     _ = proposals.push_unique(:compare(subject, :at_most, limit))
   }
 

@@ -40,7 +40,7 @@ test "the findings are the sieve's" (lists: List<List<u8>>, cut: u8, colors: u8,
   for at, values in batches {
     edit spread = spreads[Int(at < cut % 4)]
     if is_array {
-      spread.add_array(digest.plain_digest(values))
+      spread.add_array(digest.plain_digest(values), proof_only(values))
       if spread.needs_items() { spread.note_numbers(values) }
     } else if not values.is_empty() {
       spread.add_words(values, try values.min(), try values.max())

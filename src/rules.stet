@@ -1,0 +1,105 @@
+// The rules in NOTES.md, in terms of a history: the list of a function's calls. Only claims use
+// these, and none of them mentions a tally.
+import ./facts { Fact, Subject }
+import ./observation { Call }
+import ./remainders
+import ./sieve { Finding }
+
+// A claim can range over all of these.
+pub spec data History { calls: [Call] }
+
+pub spec fn always_held(fact: Fact, history: [Call]) -> Bool {
+  every call in history { fact.is_true_of(call) }
+}
+
+pub spec fn support_of(fact: Fact, history: [Call]) -> Int {
+  history.count(call => fact.is_tested_by(call))
+}
+
+// Rules 1 to 3: the fact held in every call, in whole numbers, and its support is the real count.
+pub spec fn is_sound(finding: Finding, history: [Call], min_support: Int) -> Bool {
+  always_held(finding.fact, history)
+    and finding.support == support_of(finding.fact, history)
+    and has_enough_numbers(finding.fact, history, min_support)
+}
+
+// What a value was in each call. A word is always one number, and an array may be any number of
+// them.
+pub spec fn values_of(subject: Subject, history: [Call]) -> [[Int]] {
+  history.map(call => subject.values_in(call))
+}
+
+pub spec fn occurs(number: Int, seen: [[Int]]) -> Bool {
+  any values in seen { values.has(number) }
+}
+
+pub spec fn varies(seen: [[Int]]) -> Bool {
+  any first: Int, second: Int {
+    first < second and occurs(first, seen) and occurs(second, seen)
+  }
+}
+
+pub spec data Numbers { items: [Int] }
+
+pub spec fn has_different_numbers(seen: [[Int]], count: Int) -> Bool {
+  opaque
+  any numbers: Numbers {
+    numbers.items.size >= count and numbers.are_different_in(seen)
+  }
+}
+
+pub spec fn Numbers.are_different_in(self, seen: [[Int]]) -> Bool {
+  @items.all_distinct(number => number) and every number in @items { occurs(number, seen) }
+}
+
+// A remainder is fitted from two different numbers, and a power of two from none.
+pub spec fn has_enough_numbers(fact: Fact, history: [Call], min_support: Int) -> Bool {
+  match fact {
+    :congruent(subject, _, _) => has_different_numbers(values_of(subject, history), min_support + 2)
+    :power_of_two(subject) => has_different_numbers(values_of(subject, history), min_support)
+    else => true
+  }
+}
+
+// Whether the fact is of a kind that's looked for in this value by itself.
+pub spec fn describes_alone(fact: Fact, subject: Subject, history: [Call]) -> Bool {
+  seen = values_of(subject, history)
+  match fact {
+    :compare(own, :equal, _) => own == subject
+    :compare(own, :at_least | :at_most, _) | :power_of_two(own) => own == subject and varies(seen)
+    :compare(own, :not_equal, 0) => own == subject and has_both_signs(seen)
+    :congruent(own, modulus, _) => own == subject and is_largest_modulus(modulus, seen)
+    else => false
+  }
+}
+
+pub spec fn has_both_signs(seen: [[Int]]) -> Bool {
+  any first: Int, second: Int {
+    first < 0 < second and occurs(first, seen) and occurs(second, seen)
+  }
+}
+
+pub spec fn is_largest_modulus(modulus: Int, seen: [[Int]]) -> Bool {
+  varies(seen) and every larger: u64 {
+    if larger > modulus { not are_in_step(seen, larger) }
+  }
+}
+
+pub spec fn are_in_step(seen: [[Int]], modulus: Int) -> Bool {
+  every first: Int, second: Int {
+    if occurs(first, seen) and occurs(second, seen) {
+      remainders.residue(first, modulus) == remainders.residue(second, modulus)
+    }
+  }
+}
+
+// Whether a fact met no counterexample, and was seen often enough.
+pub spec fn has_survived(fact: Fact, history: [Call], min_support: Int) -> Bool {
+  always_held(fact, history)
+    and support_of(fact, history) >= min_support
+    and has_enough_numbers(fact, history, min_support)
+}
+
+pub spec fn is_among(fact: Fact, findings: [Finding]) -> Bool {
+  any finding in findings { finding.fact == fact }
+}
