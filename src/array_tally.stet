@@ -35,7 +35,9 @@ pub fn ArrayTally.new(array_count: Size, word_count: Size, min_support: MinSuppo
 // Takes a call's exit.
 pub fn ArrayTally.observe(edit self, words: [Int], arrays: [View]) {
   @calls += 1
-  @inherit(@groups.split((first, second) => arrays[first].has_same_items(arrays[second])))
+  @inherit(
+    @groups.split(proof_only([]), (first, second) => arrays[first].has_same_items(arrays[second]))
+  )
   for array, edit items in @items {
     if @groups.is_leader(array) { items.observe(words, arrays[array]) }
   }

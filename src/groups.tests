@@ -1,4 +1,6 @@
-fn Groups.observe(edit self, values: [Int]) { _ = @split((a, b) => values[a] == values[b]) }
+fn Groups.observe(edit self, values: [Int]) {
+  _ = @split(proof_only([]), (a, b) => values[a] == values[b])
+}
 
 test "a group splits into as many parts as it has values" {
   var groups = Groups(5)

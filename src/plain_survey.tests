@@ -32,8 +32,8 @@ pub fn Survey.new(take layout: Layout) -> Survey {
 pub fn Survey.observe(edit self, observation: Observation) {
   @calls += 1
   @linear_fit.observe(observation.words)
-  _ = @word_groups.split((a, b) => observation.words[a] == observation.words[b])
-  _ = @array_groups.split((a, b) => observation.arrays[a] == observation.arrays[b])
+  _ = @word_groups.split(proof_only([]), (a, b) => observation.words[a] == observation.words[b])
+  _ = @array_groups.split(proof_only([]), (a, b) => observation.arrays[a] == observation.arrays[b])
   for word, value in observation.words { @word_spreads[word].add(value) }
   for array, items in observation.arrays {
     edit spread = @item_spreads[array]

@@ -2,6 +2,7 @@
 // these, and none of them mentions a tally.
 import ./facts { Fact, Subject }
 import ./observation { Call }
+import ./program { Kind }
 import ./remainders
 import ./sieve { Finding }
 
@@ -27,6 +28,30 @@ pub spec fn is_sound(finding: Finding, history: [Call], min_support: Int) -> Boo
 // them.
 pub spec fn values_of(subject: Subject, history: [Call]) -> [[Int]] {
   history.map(call => subject.values_in(call))
+}
+
+// The same, of a word or an array by its position.
+pub spec fn series(kind: Kind, position: Int, history: [Call]) -> [[Int]] {
+  opaque
+
+  claim result.size == history.size
+
+  history.map(call => if kind is :word { [call.word(position)] } else { call.array(position) })
+}
+
+pub proof fn series_join(kind: Kind, position: Int, first: [Call], second: [Call]) {
+  claim series(kind, position, first + second)
+    == series(kind, position, first) + series(kind, position, second)
+
+  unfold series(kind, position, first + second)
+  unfold series(kind, position, first)
+  unfold series(kind, position, second)
+}
+
+pub spec fn is_first_equal(kind: Kind, first: Int, member: Int, history: [Call]) -> Bool {
+  series(kind, first, history) == series(kind, member, history) and every other in 0..first {
+    series(kind, other, history) != series(kind, member, history)
+  }
 }
 
 pub spec fn occurs(number: Int, seen: [[Int]]) -> Bool {

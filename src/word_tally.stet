@@ -1,101 +1,311 @@
 // What one function's calls have shown about its words. It sees each call once, in any order. It
 // drops a candidate at the first batch that breaks it, and counts the support of the rest.
 import ./batch { Batch }
-import ./equation { Equation }
+import ./equation { Equation, lies_within }
 import ./facts { Fact, Subject }
 import ./groups { Groups, Split }
 import ./linear_fit { LinearFit }
-import ./observation { Layout }
-import ./pair { Column, Pair }
+import ./observation { Call, Layout, column }
+import ./pair { Column, Pair, Verdict, spent, verdict_on }
 import ./program { Comparison }
+import ./relations { Relation }
+import ./rules { series }
 import ./scans { Extremes }
 import ./sieve { Finding, MinSupport }
-import ./spread { Spread }
+import ./spread { Spread, singles }
+
+part proofs/word_tally
+
+// By the later word and the earlier. A pair is removed when it's spent.
+type Pairs = Map<(Size, Size), Pair>
 
 // Only a group's leader has its spread and its pairs kept up to date.
 pub type WordTally {
   pub readonly calls: Int = 0,
-  min_support: MinSupport,
+  pub readonly min_support: MinSupport,
   groups: Groups,
   spreads: List<Spread>,
-  pairs: Map<(Size, Size), Pair> = Map(),  // by the later word and the earlier, until it's spent
+  pairs: Pairs = Map(),
   linear_fit: LinearFit = LinearFit(),
+  pub readonly history: ProofOnly<List<Call>> = proof_only([]),
+}
+
+pub spec fn WordTally.word_count(self) -> Int { @spreads.size }
+
+// Whether each part says the truth about the calls in `history`.
+pub spec fn WordTally.is_exact(self) -> Bool {
+  @groups.are_of(:word, @history)
+    and @covers(@groups.leading())
+    and is_fit_of(@linear_fit, @history)
 }
 
 pub fn WordTally.new(word_count: Size, min_support: MinSupport) -> WordTally {
+  claim result.is_exact(), result.history.is_empty()
+  claim result.word_count() == word_count, result.min_support == min_support
+
   spreads = List.filled(word_count, Spread(word_count, min_support))
   WordTally { min_support, groups: Groups(word_count), spreads }
 }
 
 pub fn WordTally.observe(edit self, calls: Batch) {
-  require calls.calls > 0
+  require calls.calls > 0, calls.width == @spreads.size
+  proved require @is_exact()
+  claim @is_exact(), @history == old @history + calls.history()
+  claim @word_count() == (old self).word_count(), @min_support == old @min_support
 
-  @inherit(@groups.split((first, second) => calls.column(first) == calls.column(second)))
+  spec (before, more) = (@groups, calls.history())
+  proof columns_are_keys(calls.width, more)
+  splits = @groups.split(
+    proof_only(groups.keys_in(:word, calls.width, more)),
+    (first, second) => calls.values(first) == calls.values(second),
+  )
+
+  proof {
+    groups.heirs_are_equal(
+      before,
+      @groups,
+      splits,
+      groups.keys_in(:word, calls.width, more),
+      :word,
+      @history,
+    )
+    groups.split_by_calls(before, @groups, :word, @history, more)
+  }
+
+  @inherit(splits)
+  extremes = extremes_of(calls, @groups)
+  spec (spreads, pairs) = (@spreads, @pairs)
+  observe_spreads(edit @spreads, @groups, calls, extremes)
+  observe_pairs(edit @pairs, calls, extremes)
+  @linear_fit.observe_batch(calls, extremes)
+  proof {
+    spreads_grow(spreads, @spreads, @groups.leading(), @history, more, @wanted())
+    pairs_grow(pairs, @pairs, @groups.leading(), @history, more)
+  }
+
   @calls += calls.calls
+  @history = proof_only(@history + more)
+}
 
-  var extremes = List.filled(calls.width, Extremes { low: 0, high: 0 })
-  for word, edit spread in @spreads {
-    if @groups.is_leader(word) {
-      extremes[word] = scans.extremes(calls.column(word))
-      spread.add_words(calls.column(word), extremes[word].low, extremes[word].high)
-    } else {
-      extremes[word] = extremes[@groups.leader_of(word)]
+fn extremes_of(calls: Batch, equals: Groups) -> List<Extremes> {
+  proved require equals.leaders.size == calls.width
+  proved require every word, leader in equals.leaders {
+    column(calls.history(), leader) == column(calls.history(), word)
+  }
+
+  claim are_extremes_of(result, calls), every call in calls.history() { lies_within(call, result) }
+
+  var found = List.filled(calls.width, Extremes { low: 0, high: 0 })
+  for word in 0..calls.width {
+    invariant found.size == calls.width,
+      every at in 0..word { found[at].are_of(column(calls.history(), at)) }
+
+    leader = equals.leader_of(word)
+    found[word] = if leader == word { scans.extremes(calls.values(word)) } else { found[leader] }
+  }
+
+  prove every at, call in calls.history() { lies_within(call, found) } by {
+    prove every word in 0..calls.width { call.word(word) == column(calls.history(), word)[at] }
+  }
+
+  found
+}
+
+fn observe_spreads(edit spreads: [Spread], equals: Groups, calls: Batch, extremes: [Extremes]) {
+  proved require are_extremes_of(extremes, calls), equals.leaders.size == spreads.size
+  proved require every word, each in spreads {
+    if equals.leading()[word] { each.is_exact() }
+  }
+
+  claim spreads.size == old spreads.size
+  claim every word, each in spreads {
+    if equals.leading()[word] {
+      has_grown(each, (old spreads)[word], series(:word, word, calls.history()))
     }
+  }
+
+  for word in 0..spreads.size {
+    invariant spreads.size == old spreads.size,
+      every at in word..spreads.size { identical(spreads[at], (old spreads)[at]) }
+    invariant every at in 0..word {
+      if equals.leading()[at] {
+        has_grown(spreads[at], (old spreads)[at], series(:word, at, calls.history()))
+      }
+    }
+
+    proof word_series(word, calls.history())
+    if equals.is_leader(word) {
+      spreads[word].add_words(calls.values(word), extremes[word].low, extremes[word].high)
+    }
+  }
+}
+
+fn observe_pairs(edit pairs: Pairs, calls: Batch, extremes: [Extremes]) {
+  proved require are_extremes_of(extremes, calls), calls.calls > 0
+  claim every key: (Size, Size) {
+    verdict_at(pairs, key)
+      == verdict_at(old pairs, key).joined(verdict_in(calls.history(), key.0, key.1))
   }
 
   var is_any_spent = false
-  for (word, other), edit pair in @pairs {
-    pair.observe(
-      Column { values: calls.column(word), extremes: extremes[word] },
-      Column { values: calls.column(other), extremes: extremes[other] },
+  for (word, other), edit each in pairs {
+    each.observe(
+      Column { values: calls.values(word), extremes: extremes[word] },
+      Column { values: calls.values(other), extremes: extremes[other] },
     )
 
-    is_any_spent |= pair.is_spent()
+    is_any_spent |= each.is_spent()
   }
 
-  if is_any_spent { @pairs.retain((_, pair) => not pair.is_spent()) }
-  @linear_fit.observe_batch(calls, extremes)
+  prove every key: (Size, Size) {
+    verdict_at(pairs, key)
+      == verdict_at(old pairs, key).joined(verdict_in(calls.history(), key.0, key.1))
+  }
+
+  if is_any_spent { pairs.retain((_, each) => not each.is_spent()) }
 }
 
 fn WordTally.inherit(edit self, splits: [Split]) {
-  for Split { leader, parent } in splits {
+  proved require @groups.can_inherit(splits, :word, @history), @covers(@groups.ready(splits, 0))
+  claim @covers(@groups.leading())
+  claim identical(self, WordTally { ..old self, spreads: @spreads, pairs: @pairs })
+
+  for at, Split { leader, parent } in splits {
+    invariant @covers(@groups.ready(splits, at))
+
+    spec (ready, next, pairs) = (@groups.ready(splits, at), @groups.ready(splits, at + 1), @pairs)
+    prove groups.is_next_heir(splits[at], ready, next, :word, @history)
     @spreads[leader] = @spreads[parent]
-    for other in 0..@spreads.size {
-      if other != leader and @pair_of(parent, other) is some(pair) {
-        @put_pair(leader, other, pair)
-      }
+    twins = Pair.of_equals(@calls > 0, @spreads[parent].low)
+    proof unfold are_pairs_of(pairs, ready, @history)
+    inherit_pairs(edit @pairs, splits[at], twins, @spreads.size)
+    proof {
+      twins_are_exact(@spreads[parent], parent, @history)
+      pairs_inherit(pairs, @pairs, splits[at], twins, ready, next, @history)
     }
   }
 }
 
-fn WordTally.pair_of(self, word: Size, other: Size) -> Pair? {
-  if word == other { return Pair.of_equals(@calls > 0, @spreads[word].low) }
-  if word > other { @pairs.get((word, other)) } else { @pairs.get((other, word))?.flipped() }
+// `twins` is the pair of the new leader and its parent.
+fn inherit_pairs(edit pairs: Pairs, split: Split, twins: Pair, word_count: Size) {
+  require split.parent < split.leader
+  proved require every other: Size {
+    if other < word_count and other != split.leader {
+      verdict_between(pairs, split.leader, other) == spent()
+    }
+  }
+
+  claim every a: Size, b: Size {
+    if b < a {
+      verdict_at(pairs, (a, b)) == inherited(old pairs, split, twins, a, b, word_count)
+    }
+  }
+
+  for other in 0..word_count {
+    invariant every a: Size, b: Size {
+      if b < a {
+        verdict_at(pairs, (a, b)) == inherited(old pairs, split, twins, a, b, other)
+      }
+    }
+
+    if other == split.leader { continue }
+    known = if other == split.parent {
+      twins
+    } else {
+      pair_of(pairs, split.parent, other) else continue
+    }
+
+    put_pair(edit pairs, split.leader, other, known)
+  }
 }
 
-fn WordTally.put_pair(edit self, word: Size, other: Size, pair: Pair) {
+fn pair_of(pairs: Pairs, word: Size, other: Size) -> Pair? {
+  claim verdict_between(pairs, word, other)
+    == if result is some(found) { found.verdict() } else { spent() }
+
+  if word > other { pairs.get((word, other)) } else { pairs.get((other, word))?.flipped() }
+}
+
+fn put_pair(edit pairs: Pairs, word: Size, other: Size, known: Pair) {
   if word > other {
-    @pairs.put((word, other), pair)
+    pairs.put((word, other), known)
   } else {
-    @pairs.put((other, word), pair.flipped())
+    pairs.put((other, word), known.flipped())
   }
 }
 
 // Takes in the calls that another has seen.
 pub fn WordTally.merge(edit self, take other: WordTally) {
-  @inherit(@groups.split_like(other.groups))
-  other.inherit(other.groups.split_like(@groups))
+  require other.spreads.size == @spreads.size, other.min_support == @min_support
+  proved require @is_exact(), other.is_exact()
+  claim @is_exact(), @history == old @history + other.history
+  claim @word_count() == (old self).word_count(), @min_support == old @min_support
+
+  spec (own_groups, other_groups) = (@groups, other.groups)
+  @split_like(other.groups)
+  other.split_like(@groups)
+  proof groups.split_alike(
+    own_groups, other_groups, @groups, other.groups, :word, @history, other.history,
+  )
+
+  spec (spreads, pairs, more) = (@spreads, @pairs, other.history)
+  merge_spreads(edit @spreads, @groups, other.spreads)
+  merge_pairs(edit @pairs, other.pairs)
+  proof {
+    spreads_grow(spreads, @spreads, @groups.leading(), @history, more, @wanted())
+    pairs_merge(pairs, other.pairs, @pairs, @groups.leading(), @history, more)
+  }
+
   @calls += other.calls
-  for word, edit spread in @spreads {
-    if @groups.is_leader(word) { spread.merge(other.spreads[word]) }
-  }
-
-  for words, edit pair in @pairs {
-    if other.pairs.get(words) is some(more) { pair.merge(more) }
-  }
-
-  @pairs.retain((words, pair) => other.pairs.has(words) and not pair.is_spent())
   @linear_fit.merge(take other.linear_fit)
+  @history = proof_only(@history + more)
+}
+
+fn WordTally.split_like(edit self, other: Groups) {
+  proved require @is_exact()
+  claim @covers(@groups.leading()), @groups.refine(old @groups, other.keys())
+  claim identical(self, WordTally { ..old self, groups: @groups, spreads: @spreads, pairs: @pairs })
+
+  spec before = @groups
+  splits = @groups.split_like(other)
+  proof groups.heirs_are_equal(before, @groups, splits, other.keys(), :word, @history)
+  @inherit(splits)
+}
+
+fn merge_spreads(edit spreads: [Spread], equals: Groups, others: [Spread]) {
+  proved require equals.leaders.size == spreads.size, others.size == spreads.size
+  proved require every word, each in spreads {
+    if equals.leading()[word] {
+      each.is_exact() and others[word].is_exact() and each.wanted == others[word].wanted
+    }
+  }
+
+  claim spreads.size == old spreads.size
+  claim every word, each in spreads {
+    if equals.leading()[word] { has_grown(each, (old spreads)[word], others[word].seen) }
+  }
+
+  for word in 0..spreads.size {
+    invariant spreads.size == old spreads.size,
+      every at in word..spreads.size { identical(spreads[at], (old spreads)[at]) }
+    invariant every at in 0..word {
+      if equals.leading()[at] { has_grown(spreads[at], (old spreads)[at], others[at].seen) }
+    }
+
+    if equals.is_leader(word) { spreads[word].merge(others[word]) }
+  }
+}
+
+fn merge_pairs(edit pairs: Pairs, others: Pairs) {
+  claim every key: (Size, Size) {
+    verdict_at(pairs, key) == verdict_at(old pairs, key).joined(verdict_at(others, key))
+  }
+
+  for words, edit each in pairs {
+    if others.get(words) is some(more) { each.merge(more) }
+  }
+
+  pairs.retain((words, each) => others.has(words) and not each.is_spent())
 }
 
 fn WordTally.spread_of(self, word: Size) -> read Spread { @spreads[@groups.leader_of(word)] }

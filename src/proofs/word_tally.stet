@@ -1,0 +1,224 @@
+// What a word tally's parts mean, and why splitting, observing and merging keep that true.
+part of word_tally
+
+spec fn WordTally.wanted(self) -> Int { max(@spreads.size, 2) + @min_support }
+
+// Whether the spreads and pairs of the words that are `ready` are right.
+spec fn WordTally.covers(self, ready: [Bool]) -> Bool {
+  @calls == @history.size
+    and are_spreads_of(@spreads, ready, @history, @wanted())
+    and are_pairs_of(@pairs, ready, @history)
+}
+
+spec fn are_spreads_of(spreads: [Spread], ready: [Bool], history: [Call], wanted: Int) -> Bool {
+  spreads.size == ready.size and every word, each in spreads {
+    if ready[word] {
+      each.is_exact() and each.seen == series(:word, word, history) and each.wanted == wanted
+    }
+  }
+}
+
+spec fn are_pairs_of(pairs: Pairs, ready: [Bool], history: [Call]) -> Bool {
+  opaque
+  every a: Size, b: Size {
+    if b < a < ready.size {
+      verdict_at(pairs, (a, b))
+        == if ready[a] and ready[b] { verdict_in(history, a, b) } else { spent() }
+    }
+  }
+}
+
+spec fn is_fit_of(fit: LinearFit, history: [Call]) -> Bool {
+  every relation: Relation { fit.keeps(relation) == relation.always_held(history) }
+}
+
+spec fn verdict_in(history: [Call], word: Int, other: Int) -> Verdict {
+  verdict_on(column(history, word), column(history, other))
+}
+
+spec fn verdict_at(pairs: Pairs, key: (Size, Size)) -> Verdict {
+  if pairs.get(key) is some(found) { found.verdict() } else { spent() }
+}
+
+spec fn verdict_between(pairs: Pairs, word: Size, other: Size) -> Verdict {
+  if word > other {
+    verdict_at(pairs, (word, other))
+  } else {
+    verdict_at(pairs, (other, word)).flipped()
+  }
+}
+
+// The verdict on a and b, once the new leader has inherited its pairs with the first `done` words.
+spec fn inherited(pairs: Pairs, split: Split, twins: Pair, a: Size, b: Size, done: Int) -> Verdict {
+  other = if a == split.leader { b } else { a }
+  known = if other == split.parent {
+    twins.verdict()
+  } else {
+    verdict_between(pairs, split.parent, other)
+  }
+
+  if (a != split.leader and b != split.leader) or other >= done { return verdict_at(pairs, (a, b)) }
+  if a == split.leader { known } else { known.flipped() }
+}
+
+spec fn are_extremes_of(extremes: [Extremes], calls: Batch) -> Bool {
+  extremes.size == calls.width
+    and every word, each in extremes { each.are_of(column(calls.history(), word)) }
+}
+
+spec fn has_grown(after: Spread, before: Spread, more: [[Int]]) -> Bool {
+  after.is_exact() and after.seen == before.seen + more and after.wanted == before.wanted
+}
+
+proof fn word_series(word: Int, history: [Call]) {
+  claim series(:word, word, history) == singles(column(history, word))
+  claim every at, call in history { series(:word, word, history)[at] == [call.word(word)] }
+
+  unfold series(:word, word, history)
+}
+
+proof fn equal_columns(a: Int, b: Int, history: [Call]) {
+  claim (series(:word, a, history) == series(:word, b, history))
+    == (column(history, a) == column(history, b))
+
+  word_series(a, history)
+  word_series(b, history)
+  prove every at in 0..history.size {
+    series(:word, a, history)[at][0] == column(history, a)[at]
+      and series(:word, b, history)[at][0] == column(history, b)[at]
+  }
+}
+
+proof fn columns_are_keys(count: Int, history: [Call]) {
+  claim every a in 0..count, b in 0..count {
+    (series(:word, a, history) == series(:word, b, history))
+      == (column(history, a) == column(history, b))
+  } by {
+    equal_columns(a, b, history)
+  }
+}
+
+proof fn spreads_grow(
+  before: [Spread],
+  after: [Spread],
+  ready: [Bool],
+  history: [Call],
+  more: [Call],
+  wanted: Int,
+) {
+  require are_spreads_of(before, ready, history, wanted), after.size == before.size
+  require every word, each in after {
+    if ready[word] { has_grown(each, before[word], series(:word, word, more)) }
+  }
+
+  claim are_spreads_of(after, ready, history + more, wanted)
+
+  prove every word, each in after {
+    if ready[word] { each.seen == series(:word, word, history + more) }
+  } by {
+    rules.series_join(:word, word, history, more)
+  }
+}
+
+proof fn verdicts_join(history: [Call], more: [Call], a: Int, b: Int) {
+  claim verdict_in(history + more, a, b) == verdict_in(history, a, b).joined(verdict_in(more, a, b))
+
+  prove column(history + more, a) == column(history, a) + column(more, a)
+  prove column(history + more, b) == column(history, b) + column(more, b)
+
+  pair.verdicts_join(column(history, a), column(history, b), column(more, a), column(more, b))
+}
+
+proof fn pairs_grow(before: Pairs, after: Pairs, ready: [Bool], history: [Call], more: [Call]) {
+  require are_pairs_of(before, ready, history)
+  require every key: (Size, Size) {
+    verdict_at(after, key) == verdict_at(before, key).joined(verdict_in(more, key.0, key.1))
+  }
+
+  claim are_pairs_of(after, ready, history + more)
+
+  unfold are_pairs_of(before, ready, history)
+  prove every a: Size, b: Size {
+    if b < a < ready.size {
+      verdict_at(after, (a, b))
+        == if ready[a] and ready[b] { verdict_in(history + more, a, b) } else { spent() }
+    }
+  } by {
+    verdicts_join(history, more, a, b)
+  }
+}
+
+proof fn pairs_merge(
+  before: Pairs,
+  others: Pairs,
+  after: Pairs,
+  ready: [Bool],
+  history: [Call],
+  more: [Call],
+) {
+  require are_pairs_of(before, ready, history), are_pairs_of(others, ready, more)
+  require every key: (Size, Size) {
+    verdict_at(after, key) == verdict_at(before, key).joined(verdict_at(others, key))
+  }
+
+  claim are_pairs_of(after, ready, history + more)
+
+  unfold are_pairs_of(before, ready, history)
+  unfold are_pairs_of(others, ready, more)
+  prove every a: Size, b: Size {
+    if b < a < ready.size {
+      verdict_at(after, (a, b))
+        == if ready[a] and ready[b] { verdict_in(history + more, a, b) } else { spent() }
+    }
+  } by {
+    verdicts_join(history, more, a, b)
+  }
+}
+
+proof fn twins_are_exact(own: Spread, word: Int, history: [Call]) {
+  require own.is_exact(), own.seen == series(:word, word, history)
+  claim Pair.of_equals(history.size > 0, own.low).verdict() == verdict_in(history, word, word)
+
+  spread.low_tells_the_sign(own)
+  word_series(word, history)
+  prove every at in 0..history.size {
+    own.seen[at].size == 1 and own.seen[at][0] == column(history, word)[at]
+  }
+
+  pair.verdict_on_equals(column(history, word), own.low)
+}
+
+proof fn pairs_inherit(
+  before: Pairs,
+  after: Pairs,
+  split: Split,
+  twins: Pair,
+  ready: [Bool],
+  next: [Bool],
+  history: [Call],
+) {
+  require are_pairs_of(before, ready, history),
+    groups.is_next_heir(split, ready, next, :word, history)
+  require twins.verdict() == verdict_in(history, split.parent, split.parent)
+  require every a: Size, b: Size {
+    if b < a {
+      verdict_at(after, (a, b)) == inherited(before, split, twins, a, b, ready.size)
+    }
+  }
+
+  claim are_pairs_of(after, next, history)
+
+  unfold are_pairs_of(before, ready, history)
+  equal_columns(split.parent, split.leader, history)
+  prove every a: Size, b: Size {
+    if b < a < next.size {
+      verdict_at(after, (a, b))
+        == if next[a] and next[b] { verdict_in(history, a, b) } else { spent() }
+    }
+  } by {
+    pair.verdicts_flip(column(history, a), column(history, split.parent))
+    pair.verdicts_flip(column(history, split.parent), column(history, b))
+    pair.verdicts_flip(column(history, b), column(history, split.parent))
+    pair.verdicts_flip(column(history, split.parent), column(history, a))
+  }
+}
