@@ -234,6 +234,17 @@ pub fn Fact.each_case(self, observation: Observation, visit: fn([Int])) {
   }
 }
 
+pub spec fn Fact.is_about_words(self) -> Bool {
+  match self {
+    :compare(subject, _, _)
+      | :congruent(subject, _, _)
+      | :power_of_two(subject)
+      | :relate(subject, _, _) => subject is :word(_)
+    :multiple(_, _) | :linear(_) => true
+    :sorted(_, _) | :contains(_, _) | :same_items(_, _) | :permutation(_, _) => false
+  }
+}
+
 pub spec fn Fact.is_only_about(self, subject: Subject) -> Bool {
   match self {
     :compare(own, _, _) | :congruent(own, _, _) | :power_of_two(own) => own == subject

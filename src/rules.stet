@@ -1,7 +1,7 @@
 // The rules in NOTES.md, in terms of a history: the list of a function's calls. Only claims use
 // these, and none of them mentions a tally.
 import ./facts { Fact, Subject }
-import ./observation { Call }
+import ./observation { Call, Layout }
 import ./program { Kind }
 import ./remainders
 import ./sieve { Finding }
@@ -118,6 +118,37 @@ pub spec fn are_in_step(seen: [[Int]], modulus: Int) -> Bool {
   }
 }
 
+// Whether a word or an array varies, and no earlier one was always equal to it.
+pub spec fn is_varying_leader(kind: Kind, position: Int, history: [Call]) -> Bool {
+  is_first_equal(kind, position, position, history) and varies(series(kind, position, history))
+}
+
+// The facts that are looked for about a word by itself, and with the words before it. Linear
+// equations aren't listed here.
+pub spec fn is_word_candidate(fact: Fact, word: Size, layout: Layout, history: [Call]) -> Bool {
+  if not varies(series(:word, word, history)) { return describes_alone(fact, :word(word), history) }
+  if not is_first_equal(:word, word, word, history) {
+    return fact is :relate(:word(own), :equal, first)
+      and own == word
+      and is_first_equal(:word, first, word, history)
+  }
+
+  if layout.is_size(word) and fact == :compare(:word(word), :at_least, 0) { return false }
+  describes_alone(fact, :word(word), history) or any other: Size {
+    other < word
+      and is_varying_leader(:word, other, history)
+      and is_pair_candidate(fact, word, other)
+  }
+}
+
+pub spec fn is_pair_candidate(fact: Fact, word: Size, other: Size) -> Bool {
+  match fact {
+    :relate(:word(a), :below | :at_most | :above | :at_least, b) => a == word and b == other
+    :multiple(a, b) => (a == word and b == other) or (a == other and b == word)
+    else => false
+  }
+}
+
 // Whether a fact met no counterexample, and was seen often enough.
 pub spec fn has_survived(fact: Fact, history: [Call], min_support: Int) -> Bool {
   always_held(fact, history)
@@ -127,4 +158,18 @@ pub spec fn has_survived(fact: Fact, history: [Call], min_support: Int) -> Bool 
 
 pub spec fn is_among(fact: Fact, findings: [Finding]) -> Bool {
   any finding in findings { finding.fact == fact }
+}
+
+pub proof fn among_either(first: [Finding], second: [Finding]) {
+  claim every fact: Fact {
+    is_among(fact, first + second) == (is_among(fact, first) or is_among(fact, second))
+  }
+}
+
+pub proof fn series_are_values(position: Size, history: [Call]) {
+  claim series(:word, position, history) == values_of(:word(position), history)
+  claim series(:array, position, history) == values_of(:items(position), history)
+
+  unfold series(:word, position, history)
+  unfold series(:array, position, history)
 }

@@ -312,9 +312,19 @@ fn WordTally.spread_of(self, word: Size) -> read Spread { @spreads[@groups.leade
 
 // The words that are worth comparing with others. A constant isn't, since its value says it all.
 pub fn WordTally.varying_leaders(self) -> List<Size> {
+  proved require @is_exact()
+  claim every word: Size {
+    result.has(word) == (word < @word_count() and rules.is_varying_leader(:word, word, @history))
+  }
+
+  proof groups.leaders_tell(@groups, :word, @history)
   var leaders = List<Size>()
-  for word, spread in @spreads {
-    if @groups.is_leader(word) and spread.varies() { leaders.push(word) }
+  for word, each in @spreads {
+    invariant every at: Size {
+      leaders.has(at) == (at < word and rules.is_varying_leader(:word, at, @history))
+    }
+
+    if @groups.is_leader(word) and each.varies() { leaders.push(word) }
   }
 
   leaders
@@ -322,6 +332,9 @@ pub fn WordTally.varying_leaders(self) -> List<Size> {
 
 // The equations that would be printed if they had enough different cases.
 fn WordTally.equations(self) -> List<Equation> {
+  proved require @is_exact()
+  claim every equation in result, call in @history { equation.is_true_of(call.words) }
+
   @linear_fit.equations().filter(equation => {
     equation.terms.last() is some(solved)
       and @groups.is_leader(solved.word)
@@ -347,65 +360,170 @@ fn WordTally.has_enough_cases(self, equation: Equation) -> Bool? {
 
 // The equations whose cases have to be counted in another run.
 pub fn WordTally.undecided(self) -> List<Fact> {
+  proved require @is_exact()
+
   @equations()
     .filter(equation => @has_enough_cases(equation) is none)
     .map(equation => Fact.linear(equation))
 }
 
-const orders: List<Comparison> = [:below, :at_most, :above, :at_least]
-
 // Each word's facts about itself, and about the words before it. Their support may be too low.
 // `confirmed` has those of the undecided facts that turned out to have enough cases.
 pub fn WordTally.findings(self, layout: Layout, confirmed: [Fact]) -> List<Finding> {
+  proved require @is_exact()
+  claim @are_sound(result), every word in 0..@word_count() { @has_survivors(result, word, layout) }
+
   var found = List<Finding>()
   (equations, leaders) = (@equations(), @varying_leaders())
   for word in 0..@spreads.size {
-    (subject, spread) = (Subject.word(word), @spread_of(word))
-    if not spread.varies() {
-      found.append(spread.findings(subject, @min_support))
-      continue
+    invariant @are_sound(found), every at in 0..word { @has_survivors(found, at, layout) }
+
+    spec before = found
+    more = @word_findings(word, layout, leaders, @equation_for(word, equations, confirmed))
+    prove every at in 0..word + 1 { @has_survivors(before + more, at, layout) } by {
+      survivors_stay(self, before, more, at, layout)
     }
 
-    if not @groups.is_leader(word) {
-      found.push(Finding {
-        fact: :relate(subject, :equal, @groups.leader_of(word)),
-        support: @calls,
-      })
-
-      continue
-    }
-
-    for finding in spread.findings(subject, @min_support) {
-      // No size is negative, so that isn't worth saying.
-      is_trivial = layout.is_size(word) and finding.fact == :compare(subject, :at_least, 0)
-      if not is_trivial { found.push(finding) }
-    }
-
-    if equations.first_where(equation => equation.terms.last()?.word == word) is some(equation) {
-      fact = Fact.linear(equation)
-      if @has_enough_cases(equation) else confirmed.has(fact) {
-        found.push(Finding { fact, support: @calls })
-      }
-    }
-
-    for other in leaders {
-      if other < word { found.append(@pair_findings(word, other)) }
-    }
+    found.append(more)
   }
 
   found
 }
 
+pub spec fn WordTally.are_sound(self, findings: [Finding]) -> Bool {
+  every finding in findings {
+    finding.fact.is_about_words() and rules.is_sound(finding, @history, @min_support)
+  }
+}
+
+pub spec fn WordTally.has_survivors(self, findings: [Finding], word: Size, layout: Layout) -> Bool {
+  opaque
+  every fact: Fact {
+    if rules.is_word_candidate(fact, word, layout, @history)
+        and rules.has_survived(fact, @history, @min_support) {
+      rules.is_among(fact, findings)
+    }
+  }
+}
+
+// The one that gives this word, if it has enough cases.
+fn WordTally.equation_for(self, word: Size, equations: [Equation], confirmed: [Fact]) -> Finding? {
+  proved require @calls == @history.size
+  proved require every equation in equations, call in @history { equation.is_true_of(call.words) }
+  claim if result is some(finding) { @are_sound([finding]) }
+
+  equation = try equations.first_where(each => each.terms.last()?.word == word)
+  fact = Fact.linear(equation)
+  if not (@has_enough_cases(equation) else confirmed.has(fact)) { return none }
+  Finding { fact, support: @calls }
+}
+
+fn WordTally.word_findings(
+  self,
+  word: Size,
+  layout: Layout,
+  leaders: [Size],
+  solution: Finding?,
+) -> List<Finding> {
+  require word < @spreads.size
+  proved require @is_exact(), if solution is some(finding) { @are_sound([finding]) }
+  proved require every other: Size {
+    leaders.has(other)
+      == (other < @word_count() and rules.is_varying_leader(:word, other, @history))
+  }
+
+  claim @are_sound(result), @has_survivors(result, word, layout)
+
+  proof {
+    groups.leaders_tell(@groups, :word, @history)
+    rules.series_are_values(word, @history)
+  }
+
+  (subject, own, leader) = (Subject.word(word), @spread_of(word), @groups.leader_of(word))
+  prove own.is_exact() and own.seen == series(:word, word, @history) and own.wanted == @wanted()
+  if own.varies() and leader != word {
+    proof equals_are_sound(word, leader, @history)
+    return [Finding { fact: :relate(subject, :equal, leader), support: @calls }]
+  }
+
+  var found = own.findings(subject, @min_support)
+  prove rules.values_of(subject, rules.History { calls: @history }.calls) == own.seen
+  prove spread.are_all_about(subject, found, @history, @min_support)
+  if not own.varies() { return found }
+
+  // No size is negative, so that isn't worth saying.
+  if layout.is_size(word) {
+    found.retain(finding => finding.fact != :compare(subject, :at_least, 0))
+  }
+
+  if solution is some(finding) { found.push(finding) }
+  spec alone = found
+  prove every fact: Fact {
+    if rules.is_word_candidate(fact, word, layout, @history)
+        and rules.describes_alone(fact, subject, @history)
+        and rules.has_survived(fact, @history, @min_support) {
+      rules.is_among(fact, alone)
+    }
+  }
+
+  paired = @all_pair_findings(word, leaders)
+  proof rules.among_either(alone, paired)
+  found.append(paired)
+  found
+}
+
+fn WordTally.all_pair_findings(self, word: Size, leaders: [Size]) -> List<Finding> {
+  proved require @is_exact(), word < @word_count(), @groups.leading()[word]
+  proved require every other in leaders { other < @word_count() and @groups.leading()[other] }
+  claim @are_sound(result),
+    every other in leaders {
+      if other < word { @has_pair(result, word, other) }
+    }
+
+  var found = List<Finding>()
+  for at, other in leaders {
+    invariant @are_sound(found),
+      every done in leaders[..at] {
+        if done < word { @has_pair(found, word, done) }
+      }
+
+    if other >= word { continue }
+    more = @pair_findings(word, other)
+    proof rules.among_either(found, more)
+    found.append(more)
+  }
+
+  found
+}
+
+const orders: List<Comparison> = [:below, :at_most, :above, :at_least]
+
 fn WordTally.pair_findings(self, word: Size, other: Size) -> List<Finding> {
-  pair = @pairs.get((word, other)) else return []
+  proved require @is_exact(),
+    other < word < @word_count(),
+    @groups.leading()[word],
+    @groups.leading()[other]
+  claim @are_sound(result), @has_pair(result, word, other)
+
+  prove verdict_at(@pairs, (word, other)) == verdict_in(@history, word, other) by {
+    unfold are_pairs_of(@pairs, @groups.leading(), @history)
+  }
+
+  proof verdict_tells(@history, word, other)
+  known = @pairs.get((word, other)) else return []
   var found = orders
-    .filter(order => pair.outcomes.always(order))
+    .filter(order => known.outcomes.always(order))
     .map(order => Finding { fact: :relate(:word(word), order, other), support: @calls })
-  if pair.first_multiple is some(support) {
+  prove @are_sound(found)
+  prove every order in orders {
+    if known.outcomes.always(order) { rules.is_among(:relate(:word(word), order, other), found) }
+  }
+
+  if known.first_multiple is some(support) {
     found.push(Finding { fact: :multiple(word, other), support })
   }
 
-  if pair.second_multiple is some(support) {
+  if known.second_multiple is some(support) {
     found.push(Finding { fact: :multiple(other, word), support })
   }
 

@@ -222,3 +222,111 @@ proof fn pairs_inherit(
     pair.verdicts_flip(column(history, split.parent), column(history, a))
   }
 }
+
+spec fn WordTally.has_pair(self, findings: [Finding], word: Size, other: Size) -> Bool {
+  every fact: Fact {
+    if rules.is_pair_candidate(fact, word, other) and rules.always_held(fact, @history) {
+      rules.is_among(fact, findings)
+    }
+  }
+}
+
+proof fn survivors_stay(
+  tally: WordTally,
+  first: [Finding],
+  second: [Finding],
+  word: Size,
+  layout: Layout,
+) {
+  require tally.has_survivors(first, word, layout) or tally.has_survivors(second, word, layout)
+  claim tally.has_survivors(first + second, word, layout)
+
+  rules.among_either(first, second)
+}
+
+proof fn equals_are_sound(word: Size, leader: Size, history: [Call]) {
+  require series(:word, word, history) == series(:word, leader, history)
+
+  spec fact = Fact.relate(:word(word), :equal, leader)
+  claim rules.always_held(fact, history), rules.support_of(fact, history) == history.size
+
+  equal_columns(word, leader, history)
+  prove every at, call in history {
+    call.word(word) == column(history, word)[at]
+      and call.word(leader) == column(history, leader)[at]
+  }
+}
+
+proof fn evidence_is_support(history: [Call], word: Size, factor: Size, count: Int) {
+  require 0 <= count <= history.size, rules.always_held(:multiple(word, factor), history)
+  claim pair.evidence(column(history, word), column(history, factor), count)
+    == rules.support_of(:multiple(word, factor), history[..count])
+
+  if count > 0 {
+    evidence_is_support(history, word, factor, count - 1)
+    prove Fact.multiple(word, factor).is_true_of(history[count - 1])
+    prove history[..count] == history[..count - 1] + [history[count - 1]]
+  }
+}
+
+proof fn multiple_tells(history: [Call], word: Size, factor: Size) {
+  spec fact = Fact.multiple(word, factor)
+  spec counted = pair.multiple_support(column(history, word), column(history, factor))
+  claim rules.always_held(fact, history) == (counted is not none)
+  claim if counted is some(support) { support == rules.support_of(fact, history) }
+
+  prove every at, call in history {
+    fact.is_true_of(call)
+      == pair.is_multiple(column(history, word)[at], column(history, factor)[at])
+  }
+
+  if rules.always_held(fact, history) { evidence_is_support(history, word, factor, history.size) }
+}
+
+proof fn order_tells(history: [Call], word: Size, order: Comparison, other: Size) {
+  require order is :below | :at_most | :above | :at_least
+
+  spec fact = Fact.relate(:word(word), order, other)
+  claim rules.always_held(fact, history) == allows(verdict_in(history, word, other), order)
+  claim rules.support_of(fact, history) == history.size
+
+  prove every at, call in history {
+    fact.is_true_of(call)
+      == facts.compares(column(history, word)[at], order, column(history, other)[at])
+  }
+
+  unfold verdict_on(column(history, word), column(history, other))
+  cases order
+}
+
+spec fn allows(verdict: Verdict, order: Comparison) -> Bool {
+  (not verdict.less or order is :below | :at_most)
+    and (not verdict.equal or order is :at_most | :at_least)
+    and (not verdict.greater or order is :above | :at_least)
+}
+
+proof fn verdict_tells(history: [Call], word: Size, other: Size) {
+  spec verdict = verdict_in(history, word, other)
+  claim every order: Comparison {
+    if order is :below | :at_most | :above | :at_least {
+      rules.always_held(:relate(:word(word), order, other), history) == allows(verdict, order)
+        and rules.support_of(:relate(:word(word), order, other), history) == history.size
+    }
+  } by {
+    order_tells(history, word, order, other)
+  }
+
+  claim rules.always_held(:multiple(word, other), history) == (verdict.first_multiple is not none)
+  claim rules.always_held(:multiple(other, word), history) == (verdict.second_multiple is not none)
+  claim if verdict.first_multiple is some(support) {
+    support == rules.support_of(:multiple(word, other), history)
+  }
+
+  claim if verdict.second_multiple is some(support) {
+    support == rules.support_of(:multiple(other, word), history)
+  }
+
+  multiple_tells(history, word, other)
+  multiple_tells(history, other, word)
+  unfold verdict_on(column(history, word), column(history, other))
+}
