@@ -4,6 +4,8 @@ import ./outcomes { Outcomes }
 import ./remainders { common_step, distance, divides, residue }
 import ./scans
 
+part proofs/digest
+
 pub data Digest {
   size: Size = 0,
   low: Int = Int.max_value(),
@@ -43,21 +45,6 @@ pub spec fn are_alike(items: [Int], anchor: Int, modulus: Int) -> Bool {
   every item in items { residue(item, modulus) == residue(anchor, modulus) }
 }
 
-pub proof fn stays_alike(items: [Int], anchor: Int, step: u64) {
-  require step == 1 or are_alike(items, anchor, step)
-  claim every modulus: u64 {
-    if divides(modulus, step) { are_alike(items, anchor, modulus) }
-  }
-
-  prove every modulus: u64 {
-    if divides(modulus, step) { are_alike(items, anchor, modulus) }
-  } by {
-    prove every item in items { residue(item, modulus) == residue(anchor, modulus) } by {
-      remainders.alike_modulo_divisor(item, anchor, step, modulus)
-    }
-  }
-}
-
 // Counts the items of each kind. A write can take away the last item at `low` or `high`, or the
 // one that made `step` small. So those three are only bounds, which `digest` makes exact again.
 pub type Census {
@@ -74,15 +61,33 @@ pub type Census {
   falls: Int = 0,
 }
 
+// Whether it has been kept up with these items since their digest was taken.
+pub spec fn Census.follows(self, items: [Int]) -> Bool {
+  opaque
+  @can_digest(items) and @has_bounds(items)
+}
+
+pub spec fn Census.can_digest(self, items: [Int]) -> Bool {
+  @has_counts(items) and @has_step(items) and (@is_new() or @has_bounds(items))
+}
+
 pub simd fn Census.of(items: [Int]) -> Census {
+  claim result.can_digest(items)
+
   var zeros = 0, units = 0, powers = 0, rises = 0, falls = 0
-  for item in items {
+  for at, item in items {
+    invariant zeros == items[..at].count(each => each == 0)
+    invariant units == items[..at].count(each => each == 1 or each == -1)
+    invariant powers == items[..at].count(each => is_a_power(each))
+
     zeros += Int(item == 0)
     units += Int(is_unit(item))
     powers += Int(is_power(item))
   }
 
   for at in 1..items.size {
+    invariant rises == turns(items, 1, at), falls == turns(items, -1, at)
+
     rises += Int(items[at - 1] < items[at])
     falls += Int(items[at - 1] > items[at])
   }
@@ -100,6 +105,17 @@ pub inline fn is_power(value: Int) -> Bool {
 
 // Call this just before `value` is written to `items[at]`.
 pub fn Census.replace(edit self, items: [Int], at: Size, value: Int) {
+  require at < items.size
+  proved require @follows(items)
+  claim @follows(items.with_item_at(at, value))
+
+  spec (was, after) = (self, items.with_item_at(at, value))
+  proof {
+    unfold was.follows(items)
+    turns_change(items, at, value, 1, items.size)
+    turns_change(items, at, value, -1, items.size)
+  }
+
   before = items[at]
   @zeros += Int(value == 0) - Int(before == 0)
   @units += Int(is_unit(value)) - Int(is_unit(before))
@@ -125,13 +141,26 @@ pub fn Census.replace(edit self, items: [Int], at: Size, value: Int) {
 
   if value < @low { (@low, @at_low) = (value, 1) }
   if value > @high { (@high, @at_high) = (value, 1) }
+  prove @has_counts(after)
+  prove @has_bounds(after)
+  proof remainders.divides_itself(step)
+  proof step_follows(was, self, items, at, value)
 }
 
 // A new census needs a digest before its first `replace`.
 pub fn Census.digest(edit self, items: [Int]) -> Digest {
+  proved require @can_digest(items)
+  claim @follows(items), result.describes(items)
+
+  proof remainders.divides_itself(0)
   if items.is_empty() { return Digest {} }
   if @at_low == 0 or @at_high == 0 { @find_extremes(items) }
   if @step_shown_by is none { @find_step(items) }
+  proof {
+    step_is_exact(self, items)
+    turns_tell(items, items.size)
+    counts_tell(self, items)
+  }
 
   Digest {
     size: items.size,
@@ -151,6 +180,16 @@ pub fn Census.digest(edit self, items: [Int]) -> Digest {
 }
 
 fn Census.find_extremes(edit self, items: [Int]) {
+  proved require items.size > 0
+  claim @has_bounds(items), @at_low > 0, @at_high > 0
+  claim identical(self, Census {
+    ..old self,
+    low: @low,
+    at_low: @at_low,
+    high: @high,
+    at_high: @at_high,
+  })
+
   extremes = scans.extremes(items)
   (@low, @high) = (extremes.low, extremes.high)
   @at_low = scans.count_between(items, @low, @low)
@@ -159,11 +198,23 @@ fn Census.find_extremes(edit self, items: [Int]) {
 
 // The real step is a multiple of the one that's kept, so the search can stop when it reaches that.
 fn Census.find_step(edit self, items: [Int]) {
+  proved require @has_bounds(items), @at_low > 0, @at_high > 0, @has_step(items)
+  claim @has_step(items), @step_shown_by is not none
+  claim identical(self, Census { ..old self, step: @step, step_shown_by: @step_shown_by })
+
   var step = distance(@low, @high), count: Size = 0
   while count < items.size and step != @step and step != 0 {
+    invariant count <= items.size
+    invariant every modulus: u64 { divides(modulus, step) == @shows(items, count, modulus) }
+
     step = common_step(step, distance(@low, items[count]))
     count += 1
   }
 
+  proof remainders.divides_itself(step)
+  prove @shows(items, count, step)
+  prove items.has(@low) and items.has(@high)
+  prove if step == 0 { @low == @high }
+  prove are_alike(items, @low, step)
   (@step, @step_shown_by) = (step, count)
 }
