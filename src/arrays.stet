@@ -3,6 +3,8 @@
 import ./digest { Census, Digest }
 import ./scans
 
+part proofs/arrays
+
 data Write { at: Size, before: Int, after: Int }
 
 // The array as a call that's still running was given it.
@@ -20,9 +22,20 @@ pub type Array {
   writes_since_digest: Size = 0,
   versions: List<Version> = [],  // oldest first, and those that were copied come first
   log: List<Write> = [],
+  pub readonly entries: ProofOnly<List<List<Int>>> = proof_only([]),  // the items of each version
 }
+  claim are_versions_of(@versions, @entries, @log, @items)
+  claim if @census is some(census) {
+    census.follows(@items) and (@writes_since_digest > 0 or @digest.describes(@items))
+  } else {
+    are_all_copied(@versions)
+  }
 
-pub fn Array.new(take items: List<Int>) -> Array { Array { items } }
+pub fn Array.new(take items: List<Int>) -> Array {
+  claim result.items == items, result.entries.is_empty()
+
+  Array { items }
+}
 
 pub inline fn Array.load(edit self, at: Size) -> Int {
   @last_used = at
@@ -30,62 +43,110 @@ pub inline fn Array.load(edit self, at: Size) -> Int {
 }
 
 pub inline fn Array.store(edit self, at: Size, value: Int) {
+  claim @items == (old @items).with_item_at(at, value), @entries == old @entries
+
   @last_used = at
-  if @census is not none and @items[at] != value { @note_write(at, value) }
+  if @census is not none and @items[at] != value { return @store_and_note(at, value) }
+  spec before = @items
   @items[at] = value
+  prove @census is none or @items == before
 }
 
 // Following this many writes costs about as much as going through all the items.
 fn Array.patience(self) -> Size { @items.size / 16 + 8 }
 
-fn Array.note_write(edit self, at: Size, value: Int) {
-  if @writes_since_digest >= @patience() {
-    @copy_versions()
-    @census = none
-    return
-  }
+fn Array.store_and_note(edit self, at: Size, value: Int) {
+  require at < @items.size
+  claim @items == (old @items).with_item_at(at, value), @entries == old @entries
 
-  @writes_since_digest += 1
+  is_too_busy = @writes_since_digest >= @patience()
+  if is_too_busy or @log.size >= @patience() { @copy_versions() }
+  write = Write { at, before: @items[at], after: value }
+  proof logs_write(@versions, @entries, @log, @items, write)
+  if needs_log(@versions) { @log.push(write) }
+
+  if is_too_busy { @census = none } else { @writes_since_digest += 1 }
   if edit @census is some(census) { census.replace(@items, at, value) }
-  if @log.size >= @patience() { @copy_versions() }
-  if @needs_log() { @log.push(Write { at, before: @items[at], after: value }) }
+  @items[at] = value
 }
 
-fn Array.needs_log(self) -> Bool { @versions.last() is some(newest) and newest.items is none }
+fn needs_log(versions: [Version]) -> Bool {
+  versions.last() is some(newest) and newest.items is none
+}
 
 fn Array.copy_versions(edit self) {
-  for at in reverse 0..@versions.size {
-    edit version = @versions[at]
-    if version.items is not none { break }
-    version.items = undone(@items, @log[version.first_write..])
-  }
+  claim are_all_copied(@versions),
+    identical(self, Array { ..old self, versions: @versions, log: @log })
 
+  copy_all(edit @versions, @entries, @log, @items)
   @log.clear()
 }
 
+fn copy_all(
+  edit versions: [Version],
+  entries: ProofOnly<List<List<Int>>>,
+  log: [Write],
+  items: [Int],
+) {
+  proved require are_versions_of(versions, entries, log, items)
+  claim are_all_copied(versions), are_versions_of(versions, entries, [], items)
+
+  for at in reverse 0..versions.size {
+    invariant versions.size == old versions.size,
+      every i in 0..at { identical(versions[i], (old versions)[i]) }
+    invariant every i in at..versions.size {
+      versions[i].items is not none and versions[i].is_of(entries[i], [], items)
+    }
+
+    edit version = versions[at]
+    if version.items is not none { break }
+    version.items = undone(items, log[version.first_write..])
+  }
+}
+
 fn undone(items: [Int], writes: [Write]) -> List<Int> {
+  claim result == undo(items, writes)
+
   var earlier = copy items
-  for write in reverse writes { earlier[write.at] = write.before }
+  for at, write in reverse writes {
+    invariant undo(earlier, writes[..at]) == undo(items, writes)
+
+    prove writes[..at + 1][..at] == writes[..at]
+    earlier[write.at] = write.before
+  }
+
   earlier
 }
 
-// Brings the digest up to date, as a view of the present items needs.
-pub fn Array.settle(edit self) {
-  if @census is none { @census = Census.of(@items) } else if @writes_since_digest == 0 { return }
+// Whether the digest is that of the present items.
+pub inline fn Array.is_settled(self) -> Bool { @census is not none and @writes_since_digest == 0 }
 
+// Brings the digest up to date, as the views at a call's exit need.
+pub fn Array.settle(edit self) {
+  claim @is_settled(), @items == old @items, @entries == old @entries
+
+  if @is_settled() { return }
+  if @census is none { @census = Census.of(@items) }
   if edit @census is some(census) { @digest = census.digest(@items) }
   @writes_since_digest = 0
 }
 
 // Remembers the items as they are now, until `close_version`.
 pub fn Array.open_version(edit self) {
+  claim @items == old @items, @entries == old @entries + [@items]
+
   @settle()
   @versions.push(Version { digest: @digest, first_write: @log.size })
+  @entries = proof_only(@entries + [@items])
 }
 
 pub fn Array.close_version(edit self) {
+  require not @versions.is_empty()
+  claim @items == old @items, @entries == (old @entries)[..old @entries.size - 1]
+
   _ = @versions.pop()
-  if not @needs_log() { @log.clear() }
+  @entries = proof_only(@entries[..@entries.size - 1])
+  if not needs_log(@versions) { @log.clear() }
 }
 
 // An array at the entry of the innermost call that has it, or at present.
