@@ -1,6 +1,7 @@
 // The machine's arrays. Watching one at a call's entry and exit usually costs time only for the
 // writes in between, since it logs those in place of being copied.
 import ./digest { Census, Digest }
+import ./program { Register }
 import ./scans
 
 part proofs/arrays
@@ -155,14 +156,61 @@ pub type View { array: read Array, id: Size, is_old: Bool }
 // Views of one array have the same id.
 pub fn Array.view(self, id: Size, is_old: Bool) -> View { View { array: self, id, is_old } }
 
+pub spec fn View.items(self) -> [Int] {
+  if not @is_old { return @array.items }
+  if @array.entries.is_empty() { [] } else { @array.entries[@array.entries.size - 1] }
+}
+
+// Whether it can answer questions about its items.
+pub spec fn View.is_ready(self) -> Bool { @array.is_settled() and not @array.versions.is_empty() }
+
+pub spec fn View.is_beside(self, other: View) -> Bool {
+  @is_ready() and other.is_ready() and (@id != other.id or identical(@array, other.array))
+}
+
+// A returning call's arrays, first as they were on entry and then as they are now.
+pub type Views { pub readonly all: List<View> }
+  claim every first in @all, second in @all { first.is_beside(second) }
+
+// `passed` has the registers in the call's frame that say which arrays it was given.
+pub inline fn Views.new(arrays: [Array], frame: [Int], passed: [Register]) -> Views {
+  var all = List<View>()
+  all.reserve(2 * passed.size)
+  for at in 0..2 * passed.size {
+    invariant every view in all {
+      view.is_ready() and view.id < arrays.size and identical(view.array, arrays[view.id])
+    }
+
+    is_old = at < passed.size
+    slot = frame[passed[if is_old { at } else { at - passed.size }]]
+    array = arrays[slot]
+    if not array.is_settled() or array.versions.is_empty() {
+      panic("a returning call has opened and settled its arrays")
+    }
+
+    all.push(array.view(slot, is_old))
+  }
+
+  Views { all }
+}
+
 fn View.version(self) -> read Version { @array.versions[@array.versions.size - 1] }
 
 pub fn View.digest(self) -> read Digest {
+  proved require @is_ready()
+  claim result.describes(@items())
+
   if @is_old { @version().digest } else { @array.digest }
 }
 
 // The writes since the call's entry, if the log still has them.
 fn View.writes(self) -> [Write]? {
+  proved require @is_ready()
+  claim if result is some(writes) {
+    lead_to(writes, @array.items)
+      and undo(@array.items, writes) == @array.entries[@array.entries.size - 1]
+  }
+
   version = @version()
   if version.items is none { @array.log[version.first_write..] } else { none }
 }
@@ -176,6 +224,9 @@ pub fn View.with_items<T: Owned>(self, use: fn([Int]) -> T) -> T {
 }
 
 pub fn View.has(self, value: Int) -> Bool {
+  proved require @is_ready()
+  claim result == @items().has(value)
+
   digest = @digest()
   if value <= digest.low or value >= digest.high {
     return digest.size > 0 and (value == digest.low or value == digest.high)
@@ -190,6 +241,7 @@ pub fn View.has(self, value: Int) -> Bool {
   }
 
   gain = writes.sum(write => Int(write.after == value) - Int(write.before == value))
+  proof counts_change(writes, @array.items, value)
   if not @is_old { return gain > 0 or @array.has(value) }
   if gain > 0 {
     return scans.count_between(@array.items, value, value) > gain
@@ -199,36 +251,63 @@ pub fn View.has(self, value: Int) -> Bool {
 }
 
 fn Array.has(self, value: Int) -> Bool {
+  proved require @is_settled()
+  claim result == @items.has(value)
+
   @items[@last_used] == value or search(@items, @digest, value)
 }
 
 fn search(items: [Int], digest: Digest, value: Int) -> Bool {
+  claim if digest.describes(items) { result == items.has(value) }
+
   if digest.neighbors.greater { return scans.has(items, value) }
+  proof if digest.describes(items) { never_falls(items) }
   items.get(items.partition_point(item => item < value)) == value
 }
 
 pub fn View.has_same_items(self, other: View) -> Bool {
+  proved require @is_beside(other)
+  claim result == (@items() == other.items())
+
   if @id == other.id {
     if @is_old == other.is_old { return true }
     if @writes() is some(writes) { return do_cancel(writes, @array.items) }
   }
 
-  @digest() == other.digest() and @with_items(items => other.with_items(others => items == others))
+  (own, others_digest) = (@digest(), other.digest())
+  proof if @items() == other.items() { digest.digests_are_unique(own, others_digest, @items()) }
+  own == others_digest and @with_items(items => other.with_items(others => items == others))
 }
 
 // Whether each item that was written is back to what it was before the first write to it.
 fn do_cancel(writes: [Write], items: [Int]) -> Bool {
+  proved require lead_to(writes, items)
+  claim result == (undo(items, writes) == items)
+
+  spec earlier = undo(items, writes)
+  proof first_writes_tell(writes, items)
   first = writes.first() else return true
   if items[first.at] != first.before { return false }
 
   var seen = Set<Size>()
-  writes.all(write => not seen.add(write.at) or items[write.at] == write.before)
+  for at, write in writes {
+    invariant every i in 0..at { seen.has(writes[i].at) }
+    invariant every place in seen { place < items.size and earlier[place] == items[place] }
+
+    if seen.add(write.at) and items[write.at] != write.before { return false }
+  }
+
+  true
 }
 
 pub fn View.is_permutation_of(self, other: View) -> Bool {
+  proved require @is_beside(other)
+  claim result == is_permutation(@items(), other.items())
+
   if @id == other.id {
     if @is_old == other.is_old { return true }
     if @writes() is some(writes) {
+      proof writes_rearrange(writes, @array.items)
       return are_rearranged(writes.map(write => write.before), writes.map(write => write.after))
     }
   }
@@ -236,10 +315,18 @@ pub fn View.is_permutation_of(self, other: View) -> Bool {
   @digest().size == other.digest().size and are_rearranged(@copy_items(), other.copy_items())
 }
 
-pub fn View.copy_items(self) -> List<Int> { @with_items(items => copy items) }
+pub fn View.copy_items(self) -> List<Int> {
+  claim result == @items()
+
+  @with_items(items => copy items)
+}
 
 fn are_rearranged(take first: List<Int>, take second: List<Int>) -> Bool {
+  claim result == is_permutation(first, second)
+
+  spec (unsorted, others) = (first, second)
   first.sort_by_int(item => item)
   second.sort_by_int(item => item)
+  proof if is_permutation(unsorted, others) { permutation_sorted(first, second, (a, b) => a < b) }
   first == second
 }

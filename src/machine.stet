@@ -1,7 +1,7 @@
 // Runs a test on the invented machine. A run depends only on the program, the test and the limits,
 // so running it again makes the same calls.
 import fnv
-import ./arrays { Array, View }
+import ./arrays { Array, View, Views }
 import ./batch { Batch }
 import ./generator { Generator }
 import ./lanes { Progress }
@@ -30,8 +30,8 @@ pub data Event { function: Size, point: Point, line: Int, observation: Observati
 // What `run_in_batches` reports. Every call that returns is in one batch, in no particular order.
 pub type News =
   | calls(function: Size, read Batch)
-  | arrays(function: Size, words: [Int], arrays: [View])  // a call that has arrays is returning
-  | passed                                                // the last batches come after this
+  | arrays(function: Size, words: [Int], arrays: read Views)  // a call that has arrays is returning
+  | passed                                                    // the last batches come after this
 
 // Where the machine lets its caller act.
 type Stop = call(Point) | loop_head
@@ -95,8 +95,9 @@ pub fn run_in_batches(program: Program, test: Routine, limits: Limits, tell: fn(
     :call(:entry) => {}
     :call(:exit) => {
       (function, words) = (running.current.function, running.words(:exit))
-      if running.current.routine.array_parameters.size > 0 {
-        views = List.filled_by(running.array_count(:exit), at => running.view(at))
+      passed = running.current.routine.array_parameters[..]
+      if passed.size > 0 {
+        views = Views(running.arrays, running.registers[running.current.base..], passed)
         tell(:arrays(function, words, views))
       }
 

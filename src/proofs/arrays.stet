@@ -58,3 +58,66 @@ proof fn logs_write(versions: [Version], entries: [[Int]], log: [Write], now: [I
     }
   }
 }
+
+proof fn never_falls(items: [Int]) {
+  require every at in 1..items.size { items[at - 1] <= items[at] }
+  claim every j in 0..items.size, i in 0..j { items[i] <= items[j] }
+}
+
+// Each write adds one of the number that it wrote, and takes away one of the number that it
+// replaced.
+proof fn counts_change(writes: [Write], items: [Int], value: Int) {
+  require lead_to(writes, items)
+
+  spec gain = writes.sum(write => Int(write.after == value) - Int(write.before == value))
+  claim items.count_of(value) == undo(items, writes).count_of(value) + gain
+  claim gain
+    == writes.map(write => write.after).count_of(value)
+      - writes.map(write => write.before).count_of(value)
+
+  if writes.last() is some(last) {
+    counts_change(writes[..writes.size - 1], before_write(items, last), value)
+    count_of_with(items, last.at, last.before, value)
+    prove writes == writes[..writes.size - 1] + [last]
+  }
+}
+
+proof fn writes_rearrange(writes: [Write], items: [Int]) {
+  require lead_to(writes, items)
+
+  spec (befores, afters, earlier) =
+    (writes.map(write => write.before), writes.map(write => write.after), undo(items, writes))
+  claim is_permutation(befores, afters) == is_permutation(earlier, items)
+  claim is_permutation(earlier, items) == is_permutation(items, earlier)
+
+  if is_permutation(befores, afters) {
+    prove every value in earlier + items { earlier.count_of(value) == items.count_of(value) } by {
+      counts_change(writes, items, value)
+      permutation_count_of(befores, afters, value)
+    }
+  } else if is_permutation(earlier, items) {
+    prove every value in befores + afters { befores.count_of(value) == afters.count_of(value) } by {
+      counts_change(writes, items, value)
+      permutation_count_of(earlier, items, value)
+    }
+  }
+}
+
+// The first write to a place has what was there before, and a place with no write is as it was.
+proof fn first_writes_tell(writes: [Write], items: [Int]) {
+  require lead_to(writes, items)
+
+  spec earlier = undo(items, writes)
+  claim every write in writes { write.at < items.size }
+  claim every j, write in writes {
+    earlier.get(write.at) == write.before or any i in 0..j { writes[i].at == write.at }
+  }
+
+  claim every place in 0..items.size {
+    earlier[place] == items[place] or any write in writes { write.at == place }
+  }
+
+  if writes.last() is some(last) {
+    first_writes_tell(writes[..writes.size - 1], before_write(items, last))
+  }
+}
