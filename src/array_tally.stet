@@ -1,12 +1,18 @@
 // What one function's calls have shown about its arrays. It sees each call once, in any order. It
 // drops a candidate at its first counterexample, and counts the support of the rest.
-import ./arrays { View }
-import ./facts { Order, Subject }
+import ./arrays { View, Views }
+import ./digest { Digest }
+import ./facts { Fact, Order, Subject }
 import ./groups { Groups, Split }
+import ./observation { Call }
 import ./outcomes { Outcomes }
+import ./pair { total_support }
 import ./program { Comparison }
+import ./rules { series }
 import ./sieve { Finding, MinSupport }
 import ./spread { Spread }
+
+part proofs/array_tally
 
 // How one array's items have stood to one word.
 data Standing { outcomes: Outcomes = Outcomes {}, is_contained: Bool = true }
@@ -19,56 +25,186 @@ data Items {
   calls_with_different_ends: Int = 0,
 }
 
+// The support for one array being a permutation of another, by the later array and the earlier.
+type Permutations = Map<(Size, Size), Int>
+
 // Only a group's leader has its items and its permutations kept up to date.
 pub type ArrayTally {
   calls: Int = 0,
+  pub readonly word_count: Size,
+  pub readonly min_support: MinSupport,
   groups: Groups,
   items: List<Items>,
-  permutations: Map<(Size, Size), Int> = Map(),  // the support, by the later array and the earlier
+  permutations: Permutations = Map(),
+  pub readonly history: ProofOnly<List<Call>> = proof_only([]),
+}
+
+pub spec fn ArrayTally.array_count(self) -> Int { @items.size }
+
+// Whether each part says the truth about the calls in `history`.
+pub spec fn ArrayTally.is_exact(self) -> Bool {
+  @groups.are_of(:array, @history) and @covers(@groups.leading())
+}
+
+pub spec fn ArrayTally.is_like(self, other: ArrayTally) -> Bool {
+  @items.size == other.items.size
+    and @word_count == other.word_count
+    and @min_support == other.min_support
 }
 
 pub fn ArrayTally.new(array_count: Size, word_count: Size, min_support: MinSupport) -> ArrayTally {
+  claim result.is_exact(), result.history.is_empty(), result.array_count() == array_count
+  claim result.word_count == word_count, result.min_support == min_support
+
   items = Items { spread: Spread(2, min_support), standings: List.filled(word_count, Standing {}) }
-  ArrayTally { groups: Groups(array_count), items: List.filled(array_count, items) }
+  ArrayTally {
+    word_count,
+    min_support,
+    groups: Groups(array_count),
+    items: List.filled(array_count, items),
+  }
+}
+
+pub spec fn call_of(words: [Int], views: Views) -> Call {
+  opaque
+
+  claim result.words == words, every at, view in views.all { result.array(at) == view.items() }
+
+  Call { words, arrays: views.all.map(view => view.items()) }
 }
 
 // Takes a call's exit.
-pub fn ArrayTally.observe(edit self, words: [Int], arrays: [View]) {
-  @calls += 1
-  @inherit(
-    @groups.split(proof_only([]), (first, second) => arrays[first].has_same_items(arrays[second]))
-  )
-  for array, edit items in @items {
-    if @groups.is_leader(array) { items.observe(words, arrays[array]) }
+pub fn ArrayTally.observe(edit self, words: [Int], views: Views) {
+  require views.all.size == @items.size
+  proved require @is_exact()
+  claim @is_exact(), @history == old @history + [call_of(words, views)], @is_like(old self)
+
+  spec (before, call) = (@groups, call_of(words, views))
+  spec keys = groups.keys_in(:array, @items.size, [call])
+  proof arrays_are_keys(@items.size, call)
+  splits = @groups.split(proof_only(keys), (first, second) => views.are_same(first, second))
+  proof {
+    groups.heirs_are_equal(before, @groups, splits, keys, :array, @history)
+    groups.split_by_calls(before, @groups, :array, @history, [call])
   }
 
-  var broken = List<(Size, Size)>()
-  for (array, other), edit support in @permutations {
-    if arrays[array].has_same_items(arrays[other]) { continue }
-    if arrays[array].is_permutation_of(arrays[other]) {
-      support += 1
-    } else {
-      broken.push((array, other))
+  @inherit(splits)
+  spec (ready, unseen, permutations) = (@groups.leading(), @items, @permutations)
+  for array in 0..@items.size {
+    invariant @items.size == unseen.size,
+      every at in array..unseen.size { identical(@items[at], unseen[at]) }
+    invariant every at in 0..array {
+      if ready[at] { @describes(@items[at], at, @history + [call]) }
+    }
+
+    if @groups.is_leader(array) {
+      @items[array].observe(
+        words,
+        views.all[array],
+        proof_only(Place { array, history: @history, call }),
+      )
     }
   }
 
-  for key in broken { @permutations.swap_remove(key) }
+  observe_permutations(edit @permutations, views, proof_only(call))
+  proof permutations_grow(permutations, @permutations, ready, @history, [call])
+  @calls += 1
+  @history = proof_only(@history + [call])
 }
 
-fn Items.observe(edit self, words: [Int], array: View) {
-  digest = array.digest()
-  @spread.add_array(digest, proof_only([]))
-  if digest.size > 0 and @spread.needs_items() {
-    array.with_items(items => @spread.note_numbers(items))
+fn observe_permutations(edit permutations: Permutations, views: Views, call: ProofOnly<Call>) {
+  proved require every at, view in views.all { call.array(at) == view.items() }
+  claim every key: (Size, Size) {
+    permutations.get(key)
+      == total_support((old permutations).get(key), rearranged_in([call], key.0, key.1))
   }
+
+  var broken = List<(Size, Size)>()
+  for (array, other), edit support in permutations {
+    invariant every key: (Size, Size) {
+      if (old permutations).has(key) and not _rest.has(key) and not broken.has(key) {
+        permutations.get(key)
+          == total_support((old permutations).get(key), rearranged_in([call], key.0, key.1))
+      }
+    }
+
+    invariant every key in broken { rearranged_in([call], key.0, key.1) is none }
+
+    proof rearranged_once(call, array, other)
+    (first, second) = (views.all[array], views.all[other])
+    if first.has_same_items(second) { continue }
+    if first.is_permutation_of(second) { support += 1 } else { broken.push((array, other)) }
+  }
+
+  spec counted = permutations
+  for at, key in broken {
+    invariant every each: (Size, Size) {
+      permutations.get(each) == if broken[..at].has(each) { none } else { counted.get(each) }
+    }
+
+    permutations.swap_remove(key)
+  }
+}
+
+fn Items.observe(edit self, words: [Int], array: View, place: ProofOnly<Place>) {
+  proved require @are_of(place.array, place.history), array.is_ready()
+  proved require place.call.words == words, place.call.array(place.array) == array.items()
+  claim @are_of(place.array, place.history + [place.call]), @is_like(old self)
+
+  spec before = self
+  digest = array.digest()
+  @spread.add_array(digest, proof_only(array.items()))
+  prove @spread.awaits(rules.Numbers { items: array.items() }.items)
+  if digest.size > 0 and @spread.needs_items() { note_items(edit @spread, array) }
 
   @neighbors.add(digest.neighbors)
   @calls_with_different_ends += Int(digest.do_ends_differ)
+  observe_standings(edit @standings, words, array, place)
+  proof items_take_call(before, self, digest, place)
+}
+
+fn note_items(edit spread: Spread, array: View) {
+  proved require array.is_ready(), spread.awaits(array.items())
+  claim spread.is_exact(), spread.seen == (old spread).seen, spread.wanted == (old spread).wanted
+
+  array.with_items(items => {
+    prove items == array.items()
+    spread.note_numbers(items)
+  })
+}
+
+inline fn observe_standings(
+  edit standings: [Standing],
+  words: [Int],
+  array: View,
+  place: ProofOnly<Place>,
+) {
+  proved require array.is_ready(),
+    place.call.words == words,
+    place.call.array(place.array) == array.items()
+  proved require every word, standing in standings {
+    standing.is_of(place.array, word, place.history)
+  }
+
+  claim standings.size == old standings.size
+  claim every word, standing in standings {
+    standing.is_of(place.array, word, place.history + [place.call])
+  }
 
   // An item that's equal to the word only matters if no item is on one side of it.
+  digest = array.digest()
   (low, high) = (digest.low, digest.high)
   var last_contained: Int? = none
-  for at, edit standing in @standings {
+  for at, edit standing in standings {
+    invariant standings.size == old standings.size,
+      if last_contained is some(known) { array.items().has(known) }
+    invariant every i in 0..at {
+      standings[i].is_of(place.array, i, place.history + [place.call])
+    }
+
+    invariant every i in at..standings.size { standings[i] == (old standings)[i] }
+
+    spec before = standing
     word = words[at]
     if digest.size > 0 {
       equal = (low == word) | (high == word)
@@ -79,19 +215,62 @@ fn Items.observe(edit self, words: [Int], array: View) {
       standing.is_contained = array.has(word)
       if standing.is_contained { last_contained = word }
     }
+
+    proof standing_takes_call(before, standing, at, place)
   }
 }
 
 fn ArrayTally.inherit(edit self, splits: [Split]) {
-  for Split { leader, parent } in splits {
+  proved require @groups.can_inherit(splits, :array, @history), @covers(@groups.ready(splits, 0))
+  claim @covers(@groups.leading())
+  claim identical(self, ArrayTally { ..old self, items: @items, permutations: @permutations })
+
+  for at, Split { leader, parent } in splits {
+    invariant @covers(@groups.ready(splits, at))
+
+    spec (ready, next, permutations) =
+      (@groups.ready(splits, at), @groups.ready(splits, at + 1), @permutations)
+    prove groups.is_next_heir(splits[at], ready, next, :array, @history)
+    proof {
+      items_carry_over(@items[parent], parent, leader, @history)
+      unfold are_permutations_of(permutations, ready, @history)
+    }
+
     @items[leader] = @items[parent]
-    for other in 0..@items.size {
-      if other != leader and @permutations.get(ordered(parent, other)) is some(support) {
-        @permutations.put(ordered(leader, other), support)
+    inherit_permutations(edit @permutations, splits[at], @items.size)
+    proof permutations_inherit(permutations, @permutations, splits[at], ready, next, @history)
+  }
+}
+
+fn inherit_permutations(edit permutations: Permutations, split: Split, array_count: Size) {
+  require split.parent < split.leader
+  proved require every other: Size {
+    if other < array_count and other != split.leader {
+      not permutations.has(ordered(split.leader, other))
+    }
+  }
+
+  claim every a: Size, b: Size {
+    if b < a {
+      permutations.get((a, b)) == inherited(old permutations, split, a, b, array_count)
+    }
+  }
+
+  for other in 0..array_count {
+    invariant every a: Size, b: Size {
+      if b < a {
+        permutations.get((a, b)) == inherited(old permutations, split, a, b, other)
       }
     }
 
-    @permutations.put(ordered(leader, parent), 0)
+    if other == split.leader { continue }
+    support = if other == split.parent {
+      0
+    } else {
+      permutations.get(ordered(split.parent, other)) else continue
+    }
+
+    permutations.put(ordered(split.leader, other), support)
   }
 }
 
@@ -99,18 +278,65 @@ fn ordered(array: Size, other: Size) -> (Size, Size) { (max(array, other), min(a
 
 // Takes in the calls that another has seen.
 pub fn ArrayTally.merge(edit self, take other: ArrayTally) {
-  @inherit(@groups.split_like(other.groups))
-  other.inherit(other.groups.split_like(@groups))
-  @calls += other.calls
-  for array, edit items in @items {
-    if @groups.is_leader(array) { items.merge(other.items[array]) }
+  require other.items.size == @items.size,
+    other.word_count == @word_count,
+    other.min_support == @min_support
+  proved require @is_exact(), other.is_exact()
+  claim @is_exact(), @history == old @history + other.history, @is_like(old self)
+
+  spec (own_groups, other_groups, more) = (@groups, other.groups, other.history)
+  @split_like(other.groups)
+  other.split_like(@groups)
+  proof groups.split_alike(own_groups, other_groups, @groups, other.groups, :array, @history, more)
+
+  spec (ready, unmerged, permutations) = (@groups.leading(), @items, @permutations)
+  for array in 0..@items.size {
+    invariant @items.size == unmerged.size,
+      every at in array..unmerged.size { identical(@items[at], unmerged[at]) }
+    invariant every at in 0..array {
+      if ready[at] { @describes(@items[at], at, @history + more) }
+    }
+
+    if not @groups.is_leader(array) { continue }
+    @items[array].merge(other.items[array])
+    proof items_join(unmerged[array], other.items[array], @items[array], array, @history, more)
   }
 
-  @permutations.retain((key, _) => other.permutations.has(key))
-  for key, edit support in @permutations { support += other.permutations[key] }
+  merge_permutations(edit @permutations, other.permutations)
+  proof permutations_merge(permutations, other.permutations, @permutations, ready, @history, more)
+  @calls += other.calls
+  @history = proof_only(@history + more)
+}
+
+fn ArrayTally.split_like(edit self, other: Groups) {
+  proved require @is_exact()
+  claim @covers(@groups.leading()), @groups.refine(old @groups, other.keys())
+  claim identical(self, ArrayTally {
+    ..old self,
+    groups: @groups,
+    items: @items,
+    permutations: @permutations,
+  })
+
+  spec before = @groups
+  splits = @groups.split_like(other)
+  proof groups.heirs_are_equal(before, @groups, splits, other.keys(), :array, @history)
+  @inherit(splits)
+}
+
+fn merge_permutations(edit permutations: Permutations, others: Permutations) {
+  claim every key: (Size, Size) {
+    permutations.get(key) == total_support((old permutations).get(key), others.get(key))
+  }
+
+  permutations.retain((key, _) => others.has(key))
+  for key, edit support in permutations { support += others[key] }
 }
 
 fn Items.merge(edit self, other: Items) {
+  proved require @spread.is_exact(), other.spread.is_exact(), @is_like(other)
+  claim @joins(old self, other)
+
   @spread.merge(other.spread)
   @neighbors.add(other.neighbors)
   @calls_with_different_ends += other.calls_with_different_ends

@@ -194,6 +194,13 @@ pub inline fn Views.new(arrays: [Array], frame: [Int], passed: [Register]) -> Vi
   Views { all }
 }
 
+pub fn Views.are_same(self, first: Size, second: Size) -> Bool {
+  require first < @all.size, second < @all.size
+  claim result == (@all[first].items() == @all[second].items())
+
+  @all[first].has_same_items(@all[second])
+}
+
 fn View.version(self) -> read Version { @array.versions[@array.versions.size - 1] }
 
 pub fn View.digest(self) -> read Digest {

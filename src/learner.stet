@@ -32,7 +32,7 @@ pub fn Learner.learn(edit self, program: Program, test: Routine, limits: Limits)
   fault = machine.run_in_batches(program, test, limits, news => match news {
     :calls(function, batch) => @open(program, function, has_passed).words.observe(batch)
     :arrays(function, words, arrays) =>
-      @open(program, function, has_passed).arrays.observe(words, arrays.all)
+      @open(program, function, has_passed).arrays.observe(words, arrays)
     :passed => has_passed = true
   })
 

@@ -26,7 +26,7 @@ pub spec fn Verdict.joined(self, other: Verdict) -> Verdict {
   }
 }
 
-spec fn total_support(first: Int?, second: Int?) -> Int? {
+pub spec fn total_support(first: Int?, second: Int?) -> Int? {
   if first is some(a) and second is some(b) { a + b } else { none }
 }
 

@@ -1,0 +1,372 @@
+// What an array tally's parts mean, and why splitting, observing and merging keep that true.
+part of array_tally
+
+// Which array is being observed, in which call, and after which others.
+spec data Place { array: Int, history: [Call], call: Call }
+
+// Whether the items and permutations of the arrays that are `ready` are right.
+spec fn ArrayTally.covers(self, ready: [Bool]) -> Bool {
+  @calls == @history.size
+    and ready.size == @items.size
+    and (every array, items in @items {
+      if ready[array] { @describes(items, array, @history) }
+    })
+    and are_permutations_of(@permutations, ready, @history)
+}
+
+spec fn ArrayTally.describes(self, items: Items, array: Int, history: [Call]) -> Bool {
+  items.are_of(array, history)
+    and items.standings.size == @word_count
+    and items.spread.wanted == @min_support + 2
+}
+
+spec fn Items.is_like(self, other: Items) -> Bool {
+  @standings.size == other.standings.size and @spread.wanted == other.spread.wanted
+}
+
+spec fn Items.are_of(self, array: Int, history: [Call]) -> Bool {
+  opaque
+  @spread.is_exact()
+    and @spread.seen == series(:array, array, history)
+    and @knows_order(@spread.seen)
+    and every word, standing in @standings { standing.is_of(array, word, history) }
+}
+
+spec fn Items.knows_order(self, seen: [[Int]]) -> Bool {
+  @neighbors.less == (any items in seen { has_neighbors(items, :below) })
+    and @neighbors.equal == (any items in seen { has_neighbors(items, :equal) })
+    and @neighbors.greater == (any items in seen { has_neighbors(items, :above) })
+    and @calls_with_different_ends == seen.count(items => items.first() != items.last())
+}
+
+spec fn has_neighbors(items: [Int], comparison: Comparison) -> Bool {
+  any at in 1..items.size { facts.compares(items[at - 1], comparison, items[at]) }
+}
+
+spec fn Standing.is_of(self, array: Int, word: Int, history: [Call]) -> Bool {
+  opaque
+  @outcomes.less == (any call in history { has_item(call, array, :below, word) })
+    and @outcomes.greater == (any call in history { has_item(call, array, :above, word) })
+    and ((@outcomes.less and @outcomes.greater)
+      or @outcomes.equal == any call in history { has_item(call, array, :equal, word) })
+    and @is_contained == every call in history { has_item(call, array, :equal, word) }
+}
+
+spec fn has_item(call: Call, array: Int, comparison: Comparison, word: Int) -> Bool {
+  any item in call.array(array) { facts.compares(item, comparison, call.word(word)) }
+}
+
+// Whether these are what two tallies know about one array, put together.
+spec fn Items.joins(self, first: Items, second: Items) -> Bool {
+  @is_like(first)
+    and @is_like(second)
+    and @spread.is_exact()
+    and @spread.seen == first.spread.seen + second.spread.seen
+    and is_union(@neighbors, first.neighbors, second.neighbors)
+    and @calls_with_different_ends
+      == first.calls_with_different_ends + second.calls_with_different_ends
+    and every word, standing in @standings {
+      standing.joins(first.standings[word], second.standings[word])
+    }
+}
+
+spec fn Standing.joins(self, first: Standing, second: Standing) -> Bool {
+  is_union(@outcomes, first.outcomes, second.outcomes)
+    and @is_contained == (first.is_contained and second.is_contained)
+}
+
+spec fn is_union(both: Outcomes, first: Outcomes, second: Outcomes) -> Bool {
+  both.less == (first.less or second.less)
+    and both.equal == (first.equal or second.equal)
+    and both.greater == (first.greater or second.greater)
+}
+
+// The support for one array being a permutation of another, unless a call breaks that.
+spec fn rearranged_in(history: [Call], array: Int, other: Int) -> Int? {
+  opaque
+  if every call in history { is_permutation(call.array(array), call.array(other)) } {
+    history.count(call => call.array(array) != call.array(other))
+  } else {
+    none
+  }
+}
+
+spec fn are_permutations_of(permutations: Permutations, ready: [Bool], history: [Call]) -> Bool {
+  opaque
+  every a: Size, b: Size {
+    if b < a < ready.size {
+      permutations.get((a, b))
+        == if ready[a] and ready[b] { rearranged_in(history, a, b) } else { none }
+    }
+  }
+}
+
+// The support for a and b, once the new leader has inherited that with the first `done` arrays.
+spec fn inherited(permutations: Permutations, split: Split, a: Size, b: Size, done: Int) -> Int? {
+  other = if a == split.leader { b } else { a }
+  if (a != split.leader and b != split.leader) or other >= done { return permutations.get((a, b)) }
+  if other == split.parent { 0 } else { permutations.get(ordered(split.parent, other)) }
+}
+
+proof fn array_series(array: Int, history: [Call]) {
+  claim every at, call in history { series(:array, array, history)[at] == call.array(array) }
+
+  unfold series(:array, array, history)
+}
+
+proof fn equal_arrays(a: Int, b: Int, history: [Call]) {
+  claim (series(:array, a, history) == series(:array, b, history))
+    == every call in history { call.array(a) == call.array(b) }
+
+  array_series(a, history)
+  array_series(b, history)
+}
+
+proof fn arrays_are_keys(count: Int, call: Call) {
+  claim every a in 0..count, b in 0..count {
+    (series(:array, a, [call]) == series(:array, b, [call])) == (call.array(a) == call.array(b))
+  } by {
+    equal_arrays(a, b, [call])
+  }
+}
+
+proof fn standing_takes_call(before: Standing, after: Standing, word: Int, place: Place) {
+  spec (call, array) = (place.call, place.array)
+
+  require before.is_of(array, word, place.history)
+  require after.outcomes.less == (before.outcomes.less or has_item(call, array, :below, word))
+  require after.outcomes.greater == (before.outcomes.greater or has_item(call, array, :above, word))
+  require (after.outcomes.less and after.outcomes.greater)
+    or after.outcomes.equal == (before.outcomes.equal or has_item(call, array, :equal, word))
+  require after.is_contained == (before.is_contained and has_item(call, array, :equal, word))
+
+  claim after.is_of(array, word, place.history + [call])
+
+  unfold before.is_of(array, word, place.history)
+  unfold after.is_of(array, word, place.history + [call])
+}
+
+proof fn items_take_call(before: Items, after: Items, digest: Digest, place: Place) {
+  spec items = place.call.array(place.array)
+
+  require before.are_of(place.array, place.history), digest.describes(items)
+  require after.spread.is_exact(), after.spread.seen == before.spread.seen + [items]
+  require is_union(after.neighbors, before.neighbors, digest.neighbors)
+  require after.calls_with_different_ends
+    == before.calls_with_different_ends + Int(digest.do_ends_differ)
+  require every word, standing in after.standings {
+    standing.is_of(place.array, word, place.history + [place.call])
+  }
+
+  claim after.are_of(place.array, place.history + [place.call])
+
+  unfold before.are_of(place.array, place.history)
+  rules.series_join(:array, place.array, place.history, [place.call])
+  array_series(place.array, [place.call])
+  prove series(:array, place.array, [place.call]) == [items]
+  prove digest.neighbors.less == has_neighbors(items, :below)
+    and digest.neighbors.equal == has_neighbors(items, :equal)
+    and digest.neighbors.greater == has_neighbors(items, :above)
+  prove after.knows_order(before.spread.seen + [items])
+  unfold after.are_of(place.array, place.history + [place.call])
+}
+
+proof fn items_carry_over(items: Items, parent: Int, leader: Int, history: [Call]) {
+  require items.are_of(parent, history),
+    series(:array, parent, history) == series(:array, leader, history)
+  claim items.are_of(leader, history)
+
+  unfold items.are_of(parent, history)
+  equal_arrays(parent, leader, history)
+  prove every word, standing in items.standings { standing.is_of(leader, word, history) } by {
+    prove every call in history {
+      every comparison: Comparison {
+        has_item(call, parent, comparison, word) == has_item(call, leader, comparison, word)
+      }
+    }
+
+    unfold standing.is_of(parent, word, history)
+    unfold standing.is_of(leader, word, history)
+  }
+
+  unfold items.are_of(leader, history)
+}
+
+proof fn standings_join(
+  first: Standing,
+  second: Standing,
+  both: Standing,
+  array: Int,
+  word: Int,
+  history: [Call],
+  more: [Call],
+) {
+  require first.is_of(array, word, history),
+    second.is_of(array, word, more),
+    both.joins(first, second)
+  claim both.is_of(array, word, history + more)
+
+  unfold first.is_of(array, word, history)
+  unfold second.is_of(array, word, more)
+  unfold both.is_of(array, word, history + more)
+}
+
+proof fn items_join(
+  first: Items,
+  second: Items,
+  both: Items,
+  array: Int,
+  history: [Call],
+  more: [Call],
+) {
+  require first.are_of(array, history), second.are_of(array, more), both.joins(first, second)
+  claim both.are_of(array, history + more)
+
+  unfold first.are_of(array, history)
+  unfold second.are_of(array, more)
+  rules.series_join(:array, array, history, more)
+  prove both.knows_order(first.spread.seen + second.spread.seen)
+  prove every word, standing in both.standings { standing.is_of(array, word, history + more) } by {
+    standings_join(
+      first.standings[word],
+      second.standings[word],
+      standing,
+      array,
+      word,
+      history,
+      more,
+    )
+  }
+
+  unfold both.are_of(array, history + more)
+}
+
+proof fn rearranged_once(call: Call, a: Int, b: Int) {
+  claim rearranged_in([call], a, b)
+    == if is_permutation(call.array(a), call.array(b)) {
+      Int(call.array(a) != call.array(b))
+    } else {
+      none
+    }
+
+  unfold rearranged_in([call], a, b)
+}
+
+proof fn rearrangements_join(history: [Call], more: [Call], a: Int, b: Int) {
+  claim rearranged_in(history + more, a, b)
+    == total_support(rearranged_in(history, a, b), rearranged_in(more, a, b))
+
+  unfold rearranged_in(history + more, a, b)
+  unfold rearranged_in(history, a, b)
+  unfold rearranged_in(more, a, b)
+}
+
+proof fn permutations_grow(
+  before: Permutations,
+  after: Permutations,
+  ready: [Bool],
+  history: [Call],
+  more: [Call],
+) {
+  require are_permutations_of(before, ready, history)
+  require every key: (Size, Size) {
+    after.get(key) == total_support(before.get(key), rearranged_in(more, key.0, key.1))
+  }
+
+  claim are_permutations_of(after, ready, history + more)
+
+  unfold are_permutations_of(before, ready, history)
+  prove every a: Size, b: Size {
+    if b < a < ready.size {
+      after.get((a, b))
+        == if ready[a] and ready[b] { rearranged_in(history + more, a, b) } else { none }
+    }
+  } by {
+    rearrangements_join(history, more, a, b)
+  }
+}
+
+proof fn permutations_merge(
+  before: Permutations,
+  others: Permutations,
+  after: Permutations,
+  ready: [Bool],
+  history: [Call],
+  more: [Call],
+) {
+  require are_permutations_of(before, ready, history), are_permutations_of(others, ready, more)
+  require every key: (Size, Size) {
+    after.get(key) == total_support(before.get(key), others.get(key))
+  }
+
+  claim are_permutations_of(after, ready, history + more)
+
+  unfold are_permutations_of(before, ready, history)
+  unfold are_permutations_of(others, ready, more)
+  prove every a: Size, b: Size {
+    if b < a < ready.size {
+      after.get((a, b))
+        == if ready[a] and ready[b] { rearranged_in(history + more, a, b) } else { none }
+    }
+  } by {
+    rearrangements_join(history, more, a, b)
+  }
+}
+
+proof fn rearrangements_carry_over(history: [Call], parent: Int, leader: Int, other: Int) {
+  require every call in history { call.array(parent) == call.array(leader) }
+  claim rearranged_in(history, leader, other) == rearranged_in(history, parent, other)
+  claim rearranged_in(history, other, leader) == rearranged_in(history, parent, other)
+  claim rearranged_in(history, leader, parent) == 0
+
+  prove every call in history {
+    is_permutation(call.array(other), call.array(leader))
+      == is_permutation(call.array(parent), call.array(other))
+  }
+
+  count_same(
+    history,
+    call => call.array(leader) != call.array(other),
+    call => call.array(parent) != call.array(other),
+  )
+  count_same(
+    history,
+    call => call.array(other) != call.array(leader),
+    call => call.array(parent) != call.array(other),
+  )
+  unfold rearranged_in(history, leader, other)
+  unfold rearranged_in(history, other, leader)
+  unfold rearranged_in(history, parent, other)
+  unfold rearranged_in(history, leader, parent)
+}
+
+proof fn permutations_inherit(
+  before: Permutations,
+  after: Permutations,
+  split: Split,
+  ready: [Bool],
+  next: [Bool],
+  history: [Call],
+) {
+  require are_permutations_of(before, ready, history),
+    groups.is_next_heir(split, ready, next, :array, history)
+  require every a: Size, b: Size {
+    if b < a {
+      after.get((a, b)) == inherited(before, split, a, b, ready.size)
+    }
+  }
+
+  claim are_permutations_of(after, next, history)
+
+  unfold are_permutations_of(before, ready, history)
+  equal_arrays(split.parent, split.leader, history)
+  prove every a: Size, b: Size {
+    if b < a < next.size {
+      after.get((a, b)) == if next[a] and next[b] { rearranged_in(history, a, b) } else { none }
+    }
+  } by {
+    other = if a == split.leader { b } else { a }
+    rearrangements_carry_over(history, split.parent, split.leader, other)
+    rearrangements_carry_over(history, split.parent, split.parent, other)
+  }
+}
