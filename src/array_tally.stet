@@ -348,17 +348,103 @@ fn Items.merge(edit self, other: Items) {
 
 // Each array's facts about itself, about these words and about the arrays before it. Their support
 // may be too low.
-pub fn ArrayTally.findings(self, words: [Size], min_support: MinSupport) -> List<Finding> {
+pub fn ArrayTally.findings(self, words: [Size]) -> List<Finding> {
+  proved require @is_exact()
+  claim @are_sound(result),
+    every array in 0..@array_count() { @has_survivors(result, array, words) }
+
   var found = List<Finding>()
-  for array, items in @items {
-    leader = @groups.leader_of(array)
-    if leader != array {
-      found.push(Finding { fact: :same_items(array, leader), support: @items[leader].spread.calls })
-      continue
+  for array in 0..@items.size {
+    invariant @are_sound(found), every at in 0..array { @has_survivors(found, at, words) }
+
+    more = @array_findings(array, words)
+    prove every at in 0..array + 1 { @has_survivors(found + more, at, words) } by {
+      survivors_stay(self, found, more, at, words)
     }
 
-    found.append(items.spread.findings(:items(array), min_support))
-    if items.spread.varies() { found.append(@relations(array, words)) }
+    found.append(more)
+  }
+
+  found
+}
+
+pub spec fn ArrayTally.are_sound(self, findings: [Finding]) -> Bool {
+  every finding in findings {
+    not finding.fact.is_about_words() and rules.is_sound(finding, @history, @min_support)
+  }
+}
+
+pub spec fn ArrayTally.has_survivors(
+  self,
+  findings: [Finding],
+  array: Size,
+  words: [Size],
+) -> Bool {
+  opaque
+  every fact: Fact {
+    if rules.is_array_candidate(fact, array, @history)
+        and (if rules.compared_word(fact) is some(word) { words.has(word) } else { true })
+        and rules.has_survived(fact, @history, @min_support) {
+      rules.is_among(fact, findings)
+    }
+  }
+}
+
+fn ArrayTally.array_findings(self, array: Size, words: [Size]) -> List<Finding> {
+  require array < @items.size
+  proved require @is_exact()
+  claim @are_sound(result), @has_survivors(result, array, words)
+
+  proof {
+    groups.leaders_tell(@groups, :array, @history)
+    rules.series_are_values(array, @history)
+  }
+
+  leader = @groups.leader_of(array)
+  own = @items[leader].spread
+  prove own.is_exact() and own.seen == series(:array, array, @history) by {
+    unfold @items[leader].are_of(leader, @history)
+  }
+
+  if leader != array {
+    proof {
+      equal_arrays(array, leader, @history)
+      counts_filled(own, array, :same_items(array, leader), @history)
+    }
+
+    return [Finding { fact: :same_items(array, leader), support: own.calls }]
+  }
+
+  var found = own.findings(:items(array), @min_support)
+  prove rules.values_of(:items(array), rules.History { calls: @history }.calls) == own.seen
+  prove spread.are_all_about(:items(array), found, @history, @min_support)
+  if not own.varies() { return found }
+
+  (with_words, orders, permutations) =
+    (@word_findings(array, words), @order_findings(array), @permutation_findings(array))
+  proof {
+    rules.among_either(found, with_words)
+    rules.among_either(found + with_words, orders)
+    rules.among_either(found + with_words + orders, permutations)
+  }
+
+  found.append(with_words)
+  found.append(orders)
+  found.append(permutations)
+  found
+}
+
+fn ArrayTally.word_findings(self, array: Size, words: [Size]) -> List<Finding> {
+  proved require @is_ready(array)
+  claim @are_sound(result), every word in words { @has_standing(result, array, word) }
+
+  var found = List<Finding>()
+  for at, word in words {
+    invariant @are_sound(found), every done in words[..at] { @has_standing(found, array, done) }
+
+    more = @standing_findings(array, word)
+    proof rules.among_either(found, more)
+    found.append(more)
   }
 
   found
@@ -366,32 +452,66 @@ pub fn ArrayTally.findings(self, words: [Size], min_support: MinSupport) -> List
 
 const comparisons: List<Comparison> = [:below, :at_most, :above, :at_least, :equal]
 
-fn ArrayTally.relations(self, array: Size, words: [Size]) -> List<Finding> {
+fn ArrayTally.standing_findings(self, array: Size, word: Size) -> List<Finding> {
+  require word < @word_count
+  proved require @is_ready(array)
+  claim @are_sound(result), @has_standing(result, array, word)
+
+  (standing, support) = (@items[array].standings[word], @items[array].spread.calls)
+  proof {
+    unfold @items[array].are_of(array, @history)
+    standing_tells(standing, @items[array].spread, array, word, @history)
+  }
+
+  var found = comparisons
+    .filter(comparison => standing.outcomes.always(comparison))
+    .map(comparison => Finding { fact: :relate(:items(array), comparison, word), support })
+  prove @are_sound(found)
+  prove every comparison in comparisons {
+    if standing.outcomes.always(comparison) {
+      rules.is_among(:relate(:items(array), comparison, word), found)
+    }
+  }
+
+  if standing.is_contained {
+    found.push(Finding { fact: :contains(array, word), support: @calls })
+  }
+
+  found
+}
+
+fn ArrayTally.order_findings(self, array: Size) -> List<Finding> {
+  proved require @is_ready(array)
+  claim @are_sound(result)
+  claim every order: Order {
+    if rules.always_held(:sorted(array, order), @history) {
+      rules.is_among(:sorted(array, order), result)
+    }
+  }
+
+  items = @items[array]
+  prove every order: Order { items.tells_order(array, order, @history) } by {
+    neighbors_tell(items, array, order, @history)
+  }
+
+  Order.all
+    .filter(order => items.neighbors.always(order.comparison))
+    .map(order => Finding { fact: :sorted(array, order), support: items.calls_with_different_ends })
+}
+
+fn ArrayTally.permutation_findings(self, array: Size) -> List<Finding> {
+  proved require @is_ready(array)
+  claim @are_sound(result), @has_permutations(result, array, array)
+
   var found = List<Finding>()
-  (subject, items) = (Subject.items(array), @items[array])
-  for word in words {
-    standing = items.standings[word]
-    for comparison in comparisons {
-      if standing.outcomes.always(comparison) {
-        found.push(Finding {
-          fact: :relate(subject, comparison, word),
-          support: items.spread.calls,
-        })
-      }
-    }
-
-    if standing.is_contained {
-      found.push(Finding { fact: :contains(array, word), support: @calls })
-    }
-  }
-
-  for order in Order.all {
-    if items.neighbors.always(order.comparison) {
-      found.push(Finding { fact: :sorted(array, order), support: items.calls_with_different_ends })
-    }
-  }
-
   for other in 0..array {
+    invariant @are_sound(found), @has_permutations(found, array, other)
+
+    proof {
+      unfold are_permutations_of(@permutations, @groups.leading(), @history)
+      rearranged_tells(@history, array, other)
+    }
+
     if @permutations.get((array, other)) is some(support) {
       found.push(Finding { fact: :permutation(array, other), support })
     }

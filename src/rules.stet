@@ -149,6 +149,37 @@ pub spec fn is_pair_candidate(fact: Fact, word: Size, other: Size) -> Bool {
   }
 }
 
+// The facts that are looked for about an array by itself, with the arrays before it, and with any
+// word. Which words those are is said separately.
+pub spec fn is_array_candidate(fact: Fact, array: Size, history: [Call]) -> Bool {
+  if not is_first_equal(:array, array, array, history) {
+    return fact is :same_items(own, first)
+      and own == array
+      and is_first_equal(:array, first, array, history)
+  }
+
+  describes_alone(fact, :items(array), history)
+    or (varies(series(:array, array, history)) and relates_array(fact, array, history))
+}
+
+pub spec fn relates_array(fact: Fact, array: Size, history: [Call]) -> Bool {
+  match fact {
+    :relate(:items(own), comparison, _) => own == array and comparison is not :not_equal
+    :contains(own, _) | :sorted(own, _) => own == array
+    :permutation(own, other) =>
+      own == array and other < array and is_first_equal(:array, other, other, history)
+    else => false
+  }
+}
+
+// The word that a fact compares an array with.
+pub spec fn compared_word(fact: Fact) -> Size? {
+  match fact {
+    :relate(:items(_), _, word) | :contains(_, word) => word
+    else => none
+  }
+}
+
 // Whether a fact met no counterexample, and was seen often enough.
 pub spec fn has_survived(fact: Fact, history: [Call], min_support: Int) -> Bool {
   always_held(fact, history)

@@ -59,8 +59,10 @@ pub fn Spread.varies(self) -> Bool {
   @low < @high
 }
 
-pub proof fn low_tells_the_sign(spread: Spread) {
+// What the public fields say.
+pub proof fn fields_tell(spread: Spread) {
   require spread.is_exact()
+  claim spread.calls == spread.seen.count(values => values.size > 0)
   claim (spread.low > 0) == every values in spread.seen, value in values { value > 0 }
 }
 

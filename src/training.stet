@@ -87,8 +87,8 @@ fn summarize(
 ) -> Summary {
   claim every finding in result.findings { finding.support >= min_support }
 
-  held = tally.words.findings(layout, confirmed)
-    + tally.arrays.findings(tally.words.varying_leaders(), min_support)
+  held =
+    tally.words.findings(layout, confirmed) + tally.arrays.findings(tally.words.varying_leaders())
   findings = bounds.strongest(held.filter(finding => finding.support >= min_support))
   Summary { layout, calls: tally.words.calls, findings }
 }

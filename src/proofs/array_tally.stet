@@ -370,3 +370,128 @@ proof fn permutations_inherit(
     rearrangements_carry_over(history, split.parent, split.parent, other)
   }
 }
+
+spec fn ArrayTally.is_ready(self, array: Size) -> Bool {
+  @covers(@groups.leading()) and array < @items.size and @groups.leading()[array]
+}
+
+spec fn ArrayTally.has_standing(self, findings: [Finding], array: Size, word: Size) -> Bool {
+  every fact: Fact {
+    if rules.relates_array(fact, array, @history)
+        and rules.compared_word(fact) == word
+        and rules.always_held(fact, @history) {
+      rules.is_among(fact, findings)
+    }
+  }
+}
+
+spec fn ArrayTally.has_permutations(self, findings: [Finding], array: Size, done: Int) -> Bool {
+  every other: Size {
+    if other < done
+        and @groups.leading().get(other) == true
+        and rules.always_held(:permutation(array, other), @history) {
+      rules.is_among(:permutation(array, other), findings)
+    }
+  }
+}
+
+spec fn Items.tells_order(self, array: Size, order: Order, history: [Call]) -> Bool {
+  has_held = rules.always_held(:sorted(array, order), history)
+  has_held == @neighbors.always(order.comparison)
+    and (not has_held
+      or rules.support_of(:sorted(array, order), history) == @calls_with_different_ends)
+}
+
+proof fn survivors_stay(
+  tally: ArrayTally,
+  first: [Finding],
+  second: [Finding],
+  array: Size,
+  words: [Size],
+) {
+  require tally.has_survivors(first, array, words) or tally.has_survivors(second, array, words)
+  claim tally.has_survivors(first + second, array, words)
+
+  rules.among_either(first, second)
+}
+
+proof fn counts_filled(own: Spread, array: Size, fact: Fact, history: [Call]) {
+  require own.is_exact(), own.seen == series(:array, array, history)
+  require every call in history { fact.is_tested_by(call) == (call.array(array).size > 0) }
+  claim rules.support_of(fact, history) == own.calls
+
+  spread.fields_tell(own)
+  unfold series(:array, array, history)
+  count_same(history, call => fact.is_tested_by(call), call => call.array(array).size > 0)
+}
+
+proof fn standing_tells(standing: Standing, own: Spread, array: Size, word: Size, history: [Call]) {
+  require standing.is_of(array, word, history),
+    own.is_exact(),
+    own.seen == series(:array, array, history)
+  claim rules.always_held(:contains(array, word), history) == standing.is_contained
+  claim rules.support_of(:contains(array, word), history) == history.size
+  claim every comparison: Comparison {
+    if comparison is not :not_equal {
+      rules.always_held(:relate(:items(array), comparison, word), history)
+          == standing.outcomes.always(comparison)
+        and rules.support_of(:relate(:items(array), comparison, word), history) == own.calls
+    }
+  } by {
+    counts_filled(own, array, :relate(:items(array), comparison, word), history)
+    cases comparison
+  }
+
+  unfold standing.is_of(array, word, history)
+}
+
+proof fn neighbors_tell(items: Items, array: Size, order: Order, history: [Call]) {
+  require items.are_of(array, history)
+  claim items.tells_order(array, order, history)
+
+  fact = Fact.sorted(array, order)
+  unfold items.are_of(array, history)
+  array_series(array, history)
+  prove every call in history {
+    fact.is_true_of(call)
+      == Outcomes {
+        less: has_neighbors(call.array(array), :below),
+        equal: has_neighbors(call.array(array), :equal),
+        greater: has_neighbors(call.array(array), :above),
+      }.always(order.comparison)
+  } by {
+    cases order
+  }
+
+  prove rules.always_held(fact, history) == items.neighbors.always(order.comparison) by {
+    cases order
+  }
+
+  if rules.always_held(fact, history) {
+    prove every call in history {
+      fact.is_tested_by(call) == (call.array(array).first() != call.array(array).last())
+    } by {
+      facts.ends_tell(call.array(array), order)
+    }
+
+    count_same(
+      history,
+      call => fact.is_tested_by(call),
+      call => call.array(array).first() != call.array(array).last(),
+    )
+    unfold series(:array, array, history)
+  }
+}
+
+proof fn rearranged_tells(history: [Call], array: Size, other: Size) {
+  spec fact = Fact.permutation(array, other)
+  claim rearranged_in(history, array, other)
+    == if rules.always_held(fact, history) { rules.support_of(fact, history) } else { none }
+
+  count_same(
+    history,
+    call => fact.is_tested_by(call),
+    call => call.array(array) != call.array(other),
+  )
+  unfold rearranged_in(history, array, other)
+}

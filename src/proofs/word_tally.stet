@@ -179,7 +179,7 @@ proof fn twins_are_exact(own: Spread, word: Int, history: [Call]) {
   require own.is_exact(), own.seen == series(:word, word, history)
   claim Pair.of_equals(history.size > 0, own.low).verdict() == verdict_in(history, word, word)
 
-  spread.low_tells_the_sign(own)
+  spread.fields_tell(own)
   word_series(word, history)
   prove every at in 0..history.size {
     own.seen[at].size == 1 and own.seen[at][0] == column(history, word)[at]
