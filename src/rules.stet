@@ -9,6 +9,14 @@ import ./sieve { Finding }
 // A claim can range over all of these.
 pub spec data History { calls: [Call] }
 
+// The machine reports a function's words in batches, and its arrays one call at a time, so there
+// are two lists of its calls.
+pub spec data Calls { words: [Call] = [], arrays: [Call] = [] }
+
+pub spec fn Calls.joined(self, more: Calls) -> Calls {
+  Calls { words: @words + more.words, arrays: @arrays + more.arrays }
+}
+
 pub spec fn always_held(fact: Fact, history: [Call]) -> Bool {
   every call in history { fact.is_true_of(call) }
 }
