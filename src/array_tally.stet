@@ -39,7 +39,7 @@ pub type ArrayTally {
   pub readonly history: ProofOnly<List<Call>> = proof_only([]),
 }
 
-pub spec fn ArrayTally.array_count(self) -> Int { @items.size }
+pub fn ArrayTally.array_count(self) -> Size { @items.size }
 
 // Whether each part says the truth about the calls in `history`.
 pub spec fn ArrayTally.is_exact(self) -> Bool {

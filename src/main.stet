@@ -70,6 +70,8 @@ fn load(file: cli.File) -> Program {
 }
 
 fn infer(program: Program, limits: Limits, min_support: MinSupport) -> Bool {
+  claim before report.training(shown) { training.keep_the_rules(shown.summaries, min_support) }
+
   learned = training.train(program, program.tests, limits, min_support, cores.count())
   io.write_stdout(report.training(learned))
   learned.failures.is_empty()
@@ -77,6 +79,10 @@ fn infer(program: Program, limits: Limits, min_support: MinSupport) -> Bool {
 
 // A test that's named is left out of training even if it passes, or it could break nothing.
 fn explain(program: Program, named: Text?, limits: Limits, min_support: MinSupport) -> Bool {
+  claim before breaches.explain(_, _, _, summaries) {
+    training.keep_the_rules(summaries, min_support)
+  }
+
   if named is some(name) { _ = find_test(program, name) }
   others = program.tests.filter(test => test.signature.name != named)
   learned = training.train(program, others, limits, min_support, cores.count())

@@ -17,6 +17,10 @@ pub spec fn Calls.joined(self, more: Calls) -> Calls {
   Calls { words: @words + more.words, arrays: @arrays + more.arrays }
 }
 
+pub spec fn Calls.behind(self, fact: Fact) -> [Call] {
+  if fact.is_about_words() { @words } else { @arrays }
+}
+
 pub spec fn always_held(fact: Fact, history: [Call]) -> Bool {
   every call in history { fact.is_true_of(call) }
 }
@@ -193,6 +197,23 @@ pub spec fn has_survived(fact: Fact, history: [Call], min_support: Int) -> Bool 
   always_held(fact, history)
     and support_of(fact, history) >= min_support
     and has_enough_numbers(fact, history, min_support)
+}
+
+// Rule 5: whether the fact is a candidate that there's no reason to drop or to withhold.
+pub spec fn is_due(fact: Fact, layout: Layout, calls: Calls, min_support: Int) -> Bool {
+  if any word in 0..layout.word_count(:exit) {
+    is_word_candidate(fact, word, layout, calls.words)
+  } {
+    return has_survived(fact, calls.words, min_support)
+  }
+
+  if compared_word(fact) is some(word)
+      and not (word < layout.word_count(:exit) and is_varying_leader(:word, word, calls.words)) {
+    return false
+  }
+
+  has_survived(fact, calls.arrays, min_support)
+    and any array in 0..layout.array_count(:exit) { is_array_candidate(fact, array, calls.arrays) }
 }
 
 pub spec fn is_among(fact: Fact, findings: [Finding]) -> Bool {

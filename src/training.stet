@@ -7,9 +7,16 @@ import ./learner { Learner, Tally }
 import ./machine { Fault, Limits }
 import ./observation { Layout, Observation, Point }
 import ./program { Program, Routine }
+import ./rules { Calls }
 import ./sieve { Finding, MinSupport, Sieve }
 
-pub data Summary { layout: Layout, calls: Int, findings: List<Finding> }
+pub data Summary {
+  layout: Layout,
+  calls: Int,
+  findings: List<Finding>,
+  history: ProofOnly<Calls> = proof_only(Calls {}),  // the calls that were tallied
+}
+
 pub data FailedTest { name: Text, fault: Fault }
 
 // There's a summary for each of the program's functions, in order.
@@ -17,6 +24,29 @@ pub data Training { summaries: List<Summary>, failures: List<FailedTest> }
 
 pub fn Summary.findings_at(self, point: Point) -> List<Finding> {
   @findings.filter(finding => finding.fact.point(@layout) == point)
+}
+
+// Rules 1 to 3. Each fact held in every call, in whole numbers. Its support is the real count, and
+// is enough.
+pub spec fn Summary.is_sound(self, min_support: Int) -> Bool {
+  @calls == @history.words.size and every finding in @findings {
+    rules.is_sound(finding, @history.behind(finding.fact), min_support)
+      and finding.support >= min_support
+  }
+}
+
+// Rules 4 and 5. No bound is beside a stronger one, and a candidate that survived is only left out
+// for a stronger bound that's there.
+pub spec fn Summary.is_complete(self, min_support: Int) -> Bool {
+  bounds.has_no_rivals(@findings) and every fact: Fact {
+    if rules.is_due(fact, @layout, @history, min_support) { bounds.is_covered(fact, @findings) }
+  }
+}
+
+pub spec fn keep_the_rules(summaries: [Summary], min_support: Int) -> Bool {
+  every summary in summaries {
+    summary.is_sound(min_support) and summary.is_complete(min_support)
+  }
 }
 
 // Runs up to `workers` tests at once, which makes no difference to the result.
@@ -27,8 +57,12 @@ pub fn train(
   min_support: MinSupport,
   workers: Workers = 1,
 ) -> Training {
-  claim every summary in result.summaries, finding in summary.findings {
-    finding.support >= min_support
+  claim keep_the_rules(result.summaries, min_support)
+  claim any learn_all returned (learned, _) {
+    result.summaries.size == program.functions.size
+      and every function, summary in result.summaries {
+        learned.calls().get(function) == summary.history
+      }
   }
 
   (learned, faults) = learn_all(program, tests, limits, min_support, workers)
@@ -47,7 +81,7 @@ pub fn train(
   confirmed = confirm(undecided, program, passing, limits, min_support)
   summaries = List.filled_by(program.functions.size, function => {
     layout = Layout(program.functions[function].signature)
-    some(tally) = learned.tally(function) else return Summary { layout, calls: 0, findings: [] }
+    some(tally) = learned.tally(function) else return never_called(layout)
     summarize(tally, layout, confirmed[function], min_support)
   })
 
@@ -85,12 +119,51 @@ fn summarize(
   confirmed: [Fact],
   min_support: MinSupport,
 ) -> Summary {
-  claim every finding in result.findings { finding.support >= min_support }
+  require tally.words.min_support == min_support, tally.arrays.min_support == min_support
+  require tally.words.word_count() == layout.word_count(:exit),
+    tally.arrays.array_count() == layout.array_count(:exit)
+  claim result.is_sound(min_support),
+    result.is_complete(min_support),
+    result.history == tally.calls()
 
-  held =
-    tally.words.findings(layout, confirmed) + tally.arrays.findings(tally.words.varying_leaders())
-  findings = bounds.strongest(held.filter(finding => finding.support >= min_support))
-  Summary { layout, calls: tally.words.calls, findings }
+  proof unfold tally.is_exact()
+  leaders = tally.words.varying_leaders()
+  (of_words, of_arrays) = (tally.words.findings(layout, confirmed), tally.arrays.findings(leaders))
+  spec (words_found, arrays_found) = (of_words, of_arrays)
+  supported = (of_words + of_arrays).filter(finding => finding.support >= min_support)
+  prove every fact: Fact {
+    if rules.is_due(fact, layout, tally.calls(), min_support) { rules.is_among(fact, supported) }
+  } by {
+    if rules.is_among(fact, words_found)
+        and rules.has_survived(fact, tally.words.history, min_support) {
+      prove any finding in words_found { finding.fact == fact and finding.support >= min_support }
+    } else {
+      prove every word in 0..tally.words.word_count() {
+        not rules.is_word_candidate(fact, word, layout, tally.words.history)
+      } by {
+        unfold tally.words.has_survivors(words_found, word, layout)
+      }
+
+      prove any finding in arrays_found { finding.fact == fact and finding.support >= min_support }
+    }
+  }
+
+  Summary {
+    layout,
+    calls: tally.words.calls,
+    findings: bounds.strongest(supported),
+    history: proof_only(tally.calls()),
+  }
+}
+
+fn never_called(take layout: Layout) -> Summary {
+  claim every min_support: MinSupport {
+    result.is_sound(min_support) and result.is_complete(min_support)
+  }
+
+  claim result.history == Calls {}
+
+  Summary { layout, calls: 0, findings: [] }
 }
 
 // Returns those of each function's equations that have enough different cases. If there are any to

@@ -30,7 +30,7 @@ pub type WordTally {
   pub readonly history: ProofOnly<List<Call>> = proof_only([]),
 }
 
-pub spec fn WordTally.word_count(self) -> Int { @spreads.size }
+pub fn WordTally.word_count(self) -> Size { @spreads.size }
 
 // Whether each part says the truth about the calls in `history`.
 pub spec fn WordTally.is_exact(self) -> Bool {
@@ -371,7 +371,9 @@ pub fn WordTally.undecided(self) -> List<Fact> {
 // `confirmed` has those of the undecided facts that turned out to have enough cases.
 pub fn WordTally.findings(self, layout: Layout, confirmed: [Fact]) -> List<Finding> {
   proved require @is_exact()
-  claim @are_sound(result), every word in 0..@word_count() { @has_survivors(result, word, layout) }
+  claim @calls == @history.size,
+    @are_sound(result),
+    every word in 0..@word_count() { @has_survivors(result, word, layout) }
 
   var found = List<Finding>()
   (equations, leaders) = (@equations(), @varying_leaders())
