@@ -20,7 +20,7 @@ pub type Agenda {
   memory: WordCount,
   lent: Int = 0,  // the memory of the jobs that are running
   waiting: Deque<Turn>,
-  idle: List<Learner>,
+  idle: Deque<Learner>,  // They take turns, so that even a run on one thread has some to merge.
   faults: List<Fault?>,
 }
   claim @lent <= @memory
@@ -35,12 +35,9 @@ pub fn Agenda.new(test_count: Size, memory: WordCount, workers: Workers, blank: 
     waiting.push_back(Turn { test, memory: max(memory / at_once, 1) })
   }
 
-  Agenda {
-    memory,
-    waiting,
-    idle: List.filled(at_once, copy blank),
-    faults: List.filled(test_count, none),
-  }
+  var idle = Deque<Learner>()
+  for _ in 0..at_once { idle.push_back(copy blank) }
+  Agenda { memory, waiting, idle, faults: List.filled(test_count, none) }
 }
 
 // Returns none if no test is left, or the next has to wait for others to finish.
@@ -48,7 +45,7 @@ pub fn Agenda.next(edit self) -> Job? {
   claim @lent == old @lent + (result?.turn.memory else 0), @memory == old @memory
 
   if (try @waiting.first()).memory > @memory - @lent { return none }
-  learner = try @idle.pop()
+  learner = try @idle.pop_front()
   turn = @waiting.pop_front() else panic("it has just been looked at")
   @lent += turn.memory
   Job { turn, learner }
@@ -64,11 +61,11 @@ pub fn Agenda.finish(edit self, take job: Job) {
     @faults[job.turn.test] = job.fault
   }
 
-  @idle.push(job.learner)
+  @idle.push_back(job.learner)
 }
 
 // The learners, and how each test ended.
-pub fn Agenda.results(take self) -> (List<Learner>, List<Fault?>) {
+pub fn Agenda.results(take self) -> (Deque<Learner>, List<Fault?>) {
   require @waiting.is_empty() and @lent == 0
 
   (take @idle, take @faults)

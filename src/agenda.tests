@@ -31,7 +31,7 @@ test "running tests share the memory limit, and each ends as it would alone" (
 
   (learners, faults) = agenda.results()
   expect faults == program.tests.map(test => machine.run(program, test, limits, _ => {}))
-  expect learners.sum(learner => learner.tally(0)?.words.calls else 0)
+  expect learners.map(learner => learner.tally(0)?.words.calls else 0).sum()
     == faults.count(fault => fault is none)
 }
 
@@ -39,4 +39,16 @@ test "every worker gets a test at the start" {
   var agenda = Agenda(9, 100, 4, Learner(program_of([]), 1))
   for test in 0..4 { expect agenda.next()?.turn == Turn { test, memory: 25 } }
   expect agenda.next() is none
+}
+
+test "learners take turns, even if each job ends before the next starts" {
+  program = program_of([1, 1, 1])
+  var agenda = Agenda(3, 9000, 3, Learner(program, 1))
+  while agenda.next() is some(next) {
+    var job = copy next
+    job.run(program, program.tests, Limits {})
+    agenda.finish(job)
+  }
+
+  expect agenda.results().0.all(learner => learner.tally(0)?.words.calls == 1)
 }

@@ -193,6 +193,13 @@ test "they agree on which equations are printed" {
   check_program(assembler.assemble(source.replace(";", "\n")), each(1, 5, 6, 7))
 }
 
+// Three numbers by three make nine cases, of which it takes three to fit the equation.
+test "they agree on an equation that has just enough cases, or one too few" {
+  source = "func f(a, b) -> r;r = a + b;return r;end;"
+    + "test t;i = 0;again:;a = i % 3;b = i / 3;f(a, b);i = i + 1;if i < 9 goto again;end"
+  check_program(assembler.assemble(source.replace(";", "\n")), each(6, 7))
+}
+
 test "they agree on arrays that are equal, rearranged or passed twice" {
   arguments = each("xs, ys, zs", "xs, xs, ys", "zs, ys, xs", "ys, zs, ys")
   own = each("a", "b", "c")

@@ -108,8 +108,8 @@ fn learn_all(
   )
 
   var learned = Learner(program, min_support)
-  (learners, faults) = done.results()
-  for part in take learners { learned.merge(part) }
+  var (learners, faults) = done.results()
+  while learners.pop_front() is some(part) { learned.merge(part) }
   (learned, faults)
 }
 
