@@ -21,11 +21,6 @@ pub proof fn difference_divides(first: Int, second: Int, modulus: Int) {
   claim divides(modulus, first - second) == (residue(first, modulus) == residue(second, modulus))
 }
 
-pub proof fn residue_is_floor_mod(value: Int, modulus: Int) {
-  require modulus > 0
-  claim residue(value, modulus) == value.floor_mod(modulus)
-}
-
 pub proof fn divides_itself(value: Int) {
   require value >= 0
   claim divides(value, value),
@@ -53,7 +48,7 @@ pub proof fn alike_modulo_divisor(first: Int, second: Int, step: Int, divisor: I
   }
 }
 
-pub proof fn euclid(a: Int, b: Int, divisor: Int) {
+proof fn euclid(a: Int, b: Int, divisor: Int) {
   require a >= 0, b > 0, divisor >= 0
   claim if divides(divisor, b) { divides(divisor, a) == divides(divisor, a % b) }
 }
