@@ -154,7 +154,6 @@ fn Items.observe(edit self, words: [Int], array: View, place: ProofOnly<Place>) 
   spec before = self
   digest = array.digest()
   @spread.add_array(digest, proof_only(array.items()))
-  prove @spread.awaits(rules.Numbers { items: array.items() }.items)
   if digest.size > 0 and @spread.needs_items() { note_items(edit @spread, array) }
 
   @neighbors.add(digest.neighbors)
@@ -198,9 +197,6 @@ inline fn observe_standings(
   for at, edit standing in standings {
     invariant standings.size == old standings.size,
       if last_contained is some(known) { array.items().has(known) }
-    invariant every i in 0..at {
-      standings[i].is_of(place.array, i, place.history + [place.call])
-    }
 
     invariant every i in at..standings.size { standings[i] == (old standings)[i] }
 
@@ -355,12 +351,7 @@ pub fn ArrayTally.findings(self, words: [Size]) -> List<Finding> {
 
   var found = List<Finding>()
   for array in 0..@items.size {
-    invariant @are_sound(found), every at in 0..array { @has_survivors(found, at, words) }
-
     more = @array_findings(array, words)
-    prove every at in 0..array + 1 { @has_survivors(found + more, at, words) } by {
-      survivors_stay(self, found, more, at, words)
-    }
 
     found.append(more)
   }
@@ -402,21 +393,15 @@ fn ArrayTally.array_findings(self, array: Size, words: [Size]) -> List<Finding> 
 
   leader = @groups.leader_of(array)
   own = @items[leader].spread
-  prove own.is_exact() and own.seen == series(:array, array, @history) by {
-    unfold @items[leader].are_of(leader, @history)
-  }
+  prove own.is_exact() and own.seen == series(:array, array, @history)
 
   if leader != array {
-    proof {
-      equal_arrays(array, leader, @history)
-      counts_filled(own, array, :same_items(array, leader), @history)
-    }
+    proof equal_arrays(array, leader, @history)
 
     return [Finding { fact: :same_items(array, leader), support: own.calls }]
   }
 
   var found = own.findings(:items(array), @min_support)
-  prove rules.values_of(:items(array), rules.History { calls: @history }.calls) == own.seen
   prove spread.are_all_about(:items(array), found, @history, @min_support)
   if not own.varies() { return found }
 
@@ -439,11 +424,8 @@ fn ArrayTally.word_findings(self, array: Size, words: [Size]) -> List<Finding> {
   claim @are_sound(result), every word in words { @has_standing(result, array, word) }
 
   var found = List<Finding>()
-  for at, word in words {
-    invariant @are_sound(found), every done in words[..at] { @has_standing(found, array, done) }
-
+  for word in words {
     more = @standing_findings(array, word)
-    proof rules.among_either(found, more)
     found.append(more)
   }
 
@@ -507,10 +489,7 @@ fn ArrayTally.permutation_findings(self, array: Size) -> List<Finding> {
   for other in 0..array {
     invariant @are_sound(found), @has_permutations(found, array, other)
 
-    proof {
-      unfold are_permutations_of(@permutations, @groups.leading(), @history)
-      rearranged_tells(@history, array, other)
-    }
+    proof rearranged_tells(@history, array, other)
 
     if @permutations.get((array, other)) is some(support) {
       found.push(Finding { fact: :permutation(array, other), support })

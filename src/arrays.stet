@@ -93,8 +93,6 @@ fn copy_all(
   claim are_all_copied(versions), are_versions_of(versions, entries, [], items)
 
   for at in reverse 0..versions.size {
-    invariant versions.size == old versions.size,
-      every i in 0..at { identical(versions[i], (old versions)[i]) }
     invariant every i in at..versions.size {
       versions[i].items is not none and versions[i].is_of(entries[i], [], items)
     }
@@ -109,12 +107,7 @@ fn undone(items: [Int], writes: [Write]) -> List<Int> {
   claim result == undo(items, writes)
 
   var earlier = copy items
-  for at, write in reverse writes {
-    invariant undo(earlier, writes[..at]) == undo(items, writes)
-
-    prove writes[..at + 1][..at] == writes[..at]
-    earlier[write.at] = write.before
-  }
+  for write in reverse writes { earlier[write.at] = write.before }
 
   earlier
 }
@@ -331,9 +324,7 @@ pub fn View.copy_items(self) -> List<Int> {
 fn are_rearranged(take first: List<Int>, take second: List<Int>) -> Bool {
   claim result == is_permutation(first, second)
 
-  spec (unsorted, others) = (first, second)
   first.sort_by_int(item => item)
   second.sort_by_int(item => item)
-  proof if is_permutation(unsorted, others) { permutation_sorted(first, second, (a, b) => a < b) }
   first == second
 }

@@ -36,7 +36,6 @@ pub inline fn Batch.values(self, word: Size) -> [Int] {
   require word < @width
   claim result == column(@history(), word)
 
-  proof unfold @history()
   @column(word)
 }
 

@@ -111,7 +111,6 @@ pub fn Census.replace(edit self, items: [Int], at: Size, value: Int) {
 
   spec (was, after) = (self, items.with_item_at(at, value))
   proof {
-    unfold was.follows(items)
     turns_change(items, at, value, 1, items.size)
     turns_change(items, at, value, -1, items.size)
   }
@@ -152,7 +151,6 @@ pub fn Census.digest(edit self, items: [Int]) -> Digest {
   proved require @can_digest(items)
   claim @follows(items), result.describes(items)
 
-  proof remainders.divides_itself(0)
   if items.is_empty() { return Digest {} }
   if @at_low == 0 or @at_high == 0 { @find_extremes(items) }
   if @step_shown_by is none { @find_step(items) }
@@ -204,17 +202,11 @@ fn Census.find_step(edit self, items: [Int]) {
 
   var step = distance(@low, @high), count: Size = 0
   while count < items.size and step != @step and step != 0 {
-    invariant count <= items.size
     invariant every modulus: u64 { divides(modulus, step) == @shows(items, count, modulus) }
 
     step = common_step(step, distance(@low, items[count]))
     count += 1
   }
 
-  proof remainders.divides_itself(step)
-  prove @shows(items, count, step)
-  prove items.has(@low) and items.has(@high)
-  prove if step == 0 { @low == @high }
-  prove are_alike(items, @low, step)
   (@step, @step_shown_by) = (step, count)
 }

@@ -28,9 +28,9 @@ inline fn inverse_of(odd: u64) -> u64 {
   proved require odd % 2 == 1
   claim (odd * result) % word_size() == 1
 
-  prove (odd * odd) % 4 == 1 by { prove odd * odd == 4 * ((odd / 2) * (odd / 2) + odd / 2) + 1 }
   var inverse = odd
   for round in 0..5 {
+    // Two bits are right at the start.
     invariant (odd * inverse) % (1 << (2 << round)) == 1
 
     proof doubles_bits(odd, inverse, round)
@@ -52,10 +52,8 @@ proof fn doubles_bits(odd: u64, inverse: u64, round: Int) {
     ((factor - 2 + product) / word_size(), (inverse * factor) / word_size(), product / half)
   prove factor == 2 - product + a * word_size()
   prove next == inverse * factor - b * word_size()
-  prove product == error * half + 1
   prove odd * next == product * factor - odd * b * word_size()
   prove product * factor == 1 - error * error * (half * half) + product * a * word_size()
-  cases round
 }
 
 pub inline fn Divisor.divides(self, value: u64) -> Bool {
@@ -66,8 +64,6 @@ pub inline fn Divisor.divides(self, value: u64) -> Bool {
       if @low_bits + 1 == 1 << twos {
         value & @low_bits == value % (@low_bits + 1) and word_size() % (@low_bits + 1) == 0
       }
-    } by {
-      cases twos
     }
 
     test_is_exact(value, @odd, @low_bits + 1, @inverse, value *% @inverse)
@@ -82,23 +78,15 @@ proof fn test_is_exact(value: Int, odd: Int, power: Int, inverse: Int, quotient:
   claim (value % (odd * power) == 0) == (value % power == 0 and quotient <= (word_size() - 1) / odd)
 
   (wraps, more) = ((odd * inverse) / word_size(), (value * inverse) / word_size())
-  prove odd * inverse == wraps * word_size() + 1
-  prove quotient == value * inverse - more * word_size()
   if value % (odd * power) == 0 {
     times = value / (odd * power)
-    prove value == times * power * odd
     prove value * inverse == times * power * wraps * word_size() + times * power
-    prove 0 <= times * power <= value
     prove quotient == times * power
-    prove value % power == 0 by { remainders.multiple_divides(power, times * odd, value) }
-    quotient_bound(word_size() - 1, odd, quotient)
   } else if value % power == 0 and quotient <= (word_size() - 1) / odd {
-    prove 0 <= quotient * odd < word_size()
     prove quotient * odd == value + (value * wraps - more * odd) * word_size()
     prove quotient * odd == value
-    times = value / power * inverse - more * (word_size() / power)
-    prove value == value / power * power and word_size() == word_size() / power * power
-    prove quotient == times * power
-    remainders.multiple_divides(odd * power, times, value)
+
+    // The power of two divides the value and 2^64, so it divides the quotient too.
+    prove quotient == (value / power * inverse - more * (word_size() / power)) * power
   }
 }

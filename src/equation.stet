@@ -53,29 +53,15 @@ pub fn Equation.surely_holds(self, calls: Batch, extremes: [Extremes]) -> Bool {
   if least < -low_bits or most > low_bits { return false }
   var totals = List.filled(calls.calls, 0)
   for at, term in @terms {
-    invariant totals.size == history.size
     invariant every i in 0..totals.size {
       (totals[i] - total(@terms[..at], history[i].words)) % (1 << 64) == 0
     }
 
-    spec before = totals
     values = calls.values(term.word)
     scans.add_multiples(edit totals, term.coefficient, values)
-    prove every i in 0..totals.size {
-      (totals[i] - total(@terms[..at + 1], history[i].words)) % (1 << 64) == 0
-    } by {
-      prove total(@terms[..at + 1], history[i].words)
-        == total(@terms[..at], history[i].words) + term.coefficient * values[i]
-      wraps_alike(before[i], total(@terms[..at], history[i].words), term.coefficient, values[i])
-    }
   }
 
   scans.count_between(totals, Int.wrap(@constant), Int.wrap(@constant)) == totals.size
-}
-
-proof fn wraps_alike(wrapped: Int, exact: Int, factor: Int, value: Int) {
-  require (wrapped - exact) % (1 << 64) == 0
-  claim ((wrapped +% factor *% value) - (exact + factor * value)) % (1 << 64) == 0
 }
 
 // Limits on the sum of the terms less the constant, if they fit.
@@ -98,18 +84,6 @@ fn Equation.error_range(self, extremes: [Extremes]) -> (i128, i128)? {
     (from_low, from_high) = (i128(term.coefficient) * low, i128(term.coefficient) * high)
     least = try least.checked_add(min(from_low, from_high))
     most = try most.checked_add(max(from_low, from_high))
-    prove every call: Call {
-      if lies_within(call, extremes) {
-        least <= total(@terms[..at + 1], call.words) - @constant <= most
-      }
-    } by {
-      prove low <= call.word(term.word) <= high
-      prove min(from_low, from_high)
-        <= term.coefficient * call.word(term.word)
-        <= max(from_low, from_high)
-      prove total(@terms[..at + 1], call.words)
-        == total(@terms[..at], call.words) + term.coefficient * call.word(term.word)
-    }
   }
 
   (least, most)

@@ -162,28 +162,12 @@ pub spec fn has_different_items(items: [Int]) -> Bool {
 pub proof fn ends_tell(items: [Int], order: Order) {
   require is_ordered(items, order)
   claim has_different_items(items) == (items.first() != items.last())
-
-  prove every at in 0..items.size {
-    if order is :ascending | :strictly_ascending {
-      items[0] <= items[at]
-    } else {
-      items[0] >= items[at]
-    }
-  }
-
-  prove every at in 0..items.size {
-    (items[0] != items[at]) == has_different_items(items[..at + 1])
-  }
 }
 
 // Whether a call in which the fact holds is evidence for it. An empty array is evidence for
 // nothing.
 pub fn Fact.is_supported_by(self, observation: Observation) -> Bool {
   claim if @is_true_of(observation.call()) { result == @is_tested_by(observation.call()) }
-
-  proof if self is :sorted(array, order) and @is_true_of(observation.call()) {
-    ends_tell(observation.call().array(array), order)
-  }
 
   match self {
     :compare(subject, comparison, number) =>

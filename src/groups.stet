@@ -50,19 +50,12 @@ pub inline fn Groups.split(
   for member in reverse 0..@leaders.size {
     invariant @leaders.size == old @leaders.size,
       every at in 0..member { @leaders[at] == (old @leaders)[at] }
-    invariant every at in 0..@leaders.size { @leaders[at] <= at }
-    invariant if is_keyed {
-      every at in member..@leaders.size { is_first_mate(@leaders[at], at, old @leaders, keys) }
-    }
-
-    invariant are_new_leaders(splits, @leaders, old @leaders, member)
 
     leader = @leaders[member]
     if leader == member or are_equal(leader, member) { continue }
 
     var mate = leader + 1
     while mate < member and (@leaders[mate] != leader or not are_equal(mate, member)) {
-      invariant leader < mate <= member
       invariant if is_keyed {
         every other in leader..mate { not are_mates(other, member, old @leaders, keys) }
       }

@@ -127,11 +127,8 @@ fn Learner.end_test(edit self) {
   claim @calls() == if old @may_forget { old @kept } else { (old self).calls() }
 
   has_failed = replace(edit @may_forget, false)
-  for at, function in @changed {
+  for function in @changed {
     invariant @records.size == old @records.size, not has_failed or can_restore(@records, @kept)
-    invariant every each, record in @records {
-      if record.is_changed { @changed[at..].has(each) }
-    }
 
     invariant has_failed or every each, record in @records {
       calls_in(record.tally) == calls_in((old @records)[each].tally)
@@ -157,17 +154,8 @@ pub fn Learner.merge(edit self, take other: Learner) {
   spec more_calls = other.calls()
   var others = take other.records
   for function, edit record in @records {
-    invariant @records.size == old @records.size, others.size == @records.size
     invariant every at in 0..function {
       calls_in(@records[at].tally) == calls_in((old @records)[at].tally).joined(more_calls[at])
-    }
-
-    invariant every at in function..others.size {
-      identical(@records[at], (old @records)[at]) and calls_in(others[at].tally) == more_calls[at]
-    }
-
-    invariant every at in 0..others.size {
-      @records[at].is_changed == (old @records)[at].is_changed
     }
 
     more = others[function].tally.take() else continue

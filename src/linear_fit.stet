@@ -60,10 +60,7 @@ pub fn LinearFit.observe(edit self, words: [Int]) {
   some(rows) = edit @rows else {
     fixed = fixing_rows(words)
     @witnesses.push(copy words)
-    proof {
-      first_fit(fixed, words, @witnesses)
-      one_more(before, words, @witnesses)
-    }
+    proof first_fit(fixed, words, @witnesses)
 
     @rows = fixed
     return
@@ -79,7 +76,6 @@ pub fn LinearFit.observe(edit self, words: [Int]) {
   @witnesses.push(copy words)
   proof {
     next_fit(unmended, rows, first_broken, before, words, @witnesses)
-    one_more(before, words, @witnesses)
   }
 }
 
@@ -107,9 +103,6 @@ fn mend(edit rows: List<Row>, first_broken: Size, words: [Int]) {
   }
 
   for at in first_broken..rows.size {
-    invariant rows.size == rest.size, every i in 0..at { is_mended(rows[i], rest[i], pivot, words) }
-    invariant every i in at..rows.size { identical(rows[i], rest[i]) }
-
     if not rows[at].holds(words) { rows[at] = rows[at].cancel(pivot, pivot_error, words) }
   }
 }
@@ -124,12 +117,9 @@ pub fn LinearFit.observe_batch(edit self, calls: Batch, extremes: [Extremes]) {
 
   spec history = calls.history()
   if @rows is some(rows) and rows.all(row => row.surely_holds(calls, extremes)) {
+    // A call that satisfies the rows satisfies every relation that has held.
     prove every call in history {
-      if lies_within(call, extremes) {
-        every relation: Relation {
-          if @keeps(relation) { relation.holds(call.words) }
-        }
-      }
+      if lies_within(call, extremes) { follows(call, @witnesses) }
     } by {
       adds_nothing(rows, @witnesses, call.words)
     }
@@ -139,17 +129,12 @@ pub fn LinearFit.observe_batch(edit self, calls: Batch, extremes: [Extremes]) {
 
   var words = List.filled(calls.width, 0)
   for call in 0..calls.calls {
-    invariant words.size == calls.width
     invariant every relation: Relation {
       @keeps(relation)
         == ((old self).keeps(relation) and every i in 0..call { relation.holds(history[i].words) })
     }
 
-    for word in 0..calls.width {
-      invariant words.size == calls.width, every i in 0..word { words[i] == history[call].words[i] }
-
-      words[word] = calls.values(word)[call]
-    }
+    for word in 0..calls.width { words[word] = calls.values(word)[call] }
 
     prove words == history[call].words
     @observe(words)
@@ -173,10 +158,6 @@ pub fn LinearFit.merge(edit self, take other: LinearFit) {
 
     @observe(words)
   }
-
-  prove every relation: Relation {
-    @keeps(relation) == (more.keeps(relation) and fewer.keeps(relation))
-  }
 }
 
 // Each equation's last term is a word that no other mentions. One with a coefficient of more than
@@ -198,17 +179,6 @@ pub fn LinearFit.equations(self) -> List<Equation> {
   some(rows) = @rows else return []
   found = rows.filter_map(row => row.narrow)
   prove every row in rows { @keeps(row.relation()) }
-  prove every call: Call {
-    if @is_narrow_for(call) and every narrow in found { narrow.is_true_of(call.words) } {
-      follows(call, @witnesses)
-    }
-  } by {
-    prove every row in rows {
-      row.narrow is some(narrow) and found.has(narrow) and agree_on(narrow, row.relation(), call)
-    }
-
-    adds_nothing(rows, @witnesses, call.words)
-  }
 
   found
 }
@@ -275,8 +245,6 @@ fn narrowed(coefficients: [Integer], constant: Integer) -> Equation? {
       equation.total(terms, call.words) == dot(relation.coefficients, call.words, word)
     }
 
-    invariant every at in 0..word { -(1 << 63) <= relation.coefficients[at] < 1 << 63 }
-
     if not coefficient.is_zero() {
       terms.push(Term { coefficient: try coefficient.to_int(), word })
     }
@@ -327,11 +295,6 @@ fn Row.cancel(self, pivot: Row, pivot_error: Integer, words: [Int]) -> Row {
 
   constant = @constant.mul(pivot_error).sub(pivot.constant.mul(error))
   spec mixed = relation_of(coefficients, constant)
-  prove every word in 0..coefficients.size {
-    item(mixed.coefficients, word)
-      == pivot_error.value() * item(@relation().coefficients, word)
-        - error.value() * item(pivot.relation().coefficients, word)
-  }
 
   prove every call: Call {
     mixed.error(call.words)

@@ -88,7 +88,6 @@ pub fn Pair.observe(edit self, first: Column, second: Column) {
   proved require are_side_by_side(first, second)
   claim @verdict() == (old self).verdict().joined(verdict_on(first.values, second.values))
 
-  proof unfold verdict_on(first.values, second.values)
   if not (@outcomes.less and @outcomes.greater) { @outcomes.add(compare(first, second, @outcomes)) }
   if @first_multiple is not none {
     add_support(edit @first_multiple, count_multiples(first, second))
@@ -119,7 +118,6 @@ fn compare(first: Column, second: Column, known: Outcomes) -> Outcomes {
     == (known.greater or is_ever_below(second.values, first.values))
   claim (known.equal or result.equal) == (known.equal or is_ever_equal(first.values, second.values))
 
-  proof counts_outcomes(first.values, second.values, first.values.size)
   if first.extremes.high < second.extremes.low { return Outcomes { less: true } }
   if first.extremes.low > second.extremes.high { return Outcomes { greater: true } }
 
@@ -151,7 +149,6 @@ fn are_multiples(multiples: Column, factors: Column) -> Bool {
 
   (low, factor) = (multiples.extremes.low, factors.extremes.low)
   if factor == factors.extremes.high {
-    proof multiples_are_in_step(multiples.values, low, factor)
     return low % factor == 0 and scans.are_in_step(multiples.values, low, u64(factor))
   }
 

@@ -52,10 +52,7 @@ proof fn dot_of_difference(
   require every at in 0..count { item(mixed, at) == p * item(a, at) - q * item(b, at) }
   claim dot(mixed, words, count) == p * dot(a, words, count) - q * dot(b, words, count)
 
-  if count > 0 {
-    dot_of_difference(mixed, p, a, q, b, words, count - 1)
-    prove item(mixed, count - 1) == p * item(a, count - 1) - q * item(b, count - 1)
-  }
+  if count > 0 { dot_of_difference(mixed, p, a, q, b, words, count - 1) }
 }
 
 // If one relation is p times a second less q times a third, so is its error.
@@ -73,9 +70,6 @@ pub proof fn subtracting(mixed: Relation, p: Int, a: Relation, q: Int, b: Relati
 
   dot_of_difference(mixed.coefficients, p, a.coefficients, q, b.coefficients, words, size)
   dot_with_zeros(b.coefficients, words, b.coefficients.size, size)
-  unfold mixed.error(words)
-  unfold a.error(words)
-  unfold b.error(words)
 }
 
 pub proof fn scaling(large: Relation, factor: Int, small: Relation, words: [Int]) {
@@ -109,12 +103,7 @@ proof fn dot_with_blend(factors: [Int], p: Int, a: [Int], q: Int, b: [Int], c: [
       + q * dot(factors, b, count)
       + (1 - p - q) * dot(factors, c, count)
 
-  if count > 0 {
-    dot_with_blend(factors, p, a, q, b, c, count - 1)
-    at = count - 1
-    prove item(blend(p, a, q, b, c), at)
-      == p * item(a, at) + q * item(b, at) + (1 - p - q) * item(c, at)
-  }
+  if count > 0 { dot_with_blend(factors, p, a, q, b, c, count - 1) }
 }
 
 pub proof fn blending(relation: Relation, p: Int, a: [Int], q: Int, b: [Int], c: [Int]) {
@@ -122,8 +111,4 @@ pub proof fn blending(relation: Relation, p: Int, a: [Int], q: Int, b: [Int], c:
   claim relation.error(blend(p, a, q, b, c)) == p * relation.error(a) + q * relation.error(b)
 
   dot_with_blend(relation.coefficients, p, a, q, b, c, relation.coefficients.size)
-  unfold relation.error(blend(p, a, q, b, c))
-  unfold relation.error(a)
-  unfold relation.error(b)
-  unfold relation.error(c)
 }

@@ -39,18 +39,6 @@ pub proof fn alike_modulo_divisor(first: Int, second: Int, step: Int, divisor: I
     divides(divisor, step),
     residue(first, step) == residue(second, step)
   claim residue(first, divisor) == residue(second, divisor)
-
-  difference_divides(first, second, step)
-  difference_divides(first, second, divisor)
-  if step > 0 {
-    prove first - second == (first - second) / step * step and step == step / divisor * divisor
-    multiple_divides(divisor, (first - second) / step * (step / divisor), first - second)
-  }
-}
-
-proof fn euclid(a: Int, b: Int, divisor: Int) {
-  require a >= 0, b > 0, divisor >= 0
-  claim if divides(divisor, b) { divides(divisor, a) == divides(divisor, a % b) }
 }
 
 // Two words can be further apart than an Int can say.
@@ -89,8 +77,6 @@ fn gcd(first: u64, second: u64) -> u64 {
 
     prove every divisor: u64 {
       if divides(divisor, b) { divides(divisor, a) == divides(divisor, a % b) }
-    } by {
-      euclid(a, b, divisor)
     }
 
     (a, b) = (b, a % b)

@@ -54,10 +54,6 @@ pub spec fn series(kind: Kind, position: Int, history: [Call]) -> [[Int]] {
 pub proof fn series_join(kind: Kind, position: Int, first: [Call], second: [Call]) {
   claim series(kind, position, first + second)
     == series(kind, position, first) + series(kind, position, second)
-
-  unfold series(kind, position, first + second)
-  unfold series(kind, position, first)
-  unfold series(kind, position, second)
 }
 
 pub spec fn is_first_equal(kind: Kind, first: Int, member: Int, history: [Call]) -> Bool {
@@ -229,7 +225,4 @@ pub proof fn among_either(first: [Finding], second: [Finding]) {
 pub proof fn series_are_values(position: Size, history: [Call]) {
   claim series(:word, position, history) == values_of(:word(position), history)
   claim series(:array, position, history) == values_of(:items(position), history)
-
-  unfold series(:word, position, history)
-  unfold series(:array, position, history)
 }

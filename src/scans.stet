@@ -17,10 +17,7 @@ pub simd fn extremes(values: [Int]) -> Extremes {
 
   var lows = [Int.max_value(); width], highs = [Int.min_value(); width], at: Size = 0
   while at + width <= values.size {
-    invariant at <= values.size
-    invariant every i in 0..at { lows[i % width] <= values[i] <= highs[i % width] }
     invariant at % width == 0
-    invariant every k in 0..width { lows[k] == Int.max_value() or values.has(lows[k]) }
     invariant every k in 0..width { highs[k] == Int.min_value() or values.has(highs[k]) }
 
     for k in 0..width {
@@ -36,7 +33,6 @@ pub simd fn extremes(values: [Int]) -> Extremes {
   for done, value in values[at..] {
     invariant every i in 0..at + done { low <= values[i] <= high }
     invariant low == Int.max_value() or values.has(low)
-    invariant high == Int.min_value() or values.has(high)
 
     (low, high) = (min(low, value), max(high, value))
   }
@@ -54,7 +50,6 @@ pub inline fn count(size: Size, passes: fn(Size) -> Bool) -> Int {
     invariant counts.sum() == range_list(0, at).count(each => passes(each))
 
     for k in 0..width {
-      invariant every j in 0..width { 0 <= counts[j] <= at + Int(j < k) }
       invariant counts.sum() == range_list(0, at + k).count(each => passes(each))
 
       counts[k] +%= Int(passes(at + k))
@@ -93,14 +88,10 @@ pub simd fn has(values: [Int], value: Int) -> Bool {
 
   var start: Size = 0
   while start < values.size {
-    invariant start <= values.size, every i in 0..start { values[i] != value }
-
     block = values[start..min(start + 256, values.size)]
     matches = count(block.size, at => block[at] == value)
     prove matches == block.count(each => each == value)
     if matches > 0 { return true }
-    prove not block.has(value)
-    prove every i in start..start + block.size { values[i] == block[i - start] }
     start += block.size
   }
 

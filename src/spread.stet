@@ -104,10 +104,7 @@ fn Spread.widen(edit self, low: Int, high: Int) {
     (@high, @at_high) = (high, 0)
   }
 
-  proof {
-    counts_restart(before, self)
-    moves_anchor(before, low)
-  }
+  proof counts_restart(before, self)
 }
 
 // Takes a word from each of several calls. `low` and `high` are the least and the greatest.
@@ -117,7 +114,6 @@ pub fn Spread.add_words(edit self, words: [Int], low: Int, high: Int) {
   claim @is_exact(), @seen == old @seen + singles(words), @wanted == old @wanted
 
   spec before = self
-  proof unfold before.is_exact()
   @widen(low, high)
   spec widened = self
   @count_words(words, low, high)
@@ -139,7 +135,6 @@ inline fn Spread.count_words(edit self, words: [Int], low: Int, high: Int) {
 
   proof {
     words_as_calls(words, low, high)
-    counts_singles(words, @low, @low)
     counts_singles(words, @high, @high)
     counts_singles(words, -1, 1)
   }
@@ -173,13 +168,7 @@ inline fn step_with(step: u64, words: [Int], low: Int, high: Int) -> u64 {
   }
 
   var smaller = step
-  for at, word in words {
-    invariant every modulus: u64 {
-      divides(modulus, smaller) == (divides(modulus, step) and are_alike(words[..at], low, modulus))
-    }
-
-    smaller = common_step(smaller, distance(low, word))
-  }
+  for word in words { smaller = common_step(smaller, distance(low, word)) }
 
   smaller
 }
@@ -188,7 +177,6 @@ simd fn are_powers(words: [Int]) -> Bool {
   claim result == every word in words { is_a_power(word) }
 
   powers = scans.count(words.size, at => is_power(words[at]))
-  prove powers == words.count(word => is_a_power(word))
   powers == words.size
 }
 
@@ -219,7 +207,6 @@ pub fn Spread.add_array(edit self, array: Digest, items: ProofOnly<List<Int>>) {
   @seen = proof_only(@seen + [items])
   proof {
     array_as_call(items)
-    prove @adds_counts(widened, [items])
     takes_in(before, widened, self, [items], array.low, array.high)
   }
 }
@@ -275,10 +262,7 @@ inline fn add_different(edit different: Set<Int>, numbers: [Int], limit: i128) {
     if known == numbers.size { return }
   }
 
-  for at, number in numbers {
-    invariant has_grown(different, old different, numbers),
-      every i in 0..at { different.has(numbers[i]) }
-
+  for number in numbers {
     if different.size >= limit { return }
     different.add(number)
   }
@@ -293,10 +277,6 @@ pub fn Spread.merge(edit self, other: Spread) {
   claim @is_exact(), @seen == old @seen + other.seen, @wanted == old @wanted
 
   spec before = self
-  proof {
-    unfold before.is_exact()
-    unfold other.is_exact()
-  }
 
   if other.is_empty() {
     @seen = proof_only(@seen + other.seen)
@@ -346,7 +326,6 @@ pub fn Spread.findings(self, subject: Subject, min_support: MinSupport) -> List<
       judges_rightly(self, subject, fact, history.calls, min_support)
     }
 
-    prove every finding in found { rules.is_sound(finding, history.calls, min_support) }
     prove every fact: Fact {
       if rules.describes_alone(fact, subject, history.calls)
           and rules.has_survived(fact, history.calls, min_support) {
@@ -354,7 +333,6 @@ pub fn Spread.findings(self, subject: Subject, min_support: MinSupport) -> List<
       }
     } by {
       proposes_survivors(self, subject, fact, history.calls, min_support)
-      prove proposals.has(fact) and @judges(fact, history.calls, min_support)
     }
   }
 

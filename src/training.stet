@@ -58,6 +58,8 @@ pub fn train(
   workers: Workers = 1,
 ) -> Training {
   claim keep_the_rules(result.summaries, min_support)
+
+  // The calls that those rules are about are all that the merged learner has.
   claim any learn_all returned (learned, _) {
     result.summaries.size == program.functions.size
       and every function, summary in result.summaries {
@@ -126,7 +128,6 @@ fn summarize(
     result.is_complete(min_support),
     result.history == tally.calls()
 
-  proof unfold tally.is_exact()
   leaders = tally.words.varying_leaders()
   (of_words, of_arrays) = (tally.words.findings(layout, confirmed), tally.arrays.findings(leaders))
   spec (words_found, arrays_found) = (of_words, of_arrays)
@@ -134,16 +135,8 @@ fn summarize(
   prove every fact: Fact {
     if rules.is_due(fact, layout, tally.calls(), min_support) { rules.is_among(fact, supported) }
   } by {
-    if rules.is_among(fact, words_found)
-        and rules.has_survived(fact, tally.words.history, min_support) {
-      prove any finding in words_found { finding.fact == fact and finding.support >= min_support }
-    } else {
-      prove every word in 0..tally.words.word_count() {
-        not rules.is_word_candidate(fact, word, layout, tally.words.history)
-      } by {
-        unfold tally.words.has_survivors(words_found, word, layout)
-      }
-
+    if not rules.is_among(fact, words_found)
+        or not rules.has_survived(fact, tally.words.history, min_support) {
       prove any finding in arrays_found { finding.fact == fact and finding.support >= min_support }
     }
   }

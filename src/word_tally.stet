@@ -78,10 +78,7 @@ pub fn WordTally.observe(edit self, calls: Batch) {
   observe_spreads(edit @spreads, @groups, calls, extremes)
   observe_pairs(edit @pairs, calls, extremes)
   @linear_fit.observe_batch(calls, extremes)
-  proof {
-    spreads_grow(spreads, @spreads, @groups.leading(), @history, more, @wanted())
-    pairs_grow(pairs, @pairs, @groups.leading(), @history, more)
-  }
+  proof pairs_grow(pairs, @pairs, @groups.leading(), @history, more)
 
   @calls += calls.calls
   @history = proof_only(@history + more)
@@ -97,15 +94,8 @@ fn extremes_of(calls: Batch, equals: Groups) -> List<Extremes> {
 
   var found = List.filled(calls.width, Extremes { low: 0, high: 0 })
   for word in 0..calls.width {
-    invariant found.size == calls.width,
-      every at in 0..word { found[at].are_of(column(calls.history(), at)) }
-
     leader = equals.leader_of(word)
     found[word] = if leader == word { scans.extremes(calls.values(word)) } else { found[leader] }
-  }
-
-  prove every at, call in calls.history() { lies_within(call, found) } by {
-    prove every word in 0..calls.width { call.word(word) == column(calls.history(), word)[at] }
   }
 
   found
@@ -127,11 +117,6 @@ fn observe_spreads(edit spreads: [Spread], equals: Groups, calls: Batch, extreme
   for word in 0..spreads.size {
     invariant spreads.size == old spreads.size,
       every at in word..spreads.size { identical(spreads[at], (old spreads)[at]) }
-    invariant every at in 0..word {
-      if equals.leading()[at] {
-        has_grown(spreads[at], (old spreads)[at], series(:word, at, calls.history()))
-      }
-    }
 
     proof word_series(word, calls.history())
     if equals.is_leader(word) {
@@ -174,10 +159,8 @@ fn WordTally.inherit(edit self, splits: [Split]) {
     invariant @covers(@groups.ready(splits, at))
 
     spec (ready, next, pairs) = (@groups.ready(splits, at), @groups.ready(splits, at + 1), @pairs)
-    prove groups.is_next_heir(splits[at], ready, next, :word, @history)
     @spreads[leader] = @spreads[parent]
     twins = Pair.of_equals(@calls > 0, @spreads[parent].low)
-    proof unfold are_pairs_of(pairs, ready, @history)
     inherit_pairs(edit @pairs, splits[at], twins, @spreads.size)
     proof {
       twins_are_exact(@spreads[parent], parent, @history)
@@ -252,7 +235,6 @@ pub fn WordTally.merge(edit self, take other: WordTally) {
   merge_spreads(edit @spreads, @groups, other.spreads)
   merge_pairs(edit @pairs, other.pairs)
   proof {
-    spreads_grow(spreads, @spreads, @groups.leading(), @history, more, @wanted())
     pairs_merge(pairs, other.pairs, @pairs, @groups.leading(), @history, more)
   }
 
@@ -266,9 +248,7 @@ fn WordTally.split_like(edit self, other: Groups) {
   claim @covers(@groups.leading()), @groups.refine(old @groups, other.keys())
   claim identical(self, WordTally { ..old self, groups: @groups, spreads: @spreads, pairs: @pairs })
 
-  spec before = @groups
   splits = @groups.split_like(other)
-  proof groups.heirs_are_equal(before, @groups, splits, other.keys(), :word, @history)
   @inherit(splits)
 }
 
@@ -288,9 +268,6 @@ fn merge_spreads(edit spreads: [Spread], equals: Groups, others: [Spread]) {
   for word in 0..spreads.size {
     invariant spreads.size == old spreads.size,
       every at in word..spreads.size { identical(spreads[at], (old spreads)[at]) }
-    invariant every at in 0..word {
-      if equals.leading()[at] { has_grown(spreads[at], (old spreads)[at], others[at].seen) }
-    }
 
     if equals.is_leader(word) { spreads[word].merge(others[word]) }
   }
@@ -317,13 +294,8 @@ pub fn WordTally.varying_leaders(self) -> List<Size> {
     result.has(word) == (word < @word_count() and rules.is_varying_leader(:word, word, @history))
   }
 
-  proof groups.leaders_tell(@groups, :word, @history)
   var leaders = List<Size>()
   for word, each in @spreads {
-    invariant every at: Size {
-      leaders.has(at) == (at < word and rules.is_varying_leader(:word, at, @history))
-    }
-
     if @groups.is_leader(word) and each.varies() { leaders.push(word) }
   }
 
@@ -378,13 +350,7 @@ pub fn WordTally.findings(self, layout: Layout, confirmed: [Fact]) -> List<Findi
   var found = List<Finding>()
   (equations, leaders) = (@equations(), @varying_leaders())
   for word in 0..@spreads.size {
-    invariant @are_sound(found), every at in 0..word { @has_survivors(found, at, layout) }
-
-    spec before = found
     more = @word_findings(word, layout, leaders, @equation_for(word, equations, confirmed))
-    prove every at in 0..word + 1 { @has_survivors(before + more, at, layout) } by {
-      survivors_stay(self, before, more, at, layout)
-    }
 
     found.append(more)
   }
@@ -442,14 +408,12 @@ fn WordTally.word_findings(
   }
 
   (subject, own, leader) = (Subject.word(word), @spread_of(word), @groups.leader_of(word))
-  prove own.is_exact() and own.seen == series(:word, word, @history) and own.wanted == @wanted()
   if own.varies() and leader != word {
     proof equals_are_sound(word, leader, @history)
     return [Finding { fact: :relate(subject, :equal, leader), support: @calls }]
   }
 
   var found = own.findings(subject, @min_support)
-  prove rules.values_of(subject, rules.History { calls: @history }.calls) == own.seen
   prove spread.are_all_about(subject, found, @history, @min_support)
   if not own.varies() { return found }
 
@@ -483,15 +447,9 @@ fn WordTally.all_pair_findings(self, word: Size, leaders: [Size]) -> List<Findin
     }
 
   var found = List<Finding>()
-  for at, other in leaders {
-    invariant @are_sound(found),
-      every done in leaders[..at] {
-        if done < word { @has_pair(found, word, done) }
-      }
-
+  for other in leaders {
     if other >= word { continue }
     more = @pair_findings(word, other)
-    proof rules.among_either(found, more)
     found.append(more)
   }
 

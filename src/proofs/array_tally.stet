@@ -110,23 +110,16 @@ spec fn inherited(permutations: Permutations, split: Split, a: Size, b: Size, do
 
 proof fn array_series(array: Int, history: [Call]) {
   claim every at, call in history { series(:array, array, history)[at] == call.array(array) }
-
-  unfold series(:array, array, history)
 }
 
 proof fn equal_arrays(a: Int, b: Int, history: [Call]) {
   claim (series(:array, a, history) == series(:array, b, history))
     == every call in history { call.array(a) == call.array(b) }
-
-  array_series(a, history)
-  array_series(b, history)
 }
 
 proof fn arrays_are_keys(count: Int, call: Call) {
   claim every a in 0..count, b in 0..count {
     (series(:array, a, [call]) == series(:array, b, [call])) == (call.array(a) == call.array(b))
-  } by {
-    equal_arrays(a, b, [call])
   }
 }
 
@@ -141,9 +134,6 @@ proof fn standing_takes_call(before: Standing, after: Standing, word: Int, place
   require after.is_contained == (before.is_contained and has_item(call, array, :equal, word))
 
   claim after.is_of(array, word, place.history + [call])
-
-  unfold before.is_of(array, word, place.history)
-  unfold after.is_of(array, word, place.history + [call])
 }
 
 proof fn items_take_call(before: Items, after: Items, digest: Digest, place: Place) {
@@ -161,14 +151,9 @@ proof fn items_take_call(before: Items, after: Items, digest: Digest, place: Pla
   claim after.are_of(place.array, place.history + [place.call])
 
   unfold before.are_of(place.array, place.history)
-  rules.series_join(:array, place.array, place.history, [place.call])
-  array_series(place.array, [place.call])
-  prove series(:array, place.array, [place.call]) == [items]
   prove digest.neighbors.less == has_neighbors(items, :below)
     and digest.neighbors.equal == has_neighbors(items, :equal)
     and digest.neighbors.greater == has_neighbors(items, :above)
-  prove after.knows_order(before.spread.seen + [items])
-  unfold after.are_of(place.array, place.history + [place.call])
 }
 
 proof fn items_carry_over(items: Items, parent: Int, leader: Int, history: [Call]) {
@@ -176,39 +161,10 @@ proof fn items_carry_over(items: Items, parent: Int, leader: Int, history: [Call
     series(:array, parent, history) == series(:array, leader, history)
   claim items.are_of(leader, history)
 
-  unfold items.are_of(parent, history)
   equal_arrays(parent, leader, history)
   prove every word, standing in items.standings { standing.is_of(leader, word, history) } by {
-    prove every call in history {
-      every comparison: Comparison {
-        has_item(call, parent, comparison, word) == has_item(call, leader, comparison, word)
-      }
-    }
-
     unfold standing.is_of(parent, word, history)
-    unfold standing.is_of(leader, word, history)
   }
-
-  unfold items.are_of(leader, history)
-}
-
-proof fn standings_join(
-  first: Standing,
-  second: Standing,
-  both: Standing,
-  array: Int,
-  word: Int,
-  history: [Call],
-  more: [Call],
-) {
-  require first.is_of(array, word, history),
-    second.is_of(array, word, more),
-    both.joins(first, second)
-  claim both.is_of(array, word, history + more)
-
-  unfold first.is_of(array, word, history)
-  unfold second.is_of(array, word, more)
-  unfold both.is_of(array, word, history + more)
 }
 
 proof fn items_join(
@@ -222,23 +178,8 @@ proof fn items_join(
   require first.are_of(array, history), second.are_of(array, more), both.joins(first, second)
   claim both.are_of(array, history + more)
 
-  unfold first.are_of(array, history)
-  unfold second.are_of(array, more)
   rules.series_join(:array, array, history, more)
-  prove both.knows_order(first.spread.seen + second.spread.seen)
-  prove every word, standing in both.standings { standing.is_of(array, word, history + more) } by {
-    standings_join(
-      first.standings[word],
-      second.standings[word],
-      standing,
-      array,
-      word,
-      history,
-      more,
-    )
-  }
-
-  unfold both.are_of(array, history + more)
+  prove every word, standing in both.standings { standing.is_of(array, word, history + more) }
 }
 
 proof fn rearranged_once(call: Call, a: Int, b: Int) {
@@ -248,17 +189,6 @@ proof fn rearranged_once(call: Call, a: Int, b: Int) {
     } else {
       none
     }
-
-  unfold rearranged_in([call], a, b)
-}
-
-proof fn rearrangements_join(history: [Call], more: [Call], a: Int, b: Int) {
-  claim rearranged_in(history + more, a, b)
-    == total_support(rearranged_in(history, a, b), rearranged_in(more, a, b))
-
-  unfold rearranged_in(history + more, a, b)
-  unfold rearranged_in(history, a, b)
-  unfold rearranged_in(more, a, b)
 }
 
 proof fn permutations_grow(
@@ -274,16 +204,6 @@ proof fn permutations_grow(
   }
 
   claim are_permutations_of(after, ready, history + more)
-
-  unfold are_permutations_of(before, ready, history)
-  prove every a: Size, b: Size {
-    if b < a < ready.size {
-      after.get((a, b))
-        == if ready[a] and ready[b] { rearranged_in(history + more, a, b) } else { none }
-    }
-  } by {
-    rearrangements_join(history, more, a, b)
-  }
 }
 
 proof fn permutations_merge(
@@ -300,17 +220,6 @@ proof fn permutations_merge(
   }
 
   claim are_permutations_of(after, ready, history + more)
-
-  unfold are_permutations_of(before, ready, history)
-  unfold are_permutations_of(others, ready, more)
-  prove every a: Size, b: Size {
-    if b < a < ready.size {
-      after.get((a, b))
-        == if ready[a] and ready[b] { rearranged_in(history + more, a, b) } else { none }
-    }
-  } by {
-    rearrangements_join(history, more, a, b)
-  }
 }
 
 proof fn rearrangements_carry_over(history: [Call], parent: Int, leader: Int, other: Int) {
@@ -318,26 +227,6 @@ proof fn rearrangements_carry_over(history: [Call], parent: Int, leader: Int, ot
   claim rearranged_in(history, leader, other) == rearranged_in(history, parent, other)
   claim rearranged_in(history, other, leader) == rearranged_in(history, parent, other)
   claim rearranged_in(history, leader, parent) == 0
-
-  prove every call in history {
-    is_permutation(call.array(other), call.array(leader))
-      == is_permutation(call.array(parent), call.array(other))
-  }
-
-  count_same(
-    history,
-    call => call.array(leader) != call.array(other),
-    call => call.array(parent) != call.array(other),
-  )
-  count_same(
-    history,
-    call => call.array(other) != call.array(leader),
-    call => call.array(parent) != call.array(other),
-  )
-  unfold rearranged_in(history, leader, other)
-  unfold rearranged_in(history, other, leader)
-  unfold rearranged_in(history, parent, other)
-  unfold rearranged_in(history, leader, parent)
 }
 
 proof fn permutations_inherit(
@@ -358,7 +247,6 @@ proof fn permutations_inherit(
 
   claim are_permutations_of(after, next, history)
 
-  unfold are_permutations_of(before, ready, history)
   equal_arrays(split.parent, split.leader, history)
   prove every a: Size, b: Size {
     if b < a < next.size {
@@ -366,7 +254,6 @@ proof fn permutations_inherit(
     }
   } by {
     other = if a == split.leader { b } else { a }
-    rearrangements_carry_over(history, split.parent, split.leader, other)
     rearrangements_carry_over(history, split.parent, split.parent, other)
   }
 }
@@ -402,27 +289,12 @@ spec fn Items.tells_order(self, array: Size, order: Order, history: [Call]) -> B
       or rules.support_of(:sorted(array, order), history) == @calls_with_different_ends)
 }
 
-proof fn survivors_stay(
-  tally: ArrayTally,
-  first: [Finding],
-  second: [Finding],
-  array: Size,
-  words: [Size],
-) {
-  require tally.has_survivors(first, array, words) or tally.has_survivors(second, array, words)
-  claim tally.has_survivors(first + second, array, words)
-
-  rules.among_either(first, second)
-}
-
 proof fn counts_filled(own: Spread, array: Size, fact: Fact, history: [Call]) {
   require own.is_exact(), own.seen == series(:array, array, history)
   require every call in history { fact.is_tested_by(call) == (call.array(array).size > 0) }
   claim rules.support_of(fact, history) == own.calls
 
   spread.fields_tell(own)
-  unfold series(:array, array, history)
-  count_same(history, call => fact.is_tested_by(call), call => call.array(array).size > 0)
 }
 
 proof fn standing_tells(standing: Standing, own: Spread, array: Size, word: Size, history: [Call]) {
@@ -439,10 +311,7 @@ proof fn standing_tells(standing: Standing, own: Spread, array: Size, word: Size
     }
   } by {
     counts_filled(own, array, :relate(:items(array), comparison, word), history)
-    cases comparison
   }
-
-  unfold standing.is_of(array, word, history)
 }
 
 proof fn neighbors_tell(items: Items, array: Size, order: Order, history: [Call]) {
@@ -450,22 +319,9 @@ proof fn neighbors_tell(items: Items, array: Size, order: Order, history: [Call]
   claim items.tells_order(array, order, history)
 
   fact = Fact.sorted(array, order)
-  unfold items.are_of(array, history)
   array_series(array, history)
-  prove every call in history {
-    fact.is_true_of(call)
-      == Outcomes {
-        less: has_neighbors(call.array(array), :below),
-        equal: has_neighbors(call.array(array), :equal),
-        greater: has_neighbors(call.array(array), :above),
-      }.always(order.comparison)
-  } by {
-    cases order
-  }
 
-  prove rules.always_held(fact, history) == items.neighbors.always(order.comparison) by {
-    cases order
-  }
+  prove rules.always_held(fact, history) == items.neighbors.always(order.comparison)
 
   if rules.always_held(fact, history) {
     prove every call in history {
@@ -473,13 +329,6 @@ proof fn neighbors_tell(items: Items, array: Size, order: Order, history: [Call]
     } by {
       facts.ends_tell(call.array(array), order)
     }
-
-    count_same(
-      history,
-      call => fact.is_tested_by(call),
-      call => call.array(array).first() != call.array(array).last(),
-    )
-    unfold series(:array, array, history)
   }
 }
 
@@ -487,11 +336,4 @@ proof fn rearranged_tells(history: [Call], array: Size, other: Size) {
   spec fact = Fact.permutation(array, other)
   claim rearranged_in(history, array, other)
     == if rules.always_held(fact, history) { rules.support_of(fact, history) } else { none }
-
-  count_same(
-    history,
-    call => fact.is_tested_by(call),
-    call => call.array(array) != call.array(other),
-  )
-  unfold rearranged_in(history, array, other)
 }

@@ -48,15 +48,6 @@ proof fn logs_write(versions: [Version], entries: [[Int]], log: [Write], now: [I
   spec after = now.with_item_at(write.at, write.after)
   claim are_versions_of(versions, entries, log + [write], after)
   claim if are_all_copied(versions) { are_versions_of(versions, entries, log, after) }
-
-  prove before_write(after, write) == now
-  prove every at, version in versions { version.is_of(entries[at], log + [write], after) } by {
-    prove version.is_of(entries[at], log, now)
-    if version.items is none {
-      writes = (log + [write])[version.first_write..]
-      prove writes.last() == write and writes[..writes.size - 1] == log[version.first_write..]
-    }
-  }
 }
 
 proof fn never_falls(items: [Int]) {
@@ -77,8 +68,6 @@ proof fn counts_change(writes: [Write], items: [Int], value: Int) {
 
   if writes.last() is some(last) {
     counts_change(writes[..writes.size - 1], before_write(items, last), value)
-    count_of_with(items, last.at, last.before, value)
-    prove writes == writes[..writes.size - 1] + [last]
   }
 }
 
@@ -93,12 +82,10 @@ proof fn writes_rearrange(writes: [Write], items: [Int]) {
   if is_permutation(befores, afters) {
     prove every value in earlier + items { earlier.count_of(value) == items.count_of(value) } by {
       counts_change(writes, items, value)
-      permutation_count_of(befores, afters, value)
     }
   } else if is_permutation(earlier, items) {
     prove every value in befores + afters { befores.count_of(value) == afters.count_of(value) } by {
       counts_change(writes, items, value)
-      permutation_count_of(earlier, items, value)
     }
   }
 }

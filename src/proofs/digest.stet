@@ -51,14 +51,6 @@ pub proof fn stays_alike(items: [Int], anchor: Int, step: u64) {
   claim every modulus: u64 {
     if divides(modulus, step) { are_alike(items, anchor, modulus) }
   }
-
-  prove every modulus: u64 {
-    if divides(modulus, step) { are_alike(items, anchor, modulus) }
-  } by {
-    prove every item in items { residue(item, modulus) == residue(anchor, modulus) } by {
-      remainders.alike_modulo_divisor(item, anchor, step, modulus)
-    }
-  }
 }
 
 proof fn turns_change(items: [Int], at: Int, value: Int, direction: Int, count: Int) {
@@ -114,35 +106,19 @@ proof fn step_follows(was: Census, now: Census, items: [Int], at: Int, value: In
   claim now.has_step(items.with_item_at(at, value))
 
   stays_alike(items, items[0], was.step)
-  prove are_alike(items, items[0], now.step)
-  if now.step_shown_by is some(count) {
-    prove every modulus: u64 {
-      now.shows(items.with_item_at(at, value), count, modulus) == was.shows(items, count, modulus)
-    }
-  }
 }
 
 proof fn step_is_exact(census: Census, items: [Int]) {
   require census.has_bounds(items), census.has_step(items), census.step_shown_by is not none
   claim items.has(census.low), items.has(census.high), is_step_of(census.step, items, census.low)
 
-  prove items.has(census.low) and items.has(census.high)
-
   stays_alike(items, census.low, census.step)
-  if census.step_shown_by is some(count) {
-    prove every modulus: u64 {
-      if are_alike(items, census.low, modulus) { census.shows(items, count, modulus) }
-    }
-  }
 }
 
 pub proof fn digests_are_unique(first: Digest, second: Digest, items: [Int]) {
   require first.describes(items), second.describes(items)
   claim first == second
 
-  prove first.low == second.low and first.high == second.high
-
   remainders.divides_itself(first.step)
   remainders.divides_itself(second.step)
-  prove divides(first.step, second.step) and divides(second.step, first.step)
 }

@@ -112,8 +112,6 @@ pub proof fn leaders_tell(sorted: Groups, kind: Kind, history: [Call]) {
   claim every member, leader in leaders {
     (leader == member) == rules.is_first_equal(kind, member, member, history)
   }
-
-  unfold sorted.are_of(kind, history)
 }
 
 pub proof fn heirs_are_equal(
@@ -128,58 +126,6 @@ pub proof fn heirs_are_equal(
     after.refine(before, keys),
     are_new_leaders(splits, after.leaders, before.leaders, 0)
   claim after.can_inherit(splits, kind, history), after.ready(splits, 0) == before.leading()
-
-  leaders_tell(before, kind, history)
-  prove every member, leader in before.leaders {
-    if leader == member { after.leaders[member] == member }
-  } by {
-    prove is_first_mate(after.leaders[member], member, before.leaders, keys)
-  }
-
-  prove every member, leader in before.leaders {
-    after.ready(splits, 0)[member] == (leader == member)
-  }
-
-  prove every at, split in splits {
-    is_next_heir(split, after.ready(splits, at), after.ready(splits, at + 1), kind, history)
-  } by {
-    prove before.leaders[split.parent] == split.parent
-    prove after.ready(splits, at)[split.parent]
-    prove every member in 0..after.leaders.size {
-      after.ready(splits, at + 1)[member]
-        == (member == split.leader or after.ready(splits, at)[member])
-    }
-  }
-}
-
-proof fn refines_exactly(
-  before: Groups,
-  after: Groups,
-  keys: [Key],
-  kind: Kind,
-  history: [Call],
-  whole: [Call],
-) {
-  require before.are_of(kind, history), after.refine(before, keys)
-  require every a in 0..keys.size, b in 0..keys.size {
-    (series(kind, a, whole) == series(kind, b, whole))
-      == (series(kind, a, history) == series(kind, b, history) and keys[a] == keys[b])
-  }
-
-  claim after.are_of(kind, whole)
-
-  leaders_tell(before, kind, history)
-  prove every member, leader in after.leaders {
-    rules.is_first_equal(kind, leader, member, whole)
-  } by {
-    prove is_first_mate(leader, member, before.leaders, keys)
-    prove every other in 0..member + 1 {
-      are_mates(other, member, before.leaders, keys)
-        == (series(kind, other, whole) == series(kind, member, whole))
-    }
-  }
-
-  unfold after.are_of(kind, whole)
 }
 
 proof fn equal_in_both(kind: Kind, count: Int, first: [Call], second: [Call]) {
@@ -189,11 +135,6 @@ proof fn equal_in_both(kind: Kind, count: Int, first: [Call], second: [Call]) {
         and series(kind, a, second) == series(kind, b, second))
   } by {
     rules.series_join(kind, a, first, second)
-    rules.series_join(kind, b, first, second)
-    prove series(kind, a, first + second)[..first.size] == series(kind, a, first)
-      and series(kind, b, first + second)[..first.size] == series(kind, b, first)
-    prove series(kind, a, first + second)[first.size..] == series(kind, a, second)
-      and series(kind, b, first + second)[first.size..] == series(kind, b, second)
   }
 }
 
@@ -212,15 +153,6 @@ pub proof fn split_by_calls(
   }
 
   equal_in_both(kind, before.leaders.size, history, more)
-  refines_exactly(
-    before,
-    after,
-    keys_in(kind, before.leaders.size, more),
-    kind,
-    history,
-    history + more,
-  )
-  leaders_tell(after, kind, history + more)
 }
 
 // Each of two tallies splits like the other, which leaves them with the same groups.
@@ -238,21 +170,12 @@ pub proof fn split_alike(
   claim joint.are_of(kind, history + more), twin.leading() == joint.leading()
 
   equal_in_both(kind, first.leaders.size, history, more)
-  keys_tell(second, kind, more)
-  refines_exactly(first, joint, second.keys(), kind, history, history + more)
   keys_tell(joint, kind, history + more)
-  refines_exactly(second, twin, joint.keys(), kind, more, history + more)
-  leaders_tell(joint, kind, history + more)
-  leaders_tell(twin, kind, history + more)
 }
 
 proof fn keys_tell(sorted: Groups, kind: Kind, history: [Call]) {
   require sorted.are_of(kind, history)
   claim every a in 0..sorted.leaders.size, b in 0..sorted.leaders.size {
     (sorted.keys()[a] == sorted.keys()[b]) == (series(kind, a, history) == series(kind, b, history))
-  } by {
-    prove sorted.keys()[a].values[0][0] == sorted.leaders[a]
-      and sorted.keys()[b].values[0][0] == sorted.leaders[b]
-    leaders_tell(sorted, kind, history)
   }
 }

@@ -79,7 +79,6 @@ proof fn adds_nothing(rows: [Row], witnesses: [[Int]], words: [Int]) {
     if holds_in_all(relation, witnesses) { relation.holds(words) }
   }
 
-  unfold are_fitted(rows, witnesses)
   prove follows(Call { words }, witnesses)
 }
 
@@ -118,12 +117,7 @@ proof fn next_fit(
   require before.size > 0, words.size == before[0].size, rows[pivot].relation().error(words) != 0
   claim are_fitted(mended, after)
 
-  prove every each in before { each.size == words.size and satisfies(each, rows) } by {
-    unfold are_fitted(rows, before)
-  }
-
   prove every each in after { each.size == words.size and satisfies(each, mended) } by {
-    prove each == words or satisfies(each, rows)
     prove every at in 0..mended.size { mended[at].relation().holds(each) } by {
       prove is_mended_for(
         Call { words: each },
@@ -140,8 +134,6 @@ proof fn next_fit(
   } by {
     still_follows(rows, mended, pivot, before, words, after, call)
   }
-
-  unfold are_fitted(mended, after)
 }
 
 // Some of the new witness can be taken from the call, to leave one that satisfies the old rows.
@@ -182,7 +174,5 @@ proof fn still_follows(
     if holds_in_all(relation, after) { relation.holds(call.words) }
   } by {
     relations.blending(relation, p, call.words, q, words, before[0])
-    prove relation.holds(blended)
-    prove p * relation.error(call.words) == 0
   }
 }

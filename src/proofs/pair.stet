@@ -65,36 +65,9 @@ pub spec fn multiple_support(values: [Int], factors: [Int]) -> Int? {
   if are_always_multiples(values, factors) { evidence(values, factors, values.size) } else { none }
 }
 
-spec fn count_below(firsts: [Int], seconds: [Int], count: Int) -> Int {
-  range_list(0, count).count(at => item(firsts, at) < item(seconds, at))
-}
-
-proof fn counts_outcomes(firsts: [Int], seconds: [Int], count: Int) {
-  require 0 <= count <= firsts.size, firsts.size == seconds.size
-
-  spec (less, greater) = (count_below(firsts, seconds, count), count_below(seconds, firsts, count))
-  claim less >= 0, greater >= 0, less + greater <= count
-  claim (less > 0) == any at in 0..count { firsts[at] < seconds[at] }
-  claim (greater > 0) == any at in 0..count { seconds[at] < firsts[at] }
-  claim (less + greater < count) == any at in 0..count { firsts[at] == seconds[at] }
-
-  if count > 0 { counts_outcomes(firsts, seconds, count - 1) }
-}
-
-proof fn multiples_are_in_step(values: [Int], low: Int, factor: Int) {
-  require factor > 0, low % factor == 0 or values.has(low)
-  claim if low % factor == 0 {
-    every value in values {
-      (value % factor == 0) == (residue(value, factor) == residue(low, factor))
-    }
-  }
-}
-
 proof fn mask_gives_remainder(value: Int, factor: Int, twos: Int) {
   require 0 <= twos < 63, factor == 1 << twos
   claim (value & (factor - 1) == 0) == (value % factor == 0)
-
-  cases twos
 }
 
 spec fn is_aligned_at(values: [Int], factors: [Int], at: Int) -> Bool {
@@ -130,14 +103,7 @@ proof fn parts_join(a: [Int], b: [Int], more_a: [Int], more_b: [Int]) {
   claim multiple_support(a + more_a, b + more_b)
     == total_support(multiple_support(a, b), multiple_support(more_a, more_b))
 
-  prove every at in 0..a.size { (a + more_a)[at] == a[at] and (b + more_b)[at] == b[at] }
-  prove every at in 0..more_a.size {
-    (a + more_a)[a.size + at] == more_a[at] and (b + more_b)[a.size + at] == more_b[at]
-  }
-
   evidence_adds(a, b, more_a, more_b, a.size + more_a.size)
-  prove are_always_multiples(a + more_a, b + more_b)
-    == (are_always_multiples(a, b) and are_always_multiples(more_a, more_b))
 }
 
 pub proof fn verdicts_join(a: [Int], b: [Int], more_a: [Int], more_b: [Int]) {
@@ -145,22 +111,13 @@ pub proof fn verdicts_join(a: [Int], b: [Int], more_a: [Int], more_b: [Int]) {
   claim verdict_on(a + more_a, b + more_b) == verdict_on(a, b).joined(verdict_on(more_a, more_b))
 
   parts_join(a, b, more_a, more_b)
-  parts_join(b, a, more_b, more_a)
-  unfold verdict_on(a + more_a, b + more_b)
-  unfold verdict_on(a, b)
-  unfold verdict_on(more_a, more_b)
 }
 
 pub proof fn verdicts_flip(a: [Int], b: [Int]) {
   claim verdict_on(b, a) == verdict_on(a, b).flipped()
-
-  unfold verdict_on(a, b)
-  unfold verdict_on(b, a)
 }
 
 pub proof fn verdict_on_equals(values: [Int], low: Int) {
   require (low > 0) == every value in values { value > 0 }
   claim verdict_on(values, values) == Pair.of_equals(values.size > 0, low).verdict()
-
-  unfold verdict_on(values, values)
 }

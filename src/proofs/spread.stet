@@ -106,16 +106,10 @@ spec fn has_grown(different: Set<Int>, before: Set<Int>, numbers: [Int]) -> Bool
 proof fn reaching_adds(first: [[Int]], second: [[Int]], low: Int, high: Int) {
   claim reaching(first + second, low, high)
     == reaching(first, low, high) + reaching(second, low, high)
-
-  unfold reaching(first + second, low, high)
-  unfold reaching(first, low, high)
-  unfold reaching(second, low, high)
 }
 
 proof fn counts_singles(words: [Int], low: Int, high: Int) {
   claim reaching(singles(words), low, high) == words.count(word => low <= word <= high)
-
-  unfold reaching(singles(words), low, high)
 }
 
 proof fn words_as_calls(words: [Int], low: Int, high: Int) {
@@ -129,10 +123,6 @@ proof fn words_as_calls(words: [Int], low: Int, high: Int) {
   claim are_all_powers(singles(words)) == every word in words { is_a_power(word) }
   claim every modulus: u64 {
     are_all_alike(singles(words), low, modulus) == are_alike(words, low, modulus)
-  }
-
-  prove every at in 0..words.size {
-    singles(words)[at].size == 1 and singles(words)[at][0] == words[at]
   }
 }
 
@@ -196,7 +186,6 @@ proof fn takes_in(
 
   claim after.is_counted(), before.step != 1 or after.step == 1
 
-  joins(before.seen, more)
   reaching_adds(before.seen, more, after.low, after.low)
   reaching_adds(before.seen, more, after.high, after.high)
   reaching_adds(before.seen, more, -1, 1)
@@ -230,8 +219,6 @@ proof fn awaits_words(before: Spread, after: Spread, words: [Int]) {
   claim after.awaits(words)
 
   prove every at in 0..words.size { after.seen[before.seen.size + at].has(words[at]) }
-
-  unfold after.awaits(words)
 }
 
 proof fn ignores_blanks(before: Spread, after: Spread, blanks: [[Int]]) {
@@ -249,7 +236,6 @@ proof fn ignores_blanks(before: Spread, after: Spread, blanks: [[Int]]) {
   }
 
   prove after.has_counts()
-  prove after.is_counted()
 }
 
 // If it knows as many numbers as the range has places, there's no room for another.
@@ -265,16 +251,13 @@ proof fn fills_places(spread: Spread) {
       spread.low <= number <= spread.high and (number - spread.low) % step == 0
     }
   } by {
-    remainders.divides_itself(spread.step)
     prove are_all_alike(spread.seen, spread.low, spread.step)
-    remainders.difference_divides(number, spread.low, spread.step)
   }
 
   prove every values in spread.seen, value in values {
     spread.different.has(value) or spread.different.size < spread.place_count()
   } by {
     if not spread.different.has(value) {
-      prove occurs(value, spread.seen)
       fit_places(members(spread.different) + [value], spread.low, spread.high, step)
     }
   }
@@ -284,11 +267,6 @@ proof fn fit_places(numbers: [Int], low: Int, high: Int, step: Int) {
   require step > 0, low <= high, numbers.all_distinct(number => number)
   require every number in numbers { low <= number <= high and (number - low) % step == 0 }
   claim numbers.size <= (high - low) / step + 1
-
-  prove every number in numbers {
-    number == low + (number - low) / step * step
-      and 0 <= (number - low) / step <= (high - low) / step
-  }
 
   pigeonhole_in_range(numbers, number => (number - low) / max(step, 1), 0, (high - low) / step + 1)
 }
@@ -368,7 +346,6 @@ proof fn judges_rightly(
   require spread.proposes(fact, subject)
   claim spread.judges(fact, history, min_support)
 
-  unfold spread.is_exact()
   truth_is_known(spread, subject, fact, history)
   if spread.support(fact) is some(count) {
     support_is_counted(spread, subject, fact, history, count)
@@ -390,18 +367,7 @@ proof fn truth_is_known(spread: Spread, subject: Subject, fact: Fact, history: [
   claim rules.always_held(fact, history) == (spread.support(fact) is not none)
 
   reads_history(subject, history, spread.seen)
-  if fact is :congruent(_, modulus, _) {
-    remainders.divides_itself(spread.step)
-    prove are_all_alike(spread.seen, spread.low, spread.step)
-    prove every call in history { fact.is_true_of(call) } by {
-      prove every value in subject.values_in(call) {
-        (value % modulus + modulus) % modulus == residue(spread.low, modulus)
-      } by {
-        prove residue(value, modulus) == residue(spread.low, modulus)
-        unfold residue(value, modulus)
-      }
-    }
-  }
+  if fact is :congruent(_, modulus, _) { remainders.divides_itself(spread.step) }
 }
 
 // The support is the number of calls with a value in this range.
@@ -419,24 +385,6 @@ proof fn support_is_reaching(
   }
 
   claim rules.support_of(fact, history) == reaching(seen, low, high)
-
-  unfold reaching(seen, low, high)
-  count_same(
-    history,
-    call => fact.is_tested_by(call),
-    call => reaches(subject.values_in(call), low, high),
-  )
-}
-
-proof fn support_is_filled(subject: Subject, fact: Fact, history: [Call], seen: [[Int]]) {
-  require values_of(subject, history) == seen
-  require every call in history {
-    fact.is_tested_by(call) == (subject.values_in(call).size > 0)
-  }
-
-  claim rules.support_of(fact, history) == filled_count(seen)
-
-  count_same(history, call => fact.is_tested_by(call), call => subject.values_in(call).size > 0)
 }
 
 proof fn support_is_counted(
@@ -452,11 +400,6 @@ proof fn support_is_counted(
   require spread.support(fact) == count
   claim rules.support_of(fact, history) == count
 
-  reads_history(subject, history, spread.seen)
-  prove every call in history, value in subject.values_in(call) {
-    spread.low <= value <= spread.high
-  }
-
   if fact is :compare(_, :at_least, limit) and limit is not 0 | 1 {
     support_is_reaching(subject, fact, history, spread.seen, limit, limit)
   } else if fact is :compare(_, :at_most, limit) and limit is 255 | 65_535 | 4_294_967_295 {
@@ -464,7 +407,6 @@ proof fn support_is_counted(
   } else if fact is :compare(_, :at_most, limit) and limit is not 0 | -1 {
     support_is_reaching(subject, fact, history, spread.seen, limit, limit)
   } else if fact is :compare(_, :not_equal, _) {
-    prove every call in history, value in subject.values_in(call) { value != 0 }
     support_is_reaching(subject, fact, history, spread.seen, -1, 1)
   } else {
     prove every call in history {
@@ -474,8 +416,6 @@ proof fn support_is_counted(
         prove spread.low <= subject.values_in(call)[0] <= spread.high
       }
     }
-
-    support_is_filled(subject, fact, history, spread.seen)
   }
 }
 
@@ -485,17 +425,13 @@ proof fn numbers_are_counted(spread: Spread, count: Int) {
   claim rules.has_different_numbers(spread.seen, count) == (spread.different.size >= count)
 
   known = rules.Numbers { items: members(spread.different) }
-  prove known.are_different_in(spread.seen)
   if spread.different.size < count {
     prove every numbers: rules.Numbers {
       if numbers.are_different_in(spread.seen) { numbers.items.size < count }
     } by {
-      prove every number in numbers.items { spread.different.has(number) }
       pigeonhole(numbers.items, number => number, known.items)
     }
   }
-
-  unfold rules.has_different_numbers(spread.seen, count)
 }
 
 spec fn members(numbers: Set<Int>) -> [Int] {
@@ -533,21 +469,13 @@ proof fn proposes_survivors(
     subject.values_in(call).has(spread.high) and fact.is_true_of(call)
   }
 
-  prove every call in history, value in subject.values_in(call) {
-    spread.low <= value <= spread.high
-  }
-
   prove rules.varies(spread.seen) == (spread.low < spread.high)
   if fact is :congruent(_, modulus, remainder) {
     prove every values in spread.seen, value in values { residue(value, modulus) == remainder }
     prove residue(spread.low, modulus) == remainder
-    prove are_all_alike(spread.seen, spread.low, u64(modulus))
-      and divides(u64(modulus), spread.step)
     remainders.divides_itself(spread.step)
     prove are_all_alike(spread.seen, spread.low, spread.step)
     prove residue(spread.high, spread.step) == residue(spread.low, spread.step)
-    prove spread.step > 0
     prove rules.are_in_step(spread.seen, spread.step)
-    prove modulus == spread.step
   }
 }

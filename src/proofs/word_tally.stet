@@ -73,58 +73,22 @@ spec fn has_grown(after: Spread, before: Spread, more: [[Int]]) -> Bool {
 proof fn word_series(word: Int, history: [Call]) {
   claim series(:word, word, history) == singles(column(history, word))
   claim every at, call in history { series(:word, word, history)[at] == [call.word(word)] }
-
-  unfold series(:word, word, history)
 }
 
 proof fn equal_columns(a: Int, b: Int, history: [Call]) {
   claim (series(:word, a, history) == series(:word, b, history))
     == (column(history, a) == column(history, b))
-
-  word_series(a, history)
-  word_series(b, history)
-  prove every at in 0..history.size {
-    series(:word, a, history)[at][0] == column(history, a)[at]
-      and series(:word, b, history)[at][0] == column(history, b)[at]
-  }
 }
 
 proof fn columns_are_keys(count: Int, history: [Call]) {
   claim every a in 0..count, b in 0..count {
     (series(:word, a, history) == series(:word, b, history))
       == (column(history, a) == column(history, b))
-  } by {
-    equal_columns(a, b, history)
-  }
-}
-
-proof fn spreads_grow(
-  before: [Spread],
-  after: [Spread],
-  ready: [Bool],
-  history: [Call],
-  more: [Call],
-  wanted: Int,
-) {
-  require are_spreads_of(before, ready, history, wanted), after.size == before.size
-  require every word, each in after {
-    if ready[word] { has_grown(each, before[word], series(:word, word, more)) }
-  }
-
-  claim are_spreads_of(after, ready, history + more, wanted)
-
-  prove every word, each in after {
-    if ready[word] { each.seen == series(:word, word, history + more) }
-  } by {
-    rules.series_join(:word, word, history, more)
   }
 }
 
 proof fn verdicts_join(history: [Call], more: [Call], a: Int, b: Int) {
   claim verdict_in(history + more, a, b) == verdict_in(history, a, b).joined(verdict_in(more, a, b))
-
-  prove column(history + more, a) == column(history, a) + column(more, a)
-  prove column(history + more, b) == column(history, b) + column(more, b)
 
   pair.verdicts_join(column(history, a), column(history, b), column(more, a), column(more, b))
 }
@@ -137,7 +101,6 @@ proof fn pairs_grow(before: Pairs, after: Pairs, ready: [Bool], history: [Call],
 
   claim are_pairs_of(after, ready, history + more)
 
-  unfold are_pairs_of(before, ready, history)
   prove every a: Size, b: Size {
     if b < a < ready.size {
       verdict_at(after, (a, b))
@@ -163,8 +126,6 @@ proof fn pairs_merge(
 
   claim are_pairs_of(after, ready, history + more)
 
-  unfold are_pairs_of(before, ready, history)
-  unfold are_pairs_of(others, ready, more)
   prove every a: Size, b: Size {
     if b < a < ready.size {
       verdict_at(after, (a, b))
@@ -180,12 +141,6 @@ proof fn twins_are_exact(own: Spread, word: Int, history: [Call]) {
   claim Pair.of_equals(history.size > 0, own.low).verdict() == verdict_in(history, word, word)
 
   spread.fields_tell(own)
-  word_series(word, history)
-  prove every at in 0..history.size {
-    own.seen[at].size == 1 and own.seen[at][0] == column(history, word)[at]
-  }
-
-  pair.verdict_on_equals(column(history, word), own.low)
 }
 
 proof fn pairs_inherit(
@@ -217,9 +172,6 @@ proof fn pairs_inherit(
     }
   } by {
     pair.verdicts_flip(column(history, a), column(history, split.parent))
-    pair.verdicts_flip(column(history, split.parent), column(history, b))
-    pair.verdicts_flip(column(history, b), column(history, split.parent))
-    pair.verdicts_flip(column(history, split.parent), column(history, a))
   }
 }
 
@@ -231,30 +183,11 @@ spec fn WordTally.has_pair(self, findings: [Finding], word: Size, other: Size) -
   }
 }
 
-proof fn survivors_stay(
-  tally: WordTally,
-  first: [Finding],
-  second: [Finding],
-  word: Size,
-  layout: Layout,
-) {
-  require tally.has_survivors(first, word, layout) or tally.has_survivors(second, word, layout)
-  claim tally.has_survivors(first + second, word, layout)
-
-  rules.among_either(first, second)
-}
-
 proof fn equals_are_sound(word: Size, leader: Size, history: [Call]) {
   require series(:word, word, history) == series(:word, leader, history)
 
   spec fact = Fact.relate(:word(word), :equal, leader)
   claim rules.always_held(fact, history), rules.support_of(fact, history) == history.size
-
-  equal_columns(word, leader, history)
-  prove every at, call in history {
-    call.word(word) == column(history, word)[at]
-      and call.word(leader) == column(history, leader)[at]
-  }
 }
 
 proof fn evidence_is_support(history: [Call], word: Size, factor: Size, count: Int) {
@@ -262,11 +195,7 @@ proof fn evidence_is_support(history: [Call], word: Size, factor: Size, count: I
   claim pair.evidence(column(history, word), column(history, factor), count)
     == rules.support_of(:multiple(word, factor), history[..count])
 
-  if count > 0 {
-    evidence_is_support(history, word, factor, count - 1)
-    prove Fact.multiple(word, factor).is_true_of(history[count - 1])
-    prove history[..count] == history[..count - 1] + [history[count - 1]]
-  }
+  if count > 0 { evidence_is_support(history, word, factor, count - 1) }
 }
 
 proof fn multiple_tells(history: [Call], word: Size, factor: Size) {
@@ -274,11 +203,6 @@ proof fn multiple_tells(history: [Call], word: Size, factor: Size) {
   spec counted = pair.multiple_support(column(history, word), column(history, factor))
   claim rules.always_held(fact, history) == (counted is not none)
   claim if counted is some(support) { support == rules.support_of(fact, history) }
-
-  prove every at, call in history {
-    fact.is_true_of(call)
-      == pair.is_multiple(column(history, word)[at], column(history, factor)[at])
-  }
 
   if rules.always_held(fact, history) { evidence_is_support(history, word, factor, history.size) }
 }
@@ -289,14 +213,6 @@ proof fn order_tells(history: [Call], word: Size, order: Comparison, other: Size
   spec fact = Fact.relate(:word(word), order, other)
   claim rules.always_held(fact, history) == allows(verdict_in(history, word, other), order)
   claim rules.support_of(fact, history) == history.size
-
-  prove every at, call in history {
-    fact.is_true_of(call)
-      == facts.compares(column(history, word)[at], order, column(history, other)[at])
-  }
-
-  unfold verdict_on(column(history, word), column(history, other))
-  cases order
 }
 
 spec fn allows(verdict: Verdict, order: Comparison) -> Bool {
@@ -328,5 +244,4 @@ proof fn verdict_tells(history: [Call], word: Size, other: Size) {
 
   multiple_tells(history, word, other)
   multiple_tells(history, other, word)
-  unfold verdict_on(column(history, word), column(history, other))
 }
