@@ -22,9 +22,10 @@
 ## Other rules that a user would notice
 - A value that never changed is printed as a constant, and isn't compared with other values. An array
   whose items were all one number gets no facts about its order or its contents beyond that.
+- An array that was always equal to an earlier one is only said to be that, even if it's constant.
 - A fact that mentions only arguments is printed on entry, and isn't repeated on exit.
 - `size(a) >= 0` is never printed.
-- Only the largest modulus that fits a value is printed.
+- Only the largest modulus that fits a value is printed, and none if that's 2^63 or more.
 - Each linear equation gives one value in terms of the values before it, with the result last.
   Equations that follow from those aren't printed, and nor is one that needs a coefficient of more than
   64 bits or a constant of more than 128.

@@ -31,8 +31,9 @@ In another example a test fails, and `./likely explain examples/search.asm` begi
 | `trace FILE TEST` | Prints the values at every entry and exit. |
 
 `--min-support N` (5) sets how often a fact has to be seen. `--max-steps N` (a billion) and
-`--max-memory N` (2^25 words) limit each test. The exit code is 1 if a test that's reported on fails,
-2 for a bad command line or program, and 3 if the output couldn't be written.
+`--max-memory N` (2^25 words) limit each test, and the second also limits all that run at once.
+The exit code is 1 if a test that's reported on fails, 2 for a bad command line or program, and 3 if
+the output couldn't be written.
 
 ## The facts
 `x` and `y` are arguments, results or `size(a)`. `a[*]` means every item of an array, and can stand
@@ -114,25 +115,48 @@ examples/busy.asm makes three million calls on words and 80,000 on arrays. On fo
 `explain` and `trace` run the test that they show one call at a time, and copy its arrays in each.
 
 ## What's proved, and what's tested
+The proofs start at the calls that the machine reports to the tallies, and end at the facts that
+`infer` goes on to print and `explain` to check. They're of the tallies that those commands use, for
+any calls, however they're batched and merged. src/rules.stet states the rules, and `train` in
+src/training.stet claims them. They don't rule out a panic.
+
 Proved:
-- No fact comes out of training with a support below the minimum.
-- The step that leaves out bounds keeps at most one numeric bound on each side of a value, and one on
-  each side against any other variable. Whatever it leaves out is implied by a fact that it keeps.
-- Checking one fact against one call gives the answer that whole-number arithmetic gives, for every
-  kind. `explain` and the sieve check facts that way, but the tallies don't.
+- **Every fact held in every call that was tallied,** in whole numbers. So the shortcuts in wrapping
+  arithmetic never let a false fact through.
+- **A fact's support is the real count,** by the table above, and is at least `--min-support`. A
+  remainder or a power of two also had enough different numbers.
+- **A candidate is dropped only for a counterexample.** One that always held and was seen often enough
+  is among the facts, or a stronger bound on the same value is. `is_due` in src/rules.stet lists the
+  candidates: the table's facts, less those that this page or NOTES.md says are left out. Linear
+  equations aren't among them, and have the next claim in its place.
+- The equations that are fitted imply every linear relation that held, unless one of them has numbers
+  too large to print. Which of them are printed is only tested.
+- No bound comes with a stronger one on the same side of the same value, whether by a number, by one
+  other word or by an array's order.
+- A test that fails leaves a learner with the calls that it had before. Merging two learners keeps
+  each call of both, once.
+- An array's log and digest give the answers that copies of its items would.
+- The memory that's lent to running tests never adds up to more than `--max-memory`, and each test is
+  run with just its share. That the machine keeps a test to its limit is only tested.
 - Of the facts that `explain` checks against a call, it picks out exactly those that are false.
-- The sieve (src/sieve.stet) reports only facts that held in every call that it was given, and it drops
-  a candidate only for a counterexample. Most printed facts don't go through it.
 
-**That every printed fact held in every call is only tested,** as is that a candidate is dropped only
-for a counterexample. On generated programs, training is compared with a plain version that puts every
-candidate and every call through the sieve (src/plain_training.tests), and the machine with one that
-runs an instruction at a time and copies its arrays (src/plain_machine.tests).
+Only tested:
+- **That the calls which are tallied are just those that the passing tests made.** That's the
+  assembler, the machine with its busy loops and batches, and handing each test to a learner and each
+  learner to the merge. On generated programs, the machine is compared with one that runs an
+  instruction at a time and copies its arrays (src/plain_machine.tests), and training with a version
+  that puts every call through a proved sieve (src/plain_training.tests).
+- How an equation's different cases are counted, which facts `explain` checks at each point, and the
+  printed text. On generated programs, `infer` and `explain` are compared with a plain finder that takes
+  any signature, keeps every call and reads the printed facts (src/plain_model.tests). It says
+  exactly which facts have to be printed, equations included, and shares no code with the real finder.
+- That a test which crashes, loops or recurses forever fails alone, and that the output is the same on
+  any number of cores.
 
-Also only tested: the assembler, which candidates are proposed, how support and different cases are
-counted, which facts `explain` checks at each point, and the printed text. All but the first are
-compared, on generated programs, with a plain finder that keeps every call and reads the printed facts
-(src/plain_model.tests). It checks the linear equations that are printed, and other tests check that
-hidden ones are found.
+Checked as it runs, with a panic if it's false: a test that passed passes again in a second run, a
+test's calls are forgotten just when the machine says that it failed, a returning call's arrays have
+up-to-date digests, and an equation's common factor divides it exactly.
 
-Checked whenever there's a second run: a test that passed passes again.
+The process's real memory is measured by hand. `--max-memory` doesn't count the tallies. With the
+default limit, eight tests that each recurse forever, rewriting an array of 1,000 items, peak at about
+310 MB on 1, 4 or 16 cores.

@@ -203,6 +203,7 @@ pub spec fn is_due(fact: Fact, layout: Layout, calls: Calls, min_support: Int) -
     return has_survived(fact, calls.words, min_support)
   }
 
+  // An array is only compared with the words that are compared with each other.
   if compared_word(fact) is some(word)
       and not (word < layout.word_count(:exit) and is_varying_leader(:word, word, calls.words)) {
     return false
