@@ -128,7 +128,7 @@ Proved:
 - **A candidate is dropped only for a counterexample.** One that always held and was seen often enough
   is among the facts, or a stronger bound on the same value is. `is_due` in src/rules.stet lists the
   candidates: the table's facts, less those that this page or NOTES.md says are left out. Linear
-  equations aren't among them, and have the next claim in its place.
+  equations aren't among them, and have the next claim instead.
 - The equations that are fitted imply every linear relation that held, unless one of them has numbers
   too large to print. Which of them are printed is only tested.
 - No bound comes with a stronger one on the same side of the same value, whether by a number, by one
