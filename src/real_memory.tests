@@ -1,0 +1,57 @@
+// Holds the memory that a run really takes to the limit that it's given.
+import tasks
+import ./assembler
+import ./breaches
+import ./machine { Limits }
+import ./training
+
+const limits = Limits { memory: 100_000 }
+
+// The machine has a few stacks, each of which doubles as it grows and keeps its largest size.
+const most_bytes = 4 * 8 * limits.memory
+
+// Does what `explain` does, on a heap of `most_bytes`. Semicolons separate lines.
+fn check_memory(source: Str) {
+  program = assembler.assemble(source.replace(";", "\n"))
+  tasks.isolated(tasks.Limits { memory: most_bytes }, () => {
+    learned = training.train(program, program.tests, limits, 5)
+    for test in program.tests {
+      _ = breaches.explain(program, test, limits, learned.summaries)
+    }
+  })
+}
+
+// Joins a piece of source for each number below `count`.
+fn several(count: Int, piece: fn(Int) -> Text, between: Str = "") -> Text {
+  List.filled_by(count, piece).join(between)
+}
+
+test "endless recursion keeps to the limit, when each call has arrays of its own" {
+  arrays = several(20, at => "a{at} = [1];touch(a{at});")
+  check_memory("func touch(a[]);a[0] = 5;end;func down();{arrays}down();end;test t;down();end")
+}
+
+test "an array keeps nothing from a deep recursion that has returned" {
+  down = "func down(a[], n);if n == 0 goto out;n = n - 1;down(a, n);out:;end"
+  check_memory("{down};test t;{several(20, at => "a{at} = [1];down(a{at}, 2000);")}end")
+}
+
+test "explain keeps no copy of a large array after its call" {
+  calls = several(12, large => {
+    "f({several(12, at => if at == large { "large" } else { "empty" }, ", ")});"
+  })
+
+  function = "func f({several(12, at => "a{at}[]", ", ")});end"
+  check_memory("{function};test t;empty = [];large = array(30000);{calls}end")
+}
+
+// Once i is 200, each round has an inner loop, and 64 rounds in lanes make 12,800 calls.
+fn nested_loop(name: Str) -> Text {
+  inner = "j = 0;{name}_inner:;{name}(i, j, 1);j = j + 1;if j < 200 goto {name}_inner"
+  "i = 0;{name}:;if i < 200 goto {name}_on;{inner};{name}_on:;i = i + 1;if i < 270 goto {name};"
+}
+
+test "busy loops don't each keep room for their calls" {
+  functions = several(24, at => "func f{at}(a, b, c);end;")
+  check_memory("{functions}test t;{several(24, at => nested_loop("f{at}"))}end")
+}
