@@ -55,3 +55,78 @@ test "busy loops don't each keep room for their calls" {
   functions = several(24, at => "func f{at}(a, b, c);end;")
   check_memory("{functions}test t;{several(24, at => nested_loop("f{at}"))}end")
 }
+
+type Few = Int where 0 <= it <= 12
+
+table Length | items: Int {
+  empty      | 0
+  single     | 1
+  short      | 16
+  long       | 300
+  large      | 30_000
+}
+
+table Depth | calls: Int {
+  shallow   | 1
+  middling  | 40
+  deep      | 1000
+  endless   | -1
+}
+
+// A function that calls itself, and how a test uses it.
+data Recursion {
+  depth: Depth,
+  words: Few,   // extra arguments
+  passed: Few,  // arrays that are handed down, of which one has `length` and the rest one item
+  own: Few,     // arrays that each call makes, and passes to another function
+  length: Length,
+  own_length: Length,
+  writes: Few,  // to each array, in each call
+  times: Few,   // that the test starts it, each time with other arrays
+}
+
+type Stage = recursion(Recursion) | busy_loops(Few)
+type Stages = List<Stage> where it.size <= 5
+
+fn Recursion.functions(self, name: Str) -> Text {
+  parameters = several(@words, at => ", w{at}") + several(@passed, at => ", a{at}[]")
+  writes = several(@passed, at => "write(a{at}, {@writes});")
+  own = several(@own, at => "b{at} = array({@own_length.items});write(b{at}, {@writes});")
+  again = "n = n - 1;{name}(n{parameters.replace("[]", "")})"
+  "func {name}(n{parameters});{writes}{own}if n == 0 goto out;{again};out:;end;"
+}
+
+fn Recursion.calls(self, name: Str) -> Text {
+  starts = several(@times, time => {
+    arrays = List.filled_by(@passed, at => {
+      if at == time % @passed { "{name}_main" } else { "{name}_{time}_{at}" }
+    })
+
+    made = arrays.filter(array => not array.ends_with("main")).map(array => "{array} = [0];")
+    arguments = ", 0".repeat(@words) + arrays.map(array => ", {array}").join("")
+    "{made.join("")}{name}({@depth.calls}{arguments});"
+  })
+
+  "{name}_main = array({@length.items});{starts}"
+}
+
+const write = "func write(a[], n);s = size(a);again:;if n == 0 goto out;if s == 0 goto out;"
+  + "x = a[0];x = x + 1;a[0] = x;n = n - 1;goto again;out:;end;"
+
+test "a run keeps to the limit, whatever it has done and given back" (stages: Stages) {
+  var functions = copy write, body = ""
+  for at, stage in stages {
+    match stage {
+      :recursion(recursion) => {
+        functions.add(recursion.functions("f{at}"))
+        body.add(recursion.calls("f{at}"))
+      }
+      :busy_loops(count) => {
+        functions.add(several(count, each => "func f{at}_{each}(a, b, c);end;"))
+        body.add(several(count, each => nested_loop("f{at}_{each}")))
+      }
+    }
+  }
+
+  check_memory("{functions}test t;{body}end")
+}
