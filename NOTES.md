@@ -33,7 +33,8 @@
   together, or from an equation, is still printed.
 - A step is one instruction, or one word of memory that a test takes. Under every command, a call is
   charged memory for its registers and for two copies of each array that it's passed, whether or not
-  those copies are made.
+  those copies are made. It's also charged 64 words for each array of its own and 16 for each that
+  it's passed, which cost no steps.
 - The output is the same on any number of cores.
 - A register whose assignment was jumped over holds 0, or an empty array.
 - A function can't replace or return an array, and reaching its `end` without its result fails the test.

@@ -13,7 +13,8 @@ import ./program { Program, Register, Routine, array_overhead }
 // No list can be larger than this.
 pub type WordCount = Int where 1 <= it <= 1 << 48
 
-// What one test may use. Each word of memory that it takes also costs a step.
+// What one test may use. Each word of memory that it takes also costs a step, apart from those for
+// watching its arrays.
 pub data Limits { steps: Int = 1_000_000_000, memory: WordCount = 1 << 25 }
 
 // Why a test failed.
@@ -219,10 +220,14 @@ fn out_of_steps() -> Trap { Trap { reason: "out of steps (see --max-steps)" } }
 
 inline fn Machine.word(self, register: Register) -> Int { @registers[@current.base + register] }
 
-inline fn Machine.take_memory(edit self, words: Int) {
+inline fn Machine.set_aside(edit self, words: Int) {
   if words > @memory_left { fail Trap { reason: out_of_memory } }
-  if words > @cursor.steps_left { fail out_of_steps() }
   @memory_left -= words
+}
+
+inline fn Machine.take_memory(edit self, words: Int) {
+  @set_aside(words)
+  if words > @cursor.steps_left { fail out_of_steps() }
   @cursor.steps_left -= words
 }
 
@@ -244,6 +249,7 @@ inline fn frame_size(routine: Routine) -> Size {
 
 inline fn Machine.open_frame(edit self, routine: Routine, base: Size) {
   @take_memory(routine.frame_words())
+  @set_aside(routine.watch_words())
   @registers.grow_to(base + frame_size(routine), 0)
   @registers[base..base + routine.frame.size].copy_from(routine.frame)
   for array in routine.own_arrays {
@@ -306,7 +312,7 @@ inline fn Machine.view(self, at: Size) -> View {
 
 inline fn Machine.leave(edit self, result: Int) {
   routine = @current.routine
-  @memory_left += routine.frame_words()
+  @memory_left += routine.frame_words() + routine.watch_words()
   for register in routine.array_parameters {
     edit array = @arrays[@word(register)]
     @memory_left += 2 * (array_overhead + array.items.size)

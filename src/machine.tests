@@ -79,7 +79,13 @@ test "a register that was jumped over is 0, or an empty array" {
 
 test "memory is given back when an array is replaced, and when a call returns" {
   body = "i = 0; again:; a = array(150); copy_first(a, a); i = i + 1; if i < 50 goto again"
-  expect outcome(body) == "passed"
+  expect outcome(body, Limits { ..small, memory: 1160 }) == "passed"
+}
+
+test "watching arrays costs memory, but no steps" {
+  // The test's frame is 14 words, and its two instructions are a step each.
+  expect outcome("a = []", Limits { steps: 16, memory: 14 + 64 }) == "passed"
+  expect outcome("a = []", Limits { memory: 14 + 63 }) == "2: out of memory (see --max-memory)"
 }
 
 test "a random number is in its range" (a: Int, b: Int) {
@@ -174,6 +180,6 @@ test "long loops, which run in lanes, make the plain machine's calls" (seed: Int
   }
 }
 
-test "it runs into a limit just where the plain machine does" (seed: Int, steps: u16, memory: u8) {
-  check_against_plain(seed, Limits { steps: steps % 2000, memory: 1 + Int(memory) })
+test "it runs into a limit just where the plain machine does" (seed: Int, steps: u16, memory: u16) {
+  check_against_plain(seed, Limits { steps: steps % 2000, memory: 1 + memory % 700 })
 }

@@ -169,6 +169,8 @@ fn draw(edit rng: random.Rng, low: Int, high: Int) -> Int {
 
 fn out_of_steps() -> Trap { Trap { reason: "out of steps (see --max-steps)" } }
 
+fn out_of_memory() -> Trap { Trap { reason: "out of memory (see --max-memory)" } }
+
 fn outside(index: Int, size: Size) -> Trap {
   Trap { reason: "index {index} is outside an array of size {size}" }
 }
@@ -181,7 +183,7 @@ fn refuted(condition: Condition, frame: [Int]) -> Trap {
 fn Machine.word(self, register: Register) -> Int { @registers[@current.base + register] }
 
 fn Machine.take_memory(edit self, words: Int) {
-  if words > @memory_left { fail Trap { reason: "out of memory (see --max-memory)" } }
+  if words > @memory_left { fail out_of_memory() }
   if words > @steps_left { fail out_of_steps() }
   @memory_left -= words
   @steps_left -= words
@@ -202,8 +204,16 @@ fn frame_words(routine: Routine) -> Int {
   call_overhead + routine.frame.size + saved_words + array_overhead * routine.own_arrays.size
 }
 
+// As NOTES.md has it. This memory costs no steps.
+fn watch_words(routine: Routine) -> Int {
+  passed = routine.signature.parameters.count(parameter => parameter.kind is :array)
+  64 * routine.own_arrays.size + 16 * passed
+}
+
 fn Machine.open_frame(edit self, routine: Routine) {
   @take_memory(frame_words(routine))
+  if watch_words(routine) > @memory_left { fail out_of_memory() }
+  @memory_left -= watch_words(routine)
   base = @registers.size
   @registers.extend(routine.frame)
   for array in routine.own_arrays {
@@ -214,6 +224,7 @@ fn Machine.open_frame(edit self, routine: Routine) {
 
 fn Machine.close_frame(edit self, routine: Routine) {
   @memory_left += frame_words(routine) + @arrays[@current.first_array..].sum(array => array.size)
+  @memory_left += watch_words(routine)
   @memory_left += @observation().arrays.sum(array => array_overhead + array.size)
   @saved_words.truncate(@current.first_saved_word)
   @saved_arrays.truncate(@current.first_saved_array)

@@ -131,4 +131,10 @@ pub inline fn Routine.frame_words(self) -> Int {
   call_overhead + @frame.size + saved_words + array_overhead * @own_arrays.size
 }
 
+// The further words that it takes to watch a call's arrays: a digest and a log for each of its own,
+// and a version of each that it's passed (see arrays.stet). These cost memory, but no steps.
+pub inline fn Routine.watch_words(self) -> Int {
+  64 * @own_arrays.size + 16 * @array_parameters.size
+}
+
 pub data Program { functions: List<Routine>, tests: List<Routine> }
