@@ -22,6 +22,7 @@ pub type Array {
   digest: Digest = Digest {},
   writes_since_digest: Size = 0,
   versions: List<Version> = [],  // oldest first, and those that were copied come first
+  most_versions: Size = 0,       // since that list's spare room was last freed
   log: List<Write> = [],
   pub readonly entries: ProofOnly<List<List<Int>>> = proof_only([]),  // the items of each version
 }
@@ -138,7 +139,15 @@ pub fn Array.close_version(edit self) {
   require not @versions.is_empty()
   claim @items == old @items, @entries == (old @entries)[..old @entries.size - 1]
 
+  @most_versions = max(@most_versions, @versions.size)
   _ = @versions.pop()
+
+  // The machine gives a version's memory back to the test, so the list mustn't hold on to it.
+  if @most_versions > 2 * @versions.size + 4 {
+    @versions.shrink_to_fit()
+    @most_versions = @versions.size
+  }
+
   @entries = proof_only(@entries[..@entries.size - 1])
   if not needs_log(@versions) { @log.clear() }
 }

@@ -56,11 +56,16 @@ pub inline fn Batch.push(edit self, words: [Int]) {
 
 // The caller has to fill in the words of any calls that this adds.
 pub inline fn Batch.resize(edit self, calls: Size) {
-  if calls > @room { @grow(calls) }
+  if calls > @room { @make_room(calls) }
   @calls = calls
 }
 
-fn Batch.grow(edit self, calls: Size) {
+// Frees the room that a burst of calls has left, which no test is charged for.
+pub fn Batch.trim(edit self) {
+  if @room > 4 * enough_calls { @make_room(@calls) }
+}
+
+fn Batch.make_room(edit self, calls: Size) {
   // Columns that are a power of two apart would compete for the same lines of the cache.
   room = (calls + calls / 4).round_up(16) + 8
   var words = List.filled(@width * room, 0)

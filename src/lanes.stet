@@ -90,6 +90,7 @@ pub fn Loop.run(
     }
   }
 
+  for function in @plan.functions { batches[function].trim() }
   rounds >= lane_count / 2
 }
 

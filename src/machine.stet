@@ -64,11 +64,15 @@ type Machine {
   arrays: List<Array> = [],
 }
 
+// Reusing a copy saves allocating in each call. A larger one is freed, since the test gets its
+// memory back when the call returns.
+const largest_reused_copy = 2048
+
 // Returns none if the test passes. Copies of the arrays in each observation count toward the
 // limits, whether or not they're made, so that watching a test can't change how it ends.
 pub fn run<E>(program: Program, test: Routine, limits: Limits, watch: fn(Event) fails E) -> Fault? {
   var machine = Machine(program, test, limits)
-  var copies = List<List<Int>>()  // These are reused, which saves allocating in each call.
+  var copies = List<List<Int>>()
   machine.run((stop, edit running) => if stop is :call(point) {
     count = running.array_count(point)
     copies.grow_to(count, [])
@@ -80,6 +84,9 @@ pub fn run<E>(program: Program, test: Routine, limits: Limits, watch: fn(Event) 
     observation = Observation { words: running.words(point), arrays: copies[..count] }
     line = running.callers[running.callers.size - 1].line()
     watch(Event { function: running.current.function, point, line, observation })
+    for edit own in copies[..count] {
+      if own.size > largest_reused_copy { own = [] }
+    }
   }) catch Trap(trap) {
     return machine.fault(trap)
   }

@@ -2,7 +2,7 @@
 import tasks
 import ./assembler
 import ./breaches
-import ./machine { Limits }
+import ./machine { Fault, Limits }
 import ./training
 
 const limits = Limits { memory: 100_000 }
@@ -10,14 +10,13 @@ const limits = Limits { memory: 100_000 }
 // The machine has a few stacks, each of which doubles as it grows and keeps its largest size.
 const most_bytes = 4 * 8 * limits.memory
 
-// Does what `explain` does, on a heap of `most_bytes`. Semicolons separate lines.
-fn check_memory(source: Str) {
+// Does what `explain` does, on a heap of `most_bytes`, and returns why the program's one test
+// fails, if it does. Semicolons separate lines.
+fn fault_of(source: Str) -> Fault? {
   program = assembler.assemble(source.replace(";", "\n"))
   tasks.isolated(tasks.Limits { memory: most_bytes }, () => {
     learned = training.train(program, program.tests, limits, 5)
-    for test in program.tests {
-      _ = breaches.explain(program, test, limits, learned.summaries)
-    }
+    breaches.explain(program, program.tests[0], limits, learned.summaries).fault
   })
 }
 
@@ -28,12 +27,13 @@ fn several(count: Int, piece: fn(Int) -> Text, between: Str = "") -> Text {
 
 test "endless recursion keeps to the limit, when each call has arrays of its own" {
   arrays = several(20, at => "a{at} = [1];touch(a{at});")
-  check_memory("func touch(a[]);a[0] = 5;end;func down();{arrays}down();end;test t;down();end")
+  source = "func touch(a[]);a[0] = 5;end;func down();{arrays}down();end;test t;down();end"
+  expect fault_of(source) is some(fault) and fault.is_out_of_memory()
 }
 
 test "an array keeps nothing from a deep recursion that has returned" {
   down = "func down(a[], n);if n == 0 goto out;n = n - 1;down(a, n);out:;end"
-  check_memory("{down};test t;{several(20, at => "a{at} = [1];down(a{at}, 2000);")}end")
+  expect fault_of("{down};test t;{several(20, at => "a{at} = [1];down(a{at}, 2000);")}end") is none
 }
 
 test "explain keeps no copy of a large array after its call" {
@@ -42,7 +42,7 @@ test "explain keeps no copy of a large array after its call" {
   })
 
   function = "func f({several(12, at => "a{at}[]", ", ")});end"
-  check_memory("{function};test t;empty = [];large = array(30000);{calls}end")
+  expect fault_of("{function};test t;empty = [];large = array(30000);{calls}end") is none
 }
 
 // Once i is 200, each round has an inner loop, and 64 rounds in lanes make 12,800 calls.
@@ -53,7 +53,7 @@ fn nested_loop(name: Str) -> Text {
 
 test "busy loops don't each keep room for their calls" {
   functions = several(24, at => "func f{at}(a, b, c);end;")
-  check_memory("{functions}test t;{several(24, at => nested_loop("f{at}"))}end")
+  expect fault_of("{functions}test t;{several(24, at => nested_loop("f{at}"))}end") is none
 }
 
 type Few = Int where 0 <= it <= 12
@@ -128,5 +128,5 @@ test "a run keeps to the limit, whatever it has done and given back" (stages: St
     }
   }
 
-  check_memory("{functions}test t;{body}end")
+  expect fault_of("{functions}test t;{body}end")?.is_out_of_memory() else true
 }
