@@ -1,4 +1,5 @@
 // These tests run the real main on a simulated machine.
+import runtime
 import server/scenarios { CommandResult, run_command, start_command, write_file }
 
 const search_example: [u8] = embed "../examples/search.asm"
@@ -172,4 +173,29 @@ test "explain checks a call that never returns, and a passing test that's named"
       """
     expect run_command("explain f.asm unusual --min-support 1") == CommandResult { stdout }
   })
+}
+
+// The work that a command does on a program that's `count` copies of a part, as the test runner
+// counts it. Each copy has its number in place of N.
+fn work_on(command: Str, part: Str, count: Int) -> Int {
+  copies = List.filled_by(count, at => part.replace("N", "{at}"))
+  write_file("many.asm", copies.join("").replace(";", "\n"))
+  before = runtime.read(:test_steps) else panic("a test counts its steps")
+  expect run_command("{command} many.asm").exit_code < 2
+  (runtime.read(:test_steps) else panic("a test counts its steps")) - before
+}
+
+fn check_growth(command: Str, part: Str) {
+  with_tool(() => {
+    expect work_on(command, part, 1000) <= 12 * work_on(command, part, 100)
+  })
+}
+
+test "ten times the failing tests take about ten times the work to explain" with scenarios {
+  good = "test goodN;fN(1);fN(2);fN(3);fN(4);fN(5);end;"
+  check_growth("explain", "func fN(x) -> r;return x;end;{good}test badN;fN(0);assert 0 == 1;end;")
+}
+
+test "ten times the functions and tests take about ten times the work to run" with scenarios {
+  check_growth(each("test", "infer"), "func fN(x);end;test tN;fN(1);end;")
 }
