@@ -20,26 +20,30 @@ const max_items_shown = 20
 
 // The findings to check at one function's entry, and at its exit. A call that crashes has no exit,
 // but its arguments are still checked.
-data Checklist { entry: List<Finding>, exit: List<Finding> }
+pub type Checklist { layout: Layout, entry: List<Finding>, exit: List<Finding> }
 
-fn Checklist.new(summary: Summary) -> Checklist {
-  Checklist { entry: summary.findings_at(:entry), exit: summary.findings_at(:exit) }
+// One for each function. Make these once, for all the tests that are explained.
+pub fn checklists_of(summaries: [Summary]) -> List<Checklist> {
+  summaries.map(summary => Checklist {
+    layout: summary.layout,
+    entry: summary.findings_at(:entry),
+    exit: summary.findings_at(:exit),
+  })
 }
 
 pub fn explain(
   program: Program,
   test: Routine,
   limits: Limits,
-  summaries: [Summary],
+  checklists: [Checklist],
 ) -> Explanation {
-  checklists = summaries.map(summary => Checklist(summary))
   var breaches = Map<(Size, Finding), Breach>()
   fault = machine.run(program, test, limits, event => {
     checklist = checklists[event.function]
     findings = if event.point is :entry { checklist.entry[..] } else { checklist.exit[..] }
     for finding in broken_by(event.observation, findings) {
       edit breach = breaches.get_or_insert_by((event.function, finding), () => {
-        first_breach(event, finding, summaries[event.function].layout)
+        first_breach(event, finding, checklist.layout)
       })
 
       breach.count += 1

@@ -6,10 +6,10 @@
 // the loop or traps. Otherwise nothing has changed, and the machine runs those rounds itself.
 import masks
 import ./arrays { Array }
-import ./batch { Batch }
+import ./batch { Batch, Batches }
 import ./generator { Generator }
 import ./lane_ops { Lanes, all_lanes, each_lane, first_lanes, lane_count }
-import ./loop_plan { Binding, Column, Plan }
+import ./loop_plan { Binding, Callee, Column, Plan }
 
 // The parts of the machine that a loop changes, apart from its frame.
 pub data Progress { rng: Generator, steps_left: Int }
@@ -60,7 +60,7 @@ pub fn Loop.run(
   edit frame: [Int],
   edit progress: Progress,
   arrays: [Array],
-  edit batches: [Batch],
+  edit batches: Batches,
   drain: fn(Size, edit Batch),
 ) -> Bool {
   for Binding { register, column } in @plan.fixed { @columns[column].fill(frame[register]) }
@@ -68,19 +68,28 @@ pub fn Loop.run(
   var lanes = lane_count, rounds = 0, may_guess_again = true
   var calls_before = List.filled(@plan.functions.size, 0)
   while lanes >= fewest_lanes {
-    for at, function in @plan.functions { calls_before[at] = batches[function].calls }
+    for at, Callee { function, width } in @plan.functions {
+      calls_before[at] = batches.of(function, width).calls
+    }
+
     var rng = progress.rng
     attempt = @attempt(lanes, frame, edit rng, arrays, edit batches)
 
     if attempt.good_lanes == lanes and attempt.steps <= progress.steps_left {
       @keep(lanes, edit frame)
       progress = Progress { rng, steps_left: progress.steps_left - attempt.steps }
-      for function in @plan.functions { drain(function, edit batches[function]) }
+      for Callee { function, width } in @plan.functions {
+        drain(function, edit batches.of(function, width))
+      }
+
       if attempt.steps < fewest_lanes * attempt.work { return false }
       rounds += lanes
       if lanes < lane_count { break }
     } else {
-      for at, function in @plan.functions { batches[function].resize(calls_before[at]) }
+      for at, Callee { function, width } in @plan.functions {
+        batches.of(function, width).resize(calls_before[at])
+      }
+
       if attempt.good_lanes == 1 and may_guess_again {
         @learn_strides(frame)
         may_guess_again = false
@@ -90,7 +99,7 @@ pub fn Loop.run(
     }
   }
 
-  for function in @plan.functions { batches[function].trim() }
+  for Callee { function, width } in @plan.functions { batches.of(function, width).trim() }
   rounds >= lane_count / 2
 }
 
@@ -195,7 +204,7 @@ simd fn Loop.attempt(
   frame: [Int],
   edit rng: Generator,
   arrays: [Array],
-  edit batches: [Batch],
+  edit batches: Batches,
 ) -> Attempt {
   @guess(frame)
   @waiting.fill(0)
@@ -274,7 +283,7 @@ simd fn Loop.attempt(
       }
       :record(function, words) => {
         for column in words { @note_read(column, active) }
-        record(edit batches[function], @columns, words, active)
+        record(edit batches.of(function, words.size), @columns, words, active)
         work += words.size / 4
       }
       :stop => failed = all_lanes

@@ -9,11 +9,11 @@ fn run_in_lanes(body: Str, steps_left: Int = 1_000_000) -> (Int, Int, Int) {
   var tried = Loop(loop_plan.of(program, test, 2) else panic("it's a small loop"))
   var frame = copy test.frame
   var progress = Progress { rng: Generator(1), steps_left }
-  var batches = [Batch(1)]
+  var batches = Batches()
   _ = tried.run(edit frame, edit progress, [], edit batches, (_, edit _) => {})
 
   // The constant 0 has the first register.
-  (frame[1], frame[2], batches[0].calls)
+  (frame[1], frame[2], batches.of(0, 1).calls)
 }
 
 test "it runs all but the round that leaves the loop" {

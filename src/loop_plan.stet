@@ -23,6 +23,9 @@ pub data Step { action: Action, cost: Int }
 // The column for a register in the loop's own frame.
 pub data Binding { register: Register, column: Column }
 
+// `width` is how many words each of its calls has.
+pub data Callee { function: Size, width: Size }
+
 pub data Plan {
   steps: List<Step> = [],
   labels: List<Size> = [],  // the position in `steps` of each label
@@ -34,8 +37,8 @@ pub data Plan {
   variables: List<Binding> = [],  // the rest
   constants: Map<Int, Column> = Map(),
   draws: Size = 0,
-  functions: List<Size> = [],  // those that it records calls of
-  memory: Int = 0,             // the most that its calls take at once
+  functions: List<Callee> = [],  // those that it records calls of
+  memory: Int = 0,               // the most that its calls take at once
 }
 
 // Larger loops are left to the machine, as are calls that would make a plan larger.
@@ -214,7 +217,7 @@ fn Planner.add_call(edit self, function: Size, arguments: [Column], memory: Int)
   }
 
   @plan.memory = max(@plan.memory, scope.memory)
-  _ = @plan.functions.push_unique(function)
+  _ = @plan.functions.push_unique(Callee { function, width: routine.signature.word_count() })
 
   // A register that the function never sets needs no column of its own. Without a jump, none but an
   // argument can be read before it's set.

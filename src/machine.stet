@@ -2,7 +2,7 @@
 // so running it again makes the same calls.
 import fnv
 import ./arrays { Array, View, Views }
-import ./batch { Batch }
+import ./batch { Batch, Batches, Called }
 import ./generator { Generator }
 import ./lanes { Progress }
 import ./loops { Head, Loops }
@@ -97,8 +97,7 @@ pub fn run<E>(program: Program, test: Routine, limits: Limits, watch: fn(Event) 
 // Like `run`, but much faster. It shows only exits, and copies no array.
 pub fn run_in_batches(program: Program, test: Routine, limits: Limits, tell: fn(News)) -> Fault? {
   var machine = Machine(program, test, limits)
-  var batches = program.functions.map(function => Batch(function.signature.word_count()))
-  var busy_loops = Loops()
+  var batches = Batches(), busy_loops = Loops()
   machine.run((stop, edit running) => match stop {
     :call(:entry) => {}
     :call(:exit) => {
@@ -109,8 +108,9 @@ pub fn run_in_batches(program: Program, test: Routine, limits: Limits, tell: fn(
         tell(:arrays(function, words, views))
       }
 
-      batches[function].push(words)
-      drain(function, edit batches[function], tell)
+      edit batch = batches.of(function, words.size)
+      batch.push(words)
+      drain(function, edit batch, tell)
     }
     :loop_head => running.try_lanes(edit busy_loops, edit batches, tell)
   }) catch Trap(trap) {
@@ -118,7 +118,7 @@ pub fn run_in_batches(program: Program, test: Routine, limits: Limits, tell: fn(
   }
 
   tell(:passed)
-  for function, batch in batches {
+  for Called { function, batch } in batches.all {
     if batch.calls > 0 { tell(:calls(function, batch)) }
   }
 
@@ -132,7 +132,7 @@ inline fn drain(function: Size, edit batch: Batch, tell: fn(News)) {
   }
 }
 
-fn Machine.try_lanes(edit self, edit busy_loops: Loops, edit batches: [Batch], tell: fn(News)) {
+fn Machine.try_lanes(edit self, edit busy_loops: Loops, edit batches: Batches, tell: fn(News)) {
   function: Size? = if @callers.is_empty() { none } else { @current.function }
   head = Head { function, position: @cursor.position }
   var progress = Progress { rng: @rng, steps_left: @cursor.steps_left }

@@ -79,24 +79,26 @@ fn infer(program: Program, limits: Limits, min_support: MinSupport) -> Bool {
 
 // A test that's named is left out of training even if it passes, or it could break nothing.
 fn explain(program: Program, named: Text?, limits: Limits, min_support: MinSupport) -> Bool {
-  claim before breaches.explain(_, _, _, summaries) {
-    training.keep_the_rules(summaries, min_support)
-  }
+  claim before breaches.checklists_of(summaries) { training.keep_the_rules(summaries, min_support) }
 
   if named is some(name) { _ = find_test(program, name) }
   others = program.tests.filter(test => test.signature.name != named)
   learned = training.train(program, others, limits, min_support, cores.count())
-  names: List<Text> = if named is some(name) {
-    [name]
+  names: Set<Text> = if named is some(name) {
+    Set.of([name])
   } else {
-    learned.failures.map(test => test.name)
+    Set.of(learned.failures.map(test => test.name))
   }
 
   if names.is_empty() { io.write_stdout("No test fails.\n") }
 
+  checklists = breaches.checklists_of(learned.summaries)
   var all_passed = true
-  for name in names {
-    found = breaches.explain(program, find_test(program, name), limits, learned.summaries)
+  for test in program.tests {
+    name = test.signature.name
+    if not names.has(name) { continue }
+
+    found = breaches.explain(program, test, limits, checklists)
     if found.fault is not none { all_passed = false }
     io.write_stdout(report.explanation(name, found, learned.summaries))
   }

@@ -212,7 +212,8 @@ test "every command's work keeps in proportion, however a program grows" with sc
   shape = each(
     "|func fN(x);end;test tN;fN(N);assert N == 0;end;|",
     "|func fN(x);end;test tN;{loop_on_f}end;|",
-    "|func fN(x);end;|test t;|{loop_on_f}|assert 0 == 1;end",
+    // Planning a loop looks up to 1,000 instructions ahead, so both sizes have that many to see.
+    "|func fN(x);end;|test t;|{loop_on_f}|{"i = 0;".repeat(1000)}assert 0 == 1;end",
     "|func fN(xs[]);xs[0] = N;end;test tN;xs = [1, 2];fN(xs);x = 1 / N;end;|",
     "func f(x);end;|test goodN;f(N);end;test badN;f(-1);assert 0 == 1;end;|",
     "func f(xs[]);end;test t;|xN = N;aN = [xN];f(aN);goto onN;onN:;|assert 0 == 1;end",

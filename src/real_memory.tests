@@ -16,7 +16,12 @@ fn fault_of(source: Str) -> Fault? {
   program = assembler.assemble(source.replace(";", "\n"))
   tasks.isolated(tasks.Limits { memory: most_bytes }, () => {
     learned = training.train(program, program.tests, limits, 5)
-    breaches.explain(program, program.tests[0], limits, learned.summaries).fault
+    breaches.explain(
+      program,
+      program.tests[0],
+      limits,
+      breaches.checklists_of(learned.summaries),
+    ).fault
   })
 }
 

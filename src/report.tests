@@ -119,7 +119,7 @@ fn check_program(program: Program, min_support: Int) {
         if visit.is_exit { calls[visit.function].push(visit.call) }
       }
     } else {
-      found = breaches.explain(program, test, limits, learned.summaries)
+      found = breaches.explain(program, test, limits, breaches.checklists_of(learned.summaries))
       check_explanation(explanation("t", found, learned.summaries), program, visits, printed)
     }
   }
