@@ -51,7 +51,16 @@ test "bad input exits with 2" with scenarios {
 
 test "output that can't be written exits with 3" with scenarios {
   with_tool(() => {
-    process = start_command("test layout.asm")
+    process = start_command(
+      each(
+        "test layout.asm",
+        "infer layout.asm",
+        "explain layout.asm",
+        "trace layout.asm draws_a_tile",
+        "--help",
+        "infer --help",
+      )
+    )
     process.close_output()
     expect process.wait_for_exit(1m) == 3
   })
