@@ -40,15 +40,29 @@ const refused: u8 = 2
 const output_lost: u8 = 3
 
 fn main() -> u8 {
-  options = cli.read<Options>("likely") catch e { return cli.report(e) }
+  options = cli.read<Options>("likely", prints_help: false) catch e {
+    return if e.reason is :help { print_help(e) } else { cli.report(e) }
+  }
+
   all_passed = run(options) catch e {
     return match e {
       Refusal(refusal) => io.report(refused, "likely: {system.unquoted_line(refusal.message)}")
-      io.Error(reason) => io.report(output_lost, "likely: output was lost: {reason}")
+      io.Error(reason) => report_lost_output(reason)
     }
   }
 
   if all_passed { 0 } else { test_failed }
+}
+
+// All output goes through `write_stdout`, since the other ways to print choose their own exit code.
+fn print_help(request: cli.Error) -> u8 {
+  text = request.help.map(line => "{line}\n").join("")
+  io.write_stdout(text) catch e { return report_lost_output(e) }
+  0
+}
+
+fn report_lost_output(reason: io.Error) -> u8 {
+  io.report(output_lost, "likely: output was lost: {reason}")
 }
 
 // Returns whether every test that the command reports on passed.
@@ -122,16 +136,20 @@ fn find_test(program: Program, name: Str) -> read Routine {
     else fail Refusal { message: "there's no test '{name}'" }
 }
 
+const bytes_per_write = 1 << 16
+
 fn trace_test(program: Program, name: Str, limits: Limits) -> Bool {
   test = find_test(program, name)
   layouts = program.functions.map(function => Layout(function.signature))
-  var has_passed = false
-  io.with_stdout(add => {
-    fault =
-      machine.run(program, test, limits, event => add(report.event(event, layouts[event.function])))
-    has_passed = fault is none
-    add(report.outcome(name, fault))
+  var unwritten = ""
+  fault = machine.run(program, test, limits, event => {
+    unwritten.add(report.event(event, layouts[event.function]))
+    if unwritten.size >= bytes_per_write {
+      io.write_stdout(unwritten)
+      unwritten.clear()
+    }
   })
 
-  has_passed
+  io.write_stdout(unwritten + report.outcome(name, fault))
+  fault is none
 }
