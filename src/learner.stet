@@ -62,6 +62,8 @@ pub fn Learner.tally(self, function: Size) -> read Box<Tally>? { @records[functi
 pub fn Learner.learn(edit self, program: Program, test: Routine, limits: Limits) -> Fault? {
   require @changed.is_empty()
 
+  claim before machine.run_in_batches(_, _, given, _) { given == limits }
+
   // A test that fails teaches nothing.
   claim if result is not none { @calls() == (old self).calls() }
 

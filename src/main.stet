@@ -67,6 +67,10 @@ fn report_lost_output(reason: io.Error) -> u8 {
 
 // Returns whether every test that the command reports on passed.
 fn run(options: Options) -> Bool {
+  claim before training.train(_, _, given, least, _) {
+    given.memory == options.max_memory and least == options.min_support
+  }
+
   limits = Limits { steps: options.max_steps, memory: options.max_memory }
   match options.command {
     :infer(file) => infer(load(file), limits, options.min_support)

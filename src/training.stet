@@ -59,6 +59,10 @@ pub fn train(
 ) -> Training {
   claim keep_the_rules(result.summaries, min_support)
 
+  // One agenda lends out the memory, and it has no more than the limit.
+  claim Agenda.new.calls.size <= 1
+  claim before Agenda.new(_, memory, _, _) { memory == limits.memory }
+
   // The calls that those rules are about are all that the merged learner has.
   claim any learn_all returned (learned, _) {
     result.summaries.size == program.functions.size
