@@ -1,6 +1,16 @@
 # Notes
 
 ## Open questions about the spec
+- **Which equation should be printed, when the calls fit several equally well?** Here each value has
+  one candidate, which uses the earliest values that determine it. That can hide a simple equation
+  that held and was seen often enough, so rule 5 isn't true of every equation. Say that
+  `left(base, limit, at)` returns `limit - at`, and two tests each try 50 values of `at`, one with
+  (100, 170) and one with (400, 1000). Two points lie on a line, so `base` seems to determine `limit`.
+  That's withheld, but `30*r == 83*base - 30*at - 3200` is printed, and `r == limit - at` isn't.
+  Likewise, seven calls with seven random arguments hide `r == last + 1`, and get no equation at all.
+  More varied calls cure both. One alternative is to search for the smallest coefficients, which
+  would usually find the intended equation but can't promise to. Another is to print every equation
+  in two or three values, which would show both of those for `r`, and is slow on wide functions.
 - **What does it mean to have "seen" a fact?** Every surviving fact held in every call, so counting
   calls alone would print `x <= 937` because 937 happened to be the largest value. Here a call
   supports a fact only if it put the fact to the test, as README.md lists for each kind.
@@ -18,6 +28,9 @@
 6. For a failing run, I'm shown every printed fact that it breaks, and no other.
 7. A program that crashes, loops or recurses forever fails its own test, and the command carries on.
    On any number of cores, the tests that are running are never charged more than `--max-memory` in all.
+8. The memory that a run really takes stays within a few times `--max-memory`, apart from the program
+   and its tallies.
+9. Ten times the functions or tests take about ten times the work.
 
 ## Other rules that a user would notice
 - A value that never changed is printed as a constant, and isn't compared with other values. An array
@@ -25,7 +38,8 @@
 - An array that was always equal to an earlier one is only said to be that, even if it's constant.
 - A fact that mentions only arguments is printed on entry, and isn't repeated on exit.
 - `size(a) >= 0` is never printed.
-- Only the largest modulus that fits a value is printed, and none if that's 2^63 or more.
+- Only the largest modulus that fits a value is printed, and none if that's 2^63 or more. A `mod` in
+  a fact is never negative, unlike the machine's `%`.
 - Each linear equation gives one value in terms of the values before it, with the result last.
   Equations that follow from those aren't printed, and nor is one that needs a coefficient of more than
   64 bits or a constant of more than 128.
@@ -35,7 +49,10 @@
   charged memory for its registers and for two copies of each array that it's passed, whether or not
   those copies are made. It's also charged 64 words for each array of its own and 16 for each that
   it's passed, which cost no steps.
+- A `--max-memory` above what the computer has lets one test end the whole command, as any program
+  ends that runs out of memory.
 - The output is the same on any number of cores.
+- A hexadecimal number gives a word's 64 bits, and can't have a minus sign.
 - A register whose assignment was jumped over holds 0, or an empty array.
 - A function can't replace or return an array, and reaching its `end` without its result fails the test.
 - `explain` shows the first 20 items of an array, and `trace` shows them all.

@@ -58,7 +58,8 @@ value that was passed. All arithmetic in a fact is on whole numbers, and never w
 An empty array supports nothing. A fact is withheld if its support is below `--min-support`. A fitted
 one also needs that many different cases beyond those it's fitted from, since any two points lie on a
 line. Of the bounds that are left on one side of a value, only the strongest is printed. Values that
-were always equal form a group, and other facts name only its first member.
+were always equal form a group, and other facts name only its first member. An equation uses the
+earliest values that will do, so arguments that seldom change can make it an odd one (see NOTES.md).
 
 ## The machine
 A file has functions and tests, with one instruction on each line. `#` starts a comment.
@@ -130,9 +131,10 @@ Proved:
   candidates: the table's facts, less those that this page or NOTES.md says are left out. Linear
   equations aren't among them, and have the next claim instead.
 - The equations that are fitted imply every linear relation that held, unless one of them has numbers
-  too large to print. Which of them are printed is only tested.
+  too large to print. Which of them are printed is only tested, and the printed ones may imply less.
 - No bound comes with a stronger one on the same side of the same value, whether by a number, by one
-  other word or by an array's order.
+  other word or by an array's order. That a constant gets no bounds, and that two words are compared
+  just one way round, is only tested.
 - A test that fails leaves a learner with the calls that it had before. Merging two learners keeps
   each call of both, once.
 - An array's log and digest give the answers that copies of its items would.
@@ -152,11 +154,16 @@ Only tested:
   exactly which facts have to be printed, equations included, and shares no code with the real finder.
 - That a test which crashes, loops or recurses forever fails alone, and that the output is the same on
   any number of cores.
+- That a generated run fits in a heap of four times its memory limit (src/real_memory.tests), and that
+  each command's work grows in proportion to a program's functions, tests and loops (src/main.tests).
 
 Checked as it runs, with a panic if it's false: a test that passed passes again in a second run, a
 test's calls are forgotten just when the machine says that it failed, a returning call's arrays have
 up-to-date digests, and an equation's common factor divides it exactly.
 
-The process's real memory is measured by hand. `--max-memory` doesn't count the tallies. With the
-default limit, eight tests that each recurse forever, rewriting an array of 1,000 items, peak at about
-310 MB on 1, 4 or 16 cores.
+The process's peak memory is measured by hand. The default limit is 256 MB. Eight tests that each
+recurse forever, rewriting an array of 1,000 items, peak at about 310 MB on 1, 4 or 16 cores. The
+worst that's known is 690 MB, for a test that fills each of the machine's stacks in turn.
+
+The limits don't count the tallies, whose time grows steeply with a function's unrelated arguments.
+With random 64-bit ones, fitting equations takes 0.5 s for 80 of them and 20 s for 160.
