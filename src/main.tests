@@ -80,6 +80,15 @@ test "trace prints the values at each entry and exit" with scenarios {
   })
 }
 
+test "a trace that takes several writes has each line once, in order" with scenarios {
+  with_tool(() => {
+    source = "func f(n);end;test t;i = 0;again:;f(i);i = i + 1;if i < 3000 goto again;end"
+    write_file("long.asm", source.replace(";", "\n"))
+    calls = List.filled_by(3000, n => "line 6: entry f(n = {n})\nline 6: exit f(n = {n})\n")
+    expect run_command("trace long.asm t") == CommandResult { stdout: "{calls.join("")}t passes\n" }
+  })
+}
+
 test "infer prints each function's facts, and names the tests that it left out" with scenarios {
   with_tool(() => {
     write_file(
