@@ -194,10 +194,14 @@ fn Sum.reduce(edit self, other: Sum) {
   for at, edit each in @totals { each = each.mul(scale).sub(other.totals[at].mul(amount)) }
 }
 
+// Says that these multiples of the columns add up to 0. The first column is "1", and the last is the
+// word that it gives. It's in lowest terms, and the last multiple is positive.
+data Solution { columns: List<Text>, multiples: List<Integer> }
+
 // By Gaussian elimination, the equation for each word that the free words before it determine.
-fn equations(words: [Text], calls: [Call]) -> Map<Text, Text> {
-  var free = List<Sum>(), found = Map<Text, Text>()
-  columns = ["1"] + words.map(name => name[..])
+fn solutions(words: [Text], calls: [Call]) -> Map<Text, Solution> {
+  var free = List<Sum>(), found = Map<Text, Solution>(), columns: List<Text> = ["1"]
+  columns.extend(words)
   for place, name in columns {
     var sum = Sum {
       multiples: List.filled_by(columns.size, at => Integer.from_int(Int(at == place))),
@@ -207,31 +211,63 @@ fn equations(words: [Text], calls: [Call]) -> Map<Text, Text> {
     for other in free { sum.reduce(other) }
     if sum.totals.any(each => not each.is_zero()) {
       free.push(sum)
-    } else if equation_text(sum.multiples[..=place], columns) is some(text) {
-      found.put(name, text)
+    } else {
+      multiples = lowest_terms(sum.multiples[..=place])
+      found.put(name, Solution { columns: columns[..=place], multiples })
     }
   }
 
   found
 }
 
-// Solves for the last word, in lowest terms. Returns none if the numbers are too large to print.
-fn equation_text(multiples: [Integer], columns: [Str]) -> Text? {
+fn lowest_terms(multiples: [Integer]) -> List<Integer> {
   last = multiples.size - 1
   var common = multiples[last].magnitude
   for multiple in multiples { common = common.gcd(multiple.magnitude) }
   divisor = common.to_integer().mul_int(multiples[last].sign())
-  lowest = multiples.filter_map(multiple => multiple.div_rem_floor(divisor)?.quotient)
-  if lowest[1..].any(each => each.to_int() is none) { return none }
+  multiples.filter_map(multiple => multiple.div_rem_floor(divisor)?.quotient)
+}
 
-  var parts = List<Text>()
-  for at in 1..last {
-    if not lowest[at].is_zero() { parts.push(product_text(lowest[at].neg(), columns[at])) }
+// The equations that give a word from up to three of the earlier ones, among which none held.
+fn short_solutions(name: Text, earlier: [Text], calls: [Call]) -> List<Solution> {
+  var choices: List<List<Text>> = [[]]
+  for word in earlier {
+    choices.append(choices.filter(choice => choice.size < 3).map(choice => choice + [word]))
   }
 
-  constant = try lowest[0].neg().to_i128()
+  choices.filter_map(choice => {
+    found = solutions(choice + [name], calls)
+    if found.size == 1 { found.get(name) } else { none }
+  })
+}
+
+// The simplest has the least key. A number is compared by how many digits it has, and then by those.
+fn Solution.key(self, words: [Text]) -> (Int, Text, Int, Text, List<Int>) {
+  var total = Integer.from_int(0), places = List<Int>()
+  for at in 1..@columns.size {
+    total = total.add(@multiples[at].abs())
+    if not @multiples[at].is_zero() {
+      places.push(words.find(@columns[at]) else panic("a column is a word"))
+    }
+  }
+
+  (weight, constant) = (total.decimal(), @multiples[0].abs().decimal())
+  (weight.size, weight, constant.size, constant, places)
+}
+
+// Returns none if the numbers are too large to print.
+fn Solution.text(self) -> Text? {
+  if @multiples[1..].any(each => each.to_int() is none) { return none }
+
+  last = @multiples.size - 1
+  var parts = List<Text>()
+  for at in 1..last {
+    if not @multiples[at].is_zero() { parts.push(product_text(@multiples[at].neg(), @columns[at])) }
+  }
+
+  constant = try @multiples[0].neg().to_i128()
   if constant != 0 { parts.push("{constant}") }
-  "{product_text(lowest[last], columns[last])} == {parts.join(" + ").replace("+ -", "- ")}"
+  "{product_text(@multiples[last], @columns[last])} == {parts.join(" + ").replace("+ -", "- ")}"
 }
 
 fn product_text(multiple: Integer, name: Str) -> Text {
@@ -245,13 +281,18 @@ fn product_text(multiple: Integer, name: Str) -> Text {
 // Returns the words that vary, and aren't always equal to an earlier one.
 fn Finder.describe_words(edit self, names: Names) -> List<Text> {
   var leaders = List<Text>()
-  solved = equations(names.words, @calls)
+  fitted = solutions(names.words, @calls)
   for name in names.words {
     (is_exit, seen) = (name == names.result, @history(name, true))
     if leaders.first_where(other => @history(other, true) == seen) is some(leader) {
       @offer(is_exit, ["{name} == {leader}"])
     } else if @describe(name, is_exit) {
-      if solved.get(name) is some(equation) { @offer(is_exit, [equation]) }
+      if fitted.get(name) is some(earliest) {
+        candidates = short_solutions(name, leaders, @calls) + [earliest]
+        simplest = candidates.min_by(each => each.key(names.words))
+        if simplest?.text() is some(equation) { @offer(is_exit, [equation]) }
+      }
+
       for other in leaders {
         @compare(name, other, is_exit)
         @offer(is_exit, ["{name} mod {other} == 0"])

@@ -193,6 +193,60 @@ test "they agree on which equations are printed" {
   check_program(assembler.assemble(source.replace(";", "\n")), each(1, 5, 6, 7))
 }
 
+// How an argument gets its values. A setting keeps one for a whole test.
+type Habit = constant | setting | free | huge | follower
+
+// A small sum of up to four earlier arguments, which may be just a copy of one.
+fn follower_text(edit rng: Rng, word: Int) -> Text {
+  var text = "w{word} = {[0, 0, 1, -1, 10][rng.below(5)]};"
+  for _ in 0..min(word, 1 + rng.below(4)) {
+    factor = [1, 1, 1, -1, -1, 2, -3, 8][rng.below(8)]
+    text.add("part = w{rng.below(word)} * {factor};w{word} = w{word} + part;")
+  }
+
+  text
+}
+
+// Each test makes a few calls, with settings of its own, so that many equations fit by chance.
+fn program_with_rivals(edit rng: Rng) -> Program {
+  habits = List.filled_by(
+    3 + rng.below(5),
+    _ => Habit.all[[0, 1, 1, 1, 2, 2, 2, 3, 4, 4, 4][rng.below(11)]],
+  )
+  followers = List.filled_by(habits.size, word => follower_text(edit rng, word))
+  (range, call_count) = ([2, 5, 40][rng.below(3)], 1 + rng.below(6))
+  call = "f({List.filled_by(habits.size, word => "w{word}").join(", ")});"
+
+  var source = "func {call}end;"
+  for test in 0..2 + rng.below(3) {
+    source.add("test t{test};i = 0;again:;")
+    for word, habit in habits {
+      source.add(match habit {
+        :constant => "w{word} = 7;"
+        :setting => "w{word} = {rng.between(-range, range)};"
+        :free => "w{word} = random({-range}, {range});"
+        :huge => "w{word} = random({Int.min_value()}, {Int.max_value()});"
+        :follower => followers[word]
+      })
+    }
+
+    source.add("{call}i = i + 1;if i < {call_count} goto again;end;")
+  }
+
+  assembler.assemble(source.replace(";", "\n"))
+}
+
+test "they agree on the simplest of rival equations, in any order and on any cores" (seed: Int) {
+  var rng = random.new(seed)
+  (program, min_support) = (program_with_rivals(edit rng), 1 + rng.below(3))
+  check_program(program, min_support)
+
+  var shuffled = copy program.tests
+  rng.shuffle(edit shuffled)
+  expect training(training.train(program, shuffled, limits, min_support, workers: 3))
+    == training(training.train(program, program.tests, limits, min_support))
+}
+
 // Three numbers by three make nine cases, of which it takes three to fit the equation.
 test "they agree on an equation that has just enough cases, or one too few" {
   source = "func f(a, b) -> r;r = a + b;return r;end;"
