@@ -9,6 +9,7 @@ import ./equation { Equation, Term, lies_within }
 import ./observation { Call }
 import ./relations { Relation, agree_on, dot, item, says }
 import ./scans { Extremes }
+import ./simplest { Multiple }
 
 part proofs/linear_fit
 
@@ -160,8 +161,29 @@ pub fn LinearFit.merge(edit self, take other: LinearFit) {
   }
 }
 
-// Each equation's last term is a word that no other mentions. One with a coefficient of more than
-// 64 bits isn't a simple relationship, and is left out.
+// The same fit, with the simplest equation for each of the `leaders` in place of the earliest.
+// Those are the words that vary, and weren't always equal to an earlier one. Do this after the last
+// call.
+pub fn LinearFit.simplified(self, leaders: [Size]) -> LinearFit {
+  claim every relation: Relation { result.keeps(relation) == @keeps(relation) }
+
+  some(rows) = @rows else return self
+  var chosen = List<Row>()
+  for at, row in rows {
+    chosen.push(
+      if leaders.has(row.word()) {
+        row.restated(simplest.choose(row.coefficients, leaders, @witnesses), rows[..at])
+      } else {
+        row
+      }
+    )
+  }
+
+  LinearFit { rows: chosen, witnesses: @witnesses }
+}
+
+// Each equation gives its last term's word. One with a coefficient of more than 64 bits isn't a
+// simple relationship, and is left out.
 pub fn LinearFit.equations(self) -> List<Equation> {
   claim every narrow in result {
     any relation: Relation { @keeps(relation) and says(narrow, relation) }
@@ -253,6 +275,9 @@ fn narrowed(coefficients: [Integer], constant: Integer) -> Equation? {
   Equation { terms, constant: try constant.to_i128() }
 }
 
+// The word that it gives.
+fn Row.word(self) -> Size { @coefficients.size - 1 }
+
 fn Row.holds(self, words: [Int]) -> Bool {
   claim result == @relation().holds(words)
 
@@ -287,26 +312,57 @@ fn Row.cancel(self, pivot: Row, pivot_error: Integer, words: [Int]) -> Row {
   proved require pivot_error.value() == pivot.relation().error(words)
   claim is_mended(result, self, pivot, words)
 
-  error = @error(words)
+  @times_less(pivot_error, pivot, @error(words))
+}
+
+// Brings in each earlier row whose word is among the terms, in the proportion that they give it.
+// The other words then have theirs too. Whatever the terms are, the result follows from the rows.
+fn Row.restated(self, terms: [Multiple], earlier: [Row]) -> Row {
+  claim every call: Call {
+    if satisfies(call.words, earlier) {
+      result.relation().holds(call.words) == @relation().holds(call.words)
+    }
+  }
+
+  own = terms.last() else panic("an equation has a term")
+  var row = copy self
+  for term in terms {
+    other = earlier.first_where(each => each.word() == term.word) else continue
+    scale = own.coefficient.mul(other.coefficients[term.word])
+    row = row.times_less(scale, other, term.coefficient.mul(row.coefficients[own.word]).neg())
+  }
+
+  row
+}
+
+// This row times `scale`, less the other times `share`.
+fn Row.times_less(self, scale: Integer, other: Row, share: Integer) -> Row {
+  require other.coefficients.size <= @coefficients.size, not scale.is_zero()
+  claim every call: Call {
+    result.relation().holds(call.words)
+      == (scale.value() * @relation().error(call.words)
+        == share.value() * other.relation().error(call.words))
+  }
+
   coefficients = List.filled_by(@coefficients.size, word => {
-    scaled = @coefficients[word].mul(pivot_error)
-    if pivot.coefficients.get(word) is some(other) { scaled.sub(other.mul(error)) } else { scaled }
+    scaled = @coefficients[word].mul(scale)
+    if other.coefficients.get(word) is some(each) { scaled.sub(each.mul(share)) } else { scaled }
   })
 
-  constant = @constant.mul(pivot_error).sub(pivot.constant.mul(error))
+  constant = @constant.mul(scale).sub(other.constant.mul(share))
   spec mixed = relation_of(coefficients, constant)
 
   prove every call: Call {
     mixed.error(call.words)
-      == pivot_error.value() * @relation().error(call.words)
-        - error.value() * pivot.relation().error(call.words)
+      == scale.value() * @relation().error(call.words)
+        - share.value() * other.relation().error(call.words)
   } by {
     relations.subtracting(
       mixed,
-      pivot_error.value(),
+      scale.value(),
       @relation(),
-      error.value(),
-      pivot.relation(),
+      share.value(),
+      other.relation(),
       call.words,
     )
   }

@@ -51,6 +51,27 @@ test "a relation outlives steps whose coefficients are huge" {
   expect texts(calls) == ["d == a + b"]
 }
 
+fn simplest_texts(calls: [[Int; 4]]) -> List<Text> {
+  var fit = LinearFit()
+  for call in calls { fit.observe(call) }
+  fit.simplified([0, 1, 2, 3]).equations().map(equation => equation.text(layout))
+}
+
+test "an equation that's too large to print doesn't hide a simpler one" {
+  (low, high) = (Int.min_value(), Int.max_value())
+  calls: List<[Int; 4]> = [[low, 7, 0, 1], [high, low, 5, 6], [3, high - 9, high - 1, high]]
+  expect texts(calls).is_empty()
+  expect simplest_texts(calls) == ["d == c + 1"]
+}
+
+// d is (x + y)*c + low, and also x*a + y*b plus a constant that's further from 0.
+test "no equation stands in for a simplest one that's too large to print" {
+  (x, y, low) = (1 << 62, (1 << 62) + 1, Int.min_value())
+  calls: List<[Int; 4]> = [[5, 0, 0, low], [6, 1, 1, 1], [5 + y, -x, 0, low]]
+  expect texts(calls) == ["d == {x}*a + {y}*b - {i128(7) * x}"]
+  expect simplest_texts(calls).is_empty()
+}
+
 fn observe_as_batch(edit fit: LinearFit, calls: [[Int; 4]]) {
   if calls.is_empty() { return }
   whole = batch.of(calls)

@@ -194,8 +194,8 @@ fn Sum.reduce(edit self, other: Sum) {
   for at, edit each in @totals { each = each.mul(scale).sub(other.totals[at].mul(amount)) }
 }
 
-// Says that these multiples of the columns add up to 0. The first column is "1", and the last is the
-// word that it gives. It's in lowest terms, and the last multiple is positive.
+// Says that these multiples of the columns add up to 0. The first column is "1", and the last is
+// the word that it gives. It's in lowest terms, and the last multiple is positive.
 data Solution { columns: List<Text>, multiples: List<Integer> }
 
 // By Gaussian elimination, the equation for each word that the free words before it determine.
@@ -241,7 +241,8 @@ fn short_solutions(name: Text, earlier: [Text], calls: [Call]) -> List<Solution>
   })
 }
 
-// The simplest has the least key. A number is compared by how many digits it has, and then by those.
+// The simplest has the least key. A number is compared by how many digits it has, and then by
+// those.
 fn Solution.key(self, words: [Text]) -> (Int, Text, Int, Text, List<Int>) {
   var total = Integer.from_int(0), places = List<Int>()
   for at in 1..@columns.size {

@@ -79,7 +79,7 @@ fn Survey.propose_for_word(self, word: Size) -> List<Fact> {
     proposals.retain(fact => fact != :compare(subject, :at_least, 0))
   }
 
-  for equation in @linear_fit.equations() {
+  for equation in @linear_fit.simplified(@varying_leaders()).equations() {
     if equation.terms.last()?.word == word { proposals.push(:linear(equation)) }
   }
 

@@ -307,7 +307,7 @@ fn WordTally.equations(self) -> List<Equation> {
   proved require @is_exact()
   claim every equation in result, call in @history { equation.is_true_of(call.words) }
 
-  @linear_fit.equations().filter(equation => {
+  @linear_fit.simplified(@varying_leaders()).equations().filter(equation => {
     equation.terms.last() is some(solved)
       and @groups.is_leader(solved.word)
       and @spreads[solved.word].varies()
