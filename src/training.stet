@@ -2,6 +2,7 @@
 import parallel
 import ./agenda { Agenda, Workers }
 import ./bounds
+import ./equation { Equation }
 import ./facts { Fact }
 import ./learner { Learner, Tally }
 import ./machine { Fault, Limits }
@@ -80,15 +81,23 @@ pub fn train(
     }
   }
 
+  equations = List.filled_by(program.functions.size, function => {
+    if learned.tally(function) is some(tally) { tally.words.equations() } else { [] }
+  })
+
   undecided = List.filled_by(program.functions.size, function => {
-    if learned.tally(function) is some(tally) { tally.words.undecided() } else { [] }
+    if learned.tally(function) is some(tally) {
+      tally.words.undecided(equations[function])
+    } else {
+      []
+    }
   })
 
   confirmed = confirm(undecided, program, passing, limits, min_support)
   summaries = List.filled_by(program.functions.size, function => {
     layout = Layout(program.functions[function].signature)
     some(tally) = learned.tally(function) else return never_called(layout)
-    summarize(tally, layout, confirmed[function], min_support)
+    summarize(tally, layout, equations[function], confirmed[function], min_support)
   })
 
   Training { summaries, failures }
@@ -122,18 +131,21 @@ fn learn_all(
 fn summarize(
   tally: Tally,
   take layout: Layout,
+  equations: [Equation],
   confirmed: [Fact],
   min_support: MinSupport,
 ) -> Summary {
   require tally.words.min_support == min_support, tally.arrays.min_support == min_support
   require tally.words.word_count() == layout.word_count(:exit),
     tally.arrays.array_count() == layout.array_count(:exit)
+  proved require tally.words.satisfies(equations)
   claim result.is_sound(min_support),
     result.is_complete(min_support),
     result.history == tally.calls()
 
   leaders = tally.words.varying_leaders()
-  (of_words, of_arrays) = (tally.words.findings(layout, confirmed), tally.arrays.findings(leaders))
+  of_words = tally.words.findings(layout, equations, confirmed)
+  of_arrays = tally.arrays.findings(leaders)
   spec (words_found, arrays_found) = (of_words, of_arrays)
   supported = (of_words + of_arrays).filter(finding => finding.support >= min_support)
   prove every fact: Fact {

@@ -302,16 +302,24 @@ pub fn WordTally.varying_leaders(self) -> List<Size> {
   leaders
 }
 
-// The equations that would be printed if they had enough different cases.
-fn WordTally.equations(self) -> List<Equation> {
+// The equations that would be printed if they had enough different cases. Choosing them takes a
+// search, so ask once.
+pub fn WordTally.equations(self) -> List<Equation> {
   proved require @is_exact()
-  claim every equation in result, call in @history { equation.is_true_of(call.words) }
+  claim @satisfies(result)
+
+  // The shortest has two words. Very few calls fit the most equations, and support none.
+  if @calls - 2 < @min_support { return [] }
 
   @linear_fit.simplified(@varying_leaders()).equations().filter(equation => {
     equation.terms.last() is some(solved)
       and @groups.is_leader(solved.word)
       and @spreads[solved.word].varies()
   })
+}
+
+pub spec fn WordTally.satisfies(self, equations: [Equation]) -> Bool {
+  every equation in equations, call in @history { equation.is_true_of(call.words) }
 }
 
 // Which words an equation has isn't known until the end, so its cases aren't counted. But it has at
@@ -330,25 +338,28 @@ fn WordTally.has_enough_cases(self, equation: Equation) -> Bool? {
   if most < needed { false } else { none }
 }
 
-// The equations whose cases have to be counted in another run.
-pub fn WordTally.undecided(self) -> List<Fact> {
-  proved require @is_exact()
-
-  @equations()
+// Those of its equations whose cases have to be counted in another run.
+pub fn WordTally.undecided(self, equations: [Equation]) -> List<Fact> {
+  equations
     .filter(equation => @has_enough_cases(equation) is none)
     .map(equation => Fact.linear(equation))
 }
 
 // Each word's facts about itself, and about the words before it. Their support may be too low.
 // `confirmed` has those of the undecided facts that turned out to have enough cases.
-pub fn WordTally.findings(self, layout: Layout, confirmed: [Fact]) -> List<Finding> {
-  proved require @is_exact()
+pub fn WordTally.findings(
+  self,
+  layout: Layout,
+  equations: [Equation],
+  confirmed: [Fact],
+) -> List<Finding> {
+  proved require @is_exact(), @satisfies(equations)
   claim @calls == @history.size,
     @are_sound(result),
     every word in 0..@word_count() { @has_survivors(result, word, layout) }
 
   var found = List<Finding>()
-  (equations, leaders) = (@equations(), @varying_leaders())
+  leaders = @varying_leaders()
   for word in 0..@spreads.size {
     more = @word_findings(word, layout, leaders, @equation_for(word, equations, confirmed))
 
@@ -376,8 +387,7 @@ pub spec fn WordTally.has_survivors(self, findings: [Finding], word: Size, layou
 
 // The one that gives this word, if it has enough cases.
 fn WordTally.equation_for(self, word: Size, equations: [Equation], confirmed: [Fact]) -> Finding? {
-  proved require @calls == @history.size
-  proved require every equation in equations, call in @history { equation.is_true_of(call.words) }
+  proved require @calls == @history.size, @satisfies(equations)
   claim if result is some(finding) { @are_sound([finding]) }
 
   equation = try equations.first_where(each => each.terms.last()?.word == word)

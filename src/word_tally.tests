@@ -50,8 +50,10 @@ test "batches and merging give what the survey and the sieve do" (seed: Int) {
   for part in tallies { tally.merge(part) }
   for words in calls { survey.observe(Observation { words, arrays: [] }) }
 
-  confirmed = sieved(tally.undecided(), calls, min_support).map(finding => finding.fact)
-  found = tally.findings(layout, confirmed).filter(finding => finding.support >= min_support)
+  equations = tally.equations()
+  confirmed = sieved(tally.undecided(equations), calls, min_support).map(finding => finding.fact)
+  found =
+    tally.findings(layout, equations, confirmed).filter(finding => finding.support >= min_support)
   expect found == sieved(survey.propose(), calls, min_support)
 }
 
@@ -63,5 +65,5 @@ test "an equation is undecided only if its words have few numbers, which combine
     [a, b, a + b]
   })))
 
-  expect tally.undecided().size == undecided_count
+  expect tally.undecided(tally.equations()).size == undecided_count
 }

@@ -63,6 +63,27 @@ expect_fact '10  items is a permutation of old\(items\)'
 expect_fact '5000  p1000 == p1'
 [ "$(wc -l < out)" = 1002 ]
 
+# Writes a function of $1 unrelated 64-bit arguments, and a test that makes $2 calls of it.
+write_unrelated() {
+  arguments=$(seq -s, -f 'p%g' 1 "$1")
+  printf 'func last(%s) -> r\nr = p%s ^ -1\nreturn r\nend\n' "$arguments" "$1"
+  printf 'test unrelated\ni = 0\nagain:\n'
+  seq -f 'p%g = random(-9223372036854775808, 9223372036854775807)' 1 "$1"
+  printf 'last(%s)\ni = i + 1\nif i < %s goto again\nend\n' "$arguments" "$2"
+}
+
+# Choosing among equations takes a second at most for 40 arguments and 20 calls. This limits the
+# processor's time, which a busy machine doesn't add to.
+write_unrelated 40 20 > unrelated.asm
+(ulimit -t 1; "$PROGRAM" infer unrelated.asm > out)
+expect_fact '20  r == -p40 - 1'
+[ "$(grep -c ' == ' out)" = 1 ]
+
+# In four calls, any three arguments give any other. That's too few calls to be worth a search.
+write_unrelated 100 4 > unrelated.asm
+(ulimit -t 1; "$PROGRAM" infer unrelated.asm > out)
+[ "$(wc -l < out)" = 1 ]
+
 # The default limit on steps ends a test that loops forever.
 printf 'test spins\nagain:\ngoto again\nend\n' > spin.asm
 if "$PROGRAM" infer spin.asm > out; then exit 1; fi
