@@ -161,24 +161,27 @@ pub fn LinearFit.merge(edit self, take other: LinearFit) {
   }
 }
 
-// The same fit, with the simplest equation for each of the `leaders` in place of the earliest.
-// Those are the words that vary, and weren't always equal to an earlier one. Do this after the last
-// call.
+// The same fit, with the simplest equation for each of the `leaders` in place of the earliest. They
+// are the words that vary, and weren't always equal to an earlier one. Observe no more after this.
 pub fn LinearFit.simplified(self, leaders: [Size]) -> LinearFit {
   claim every relation: Relation { result.keeps(relation) == @keeps(relation) }
 
   some(rows) = @rows else return self
   var chosen = List<Row>()
   for at, row in rows {
-    chosen.push(
-      if leaders.has(row.word()) {
-        row.restated(simplest.choose(row.coefficients, leaders, @witnesses), rows[..at])
-      } else {
-        row
-      }
-    )
+    invariant chosen.size == at, are_equivalent(chosen, rows[..at])
+
+    simple = if leaders.has(row.word()) {
+      row.restated(simplest.choose(row.coefficients, leaders, @witnesses), rows[..at])
+    } else {
+      row
+    }
+
+    proof one_more_equivalent(chosen, simple, rows, at)
+    chosen.push(simple)
   }
 
+  proof equivalent_fit(chosen, rows, @witnesses)
   LinearFit { rows: chosen, witnesses: @witnesses }
 }
 
@@ -318,11 +321,7 @@ fn Row.cancel(self, pivot: Row, pivot_error: Integer, words: [Int]) -> Row {
 // Brings in each earlier row whose word is among the terms, in the proportion that they give it.
 // The other words then have theirs too. Whatever the terms are, the result follows from the rows.
 fn Row.restated(self, terms: [Multiple], earlier: [Row]) -> Row {
-  claim every call: Call {
-    if satisfies(call.words, earlier) {
-      result.relation().holds(call.words) == @relation().holds(call.words)
-    }
-  }
+  claim can_replace(result, self, earlier)
 
   own = terms.last() else panic("an equation has a term")
   var row = copy self

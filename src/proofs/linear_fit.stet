@@ -176,3 +176,35 @@ proof fn still_follows(
     relations.blending(relation, p, call.words, q, words, before[0])
   }
 }
+
+// Whether the two rows are true of the same calls, among those that satisfy the earlier rows.
+spec fn can_replace(restated: Row, row: Row, earlier: [Row]) -> Bool {
+  every call: Call {
+    if satisfies(call.words, earlier) {
+      restated.relation().holds(call.words) == row.relation().holds(call.words)
+    }
+  }
+}
+
+spec fn are_equivalent(chosen: [Row], rows: [Row]) -> Bool {
+  every call: Call { are_equivalent_for(call, chosen, rows) }
+}
+
+spec fn are_equivalent_for(call: Call, chosen: [Row], rows: [Row]) -> Bool {
+  satisfies(call.words, chosen) == satisfies(call.words, rows)
+}
+
+proof fn one_more_equivalent(chosen: [Row], next: Row, rows: [Row], at: Int) {
+  require 0 <= at < rows.size, are_equivalent(chosen, rows[..at])
+  require can_replace(next, rows[at], rows[..at])
+  claim are_equivalent(chosen + [next], rows[..at + 1])
+}
+
+proof fn equivalent_fit(chosen: [Row], rows: [Row], witnesses: [[Int]]) {
+  require are_fitted(rows, witnesses), are_equivalent(chosen, rows)
+  claim are_fitted(chosen, witnesses)
+
+  prove every words in witnesses { satisfies(words, chosen) } by {
+    prove are_equivalent_for(Call { words }, chosen, rows)
+  }
+}
