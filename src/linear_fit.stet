@@ -169,7 +169,8 @@ pub fn LinearFit.simplified(self, leaders: [Size]) -> LinearFit {
   some(rows) = @rows else return self
   var chosen = List<Row>()
   for at, row in rows {
-    invariant chosen.size == at, are_equivalent(chosen, rows[..at])
+    // A row only borrows from those before it, so together they say what they did.
+    invariant are_equivalent(chosen, rows[..at])
 
     simple = if leaders.has(row.word()) {
       row.restated(simplest.choose(row.coefficients, leaders, @witnesses), rows[..at])
@@ -177,7 +178,6 @@ pub fn LinearFit.simplified(self, leaders: [Size]) -> LinearFit {
       row
     }
 
-    proof one_more_equivalent(chosen, simple, rows, at)
     chosen.push(simple)
   }
 

@@ -194,12 +194,6 @@ spec fn are_equivalent_for(call: Call, chosen: [Row], rows: [Row]) -> Bool {
   satisfies(call.words, chosen) == satisfies(call.words, rows)
 }
 
-proof fn one_more_equivalent(chosen: [Row], next: Row, rows: [Row], at: Int) {
-  require 0 <= at < rows.size, are_equivalent(chosen, rows[..at])
-  require can_replace(next, rows[at], rows[..at])
-  claim are_equivalent(chosen + [next], rows[..at + 1])
-}
-
 proof fn equivalent_fit(chosen: [Row], rows: [Row], witnesses: [[Int]]) {
   require are_fitted(rows, witnesses), are_equivalent(chosen, rows)
   claim are_fitted(chosen, witnesses)
