@@ -1,22 +1,7 @@
 # Notes
 
 ## Open questions about the spec
-- **Which equation should be printed, when the calls fit several equally well?** Here each value has
-  one candidate, which uses the earliest values that determine it. That can hide a simple equation
-  that held and was seen often enough, so rule 5 isn't true of every equation. Say that
-  `left(base, limit, at)` returns `limit - at`, and two tests each try 50 values of `at`, one with
-  (100, 170) and one with (400, 1000). Two points lie on a line, so `base` seems to determine `limit`.
-  That's withheld, but `30*r == 83*base - 30*at - 3200` is printed, and `r == limit - at` isn't.
-  Likewise, seven calls with seven random arguments hide `r == last + 1`, and get no equation at all.
-  More varied calls cure both. One alternative is to search for the smallest coefficients, which
-  would usually find the intended equation but can't promise to. Another is to print every equation
-  in two or three values, which would show both of those for `r`, and is slow on wide functions.
-- **What does it mean to have "seen" a fact?** Every surviving fact held in every call, so counting
-  calls alone would print `x <= 937` because 937 happened to be the largest value. Here a call
-  supports a fact only if it put the fact to the test, as README.md lists for each kind.
-- **Which runs are training runs?** Here they are the tests that pass. A test that fails teaches
-  nothing, not even by the calls that it made before it failed.
-- **How few is too few?** Fewer than 5, unless `--min-support` says otherwise.
+None.
 
 ## Rules that must always hold
 1. Every fact that I'm shown was true in every call of that function by a passing test.
@@ -24,13 +9,17 @@
 3. I'm never shown a fact that was seen too few times, and the support beside a fact is its real count.
 4. I'm never shown a bound beside a stronger one on the same value, and a bound is only left out for
    a stronger one that I am shown.
-5. A candidate is dropped only for a real counterexample.
+5. A candidate is dropped only for a real counterexample. Among a value's equations, rule 11 chooses.
 6. For a failing run, I'm shown every printed fact that it breaks, and no other.
 7. A program that crashes, loops or recurses forever fails its own test, and the command carries on.
    On any number of cores, the tests that are running are never charged more than `--max-memory` in all.
 8. The memory that a run really takes stays within a few times `--max-memory`, apart from the program
    and its tallies.
 9. Ten times the functions or tests take about ten times the work.
+10. Every equation that I'm shown had enough different cases.
+11. I'm never shown an equation for a value that has a simpler candidate, and the simplest is always
+    shown unless a rule for withholding applies. README.md says which is simplest.
+12. I get the same equations on any number of cores, and in any order of the tests.
 
 ## Other rules that a user would notice
 - A value that never changed is printed as a constant, and isn't compared with other values. An array
@@ -40,9 +29,10 @@
 - `size(a) >= 0` is never printed.
 - Only the largest modulus that fits a value is printed, and none if that's 2^63 or more. A `mod` in
   a fact is never negative, unlike the machine's `%`.
-- Each linear equation gives one value in terms of the values before it, with the result last.
-  Equations that follow from those aren't printed, and nor is one that needs a coefficient of more than
-  64 bits or a constant of more than 128.
+- A test that fails teaches nothing, not even by the calls that it made before it failed.
+- For equations, the values come in the order of the parameters, with the result last. An equation is
+  too large to print if it needs a coefficient of more than 64 bits or a constant of more than 128.
+- A function with 40 unrelated arguments and 20 calls takes a second at most.
 - A bound is left out only for one other bound on the same value. One that follows from several facts
   together, or from an equation, is still printed.
 - A step is one instruction, or one word of memory that a test takes. Under every command, a call is

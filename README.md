@@ -58,8 +58,25 @@ value that was passed. All arithmetic in a fact is on whole numbers, and never w
 An empty array supports nothing. A fact is withheld if its support is below `--min-support`. A fitted
 one also needs that many different cases beyond those it's fitted from, since any two points lie on a
 line. Of the bounds that are left on one side of a value, only the strongest is printed. Values that
-were always equal form a group, and other facts name only its first member. An equation uses the
-earliest values that will do, so arguments that seldom change can make it an odd one (see NOTES.md).
+were always equal form a group, and other facts name only its first member.
+
+### Which equation is printed
+The calls often fit several equations. A value gets at most one, in terms of the values before it, and
+it names none that never changed.
+
+1. The candidates held in every call. One uses the earliest values that will do, however many. The
+   others each use one, two or three earlier values, among which no linear equation held.
+2. In lowest whole terms, the one whose coefficients add up to the least is chosen. That ignores signs,
+   and counts the value's own coefficient but not the constant. So `r == limit - at` comes to 3, and
+   beats `30*r == 83*base - 30*at - 3200`, which comes to 143.
+3. A tie goes to the constant that's nearest 0, and then to the equation whose first value comes
+   earliest, then its second, and so on.
+4. If the chosen one has too few calls or different cases, or numbers too large to print, the value
+   gets no equation. `explain` checks just the ones that are printed.
+
+An odd equation can still win when the one that you intended needs more than three earlier values, or
+ones that the calls never varied apart, or when its own coefficients are larger. More varied calls are
+the cure.
 
 ## The machine
 A file has functions and tests, with one instruction on each line. `#` starts a comment.
@@ -108,6 +125,8 @@ As many tests run at a time as there are cores, and `STET_CORES=1` runs one at a
 - **Busy loops** (src/lanes.stet) run 64 rounds side by side in vectors, along with the functions on
   words that they call. The machine runs one round at a time where that doesn't work, as when a round
   writes to an array, passes one to a function, or depends on the last by more than a counter or a sum.
+- **Equations** are fitted from the earliest values as calls arrive (src/linear_fit.stet). At the end,
+  the few calls that shaped the fit are searched for simpler ones (src/simplest.stet).
 - **A second run** is needed only to count an equation's different cases, when each of its words has
   been just a few numbers (src/training.stet).
 
@@ -130,8 +149,9 @@ Proved:
   is among the facts, or a stronger bound on the same value is. `is_due` in src/rules.stet lists the
   candidates: the table's facts, less those that this page or NOTES.md says are left out. Linear
   equations aren't among them, and have the next claim instead.
-- The equations that are fitted imply every linear relation that held, unless one of them has numbers
-  too large to print. Which of them are printed is only tested, and the printed ones may imply less.
+- The equations that are chosen, with those for constants and equal values, imply every linear relation
+  that held, unless one of them has numbers too large to print. That each is the simplest, and which of
+  them are printed, is only tested. The printed ones may imply less.
 - No bound comes with a stronger one on the same side of the same value, whether by a number, by one
   other word or by an array's order. That a constant gets no bounds, and that two words are compared
   just one way round, is only tested.
@@ -148,12 +168,13 @@ Only tested:
   learner to the merge. On generated programs, the machine is compared with one that runs an
   instruction at a time and copies its arrays (src/plain_machine.tests), and training with a version
   that puts every call through a proved sieve (src/plain_training.tests).
-- How an equation's different cases are counted, which facts `explain` checks at each point, and the
-  printed text. On generated programs, `infer` and `explain` are compared with a plain finder that takes
-  any signature, keeps every call and reads the printed facts (src/plain_model.tests). It says
-  exactly which facts have to be printed, equations included, and shares no code with the real finder.
+- Which equation is the simplest, how its different cases are counted, which facts `explain` checks at
+  each point, and the printed text. On generated programs, `infer` and `explain` are compared with a
+  plain finder that takes any signature, keeps every call and reads the printed facts
+  (src/plain_model.tests). It says exactly which facts have to be printed, by trying every candidate
+  equation, and shares no code with the real finder.
 - That a test which crashes, loops or recurses forever fails alone, and that the output is the same on
-  any number of cores.
+  any number of cores. That the facts are the same in any order of the tests.
 - That a generated run fits in a heap of four times its memory limit (src/real_memory.tests), and that
   each command's work grows in proportion to a program's functions, tests and loops (src/main.tests).
 
@@ -166,4 +187,7 @@ recurse forever, rewriting an array of 1,000 items, peak at about 310 MB on 1, 4
 worst that's known is 690 MB, for a test that fills each of the machine's stacks in turn.
 
 The limits don't count the tallies, whose time grows steeply with a function's unrelated arguments.
-With random 64-bit ones, fitting equations takes 0.5 s for 80 of them and 20 s for 160.
+With random 64-bit ones, fitting equations takes 0.5 s for 80 of them and 20 s for 160. Choosing among
+equations is slowest when there are fewer different calls than arguments, and grows with the fourth
+power of the arguments. With 20 calls, it takes 50 ms for 40 of them, 0.4 s for 80, 5 s for 160 and a
+minute for 300. If those are just four calls repeated, it takes 0.3 s for 40 and 11 s for 100.
