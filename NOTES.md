@@ -4,13 +4,15 @@
 None.
 
 ## Rules that must always hold
-1. Every fact that I'm shown was true in every call of that function by a passing test.
+1. Every fact that I'm shown was true in every call of that function by a passing test. Under a
+   way out, that's every such call that left there, and none left by one that's `never taken`.
 2. No fact is true only because a number wrapped around or was rounded.
 3. I'm never shown a fact that was seen too few times, and the support beside a fact is its real count.
 4. I'm never shown a bound beside a stronger one on the same value, and a bound is only left out for
-   a stronger one that I am shown.
+   a stronger one that I am shown. A way out's stronger bound doesn't displace the whole function's.
 5. A candidate is dropped only for a real counterexample. Among a value's equations, rule 11 chooses.
-6. For a failing run, I'm shown every printed fact that it breaks, and no other.
+6. For a failing run, I'm shown every printed fact that it breaks, and no other. A way out's facts are
+   broken only by a call that left there.
 7. A program that crashes, loops or recurses forever fails its own test, and the command carries on.
    On any number of cores, the tests that are running are never charged more than `--max-memory` in all.
 8. The memory that a run really takes stays within a few times `--max-memory`, apart from the program
@@ -20,12 +22,19 @@ None.
 11. I'm never shown an equation for a value that has a simpler candidate, and the simplest is always
     shown unless a rule for withholding applies. README.md says which is simplest.
 12. I get the same equations on any number of cores, and in any order of the tests.
+13. Each training call counts under exactly one way out, its own, so the headings add up to the
+    function's calls, on any number of cores.
+14. Ways out change none of the whole function's lines. A way out has the facts that its calls alone
+    would give, less those that are printed for the whole function, and the bounds that one of the whole
+    function's printed bounds on that value implies.
+15. `x is not in a` is printed only under a way out, and only if `x is in a` is printed under another.
 
 ## Other rules that a user would notice
 - A value that never changed is printed as a constant, and isn't compared with other values. An array
   whose items were all one number gets no facts about its order or its contents beyond that.
 - An array that was always equal to an earlier one is only said to be that, even if it's constant.
-- A fact that mentions only arguments is printed on entry, and isn't repeated on exit.
+- A fact that mentions only arguments is printed on entry, and isn't repeated on exit. Under a way out,
+  such facts come first.
 - `size(a) >= 0` is never printed.
 - Only the largest modulus that fits a value is printed, and none if that's 2^63 or more. A `mod` in
   a fact is never negative, unlike the machine's `%`.
