@@ -34,10 +34,13 @@ pub fn assemble(source: Str) -> Program {
     }
   }
 
-  var assembled = Program { functions: [], tests: [] }
+  var assembled = Program { functions: [], tests: [], ways_out: [] }
   for block in take blocks {
-    edit routines = if block.is_test { assembled.tests } else { assembled.functions }
-    routines.push(assemble_block(block, callees))
+    if block.is_test {
+      assembled.tests.push(assemble_block(block, callees))
+    } else {
+      assembled.add_function(assemble_block(block, callees))
+    }
   }
 
   assembled
@@ -108,7 +111,23 @@ fn assemble_block(take block: Block, callees: Map<Text, Callee>) -> Routine {
   }
 
   builder.routine.ops = ops.of(builder.routine)
+  builder.routine.ways_out = ways_out_of(builder.routine)
   builder.routine
+}
+
+// The position of each `return`, and of the `end` unless there's a result or the line before it is
+// a `return` or a plain `goto`.
+fn ways_out_of(routine: Routine) -> List<Size> {
+  end = routine.code.size - 1
+  var positions = List<Size>()
+  for position, instruction in routine.code[..end] {
+    if instruction is :leave(_) { positions.push(position) }
+  }
+
+  is_cut_off =
+    routine.code.get(end - 1) is some(:leave(_) | :jump(_)) and not routine.labels.has(end)
+  if routine.signature.result_name is none and not is_cut_off { positions.push(end) }
+  positions
 }
 
 data Variable { register: Register, kind: Kind }

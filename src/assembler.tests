@@ -35,6 +35,28 @@ test "a function becomes instructions on its frame" {
   ]
 }
 
+test "each return is a way out, and so is an end that a call can return by" {
+  (function, lines): (Str, List<Int>) = each(
+    ("f()", [2]),
+    ("f() -> r", []),
+    ("f(n) -> r;return 1;return 2;n = 3", [2, 3]),
+    ("f();return;;# nothing reaches the end", [2]),
+    ("f();again:;goto again", []),
+    ("f(n);again:;if n > 0 goto again", [4]),
+    ("f(n);return;n = 1", [2, 4]),
+    ("f();return;unused:", [2, 4]),
+    ("f();goto done;done:", [4]),
+  )
+  expect assemble("func {function};end".replace(";", "\n")).ways_out.map(way => way.line) == lines
+}
+
+test "ways out are numbered through all the functions, and a test's don't count" {
+  source = "func f();end;test t;return;end;func g() -> r;end;func h();return;return;end"
+  assembled = assemble(source.replace(";", "\n"))
+  expect assembled.ways_out.map(way => (way.function, way.line)) == [(0, 2), (2, 9), (2, 10)]
+  expect [0, 1].map(position => assembled.functions[2].way_at(position)) == [1, 2]
+}
+
 test "a mistake in the outline names its line" {
   expect error_in("") == "none"
   expect error_in("x = 1") == "1: expected 'func' or 'test'"

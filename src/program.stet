@@ -116,9 +116,16 @@ pub data Routine {
   array_parameters: List<Register> = [],
   own_arrays: List<Register> = [],  // the arrays that aren't parameters
   code: List<Instruction> = [],
-  lines: List<Int> = [],    // the source line of each instruction
-  labels: List<Size> = [],  // the position in `code` of each label
-  ops: List<Op> = [],       // each instruction again, as the machine's inner loop reads it
+  lines: List<Int> = [],      // the source line of each instruction
+  labels: List<Size> = [],    // the position in `code` of each label
+  ops: List<Op> = [],         // each instruction again, as the machine's inner loop reads it
+  ways_out: List<Size> = [],  // the position in `code` of each
+  first_way: Size = 0,        // where a function's ways out start among the program's
+}
+
+// Which of the program's ways out a function takes, if it returns at this position.
+pub inline fn Routine.way_at(self, position: Size) -> Size {
+  @first_way + @ways_out.partition_point(each => each < position)
 }
 
 // The words of memory that keep track of one call, and of one array.
@@ -137,4 +144,17 @@ pub inline fn Routine.watch_words(self) -> Int {
   64 * @own_arrays.size + 16 * @array_parameters.size
 }
 
-pub data Program { functions: List<Routine>, tests: List<Routine> }
+// A function's `return`, or an `end` that it can return by.
+pub data WayOut { function: Size, line: Int }
+
+// The ways out are in line order, and each is known by its position.
+pub data Program { functions: List<Routine>, tests: List<Routine>, ways_out: List<WayOut> }
+
+pub fn Program.add_function(edit self, take function: Routine) {
+  function.first_way = @ways_out.size
+  for position in function.ways_out {
+    @ways_out.push(WayOut { function: @functions.size, line: function.lines[position] })
+  }
+
+  @functions.push(function)
+}
