@@ -76,26 +76,26 @@ fn Batch.make_room(edit self, calls: Size) {
   (@room, @words) = (room, words)
 }
 
-// A batch for each function that a test has called, which may be few of the program's.
+// A batch for each way out that a test's calls have taken, which may be few of the program's.
 pub type Batches {
   pub readonly all: List<Called> = [],
   positions: Map<Size, Size> = Map(),
-  guesses: [Size; 64] = [0; 64],  // by a function's low bits, since hashing in each call is slow
+  guesses: [Size; 64] = [0; 64],  // by a way's low bits, since hashing in each call is slow
 }
 
-pub data Called { function: Size, batch: Batch }
+pub data Called { way: Size, batch: Batch }
 
 pub fn Batches.new() -> Batches { Batches {} }
 
-// Adds an empty one if the function has none yet.
-pub inline fn Batches.of(edit self, function: Size, width: Size) -> edit Batch {
-  if @all.get(@guesses[function % 64])?.function != function { @look_up(function, width) }
-  @all[@guesses[function % 64]].batch
+// Adds an empty one if the way out has none yet.
+pub inline fn Batches.of(edit self, way: Size, width: Size) -> edit Batch {
+  if @all.get(@guesses[way % 64])?.way != way { @look_up(way, width) }
+  @all[@guesses[way % 64]].batch
 }
 
-fn Batches.look_up(edit self, function: Size, width: Size) {
-  position = @positions.get_or_insert(function, @all.size)
-  if position == @all.size { @all.push(Called { function, batch: Batch(width) }) }
+fn Batches.look_up(edit self, way: Size, width: Size) {
+  position = @positions.get_or_insert(way, @all.size)
+  if position == @all.size { @all.push(Called { way, batch: Batch(width) }) }
 
-  @guesses[function % 64] = position
+  @guesses[way % 64] = position
 }

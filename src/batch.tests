@@ -11,15 +11,13 @@ test "a batch keeps its calls as it grows" {
   expect batch.column(1) == calls.map(call => call[1])
 }
 
-test "each function's calls go to its own batch, even if its guess is shared" (
-  functions: List<u8>,
-) {
+test "each way out's calls go to its own batch, even if its guess is shared" (ways: List<u8>) {
   var batches = Batches()
-  for at, function in functions + functions { batches.of(function, 1).push([at]) }
+  for at, way in ways + ways { batches.of(way, 1).push([at]) }
 
-  expect batches.all.size == Set.of(functions).size
-  for Called { function, batch } in batches.all {
-    expect batch.calls == 2 * functions.count(each => each == function)
-    expect batch.column(0).all(at => functions[at % functions.size] == function)
+  expect batches.all.size == Set.of(ways).size
+  for Called { way, batch } in batches.all {
+    expect batch.calls == 2 * ways.count(each => each == way)
+    expect batch.column(0).all(at => ways[at % ways.size] == way)
   }
 }

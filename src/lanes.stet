@@ -9,7 +9,7 @@ import ./arrays { Array }
 import ./batch { Batch, Batches }
 import ./generator { Generator }
 import ./lane_ops { Lanes, all_lanes, each_lane, first_lanes, lane_count }
-import ./loop_plan { Binding, Callee, Column, Plan }
+import ./loop_plan { Binding, Column, Exit, Plan }
 
 // The parts of the machine that a loop changes, apart from its frame.
 pub data Progress { rng: Generator, steps_left: Int }
@@ -66,11 +66,9 @@ pub fn Loop.run(
   for Binding { register, column } in @plan.fixed { @columns[column].fill(frame[register]) }
 
   var lanes = lane_count, rounds = 0, may_guess_again = true
-  var calls_before = List.filled(@plan.functions.size, 0)
+  var calls_before = List.filled(@plan.exits.size, 0)
   while lanes >= fewest_lanes {
-    for at, Callee { function, width } in @plan.functions {
-      calls_before[at] = batches.of(function, width).calls
-    }
+    for at, Exit { way, width } in @plan.exits { calls_before[at] = batches.of(way, width).calls }
 
     var rng = progress.rng
     attempt = @attempt(lanes, frame, edit rng, arrays, edit batches)
@@ -78,17 +76,13 @@ pub fn Loop.run(
     if attempt.good_lanes == lanes and attempt.steps <= progress.steps_left {
       @keep(lanes, edit frame)
       progress = Progress { rng, steps_left: progress.steps_left - attempt.steps }
-      for Callee { function, width } in @plan.functions {
-        drain(function, edit batches.of(function, width))
-      }
+      for Exit { way, width } in @plan.exits { drain(way, edit batches.of(way, width)) }
 
       if attempt.steps < fewest_lanes * attempt.work { return false }
       rounds += lanes
       if lanes < lane_count { break }
     } else {
-      for at, Callee { function, width } in @plan.functions {
-        batches.of(function, width).resize(calls_before[at])
-      }
+      for at, Exit { way, width } in @plan.exits { batches.of(way, width).resize(calls_before[at]) }
 
       if attempt.good_lanes == 1 and may_guess_again {
         @learn_strides(frame)
@@ -99,7 +93,7 @@ pub fn Loop.run(
     }
   }
 
-  for Callee { function, width } in @plan.functions { batches.of(function, width).trim() }
+  for Exit { way, width } in @plan.exits { batches.of(way, width).trim() }
   rounds >= lane_count / 2
 }
 
@@ -281,9 +275,9 @@ simd fn Loop.attempt(
         each_lane(active & ~failed, k => out[k] = items[indexes[k]])
         @set(to, active, out)
       }
-      :record(function, words) => {
+      :record(way, words) => {
         for column in words { @note_read(column, active) }
-        record(edit batches.of(function, words.size), @columns, words, active)
+        record(edit batches.of(way, words.size), @columns, words, active)
         work += words.size / 4
       }
       :stop => failed = all_lanes

@@ -1,9 +1,12 @@
 import ./assembler
 
 // Runs the loop `again: BODY; i = i + 1; if i < 1000 goto again` in lanes, with i and x at 0.
-// Returns what those two come to, and how many calls were made.
-fn run_in_lanes(body: Str, steps_left: Int = 1_000_000) -> (Int, Int, Int) {
-  source = "func f(n);end;test t;i = 0;x = 0;again:;{body};i = i + 1;if i < 1000 goto again;end"
+// Returns what those two come to, and how many calls took one way out. That's f's unless it's
+// given.
+fn run_in_lanes(body: Str, steps_left: Int = 1_000_000, way: Size = 0) -> (Int, Int, Int) {
+  functions =
+    "func f(n);end;func g(n);if n >= 100 goto on;return;on:;if n < 300 goto out;return;out:;end"
+  source = "{functions};test t;i = 0;x = 0;again:;{body};i = i + 1;if i < 1000 goto again;end"
   program = assembler.assemble(source.replace(";", "\n"))
   test = program.tests[0]
   var tried = Loop(loop_plan.of(program, test, 2) else panic("it's a small loop"))
@@ -13,13 +16,18 @@ fn run_in_lanes(body: Str, steps_left: Int = 1_000_000) -> (Int, Int, Int) {
   _ = tried.run(edit frame, edit progress, [], edit batches, (_, edit _) => {})
 
   // The constant 0 has the first register.
-  (frame[1], frame[2], batches.of(0, 1).calls)
+  (frame[1], frame[2], batches.of(way, 1).calls)
 }
 
 test "it runs all but the round that leaves the loop" {
   expect run_in_lanes("f(i)") == (999, 0, 999)
   expect run_in_lanes("x = x - 3;f(x)") == (999, -2997, 999)
   expect run_in_lanes("y = random(0, i);f(y)") == (999, 0, 999)
+}
+
+test "lanes leave a function by different ways out" {
+  (way, calls) = each((1, 100), (2, 699), (3, 200))
+  expect run_in_lanes("g(i)", way: way) == (999, 0, calls)
 }
 
 test "a sum or an xor needn't have a stride" {

@@ -1,4 +1,5 @@
-// Tallies the calls of the tests that pass, and forgets those of a test that fails.
+// Tallies the calls of the tests that pass, and forgets those of a test that fails. Each way out
+// has its own tally, and a function's is made by merging those.
 import ./array_tally { ArrayTally, call_of }
 import ./arrays { Views }
 import ./batch { Batch }
@@ -22,7 +23,7 @@ pub spec fn calls_in(tally: Box<Tally>?) -> Calls {
   if tally is some(found) { found.value.calls() } else { Calls {} }
 }
 
-// What's known about one function. Its tally is none until it has been called.
+// What's known about one way out. Its tally is none until a call has taken it.
 data Record {
   tally: Box<Tally>? = none,
   backup: Box<Tally>? = none,  // the tally before the running test, if `is_changed`
@@ -33,30 +34,41 @@ pub type Learner {
   min_support: MinSupport,
   records: List<Record>,
   may_forget: Bool = false,  // whether a test is running, and isn't yet known to pass
-  changed: List<Size> = [],  // the functions whose tallies have calls that may have to be forgotten
-  kept: ProofOnly<List<Calls>> = proof_only([]),  // each function's calls before that test
+  changed: List<Size> = [],  // the ways out whose tallies have calls that may have to be forgotten
+  kept: ProofOnly<List<Calls>> = proof_only([]),  // each way out's calls before that test
 }
-  claim every function, record in @records {
-    if record.is_changed { @changed.has(function) }
+  claim every way, record in @records {
+    if record.is_changed { @changed.has(way) }
   }
   claim if @may_forget { can_restore(@records, @kept) }
 
 spec fn can_restore(records: [Record], kept: [Calls]) -> Bool {
-  records.size == kept.size and every function, record in records {
-    kept[function] == calls_in(if record.is_changed { record.backup } else { record.tally })
+  records.size == kept.size and every way, record in records {
+    kept[way] == calls_in(if record.is_changed { record.backup } else { record.tally })
   }
 }
 
-// Each function's calls so far.
+// Each way out's calls so far.
 pub spec fn Learner.calls(self) -> [Calls] { @records.map(record => calls_in(record.tally)) }
 
 pub fn Learner.new(program: Program, min_support: MinSupport) -> Learner {
   claim every calls in result.calls() { calls == Calls {} }
 
-  Learner { min_support, records: List.filled(program.functions.size, Record {}) }
+  Learner { min_support, records: List.filled(program.ways_out.size, Record {}) }
 }
 
-pub fn Learner.tally(self, function: Size) -> read Box<Tally>? { @records[function].tally }
+pub fn Learner.tally(self, way: Size) -> read Box<Tally>? { @records[way].tally }
+
+// A tally of all the function's calls, whichever way they left. It's none if there were none.
+pub fn Learner.merged_tally(self, function: Routine) -> Box<Tally>? {
+  var whole: Box<Tally>? = none
+  for record in @records[function.first_way..][..function.ways_out.size] {
+    more = record.tally else continue
+    if edit whole is some(tally) { tally.merge(more.value) } else { whole = more }
+  }
+
+  whole
+}
 
 // Returns none if the test passes.
 pub fn Learner.learn(edit self, program: Program, test: Routine, limits: Limits) -> Fault? {
@@ -74,18 +86,18 @@ pub fn Learner.learn(edit self, program: Program, test: Routine, limits: Limits)
   fault
 }
 
-// Each call that the machine reports is added to its own function's, and to no other's.
+// Each call that the machine reports is added to its own way out's, and to no other's.
 fn Learner.hear(edit self, program: Program, news: News) {
   claim @calls() == with_news((old self).calls(), news)
 
   match news {
-    :calls(function, batch) => {
-      @open(program, function)
-      if edit @records[function].tally is some(tally) { tally.observe_words(batch) }
+    :calls(way, batch) => {
+      @open(program, way)
+      if edit @records[way].tally is some(tally) { tally.observe_words(batch) }
     }
-    :arrays(function, words, views) => {
-      @open(program, function)
-      if edit @records[function].tally is some(tally) { tally.observe_arrays(words, views) }
+    :arrays(way, words, views) => {
+      @open(program, way)
+      if edit @records[way].tally is some(tally) { tally.observe_arrays(words, views) }
     }
     :passed => @may_forget = false
   }
@@ -93,35 +105,30 @@ fn Learner.hear(edit self, program: Program, news: News) {
 
 spec fn with_news(calls: [Calls], news: News) -> [Calls] {
   match news {
-    :calls(function, batch) => with_more(calls, function, Calls { words: batch.history() })
-    :arrays(function, words, views) =>
-      with_more(calls, function, Calls { arrays: [call_of(words, views)] })
+    :calls(way, batch) => with_more(calls, way, Calls { words: batch.history() })
+    :arrays(way, words, views) => with_more(calls, way, Calls { arrays: [call_of(words, views)] })
     :passed => calls
   }
 }
 
-spec fn with_more(calls: [Calls], function: Size, more: Calls) -> [Calls] {
-  if function < calls.size {
-    calls.with_item_at(function, calls[function].joined(more))
-  } else {
-    calls
-  }
+spec fn with_more(calls: [Calls], way: Size, more: Calls) -> [Calls] {
+  if way < calls.size { calls.with_item_at(way, calls[way].joined(more)) } else { calls }
 }
 
-// Gets a function's tally ready for more calls. It needs no backup once the test is known to pass.
-fn Learner.open(edit self, program: Program, function: Size) {
-  require function < @records.size
-  claim @calls() == (old self).calls(), @records[function].tally is not none
-  claim @records[function].is_changed or not @may_forget
+// Gets a way out's tally ready for more calls. It needs no backup once the test is known to pass.
+fn Learner.open(edit self, program: Program, way: Size) {
+  require way < @records.size
+  claim @calls() == (old self).calls(), @records[way].tally is not none
+  claim @records[way].is_changed or not @may_forget
 
-  edit record = @records[function]
+  edit record = @records[way]
   if @may_forget and not record.is_changed {
     (record.backup, record.is_changed) = (copy record.tally, true)
-    @changed.push(function)
+    @changed.push(way)
   }
 
   if record.tally is none {
-    record.tally = Box.of(Tally(program.functions[function], @min_support))
+    record.tally = Box.of(Tally(program.functions[program.ways_out[way].function], @min_support))
   }
 }
 
@@ -129,14 +136,14 @@ fn Learner.end_test(edit self) {
   claim @calls() == if old @may_forget { old @kept } else { (old self).calls() }
 
   has_failed = replace(edit @may_forget, false)
-  for function in @changed {
+  for way in @changed {
     invariant @records.size == old @records.size, not has_failed or can_restore(@records, @kept)
 
     invariant has_failed or every each, record in @records {
       calls_in(record.tally) == calls_in((old @records)[each].tally)
     }
 
-    edit record = @records[function]
+    edit record = @records[way]
     backup = record.backup.take()
     if has_failed and record.is_changed { record.tally = backup }
     record.is_changed = false
@@ -149,18 +156,16 @@ fn Learner.end_test(edit self) {
 pub fn Learner.merge(edit self, take other: Learner) {
   require not @may_forget, other.records.size == @records.size
   claim @calls().size == other.calls().size
-  claim every function, calls in @calls() {
-    calls == (old self).calls()[function].joined(other.calls()[function])
-  }
+  claim every way, calls in @calls() { calls == (old self).calls()[way].joined(other.calls()[way]) }
 
   spec more_calls = other.calls()
   var others = take other.records
-  for function, edit record in @records {
-    invariant every at in 0..function {
+  for way, edit record in @records {
+    invariant every at in 0..way {
       calls_in(@records[at].tally) == calls_in((old @records)[at].tally).joined(more_calls[at])
     }
 
-    more = others[function].tally.take() else continue
+    more = others[way].tally.take() else continue
     if edit record.tally is some(tally) { tally.merge(more.value) } else { record.tally = more }
   }
 }

@@ -14,7 +14,7 @@ pub type Action =
   | assert(left: Column, comparison: Comparison, right: Column)
   | measure(to: Column, array: Register)
   | load(to: Column, array: Register, index: Column)
-  | record(function: Size, words: List<Column>)  // a call is returning
+  | record(way: Size, words: List<Column>)  // a call is returning by this way out
   | stop  // the round leaves the loop, or does something that only the machine can
 
 // `cost` is in the machine's steps.
@@ -23,8 +23,8 @@ pub data Step { action: Action, cost: Int }
 // The column for a register in the loop's own frame.
 pub data Binding { register: Register, column: Column }
 
-// `width` is how many words each of its calls has.
-pub data Callee { function: Size, width: Size }
+// One of the program's ways out, and how many words each of its calls has.
+pub data Exit { way: Size, width: Size }
 
 pub data Plan {
   steps: List<Step> = [],
@@ -37,8 +37,8 @@ pub data Plan {
   variables: List<Binding> = [],  // the rest
   constants: Map<Int, Column> = Map(),
   draws: Size = 0,
-  functions: List<Callee> = [],  // those that it records calls of
-  memory: Int = 0,               // the most that its calls take at once
+  exits: List<Exit> = [],  // those that it records calls at
+  memory: Int = 0,         // the most that its calls take at once
 }
 
 // Larger loops are left to the machine, as are calls that would make a plan larger.
@@ -104,8 +104,8 @@ data Scope {
   labels: List<Size>,  // one for each instruction
   columns: Map<Register, Column> = Map(),
   result: Column? = none,
-  is_call: Bool = false,
-  memory: Int = 0,  // that's taken by this call and those around it
+  exits: Map<Size, Size> = Map(),  // a call's label for each way out, by its position
+  memory: Int = 0,                 // that's taken by this call and those around it
 }
 
 // the columns that are the same in every lane
@@ -153,14 +153,15 @@ fn Planner.label(edit self) -> Size {
 
 fn Planner.place(edit self, label: Size) { @plan.labels[label] = @plan.steps.size }
 
-// A call returns to `outside`, and the loop jumps there to leave.
-fn Planner.add_body(edit self, scope: Scope, outside: Size) {
+// The loop jumps to `outside` to leave. A call has all of its function, so it never does.
+fn Planner.add_body(edit self, scope: Scope, outside: Size? = none) {
   columns = scope.columns
   for at, own_label in scope.labels {
     @place(own_label)
     instruction = scope.routine.code[scope.first + at]
     target = target_of(instruction, scope.routine) else scope.first
-    label = scope.labels.get(target - scope.first) else outside
+    label =
+      scope.labels.get(target - scope.first) else outside else panic("a jump stays in its function")
 
     action: Action = match instruction {
       :move(to, source) => :move(columns[to], columns[source])
@@ -184,9 +185,9 @@ fn Planner.add_body(edit self, scope: Scope, outside: Size) {
 
         continue
       }
-      :leave(value) if scope.is_call and (value is none) == (scope.result is none) => {
+      :leave(value) if scope.exits.has(at) => {
         if (scope.result, value) is (some(to), some(source)) { @add(:move(to, columns[source]), 0) }
-        :jump(outside)
+        :jump(scope.exits[at])
       }
       else => :stop
     }
@@ -207,17 +208,15 @@ fn Planner.can_copy_in(self, function: Size) -> Bool {
 fn Planner.add_call(edit self, function: Size, arguments: [Column], memory: Int) -> Column? {
   program = @program
   routine = program.functions[function]
-  frame_words = routine.frame_words()
   var scope = Scope {
     routine,
     labels: List.filled_by(routine.code.size, _ => @label()),
     result: if routine.signature.result_name is none { none } else { @column() },
-    is_call: true,
-    memory: memory + frame_words,
+    exits: Map.of(routine.ways_out, position => (position, @label())),
+    memory: memory + routine.frame_words(),
   }
 
   @plan.memory = max(@plan.memory, scope.memory)
-  _ = @plan.functions.push_unique(Callee { function, width: routine.signature.word_count() })
 
   // A register that the function never sets needs no column of its own. Without a jump, none but an
   // argument can be read before it's set.
@@ -233,14 +232,30 @@ fn Planner.add_call(edit self, function: Size, arguments: [Column], memory: Int)
     scope.columns.put(u32(register), column)
   }
 
-  done = @label()
   @open_calls.push(function)
-  @add_body(scope, done)
+  @add_body(scope)
   _ = @open_calls.pop()
-  @place(done)
 
   var words = copy arguments
   if scope.result is some(result) { words.push(result) }
-  @add(:record(function, words), 1 + frame_words)
+  @add_exits(scope, words)
   scope.result
+}
+
+// The lanes gather at each way out to record their calls. All but the last then jump over the rest.
+fn Planner.add_exits(edit self, scope: Scope, words: [Column]) {
+  var done: Size? = none
+  for position, label in scope.exits {
+    way = scope.routine.way_at(position)
+    _ = @plan.exits.push_unique(Exit { way, width: words.size })
+    @place(label)
+    @add(:record(way, words), 1 + scope.routine.frame_words())
+    if position != scope.routine.ways_out.last() {
+      after = done else @label()
+      @add(:jump(after), 0)
+      done = after
+    }
+  }
+
+  if done is some(after) { @place(after) }
 }

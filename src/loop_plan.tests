@@ -18,7 +18,7 @@ test "a register is fixed, variable or a sum" {
 
 test "a call on words is copied in, and takes the steps and memory that it does on the machine" {
   plan = try planned("i = 0", "twice(i);goto again")
-  expect plan.functions == [Callee { function: 0, width: 2 }] and plan.memory == 13
+  expect plan.exits == [Exit { way: 0, width: 2 }] and plan.memory == 13
   expect plan.steps.first_where(step => step.action is :record(_, _))?.cost == 14
 }
 

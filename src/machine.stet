@@ -25,14 +25,21 @@ const out_of_memory = "out of memory (see --max-memory)"
 // A run that ends in any other way would end in the same way with more memory.
 pub fn Fault.is_out_of_memory(self) -> Bool { @reason == out_of_memory }
 
-// A function has been entered, or is about to return. `line` is where it was called.
-pub data Event { function: Size, point: Point, line: Int, observation: Observation }
+// A function has been entered, or is about to return.
+pub data Event {
+  function: Size,
+  point: Point,
+  line: Int,              // where it was called
+  way_line: Int? = none,  // at an exit, the line of the way out
+  observation: Observation,
+}
 
 // What `run_in_batches` reports. Every call that returns is in one batch, in no particular order.
+// `way` is which of the program's ways out it took.
 pub type News =
-  | calls(function: Size, read Batch)
-  | arrays(function: Size, words: [Int], arrays: read Views)  // a call that has arrays is returning
-  | passed                                                    // the last batches come after this
+  | calls(way: Size, read Batch)
+  | arrays(way: Size, words: [Int], arrays: read Views)  // a call that has arrays is returning
+  | passed                                               // the last batches come after this
 
 // Where the machine lets its caller act.
 type Stop = call(Point) | loop_head
@@ -83,7 +90,8 @@ pub fn run<E>(program: Program, test: Routine, limits: Limits, watch: fn(Event) 
 
     observation = Observation { words: running.words(point), arrays: copies[..count] }
     line = running.callers[running.callers.size - 1].line()
-    watch(Event { function: running.current.function, point, line, observation })
+    way_line: Int? = if point is :exit { running.line() } else { none }
+    watch(Event { function: running.current.function, point, line, way_line, observation })
     for edit own in copies[..count] {
       if own.size > largest_reused_copy { own = [] }
     }
@@ -101,16 +109,16 @@ pub fn run_in_batches(program: Program, test: Routine, limits: Limits, tell: fn(
   machine.run((stop, edit running) => match stop {
     :call(:entry) => {}
     :call(:exit) => {
-      (function, words) = (running.current.function, running.words(:exit))
+      (way, words) = (running.current.routine.way_at(running.cursor.position), running.words(:exit))
       passed = running.current.routine.array_parameters[..]
       if passed.size > 0 {
         views = Views(running.arrays, running.registers[running.current.base..], passed)
-        tell(:arrays(function, words, views))
+        tell(:arrays(way, words, views))
       }
 
-      edit batch = batches.of(function, words.size)
+      edit batch = batches.of(way, words.size)
       batch.push(words)
-      drain(function, edit batch, tell)
+      drain(way, edit batch, tell)
     }
     :loop_head => running.try_lanes(edit busy_loops, edit batches, tell)
   }) catch Trap(trap) {
@@ -118,16 +126,16 @@ pub fn run_in_batches(program: Program, test: Routine, limits: Limits, tell: fn(
   }
 
   tell(:passed)
-  for Called { function, batch } in batches.all {
-    if batch.calls > 0 { tell(:calls(function, batch)) }
+  for Called { way, batch } in batches.all {
+    if batch.calls > 0 { tell(:calls(way, batch)) }
   }
 
   none
 }
 
-inline fn drain(function: Size, edit batch: Batch, tell: fn(News)) {
+inline fn drain(way: Size, edit batch: Batch, tell: fn(News)) {
   if batch.is_ready() {
-    tell(:calls(function, batch))
+    tell(:calls(way, batch))
     batch.resize(0)
   }
 }
@@ -144,7 +152,7 @@ fn Machine.try_lanes(edit self, edit busy_loops: Loops, edit batches: Batches, t
         edit progress,
         @arrays,
         edit batches,
-        (callee, edit batch) => drain(callee, edit batch, tell),
+        (way, edit batch) => drain(way, edit batch, tell),
       )
   })
 
@@ -166,9 +174,9 @@ fn Machine.new(program: Program, test: Routine, limits: Limits) -> Machine {
   }
 }
 
-fn Machine.fault(self, trap: Trap) -> Fault {
-  Fault { line: @current.routine.lines[@cursor.position], reason: trap.reason }
-}
+fn Machine.line(self) -> Int { @current.routine.lines[@cursor.position] }
+
+fn Machine.fault(self, trap: Trap) -> Fault { Fault { line: @line(), reason: trap.reason } }
 
 fn Caller.line(self) -> Int { @activation.routine.lines[@position] }
 

@@ -139,7 +139,7 @@ test "the watcher sees each call's entry and exit, with the arguments as they ca
 
 fn event_text(event: Event) -> Text {
   values = "{event.observation.words} {event.observation.arrays}"
-  "{event.line} {event.point.name} {event.function} {values}"
+  "{event.line} {event.point.name} {event.function} {event.way_line else 0} {values}"
 }
 
 fn check_against_plain(seed: Int, limits: Limits) {
@@ -154,16 +154,23 @@ fn check_against_plain(seed: Int, limits: Limits) {
   }
 }
 
-// The batches have the calls that the plain machine makes, in any order.
+// The batches have the calls that the plain machine makes, in any order, each under its own way
+// out.
 fn check_batches(program: Program, test: Routine, limits: Limits) {
-  var seen = List<(Size, List<Int>)>(), expected = List<(Size, List<Int>)>()
-  fault = run_in_batches(program, test, limits, news => if news is :calls(function, batch) {
-    for call in 0..batch.calls { seen.push((function, batch.row(call))) }
+  var seen = List<(Size, Int, List<Int>)>(), expected = List<(Size, Int, List<Int>)>()
+  fault = run_in_batches(program, test, limits, news => if news is :calls(way, batch) {
+    taken = program.ways_out[way]
+    for call in 0..batch.calls { seen.push((taken.function, taken.line, batch.row(call))) }
   })
 
-  expected_fault = plain_machine.run(program, test, limits, event => if event.point is :exit {
-    expected.push((event.function, copy event.observation.words))
-  })
+  expected_fault = plain_machine.run(
+    program,
+    test,
+    limits,
+    event => if event.way_line is some(line) {
+      expected.push((event.function, line, copy event.observation.words))
+    },
+  )
 
   expect fault == expected_fault
   if fault is none { expect seen.sorted() == expected.sorted() }

@@ -165,6 +165,14 @@ fn Writer.statements(edit self, count: Int, depth: Int) {
   }
 }
 
+fn Writer.return_sometimes(edit self, has_result: Bool) {
+  stay = @fresh("stay")
+  @line("if {@condition()} goto {stay}")
+  @statements(@rng.below(2), 2)
+  @line(if has_result { "return {@operand()}" } else { "return" })
+  @line("{stay}:")
+}
+
 fn function_text(edit rng: Rng, callee: Callee, callees: [Callee], risk: F64) -> Text {
   words = List.filled_by(callee.words, at => "w{at}")
   arrays = List.filled_by(callee.arrays, at => "v{at}")
@@ -172,12 +180,14 @@ fn function_text(edit rng: Rng, callee: Callee, callees: [Callee], risk: F64) ->
   parameters = (words + arrays.map(name => "{name}[]")).join(", ")
   writer.line("func {callee.name}({parameters}){if callee.has_result { " -> r" } else { "" }}")
   writer.statements(rng.below(4), 1)
+  for _ in 0..[0, 0, 1, 1, 3][rng.below(5)] { writer.return_sometimes(callee.has_result) }
   if rng.chance(0.1) {
     writer.line("deeper = random(0, 2)\nif deeper > 0 goto stop")
     writer.line("{callee.name}({(words + arrays).join(", ")})\nstop:")
   }
 
   if callee.has_result and not rng.chance(risk) { writer.line("return {writer.operand()}") }
+  if not callee.has_result and rng.chance(0.3) { writer.line("return") }
   "{writer.text}end\n"
 }
 

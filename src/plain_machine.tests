@@ -84,7 +84,8 @@ fn Machine.run<E>(edit self, watch: fn(Event) fails E) {
           if parameter.kind is :array { @save_array(@word(u32(at))) }
         }
 
-        watch(Event { function, point: :exit, line, observation: @observation() })
+        way_line = routine.lines[@current.position]
+        watch(Event { function, point: :exit, line, way_line, observation: @observation() })
         @close_frame(routine)
         @resume(caller, calling_routine, result)
       }

@@ -81,23 +81,19 @@ pub fn train(
     }
   }
 
-  equations = List.filled_by(program.functions.size, function => {
-    if learned.tally(function) is some(tally) { tally.words.equations() } else { [] }
+  // The tally of a function's only way out needn't be copied.
+  merged = program.functions.map(function => {
+    if function.ways_out.size == 1 { none } else { learned.merged_tally(function) }
   })
 
-  undecided = List.filled_by(program.functions.size, function => {
-    if learned.tally(function) is some(tally) {
-      tally.words.undecided(equations[function])
-    } else {
-      []
-    }
+  wholes = List.filled_by(program.functions.size, at => {
+    function = program.functions[at]
+    Draft(if function.ways_out.size == 1 { learned.tally(function.first_way) } else { merged[at] })
   })
 
-  confirmed = confirm(undecided, program, passing, limits, min_support)
-  summaries = List.filled_by(program.functions.size, function => {
-    layout = Layout(program.functions[function].signature)
-    some(tally) = learned.tally(function) else return never_called(layout)
-    summarize(tally, layout, equations[function], confirmed[function], min_support)
+  confirmed = confirm(wholes.map(draft => draft.undecided()), program, passing, limits, min_support)
+  summaries = List.filled_by(program.functions.size, at => {
+    wholes[at].summary(Layout(program.functions[at].signature), confirmed[at], min_support)
   })
 
   Training { summaries, failures }
@@ -126,6 +122,23 @@ fn learn_all(
   var (learners, faults) = done.results()
   while learners.pop_front() is some(part) { learned.merge(part) }
   (learned, faults)
+}
+
+// A finished tally, if there were any calls, and the equations that were chosen for it.
+type Draft { tally: read Box<Tally>?, equations: List<Equation> }
+  claim if @tally is some(tally) { tally.words.satisfies(@equations) }
+
+fn Draft.new(tally: read Box<Tally>?) -> Draft {
+  Draft { tally, equations: if tally is some(found) { found.words.equations() } else { [] } }
+}
+
+fn Draft.undecided(self) -> List<Fact> {
+  if @tally is some(tally) { tally.words.undecided(@equations) } else { [] }
+}
+
+fn Draft.summary(self, take layout: Layout, confirmed: [Fact], min_support: MinSupport) -> Summary {
+  some(tally) = @tally else return never_called(layout)
+  summarize(tally, layout, @equations, confirmed, min_support)
 }
 
 fn summarize(
@@ -189,7 +202,9 @@ fn confirm(
   var sieves = equations.map(each => Sieve(each, min_support))
   for test in passing {
     fault = machine.run_in_batches(program, test, limits, news => {
-      if news is :calls(function, batch) and not equations[function].is_empty() {
+      :calls(way, batch) = news else return
+      function = program.ways_out[way].function
+      if not equations[function].is_empty() {
         for call in 0..batch.calls {
           sieves[function].observe(Observation { words: batch.row(call), arrays: [] })
         }
