@@ -60,6 +60,12 @@ pub spec fn is_covered(fact: Fact, findings: [Finding]) -> Bool {
   any other in findings { other.fact == fact or is_stronger(other.fact, fact) }
 }
 
+// Whether the fact is among the findings, or one of them is a bound on the same value that implies
+// it.
+pub fn is_implied(fact: Fact, findings: [Finding]) -> Bool {
+  findings.any(other => other.fact == fact or implies(other.fact, fact))
+}
+
 // Call this after weakly supported facts have been withheld, so that only a printed bound can stand
 // in for another.
 pub fn strongest(findings: [Finding]) -> List<Finding> {

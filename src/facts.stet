@@ -27,6 +27,7 @@ pub type Fact =
   | contains(array: Size, word: Size)
   | same_items(array: Size, other: Size)
   | permutation(array: Size, other: Size)
+  | never_taken  // of a way out, so any call that leaves there breaks it
 
 // The largest unsigned numbers of 8, 16 and 32 bits.
 pub const width_limits: List<Int> = [0xff, 0xffff, 0xffff_ffff]
@@ -57,6 +58,7 @@ pub spec fn Fact.is_true_of(self, call: Call) -> Bool {
     :contains(array, word) => call.array(array).has(call.word(word))
     :same_items(array, other) => call.array(array) == call.array(other)
     :permutation(array, other) => is_permutation(call.array(array), call.array(other))
+    :never_taken => false
   }
 }
 
@@ -106,6 +108,7 @@ pub fn Fact.holds(self, observation: Observation) -> Bool {
     :same_items(array, other) => observation.arrays[array] == observation.arrays[other]
     :permutation(array, other) =>
       is_rearranged(observation.arrays[array], observation.arrays[other])
+    :never_taken => false
   }
 }
 
@@ -133,7 +136,7 @@ pub spec fn Fact.is_tested_by(self, call: Call) -> Bool {
       subject.values_in(call).size > 0
     :multiple(word, factor) =>
       call.word(factor) != 1 and call.word(word) != 0 and call.word(word) != call.word(factor)
-    :linear(_) | :contains(_, _) => true
+    :linear(_) | :contains(_, _) | :never_taken => true
     :sorted(array, _) => has_different_items(call.array(array))
     :same_items(array, _) => call.array(array).size > 0
     :permutation(array, other) => call.array(array) != call.array(other)
@@ -178,7 +181,7 @@ pub fn Fact.is_supported_by(self, observation: Observation) -> Bool {
       (value, divisor) = (observation.words[word], observation.words[factor])
       divisor > 1 and value != 0 and value != divisor
     }
-    :linear(_) | :contains(_, _) => true
+    :linear(_) | :contains(_, _) | :never_taken => true
     :sorted(array, _) => observation.arrays[array].first() != observation.arrays[array].last()
     :same_items(array, _) => not observation.arrays[array].is_empty()
     :permutation(array, other) => observation.arrays[array] != observation.arrays[other]
@@ -224,7 +227,7 @@ pub spec fn Fact.is_about_words(self) -> Bool {
       | :congruent(subject, _, _)
       | :power_of_two(subject)
       | :relate(subject, _, _) => subject is :word(_)
-    :multiple(_, _) | :linear(_) => true
+    :multiple(_, _) | :linear(_) | :never_taken => true
     :sorted(_, _) | :contains(_, _) | :same_items(_, _) | :permutation(_, _) => false
   }
 }
@@ -246,6 +249,7 @@ pub fn Fact.subjects(self) -> List<Subject> {
     :sorted(array, _) => [:items(array)]
     :contains(array, word) => [:items(array), :word(word)]
     :same_items(array, other) | :permutation(array, other) => [:items(array), :items(other)]
+    :never_taken => []
   }
 }
 
@@ -263,8 +267,10 @@ pub fn Fact.point(self, layout: Layout) -> Point {
   if @subjects().all(subject => subject.point(layout) is :entry) { :entry } else { :exit }
 }
 
-pub fn Fact.text(self, layout: Layout) -> Text {
-  point = @point(layout)
+pub fn Fact.text(self, layout: Layout) -> Text { @text_at(@point(layout), layout) }
+
+// Calls each array by the name that it has at this point.
+pub fn Fact.text_at(self, point: Point, layout: Layout) -> Text {
   match self {
     :compare(subject, comparison, number) =>
       "{subject.text(layout, point)} {comparison.symbol} {number}"
@@ -281,6 +287,7 @@ pub fn Fact.text(self, layout: Layout) -> Text {
       "{layout.array_name(array, point)} == {layout.array_name(other, point)}"
     :permutation(array, other) =>
       "{layout.array_name(array, point)} is a permutation of {layout.array_name(other, point)}"
+    :never_taken => "never taken"
   }
 }
 

@@ -5,7 +5,7 @@ import server/scenarios { CommandResult, run_command, start_command, write_file 
 const search_example: [u8] = embed "../examples/search.asm"
 const layout_example: [u8] = embed "../examples/layout.asm"
 
-fn with_tool(scene: fn()) {
+pub fn with_tool(scene: fn()) {
   scenarios.run(main, autostart: false, () => {
     write_file("search.asm", search_example)
     write_file("layout.asm", layout_example)

@@ -349,3 +349,67 @@ pub fn expected_facts(names: Names, calls: [Call], min_support: Int) -> Map<Line
   if not calls.is_empty() { finder.describe_arrays(names, finder.describe_words(names)) }
   finder.found
 }
+
+// The lines of each function's ways out, going by the text alone.
+pub fn ways_out(source: Str) -> List<List<Int>> {
+  var found = List<List<Int>>(), header = "", previous = ""
+  for at, line in source.lines() {
+    code = line.cut('#').0
+    first = code.words().first() else continue
+    if first == "func" or first == "test" { header = code }
+    if first == "func" { found.push([]) }
+    is_open_end =
+      first == "end" and not header.contains("->") and previous != "return" and previous != "goto"
+    if header.starts_with("func") and (first == "return" or is_open_end) {
+      found[found.size - 1].push(at + 1)
+    }
+
+    previous = first
+  }
+
+  found
+}
+
+// The same fact, with the names that its arrays have on exit. Only its ends can be arrays.
+fn Line.on_exit(self, names: Names) -> Line {
+  if @is_exit { return self }
+  var words: List<Text> = @text.words().map(word => "{word}")
+  for at in [0, words.size - 1] {
+    name: Text = words[at].trim_suffix("[*]")
+    if names.arrays.has("old({name})") { words[at] = words[at].replace(name, "old({name})") }
+  }
+
+  Line { is_exit: true, text: words.join(" ") }
+}
+
+// Some of a function's calls can only give a weaker bound than all of them if it's by a number.
+fn Line.implies(self, other: Line) -> Bool {
+  if self == other { return true }
+  ([x, side, own], [y, other_side, others]) =
+    (@text.words().list(), other.text.words().list()) else return false
+  (some(tight), some(loose)) = (own.to_int(), others.to_int()) else return false
+  x == y and side == other_side and ["<=", ">="].has(side) and compares(tight, side, loose)
+}
+
+// Returns what should be printed under each way out, given the calls that took each.
+pub fn expected_under_ways(
+  names: Names,
+  ways: [List<Call>],
+  min_support: Int,
+) -> List<Map<Line, Int>> {
+  all = ways.flat_map(calls => calls)
+  whole = expected_facts(names, all, min_support).keys().map(line => line.on_exit(names))
+  ways.map(calls => {
+    var shown = Map<Line, Int>()
+    for line, support in expected_facts(names, calls, min_support) {
+      own = line.on_exit(names)
+      if not whole.any(other => other.implies(own)) { shown.put(own, support) }
+    }
+
+    if calls.is_empty() and all.size >= min_support {
+      shown.put(Line { is_exit: true, text: "never taken" }, all.size)
+    }
+
+    shown
+  })
+}

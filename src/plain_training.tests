@@ -1,5 +1,5 @@
 // The first, plain version of training, which the fast one is compared with. The tests that pass
-// run twice, once to propose candidates and once to check each of them against each call.
+// run twice more, once to propose candidates and once to check each of them against each call.
 import ./bounds
 import ./machine { Fault, Limits }
 import ./observation { Layout, Observation }
@@ -8,6 +8,7 @@ import ./plain_survey { Survey }
 import ./program { Program, Routine }
 import ./sieve { MinSupport, Sieve }
 import ./training { FailedTest, Summary, Training }
+import ./ways_out
 
 pub fn train(
   program: Program,
@@ -15,52 +16,54 @@ pub fn train(
   limits: Limits,
   min_support: MinSupport,
 ) -> Training {
-  var surveys = new_surveys(program), passing = List<Routine>(), failures = List<FailedTest>()
+  var passing = List<Routine>(), failures = List<FailedTest>()
   for test in tests {
-    match watch_calls(program, test, limits, (function, call) => surveys[function].observe(call)) {
+    match plain_machine.run(program, test, limits, _ => {}) {
       some(fault) => failures.push(FailedTest { name: test.signature.name, fault })
       none => passing.push(test)
     }
   }
 
-  // The surveys have seen the calls of failed tests, so start again without those.
-  if not failures.is_empty() {
-    surveys = new_surveys(program)
-    replay(program, passing, limits, (function, call) => surveys[function].observe(call))
-  }
+  var surveys = new_surveys(program), sieves = Map<Place, Sieve>()
+  replay(program, passing, limits, (place, call) => surveys[place].observe(call))
+  for place, survey in surveys { sieves.put(place, Sieve(survey.propose(), min_support)) }
+  replay(program, passing, limits, (place, call) => sieves[place].observe(call))
 
-  var sieves = surveys.map(survey => Sieve(survey.propose(), min_support))
-  replay(program, passing, limits, (function, call) => sieves[function].observe(call))
-
-  summaries = List.filled_by(surveys.size, function => {
-    survey = surveys[function]
-    findings = bounds.strongest(sieves[function].findings())
-    Summary { layout: survey.layout, calls: survey.calls, findings }
+  summaries = List.filled_by(program.functions.size, function => {
+    whole = summary_at(Place { function }, surveys, sieves)
+    lines = program.ways_out.filter(way => way.function == function).map(way => way.line)
+    if lines.size < 2 or whole.calls == 0 { return whole }
+    alone = lines.map(line => summary_at(Place { function, line }, surveys, sieves))
+    Summary { ..whole, ways_out: ways_out.summarize(whole, alone, lines, min_support) }
   })
 
   Training { summaries, failures }
 }
 
-fn new_surveys(program: Program) -> List<Survey> {
-  program.functions.map(function => Survey(Layout(function.signature)))
+// A whole function, or its way out at one line. Each sees its calls itself, and none is merged.
+data Place { function: Size, line: Int? = none }
+
+fn new_surveys(program: Program) -> Map<Place, Survey> {
+  places = List.filled_by(program.functions.size, function => Place { function })
+    + program.ways_out.map(way => Place { function: way.function, line: way.line })
+  Map.of(places, place => (place, Survey(Layout(program.functions[place.function].signature))))
+}
+
+fn summary_at(place: Place, surveys: Map<Place, Survey>, sieves: Map<Place, Sieve>) -> Summary {
+  survey = surveys[place]
+  findings = bounds.strongest(sieves[place].findings())
+  Summary { layout: survey.layout, calls: survey.calls, findings }
 }
 
 // Only exits are needed, since they repeat their entries, and in a test that passes every call
 // exits.
-fn watch_calls(
-  program: Program,
-  test: Routine,
-  limits: Limits,
-  observe: fn(Size, Observation),
-) -> Fault? {
-  plain_machine.run(program, test, limits, event => {
-    if event.point is :exit { observe(event.function, event.observation) }
-  })
-}
-
-fn replay(program: Program, passing: [Routine], limits: Limits, observe: fn(Size, Observation)) {
+fn replay(program: Program, passing: [Routine], limits: Limits, observe: fn(Place, Observation)) {
   for test in passing {
-    fault = watch_calls(program, test, limits, observe)
+    fault = plain_machine.run(program, test, limits, event => if event.point is :exit {
+      observe(Place { function: event.function }, event.observation)
+      observe(Place { function: event.function, line: event.way_line }, event.observation)
+    })
+
     if fault is not none { panic("a test that has passed passes again") }
   }
 }

@@ -123,6 +123,9 @@ pub data Routine {
   first_way: Size = 0,        // where a function's ways out start among the program's
 }
 
+// Only then does each get facts of its own.
+pub fn Routine.has_several_ways_out(self) -> Bool { @ways_out.size >= 2 }
+
 // Which of the program's ways out a function takes, if it returns at this position.
 pub inline fn Routine.way_at(self, position: Size) -> Size {
   @first_way + @ways_out.partition_point(each => each < position)

@@ -32,12 +32,19 @@ fn summary(function: Summary) -> Text {
   for point in Point.all {
     findings = function.findings_at(point)
     if not findings.is_empty() { text.add("  on {point.name}\n") }
-    for finding in findings {
-      text.add("    {"{finding.support}".pad_start(width)}  {finding.fact.text(layout)}\n")
-    }
+    for finding in findings { text.add(fact_line(finding, point, layout, width)) }
+  }
+
+  for way in function.ways_out {
+    text.add("  on exit at line {way.line}: {way.calls.with_noun("call")}\n")
+    for finding in way.findings { text.add(fact_line(finding, :exit, layout, width)) }
   }
 
   text
+}
+
+fn fact_line(finding: Finding, point: Point, layout: Layout, width: Size) -> Text {
+  "    {"{finding.support}".pad_start(width)}  {finding.fact.text_at(point, layout)}\n"
 }
 
 pub fn explanation(test_name: Str, found: Explanation, summaries: [Summary]) -> Text {

@@ -20,6 +20,9 @@ table Body   | code: Str {
   first_item | "n = size(xs);if n == 0 goto out;a = xs[0];out:;return a"
   swap       | "n = size(xs);if n < 2 goto out;a = xs[0];b = xs[1];xs[0] = b;xs[1] = a;out:;return b"
   overwrite  | "n = size(xs);if n == 0 goto out;xs[0] = b;out:;return 0"
+  distance   | "if a < b goto less;r = a - b;return r;less:;r = b - a;return r"
+  search     | "r = size(xs);next:;if r > 0 goto on;return -1;on:;r = r - 1;x = xs[r];if x != b goto next;return r"
+  raise      | "n = size(xs);if n > 0 goto on;return 0;on:;r = xs[0];if r < b goto put;return a;put:;xs[0] = b;return r"
 }
 
 data Plan {
@@ -66,16 +69,16 @@ fn calls_text(edit rng: Rng, plan: Plan, count: Int, outlier: Int?) -> Text {
   text
 }
 
-fn made_up_program(plan: Plan) -> Program {
+fn made_up_program(plan: Plan) -> Text {
   var rng = random.new(plan.seed)
   outlier: Int? = if plan.has_outlier { rng.below(plan.call_count + 1) } else { none }
   good = calls_text(edit rng, plan, plan.call_count, outlier)
   bad = calls_text(edit rng, plan, 3, 1)
   tests = "test bad;{bad}assert 0 == 1;end;test good;{good}end"
-  assembler.assemble("func f(a, b, xs[]) -> r;{plan.body.code};end;{tests}".replace(";", "\n"))
+  "func f(a, b, xs[]) -> r;{plan.body.code};end;{tests}"
 }
 
-data Visit { function: Size, is_exit: Bool, call: Call }
+data Visit { function: Size, is_exit: Bool, way: Int?, call: Call }
 
 const limits = Limits { steps: 100_000 }
 
@@ -84,39 +87,56 @@ fn visits_in(program: Program, test: Routine, names: [Names]) -> (List<Visit>, B
   var visits = List<Visit>()
   fault = plain_machine.run(program, test, limits, seen => {
     call = names[seen.function].call(seen.observation.words, seen.observation.arrays)
-    visits.push(Visit { function: seen.function, is_exit: seen.point is :exit, call })
+    visits.push(Visit {
+      function: seen.function,
+      is_exit: seen.point is :exit,
+      way: seen.way_line,
+      call,
+    })
   })
 
   (visits, fault is none)
 }
 
-fn printed_facts(text: Str) -> Map<Line, Int> {
-  var printed = Map<Line, Int>(), is_exit = false
+// What's printed for one function. Its ways out go by their lines.
+data Printed { facts: Map<Line, Int> = Map(), ways: Map<Int, PrintedWay> = Map() }
+data PrintedWay { calls: Text, facts: Map<Line, Int> = Map() }
+
+fn printed_facts(text: Str) -> Printed {
+  var printed = Printed {}, is_exit = false, way: Int? = none
   for line in text.lines() {
-    if line == "  on exit" { is_exit = true }
+    if line.starts_with("  on exit") { is_exit = true }
+    if line.strip_prefix("  on exit at line ")?.cut_text(": ") is some((digits, some(calls))) {
+      number = digits.to_int() else panic("a line is a number")
+      expect number > (way else 0)
+      printed.ways.put(number, PrintedWay { calls })
+      way = number
+    }
+
     if line.starts_with("    ") and line.trim().cut_text("  ") is (support, some(fact)) {
-      expect not printed.has(Line { is_exit, text: fact })
-      printed.put(
-        Line { is_exit, text: fact },
-        support.to_int() else panic("a support is a number"),
-      )
+      edit facts = if way is some(number) { printed.ways[number].facts } else { printed.facts }
+      expect not facts.has(Line { is_exit, text: fact })
+      facts.put(Line { is_exit, text: fact }, support.to_int() else panic("a support is a number"))
     }
   }
 
   printed
 }
 
-fn check_program(program: Program, min_support: Int) {
+// Semicolons may separate lines.
+fn check_program(text: Str, min_support: Int) {
+  source = text.replace(";", "\n")
+  program = assembler.assemble(source)
   learned = training.train(program, program.tests, limits, min_support)
   printed = learned.summaries.map(each => printed_facts(summary(each)))
   names = program.functions.map(function => Names(function.signature))
 
-  var calls = List.filled(names.size, List<Call>())
+  var exits = List.filled(names.size, List<Visit>())
   for test in program.tests {
     (visits, has_passed) = visits_in(program, test, names)
     if has_passed {
       for visit in visits {
-        if visit.is_exit { calls[visit.function].push(visit.call) }
+        if visit.is_exit { exits[visit.function].push(visit) }
       }
     } else {
       found = breaches.explain(program, test, limits, breaches.checklists_of(learned.summaries))
@@ -124,17 +144,39 @@ fn check_program(program: Program, min_support: Int) {
     }
   }
 
-  for function, facts in printed {
-    expect learned.summaries[function].calls == calls[function].size
-    expect facts == plain_model.expected_facts(names[function], calls[function], min_support)
+  for function, lines in plain_model.ways_out(source) {
+    calls = exits[function].map(visit => visit.call)
+    expect learned.summaries[function].calls == calls.size
+    expect printed[function].facts
+      == plain_model.expected_facts(names[function], calls, min_support)
+    expect printed[function].ways
+      == expected_ways(names[function], lines, exits[function], min_support)
   }
 }
 
-fn check_explanation(text: Str, program: Program, visits: [Visit], printed: [Map<Line, Int>]) {
+fn expected_ways(
+  names: Names,
+  lines: [Int],
+  exits: [Visit],
+  min_support: Int,
+) -> Map<Int, PrintedWay> {
+  calls = lines.map(line => exits.filter(visit => visit.way == line).map(visit => visit.call))
+  expect calls.sum(each => each.size) == exits.size
+
+  var ways = Map<Int, PrintedWay>()
+  if lines.size < 2 or exits.is_empty() { return ways }
+  for at, facts in plain_model.expected_under_ways(names, calls, min_support) {
+    ways.put(lines[at], PrintedWay { calls: calls[at].size.with_noun("call"), facts })
+  }
+
+  ways
+}
+
+fn check_explanation(text: Str, program: Program, visits: [Visit], printed: [Printed]) {
   var broken = Map<Text, Int>()
-  for Visit { function, is_exit, call } in visits {
+  for Visit { function, is_exit, call, .. } in visits {
     name = program.functions[function].signature.name
-    for line, _ in printed[function] {
+    for line, _ in printed[function].facts {
       if line.is_exit == is_exit and not line.judge(call).0 {
         broken.increment("  {name}, on {if is_exit { "exit" } else { "entry" }}: {line.text}")
       }
@@ -175,7 +217,7 @@ test "they agree for every body and pair of patterns" {
 
 // These have up to four words and two arrays in each function, in several functions and tests.
 test "they agree for any signature" (seed: Int, support: u8) {
-  check_program(made_up.program(seed, max_rounds: 16), 1 + support % 3)
+  check_program(made_up.source(seed, max_rounds: 16), 1 + support % 3)
 }
 
 test "they agree on which equations are printed" {
@@ -190,7 +232,7 @@ test "they agree on which equations are printed" {
   source = "func f(xs[], a, b, ys[], c) -> r;r = c + 1;return r;end;func g(d, c, b, a);end;"
     + "test t;i = 0;again:;{draws};{formulas};n = i % 3;xs = array(n);ys = [c, d];"
     + "f(xs, a, b, ys, c);f(xs, d, n, xs, c);g(d, c, b, a);i = i + 1;if i < 40 goto again;end"
-  check_program(assembler.assemble(source.replace(";", "\n")), each(1, 5, 6, 7))
+  check_program(source, each(1, 5, 6, 7))
 }
 
 // How an argument gets its values. A setting keeps one for a whole test.
@@ -208,7 +250,7 @@ fn follower_text(edit rng: Rng, word: Int) -> Text {
 }
 
 // Each test makes a few calls, with settings of its own, so that many equations fit by chance.
-fn program_with_rivals(edit rng: Rng) -> Program {
+fn program_with_rivals(edit rng: Rng) -> Text {
   habits = List.filled_by(
     3 + rng.below(5),
     _ => Habit.all[[0, 1, 1, 1, 2, 2, 2, 3, 4, 4, 4][rng.below(11)]],
@@ -233,14 +275,15 @@ fn program_with_rivals(edit rng: Rng) -> Program {
     source.add("{call}i = i + 1;if i < {call_count} goto again;end;")
   }
 
-  assembler.assemble(source.replace(";", "\n"))
+  source.replace(";", "\n")
 }
 
 test "they agree on the simplest of rival equations, in any order and on any cores" (seed: Int) {
   var rng = random.new(seed)
-  (program, min_support) = (program_with_rivals(edit rng), 1 + rng.below(3))
-  check_program(program, min_support)
+  (source, min_support) = (program_with_rivals(edit rng), 1 + rng.below(3))
+  check_program(source, min_support)
 
+  program = assembler.assemble(source)
   var shuffled = copy program.tests
   rng.shuffle(edit shuffled)
   expect training(training.train(program, shuffled, limits, min_support, workers: 3))
@@ -251,7 +294,17 @@ test "they agree on the simplest of rival equations, in any order and on any cor
 test "they agree on an equation that has just enough cases, or one too few" {
   source = "func f(a, b) -> r;r = a + b;return r;end;"
     + "test t;i = 0;again:;a = i % 3;b = i / 3;f(a, b);i = i + 1;if i < 9 goto again;end"
-  check_program(assembler.assemble(source.replace(";", "\n")), each(6, 7))
+  check_program(source, each(6, 7))
+}
+
+// The first way out has nine cases and the second has eight, which are among those nine.
+test "they agree when each way out has its own cases of an equation" {
+  sign = each("+", "-")
+  source =
+    "func f(a, b, c) -> r;if c > 0 goto on;r = a + b;return r;on:;r = a {sign} b;return r;end;"
+      + "test t;i = 0;again:;a = i % 3;b = i / 3;b = b % 3;c = i / 9;f(a, b, c);"
+      + "i = i + 1;if i < 17 goto again;end"
+  check_program(source, each(5, 6, 7))
 }
 
 test "they agree on arrays that are equal, rearranged or passed twice" {
@@ -260,5 +313,5 @@ test "they agree on arrays that are equal, rearranged or passed twice" {
   source = "func f(n, a[], b[], c[]);p = {own}[0];q = {own}[2];{own}[0] = q;{own}[2] = p;end;"
     + "test t;i = 0;again:;j = random(0, 9);xs = [i, j, 4];ys = [4, j, i];zs = [j, i, 4];"
     + "f(j, {arguments});i = i + 1;if i < 12 goto again;end"
-  check_program(assembler.assemble(source.replace(";", "\n")), 5)
+  check_program(source, 5)
 }

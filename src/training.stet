@@ -10,11 +10,13 @@ import ./observation { Layout, Observation, Point }
 import ./program { Program, Routine }
 import ./rules { Calls }
 import ./sieve { Finding, MinSupport, Sieve }
+import ./ways_out { WaySummary }
 
 pub data Summary {
   layout: Layout,
   calls: Int,
   findings: List<Finding>,
+  ways_out: List<WaySummary> = [],                   // if it has several, and was called
   history: ProofOnly<Calls> = proof_only(Calls {}),  // the calls that were tallied
 }
 
@@ -91,9 +93,25 @@ pub fn train(
     Draft(if function.ways_out.size == 1 { learned.tally(function.first_way) } else { merged[at] })
   })
 
-  confirmed = confirm(wholes.map(draft => draft.undecided()), program, passing, limits, min_support)
+  ways = List.filled_by(program.ways_out.size, way => {
+    function = program.functions[program.ways_out[way].function]
+    Draft(if function.has_several_ways_out() { learned.tally(way) } else { none })
+  })
+
+  undecided = wholes.map(draft => draft.undecided()) + ways.map(draft => draft.undecided())
+  confirmed = confirm(undecided, program, passing, limits, min_support)
   summaries = List.filled_by(program.functions.size, at => {
-    wholes[at].summary(Layout(program.functions[at].signature), confirmed[at], min_support)
+    function = program.functions[at]
+    whole = wholes[at].summary(Layout(function.signature), confirmed[at], min_support)
+    if not function.has_several_ways_out() or whole.calls == 0 { return whole }
+
+    alone = List.filled_by(function.ways_out.size, own => {
+      way = function.first_way + own
+      ways[way].summary(whole.layout, confirmed[wholes.size + way], min_support)
+    })
+
+    lines = function.ways_out.map(position => function.lines[position])
+    Summary { ..whole, ways_out: ways_out.summarize(whole, alone, lines, min_support) }
   })
 
   Training { summaries, failures }
@@ -188,8 +206,9 @@ fn never_called(take layout: Layout) -> Summary {
   Summary { layout, calls: 0, findings: [] }
 }
 
-// Returns those of each function's equations that have enough different cases. If there are any to
-// decide, that takes another run of the tests.
+// Returns those of the equations that have enough different cases. There's a list for each
+// function, and then for each way out. If there are any to decide, that takes another run of the
+// tests.
 fn confirm(
   equations: [List<Fact>],
   program: Program,
@@ -203,10 +222,10 @@ fn confirm(
   for test in passing {
     fault = machine.run_in_batches(program, test, limits, news => {
       :calls(way, batch) = news else return
-      function = program.ways_out[way].function
-      if not equations[function].is_empty() {
+      for at in [program.ways_out[way].function, program.functions.size + way] {
+        if equations[at].is_empty() { continue }
         for call in 0..batch.calls {
-          sieves[function].observe(Observation { words: batch.row(call), arrays: [] })
+          sieves[at].observe(Observation { words: batch.row(call), arrays: [] })
         }
       }
     })

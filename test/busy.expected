@@ -20,6 +20,19 @@ clamp(value, low, high) -> clamped: 1,000,000 calls
         509  clamped >= -500
     1000000  clamped >= low
     1000000  clamped <= high
+  on exit at line 14: 125,681 calls
+     125681  low <= value
+     125681  high >= value
+     125681  clamped == value
+  on exit at line 16: 374,897 calls
+     374897  value <= -1
+     374897  low > value
+     374897  high > value
+     374897  clamped == low
+  on exit at line 18: 499,422 calls
+     499422  low < value
+     499422  high < value
+     499422  clamped == high
 
 score(a, b, c, d, e, f, g, h, i, j, k, l) -> total: 1,000,000 calls
   on entry
@@ -152,6 +165,9 @@ find(items[], key) -> index: 20,000 calls
     20000  index >= 0
     20000  index < key
     20000  items == old(items)
+  on exit at line 121: 20,000 calls
+  on exit at line 123: 0 calls
+    20000  never taken
 
 Left out of training:
   finds_a_new_price fails at line 213: assertion failed: -1 == 0

@@ -1,6 +1,6 @@
 #!/bin/sh
 # Runs the built program, $PROGRAM, on the load that it's tuned on. busy.expected was printed by the
-# first, plain version of the command.
+# first, plain version of the command, apart from the lines about ways out, which came later.
 set -eu
 here=$(dirname "$0")
 
