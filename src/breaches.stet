@@ -7,6 +7,7 @@ import ./training { Summary }
 
 pub data Breach {
   function: Size,
+  way_line: Int?,  // the way out that the fact is under, if any
   finding: Finding,
   count: Int,       // how many calls broke it
   first_line: Int,  // where the first of those was made
@@ -20,7 +21,12 @@ const max_items_shown = 20
 
 // The findings to check at one function's entry, and at its exit. A call that crashes has no exit,
 // but its arguments are still checked.
-pub type Checklist { layout: Layout, entry: List<Finding>, exit: List<Finding> }
+pub type Checklist {
+  layout: Layout,
+  entry: List<Finding>,
+  exit: List<Finding>,
+  ways_out: Map<Int, List<Finding>>,  // by their lines
+}
 
 // One for each function. Make these once, for all the tests that are explained.
 pub fn checklists_of(summaries: [Summary]) -> List<Checklist> {
@@ -28,6 +34,7 @@ pub fn checklists_of(summaries: [Summary]) -> List<Checklist> {
     layout: summary.layout,
     entry: summary.findings_at(:entry),
     exit: summary.findings_at(:exit),
+    ways_out: Map.of(summary.ways_out, way => (way.line, way.findings)),
   })
 }
 
@@ -37,20 +44,33 @@ pub fn explain(
   limits: Limits,
   checklists: [Checklist],
 ) -> Explanation {
-  var breaches = Map<(Size, Finding), Breach>()
+  var breaches = Map<(Size, Int?, Finding), Breach>()
   fault = machine.run(program, test, limits, event => {
     checklist = checklists[event.function]
     findings = if event.point is :entry { checklist.entry[..] } else { checklist.exit[..] }
-    for finding in broken_by(event.observation, findings) {
-      edit breach = breaches.get_or_insert_by((event.function, finding), () => {
-        first_breach(event, finding, checklist.layout)
-      })
-
-      breach.count += 1
+    check(edit breaches, event, none, findings, checklist.layout)
+    if event.way_line is some(line) and checklist.ways_out.get(line) is some(own) {
+      check(edit breaches, event, line, own, checklist.layout)
     }
   })
 
   Explanation { fault, breaches: breaches.values() }
+}
+
+fn check(
+  edit breaches: Map<(Size, Int?, Finding), Breach>,
+  event: Event,
+  way_line: Int?,
+  findings: [Finding],
+  layout: Layout,
+) {
+  for finding in broken_by(event.observation, findings) {
+    edit breach = breaches.get_or_insert_by((event.function, way_line, finding), () => {
+      first_breach(event, way_line, finding, layout)
+    })
+
+    breach.count += 1
+  }
 }
 
 fn broken_by(observation: Observation, findings: [Finding]) -> List<Finding> {
@@ -59,7 +79,14 @@ fn broken_by(observation: Observation, findings: [Finding]) -> List<Finding> {
   findings.filter(finding => not finding.fact.holds(observation))
 }
 
-fn first_breach(event: Event, finding: Finding, layout: Layout) -> Breach {
+fn first_breach(event: Event, way_line: Int?, finding: Finding, layout: Layout) -> Breach {
   first_values = layout.describe(event.observation, event.point, max_items_shown)
-  Breach { function: event.function, finding, count: 0, first_line: event.line, first_values }
+  Breach {
+    function: event.function,
+    way_line,
+    finding,
+    count: 0,
+    first_line: event.line,
+    first_values,
+  }
 }

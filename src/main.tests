@@ -141,6 +141,8 @@ test "explain shows the facts that a failing test breaks, in the order that it b
           support 191, broken by 1 call, first at line 67: key = 35, items = [35, 20, 30, 40]
         find, on exit: index >= 0
           support 200, broken by 1 call, first at line 67: key = 35, index = -1, old(items) = [35, 20, 30, 40], items = [35, 20, 30, 40]
+        find, on exit at line 43: never taken
+          support 200, broken by 1 call, first at line 67: key = 35, index = -1, old(items) = [35, 20, 30, 40], items = [35, 20, 30, 40]
 
       """
     expect run_command("explain search.asm") == CommandResult { exit_code: 1, stdout }

@@ -69,6 +69,7 @@ fn Line.is_linear(self) -> Bool {
 
 // Returns whether the fact holds in the call, and whether the call would be evidence for it.
 pub fn Line.judge(self, call: Call) -> (Bool, Bool) {
+  if @text == "never taken" { return (false, true) }
   if @is_linear() {
     sides = @text.split_text(" == ").list()
     return (total(sides[0], call) == total(sides[1], call), true)

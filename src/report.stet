@@ -53,7 +53,12 @@ pub fn explanation(test_name: Str, found: Explanation, summaries: [Summary]) -> 
   for breach in found.breaches {
     layout = summaries[breach.function].layout
     Finding { fact, support } = breach.finding
-    text.add("  {layout.signature.name}, on {fact.point(layout).name}: {fact.text(layout)}\n")
+    heading: Text = match breach.way_line {
+      some(line) => "on exit at line {line}: {fact.text_at(:exit, layout)}"
+      none => "on {fact.point(layout).name}: {fact.text(layout)}"
+    }
+
+    text.add("  {layout.signature.name}, {heading}\n")
     text.add("    support {support}, broken by {breach.count.with_noun("call")}, ")
     text.add("first at line {breach.first_line}: {breach.first_values}\n")
   }

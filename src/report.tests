@@ -174,17 +174,25 @@ fn expected_ways(
 
 fn check_explanation(text: Str, program: Program, visits: [Visit], printed: [Printed]) {
   var broken = Map<Text, Int>()
-  for Visit { function, is_exit, call, .. } in visits {
+  for Visit { function, is_exit, way, call } in visits {
     name = program.functions[function].signature.name
     for line, _ in printed[function].facts {
       if line.is_exit == is_exit and not line.judge(call).0 {
         broken.increment("  {name}, on {if is_exit { "exit" } else { "entry" }}: {line.text}")
       }
     }
+
+    if way is some(number) and printed[function].ways.get(number) is some(taken) {
+      for line, _ in taken.facts {
+        if not line.judge(call).0 {
+          broken.increment("  {name}, on exit at line {number}: {line.text}")
+        }
+      }
+    }
   }
 
   lines = text.lines()
-  expect lines.count(line => line.contains(", on ")) == broken.size
+  expect lines.filter(line => line.contains(", on ")).join("\n") == broken.keys().join("\n")
   for heading, count in broken {
     at = lines.find_where(line => line == heading) else panic("{heading} wasn't shown")
     expect lines[at + 1].contains("broken by {count.with_commas()} call")

@@ -265,3 +265,80 @@ test "a recursive call counts under its own way out, which may have a stronger b
     """
   check_command("infer f.asm --min-support 3", source, CommandResult { stdout })
 }
+
+test "explain checks the whole function, and then just the way out that was taken" with scenarios {
+  source = """
+    func fee(weight) -> cost
+      if weight > 1000 goto refuse
+      if weight > 100 goto heavy
+      if weight > 12 goto middle
+      return 0
+    middle:
+      return 70
+    heavy:
+      spare = weight - 500
+      cost = 9000 / spare
+      return cost
+    refuse:
+      return -1
+    end
+    test parcels
+      fee(12)
+      fee(12)
+      fee(12)
+      fee(12)
+      fee(12)
+      fee(13)
+      fee(20)
+      fee(45)
+      fee(88)
+      fee(100)
+      fee(200)
+      fee(800)
+    end
+    test too_heavy
+      fee(1001)
+      cost = fee(2000)
+      assert cost > 0
+    end
+    test crashes
+      fee(500)
+    end
+    test too_light
+      cost = fee(3)
+      assert cost > 0
+    end
+    """
+  stdout = """
+    too_heavy fails at line 32: assertion failed: -1 > 0
+      fee, on exit at line 13: never taken
+        support 12, broken by 2 calls, first at line 30: weight = 1001, cost = -1
+    crashes fails at line 10: division by zero
+      It breaks none of the facts.
+    too_light fails at line 39: assertion failed: 0 > 0
+      fee, on entry: weight >= 12
+        support 5, broken by 1 call, first at line 38: weight = 3
+      fee, on exit at line 5: weight == 12
+        support 5, broken by 1 call, first at line 38: weight = 3, cost = 0
+
+    """
+  check_command("explain f.asm", source, CommandResult { exit_code: 1, stdout })
+}
+
+test "the same fact under two ways out is broken apart" with scenarios {
+  source = "func f(n);if n == 1 goto one;if n == 2 goto two;return;one:;return;two:;end;"
+    + "test good;f(0);end;test odd;f(2);f(1);f(2);end"
+  stdout = """
+    odd passes
+      f, on entry: n == 0
+        support 1, broken by 3 calls, first at line 13: n = 2
+      f, on exit at line 8: never taken
+        support 1, broken by 2 calls, first at line 13: n = 2
+      f, on exit at line 6: never taken
+        support 1, broken by 1 call, first at line 14: n = 1
+
+    """
+  check_command("explain f.asm odd --min-support 1", source.replace(";", "\n"), CommandResult {
+    stdout,
+  })
+}

@@ -178,3 +178,5 @@ finds_a_new_price fails at line 213: assertion failed: -1 == 0
     support 20000, broken by 1 call, first at line 212: key = 35, items = [35, 21, 31, 41]
   find, on exit: index >= 0
     support 20000, broken by 1 call, first at line 212: key = 35, index = -1, old(items) = [35, 21, 31, 41], items = [35, 21, 31, 41]
+  find, on exit at line 123: never taken
+    support 20000, broken by 1 call, first at line 212: key = 35, index = -1, old(items) = [35, 21, 31, 41], items = [35, 21, 31, 41]
