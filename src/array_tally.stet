@@ -2,7 +2,7 @@
 // drops a candidate at its first counterexample, and counts the support of the rest.
 import ./arrays { View, Views }
 import ./digest { Digest }
-import ./facts { Fact, Order, Subject }
+import ./facts { Fact, Order, Scope, Subject }
 import ./groups { Groups, Split }
 import ./observation { Call }
 import ./outcomes { Outcomes }
@@ -15,7 +15,11 @@ import ./spread { Spread }
 part proofs/array_tally
 
 // How one array's items have stood to one word.
-data Standing { outcomes: Outcomes = Outcomes {}, is_contained: Bool = true }
+data Standing {
+  outcomes: Outcomes = Outcomes {},
+  is_contained: Bool = true,
+  is_absent: Bool?,  // none if that can't be printed, since it may take a search in every call
+}
 
 // What's known about one array.
 data Items {
@@ -33,6 +37,7 @@ pub type ArrayTally {
   calls: Int = 0,
   pub readonly word_count: Size,
   pub readonly min_support: MinSupport,
+  pub readonly scope: Scope,
   groups: Groups,
   items: List<Items>,
   permutations: Permutations = Map(),
@@ -50,16 +55,24 @@ pub spec fn ArrayTally.is_like(self, other: ArrayTally) -> Bool {
   @items.size == other.items.size
     and @word_count == other.word_count
     and @min_support == other.min_support
+    and @scope == other.scope
 }
 
-pub fn ArrayTally.new(array_count: Size, word_count: Size, min_support: MinSupport) -> ArrayTally {
+pub fn ArrayTally.new(
+  array_count: Size,
+  word_count: Size,
+  min_support: MinSupport,
+  scope: Scope,
+) -> ArrayTally {
   claim result.is_exact(), result.history.is_empty(), result.array_count() == array_count
-  claim result.word_count == word_count, result.min_support == min_support
+  claim result.word_count == word_count, result.min_support == min_support, result.scope == scope
 
-  items = Items { spread: Spread(2, min_support), standings: List.filled(word_count, Standing {}) }
+  standing = Standing { is_absent: if scope is :way_out { true } else { none } }
+  items = Items { spread: Spread(2, min_support), standings: List.filled(word_count, standing) }
   ArrayTally {
     word_count,
     min_support,
+    scope,
     groups: Groups(array_count),
     items: List.filled(array_count, items),
   }
@@ -193,10 +206,10 @@ inline fn observe_standings(
   // An item that's equal to the word only matters if no item is on one side of it.
   digest = array.digest()
   (low, high) = (digest.low, digest.high)
-  var last_contained: Int? = none
+  var last_sought: Int? = none, was_found = false
   for at, edit standing in standings {
     invariant standings.size == old standings.size,
-      if last_contained is some(known) { array.items().has(known) }
+      if last_sought is some(known) { was_found == array.items().has(known) }
 
     invariant every i in at..standings.size { standings[i] == (old standings)[i] }
 
@@ -207,9 +220,10 @@ inline fn observe_standings(
       standing.outcomes.add(Outcomes { less: low < word, equal, greater: high > word })
     }
 
-    if standing.is_contained and last_contained != word {
-      standing.is_contained = array.has(word)
-      if standing.is_contained { last_contained = word }
+    if standing.is_contained or standing.is_absent == true {
+      if last_sought != word { (last_sought, was_found) = (word, array.has(word)) }
+      standing.is_contained &= was_found
+      if was_found and standing.is_absent == true { standing.is_absent = false }
     }
 
     proof standing_takes_call(before, standing, at, place)
@@ -276,7 +290,8 @@ fn ordered(array: Size, other: Size) -> (Size, Size) { (max(array, other), min(a
 pub fn ArrayTally.merge(edit self, take other: ArrayTally) {
   require other.items.size == @items.size,
     other.word_count == @word_count,
-    other.min_support == @min_support
+    other.min_support == @min_support,
+    other.scope == @scope
   proved require @is_exact(), other.is_exact()
   claim @is_exact(), @history == old @history + other.history, @is_like(old self)
 
@@ -339,6 +354,7 @@ fn Items.merge(edit self, other: Items) {
   for word, edit standing in @standings {
     standing.outcomes.add(other.standings[word].outcomes)
     standing.is_contained &= other.standings[word].is_contained
+    if standing.is_absent == true { standing.is_absent = other.standings[word].is_absent }
   }
 }
 
@@ -458,6 +474,8 @@ fn ArrayTally.standing_findings(self, array: Size, word: Size) -> List<Finding> 
   if standing.is_contained {
     found.push(Finding { fact: :contains(array, word), support: @calls })
   }
+
+  if standing.is_absent == true { found.push(Finding { fact: :lacks(array, word), support }) }
 
   found
 }

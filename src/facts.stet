@@ -25,9 +25,16 @@ pub type Fact =
   | linear(Equation)
   | sorted(array: Size, Order)
   | contains(array: Size, word: Size)
+  | lacks(array: Size, word: Size)
   | same_items(array: Size, other: Size)
   | permutation(array: Size, other: Size)
   | never_taken  // of a way out, so any call that leaves there breaks it
+
+// Which of a function's calls the facts are about.
+pub type Scope = whole | way_out
+
+// Most words aren't in most arrays, so that's only worth saying to tell one way out from another.
+pub fn Scope.allows(self, fact: Fact) -> Bool { self is :way_out or fact is not :lacks(_, _) }
 
 // The largest unsigned numbers of 8, 16 and 32 bits.
 pub const width_limits: List<Int> = [0xff, 0xffff, 0xffff_ffff]
@@ -56,6 +63,7 @@ pub spec fn Fact.is_true_of(self, call: Call) -> Bool {
     :linear(equation) => equation.is_true_of(call.words)
     :sorted(array, order) => is_ordered(call.array(array), order)
     :contains(array, word) => call.array(array).has(call.word(word))
+    :lacks(array, word) => not call.array(array).has(call.word(word))
     :same_items(array, other) => call.array(array) == call.array(other)
     :permutation(array, other) => is_permutation(call.array(array), call.array(other))
     :never_taken => false
@@ -105,6 +113,7 @@ pub fn Fact.holds(self, observation: Observation) -> Bool {
     :linear(equation) => equation.holds(observation.words)
     :sorted(array, order) => is_in_order(observation.arrays[array], order.comparison)
     :contains(array, word) => observation.arrays[array].has(observation.words[word])
+    :lacks(array, word) => not observation.arrays[array].has(observation.words[word])
     :same_items(array, other) => observation.arrays[array] == observation.arrays[other]
     :permutation(array, other) =>
       is_rearranged(observation.arrays[array], observation.arrays[other])
@@ -138,7 +147,7 @@ pub spec fn Fact.is_tested_by(self, call: Call) -> Bool {
       call.word(factor) != 1 and call.word(word) != 0 and call.word(word) != call.word(factor)
     :linear(_) | :contains(_, _) | :never_taken => true
     :sorted(array, _) => has_different_items(call.array(array))
-    :same_items(array, _) => call.array(array).size > 0
+    :lacks(array, _) | :same_items(array, _) => call.array(array).size > 0
     :permutation(array, other) => call.array(array) != call.array(other)
   }
 }
@@ -183,7 +192,7 @@ pub fn Fact.is_supported_by(self, observation: Observation) -> Bool {
     }
     :linear(_) | :contains(_, _) | :never_taken => true
     :sorted(array, _) => observation.arrays[array].first() != observation.arrays[array].last()
-    :same_items(array, _) => not observation.arrays[array].is_empty()
+    :lacks(array, _) | :same_items(array, _) => not observation.arrays[array].is_empty()
     :permutation(array, other) => observation.arrays[array] != observation.arrays[other]
   }
 }
@@ -228,7 +237,7 @@ pub spec fn Fact.is_about_words(self) -> Bool {
       | :power_of_two(subject)
       | :relate(subject, _, _) => subject is :word(_)
     :multiple(_, _) | :linear(_) | :never_taken => true
-    :sorted(_, _) | :contains(_, _) | :same_items(_, _) | :permutation(_, _) => false
+    :sorted(_, _) | :contains(_, _) | :lacks(_, _) | :same_items(_, _) | :permutation(_, _) => false
   }
 }
 
@@ -247,7 +256,7 @@ pub fn Fact.subjects(self) -> List<Subject> {
     :multiple(word, factor) => [:word(word), :word(factor)]
     :linear(equation) => equation.terms.map(term => Subject.word(term.word))
     :sorted(array, _) => [:items(array)]
-    :contains(array, word) => [:items(array), :word(word)]
+    :contains(array, word) | :lacks(array, word) => [:items(array), :word(word)]
     :same_items(array, other) | :permutation(array, other) => [:items(array), :items(other)]
     :never_taken => []
   }
@@ -283,6 +292,7 @@ pub fn Fact.text_at(self, point: Point, layout: Layout) -> Text {
     :linear(equation) => equation.text(layout)
     :sorted(array, order) => "{layout.array_name(array, point)} is {order.words}"
     :contains(array, word) => "{layout.word_name(word)} is in {layout.array_name(array, point)}"
+    :lacks(array, word) => "{layout.word_name(word)} is not in {layout.array_name(array, point)}"
     :same_items(array, other) =>
       "{layout.array_name(array, point)} == {layout.array_name(other, point)}"
     :permutation(array, other) =>

@@ -3,6 +3,7 @@
 import ./array_tally { ArrayTally, call_of }
 import ./arrays { Views }
 import ./batch { Batch }
+import ./facts { Scope }
 import ./machine { Fault, Limits, News }
 import ./program { Program, Routine }
 import ./rules { Calls }
@@ -174,9 +175,10 @@ fn Tally.new(function: Routine, min_support: MinSupport) -> Tally {
   claim result.calls() == Calls {}
 
   word_count = function.signature.word_count()
+  scope: Scope = if function.has_several_ways_out() { :way_out } else { :whole }
   Tally {
     words: WordTally(word_count, min_support),
-    arrays: ArrayTally(2 * function.array_parameters.size, word_count, min_support),
+    arrays: ArrayTally(2 * function.array_parameters.size, word_count, min_support, scope),
   }
 }
 

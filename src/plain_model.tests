@@ -85,6 +85,10 @@ pub fn Line.judge(self, call: Call) -> (Bool, Bool) {
       (xs.sorted() == ys.sorted(), xs != ys)
     }
     [_, "is", "in", array] => (values(array, @is_exit, call).has(xs[0]), true)
+    [_, "is", "not", "in", array] => {
+      ys = values(array, @is_exit, call)
+      (not ys.has(xs[0]), not ys.is_empty())
+    }
     [_, "is", ..] => {
       expected = if @text.contains("reverse") { xs.sorted().reversed() } else { xs.sorted() }
       may_repeat = not @text.contains("no repeats")
@@ -136,7 +140,7 @@ fn Line.spare_cases(self, words: [Str], calls: [Call]) -> Int {
   if words[1] == "mod" and words[2].to_int() is not none { count - 2 } else { Int.max_value() }
 }
 
-data Finder { calls: [Call], min_support: Int, found: Map<Line, Int> = Map() }
+data Finder { calls: [Call], min_support: Int, is_way_out: Bool, found: Map<Line, Int> = Map() }
 
 // Prints the first of these facts that holds and has enough support, so list the strongest first.
 fn Finder.offer(edit self, is_exit: Bool, texts: [Text]) {
@@ -329,6 +333,9 @@ fn Finder.describe_arrays(edit self, names: Names, words: [Text]) {
         is_exit = is_after or word == names.result
         @compare("{array_name(array, is_exit)}[*]", word, is_exit)
         @offer(is_exit, ["{word} is in {array_name(array, is_exit)}"])
+        if @is_way_out {
+          @offer(is_exit, ["{word} is not in {array_name(array, is_exit)}"])
+        }
       }
 
       for order in ["sorted", "sorted in reverse"] {
@@ -345,8 +352,13 @@ fn Finder.describe_arrays(edit self, names: Names, words: [Text]) {
 }
 
 // Returns every fact that should be printed, with its support.
-pub fn expected_facts(names: Names, calls: [Call], min_support: Int) -> Map<Line, Int> {
-  var finder = Finder { calls, min_support }
+pub fn expected_facts(
+  names: Names,
+  calls: [Call],
+  min_support: Int,
+  is_way_out: Bool = false,
+) -> Map<Line, Int> {
+  var finder = Finder { calls, min_support, is_way_out }
   if not calls.is_empty() { finder.describe_arrays(names, finder.describe_words(names)) }
   finder.found
 }
@@ -400,9 +412,9 @@ pub fn expected_under_ways(
 ) -> List<Map<Line, Int>> {
   all = ways.flat_map(calls => calls)
   whole = expected_facts(names, all, min_support).keys().map(line => line.on_exit(names))
-  ways.map(calls => {
+  found = ways.map(calls => {
     var shown = Map<Line, Int>()
-    for line, support in expected_facts(names, calls, min_support) {
+    for line, support in expected_facts(names, calls, min_support, is_way_out: true) {
       own = line.on_exit(names)
       if not whole.any(other => other.implies(own)) { shown.put(own, support) }
     }
@@ -410,6 +422,17 @@ pub fn expected_under_ways(
     if calls.is_empty() and all.size >= min_support {
       shown.put(Line { is_exit: true, text: "never taken" }, all.size)
     }
+
+    shown
+  })
+
+  List.filled_by(ways.size, way => {
+    others = found[..way] + found[way + 1..]
+    var shown = copy found[way]
+    shown.retain((line, _) => {
+      opposite = Line { ..line, text: line.text.replace(" is not in ", " is in ") }
+      opposite == line or others.any(other => other.has(opposite))
+    })
 
     shown
   })

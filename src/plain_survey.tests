@@ -103,7 +103,7 @@ fn Survey.propose_for_array(self, array: Size) -> List<Fact> {
 
   for word in @varying_leaders() {
     for order in orders { proposals.push(:relate(subject, order, word)) }
-    proposals.extend([:relate(subject, :equal, word), :contains(array, word)])
+    proposals.extend([:relate(subject, :equal, word), :contains(array, word), :lacks(array, word)])
   }
 
   for order in Order.all { proposals.push(:sorted(array, order)) }

@@ -52,6 +52,7 @@ fn new_surveys(program: Program) -> Map<Place, Survey> {
 fn summary_at(place: Place, surveys: Map<Place, Survey>, sieves: Map<Place, Sieve>) -> Summary {
   survey = surveys[place]
   findings = bounds.strongest(sieves[place].findings())
+    .filter(finding => place.line is not none or finding.fact is not :lacks(_, _))
   Summary { layout: survey.layout, calls: survey.calls, findings }
 }
 

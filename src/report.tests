@@ -315,6 +315,28 @@ test "they agree when each way out has its own cases of an equation" {
   check_program(source, each(5, 6, 7))
 }
 
+// Three learners share the tests, and a miss in just the last one may be of a key that's there.
+test "they agree on when a value is not in an array" {
+  on_hit = each("", "xs[at] = 50;")
+  on_miss = each("", "xs[0] = key;", "xs[0] = 60;")
+  (keys, last_keys) = each(("0, 5", "0, 5"), ("0, 5", "7, 9"), ("3, 3", "3, 3"))
+  other = each("xs", "ys")
+  var source =
+    "func f(xs[], ys[], key, same);at = size(xs);next:;if at > 1 goto on;{on_miss}return;"
+      + "on:;at = at - 1;x = xs[at];if x != key goto next;{on_hit}end;"
+  for at, range in [keys, keys, last_keys] {
+    source.add("test t{at};i = 0;again:;a = random(0, 5);b = random(0, 5);key = random({range});")
+    source.add(
+      "xs = [8, a, b];ys = [b, a];f(xs, {other}, key, key);i = i + 1;if i < 20 goto again;end;"
+    )
+  }
+
+  check_program(source, 5)
+  program = assembler.assemble(source.replace(";", "\n"))
+  expect training(training.train(program, program.tests, limits, 5, workers: 3))
+    == training(training.train(program, program.tests, limits, 5))
+}
+
 test "they agree on arrays that are equal, rearranged or passed twice" {
   arguments = each("xs, ys, zs", "xs, xs, ys", "zs, ys, xs", "ys, zs, ys")
   own = each("a", "b", "c")

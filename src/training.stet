@@ -3,7 +3,7 @@ import parallel
 import ./agenda { Agenda, Workers }
 import ./bounds
 import ./equation { Equation }
-import ./facts { Fact }
+import ./facts { Fact, Scope }
 import ./learner { Learner, Tally }
 import ./machine { Fault, Limits }
 import ./observation { Layout, Observation, Point }
@@ -102,12 +102,12 @@ pub fn train(
   confirmed = confirm(undecided, program, passing, limits, min_support)
   summaries = List.filled_by(program.functions.size, at => {
     function = program.functions[at]
-    whole = wholes[at].summary(Layout(function.signature), confirmed[at], min_support)
+    whole = wholes[at].summary(:whole, Layout(function.signature), confirmed[at], min_support)
     if not function.has_several_ways_out() or whole.calls == 0 { return whole }
 
     alone = List.filled_by(function.ways_out.size, own => {
       way = function.first_way + own
-      ways[way].summary(whole.layout, confirmed[wholes.size + way], min_support)
+      ways[way].summary(:way_out, whole.layout, confirmed[wholes.size + way], min_support)
     })
 
     lines = function.ways_out.map(position => function.lines[position])
@@ -154,13 +154,20 @@ fn Draft.undecided(self) -> List<Fact> {
   if @tally is some(tally) { tally.words.undecided(@equations) } else { [] }
 }
 
-fn Draft.summary(self, take layout: Layout, confirmed: [Fact], min_support: MinSupport) -> Summary {
+fn Draft.summary(
+  self,
+  scope: Scope,
+  take layout: Layout,
+  confirmed: [Fact],
+  min_support: MinSupport,
+) -> Summary {
   some(tally) = @tally else return never_called(layout)
-  summarize(tally, layout, @equations, confirmed, min_support)
+  summarize(tally, scope, layout, @equations, confirmed, min_support)
 }
 
 fn summarize(
   tally: Tally,
+  scope: Scope,
   take layout: Layout,
   equations: [Equation],
   confirmed: [Fact],
@@ -178,7 +185,9 @@ fn summarize(
   of_words = tally.words.findings(layout, equations, confirmed)
   of_arrays = tally.arrays.findings(leaders)
   spec (words_found, arrays_found) = (of_words, of_arrays)
-  supported = (of_words + of_arrays).filter(finding => finding.support >= min_support)
+  supported = (of_words + of_arrays).filter(
+    finding => finding.support >= min_support and scope.allows(finding.fact)
+  )
   prove every fact: Fact {
     if rules.is_due(fact, layout, tally.calls(), min_support) { rules.is_among(fact, supported) }
   } by {

@@ -14,14 +14,21 @@ pub fn summarize(
   lines: [Int],
   min_support: MinSupport,
 ) -> List<WaySummary> {
+  own = alone.map(way => own_findings(way, whole, min_support))
+  present = Set.of(own.flat_map(findings => findings.map(finding => finding.fact)))
+
+  // No way out has both `x is in a` and `x is not in a`, so the first can only be another's.
   List.filled_by(alone.size, way => WaySummary {
     line: lines[way],
     calls: alone[way].calls,
-    findings: findings_under(alone[way], whole, min_support),
+    findings: own[way].filter(finding => {
+      if finding.fact is :lacks(array, word) { present.has(:contains(array, word)) } else { true }
+    }),
   })
 }
 
-fn findings_under(way: Summary, whole: Summary, min_support: MinSupport) -> List<Finding> {
+// What one way out adds to the whole function's findings.
+fn own_findings(way: Summary, whole: Summary, min_support: MinSupport) -> List<Finding> {
   if way.calls == 0 and whole.calls >= min_support {
     return [Finding { fact: :never_taken, support: whole.calls }]
   }

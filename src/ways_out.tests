@@ -342,3 +342,116 @@ test "the same fact under two ways out is broken apart" with scenarios {
     stdout,
   })
 }
+
+test "a key that's in the array at one way out is not in it at another" with scenarios {
+  source = """
+    func find(items[], key) -> index
+      index = size(items)
+    next:
+      if index == 0 goto missing
+      index = index - 1
+      item = items[index]
+      if item != key goto next
+      return index
+    missing:
+      return -1
+    end
+    test hits
+      a = [4, -9, 2]
+      find(a, -9)
+      a = [7, 1]
+      find(a, 1)
+      a = [-3, 8, 0, 5]
+      find(a, 5)
+      a = [6, -2, 11]
+      find(a, 11)
+      a = [0, -5, 3, 9, -1]
+      find(a, 3)
+    end
+    test misses
+      a = [4, -9, 2]
+      find(a, 3)
+      a = []
+      find(a, 0)
+      a = [7, 1]
+      find(a, -4)
+      a = [-3, 8, 0, 5]
+      find(a, 12)
+      a = [6]
+      find(a, 2)
+      a = [2, 10, -6]
+      find(a, -1)
+    end
+    """
+  stdout = """
+    find(items[], key) -> index: 11 calls
+      on exit
+         6  index >= -1
+         8  index != 0
+        11  index < size(items)
+        10  items == old(items)
+      on exit at line 8: 5 calls
+         5  size(items) >= 1
+         5  key is in old(items)
+         5  index >= 1
+      on exit at line 10: 6 calls
+         5  key is not in old(items)
+         6  index == -1
+
+    """
+  check_command("infer f.asm", source, CommandResult { stdout })
+}
+
+test "explain shows a key that was missed" with scenarios {
+  source = """
+    func find(items[], key) -> index
+      index = size(items)
+    next:
+      if index <= 1 goto missing
+      index = index - 1
+      item = items[index]
+      if item != key goto next
+      return index
+    missing:
+      return -1
+    end
+    test hits
+      a = [4, -9, 2]
+      find(a, -9)
+      a = [7, 1]
+      find(a, 1)
+      a = [-3, 8, 0, 5]
+      find(a, 5)
+      a = [6, -2, 11]
+      find(a, 11)
+      a = [0, -5, 3, 9, -1]
+      find(a, 3)
+    end
+    test misses
+      a = [4, -9, 2]
+      find(a, 3)
+      a = []
+      find(a, 0)
+      a = [7, 1]
+      find(a, -4)
+      a = [-3, 8, 0, 5]
+      find(a, 12)
+      a = [6]
+      find(a, 2)
+      a = [2, 10, -6]
+      find(a, -1)
+    end
+    test finds_the_first
+      a = [5, -7, 9]
+      index = find(a, 5)
+      assert index == 0
+    end
+    """
+  stdout = """
+    finds_the_first fails at line 41: assertion failed: -1 == 0
+      find, on exit at line 10: key is not in old(items)
+        support 5, broken by 1 call, first at line 40: key = 5, index = -1, old(items) = [5, -7, 9], items = [5, -7, 9]
+
+    """
+  check_command("explain f.asm", source, CommandResult { exit_code: 1, stdout })
+}
