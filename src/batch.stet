@@ -62,7 +62,7 @@ pub inline fn Batch.resize(edit self, calls: Size) {
 
 // Frees the room that a burst of calls has left, which no test is charged for.
 pub fn Batch.trim(edit self) {
-  if @room > 4 * enough_calls { @make_room(@calls) }
+  if @room > 4 * max(@calls, enough_calls) { @make_room(@calls) }
 }
 
 fn Batch.make_room(edit self, calls: Size) {

@@ -76,7 +76,11 @@ pub fn Loop.run(
     if attempt.good_lanes == lanes and attempt.steps <= progress.steps_left {
       @keep(lanes, edit frame)
       progress = Progress { rng, steps_left: progress.steps_left - attempt.steps }
-      for Exit { way, width } in @plan.exits { drain(way, edit batches.of(way, width)) }
+      for Exit { way, width } in @plan.exits {
+        edit batch = batches.of(way, width)
+        batch.trim()  // The loop may have moved on to another way out.
+        drain(way, edit batch)
+      }
 
       if attempt.steps < fewest_lanes * attempt.work { return false }
       rounds += lanes

@@ -61,6 +61,14 @@ test "busy loops don't each keep room for their calls" {
   expect fault_of("{functions}test t;{several(24, at => nested_loop("f{at}"))}end") is none
 }
 
+test "a busy loop doesn't keep room for each way out that it has finished with" {
+  returns = several(16, at => "if k != {at} goto on{at};return;on{at}:;")
+  inner = "j = 0;inner:;f(k, j, 1);j = j + 1;if j < 200 goto inner"
+  outer =
+    "i = -200;outer:;if i < 0 goto on;k = i / 128;{inner};on:;i = i + 1;if i < 2100 goto outer"
+  expect fault_of("func f(k, b, c);{returns}end;test t;{outer};end") is none
+}
+
 type Few = Int where 0 <= it <= 12
 
 table Length | items: Int {
