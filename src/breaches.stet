@@ -49,6 +49,7 @@ pub fn explain(
     checklist = checklists[event.function]
     findings = if event.point is :entry { checklist.entry[..] } else { checklist.exit[..] }
     check(edit breaches, event, none, findings, checklist.layout)
+    if checklist.ways_out.is_empty() { return }
     if event.way_line is some(line) and checklist.ways_out.get(line) is some(own) {
       check(edit breaches, event, line, own, checklist.layout)
     }
@@ -57,7 +58,7 @@ pub fn explain(
   Explanation { fault, breaches: breaches.values() }
 }
 
-fn check(
+inline fn check(
   edit breaches: Map<(Size, Int?, Finding), Breach>,
   event: Event,
   way_line: Int?,

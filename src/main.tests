@@ -516,6 +516,14 @@ test "ten times the functions and tests take about ten times the work to run" wi
   check_growth(each("test", "infer"), "|func fN(x);end;test tN;fN(1);end;|")
 }
 
+test "ten times the ways out take about ten times the work" with scenarios {
+  // A call's steps have to stay the same, so it takes one of the first two, and they add no numbers
+  // to its frame.
+  function = "func f(x, xs[]);|if x != 0 goto onN;return;onN:;x = x - 1;|end;"
+  tests = "|test tN;x = N % 2;xs = [x];f(x, xs);assert x == 0;end;|"
+  check_growth(each("test", "infer", "explain"), function + tests)
+}
+
 test "every command's work keeps in proportion, however a program grows" with scenarios {
   set_time_limit(120s)
   loop_on_f = "i = 0;againN:;fN(i);i = i + 1;if i != 100 goto againN;"

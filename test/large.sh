@@ -1,5 +1,5 @@
 #!/bin/sh
-# Runs the built program, $PROGRAM, on many calls, on large arrays and on wide functions.
+# Runs the built program, $PROGRAM, on many calls, large arrays, wide functions and many returns.
 set -eu
 
 expect_fact() {
@@ -83,6 +83,25 @@ expect_fact '20  r == -p40 - 1'
 write_unrelated 100 4 > unrelated.asm
 (ulimit -t 1; "$PROGRAM" infer unrelated.asm > out)
 [ "$(wc -l < out)" = 1 ]
+
+# A function with 200 returns and a million calls takes two seconds at most. Each way out has an
+# equation whose cases take a second run to count. With an array, the calls can't run in lanes.
+for array in '' ', items'; do
+  {
+    echo "func pick(k, x, y${array:+$array[]}) -> r"
+    echo 'r = x + y'
+    for k in $(seq 1 200); do
+      printf 'if k != %s goto not%s\nr = r + %s\nreturn r\nnot%s:\n' "$k" "$k" "$k" "$k"
+    done
+    printf 'end\ntest many\nitems = [5, -3, 999, 7]\ni = 0\nagain:\nk = i %% 200\nk = k + 1\n'
+    printf 'x = random(0, 2)\ny = random(0, 2)\npick(k, x, y%s)\n' "$array"
+    printf 'i = i + 1\nif i < 1000000 goto again\nend\n'
+  } > returns.asm
+  (ulimit -t 2; "$PROGRAM" infer returns.asm > out)
+  [ "$(grep -c '^  on exit at line [0-9]*: 5,000 calls$' out)" = 200 ]
+  [ "$(grep -c ' 5000  r == x + y + [0-9]*$' out)" = 200 ]
+  expect_fact '1000000  r == k \+ x \+ y'
+done
 
 # The default limit on steps ends a test that loops forever.
 printf 'test spins\nagain:\ngoto again\nend\n' > spin.asm
