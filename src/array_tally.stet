@@ -201,6 +201,7 @@ inline fn observe_standings(
   claim standings.size == old standings.size
   claim every word, standing in standings {
     standing.is_of(place.array, word, place.history + [place.call])
+      and standing.seeks_absence() == (old standings)[word].seeks_absence()
   }
 
   // An item that's equal to the word only matters if no item is on one side of it.
@@ -390,6 +391,7 @@ pub spec fn ArrayTally.has_survivors(
   opaque
   every fact: Fact {
     if rules.is_array_candidate(fact, array, @history)
+        and @scope.allows(fact)
         and (if rules.compared_word(fact) is some(word) { words.has(word) } else { true })
         and rules.has_survived(fact, @history, @min_support) {
       rules.is_among(fact, findings)

@@ -63,6 +63,8 @@ pub spec fn is_covered(fact: Fact, findings: [Finding]) -> Bool {
 // Whether the fact is among the findings, or one of them is a bound on the same value that implies
 // it.
 pub fn is_implied(fact: Fact, findings: [Finding]) -> Bool {
+  claim if result { is_covered(fact, findings) }
+
   findings.any(other => other.fact == fact or implies(other.fact, fact))
 }
 

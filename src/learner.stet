@@ -52,6 +52,12 @@ spec fn can_restore(records: [Record], kept: [Calls]) -> Bool {
 // Each way out's calls so far.
 pub spec fn Learner.calls(self) -> [Calls] { @records.map(record => calls_in(record.tally)) }
 
+// Those of one function's ways out.
+pub spec fn Learner.calls_of(self, function: Routine) -> [Calls] {
+  range_list(0, function.ways_out.size)
+    .map(own => @calls().get(function.first_way + own) else Calls {})
+}
+
 pub fn Learner.new(program: Program, min_support: MinSupport) -> Learner {
   claim every calls in result.calls() { calls == Calls {} }
 
@@ -62,8 +68,12 @@ pub fn Learner.tally(self, way: Size) -> read Box<Tally>? { @records[way].tally 
 
 // A tally of all the function's calls, whichever way they left. It's none if there were none.
 pub fn Learner.merged_tally(self, function: Routine) -> Box<Tally>? {
+  claim calls_in(result) == rules.all_joined(@calls_of(function))
+
   var whole: Box<Tally>? = none
-  for record in @records[function.first_way..][..function.ways_out.size] {
+  for own, record in @records[function.first_way..][..function.ways_out.size] {
+    invariant calls_in(whole) == rules.all_joined(@calls_of(function)[..own])
+
     more = record.tally else continue
     if edit whole is some(tally) { tally.merge(more.value) } else { whole = more }
   }

@@ -17,6 +17,14 @@ pub spec fn Calls.joined(self, more: Calls) -> Calls {
   Calls { words: @words + more.words, arrays: @arrays + more.arrays }
 }
 
+// A function's calls, from those of each way out.
+pub spec fn all_joined(parts: [Calls]) -> Calls {
+  claim result.words.size == parts.sum(calls => calls.words.size)
+
+  last = parts.last() else return Calls {}
+  all_joined(parts[..parts.size - 1]).joined(last)
+}
+
 pub spec fn Calls.behind(self, fact: Fact) -> [Call] {
   if fact.is_about_words() { @words } else { @arrays }
 }
@@ -173,7 +181,7 @@ pub spec fn is_array_candidate(fact: Fact, array: Size, history: [Call]) -> Bool
 pub spec fn relates_array(fact: Fact, array: Size, history: [Call]) -> Bool {
   match fact {
     :relate(:items(own), comparison, _) => own == array and comparison is not :not_equal
-    :contains(own, _) | :sorted(own, _) => own == array
+    :contains(own, _) | :lacks(own, _) | :sorted(own, _) => own == array
     :permutation(own, other) =>
       own == array and other < array and is_first_equal(:array, other, other, history)
     else => false
@@ -183,7 +191,7 @@ pub spec fn relates_array(fact: Fact, array: Size, history: [Call]) -> Bool {
 // The word that a fact compares an array with.
 pub spec fn compared_word(fact: Fact) -> Size? {
   match fact {
-    :relate(:items(_), _, word) | :contains(_, word) => word
+    :relate(:items(_), _, word) | :contains(_, word) | :lacks(_, word) => word
     else => none
   }
 }

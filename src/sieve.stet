@@ -39,6 +39,8 @@ pub fn Sieve.new(proposals: [Fact], min_support: MinSupport) -> Sieve {
   Sieve { min_support, candidates, proposed: proof_only(proposals) }
 }
 
+pub fn Sieve.is_empty(self) -> Bool { @candidates.is_empty() }
+
 pub fn cases_needed(fact: Fact, min_support: MinSupport) -> i128 {
   if fact.cases_to_fit() is some(count) { i128(count) + min_support } else { 0 }
 }

@@ -1,10 +1,11 @@
 // Learns facts from the tests that pass. No observation is kept, and they seldom have to run twice.
 import parallel
 import ./agenda { Agenda, Workers }
+import ./batch { Batch }
 import ./bounds
 import ./equation { Equation }
 import ./facts { Fact, Scope }
-import ./learner { Learner, Tally }
+import ./learner { Learner, Tally, calls_in }
 import ./machine { Fault, Limits }
 import ./observation { Layout, Observation, Point }
 import ./program { Program, Routine }
@@ -40,16 +41,44 @@ pub spec fn Summary.is_sound(self, min_support: Int) -> Bool {
 
 // Rules 4 and 5. No bound is beside a stronger one, and a candidate that survived is only left out
 // for a stronger bound that's there.
-pub spec fn Summary.is_complete(self, min_support: Int) -> Bool {
+pub spec fn Summary.is_complete(self, scope: Scope, min_support: Int) -> Bool {
   bounds.has_no_rivals(@findings) and every fact: Fact {
-    if rules.is_due(fact, @layout, @history, min_support) { bounds.is_covered(fact, @findings) }
+    if scope.allows(fact) and rules.is_due(fact, @layout, @history, min_support) {
+      bounds.is_covered(fact, @findings)
+    }
   }
 }
 
+// Rules 13 to 15. What each way out's calls alone give keeps the same rules as a function's facts.
+pub spec fn Summary.has_right_ways_out(self, min_support: Int) -> Bool {
+  (@ways_out.is_empty() or @ways_out.sum(way => way.calls) == @calls)
+    and ways_out.are_chosen_well(@ways_out, @findings)
+    and every way in @ways_out {
+      way.is_sound(@calls, min_support)
+        and way.alone.layout == @layout
+        and way.alone.is_complete(:way_out, min_support)
+    }
+}
+
+// Whether it's about just these calls, which are listed by way out, and has each under its own
+// line.
+spec fn Summary.is_of(self, function: Routine, calls: [Calls]) -> Bool {
+  @history == rules.all_joined(calls)
+    and @ways_out.size == (if calls.size >= 2 and @calls > 0 { calls.size } else { 0 })
+    and every own, way in @ways_out {
+      way.alone.history == calls[own]
+        and function.ways_out.get(own) is some(position)
+        and function.lines.get(position) == way.line
+    }
+}
+
+pub spec fn Summary.keeps_the_rules(self, min_support: Int) -> Bool {
+  opaque
+  @is_sound(min_support) and @is_complete(:whole, min_support) and @has_right_ways_out(min_support)
+}
+
 pub spec fn keep_the_rules(summaries: [Summary], min_support: Int) -> Bool {
-  every summary in summaries {
-    summary.is_sound(min_support) and summary.is_complete(min_support)
-  }
+  every summary in summaries { summary.keeps_the_rules(min_support) }
 }
 
 // Runs up to `workers` tests at once, which makes no difference to the result.
@@ -68,10 +97,9 @@ pub fn train(
 
   // The calls that those rules are about are all that the merged learner has.
   claim any learn_all returned (learned, _) {
-    result.summaries.size == program.functions.size
-      and every function, summary in result.summaries {
-        learned.calls().get(function) == summary.history
-      }
+    result.summaries.size == program.functions.size and every at, function in program.functions {
+      result.summaries[at].is_of(function, learned.calls_of(function))
+    }
   }
 
   (learned, faults) = learn_all(program, tests, limits, min_support, workers)
@@ -83,37 +111,7 @@ pub fn train(
     }
   }
 
-  // The tally of a function's only way out needn't be copied.
-  merged = program.functions.map(function => {
-    if function.ways_out.size == 1 { none } else { learned.merged_tally(function) }
-  })
-
-  wholes = List.filled_by(program.functions.size, at => {
-    function = program.functions[at]
-    Draft(if function.ways_out.size == 1 { learned.tally(function.first_way) } else { merged[at] })
-  })
-
-  ways = List.filled_by(program.ways_out.size, way => {
-    function = program.functions[program.ways_out[way].function]
-    Draft(if function.has_several_ways_out() { learned.tally(way) } else { none })
-  })
-
-  undecided = wholes.map(draft => draft.undecided()) + ways.map(draft => draft.undecided())
-  confirmed = confirm(undecided, program, passing, limits, min_support)
-  summaries = List.filled_by(program.functions.size, at => {
-    function = program.functions[at]
-    whole = wholes[at].summary(:whole, Layout(function.signature), confirmed[at], min_support)
-    if not function.has_several_ways_out() or whole.calls == 0 { return whole }
-
-    alone = List.filled_by(function.ways_out.size, own => {
-      way = function.first_way + own
-      ways[way].summary(:way_out, whole.layout, confirmed[wholes.size + way], min_support)
-    })
-
-    lines = function.ways_out.map(position => function.lines[position])
-    Summary { ..whole, ways_out: ways_out.summarize(whole, alone, lines, min_support) }
-  })
-
+  summaries = summarize_all(learned, program, passing, limits, min_support)
   Training { summaries, failures }
 }
 
@@ -142,9 +140,94 @@ fn learn_all(
   (learned, faults)
 }
 
+fn summarize_all(
+  learned: Learner,
+  program: Program,
+  passing: [read Routine],
+  limits: Limits,
+  min_support: MinSupport,
+) -> List<Summary> {
+  claim keep_the_rules(result, min_support), result.size == program.functions.size
+  claim every at, function in program.functions {
+    result[at].is_of(function, learned.calls_of(function))
+  }
+
+  // The tally of a function's only way out needn't be copied.
+  merged = program.functions.map(function => {
+    if function.ways_out.size == 1 { none } else { learned.merged_tally(function) }
+  })
+
+  drafts =
+    List.filled_by(program.functions.size, at => Drafts(learned, program.functions[at], merged[at]))
+  var sieves = drafts.map(each => each.sieves(min_support))
+  count_cases(edit sieves, program, passing, limits)
+  List.filled_by(
+    program.functions.size,
+    at => drafts[at].summary(program.functions[at], sieves[at], min_support),
+  )
+}
+
+// One function's drafts. `ways` is empty unless it has several ways out.
+data Drafts { whole: Draft, ways: List<Draft> }
+
+// The equations of each draft whose cases have to be counted.
+data Sieves { whole: Sieve, ways: List<Sieve> }
+
+// A claim can range over all of these.
+spec data Parts { calls: [Calls] }
+
+spec fn Drafts.are_of(self, calls: [Calls]) -> Bool {
+  @whole.calls() == rules.all_joined(calls)
+    and @ways.map(way => way.calls()) == if calls.size >= 2 { calls } else { [] }
+}
+
+fn Drafts.new(learned: Learner, function: Routine, merged: read Box<Tally>?) -> Drafts {
+  spec calls = learned.calls_of(function)
+  claim if calls.size == 1 or calls_in(merged) == rules.all_joined(calls) { result.are_of(calls) }
+
+  if function.ways_out.size == 1 {
+    return Drafts { whole: Draft(learned.tally(function.first_way)), ways: [] }
+  }
+
+  ways =
+    List.filled_by(function.ways_out.size, own => Draft(learned.tally(function.first_way + own)))
+  Drafts { whole: Draft(merged), ways }
+}
+
+fn Drafts.sieves(self, min_support: MinSupport) -> Sieves {
+  Sieves {
+    whole: Sieve(@whole.undecided(), min_support),
+    ways: @ways.map(way => Sieve(way.undecided(), min_support)),
+  }
+}
+
+fn Drafts.summary(self, function: Routine, sieves: Sieves, min_support: MinSupport) -> Summary {
+  claim every parts: Parts {
+    if @are_of(parts.calls) {
+      result.keeps_the_rules(min_support) and result.is_of(function, parts.calls)
+    }
+  }
+
+  whole = @whole.summary(:whole, Layout(function.signature), sieves.whole, min_support)
+  if @ways.is_empty() or whole.calls == 0 { return whole }
+
+  alone = List.filled_by(
+    @ways.size,
+    own => @ways[own].summary(:way_out, whole.layout, sieves.ways[own], min_support),
+  )
+  lines = function.ways_out.map(position => function.lines[position])
+  ways = ways_out.summarize(whole, alone, lines, min_support)
+  prove ways.map(way => way.calls) == @ways.map(way => way.calls().words.size)
+  Summary { ..whole, ways_out: ways }
+}
+
 // A finished tally, if there were any calls, and the equations that were chosen for it.
 type Draft { tally: read Box<Tally>?, equations: List<Equation> }
   claim if @tally is some(tally) { tally.words.satisfies(@equations) }
+
+spec fn Draft.calls(self) -> Calls {
+  if @tally is some(tally) { tally.value.calls() } else { Calls {} }
+}
 
 fn Draft.new(tally: read Box<Tally>?) -> Draft {
   Draft { tally, equations: if tally is some(found) { found.words.equations() } else { [] } }
@@ -158,10 +241,14 @@ fn Draft.summary(
   self,
   scope: Scope,
   take layout: Layout,
-  confirmed: [Fact],
+  counted: Sieve,
   min_support: MinSupport,
 ) -> Summary {
+  claim result.is_sound(min_support), result.is_complete(scope, min_support)
+  claim result.history == @calls(), result.layout == old layout, result.ways_out.is_empty()
+
   some(tally) = @tally else return never_called(layout)
+  confirmed = counted.findings().map(finding => finding.fact)
   summarize(tally, scope, layout, @equations, confirmed, min_support)
 }
 
@@ -176,9 +263,12 @@ fn summarize(
   require tally.words.min_support == min_support, tally.arrays.min_support == min_support
   require tally.words.word_count() == layout.word_count(:exit),
     tally.arrays.array_count() == layout.array_count(:exit)
+  require scope is :whole or tally.arrays.scope is :way_out
   proved require tally.words.satisfies(equations)
   claim result.is_sound(min_support),
-    result.is_complete(min_support),
+    result.is_complete(scope, min_support),
+    result.layout == old layout,
+    result.ways_out.is_empty(),
     result.history == tally.calls()
 
   leaders = tally.words.varying_leaders()
@@ -189,7 +279,9 @@ fn summarize(
     finding => finding.support >= min_support and scope.allows(finding.fact)
   )
   prove every fact: Fact {
-    if rules.is_due(fact, layout, tally.calls(), min_support) { rules.is_among(fact, supported) }
+    if scope.allows(fact) and rules.is_due(fact, layout, tally.calls(), min_support) {
+      rules.is_among(fact, supported)
+    }
   } by {
     if not rules.is_among(fact, words_found)
         or not rules.has_survived(fact, tally.words.history, min_support) {
@@ -206,8 +298,8 @@ fn summarize(
 }
 
 fn never_called(take layout: Layout) -> Summary {
-  claim every min_support: MinSupport {
-    result.is_sound(min_support) and result.is_complete(min_support)
+  claim every scope: Scope, min_support: MinSupport {
+    result.is_sound(min_support) and result.is_complete(scope, min_support)
   }
 
   claim result.history == Calls {}
@@ -215,32 +307,28 @@ fn never_called(take layout: Layout) -> Summary {
   Summary { layout, calls: 0, findings: [] }
 }
 
-// Returns those of the equations that have enough different cases. There's a list for each
-// function, and then for each way out. If there are any to decide, that takes another run of the
-// tests.
-fn confirm(
-  equations: [List<Fact>],
-  program: Program,
-  passing: [read Routine],
-  limits: Limits,
-  min_support: MinSupport,
-) -> List<List<Fact>> {
-  if equations.all(each => each.is_empty()) { return copy equations }
+// Counts the different cases of the sieves' equations. If there are any, that takes another run of
+// the tests.
+fn count_cases(edit sieves: [Sieves], program: Program, passing: [read Routine], limits: Limits) {
+  if sieves.all(each => each.whole.is_empty() and each.ways.all(way => way.is_empty())) { return }
 
-  var sieves = equations.map(each => Sieve(each, min_support))
   for test in passing {
-    fault = machine.run_in_batches(program, test, limits, news => {
-      :calls(way, batch) = news else return
-      for at in [program.ways_out[way].function, program.functions.size + way] {
-        if equations[at].is_empty() { continue }
-        for call in 0..batch.calls {
-          sieves[at].observe(Observation { words: batch.row(call), arrays: [] })
-        }
+    fault = machine.run_in_batches(program, test, limits, news => if news is :calls(way, batch) {
+      at = program.ways_out[way].function
+      function = program.functions[at]
+      sift(edit sieves[at].whole, batch)
+      if function.has_several_ways_out() {
+        sift(edit sieves[at].ways[way - function.first_way], batch)
       }
     })
 
     if fault is not none { panic("a test that has passed passes again") }
   }
+}
 
-  sieves.map(each => each.findings().map(finding => finding.fact))
+fn sift(edit equations: Sieve, batch: Batch) {
+  if equations.is_empty() { return }
+  for call in 0..batch.calls {
+    equations.observe(Observation { words: batch.row(call), arrays: [] })
+  }
 }

@@ -18,10 +18,15 @@ spec fn ArrayTally.describes(self, items: Items, array: Int, history: [Call]) ->
   items.are_of(array, history)
     and items.standings.size == @word_count
     and items.spread.wanted == @min_support + 2
+    and every standing in items.standings { standing.seeks_absence() == (@scope is :way_out) }
 }
 
 spec fn Items.is_like(self, other: Items) -> Bool {
-  @standings.size == other.standings.size and @spread.wanted == other.spread.wanted
+  @standings.size == other.standings.size
+    and @spread.wanted == other.spread.wanted
+    and every word, standing in @standings {
+      standing.seeks_absence() == other.standings[word].seeks_absence()
+    }
 }
 
 spec fn Items.are_of(self, array: Int, history: [Call]) -> Bool {
@@ -43,12 +48,16 @@ spec fn has_neighbors(items: [Int], comparison: Comparison) -> Bool {
   any at in 1..items.size { facts.compares(items[at - 1], comparison, items[at]) }
 }
 
+spec fn Standing.seeks_absence(self) -> Bool { @is_absent is not none }
+
 spec fn Standing.is_of(self, array: Int, word: Int, history: [Call]) -> Bool {
   opaque
   @outcomes.less == (any call in history { has_item(call, array, :below, word) })
     and @outcomes.greater == (any call in history { has_item(call, array, :above, word) })
     and ((@outcomes.less and @outcomes.greater)
       or @outcomes.equal == any call in history { has_item(call, array, :equal, word) })
+    and (@is_absent is none
+      or @is_absent == every call in history { not has_item(call, array, :equal, word) })
     and @is_contained == every call in history { has_item(call, array, :equal, word) }
 }
 
@@ -73,6 +82,7 @@ spec fn Items.joins(self, first: Items, second: Items) -> Bool {
 spec fn Standing.joins(self, first: Standing, second: Standing) -> Bool {
   is_union(@outcomes, first.outcomes, second.outcomes)
     and @is_contained == (first.is_contained and second.is_contained)
+    and (@is_absent == true) == (first.is_absent == true and second.is_absent == true)
 }
 
 spec fn is_union(both: Outcomes, first: Outcomes, second: Outcomes) -> Bool {
@@ -132,6 +142,9 @@ proof fn standing_takes_call(before: Standing, after: Standing, word: Int, place
   require (after.outcomes.less and after.outcomes.greater)
     or after.outcomes.equal == (before.outcomes.equal or has_item(call, array, :equal, word))
   require after.is_contained == (before.is_contained and has_item(call, array, :equal, word))
+  require after.seeks_absence() == before.seeks_absence()
+  require (after.is_absent == true)
+    == (before.is_absent == true and not has_item(call, array, :equal, word))
 
   claim after.is_of(array, word, place.history + [call])
 }
@@ -266,6 +279,7 @@ spec fn ArrayTally.has_standing(self, findings: [Finding], array: Size, word: Si
   every fact: Fact {
     if rules.relates_array(fact, array, @history)
         and rules.compared_word(fact) == word
+        and @scope.allows(fact)
         and rules.always_held(fact, @history) {
       rules.is_among(fact, findings)
     }
@@ -303,6 +317,14 @@ proof fn standing_tells(standing: Standing, own: Spread, array: Size, word: Size
     own.seen == series(:array, array, history)
   claim rules.always_held(:contains(array, word), history) == standing.is_contained
   claim rules.support_of(:contains(array, word), history) == history.size
+  claim if standing.is_absent is some(is_absent) {
+    rules.always_held(:lacks(array, word), history) == is_absent
+  }
+
+  claim rules.support_of(:lacks(array, word), history) == own.calls by {
+    counts_filled(own, array, :lacks(array, word), history)
+  }
+
   claim every comparison: Comparison {
     if comparison is not :not_equal {
       rules.always_held(:relate(:items(array), comparison, word), history)
