@@ -267,7 +267,8 @@ fn program_with_rivals(edit rng: Rng) -> Text {
   (range, call_count) = ([2, 5, 40][rng.below(3)], 1 + rng.below(6))
   call = "f({List.filled_by(habits.size, word => "w{word}").join(", ")});"
 
-  var source = "func {call}end;"
+  body = if rng.chance(0.3) { "if w1 < w2 goto on;return;on:;" } else { "" }
+  var source = "func {call}{body}end;"
   for test in 0..2 + rng.below(3) {
     source.add("test t{test};i = 0;again:;")
     for word, habit in habits {
