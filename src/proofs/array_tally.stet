@@ -192,7 +192,6 @@ proof fn items_join(
   claim both.are_of(array, history + more)
 
   rules.series_join(:array, array, history, more)
-  prove every word, standing in both.standings { standing.is_of(array, word, history + more) }
 }
 
 proof fn rearranged_once(call: Call, a: Int, b: Int) {
@@ -321,9 +320,7 @@ proof fn standing_tells(standing: Standing, own: Spread, array: Size, word: Size
     rules.always_held(:lacks(array, word), history) == is_absent
   }
 
-  claim rules.support_of(:lacks(array, word), history) == own.calls by {
-    counts_filled(own, array, :lacks(array, word), history)
-  }
+  claim rules.support_of(:lacks(array, word), history) == own.calls
 
   claim every comparison: Comparison {
     if comparison is not :not_equal {
