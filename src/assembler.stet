@@ -111,7 +111,7 @@ fn assemble_block(take block: Block, callees: Map<Text, Callee>) -> Routine {
   }
 
   builder.routine.ops = ops.of(builder.routine)
-  builder.routine.ways_out = ways_out_of(builder.routine)
+  if not block.is_test { builder.routine.ways_out = ways_out_of(builder.routine) }
   builder.routine
 }
 

@@ -119,7 +119,7 @@ pub data Routine {
   lines: List<Int> = [],      // the source line of each instruction
   labels: List<Size> = [],    // the position in `code` of each label
   ops: List<Op> = [],         // each instruction again, as the machine's inner loop reads it
-  ways_out: List<Size> = [],  // the position in `code` of each
+  ways_out: List<Size> = [],  // the position in `code` of each, unless it's a test
   first_way: Size = 0,        // where a function's ways out start among the program's
 }
 
@@ -128,6 +128,7 @@ pub fn Routine.has_several_ways_out(self) -> Bool { @ways_out.size >= 2 }
 
 // Which of the program's ways out a function takes, if it returns at this position.
 pub inline fn Routine.way_at(self, position: Size) -> Size {
+  if not @has_several_ways_out() { return @first_way }
   @first_way + @ways_out.partition_point(each => each < position)
 }
 
