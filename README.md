@@ -54,6 +54,8 @@ value that was passed. All arithmetic in a fact is on whole numbers, and never w
 | `a is sorted`, perhaps `in reverse`, perhaps `with no repeats` | a has two different items |
 | `x is in a`, `a == old(a)`, `a == b` | always |
 | `a is a permutation of old(a)`, or of `b` | the two differ |
+| `x is not in a`, only under a way out | a isn't empty |
+| `never taken`, only under a way out | always, for each call of the function |
 
 An empty array supports nothing. A fact is withheld if its support is below `--min-support`. A fitted
 one also needs that many different cases beyond those it's fitted from, since any two points lie on a
@@ -77,6 +79,29 @@ it names none that never changed.
 An odd equation can still win when the one that you intended needs more than three earlier values, or
 ones that the calls never varied apart, or when its own coefficients are larger. More varied calls are
 the cure.
+
+### Ways out
+Each `return` is a way out of its function. So is the `end` of a function with no result, unless the
+line before it is a `return` or a plain `goto`. If a function has two or more, and was called, each gets
+a heading after the whole function's facts. Here an allocator returns -1 when it's full:
+
+      on exit at line 6: 5 calls
+         5  top >= 1
+         5  address == -1
+      on exit at line 9: 8 calls
+         8  address >= 1
+         8  address mod 16 == 0
+
+- A way out has the facts that its calls would give if they were the only ones. Those about arguments
+  say when it's taken. An array as it came in is always `old(a)` there.
+- A fact that's printed for the whole function is left out, and so is a bound that one of the whole
+  function's bounds on that value implies. A stronger bound is shown.
+- `x is not in a` is printed only if `x is in a`, in just those words, is printed under another way out.
+- A way out with no calls is `never taken`, if the function had at least `--min-support` of them.
+- `explain` checks a call that returns against the whole function's facts, and then against those of
+  the way out that it took. A call that never returns is checked only on entry.
+
+Branches that share one `return` aren't told apart. To see each one's facts, give it its own.
 
 ## The machine
 A file has functions and tests, with one instruction on each line. `#` starts a comment.
@@ -120,8 +145,12 @@ As many tests run at a time as there are cores, and `STET_CORES=1` runs one at a
 - **Tallies** (src/word_tally.stet, src/array_tally.stet) group equal values, drop a candidate when a
   call breaks it and count the support of the rest. Words are checked 256 calls at a time. Each core
   has its own tallies, which forget a test that fails, and are merged at the end (src/learner.stet).
+- **Ways out** each have a tally, so a call is tallied once, and a function's tally is their merge.
+  src/ways_out.stet chooses what's printed under each.
 - **Arrays** (src/arrays.stet) log their writes and keep a digest of their items, so a call usually
-  costs time for what it writes, and not for the size of its arrays.
+  costs time for what it writes, and not for the size of its arrays. The main exception is that an
+  unsorted array is searched for `x` in each call, for as long as `x is in a` or, in a function with
+  several ways out, `x is not in a` has held.
 - **Busy loops** (src/lanes.stet) run 64 rounds side by side in vectors, along with the functions on
   words that they call. The machine runs one round at a time where that doesn't work, as when a round
   writes to an array, passes one to a function, or depends on the last by more than a counter or a sum.
@@ -131,30 +160,36 @@ As many tests run at a time as there are cores, and `STET_CORES=1` runs one at a
   been just a few numbers (src/training.stet).
 
 examples/busy.asm makes three million calls on words and 80,000 on arrays. On four cores with AVX-512,
-`infer` and `explain` each take about 55 ms and 3.5 MB on it, of which 2 MB is the program's own code.
+`infer` and `explain` each take about 20 ms and 3.6 MB on it, of which 2 MB is the program's own code.
 `explain` and `trace` run the test that they show one call at a time, and copy its arrays in each.
 
 ## What's proved, and what's tested
 The proofs start at the calls that the machine reports to the tallies, and end at the facts that
 `infer` goes on to print and `explain` to check. They're of the tallies that those commands use, for
-any calls, however they're batched and merged. src/rules.stet states the rules, and `train` in
-src/training.stet claims them. They don't rule out a panic.
+any calls, however they're batched and merged. src/rules.stet and src/ways_out.stet state the rules, and
+`train` in src/training.stet claims them. They don't rule out a panic.
 
 Proved:
 - **Every fact held in every call that was tallied,** in whole numbers. So the shortcuts in wrapping
-  arithmetic never let a false fact through.
+  arithmetic never let a false fact through. Under a way out, that's every call that was tallied there,
+  and one that's `never taken` had none.
 - **A fact's support is the real count,** by the table above, and is at least `--min-support`. A
   remainder or a power of two also had enough different numbers.
 - **A candidate is dropped only for a counterexample.** One that always held and was seen often enough
   is among the facts, or a stronger bound on the same value is. `is_due` in src/rules.stet lists the
   candidates: the table's facts, less those that this page or NOTES.md says are left out. Linear
-  equations aren't among them, and have the next claim instead.
+  equations aren't among them, and have their own claim below.
+- **The calls of a function's ways out add up to its own,** and the whole function's facts are about
+  just those calls.
+- Under a way out, a fact that its calls alone would give is left out only if the whole function has it
+  or a stronger bound, or if it's `x is not in a` and no way out has `x is in a`. Then that one is always
+  left out. That the others are too, and that `never taken` is printed when it's due, is only tested.
 - The equations that are chosen, with those for constants and equal values, imply every linear relation
   that held, unless one of them has numbers too large to print. That each is the simplest, and which of
   them are printed, is only tested. The printed ones may imply less.
-- No bound comes with a stronger one on the same side of the same value, whether by a number, by one
-  other word or by an array's order. That a constant gets no bounds, and that two words are compared
-  just one way round, is only tested.
+- Among the facts for a whole function, or for one way out, no bound comes with a stronger one on the
+  same side of the same value, whether by a number, by one other word or by an array's order. That a
+  constant gets no bounds, and that two words are compared just one way round, is only tested.
 - A test that fails leaves a learner with the calls that it had before. Merging two learners keeps
   each call of both, once.
 - An array's log and digest give the answers that copies of its items would.
@@ -163,11 +198,12 @@ Proved:
 - Of the facts that `explain` checks against a call, it picks out exactly those that are false.
 
 Only tested:
-- **That the calls which are tallied are just those that the passing tests made.** That's the
-  assembler, the machine with its busy loops and batches, and handing each test to a learner and each
-  learner to the merge. On generated programs, the machine is compared with one that runs an
-  instruction at a time and copies its arrays (src/plain_machine.tests), and training with a version
-  that puts every call through a proved sieve (src/plain_training.tests).
+- **That the calls which are tallied are just those that the passing tests made, each under the way out
+  that it took.** That's the assembler, which finds the ways out, the machine with its busy loops and
+  batches, and handing each test to a learner and each learner to the merge. On generated programs, the
+  machine is compared with one that runs an instruction at a time and copies its arrays
+  (src/plain_machine.tests), and training with a version that puts every call through a proved sieve
+  (src/plain_training.tests).
 - Which equation is the simplest, how its different cases are counted, which facts `explain` checks at
   each point, and the printed text. On generated programs, `infer` and `explain` are compared with a
   plain finder that takes any signature, keeps every call and reads the printed facts
@@ -176,7 +212,8 @@ Only tested:
 - That a test which crashes, loops or recurses forever fails alone, and that the output is the same on
   any number of cores. That the facts are the same in any order of the tests.
 - That a generated run fits in a heap of four times its memory limit (src/real_memory.tests), and that
-  each command's work grows in proportion to a program's functions, tests and loops (src/main.tests).
+  each command's work grows in proportion to a program's functions, ways out, tests and loops
+  (src/main.tests).
 
 Checked as it runs, with a panic if it's false: a test that passed passes again in a second run, a
 test's calls are forgotten just when the machine says that it failed, a returning call's arrays have
@@ -191,3 +228,7 @@ With random 64-bit ones, fitting equations takes 0.5 s for 80 of them and 20 s f
 equations is slowest when there are fewer different calls than arguments, and grows with the fourth
 power of the arguments. With 20 calls, it takes 50 ms for 40 of them, 0.4 s for 80, 5 s for 160 and a
 minute for 300. If those are just four calls repeated, it takes 0.3 s for 40 and 11 s for 100.
+
+Each way out that's taken pays those costs for itself, and has its own batch of calls. A function with
+200 returns and a million calls takes 0.1 to 0.7 s with up to 20 arguments. With 40 unrelated ones, it
+takes 1.4 s if they're small, and 5 s if they're random 64-bit words.
