@@ -1,7 +1,12 @@
 # Notes
 
 ## Open questions about the spec
-None.
+- **Should `a[i] == x` survive a call whose `i` is outside the array?** The ticket for `--indexed` drops
+  it only for "another number there", so a `find` that sometimes returns -1 would get
+  `old(items)[index] == key` for the whole function. That wasn't true of the calls that missed, so it
+  goes against SPEC.md and rule 1, which I kept. Such a call is a counterexample, and `explain` reports
+  it. The fact is still printed under a way out that only the hits take. To have it for the whole
+  function, it would need words that are true of a miss, such as "if index is in range".
 
 ## Rules that must always hold
 1. Every fact that I'm shown was true in every call of that function by a passing test. Under a
@@ -28,6 +33,10 @@ None.
     would give, less those that are printed for the whole function, and the bounds that one of the whole
     function's printed bounds on that value implies.
 15. `x is not in a` is printed only under a way out, and only if `x is in a` is printed under another.
+16. `a[i] == x` is true of a call only if `a` has a place `i`, and `x` is there. It's looked for only
+    with `--indexed`, between two different values, and by the rules of `x is in a` for constants and groups.
+17. `--indexed` takes away none of `infer`'s lines, and adds only facts of that kind. Without it, nothing
+    is slower for it. With it, examples/busy.asm takes at most twice as long.
 
 ## Other rules that a user would notice
 - A value that never changed is printed as a constant, and isn't compared with other values. An array
@@ -35,6 +44,8 @@ None.
 - An array that was always equal to an earlier one is only said to be that, even if it's constant.
 - A fact that mentions only arguments is printed on entry, and isn't repeated on exit. Under a way out,
   such facts come first.
+- Among the lines on entry or on exit, `a[i] == x` goes where `x is in a` would, and after it. Several
+  for one `a` and `x` come in the order of `i`.
 - `size(a) >= 0` is never printed.
 - Only the largest modulus that fits a value is printed, and none if that's 2^63 or more. A `mod` in
   a fact is never negative, unlike the machine's `%`.
