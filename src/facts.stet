@@ -26,6 +26,7 @@ pub type Fact =
   | sorted(array: Size, Order)
   | contains(array: Size, word: Size)
   | lacks(array: Size, word: Size)
+  | item_at(array: Size, index: Size, word: Size)  // false if the array has no such place
   | same_items(array: Size, other: Size)
   | permutation(array: Size, other: Size)
   | never_taken  // of a way out, so any call that leaves there breaks it
@@ -64,6 +65,7 @@ pub spec fn Fact.is_true_of(self, call: Call) -> Bool {
     :sorted(array, order) => is_ordered(call.array(array), order)
     :contains(array, word) => call.array(array).has(call.word(word))
     :lacks(array, word) => not call.array(array).has(call.word(word))
+    :item_at(array, index, word) => call.array(array).get(call.word(index)) == call.word(word)
     :same_items(array, other) => call.array(array) == call.array(other)
     :permutation(array, other) => is_permutation(call.array(array), call.array(other))
     :never_taken => false
@@ -114,6 +116,8 @@ pub fn Fact.holds(self, observation: Observation) -> Bool {
     :sorted(array, order) => is_in_order(observation.arrays[array], order.comparison)
     :contains(array, word) => observation.arrays[array].has(observation.words[word])
     :lacks(array, word) => not observation.arrays[array].has(observation.words[word])
+    :item_at(array, index, word) =>
+      observation.arrays[array].get(observation.words[index]) == observation.words[word]
     :same_items(array, other) => observation.arrays[array] == observation.arrays[other]
     :permutation(array, other) =>
       is_rearranged(observation.arrays[array], observation.arrays[other])
@@ -145,7 +149,7 @@ pub spec fn Fact.is_tested_by(self, call: Call) -> Bool {
       subject.values_in(call).size > 0
     :multiple(word, factor) =>
       call.word(factor) != 1 and call.word(word) != 0 and call.word(word) != call.word(factor)
-    :linear(_) | :contains(_, _) | :never_taken => true
+    :linear(_) | :contains(_, _) | :item_at(_, _, _) | :never_taken => true
     :sorted(array, _) => has_different_items(call.array(array))
     :lacks(array, _) | :same_items(array, _) => call.array(array).size > 0
     :permutation(array, other) => call.array(array) != call.array(other)
@@ -190,7 +194,7 @@ pub fn Fact.is_supported_by(self, observation: Observation) -> Bool {
       (value, divisor) = (observation.words[word], observation.words[factor])
       divisor > 1 and value != 0 and value != divisor
     }
-    :linear(_) | :contains(_, _) | :never_taken => true
+    :linear(_) | :contains(_, _) | :item_at(_, _, _) | :never_taken => true
     :sorted(array, _) => observation.arrays[array].first() != observation.arrays[array].last()
     :lacks(array, _) | :same_items(array, _) => not observation.arrays[array].is_empty()
     :permutation(array, other) => observation.arrays[array] != observation.arrays[other]
@@ -237,7 +241,12 @@ pub spec fn Fact.is_about_words(self) -> Bool {
       | :power_of_two(subject)
       | :relate(subject, _, _) => subject is :word(_)
     :multiple(_, _) | :linear(_) | :never_taken => true
-    :sorted(_, _) | :contains(_, _) | :lacks(_, _) | :same_items(_, _) | :permutation(_, _) => false
+    :sorted(_, _)
+      | :contains(_, _)
+      | :lacks(_, _)
+      | :item_at(_, _, _)
+      | :same_items(_, _)
+      | :permutation(_, _) => false
   }
 }
 
@@ -257,6 +266,7 @@ pub fn Fact.subjects(self) -> List<Subject> {
     :linear(equation) => equation.terms.map(term => Subject.word(term.word))
     :sorted(array, _) => [:items(array)]
     :contains(array, word) | :lacks(array, word) => [:items(array), :word(word)]
+    :item_at(array, index, word) => [:items(array), :word(index), :word(word)]
     :same_items(array, other) | :permutation(array, other) => [:items(array), :items(other)]
     :never_taken => []
   }
@@ -293,6 +303,8 @@ pub fn Fact.text_at(self, point: Point, layout: Layout) -> Text {
     :sorted(array, order) => "{layout.array_name(array, point)} is {order.words}"
     :contains(array, word) => "{layout.word_name(word)} is in {layout.array_name(array, point)}"
     :lacks(array, word) => "{layout.word_name(word)} is not in {layout.array_name(array, point)}"
+    :item_at(array, index, word) =>
+      "{layout.array_name(array, point)}[{layout.word_name(index)}] == {layout.word_name(word)}"
     :same_items(array, other) =>
       "{layout.array_name(array, point)} == {layout.array_name(other, point)}"
     :permutation(array, other) =>

@@ -76,3 +76,18 @@ test "a permutation keeps how many there are of each item" {
   expect not holds_of(:permutation(0, 1), [], [[1, 2, 1], [2, 2, 1]])
   expect not holds_of(:permutation(0, 1), [], [[1, 1], [1]])
 }
+
+test "an item is at a place only if the array has that place" {
+  fact = Fact.item_at(0, 0, 1)
+  expect holds_of(fact, [1, 7], [[4, 7]]) and is_evidence(fact, [1, 7], [[4, 7]])
+  expect not holds_of(fact, [each(0, -1, 2, Int.min_value(), Int.max_value()), 7], [[4, 7]])
+  expect not holds_of(fact, [0, 0], [[]])
+}
+
+test "a fact about a place is on exit if its array, its index or its value is" {
+  expect Fact.item_at(0, 0, 1).text(layout) == "xs[n] == size(xs)"
+  expect Fact.item_at(0, 0, 1).point(layout) == :entry
+  expect Fact.item_at(0, 2, 0).text(layout) == "old(xs)[r] == n"
+  expect Fact.item_at(0, 0, 2).text(layout) == "old(xs)[n] == r"
+  expect Fact.item_at(1, 0, 1).point(layout) == :exit
+}
