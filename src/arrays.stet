@@ -232,6 +232,17 @@ pub fn View.with_items<T: Owned>(self, use: fn([Int]) -> T) -> T {
   if writes.is_empty() { use(@array.items) } else { use(undone(@array.items, writes)) }
 }
 
+// The item at this place, if there is one.
+pub fn View.get(self, at: Int) -> Int? {
+  proved require @is_ready()
+  claim result == @items().get(at)
+
+  now = try @array.items.get(at)
+  if not @is_old { return now }
+  writes = @writes() else return @with_items(items => items[at])
+  writes.first_where(write => write.at == at)?.before else now
+}
+
 pub fn View.has(self, value: Int) -> Bool {
   proved require @is_ready()
   claim result == @items().has(value)

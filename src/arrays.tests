@@ -7,6 +7,7 @@ fn check_views(array: Array, before: [Int], now: [Int]) {
   for (view, items) in [(old_view, before), (new_view, now)] {
     expect view.copy_items() == items and view.digest() == digest.plain_digest(items)
     for value in -1..=7 { expect view.has(value) == items.has(value) }
+    for at in -1..=items.size { expect view.get(at) == items.get(at) }
   }
 
   // With another id, it's taken for a different array, which gives the same answers more slowly.
