@@ -7,6 +7,7 @@ import ./groups { Groups, Split }
 import ./observation { Call }
 import ./outcomes { Outcomes }
 import ./pair { total_support }
+import ./places { Places }
 import ./program { Comparison }
 import ./rules { series }
 import ./sieve { Finding, MinSupport }
@@ -25,6 +26,7 @@ data Standing {
 data Items {
   spread: Spread,
   standings: List<Standing>,
+  places: Places?,  // none unless `a[i] == x` is looked for
   neighbors: Outcomes = Outcomes {},
   calls_with_different_ends: Int = 0,
 }
@@ -67,8 +69,13 @@ pub fn ArrayTally.new(
   claim result.is_exact(), result.history.is_empty(), result.array_count() == array_count
   claim result.word_count == word_count, result.min_support == min_support, result.scope == scope
 
-  standing = Standing { is_absent: if scope is :way_out { true } else { none } }
-  items = Items { spread: Spread(2, min_support), standings: List.filled(word_count, standing) }
+  standing = Standing { is_absent: if scope.is_way_out { true } else { none } }
+  items = Items {
+    spread: Spread(2, min_support),
+    standings: List.filled(word_count, standing),
+    places: if scope.is_indexed { Places(word_count) } else { none },
+  }
+
   ArrayTally {
     word_count,
     min_support,
@@ -172,6 +179,7 @@ fn Items.observe(edit self, words: [Int], array: View, place: ProofOnly<Place>) 
   @neighbors.add(digest.neighbors)
   @calls_with_different_ends += Int(digest.do_ends_differ)
   observe_standings(edit @standings, words, array, place)
+  if edit @places is some(own) { own.observe(words, array) }
   proof items_take_call(before, self, digest, place)
 }
 
@@ -352,6 +360,7 @@ fn Items.merge(edit self, other: Items) {
   @spread.merge(other.spread)
   @neighbors.add(other.neighbors)
   @calls_with_different_ends += other.calls_with_different_ends
+  if edit @places is some(own) and other.places is some(more) { own.merge(more) }
   for word, edit standing in @standings {
     standing.outcomes.add(other.standings[word].outcomes)
     standing.is_contained &= other.standings[word].is_contained
@@ -445,9 +454,18 @@ fn ArrayTally.word_findings(self, array: Size, words: [Size]) -> List<Finding> {
   for word in words {
     more = @standing_findings(array, word)
     found.append(more)
+    placed = @place_findings(array, words, word)
+    found.append(placed)
   }
 
   found
+}
+
+fn ArrayTally.place_findings(self, array: Size, indexes: [Size], word: Size) -> List<Finding> {
+  some(own) = @items[array].places else return []
+  indexes
+    .filter(index => index != word and own.has_held(index, word))
+    .map(index => Finding { fact: :item_at(array, index, word), support: @calls })
 }
 
 const comparisons: List<Comparison> = [:below, :at_most, :above, :at_least, :equal]

@@ -31,11 +31,17 @@ pub type Fact =
   | permutation(array: Size, other: Size)
   | never_taken  // of a way out, so any call that leaves there breaks it
 
-// Which of a function's calls the facts are about.
-pub type Scope = whole | way_out
+// Whether the facts are about just one way out's calls, and whether `--indexed` was given.
+pub data Scope { is_way_out: Bool, is_indexed: Bool }
 
 // Most words aren't in most arrays, so that's only worth saying to tell one way out from another.
-pub fn Scope.allows(self, fact: Fact) -> Bool { self is :way_out or fact is not :lacks(_, _) }
+pub fn Scope.allows(self, fact: Fact) -> Bool {
+  match fact {
+    :lacks(_, _) => @is_way_out
+    :item_at(_, _, _) => @is_indexed
+    else => true
+  }
+}
 
 // The largest unsigned numbers of 8, 16 and 32 bits.
 pub const width_limits: List<Int> = [0xff, 0xffff, 0xffff_ffff]

@@ -33,6 +33,7 @@ data Record {
 
 pub type Learner {
   min_support: MinSupport,
+  is_indexed: Bool,
   records: List<Record>,
   may_forget: Bool = false,  // whether a test is running, and isn't yet known to pass
   changed: List<Size> = [],  // the ways out whose tallies have calls that may have to be forgotten
@@ -58,10 +59,10 @@ pub spec fn Learner.calls_of(self, function: Routine) -> [Calls] {
     .map(own => @calls().get(function.first_way + own) else Calls {})
 }
 
-pub fn Learner.new(program: Program, min_support: MinSupport) -> Learner {
+pub fn Learner.new(program: Program, min_support: MinSupport, is_indexed: Bool = false) -> Learner {
   claim every calls in result.calls() { calls == Calls {} }
 
-  Learner { min_support, records: List.filled(program.ways_out.size, Record {}) }
+  Learner { min_support, is_indexed, records: List.filled(program.ways_out.size, Record {}) }
 }
 
 pub fn Learner.tally(self, way: Size) -> read Box<Tally>? { @records[way].tally }
@@ -139,7 +140,8 @@ fn Learner.open(edit self, program: Program, way: Size) {
   }
 
   if record.tally is none {
-    record.tally = Box.of(Tally(program.functions[program.ways_out[way].function], @min_support))
+    function = program.functions[program.ways_out[way].function]
+    record.tally = Box.of(Tally(function, @min_support, @is_indexed))
   }
 }
 
@@ -181,11 +183,11 @@ pub fn Learner.merge(edit self, take other: Learner) {
   }
 }
 
-fn Tally.new(function: Routine, min_support: MinSupport) -> Tally {
+fn Tally.new(function: Routine, min_support: MinSupport, is_indexed: Bool) -> Tally {
   claim result.calls() == Calls {}
 
   word_count = function.signature.word_count()
-  scope: Scope = if function.has_several_ways_out() { :way_out } else { :whole }
+  scope = Scope { is_way_out: function.has_several_ways_out(), is_indexed }
   Tally {
     words: WordTally(word_count, min_support),
     arrays: ArrayTally(2 * function.array_parameters.size, word_count, min_support, scope),

@@ -15,9 +15,10 @@ import ./training
 
 // Runs a program's tests on an invented machine, and proposes the facts that held in every call.
 data Options {
-  min_support: MinSupport = 5,                       // withhold a fact that was seen fewer times
-  max_steps: Positive = Limits {}.steps,             // fail a test that takes more steps
+  min_support: MinSupport = 5,  // withhold a fact that was seen fewer times
+  max_steps: Positive = Limits {}.steps,  // fail a test that takes more steps
   max_memory: machine.WordCount = Limits {}.memory,  // fail a test that needs more words
+  indexed: Bool,  // also look for a[i] == x, in infer and explain
   command: Command,
 }
 
@@ -67,14 +68,16 @@ fn report_lost_output(reason: io.Error) -> u8 {
 
 // Returns whether every test that the command reports on passed.
 fn run(options: Options) -> Bool {
-  claim before training.train(_, _, given, least, _) {
-    given.memory == options.max_memory and least == options.min_support
+  claim before training.train(_, _, given, least, _, is_indexed) {
+    given.memory == options.max_memory
+      and least == options.min_support
+      and is_indexed == options.indexed
   }
 
   limits = Limits { steps: options.max_steps, memory: options.max_memory }
   match options.command {
-    :infer(file) => infer(load(file), limits, options.min_support)
-    :explain(file, name) => explain(load(file), name, limits, options.min_support)
+    :infer(file) => infer(load(file), limits, options.min_support, options.indexed)
+    :explain(file, name) => explain(load(file), name, limits, options.min_support, options.indexed)
     :test(file) => run_tests(load(file), limits)
     :trace(file, name) => trace_test(load(file), name, limits)
   }
@@ -87,21 +90,31 @@ fn load(file: cli.File) -> Program {
   }
 }
 
-fn infer(program: Program, limits: Limits, min_support: MinSupport) -> Bool {
-  claim before report.training(shown) { training.keep_the_rules(shown.summaries, min_support) }
+fn infer(program: Program, limits: Limits, min_support: MinSupport, is_indexed: Bool) -> Bool {
+  claim before report.training(shown) {
+    training.keep_the_rules(shown.summaries, min_support, is_indexed)
+  }
 
-  learned = training.train(program, program.tests, limits, min_support, cores.count())
+  learned = training.train(program, program.tests, limits, min_support, cores.count(), is_indexed)
   io.write_stdout(report.training(learned))
   learned.failures.is_empty()
 }
 
 // A test that's named is left out of training even if it passes, or it could break nothing.
-fn explain(program: Program, named: Text?, limits: Limits, min_support: MinSupport) -> Bool {
-  claim before breaches.checklists_of(summaries) { training.keep_the_rules(summaries, min_support) }
+fn explain(
+  program: Program,
+  named: Text?,
+  limits: Limits,
+  min_support: MinSupport,
+  is_indexed: Bool,
+) -> Bool {
+  claim before breaches.checklists_of(summaries) {
+    training.keep_the_rules(summaries, min_support, is_indexed)
+  }
 
   if named is some(name) { _ = find_test(program, name) }
   others = program.tests.filter(test => test.signature.name != named)
-  learned = training.train(program, others, limits, min_support, cores.count())
+  learned = training.train(program, others, limits, min_support, cores.count(), is_indexed)
   names: Set<Text> = if named is some(name) {
     Set.of([name])
   } else {

@@ -50,13 +50,13 @@ pub spec fn Summary.is_complete(self, scope: Scope, min_support: Int) -> Bool {
 }
 
 // Rules 13 to 15. What each way out's calls alone give keeps the same rules as a function's facts.
-pub spec fn Summary.has_right_ways_out(self, min_support: Int) -> Bool {
+pub spec fn Summary.has_right_ways_out(self, min_support: Int, is_indexed: Bool) -> Bool {
   (@ways_out.is_empty() or @ways_out.sum(way => way.calls) == @calls)
     and ways_out.are_chosen_well(@ways_out, @findings)
     and every way in @ways_out {
       way.is_sound(@calls, min_support)
         and way.alone.layout == @layout
-        and way.alone.is_complete(:way_out, min_support)
+        and way.alone.is_complete(Scope { is_way_out: true, is_indexed }, min_support)
     }
 }
 
@@ -72,13 +72,15 @@ spec fn Summary.is_of(self, function: Routine, calls: [Calls]) -> Bool {
     }
 }
 
-pub spec fn Summary.keeps_the_rules(self, min_support: Int) -> Bool {
+pub spec fn Summary.keeps_the_rules(self, min_support: Int, is_indexed: Bool) -> Bool {
   opaque
-  @is_sound(min_support) and @is_complete(:whole, min_support) and @has_right_ways_out(min_support)
+  @is_sound(min_support)
+    and @is_complete(Scope { is_way_out: false, is_indexed }, min_support)
+    and @has_right_ways_out(min_support, is_indexed)
 }
 
-pub spec fn keep_the_rules(summaries: [Summary], min_support: Int) -> Bool {
-  every summary in summaries { summary.keeps_the_rules(min_support) }
+pub spec fn keep_the_rules(summaries: [Summary], min_support: Int, is_indexed: Bool) -> Bool {
+  every summary in summaries { summary.keeps_the_rules(min_support, is_indexed) }
 }
 
 // Runs up to `workers` tests at once, which makes no difference to the result.
@@ -88,8 +90,9 @@ pub fn train(
   limits: Limits,
   min_support: MinSupport,
   workers: Workers = 1,
+  is_indexed: Bool = false,
 ) -> Training {
-  claim keep_the_rules(result.summaries, min_support)
+  claim keep_the_rules(result.summaries, min_support, is_indexed)
 
   // One agenda lends out the memory, and it has no more than the limit.
   claim Agenda.new.calls.size <= 1
@@ -102,7 +105,7 @@ pub fn train(
     }
   }
 
-  (learned, faults) = learn_all(program, tests, limits, min_support, workers)
+  (learned, faults) = learn_all(program, tests, limits, min_support, workers, is_indexed)
   var passing = List<read Routine>(), failures = List<FailedTest>()
   for at, test in tests {
     match faults[at] {
@@ -111,7 +114,7 @@ pub fn train(
     }
   }
 
-  summaries = summarize_all(learned, program, passing, limits, min_support)
+  summaries = summarize_all(learned, program, passing, limits, min_support, is_indexed)
   Training { summaries, failures }
 }
 
@@ -122,9 +125,10 @@ fn learn_all(
   limits: Limits,
   min_support: MinSupport,
   workers: Workers,
+  is_indexed: Bool,
 ) -> (Learner, List<Fault?>) {
   done = parallel.work_through(
-    Agenda(tests.size, limits.memory, workers, Learner(program, min_support)),
+    Agenda(tests.size, limits.memory, workers, Learner(program, min_support, is_indexed)),
     at_once: workers,
     next: (edit pending) => pending.next(),
     run: (take job) => {
@@ -134,7 +138,7 @@ fn learn_all(
     finish: (edit pending, take job) => pending.finish(job),
   )
 
-  var learned = Learner(program, min_support)
+  var learned = Learner(program, min_support, is_indexed)
   var (learners, faults) = done.results()
   while learners.pop_front() is some(part) { learned.merge(part) }
   (learned, faults)
@@ -146,8 +150,9 @@ fn summarize_all(
   passing: [read Routine],
   limits: Limits,
   min_support: MinSupport,
+  is_indexed: Bool,
 ) -> List<Summary> {
-  claim keep_the_rules(result, min_support), result.size == program.functions.size
+  claim keep_the_rules(result, min_support, is_indexed), result.size == program.functions.size
   claim every at, function in program.functions {
     result[at].is_of(function, learned.calls_of(function))
   }
@@ -163,7 +168,7 @@ fn summarize_all(
   count_cases(edit sieves, program, passing, limits)
   List.filled_by(
     program.functions.size,
-    at => drafts[at].summary(program.functions[at], sieves[at], min_support),
+    at => drafts[at].summary(program.functions[at], sieves[at], min_support, is_indexed),
   )
 }
 
@@ -201,19 +206,31 @@ fn Drafts.sieves(self, min_support: MinSupport) -> Sieves {
   }
 }
 
-fn Drafts.summary(self, function: Routine, sieves: Sieves, min_support: MinSupport) -> Summary {
+fn Drafts.summary(
+  self,
+  function: Routine,
+  sieves: Sieves,
+  min_support: MinSupport,
+  is_indexed: Bool,
+) -> Summary {
   claim every parts: Parts {
     if @are_of(parts.calls) {
-      result.keeps_the_rules(min_support) and result.is_of(function, parts.calls)
+      result.keeps_the_rules(min_support, is_indexed) and result.is_of(function, parts.calls)
     }
   }
 
-  whole = @whole.summary(:whole, Layout(function.signature), sieves.whole, min_support)
+  scope = Scope { is_way_out: false, is_indexed }
+  whole = @whole.summary(scope, Layout(function.signature), sieves.whole, min_support)
   if @ways.is_empty() or whole.calls == 0 { return whole }
 
   alone = List.filled_by(
     @ways.size,
-    own => @ways[own].summary(:way_out, whole.layout, sieves.ways[own], min_support),
+    own => @ways[own].summary(
+      Scope { ..scope, is_way_out: true },
+      whole.layout,
+      sieves.ways[own],
+      min_support,
+    ),
   )
   lines = function.ways_out.map(position => function.lines[position])
   ways = ways_out.summarize(whole, alone, lines, min_support)
@@ -263,7 +280,8 @@ fn summarize(
   require tally.words.min_support == min_support, tally.arrays.min_support == min_support
   require tally.words.word_count() == layout.word_count(:exit),
     tally.arrays.array_count() == layout.array_count(:exit)
-  require scope is :whole or tally.arrays.scope is :way_out
+  require not scope.is_way_out or tally.arrays.scope.is_way_out
+  require tally.arrays.scope.is_indexed == scope.is_indexed
   proved require tally.words.satisfies(equations)
   claim result.is_sound(min_support),
     result.is_complete(scope, min_support),

@@ -2,7 +2,7 @@
 import server/scenarios { CommandResult, run_command, write_file }
 import ./main
 
-fn check_command(command: Str, source: Str, expected: CommandResult) {
+pub fn check_command(command: Str, source: Str, expected: CommandResult) {
   main.with_tool(() => {
     write_file("f.asm", source)
     expect run_command(command) == expected

@@ -18,7 +18,7 @@ spec fn ArrayTally.describes(self, items: Items, array: Int, history: [Call]) ->
   items.are_of(array, history)
     and items.standings.size == @word_count
     and items.spread.wanted == @min_support + 2
-    and every standing in items.standings { standing.seeks_absence() == (@scope is :way_out) }
+    and every standing in items.standings { standing.seeks_absence() == @scope.is_way_out }
 }
 
 spec fn Items.is_like(self, other: Items) -> Bool {
