@@ -221,3 +221,45 @@ pub fn source(seed: Int, max_rounds: Int) -> Text {
 pub fn program(seed: Int, max_rounds: Int) -> Program {
   assembler.assemble(source(seed, max_rounds))
 }
+
+// A program in which `a[i] == x` often holds, or does until a late call or under one way out. Each
+// test has its own habits, so words and arrays that are equal in one may not be in the next.
+pub fn source_with_places(seed: Int) -> Text {
+  var rng = random.new(seed)
+  search =
+    "r = size(xs);next:;if r > 0 goto on;return -1;on:;r = r - 1;p = xs[r];if p != x goto next;"
+  guard = "n = size(xs);if i < 0 goto out;if i < n goto inside;out:;return y;inside:;r = xs[i];"
+  swap = "p = xs[0];xs[0] = r;xs[i] = p;"
+  bodies: List<Text> = [
+    "r = j;",
+    search,
+    "{search}xs[r] = y;",
+    guard,
+    "{guard}xs[i] = y;",
+    guard + swap.repeat(1 + 6 * rng.below(2)),
+  ]
+  var text = "func f(i, xs[], x, j, ys[], y) -> r;{bodies[rng.below(bodies.size)]}return r;end;"
+  for test in 0..1 + rng.below(4) {
+    var writer = Writer {
+      rng: random.new(if rng.chance(0.6) { seed } else { rng.next() }),
+      callees: [],
+      risk: 0.0,
+    }
+
+    writer.line(
+      "test t{test};round = 0;again:;n = {writer.pick(["3", "random(2, 4)"])};xs = array(n)"
+    )
+    writer.line("p = random(0, 4);xs[0] = p;p = random(-1, 4);xs[1] = p;ys = [p, 2, p]")
+    writer.line("i = {writer.pick(["random(0, 1)", "round % n", "round % n", "1"])};x = xs[i]")
+    writer.line(
+      "j = {writer.pick(["i", "random(0, 2)", "round & 2"])};y = {writer.pick(["x", "ys[j]", "p", "n"])}"
+    )
+    slip = writer.pick(["i = -1", "i = n", "x = 9", "y = 9", "j = 0", "xs = array(0)"])
+    writer.line("if round != {rng.below(30)} goto call;{slip};call:")
+    writer.line("f(i, xs, x, j, {writer.pick(["xs", "ys"])}, y);round = round + 1")
+    writer.line("if round < {1 + rng.below(10)} goto again;assert 0 != {rng.below(5)};end")
+    text.add(writer.text)
+  }
+
+  text.replace(";", "\n")
+}

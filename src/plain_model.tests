@@ -34,6 +34,13 @@ pub data Line { is_exit: Bool, text: Text }
 fn values(printed: Str, is_exit: Bool, call: Call) -> List<Int> {
   if printed.to_int() is some(number) { return [number] }
   name = printed.trim_suffix("[*]")
+
+  // "a[i]" has no value if there's no such place, and then it isn't equal to any word.
+  if name.trim_suffix("]").cut('[') is (array, some(index)) {
+    item = values(array, is_exit, call).get(values(index, is_exit, call)[0]) else return []
+    return [item]
+  }
+
   if not is_exit and call.get("old({name})") is some(items) { return items }
   call.get(name) else panic("unknown name {name}")
 }
@@ -140,7 +147,13 @@ fn Line.spare_cases(self, words: [Str], calls: [Call]) -> Int {
   if words[1] == "mod" and words[2].to_int() is not none { count - 2 } else { Int.max_value() }
 }
 
-data Finder { calls: [Call], min_support: Int, is_way_out: Bool, found: Map<Line, Int> = Map() }
+data Finder {
+  calls: [Call],
+  min_support: Int,
+  is_way_out: Bool,
+  is_indexed: Bool,
+  found: Map<Line, Int> = Map(),
+}
 
 // Prints the first of these facts that holds and has enough support, so list the strongest first.
 fn Finder.offer(edit self, is_exit: Bool, texts: [Text]) {
@@ -336,6 +349,12 @@ fn Finder.describe_arrays(edit self, names: Names, words: [Text]) {
         if @is_way_out {
           @offer(is_exit, ["{word} is not in {array_name(array, is_exit)}"])
         }
+
+        for index in words {
+          if not @is_indexed or index == word { continue }
+          is_late = is_exit or index == names.result
+          @offer(is_late, ["{array_name(array, is_late)}[{index}] == {word}"])
+        }
       }
 
       for order in ["sorted", "sorted in reverse"] {
@@ -357,8 +376,9 @@ pub fn expected_facts(
   calls: [Call],
   min_support: Int,
   is_way_out: Bool = false,
+  is_indexed: Bool = false,
 ) -> Map<Line, Int> {
-  var finder = Finder { calls, min_support, is_way_out }
+  var finder = Finder { calls, min_support, is_way_out, is_indexed }
   if not calls.is_empty() { finder.describe_arrays(names, finder.describe_words(names)) }
   finder.found
 }
@@ -388,8 +408,8 @@ fn Line.on_exit(self, names: Names) -> Line {
   if @is_exit { return self }
   var words: List<Text> = @text.words().map(word => "{word}")
   for at in [0, words.size - 1] {
-    name: Text = words[at].trim_suffix("[*]")
-    if names.arrays.has("old({name})") { words[at] = words[at].replace(name, "old({name})") }
+    name: Text = words[at].cut('[').0
+    if names.arrays.has("old({name})") { words[at] = "old({name}){words[at].trim_prefix(name)}" }
   }
 
   Line { is_exit: true, text: words.join(" ") }
@@ -409,12 +429,21 @@ pub fn expected_under_ways(
   names: Names,
   ways: [List<Call>],
   min_support: Int,
+  is_indexed: Bool,
 ) -> List<Map<Line, Int>> {
   all = ways.flat_map(calls => calls)
-  whole = expected_facts(names, all, min_support).keys().map(line => line.on_exit(names))
+  whole = expected_facts(names, all, min_support, is_indexed: is_indexed)
+    .keys()
+    .map(line => line.on_exit(names))
   found = ways.map(calls => {
     var shown = Map<Line, Int>()
-    for line, support in expected_facts(names, calls, min_support, is_way_out: true) {
+    for line, support in expected_facts(
+      names,
+      calls,
+      min_support,
+      is_way_out: true,
+      is_indexed: is_indexed,
+    ) {
       own = line.on_exit(names)
       if not whole.any(other => other.implies(own)) { shown.put(own, support) }
     }

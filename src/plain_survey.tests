@@ -104,6 +104,9 @@ fn Survey.propose_for_array(self, array: Size) -> List<Fact> {
   for word in @varying_leaders() {
     for order in orders { proposals.push(:relate(subject, order, word)) }
     proposals.extend([:relate(subject, :equal, word), :contains(array, word), :lacks(array, word)])
+    for index in @varying_leaders() {
+      if index != word { proposals.push(:item_at(array, index, word)) }
+    }
   }
 
   for order in Order.all { proposals.push(:sorted(array, order)) }

@@ -15,6 +15,7 @@ pub fn train(
   tests: [Routine],
   limits: Limits,
   min_support: MinSupport,
+  is_indexed: Bool,
 ) -> Training {
   var passing = List<Routine>(), failures = List<FailedTest>()
   for test in tests {
@@ -30,10 +31,10 @@ pub fn train(
   replay(program, passing, limits, (place, call) => sieves[place].observe(call))
 
   summaries = List.filled_by(program.functions.size, function => {
-    whole = summary_at(Place { function }, surveys, sieves)
+    whole = summary_at(Place { function }, surveys, sieves, is_indexed)
     lines = program.ways_out.filter(way => way.function == function).map(way => way.line)
     if lines.size < 2 or whole.calls == 0 { return whole }
-    alone = lines.map(line => summary_at(Place { function, line }, surveys, sieves))
+    alone = lines.map(line => summary_at(Place { function, line }, surveys, sieves, is_indexed))
     Summary { ..whole, ways_out: ways_out.summarize(whole, alone, lines, min_support) }
   })
 
@@ -49,10 +50,16 @@ fn new_surveys(program: Program) -> Map<Place, Survey> {
   Map.of(places, place => (place, Survey(Layout(program.functions[place.function].signature))))
 }
 
-fn summary_at(place: Place, surveys: Map<Place, Survey>, sieves: Map<Place, Sieve>) -> Summary {
+fn summary_at(
+  place: Place,
+  surveys: Map<Place, Survey>,
+  sieves: Map<Place, Sieve>,
+  is_indexed: Bool,
+) -> Summary {
   survey = surveys[place]
   findings = bounds.strongest(sieves[place].findings())
     .filter(finding => place.line is not none or finding.fact is not :lacks(_, _))
+    .filter(finding => is_indexed or finding.fact is not :item_at(_, _, _))
   Summary { layout: survey.layout, calls: survey.calls, findings }
 }
 

@@ -126,8 +126,25 @@ fn printed_facts(text: Str) -> Printed {
 // Semicolons may separate lines.
 fn check_program(text: Str, min_support: Int) {
   source = text.replace(";", "\n")
+  without = checked_report(source, min_support, is_indexed: false)
+  if not source.contains("[]") { return }
+
+  // The option only adds facts about places, and a heading for any that are alone at their point.
+  indexed = checked_report(source, min_support, is_indexed: true)
+  expect other_lines(indexed) == other_lines(without)
+}
+
+fn other_lines(report: Str) -> List<Str> {
+  report.lines().filter(line => {
+    is_place = line.contains("] == ") and not line.contains("[*]")
+    not is_place and line != "  on entry" and line != "  on exit"
+  })
+}
+
+// Returns what `infer` prints.
+fn checked_report(source: Str, min_support: Int, is_indexed: Bool) -> Text {
   program = assembler.assemble(source)
-  learned = training.train(program, program.tests, limits, min_support)
+  learned = training.train(program, program.tests, limits, min_support, is_indexed: is_indexed)
   printed = learned.summaries.map(each => printed_facts(summary(each)))
   names = program.functions.map(function => Names(function.signature))
 
@@ -148,10 +165,12 @@ fn check_program(text: Str, min_support: Int) {
     calls = exits[function].map(visit => visit.call)
     expect learned.summaries[function].calls == calls.size
     expect printed[function].facts
-      == plain_model.expected_facts(names[function], calls, min_support)
+      == plain_model.expected_facts(names[function], calls, min_support, is_indexed: is_indexed)
     expect printed[function].ways
-      == expected_ways(names[function], lines, exits[function], min_support)
+      == expected_ways(names[function], lines, exits[function], min_support, is_indexed)
   }
+
+  training(learned)
 }
 
 fn expected_ways(
@@ -159,13 +178,14 @@ fn expected_ways(
   lines: [Int],
   exits: [Visit],
   min_support: Int,
+  is_indexed: Bool,
 ) -> Map<Int, PrintedWay> {
   calls = lines.map(line => exits.filter(visit => visit.way == line).map(visit => visit.call))
   expect calls.sum(each => each.size) == exits.size
 
   var ways = Map<Int, PrintedWay>()
   if lines.size < 2 or exits.is_empty() { return ways }
-  for at, facts in plain_model.expected_under_ways(names, calls, min_support) {
+  for at, facts in plain_model.expected_under_ways(names, calls, min_support, is_indexed) {
     ways.put(lines[at], PrintedWay { calls: calls[at].size.with_noun("call"), facts })
   }
 
@@ -226,6 +246,28 @@ test "they agree for every body and pair of patterns" {
 // These have up to four words and two arrays in each function, in several functions and tests.
 test "they agree for any signature" (seed: Int, support: u8) {
   check_program(made_up.source(seed, max_rounds: 16), 1 + support % 3)
+}
+
+test "they agree on which item a value is" (seed: Int, support: u8) {
+  check_program(made_up.source_with_places(seed), 1 + support % 5)
+}
+
+test "the programs that are made up for that often have such facts, at each point" {
+  var counts = Map<Text, Int>()
+  for seed in 0..100 {
+    program = assembler.assemble(made_up.source_with_places(seed))
+    function = training.train(program, program.tests, limits, 3, is_indexed: true).summaries[0]
+    under_ways = function.ways_out.flat_map(way => way.findings)
+    for (name, findings) in [
+      ("entry", function.findings_at(:entry)),
+      ("exit", function.findings_at(:exit)),
+      ("way", under_ways),
+    ] {
+      if findings.any(finding => finding.fact is :item_at(_, _, _)) { counts.increment(name) }
+    }
+  }
+
+  expect counts.size == 3 and counts.all((_, count) => count >= 10)
 }
 
 test "they agree on which equations are printed" {

@@ -62,10 +62,12 @@ test "an array that's changed has facts of its own" {
 }
 
 fn check_against_plain(program: Program, min_support: MinSupport, limits: Limits) {
-  expected = plain_training.train(program, program.tests, limits, min_support)
-  for workers in [1, 3] {
-    learned = train(program, program.tests, limits, min_support, workers)
-    expect report.training(learned) == report.training(expected)
+  for is_indexed in [false, true] {
+    expected = plain_training.train(program, program.tests, limits, min_support, is_indexed)
+    for workers in [1, 3] {
+      learned = train(program, program.tests, limits, min_support, workers, is_indexed)
+      expect report.training(learned) == report.training(expected)
+    }
   }
 }
 
@@ -130,4 +132,8 @@ test "a test can have many busy loops, and one that's too long to plan" {
   check_source(
     "func f(n);end;test many;{loops.join("")}end;{looping_test("long", 50, "f(i);".repeat(1001))}"
   )
+}
+
+test "it agrees with plain training on programs that use places" (seed: Int, support: u8) {
+  check_source(made_up.source_with_places(seed), 1 + support % 5)
 }
