@@ -507,6 +507,16 @@ fn check_growth(command: Str, shape: Str) {
   })
 }
 
+const busy_example: [u8] = embed "../examples/busy.asm"
+
+test "--indexed at most doubles the work on the busy example" with scenarios {
+  set_time_limit(120s)
+  source = try busy_example.utf8()
+  with_tool(() => {
+    expect work_on("infer --indexed", source, 1) <= 2 * work_on("infer", source, 1)
+  })
+}
+
 test "ten times the failing tests take about ten times the work to explain" with scenarios {
   good = "test goodN;fN(1);fN(2);fN(3);fN(4);fN(5);end;"
   check_growth("explain", "|func fN(x) -> r;return x;end;{good}test badN;fN(0);assert 0 == 1;end;|")

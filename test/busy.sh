@@ -15,3 +15,18 @@ for cores in 1 2 4 8; do
 
   diff "$here/busy.expected" out
 done
+
+# With --indexed there are two more facts, and the failing test breaks one.
+awk '
+  /^    20000  items == old/ { print "    20000  old(items)[index] == key" }
+  /^  find, on exit at line 123/ { print "  find, on exit: old(items)[index] == key"; print last }
+  { print; last = $0 }
+  /key is in table$/ { print "    20000  table[slot] == key" }
+' "$here/busy.expected" > indexed.expected
+for cores in 1 8; do
+  for command in infer explain; do
+    STET_CORES=$cores "$PROGRAM" $command "$here/../examples/busy.asm" --indexed || [ $? = 1 ]
+  done > out
+
+  diff indexed.expected out
+done

@@ -52,6 +52,33 @@ END
 expect_fact '10  items\[\*\] mod 8 == 0'
 expect_fact '10  items is a permutation of old\(items\)'
 
+# An item of the array as it came in is read from the log, and the array isn't copied for it.
+# It has just two numbers, so that `x is in a` takes no search, with or without the option.
+cat > replace.asm <<'END'
+func replace(cells[], at, new) -> was
+  was = cells[at]
+  cells[at] = new
+  return was
+end
+test million
+  cells = array(1000000)
+  at = 0
+fill:
+  item = at % 2
+  cells[at] = item
+  at = at + 1
+  if at < 1000000 goto fill
+again:
+  at = at - 1
+  new = random(0, 1)
+  replace(cells, at, new)
+  if at > 500000 goto again
+end
+END
+(ulimit -t 5; "$PROGRAM" infer replace.asm --indexed --max-steps 2000000000000 > out)
+expect_fact '500000  old\(cells\)\[at\] == was'
+expect_fact '500000  cells\[at\] == new'
+
 # A thousand equal arguments are one group, so they don't make half a million facts.
 {
   echo "func wide($(seq -s, -f 'p%g' 1 1000))"
@@ -62,6 +89,17 @@ expect_fact '10  items is a permutation of old\(items\)'
 "$PROGRAM" infer wide.asm > out
 expect_fact '5000  p1000 == p1'
 [ "$(wc -l < out)" = 1002 ]
+
+# Here each of them is at each one's place, and a call still doesn't check a million pairs.
+{
+  echo "func wide(a[], at, $(seq -s, -f 'p%g' 1 1000))"
+  printf 'end\ntest equal\na = [0, 1, 2, 0, 1, 2]\ni = 0\nagain:\nat = i %% 6\nx = i %% 3\n'
+  echo "wide(a, at, $(seq -s, 1 1000 | sed 's/[0-9][0-9]*/x/g'))"
+  printf 'i = i + 1\nif i < 5000 goto again\nend\n'
+} > wide.asm
+(ulimit -t 2; "$PROGRAM" infer wide.asm --indexed > out)
+expect_fact '5000  a\[at\] == p1'
+[ "$(grep -c '\] == ' out)" = 1 ]
 
 # Writes a function of $1 unrelated 64-bit arguments, and a test that makes $2 calls of it.
 write_unrelated() {
