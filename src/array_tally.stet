@@ -402,6 +402,7 @@ pub spec fn ArrayTally.has_survivors(
     if rules.is_array_candidate(fact, array, @history)
         and @scope.allows(fact)
         and (if rules.compared_word(fact) is some(word) { words.has(word) } else { true })
+        and rules.is_indexed_by(fact, words)
         and rules.has_survived(fact, @history, @min_support) {
       rules.is_among(fact, findings)
     }
@@ -448,7 +449,10 @@ fn ArrayTally.array_findings(self, array: Size, words: [Size]) -> List<Finding> 
 
 fn ArrayTally.word_findings(self, array: Size, words: [Size]) -> List<Finding> {
   proved require @is_ready(array)
-  claim @are_sound(result), every word in words { @has_standing(result, array, word) }
+  claim @are_sound(result),
+    every word in words {
+      @has_standing(result, array, word) and @has_places(result, array, words, word)
+    }
 
   var found = List<Finding>()
   for word in words {
@@ -462,6 +466,11 @@ fn ArrayTally.word_findings(self, array: Size, words: [Size]) -> List<Finding> {
 }
 
 fn ArrayTally.place_findings(self, array: Size, indexes: [Size], word: Size) -> List<Finding> {
+  require word < @word_count
+  proved require @is_ready(array)
+  claim @are_sound(result), @has_places(result, array, indexes, word)
+
+  proof places_tell(@items[array], array, word, @history)
   some(own) = @items[array].places else return []
   indexes
     .filter(index => index != word and own.has_held(index, word))

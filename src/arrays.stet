@@ -237,10 +237,10 @@ pub fn View.get(self, at: Int) -> Int? {
   proved require @is_ready()
   claim result == @items().get(at)
 
-  now = try @array.items.get(at)
-  if not @is_old { return now }
-  writes = @writes() else return @with_items(items => items[at])
-  writes.first_where(write => write.at == at)?.before else now
+  if not @is_old { return @array.items.get(at) }
+  writes = @writes() else return @with_items(items => items.get(at))
+  proof first_writes_tell(writes, @array.items)
+  writes.first_where(write => write.at == at)?.before else @array.items.get(at)
 }
 
 pub fn View.has(self, value: Int) -> Bool {

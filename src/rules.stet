@@ -182,6 +182,7 @@ pub spec fn relates_array(fact: Fact, array: Size, history: [Call]) -> Bool {
   match fact {
     :relate(:items(own), comparison, _) => own == array and comparison is not :not_equal
     :contains(own, _) | :lacks(own, _) | :sorted(own, _) => own == array
+    :item_at(own, index, word) => own == array and index != word
     :permutation(own, other) =>
       own == array and other < array and is_first_equal(:array, other, other, history)
     else => false
@@ -191,9 +192,15 @@ pub spec fn relates_array(fact: Fact, array: Size, history: [Call]) -> Bool {
 // The word that a fact compares an array with.
 pub spec fn compared_word(fact: Fact) -> Size? {
   match fact {
-    :relate(:items(_), _, word) | :contains(_, word) | :lacks(_, word) => word
+    :relate(:items(_), _, word) | :contains(_, word) | :lacks(_, word) | :item_at(_, _, word) =>
+      word
     else => none
   }
+}
+
+// Whether any index that the fact has is one of these words.
+pub spec fn is_indexed_by(fact: Fact, words: [Size]) -> Bool {
+  if fact is :item_at(_, index, _) { words.has(index) } else { true }
 }
 
 // Whether a fact met no counterexample, and was seen often enough.
@@ -211,9 +218,14 @@ pub spec fn is_due(fact: Fact, layout: Layout, calls: Calls, min_support: Int) -
     return has_survived(fact, calls.words, min_support)
   }
 
-  // An array is only compared with the words that are compared with each other.
+  // An array is only compared with, and indexed by, the words that are compared with each other.
   if compared_word(fact) is some(word)
       and not (word < layout.word_count(:exit) and is_varying_leader(:word, word, calls.words)) {
+    return false
+  }
+
+  if fact is :item_at(_, index, _)
+      and not (index < layout.word_count(:exit) and is_varying_leader(:word, index, calls.words)) {
     return false
   }
 

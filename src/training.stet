@@ -40,13 +40,15 @@ pub spec fn Summary.is_sound(self, min_support: Int) -> Bool {
 }
 
 // Rules 4 and 5. No bound is beside a stronger one, and a candidate that survived is only left out
-// for a stronger bound that's there.
+// for a stronger bound that's there. No fact is of a kind that the scope leaves out.
 pub spec fn Summary.is_complete(self, scope: Scope, min_support: Int) -> Bool {
-  bounds.has_no_rivals(@findings) and every fact: Fact {
-    if scope.allows(fact) and rules.is_due(fact, @layout, @history, min_support) {
-      bounds.is_covered(fact, @findings)
+  bounds.has_no_rivals(@findings)
+    and (every finding in @findings { scope.allows(finding.fact) })
+    and every fact: Fact {
+      if scope.allows(fact) and rules.is_due(fact, @layout, @history, min_support) {
+        bounds.is_covered(fact, @findings)
+      }
     }
-  }
 }
 
 // Rules 13 to 15. What each way out's calls alone give keeps the same rules as a function's facts.

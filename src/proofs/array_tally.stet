@@ -17,12 +17,18 @@ spec fn ArrayTally.covers(self, ready: [Bool]) -> Bool {
 spec fn ArrayTally.describes(self, items: Items, array: Int, history: [Call]) -> Bool {
   items.are_of(array, history)
     and items.standings.size == @word_count
+    and items.place_count() == (if @scope.is_indexed { some(@word_count) } else { none })
     and items.spread.wanted == @min_support + 2
     and every standing in items.standings { standing.seeks_absence() == @scope.is_way_out }
 }
 
+spec fn Items.place_count(self) -> Size? {
+  if @places is some(own) { own.word_count() } else { none }
+}
+
 spec fn Items.is_like(self, other: Items) -> Bool {
   @standings.size == other.standings.size
+    and @place_count() == other.place_count()
     and @spread.wanted == other.spread.wanted
     and every word, standing in @standings {
       standing.seeks_absence() == other.standings[word].seeks_absence()
@@ -34,7 +40,20 @@ spec fn Items.are_of(self, array: Int, history: [Call]) -> Bool {
   @spread.is_exact()
     and @spread.seen == series(:array, array, history)
     and @knows_order(@spread.seen)
+    and are_places_of(@places, array, history)
     and every word, standing in @standings { standing.is_of(array, word, history) }
+}
+
+spec fn are_places_of(known: Places?, array: Int, history: [Call]) -> Bool {
+  opaque
+  some(own) = known else return true
+  every index in 0..own.word_count(), word in 0..own.word_count() {
+    own.keeps(index, word) == every call in history { is_at(call, array, index, word) }
+  }
+}
+
+spec fn is_at(call: Call, array: Int, index: Int, word: Int) -> Bool {
+  call.array(array).get(call.word(index)) == call.word(word)
 }
 
 spec fn Items.knows_order(self, seen: [[Int]]) -> Bool {
@@ -72,6 +91,11 @@ spec fn Items.joins(self, first: Items, second: Items) -> Bool {
     and @spread.is_exact()
     and @spread.seen == first.spread.seen + second.spread.seen
     and is_union(@neighbors, first.neighbors, second.neighbors)
+    and (if (@places, first.places, second.places) is (some(both), some(a), some(b)) {
+      both.joins(a, b)
+    } else {
+      true
+    })
     and @calls_with_different_ends
       == first.calls_with_different_ends + second.calls_with_different_ends
     and every word, standing in @standings {
@@ -154,6 +178,7 @@ proof fn items_take_call(before: Items, after: Items, digest: Digest, place: Pla
 
   require before.are_of(place.array, place.history), digest.describes(items)
   require after.spread.is_exact(), after.spread.seen == before.spread.seen + [items]
+  require are_places_of(after.places, place.array, place.history + [place.call])
   require is_union(after.neighbors, before.neighbors, digest.neighbors)
   require after.calls_with_different_ends
     == before.calls_with_different_ends + Int(digest.do_ends_differ)
@@ -278,9 +303,24 @@ spec fn ArrayTally.has_standing(self, findings: [Finding], array: Size, word: Si
   every fact: Fact {
     if rules.relates_array(fact, array, @history)
         and rules.compared_word(fact) == word
+        and fact is not :item_at(_, _, _)
         and @scope.allows(fact)
         and rules.always_held(fact, @history) {
       rules.is_among(fact, findings)
+    }
+  }
+}
+
+spec fn ArrayTally.has_places(
+  self,
+  findings: [Finding],
+  array: Size,
+  indexes: [Size],
+  word: Size,
+) -> Bool {
+  not @scope.is_indexed or every index in indexes {
+    if index != word and rules.always_held(:item_at(array, index, word), @history) {
+      rules.is_among(:item_at(array, index, word), findings)
     }
   }
 }
@@ -331,6 +371,19 @@ proof fn standing_tells(standing: Standing, own: Spread, array: Size, word: Size
   } by {
     counts_filled(own, array, :relate(:items(array), comparison, word), history)
   }
+}
+
+proof fn places_tell(items: Items, array: Size, word: Size, history: [Call]) {
+  require items.are_of(array, history)
+  claim every index: Size {
+    if items.places is some(own) and index < own.word_count() and word < own.word_count() {
+      rules.always_held(:item_at(array, index, word), history) == own.keeps(index, word)
+        and rules.support_of(:item_at(array, index, word), history) == history.size
+    }
+  }
+
+  unfold items.are_of(array, history)
+  unfold are_places_of(items.places, array, history)
 }
 
 proof fn neighbors_tell(items: Items, array: Size, order: Order, history: [Call]) {
