@@ -38,7 +38,6 @@ pub fn Places.observe(edit self, words: [Int], array: View) {
 
   spec before = self
   for index, edit holder in @holders {
-    invariant @groups == before.groups, @holders.size == words.size
     invariant every at in index..words.size { @holders[at] == before.holders[at] }
     invariant every at in 0..index {
       is_first(@holders[at], before.kept_by_call(at, words, array.items()))

@@ -381,9 +381,6 @@ proof fn places_tell(items: Items, array: Size, word: Size, history: [Call]) {
         and rules.support_of(:item_at(array, index, word), history) == history.size
     }
   }
-
-  unfold items.are_of(array, history)
-  unfold are_places_of(items.places, array, history)
 }
 
 proof fn neighbors_tell(items: Items, array: Size, order: Order, history: [Call]) {
