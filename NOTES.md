@@ -44,8 +44,6 @@
 - An array that was always equal to an earlier one is only said to be that, even if it's constant.
 - A fact that mentions only arguments is printed on entry, and isn't repeated on exit. Under a way out,
   such facts come first.
-- Among the lines on entry or on exit, `a[i] == x` goes where `x is in a` would, and after it. Several
-  for one `a` and `x` come in the order of `i`.
 - `size(a) >= 0` is never printed.
 - Only the largest modulus that fits a value is printed, and none if that's 2^63 or more. A `mod` in
   a fact is never negative, unlike the machine's `%`.

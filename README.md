@@ -32,6 +32,7 @@ In another example a test fails, and `./likely explain examples/search.asm` begi
 
 `--min-support N` (5) sets how often a fact has to be seen. `--max-steps N` (a billion) and
 `--max-memory N` (2^25 words) limit each test, and the second also limits all that run at once.
+`--indexed` has `infer` and `explain` also look for `a[i] == x`, and the other commands ignore it.
 The exit code is 1 if a test that's reported on fails, 2 for a bad command line or program, and 3 if
 the output couldn't be written.
 
@@ -53,6 +54,7 @@ value that was passed. All arithmetic in a fact is on whole numbers, and never w
 | `2*z == 3*x - y + 1`, with any number of variables | always (fitted from as many cases as it has variables) |
 | `a is sorted`, perhaps `in reverse`, perhaps `with no repeats` | a has two different items |
 | `x is in a`, `a == old(a)`, `a == b` | always |
+| `a[i] == x`, only with `--indexed` | always, by having x at that place |
 | `a is a permutation of old(a)`, or of `b` | the two differ |
 | `x is not in a`, only under a way out | a isn't empty |
 | `never taken`, only under a way out | always, for each call of the function |
@@ -61,6 +63,19 @@ An empty array supports nothing. A fact is withheld if its support is below `--m
 one also needs that many different cases beyond those it's fitted from, since any two points lie on a
 line. Of the bounds that are left on one side of a value, only the strongest is printed. Values that
 were always equal form a group, and other facts name only its first member.
+
+### Which item a value is
+With `--indexed`, a search is seen to return the place of its key, and `explain` reports one that doesn't:
+
+        6  old(items)[index] == key
+
+- `i` and `x` are two different arguments, results or sizes. As with `x is in a`, none of the three is
+  one that never changed, or that always equalled an earlier one.
+- The fact is on entry if all three are known there. It goes where `x is in a` would, and after it.
+  Several for one `a` and `x` come in the order of `i`.
+- A call breaks it by having another number at that place, or no such place. So a search that returned
+  -1 in training doesn't get it for the whole function, but does under a way out that only hits take.
+- The option adds just these facts, and takes no line away.
 
 ### Which equation is printed
 The calls often fit several equations. A value gets at most one, in terms of the values before it, and
@@ -151,6 +166,8 @@ As many tests run at a time as there are cores, and `STET_CORES=1` runs one at a
   costs time for what it writes, and not for the size of its arrays. The main exception is that an
   unsorted array is searched for `x` in each call, for as long as `x is in a` or, in a function with
   several ways out, `x is not in a` has held.
+- **Places** (src/places.stet) keep the first `x` that was always at each `a[i]`, and which words were
+  equal to it. So `--indexed` costs a call time for each array and word, and not for each pair of words.
 - **Busy loops** (src/lanes.stet) run 64 rounds side by side in vectors, along with the functions on
   words that they call. The machine runs one round at a time where that doesn't work, as when a round
   writes to an array, passes one to a function, or depends on the last by more than a counter or a sum.
@@ -161,6 +178,7 @@ As many tests run at a time as there are cores, and `STET_CORES=1` runs one at a
 
 examples/busy.asm makes three million calls on words and 80,000 on arrays. On four cores with AVX-512,
 `infer` and `explain` each take about 20 ms and 3.6 MB on it, of which 2 MB is the program's own code.
+`--indexed` adds a few percent to that time.
 `explain` and `trace` run the test that they show one call at a time, and copy its arrays in each.
 
 ## What's proved, and what's tested
@@ -190,6 +208,9 @@ Proved:
 - Among the facts for a whole function, or for one way out, no bound comes with a stronger one on the
   same side of the same value, whether by a number, by one other word or by an array's order. That a
   constant gets no bounds, and that two words are compared just one way round, is only tested.
+- No `a[i] == x` is among the facts without `--indexed`. With it, the rules above cover those too. Their
+  order, that none names a constant or a group's later member, and that the option changes no other
+  line, are only tested.
 - A test that fails leaves a learner with the calls that it had before. Merging two learners keeps
   each call of both, once.
 - An array's log and digest give the answers that copies of its items would.
@@ -213,7 +234,7 @@ Only tested:
   any number of cores. That the facts are the same in any order of the tests.
 - That a generated run fits in a heap of four times its memory limit (src/real_memory.tests), and that
   each command's work grows in proportion to a program's functions, ways out, tests and loops
-  (src/main.tests).
+  (src/main.tests). That `--indexed` at most doubles the work on examples/busy.asm.
 
 Checked as it runs, with a panic if it's false: a test that passed passes again in a second run, a
 test's calls are forgotten just when the machine says that it failed, a returning call's arrays have
