@@ -69,8 +69,8 @@ With `--indexed`, a search is seen to return the place of its key, and `explain`
 
         6  old(items)[index] == key
 
-- `i` and `x` are two different arguments, results or sizes. As with `x is in a`, none of the three is
-  one that never changed, or that always equalled an earlier one.
+- `i` and `x` are two different arguments, results or sizes. As with `x is in a`, neither is a
+  constant, `a`'s items weren't all one number, and none of the three always equalled an earlier one.
 - The fact is on entry if all three are known there. It goes where `x is in a` would, and after it.
   Several for one `a` and `x` come in the order of `i`.
 - A call breaks it by having another number at that place, or no such place. So a search that returned
