@@ -182,40 +182,30 @@ examples/busy.asm makes three million calls on words and 80,000 on arrays. On fo
 `explain` and `trace` run the test that they show one call at a time, and copy its arrays in each.
 
 ## What's proved, and what's tested
-The proofs start at the calls that the machine reports to the tallies, and end at the facts that
-`infer` goes on to print and `explain` to check. They're of the tallies that those commands use, for
-any calls, however they're batched and merged. src/rules.stet and src/ways_out.stet state the rules, and
-`train` in src/training.stet claims them. They don't rule out a panic.
+The machine reports each call, and the finder tallies it. The proofs go from those tallied calls to the
+facts that `infer` goes on to print and `explain` to check. They hold for any calls, on any number of
+cores, but don't rule out a panic. src/rules.stet and src/ways_out.stet state the rules, and `train` in
+src/training.stet claims them.
 
 Proved:
-- **Every fact held in every call that was tallied,** in whole numbers. So the shortcuts in wrapping
-  arithmetic never let a false fact through. Under a way out, that's every call that was tallied there,
-  and one that's `never taken` had none.
+- **Every fact held in every call that was tallied,** in whole numbers that never wrap. Under a way out,
+  that's every call that was tallied there, and one that's `never taken` had none.
 - **A fact's support is the real count,** by the table above, and is at least `--min-support`. A
   remainder or a power of two also had enough different numbers.
-- **A candidate is dropped only for a counterexample.** One that always held and was seen often enough
-  is among the facts, or a stronger bound on the same value is. `is_due` in src/rules.stet lists the
-  candidates: the table's facts, less those that this page or NOTES.md says are left out. Linear
-  equations aren't among them, and have their own claim below.
+- **A fact that's looked for is dropped only for a counterexample.** If it always held and was seen often
+  enough, it's among the facts, or a stronger bound on the same value is. This doesn't cover linear
+  equations or `never taken`. `is_due` in src/rules.stet lists the facts that can be looked for.
 - **The calls of a function's ways out add up to its own,** and the whole function's facts are about
   just those calls.
-- Under a way out, a fact that its calls alone would give is left out only if the whole function has it
-  or a stronger bound, or if it's `x is not in a` and no way out has `x is in a`. Then that one is always
-  left out. That the others are too, and that `never taken` is printed when it's due, is only tested.
-- The equations that are chosen, with those for constants and equal values, imply every linear relation
-  that held, unless one of them has numbers too large to print. That each is the simplest, and which of
-  them are printed, is only tested. The printed ones may imply less.
-- Among the facts for a whole function, or for one way out, no bound comes with a stronger one on the
-  same side of the same value, whether by a number, by one other word or by an array's order. That a
-  constant gets no bounds, and that two words are compared just one way round, is only tested.
-- No `a[i] == x` is among the facts without `--indexed`. With it, the rules above cover those too. Their
-  order, that none names a constant or a group's later member, and that the option changes no other
-  line, are only tested.
-- A test that fails leaves a learner with the calls that it had before. Merging two learners keeps
-  each call of both, once.
-- An array's log and digest give the answers that copies of its items would.
-- The memory that's lent to running tests never adds up to more than `--max-memory`, and each test is
-  run with just its share. That the machine keeps a test to its limit is only tested.
+- A way out has each fact that its calls alone would give, unless the whole function has that fact or a
+  stronger bound. The exception is `x is not in a`, which is left out if no way out has `x is in a`.
+- Among the facts for a whole function, or for one way out, no bound comes with a stronger one of the
+  same form: not `x >= 0` with `x >= 1`, `x <= y` with `x < y`, or `sorted` with `sorted, with no repeats`.
+- These rules cover `a[i] == x` too, and there's no such fact without `--indexed`.
+- The calls of a test that fails are forgotten. Combining two cores' tallies keeps each call, once.
+- The shortcuts for watching an array give the answers that copies of its items would.
+- The tests that run at once are never allowed more than `--max-memory` in all. That the machine keeps
+  each to its share is only tested.
 - Of the facts that `explain` checks against a call, it picks out exactly those that are false.
 
 Only tested:
@@ -225,11 +215,17 @@ Only tested:
   machine is compared with one that runs an instruction at a time and copies its arrays
   (src/plain_machine.tests), and training with a version that puts every call through a proved sieve
   (src/plain_training.tests).
-- Which equation is the simplest, how its different cases are counted, which facts `explain` checks at
-  each point, and the printed text. On generated programs, `infer` and `explain` are compared with a
-  plain finder that takes any signature, keeps every call and reads the printed facts
-  (src/plain_model.tests). It says exactly which facts have to be printed, by trying every candidate
-  equation, and shares no code with the real finder.
+- **The rest of what's printed.** On generated programs, `infer` and `explain` are compared with a plain
+  finder that keeps every call and shares no code with the real one (src/plain_model.tests). That covers:
+  - That an equation which held is printed, that it's the simplest, and that it had enough different cases.
+  - That `a[i] == x` is looked for whenever `--indexed` is given, and `x is not in a` just under ways
+    out. The proofs take the kinds of fact to look for from the code itself (`Scope.allows`).
+  - That `never taken` is printed when it's due.
+  - That needless facts are left out: a way out doesn't repeat the whole function's, a constant or a
+    group's later member is in no other fact, and two values are compared just one way round.
+  - That `--indexed` changes no other fact.
+  - Which calls and facts `explain` checks, and how many calls it says broke each fact.
+  - The wording and the order of the lines.
 - That a test which crashes, loops or recurses forever fails alone, and that the output is the same on
   any number of cores. That the facts are the same in any order of the tests.
 - That a generated run fits in a heap of four times its memory limit (src/real_memory.tests), and that
@@ -241,8 +237,9 @@ test's calls are forgotten just when the machine says that it failed, a returnin
 up-to-date digests, and an equation's common factor divides it exactly.
 
 The process's peak memory is measured by hand. The default limit is 256 MB. Eight tests that each
-recurse forever, rewriting an array of 1,000 items, peak at about 310 MB on 1, 4 or 16 cores. The
-worst that's known is 690 MB, for a test that fills each of the machine's stacks in turn.
+recurse forever, rewriting an array of 1,000 items, peak at about 310 MB on 1, 4 or 16 cores. A
+test that fills each of the machine's stacks in turn takes 690 MB. The worst that's known is 1.4 GB, for
+`trace` on an array of 11 million long numbers (see REVIEWS.md).
 
 The limits don't count the tallies, whose time grows steeply with a function's unrelated arguments.
 With random 64-bit ones, fitting equations takes 0.5 s for 80 of them and 20 s for 160. Choosing among
