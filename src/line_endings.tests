@@ -1,0 +1,37 @@
+// Tests of the three line endings, which run the real main on a simulated machine.
+import server/scenarios { CommandResult, run_command, write_file }
+import ./main
+
+fn result_of(command: Str, source: Str) -> CommandResult {
+  write_file("f.asm", source)
+  run_command(command)
+}
+
+test "a comment ends at a bare carriage return" with scenarios {
+  source = "# Two checks\rtest good\r  assert 1 == 1\rend\r\rtest bad\r  assert 1 == 2\rend\r"
+  stdout = "good passes\nbad fails at line 7: assertion failed: 1 == 2\n"
+  main.with_tool(() => {
+    expect result_of("test f.asm", source) == CommandResult { exit_code: 1, stdout }
+    expect result_of("infer f.asm", "# A typo\rtest t\r  x = 1 2\rend\r")
+      == CommandResult { exit_code: 2, stderr: "likely: line 3: expected the end of the line\n" }
+  })
+}
+
+test "a file may mix its line endings" with scenarios {
+  source = "func half(n) -> h\r\n  h = n / 2\r\n  return h\r\nend\r\r\n"
+    + "test evens\n  half(2) # the least\r  half(6)\n  half(10)\n  half(12)\n  half(20)\nend\n\r"
+    + "test negative\n  h = half(-4) # below zero\r  assert h == 2\nend\n"
+  stdout = """
+    negative fails at line 16: assertion failed: -2 == 2
+      half, on entry: n >= 1
+        support 5, broken by 1 call, first at line 15: n = -4
+      half, on exit: h >= 1
+        support 5, broken by 1 call, first at line 15: n = -4, h = -2
+      half, on exit: h < n
+        support 5, broken by 1 call, first at line 15: n = -4, h = -2
+
+    """
+  main.with_tool(() => {
+    expect result_of("explain f.asm", source) == CommandResult { exit_code: 1, stdout }
+  })
+}
