@@ -1,5 +1,7 @@
 // Tests of the three line endings, which run the real main on a simulated machine.
+import random
 import server/scenarios { CommandResult, run_command, write_file }
+import ./made_up
 import ./main
 
 fn result_of(command: Str, source: Str) -> CommandResult {
@@ -34,4 +36,29 @@ test "a file may mix its line endings" with scenarios {
   main.with_tool(() => {
     expect result_of("explain f.asm", source) == CommandResult { exit_code: 1, stdout }
   })
+}
+
+const endings: List<Text> = ["\r", "\r\n", "\n"]
+
+test "every command gives the same answer, whichever way each line ends" (seed: Int)
+    with scenarios {
+  var rng = random.new(seed), lines = List<Text>()
+  for line in made_up.source(seed, max_rounds: 8).lines() {
+    lines.push(if rng.chance(0.2) { "{line} # why" } else { line })
+    while rng.chance(0.2) { lines.push(["", " ", "# why"][rng.below(3)]) }
+  }
+
+  if rng.chance(0.2) { lines.insert(rng.below(lines.size), "x = 1 2") }
+  var mixed = ""
+  for line in lines {
+    // A line feed straight after a carriage return would be part of that ending.
+    choices = if line.is_empty() and mixed.ends_with("\r") { 2 } else { 3 }
+    mixed.add(line + endings[rng.below(choices)])
+  }
+
+  main.with_tool(
+    () => for command in ["test f.asm", "infer f.asm", "explain f.asm", "trace f.asm t0"] {
+      expect result_of(command, mixed) == result_of(command, lines.join("\n"))
+    }
+  )
 }
