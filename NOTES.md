@@ -37,6 +37,7 @@
     with `--indexed`, between two different values, and by the rules of `x is in a` for constants and groups.
 17. `--indexed` takes away none of `infer`'s lines, and adds only facts of that kind. Without it, nothing
     is slower for it. With it, examples/busy.asm takes at most twice as long.
+18. A program gives the same output and exit code, whichever of the three line endings it uses.
 
 ## Other rules that a user would notice
 - A value that never changed is printed as a constant, and isn't compared with other values. An array

@@ -119,7 +119,8 @@ a heading after the whole function's facts. Here an allocator returns -1 when it
 Branches that share one `return` aren't told apart. To see each one's facts, give it its own.
 
 ## The machine
-A file has functions and tests, with one instruction on each line. `#` starts a comment.
+A file has functions and tests, with one instruction on each line. `#` starts a comment. A line ends
+at a line feed, a carriage return, or a carriage return and then a line feed, and a file may mix them.
 
     func last(items[], fallback) -> item   # `[]` marks an array, and `-> item` names the result
       at = size(items)

@@ -11,10 +11,10 @@ const reserved: List<Text> = [
 
 pub type SourceLine { pub readonly number: Int, scanner: scan.Scanner }
 
-// Returns the lines that have something other than a comment.
+// Returns the lines that have something other than a comment. A line ends at LF, CR or CR LF.
 pub fn lines_of(source: Str) -> List<SourceLine> {
   var lines = List<SourceLine>()
-  for index, text in source.lines() {
+  for index, text in source.lines().flat_map(line => line.split('\r').list()) {
     (code, _) = text.cut('#')
     if not code.is_blank() {
       lines.push(SourceLine { number: index + 1, scanner: scan.new(code) })
