@@ -1,0 +1,76 @@
+#!/bin/sh
+# Runs the built program, $PROGRAM, on many calls that each do little to a large array.
+set -eu
+
+# Runs a command within $1 seconds of the processor's time, and compares its output with the input.
+expect_within() {
+  seconds=$1
+  shift
+  (ulimit -t "$seconds"; "$PROGRAM" "$@" --max-steps 10000000000000 > out) \
+    || { echo "$*: failed, or took more than $seconds s"; exit 1; }
+  diff - out
+}
+
+cat > alloc.asm <<'END'
+func alloc(heap[], words) -> at
+  at = heap[0]
+  top = at + words
+  heap[0] = top
+  return at
+end
+test fills
+  heap = array(1000000)
+  heap[0] = 1
+again:
+  words = random(1, 5)
+  at = alloc(heap, words)
+  if at < 999990 goto again
+end
+END
+echo 'fills passes' | expect_within 3 test alloc.asm
+expect_within 3 infer alloc.asm <<'END'
+alloc(heap[], words) -> at: 333,099 calls
+  on entry
+    333099  size(heap) == 1000000
+    333099  words >= 1
+     66905  words <= 5
+    333099  heap[*] >= 0
+    333099  heap is sorted in reverse
+  on exit
+    333099  at >= 1
+    333099  old(heap)[*] <= at
+    333099  at is in old(heap)
+    333099  heap[*] >= 0
+    333099  heap is sorted in reverse
+END
+
+cat > ring.asm <<'END'
+func put(ring[], at, time)
+  ring[at] = time
+end
+test wraps
+  ring = array(500000)
+  time = 0
+again:
+  at = time % 500000
+  x = time
+  put(ring, at, x)
+  time = time + 1
+  if time < 1500000 goto again
+end
+END
+echo 'wraps passes' | expect_within 3 test ring.asm
+expect_within 3 infer ring.asm <<'END'
+put(ring[], at, time): 1,500,000 calls
+  on entry
+    1500000  size(ring) == 500000
+    1500000  at >= 0
+    1500000  time >= 0
+    1500000  time >= at
+    1500000  ring[*] >= 0
+    1500000  ring[*] <= time
+  on exit
+    1500000  ring[*] >= 0
+    1500000  ring[*] <= time
+    1500000  time is in ring
+END
