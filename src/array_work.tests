@@ -1,0 +1,69 @@
+// Holds the work of a call to what it writes, however large its arrays are.
+import runtime
+import ./assembler
+import ./machine { Limits }
+import ./training
+
+const size = 16_001
+const limits = Limits { steps: Int.max_value() }
+
+// The first calls may still go through all the items.
+const first_calls = 400
+const later_calls = 400
+
+// The work that training takes, as the test runner counts it. Semicolons separate lines.
+fn work_to_infer(source: Str) -> Int {
+  program = assembler.assemble(source.replace(";", "\n"))
+  before = runtime.read(:test_steps) else panic("a test counts its steps")
+  expect training.train(program, program.tests, limits, 5).failures.is_empty()
+  (runtime.read(:test_steps) else panic("a test counts its steps")) - before
+}
+
+// Runs `body` for each `i` below `count`.
+fn repeat(label: Str, count: Int, body: Str) -> Text {
+  "i = 0;{label}:;{body};i = i + 1;if i < {count} goto {label};"
+}
+
+// `work` is given a number of calls. A pass over an array takes about ten steps for each item.
+fn expect_no_passes<E>(work: fn(Int) -> Int fails E) {
+  expect (work(first_calls + later_calls) - work(first_calls)) / later_calls < size
+}
+
+// Each sets x from the time t.
+table Numbers    | code: Str {
+  zeros          | "x = 0"
+  rising         | "x = t"
+  falling        | "x = 0 - t"
+  aligned        | "x = t * 1000"
+  stairs         | "x = t / 100"
+  swinging       | "x = t & 1;x = x * t"
+  rarely_odd     | "x = t % 8000;x = x / 7999;y = t * 2;x = x + y"
+  few_with_a_gap | "x = t % 3;x = x * x;x = x * 10"
+  few_powers     | "x = t % 3;x = 1 << x"
+  repeating      | "x = t % 16000"
+  scattered      | "x = t * 7919;x = x % 16000"
+  drawn          | "x = random(-9000000000000000000, 9000000000000000000)"
+}
+
+// Each sets `at` from the number of the call.
+table Place | code: Str {
+  first     | "at = 0"
+  middle    | "at = 7999"
+  in_turn   | "at = i"
+  anywhere  | "at = random(0, 16000)"
+}
+
+test "a call that writes one item takes no pass over its array, whatever the numbers" (
+  held: Numbers,
+  given: Numbers,
+  place: Place,
+  has_two_ways_out: Bool,
+) {
+  early = if has_two_ways_out { "if at >= 0 goto on;return;on:;" } else { "" }
+  function = "func put(a[], at, x);{early}a[at] = x;end;"
+  fill = repeat("fill", size, "t = i;{held.code};a[i] = x")
+  call = "t = i + {size};{given.code};{place.code};put(a, at, x)"
+  expect_no_passes(calls => {
+    work_to_infer("{function}test t;a = array({size});{fill}{repeat("again", calls, call)}end")
+  })
+}
