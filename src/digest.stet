@@ -1,8 +1,8 @@
-// What the facts ask about an array's items, kept up to date at a fixed cost for each write.
+// What the facts ask about an array's items, kept up to date at a small cost for each write.
 import ./facts { is_a_power }
 import ./outcomes { Outcomes }
 import ./remainders { common_step, distance, divides, residue }
-import ./scans
+import ./spans { Span, SpanTree }
 
 part proofs/digest
 
@@ -48,31 +48,28 @@ pub spec fn are_alike(items: [Int], anchor: Int, modulus: Int) -> Bool {
 // Counts the items of each kind. A write can take away the last item at `low` or `high`, or the
 // one that made `step` small. So those three are only bounds, which `digest` makes exact again.
 pub type Census {
-  low: Int = Int.max_value(),
-  at_low: Int = 0,
-  high: Int = Int.min_value(),
-  at_high: Int = 0,
-  step: u64 = 1,
-  step_shown_by: Size? = none,  // this many first items and the extremes, if none has changed
-  zeros: Int = 0,
-  units: Int = 0,
-  powers: Int = 0,
-  rises: Int = 0,
-  falls: Int = 0,
+  low: Int,
+  at_low: Int,
+  high: Int,
+  at_high: Int,
+  step: u64,
+  step_shown_by: Size?,  // this many first items and the extremes, if none has changed
+  tree: SpanTree = SpanTree(),
+  zeros: Int,
+  units: Int,
+  powers: Int,
+  rises: Int,
+  falls: Int,
 }
 
-// Whether it has been kept up with these items since their digest was taken.
+// Whether it has been kept up with these items.
 pub spec fn Census.follows(self, items: [Int]) -> Bool {
   opaque
-  @can_digest(items) and @has_bounds(items)
-}
-
-pub spec fn Census.can_digest(self, items: [Int]) -> Bool {
-  @has_counts(items) and @has_step(items) and (@is_new() or @has_bounds(items))
+  @has_counts(items) and @has_step(items) and @has_bounds(items) and @tree.follows(items)
 }
 
 pub simd fn Census.of(items: [Int]) -> Census {
-  claim result.can_digest(items)
+  claim result.follows(items)
 
   var zeros = 0, units = 0, powers = 0, rises = 0, falls = 0
   for at, item in items {
@@ -92,7 +89,9 @@ pub simd fn Census.of(items: [Int]) -> Census {
     falls += Int(items[at - 1] > items[at])
   }
 
-  Census { zeros, units, powers, rises, falls }
+  Span { low, at_low, high, at_high, step } = Span.of(items)
+  step_shown_by: Size? = if items.is_empty() { none } else { items.size }
+  Census { low, at_low, high, at_high, step, step_shown_by, zeros, units, powers, rises, falls }
 }
 
 pub inline fn is_unit(value: Int) -> Bool { (value == 1) | (value == -1) }
@@ -115,6 +114,7 @@ pub fn Census.replace(edit self, items: [Int], at: Size, value: Int) {
     turns_change(items, at, value, -1, items.size)
   }
 
+  @tree.forget(items, at, proof_only(value))
   before = items[at]
   @zeros += Int(value == 0) - Int(before == 0)
   @units += Int(is_unit(value)) - Int(is_unit(before))
@@ -146,13 +146,12 @@ pub fn Census.replace(edit self, items: [Int], at: Size, value: Int) {
   proof step_follows(was, self, items, at, value)
 }
 
-// A new census needs a digest before its first `replace`.
 pub fn Census.digest(edit self, items: [Int]) -> Digest {
-  proved require @can_digest(items)
+  proved require @follows(items)
   claim @follows(items), result.describes(items)
 
   if items.is_empty() { return Digest {} }
-  if @at_low == 0 or @at_high == 0 { @find_extremes(items) }
+  if @at_low == 0 or @at_high == 0 { @find_span(items) }
   if @step_shown_by is none { @find_step(items) }
   proof {
     step_is_exact(self, items)
@@ -177,33 +176,26 @@ pub fn Census.digest(edit self, items: [Int]) -> Digest {
   }
 }
 
-fn Census.find_extremes(edit self, items: [Int]) {
-  proved require items.size > 0
-  claim @has_bounds(items), @at_low > 0, @at_high > 0
-  claim identical(self, Census {
-    ..old self,
-    low: @low,
-    at_low: @at_low,
-    high: @high,
-    at_high: @at_high,
-  })
+fn Census.find_span(edit self, items: [Int]) {
+  proved require @follows(items), items.size > 0
+  claim @follows(items), @step_shown_by is not none
 
-  extremes = scans.extremes(items)
-  (@low, @high) = (extremes.low, extremes.high)
-  @at_low = scans.count_between(items, @low, @low)
-  @at_high = scans.count_between(items, @high, @high)
+  span = @tree.span(items)
+  (@low, @at_low, @high, @at_high) = (span.low, span.at_low, span.high, span.at_high)
+  (@step, @step_shown_by) = (span.step, items.size)
 }
 
 // The real step is a multiple of the one that's kept, so the search can stop when it reaches that.
+// If the first few items show it, a write to any other leaves it known.
 fn Census.find_step(edit self, items: [Int]) {
-  proved require @has_bounds(items), @at_low > 0, @at_high > 0, @has_step(items)
-  claim @has_step(items), @step_shown_by is not none
-  claim identical(self, Census { ..old self, step: @step, step_shown_by: @step_shown_by })
+  proved require @follows(items), @at_low > 0, @at_high > 0
+  claim @follows(items), @step_shown_by is not none
 
   var step = distance(@low, @high), count: Size = 0
   while count < items.size and step != @step and step != 0 {
     invariant every modulus: u64 { divides(modulus, step) == @shows(items, count, modulus) }
 
+    if count == 16 { return @find_span(items) }
     step = common_step(step, distance(@low, items[count]))
     count += 1
   }

@@ -53,3 +53,16 @@ test "the step grows back after a write has made it small" {
     expect census.digest(items).step == step
   }
 }
+
+test "a long array's digest is exact as its few odd items come and go" (
+  extra: u8,
+  writes: List<(u8, u8, Bool)>,
+) {
+  var items = List.filled(100 + 3 * Int(extra), 16), census = Census.of(items)
+  for (place, color, is_looked_at) in writes {
+    (at, value) = (Int(place % 9) * (items.size - 1) / 8, palette[color % palette.size])
+    census.replace(items, at, value)
+    items[at] = value
+    if is_looked_at { expect census.digest(items) == plain_digest(items) }
+  }
+}

@@ -1,6 +1,7 @@
 // Vector loops over a list of words.
+import ./digest { are_alike, stays_alike }
 import ./divisor { Divisor }
-import ./remainders { residue }
+import ./remainders { common_step, distance, divides, residue }
 
 // The words in the widest vector. Loops over rows of this size also get a version for AVX-512.
 const width = 8
@@ -116,6 +117,24 @@ pub simd fn are_in_step(values: [Int], low: Int, step: u64) -> Bool {
   }
 
   misses == 0
+}
+
+// The largest divisor of `step` that keeps the words in step with `low`.
+pub inline fn step_with(step: u64, words: [Int], low: Int, high: Int) -> u64 {
+  proved require Extremes { low, high }.are_of(words), low == high or step > 0
+  claim every modulus: u64 {
+    divides(modulus, result) == (divides(modulus, step) and are_alike(words, low, modulus))
+  }
+
+  if step == 1 or low == high or are_in_step(words, low, step) {
+    proof stays_alike(words, low, step)
+    return step
+  }
+
+  var smaller = step
+  for word in words { smaller = common_step(smaller, distance(low, word)) }
+
+  smaller
 }
 
 // How many are below the value at the same place in `others`.

@@ -117,7 +117,7 @@ pub fn Spread.add_words(edit self, words: [Int], low: Int, high: Int) {
   @widen(low, high)
   spec widened = self
   @count_words(words, low, high)
-  @step = step_with(@step, words, low, high)
+  @step = scans.step_with(@step, words, low, high)
   @seen = proof_only(@seen + singles(words))
   proof {
     words_as_calls(words, low, high)
@@ -153,24 +153,6 @@ inline fn Spread.count_words(edit self, words: [Int], low: Int, high: Int) {
   }
 
   if @is_all_powers { @is_all_powers = are_powers(words) }
-}
-
-// The largest divisor of `step` that keeps the words in step with `low`.
-inline fn step_with(step: u64, words: [Int], low: Int, high: Int) -> u64 {
-  proved require Extremes { low, high }.are_of(words), low == high or step > 0
-  claim every modulus: u64 {
-    divides(modulus, result) == (divides(modulus, step) and are_alike(words, low, modulus))
-  }
-
-  if step == 1 or low == high or scans.are_in_step(words, low, step) {
-    proof stays_alike(words, low, step)
-    return step
-  }
-
-  var smaller = step
-  for word in words { smaller = common_step(smaller, distance(low, word)) }
-
-  smaller
 }
 
 simd fn are_powers(words: [Int]) -> Bool {

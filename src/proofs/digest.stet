@@ -20,8 +20,6 @@ spec fn Census.has_counts(self, items: [Int]) -> Bool {
     and @falls == turns(items, -1, items.size)
 }
 
-spec fn Census.is_new(self) -> Bool { @at_low == 0 and @at_high == 0 and @step_shown_by is none }
-
 spec fn Census.has_bounds(self, items: [Int]) -> Bool {
   (every item in items { @low <= item <= @high })
     and @at_low == items.count(each => each == @low)
