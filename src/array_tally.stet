@@ -1,6 +1,6 @@
 // What one function's calls have shown about its arrays. It sees each call once, in any order. It
 // drops a candidate at its first counterexample, and counts the support of the rest.
-import ./arrays { View, Views }
+import ./arrays { Effort, View, Views }
 import ./digest { Digest }
 import ./facts { Fact, Order, Scope, Subject }
 import ./groups { Groups, Split }
@@ -11,7 +11,7 @@ import ./places { Places }
 import ./program { Comparison }
 import ./rules { series }
 import ./sieve { Finding, MinSupport }
-import ./spread { Spread }
+import ./spread { Spread, awaits_nothing_new }
 
 part proofs/array_tally
 
@@ -94,7 +94,7 @@ pub spec fn call_of(words: [Int], views: Views) -> Call {
 }
 
 // Takes a call's exit.
-pub fn ArrayTally.observe(edit self, words: [Int], views: Views) {
+pub fn ArrayTally.observe(edit self, words: [Int], views: Views, edit effort: Effort) {
   require views.all.size == @items.size
   proved require @is_exact()
   claim @is_exact(), @history == old @history + [call_of(words, views)], @is_like(old self)
@@ -121,6 +121,7 @@ pub fn ArrayTally.observe(edit self, words: [Int], views: Views) {
       @items[array].observe(
         words,
         views.all[array],
+        edit effort,
         proof_only(Place { array, history: @history, call }),
       )
     }
@@ -166,7 +167,13 @@ fn observe_permutations(edit permutations: Permutations, views: Views, call: Pro
   }
 }
 
-fn Items.observe(edit self, words: [Int], array: View, place: ProofOnly<Place>) {
+fn Items.observe(
+  edit self,
+  words: [Int],
+  array: View,
+  edit effort: Effort,
+  place: ProofOnly<Place>,
+) {
   proved require @are_of(place.array, place.history), array.is_ready()
   proved require place.call.words == words, place.call.array(place.array) == array.items()
   claim @are_of(place.array, place.history + [place.call]), @is_like(old self)
@@ -174,19 +181,25 @@ fn Items.observe(edit self, words: [Int], array: View, place: ProofOnly<Place>) 
   spec before = self
   digest = array.digest()
   @spread.add_array(digest, proof_only(array.items()))
-  if digest.size > 0 and @spread.needs_items() { note_items(edit @spread, array) }
+  if digest.size > 0 and @spread.needs_items() { note_items(edit @spread, array, edit effort) }
 
   @neighbors.add(digest.neighbors)
   @calls_with_different_ends += Int(digest.do_ends_differ)
-  observe_standings(edit @standings, words, array, place)
+  observe_standings(edit @standings, words, array, edit effort, place)
   if edit @places is some(own) { own.observe(words, array) }
   proof items_take_call(before, self, digest, place)
 }
 
-fn note_items(edit spread: Spread, array: View) {
+fn note_items(edit spread: Spread, array: View, edit effort: Effort) {
   proved require array.is_ready(), spread.awaits(array.items())
   claim spread.is_exact(), spread.seen == (old spread).seen, spread.wanted == (old spread).wanted
 
+  if array.surely_has_only(spread.different) {
+    proof awaits_nothing_new(spread, array.items())
+    return
+  }
+
+  effort += array.digest().size
   array.with_items(items => {
     prove items == array.items()
     spread.note_numbers(items)
@@ -197,6 +210,7 @@ inline fn observe_standings(
   edit standings: [Standing],
   words: [Int],
   array: View,
+  edit effort: Effort,
   place: ProofOnly<Place>,
 ) {
   proved require array.is_ready(),
@@ -230,7 +244,10 @@ inline fn observe_standings(
     }
 
     if standing.is_contained or standing.is_absent == true {
-      if last_sought != word { (last_sought, was_found) = (word, array.has(word)) }
+      if last_sought != word {
+        (last_sought, was_found) = (word, array.has(word, edit effort))
+      }
+
       standing.is_contained &= was_found
       if was_found and standing.is_absent == true { standing.is_absent = false }
     }

@@ -1,6 +1,7 @@
 // The machine's arrays. Watching one at a call's entry and exit usually costs time only for the
 // writes in between, since it logs those in place of being copied.
 import ./digest { Census, Digest }
+import ./multiset { Multiset }
 import ./program { Register }
 import ./scans
 
@@ -15,6 +16,9 @@ data Version {
   items: List<Int>? = none,  // unless the log grew so long that they were copied instead
 }
 
+// The work of answering questions by going through an array's items, counted in items.
+pub type Effort = Int
+
 pub type Array {
   pub readonly items: List<Int> = [],
   last_used: Size = 0,     // where the program last read or wrote, which is a good place to search
@@ -24,9 +28,12 @@ pub type Array {
   versions: List<Version> = [],  // oldest first, and those that were copied come first
   most_versions: Size = 0,       // since that list's spare room was last freed
   log: List<Write> = [],
+  numbers: Box<Multiset>? = none,  // kept only once it has been shown to be worth its cost
+  effort: Effort = 0,  // since that was last made
   pub readonly entries: ProofOnly<List<List<Int>>> = proof_only([]),  // the items of each version
 }
   claim are_versions_of(@versions, @entries, @log, @items)
+  claim if @numbers is some(numbers) { @census is not none and numbers.is_of(@items) }
   claim if @census is some(census) {
     census.follows(@items) and (@writes_since_digest > 0 or @digest.describes(@items))
   } else {
@@ -67,8 +74,9 @@ fn Array.store_and_note(edit self, at: Size, value: Int) {
   proof logs_write(@versions, @entries, @log, @items, write)
   if needs_log(@versions) { @log.push(write) }
 
-  if is_too_busy { @census = none } else { @writes_since_digest += 1 }
+  if is_too_busy { (@census, @numbers) = (none, none) } else { @writes_since_digest += 1 }
   if edit @census is some(census) { census.replace(@items, at, value) }
+  if edit @numbers is some(numbers) { numbers.replace(write.before, value) }
   @items[at] = value
 }
 
@@ -150,6 +158,20 @@ pub fn Array.close_version(edit self) {
 
   @entries = proof_only(@entries[..@entries.size - 1])
   if not needs_log(@versions) { @log.clear() }
+}
+
+// Any less than this in a call is about what it costs to keep a multiset up to date.
+pub const small_effort: Effort = 2048
+
+// For each item.
+const effort_to_sort: Effort = 128
+
+// Makes the multiset, once doing without it has cost as much as that will.
+pub fn Array.note_effort(edit self, effort: Effort) {
+  @effort += effort
+  if @effort < effort_to_sort * @items.size or @numbers is not none { return }
+  @settle()
+  (@numbers, @effort) = (Box.of(Multiset.of(@items)), 0)
 }
 
 // An array at the entry of the innermost call that has it, or at present.
@@ -243,7 +265,7 @@ pub fn View.get(self, at: Int) -> Int? {
   writes.first_where(write => write.at == at)?.before else @array.items.get(at)
 }
 
-pub fn View.has(self, value: Int) -> Bool {
+pub fn View.has(self, value: Int, edit effort: Effort) -> Bool {
   proved require @is_ready()
   claim result == @items().has(value)
 
@@ -254,35 +276,83 @@ pub fn View.has(self, value: Int) -> Bool {
 
   writes = @writes() else {
     return if @is_old {
-      @with_items(items => search(items, digest, value))
+      @with_items(items => search(items, digest, value, edit effort))
     } else {
-      @array.has(value)
+      @array.has(value, edit effort)
     }
   }
 
-  gain = writes.sum(write => Int(write.after == value) - Int(write.before == value))
+  gain = gain_of(value, writes)
   proof counts_change(writes, @array.items, value)
-  if not @is_old { return gain > 0 or @array.has(value) }
-  if gain > 0 {
-    return scans.count_between(@array.items, value, value) > gain
-  }
-
-  gain < 0 or @array.has(value)
+  if not @is_old { return gain > 0 or @array.has(value, edit effort) }
+  if gain > 0 { return @array.count(value, edit effort) > gain }
+  gain < 0 or @array.has(value, edit effort)
 }
 
-fn Array.has(self, value: Int) -> Bool {
+// How many more of the value there are after the writes.
+inline fn gain_of(value: Int, writes: [Write]) -> Int {
+  writes.sum(write => Int(write.after == value) - Int(write.before == value))
+}
+
+fn Array.count(self, value: Int, edit effort: Effort) -> Int {
+  claim result == @items.count_of(value)
+
+  if @numbers is some(numbers) { return numbers.count(value) }
+  effort += @items.size
+  scans.count_between(@items, value, value)
+}
+
+fn Array.has(self, value: Int, edit effort: Effort) -> Bool {
   proved require @is_settled()
   claim result == @items.has(value)
 
-  @items[@last_used] == value or search(@items, @digest, value)
+  if @items[@last_used] == value { return true }
+  if @numbers is some(numbers) { return numbers.count(value) > 0 }
+  search(@items, @digest, value, edit effort)
 }
 
-fn search(items: [Int], digest: Digest, value: Int) -> Bool {
+fn search(items: [Int], digest: Digest, value: Int, edit effort: Effort) -> Bool {
   claim if digest.describes(items) { result == items.has(value) }
 
-  if digest.neighbors.greater { return scans.has(items, value) }
+  if digest.neighbors.greater {
+    length = scans.search_length(items, value)
+    effort += length
+    return length < items.size
+  }
+
   proof if digest.describes(items) { never_falls(items) }
   items.get(items.partition_point(item => item < value)) == value
+}
+
+// Whether the multiset shows that each item is one of these. If it can't, the caller has to look.
+pub fn View.surely_has_only(self, known: Set<Int>) -> Bool {
+  proved require @is_ready()
+  claim if result {
+    every item in @items() { known.has(item) }
+  }
+
+  if known.size > @array.patience() { return false }
+  var found = 0
+  for number in known {
+    invariant found == @items().count(each => known.has(each) and not _rest.has(each))
+
+    proof counts_agree(@items(), number)
+    found += (@quick_count(number) else return false)
+  }
+
+  found == @digest().size
+}
+
+// It's none if it would take a pass.
+fn View.quick_count(self, value: Int) -> Int? {
+  proved require @is_ready()
+  claim if result is some(count) { count == @items().count_of(value) }
+
+  count = (try @array.numbers).count(value)
+  if not @is_old { return count }
+  writes = try @writes()
+  proof counts_change(writes, @array.items, value)
+  count - gain_of(value, writes)
 }
 
 pub fn View.has_same_items(self, other: View) -> Bool {

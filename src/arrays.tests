@@ -4,10 +4,15 @@ import ./digest
 // Checks every question about the innermost call's two views, against plain copies.
 fn check_views(array: Array, before: [Int], now: [Int]) {
   (old_view, new_view) = (array.view(0, true), array.view(0, false))
+  var effort = 0
   for (view, items) in [(old_view, before), (new_view, now)] {
     expect view.copy_items() == items and view.digest() == digest.plain_digest(items)
-    for value in -1..=7 { expect view.has(value) == items.has(value) }
+    for value in -1..=7 { expect view.has(value, edit effort) == items.has(value) }
     for at in -1..=items.size { expect view.get(at) == items.get(at) }
+    for missing in -1..=7 {
+      known = Set.of(items.filter(item => item != missing))
+      expect not (view.surely_has_only(known) and items.has(missing))
+    }
   }
 
   // With another id, it's taken for a different array, which gives the same answers more slowly.
@@ -25,6 +30,7 @@ test "an array remembers each open call's items, through short and long runs of 
   if rng.chance(0.3) { items.sort() }
   var array = Array(items), entries = List<List<Int>>()
   for _ in 0..60 {
+    if rng.chance(0.05) { array.note_effort(small_effort) }
     match rng.below(4) {
       0 => {
         array.open_version()

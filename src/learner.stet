@@ -1,7 +1,7 @@
 // Tallies the calls of the tests that pass, and forgets those of a test that fails. Each way out
 // has its own tally, and a function's is made by merging those.
 import ./array_tally { ArrayTally, call_of }
-import ./arrays { Views }
+import ./arrays { Effort, Views }
 import ./batch { Batch }
 import ./facts { Scope }
 import ./machine { Fault, Limits, News }
@@ -99,9 +99,10 @@ pub fn Learner.learn(edit self, program: Program, test: Routine, limits: Limits)
 }
 
 // Each call that the machine reports is added to its own way out's, and to no other's.
-fn Learner.hear(edit self, program: Program, news: News) {
+fn Learner.hear(edit self, program: Program, news: News) -> Effort {
   claim @calls() == with_news((old self).calls(), news)
 
+  var effort = 0
   match news {
     :calls(way, batch) => {
       @open(program, way)
@@ -109,10 +110,12 @@ fn Learner.hear(edit self, program: Program, news: News) {
     }
     :arrays(way, words, views) => {
       @open(program, way)
-      if edit @records[way].tally is some(tally) { tally.observe_arrays(words, views) }
+      if edit @records[way].tally is some(tally) { tally.observe_arrays(words, views, edit effort) }
     }
     :passed => @may_forget = false
   }
+
+  effort
 }
 
 spec fn with_news(calls: [Calls], news: News) -> [Calls] {
@@ -200,10 +203,10 @@ fn Tally.observe_words(edit self, batch: Batch) {
   @words.observe(batch)
 }
 
-fn Tally.observe_arrays(edit self, words: [Int], views: Views) {
+fn Tally.observe_arrays(edit self, words: [Int], views: Views, edit effort: Effort) {
   claim @calls() == (old self).calls().joined(Calls { arrays: [call_of(words, views)] })
 
-  @arrays.observe(words, views)
+  @arrays.observe(words, views, edit effort)
 }
 
 fn Tally.merge(edit self, take other: Tally) {

@@ -1,7 +1,7 @@
 // Runs a test on the invented machine. A run depends only on the program, the test and the limits,
 // so running it again makes the same calls.
 import fnv
-import ./arrays { Array, View, Views }
+import ./arrays { Array, Effort, View, Views }
 import ./batch { Batch, Batches, Called }
 import ./generator { Generator }
 import ./lanes { Progress }
@@ -102,8 +102,14 @@ pub fn run<E>(program: Program, test: Routine, limits: Limits, watch: fn(Event) 
   none
 }
 
-// Like `run`, but much faster. It shows only exits, and copies no array.
-pub fn run_in_batches(program: Program, test: Routine, limits: Limits, tell: fn(News)) -> Fault? {
+// Like `run`, but much faster. It shows only exits, and copies no array. `tell` returns the effort
+// that its questions about arrays took.
+pub fn run_in_batches(
+  program: Program,
+  test: Routine,
+  limits: Limits,
+  tell: fn(News) -> Effort,
+) -> Fault? {
   var machine = Machine(program, test, limits)
   var batches = Batches(), busy_loops = Loops()
   machine.run((stop, edit running) => match stop {
@@ -111,36 +117,43 @@ pub fn run_in_batches(program: Program, test: Routine, limits: Limits, tell: fn(
     :call(:exit) => {
       (way, words) = (running.current.routine.way_at(running.cursor.position), running.words(:exit))
       passed = running.current.routine.array_parameters[..]
+      var effort = 0
       if passed.size > 0 {
         views = Views(running.arrays, running.registers[running.current.base..], passed)
-        tell(:arrays(way, words, views))
+        effort = tell(:arrays(way, words, views))
       }
 
       edit batch = batches.of(way, words.size)
       batch.push(words)
       drain(way, edit batch, tell)
+      running.note_effort(effort)
     }
     :loop_head => running.try_lanes(edit busy_loops, edit batches, tell)
   }) catch Trap(trap) {
     return machine.fault(trap)
   }
 
-  tell(:passed)
+  _ = tell(:passed)
   for Called { way, batch } in batches.all {
-    if batch.calls > 0 { tell(:calls(way, batch)) }
+    if batch.calls > 0 { _ = tell(:calls(way, batch)) }
   }
 
   none
 }
 
-inline fn drain(way: Size, edit batch: Batch, tell: fn(News)) {
+inline fn drain(way: Size, edit batch: Batch, tell: fn(News) -> Effort) {
   if batch.is_ready() {
-    tell(:calls(way, batch))
+    _ = tell(:calls(way, batch))
     batch.resize(0)
   }
 }
 
-fn Machine.try_lanes(edit self, edit busy_loops: Loops, edit batches: Batches, tell: fn(News)) {
+fn Machine.try_lanes(
+  edit self,
+  edit busy_loops: Loops,
+  edit batches: Batches,
+  tell: fn(News) -> Effort,
+) {
   function: Size? = if @callers.is_empty() { none } else { @current.function }
   head = Head { function, position: @cursor.position }
   var progress = Progress { rng: @rng, steps_left: @cursor.steps_left }
@@ -303,6 +316,11 @@ inline fn Machine.settle_arrays(edit self) {
     @take_memory(array_overhead + @arrays[slot].items.size)
     @arrays[slot].settle()
   }
+}
+
+inline fn Machine.note_effort(edit self, effort: Effort) {
+  if effort < arrays.small_effort { return }
+  for array in @current.routine.array_parameters { @arrays[@word(array)].note_effort(effort) }
 }
 
 // The words in the current call's observation.

@@ -4,7 +4,11 @@ pub type Multiset {
   sorted: List<Int>,
   changes: Map<Int, Int> = Map(),  // how many more there are than in `sorted`, unless that's 0
 }
-  claim every j in 0..@sorted.size, i in 0..j { @sorted[i] <= @sorted[j] }
+  claim is_in_order(@sorted)
+
+spec fn is_in_order(items: [Int]) -> Bool {
+  every j in 0..items.size, i in 0..j { items[i] <= items[j] }
+}
 
 pub spec fn Multiset.count_of(self, value: Int) -> Int {
   @sorted.count_of(value) + (@changes.get(value) else 0)
@@ -47,16 +51,68 @@ fn add(edit changes: Map<Int, Int>, value: Int, more: Int) {
 }
 
 pub fn Multiset.replace(edit self, before: Int, after: Int) {
+  proved require every value: Int { @count_of(value) >= Int(value == before) }
   claim every value: Int {
     @count_of(value) == (old self).count_of(value) + Int(value == after) - Int(value == before)
   }
 
   add(edit @changes, before, -1)
   add(edit @changes, after, 1)
+  if @changes.size > @sorted.size / 16 + 2 * few_numbers { self = Multiset { sorted: @merged() } }
 }
 
-// Whether the changes have come to take too much memory.
-pub fn Multiset.is_overgrown(self) -> Bool { @changes.size > @sorted.size / 16 + 2 * few_numbers }
+// The numbers in order. Only those that have changed have to be sorted.
+fn Multiset.merged(self) -> List<Int> {
+  proved require every value: Int { @count_of(value) >= 0 }
+  claim @is_of(result), is_in_order(result)
+
+  var changed = @changes.keys(), merged = List<Int>(), done: Size = 0
+  changed.sort_by_int(value => value)
+  merged.reserve(@sorted.size)
+  for at, value in changed {
+    invariant @is_merged(merged, done, changed, at)
+
+    while done < @sorted.size and @sorted[done] <= value {
+      invariant @is_merged(merged, done, changed, at)
+
+      merged.push(@sorted[done])
+      done += 1
+    }
+
+    prove not @sorted[done..].has(value) and not changed[..at].has(value)
+    prove merged.count_of(value) + @changes[value] == @count_of(value)
+    change_last(edit merged, value, @changes[value])
+  }
+
+  merged.extend(@sorted[done..])
+  merged
+}
+
+// Whether `merged` has the first `done` sorted items and the first `at` changes, and the rest can
+// follow.
+spec fn Multiset.is_merged(self, merged: [Int], done: Int, changed: [Int], at: Int) -> Bool {
+  0 <= done <= @sorted.size
+    and 0 <= at <= changed.size
+    and is_in_order(merged)
+    and (every item in merged, later in done..@sorted.size { item <= @sorted[later] })
+    and (every item in merged, later in at..changed.size { item <= changed[later] })
+    and every value: Int {
+      merged.count_of(value) - @sorted[..done].count_of(value)
+        == if changed[..at].has(value) { @changes.get(value) else 0 } else { 0 }
+    }
+}
+
+// Adds or removes copies of a value that no item is above.
+fn change_last(edit items: List<Int>, value: Int, change: Int) {
+  proved require is_in_order(items), every item in items { item <= value }
+  proved require items.count_of(value) + change >= 0
+  claim is_in_order(items), every item in items { item <= value }
+  claim every each: Int {
+    items.count_of(each) == (old items).count_of(each) + if each == value { change } else { 0 }
+  }
+
+  if change > 0 { items.grow_by(change, value) } else { items.truncate(items.size + change) }
+}
 
 pub fn Multiset.count(self, value: Int) -> Int {
   claim result == @count_of(value)
@@ -65,7 +121,7 @@ pub fn Multiset.count(self, value: Int) -> Int {
 }
 
 fn count_in_sorted(sorted: [Int], value: Int) -> Int {
-  proved require every j in 0..sorted.size, i in 0..j { sorted[i] <= sorted[j] }
+  proved require is_in_order(sorted)
   claim result == sorted.count_of(value)
 
   rest = sorted[sorted.partition_point(item => item < value)..]

@@ -12,10 +12,17 @@ test "a multiset counts each number, after any writes" (start: List<u8>, writes:
   }
 }
 
-test "only changes that last make a multiset overgrown" {
-  var numbers = Multiset.of(List.filled_by(1000, at => at))
-  for value in 999..2000 { numbers.replace(value, value + 1) }
-  expect not numbers.is_overgrown()
-  for value in 0..200 { numbers.replace(value, -1) }
-  expect numbers.is_overgrown()
+test "a multiset's changes stay few, however many numbers come and go" {
+  kinds = each(3, 300)
+  var items = List.filled_by(1000, at => at % kinds), numbers = Multiset.of(items)
+  for time in 0..3000 {
+    edit item = items[time * 7 % 1000]
+    numbers.replace(item, time * time % 701)
+    item = time * time % 701
+    expect numbers.changes.size < 130
+  }
+
+  for value in -1..=701 {
+    expect numbers.count(value) == items.count(item => item == value)
+  }
 }

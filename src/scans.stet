@@ -84,19 +84,26 @@ pub simd fn count_between(values: [Int], low: Int, high: Int) -> Int {
   count(values.size, at => u64.wrap(values[at] -% low) <= span)
 }
 
-pub simd fn has(values: [Int], value: Int) -> Bool {
+pub fn has(values: [Int], value: Int) -> Bool {
   claim result == values.has(value)
+
+  search_length(values, value) < values.size
+}
+
+// Roughly how far a search has to go. That's all the way only if the value isn't there.
+pub simd fn search_length(values: [Int], value: Int) -> Size {
+  claim (result < values.size) == values.has(value)
 
   var start: Size = 0
   while start < values.size {
     block = values[start..min(start + 256, values.size)]
     matches = count(block.size, at => block[at] == value)
     prove matches == block.count(each => each == value)
-    if matches > 0 { return true }
+    if matches > 0 { return start }
     start += block.size
   }
 
-  false
+  values.size
 }
 
 // Whether each is `low` plus a multiple of `step`, given that none is below `low`.

@@ -25,7 +25,8 @@ pub type Spread {
   near_width: Int = 0,  // in the top half of the narrowest width that holds `high`
   near_zero: Int = 0,
 
-  different: Set<Int> = Set(),  // the numbers themselves, until there are `wanted` of them
+  // the numbers themselves, until there are `wanted` of them
+  pub readonly different: Set<Int> = Set(),
   pub readonly wanted: i128,
   pub readonly seen: ProofOnly<List<List<Int>>> = proof_only([]),  // the numbers in each call
 }
@@ -200,6 +201,11 @@ pub fn Spread.needs_items(self) -> Bool {
   }
 
   (@step != 1 or @is_all_powers) and @lacks_numbers()
+}
+
+pub proof fn awaits_nothing_new(spread: Spread, numbers: [Int]) {
+  require spread.awaits(numbers), every number in numbers { spread.different.has(number) }
+  claim spread.is_exact()
 }
 
 // Whether it wants more different numbers, and the range has room for one that it hasn't seen.

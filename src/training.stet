@@ -333,13 +333,16 @@ fn count_cases(edit sieves: [Sieves], program: Program, passing: [read Routine],
   if sieves.all(each => each.whole.is_empty() and each.ways.all(way => way.is_empty())) { return }
 
   for test in passing {
-    fault = machine.run_in_batches(program, test, limits, news => if news is :calls(way, batch) {
+    fault = machine.run_in_batches(program, test, limits, news => {
+      :calls(way, batch) = news else return 0
       at = program.ways_out[way].function
       function = program.functions[at]
       sift(edit sieves[at].whole, batch)
       if function.has_several_ways_out() {
         sift(edit sieves[at].ways[way - function.first_way], batch)
       }
+
+      0  // It has asked nothing about arrays.
     })
 
     if fault is not none { panic("a test that has passed passes again") }

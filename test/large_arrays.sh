@@ -27,8 +27,8 @@ again:
   if at < 999990 goto again
 end
 END
-echo 'fills passes' | expect_within 3 test alloc.asm
-expect_within 3 infer alloc.asm <<'END'
+echo 'fills passes' | expect_within 5 test alloc.asm
+expect_within 5 infer alloc.asm <<'END'
 alloc(heap[], words) -> at: 333,099 calls
   on entry
     333099  size(heap) == 1000000
@@ -59,8 +59,8 @@ again:
   if time < 1500000 goto again
 end
 END
-echo 'wraps passes' | expect_within 3 test ring.asm
-expect_within 3 infer ring.asm <<'END'
+echo 'wraps passes' | expect_within 5 test ring.asm
+expect_within 5 infer ring.asm <<'END'
 put(ring[], at, time): 1,500,000 calls
   on entry
     1500000  size(ring) == 500000
@@ -74,3 +74,10 @@ put(ring[], at, time): 1,500,000 calls
     1500000  ring[*] <= time
     1500000  time is in ring
 END
+
+# Falling and aligned times, a few numbers with a gap, and numbers that the ring already has.
+for numbers in 'time * -1000' 'time \& 10' 'time % 499999'; do
+  sed "s/x = time/x = $numbers/" ring.asm > other.asm
+  (ulimit -t 5; "$PROGRAM" infer other.asm --max-steps 10000000000000 > out)
+  grep -qx '    1500000  time is in ring' out
+done

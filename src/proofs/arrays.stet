@@ -108,3 +108,7 @@ proof fn first_writes_tell(writes: [Write], items: [Int]) {
     first_writes_tell(writes[..writes.size - 1], before_write(items, last))
   }
 }
+
+proof fn counts_agree(items: [Int], value: Int) {
+  claim items.count_of(value) == items.count(each => each == value)
+}
