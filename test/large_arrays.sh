@@ -81,3 +81,46 @@ for numbers in 'time * -1000' 'time \& 10' 'time % 499999'; do
   (ulimit -t 5; "$PROGRAM" infer other.asm --max-steps 10000000000000 > out)
   grep -qx '    1500000  time is in ring' out
 done
+
+cat > rank.asm <<'END'
+func rank(order[], ranks[], at) -> r
+  r = ranks[at]
+  return r
+end
+test inverse
+  order = array(100003)
+  ranks = array(100003)
+  i = 0
+fill:
+  j = i * 7919
+  j = j % 100003
+  order[i] = j
+  ranks[j] = i
+  i = i + 1
+  if i < 100003 goto fill
+check:
+  i = i - 1
+  rank(order, ranks, i)
+  if i > 0 goto check
+end
+END
+expect_within 5 infer rank.asm <<'END'
+rank(order[], ranks[], at) -> r: 100,003 calls
+  on entry
+    100003  size(order) == 100003
+    100003  size(ranks) == 100003
+    100003  at >= 0
+    100003  order[*] >= 0
+    100003  order[*] <= 100002
+    100003  at is in order
+    100003  ranks[*] >= 0
+    100003  ranks[*] <= 100002
+    100003  at is in ranks
+    100003  ranks is a permutation of order
+  on exit
+    100003  r >= 0
+    100003  r is in old(order)
+    100003  r is in old(ranks)
+    100003  order == old(order)
+    100003  ranks == old(ranks)
+END
