@@ -67,3 +67,34 @@ test "a call that writes one item takes no pass over its array, whatever the num
     work_to_infer("{function}test t;a = array({size});{fill}{repeat("again", calls, call)}end")
   })
 }
+
+// What a call does to two arrays that start as permutations of each other.
+table Change    | code: Str {
+  nothing       | ""
+  swap_in_one   | "p = a[at];q = a[to];a[at] = q;a[to] = p;"
+  swap_in_both  | "p = a[at];q = a[to];a[at] = q;a[to] = p;p = b[at];q = b[to];b[at] = q;b[to] = p;"
+  count_in_both | "p = a[0];p = p + 1;a[0] = p;b[0] = p;"
+}
+
+// The test's arrays have `count` items, and what's at `at` in a and d starts at `to` in b and c.
+fn permuting_test(name: Str, held: Numbers, count: Int, calls: Int, call: Str) -> Text {
+  places = "at = i % {count};to = at * 7919;to = to % {count}"
+  fill = repeat("fill", count, "t = i;{held.code};{places};a[at] = x;b[to] = x;c[to] = x;d[at] = x")
+  again = repeat("again", calls, "{places};{call}")
+  arrays = ["a", "b", "c", "d"].map(array => "{array} = array({count});").join("")
+  "test {name};{arrays}{fill}{again}end;"
+}
+
+test "arrays that are permutations of each other take no pass in each call" (
+  held: Numbers,
+  change: Change,
+) {
+  // Those would be equal, which is another fact, and README.md says what that costs.
+  if held is :zeros { return }
+  function = "func f(a[], b[], at, to);{change.code}end;"
+  expect_no_passes(calls => {
+    work_to_infer(
+      function + permuting_test("t", held, size, calls, "f(a, b, at, to);f(c, d, to, at)")
+    )
+  })
+}
