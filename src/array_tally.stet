@@ -127,13 +127,18 @@ pub fn ArrayTally.observe(edit self, words: [Int], views: Views, edit effort: Ef
     }
   }
 
-  observe_permutations(edit @permutations, views, proof_only(call))
+  observe_permutations(edit @permutations, views, edit effort, proof_only(call))
   proof permutations_grow(permutations, @permutations, ready, @history, [call])
   @calls += 1
   @history = proof_only(@history + [call])
 }
 
-fn observe_permutations(edit permutations: Permutations, views: Views, call: ProofOnly<Call>) {
+fn observe_permutations(
+  edit permutations: Permutations,
+  views: Views,
+  edit effort: Effort,
+  call: ProofOnly<Call>,
+) {
   proved require every at, view in views.all { call.array(at) == view.items() }
   claim every key: (Size, Size) {
     permutations.get(key)
@@ -154,7 +159,11 @@ fn observe_permutations(edit permutations: Permutations, views: Views, call: Pro
     proof rearranged_once(call, array, other)
     (first, second) = (views.all[array], views.all[other])
     if first.has_same_items(second) { continue }
-    if first.is_permutation_of(second) { support += 1 } else { broken.push((array, other)) }
+    if first.is_permutation_of(second, edit effort) {
+      support += 1
+    } else {
+      broken.push((array, other))
+    }
   }
 
   spec counted = permutations

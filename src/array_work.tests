@@ -7,9 +7,9 @@ import ./training
 const size = 16_001
 const limits = Limits { steps: Int.max_value() }
 
-// The first calls may still go through all the items.
-const first_calls = 400
-const later_calls = 400
+// The first rounds of calls may still go through all the items.
+const first_rounds = 400
+const later_rounds = 400
 
 // The work that training takes, as the test runner counts it. Semicolons separate lines.
 fn work_to_infer(source: Str) -> Int {
@@ -24,9 +24,9 @@ fn repeat(label: Str, count: Int, body: Str) -> Text {
   "i = 0;{label}:;{body};i = i + 1;if i < {count} goto {label};"
 }
 
-// `work` is given a number of calls. A pass over an array takes about ten steps for each item.
-fn expect_no_passes<E>(work: fn(Int) -> Int fails E) {
-  expect (work(first_calls + later_calls) - work(first_calls)) / later_calls < size
+// `work` is given a number of rounds.
+fn work_of_a_round<E>(work: fn(Int) -> Int fails E) -> Int {
+  (work(first_rounds + later_rounds) - work(first_rounds)) / later_rounds
 }
 
 // Each sets x from the time t.
@@ -63,9 +63,11 @@ test "a call that writes one item takes no pass over its array, whatever the num
   function = "func put(a[], at, x);{early}a[at] = x;end;"
   fill = repeat("fill", size, "t = i;{held.code};a[i] = x")
   call = "t = i + {size};{given.code};{place.code};put(a, at, x)"
-  expect_no_passes(calls => {
+  work = work_of_a_round(calls => {
     work_to_infer("{function}test t;a = array({size});{fill}{repeat("again", calls, call)}end")
   })
+
+  expect work < size
 }
 
 // What a call does to two arrays that start as permutations of each other.
@@ -85,16 +87,20 @@ fn permuting_test(name: Str, held: Numbers, count: Int, calls: Int, call: Str) -
   "test {name};{arrays}{fill}{again}end;"
 }
 
-test "arrays that are permutations of each other take no pass in each call" (
+test "arrays that are permutations of each other aren't sorted in each call" (
   held: Numbers,
   change: Change,
 ) {
   // Those would be equal, which is another fact, and README.md says what that costs.
   if held is :zeros { return }
   function = "func f(a[], b[], at, to);{change.code}end;"
-  expect_no_passes(calls => {
+  work = work_of_a_round(calls => {
     work_to_infer(
       function + permuting_test("t", held, size, calls, "f(a, b, at, to);f(c, d, to, at)")
     )
   })
+
+  // The test runner counts a step for each item in `==`, even where the two lists are one and it
+  // takes no time. A round has up to eight of those, and one sort takes over 100 steps an item.
+  expect work < 10 * size
 }

@@ -163,15 +163,33 @@ pub fn Array.close_version(edit self) {
 // Any less than this in a call is about what it costs to keep a multiset up to date.
 pub const small_effort: Effort = 2048
 
-// For each item.
-const effort_to_sort: Effort = 128
+const effort_to_sort: Effort = 128    // for each item
+const effort_to_look_up: Effort = 64  // for each change in a multiset
 
-// Makes the multiset, once doing without it has cost as much as that will.
-pub fn Array.note_effort(edit self, effort: Effort) {
-  @effort += effort
-  if @effort < effort_to_sort * @items.size or @numbers is not none { return }
+// Gives a call's arrays fresh multisets, once doing without has cost as much as that will. They're
+// made together, so that those which are equal can share their sorted items.
+pub fn note_effort(edit arrays: [Array], slots: [Int], effort: Effort) {
+  for slot in slots { arrays[slot].effort += effort }
+  price = effort_to_sort * slots.sum(slot => arrays[slot].items.size)
+  if slots.all(slot => arrays[slot].effort < price) { return }
+
+  for slot in slots {
+    arrays[slot].effort = 0
+    if arrays[slot].numbers?.change_count() == 0 { continue }
+    var numbers = Multiset.of(arrays[slot].items)
+    for other in slots {
+      if arrays[other].numbers is some(others) { numbers.share_with(others) }
+    }
+
+    arrays[slot].keep(numbers)
+  }
+}
+
+fn Array.keep(edit self, take numbers: Multiset) {
+  proved require numbers.is_of(@items)
+
   @settle()
-  (@numbers, @effort) = (Box.of(Multiset.of(@items)), 0)
+  @numbers = Box.of(numbers)
 }
 
 // An array at the entry of the innermost call that has it, or at present.
@@ -366,7 +384,14 @@ pub fn View.has_same_items(self, other: View) -> Bool {
 
   (own, others_digest) = (@digest(), other.digest())
   proof if @items() == other.items() { digest.digests_are_unique(own, others_digest, @items()) }
-  own == others_digest and @with_items(items => other.with_items(others => items == others))
+  if own != others_digest { return false }
+
+  // A few items usually show a difference, without a copy of either old view.
+  for at in 0..own.size by max(own.size / 16, 256) {
+    if @get(at) != other.get(at) { return false }
+  }
+
+  @with_items(items => other.with_items(others => items == others))
 }
 
 // Whether each item that was written is back to what it was before the first write to it.
@@ -390,7 +415,7 @@ fn do_cancel(writes: [Write], items: [Int]) -> Bool {
   true
 }
 
-pub fn View.is_permutation_of(self, other: View) -> Bool {
+pub fn View.is_permutation_of(self, other: View, edit effort: Effort) -> Bool {
   proved require @is_beside(other)
   claim result == is_permutation(@items(), other.items())
 
@@ -402,7 +427,27 @@ pub fn View.is_permutation_of(self, other: View) -> Bool {
     }
   }
 
-  @digest().size == other.digest().size and are_rearranged(@copy_items(), other.copy_items())
+  if @digest().size != other.digest().size { return false }
+  if @numbers() is some(own) and other.numbers() is some(others) {
+    effort += effort_to_look_up * (own.change_count() + others.change_count())
+    if own.equals(others) is some(is_equal) { return is_equal }
+  }
+
+  // Only part of the cost is counted, since many arrays are compared just a few times.
+  if @id != other.id { effort += effort_to_sort / 8 * @digest().size }
+  are_rearranged(@copy_items(), other.copy_items())
+}
+
+// It's none if it would take a pass.
+fn View.numbers(self) -> Multiset? {
+  proved require @is_ready()
+  claim if result is some(numbers) { numbers.is_of(@items()) }
+
+  numbers = try @array.numbers
+  if not @is_old { return numbers.value }
+  writes = try @writes()
+  proof all_counts_change(writes, @array.items)
+  numbers.undone(writes.map(write => write.before), writes.map(write => write.after))
 }
 
 pub fn View.copy_items(self) -> List<Int> {

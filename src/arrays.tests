@@ -18,7 +18,7 @@ fn check_views(array: Array, before: [Int], now: [Int]) {
   // With another id, it's taken for a different array, which gives the same answers more slowly.
   for other in [new_view, array.view(1, false)] {
     expect old_view.has_same_items(other) == (before == now)
-    expect old_view.is_permutation_of(other) == (before.sorted() == now.sorted())
+    expect old_view.is_permutation_of(other, edit effort) == (before.sorted() == now.sorted())
   }
 }
 
@@ -28,9 +28,10 @@ test "an array remembers each open call's items, through short and long runs of 
 ) {
   var rng = random.new(seed), items = List.filled_by(size % 12, _ => rng.below(7))
   if rng.chance(0.3) { items.sort() }
-  var array = Array(items), entries = List<List<Int>>()
+  var arrays = [Array(items)], entries = List<List<Int>>()
   for _ in 0..60 {
-    if rng.chance(0.05) { array.note_effort(small_effort) }
+    if rng.chance(0.05) { note_effort(edit arrays, [0], small_effort) }
+    edit array = arrays[0]
     match rng.below(4) {
       0 => {
         array.open_version()
@@ -50,5 +51,35 @@ test "an array remembers each open call's items, through short and long runs of 
         }
       }
     }
+  }
+}
+
+test "two arrays are permutations just when their sorted items are equal" (seed: u32) {
+  var rng = random.new(seed), effort = 0
+  (size, kinds) = (each(6, 100), each(3, 200))
+  items = List.filled_by(size, _ => rng.below(kinds))
+  var arrays = [Array(items), Array(items.reversed())]
+  for _ in 0..12 {
+    if rng.chance(0.3) { note_effort(edit arrays, [0, 1][rng.below(2)..], 1_000_000) }
+    before = arrays.map(array => array.items)
+    for edit array in arrays { array.open_version() }
+
+    // Each of these keeps the sum. Made in both arrays, it keeps them permutations too.
+    (i, j, amount) = (rng.below(2), 2 + rng.below(2), rng.below(3) - 1)
+    for slot, edit array in arrays {
+      if rng.chance(0.1) { continue }
+      (gains, loses) = if slot == 0 { (i, j) } else { (size - 1 - i, size - 1 - j) }
+      array.store(gains, array.items[gains] + amount)
+      array.store(loses, array.items[loses] - amount)
+      array.settle()
+    }
+
+    (views, plain) = (Views(arrays, [0, 1], [0, 1]).all, before + arrays.map(array => array.items))
+    for (first, second) in [(0, 1), (0, 3), (2, 1), (2, 3)] {
+      expect views[first].is_permutation_of(views[second], edit effort)
+        == (plain[first].sorted() == plain[second].sorted())
+    }
+
+    for edit array in arrays { array.close_version() }
   }
 }

@@ -320,7 +320,8 @@ inline fn Machine.settle_arrays(edit self) {
 
 inline fn Machine.note_effort(edit self, effort: Effort) {
   if effort < arrays.small_effort { return }
-  for array in @current.routine.array_parameters { @arrays[@word(array)].note_effort(effort) }
+  slots = @current.routine.array_parameters.map(array => @word(array))
+  arrays.note_effort(edit @arrays, slots, effort)
 }
 
 // The words in the current call's observation.

@@ -1,10 +1,14 @@
 // How many times each number is in an array. A Map of them all would take several times the array's
 // memory, so this has a sorted copy of the items, and a small Map of what has changed since.
 pub type Multiset {
-  sorted: List<Int>,
-  changes: Map<Int, Int> = Map(),  // how many more there are than in `sorted`, unless that's 0
+  sorted: Frozen<List<Int>>,       // `==` takes no pass if two multisets share this
+  changes: Map<Int, Int> = Map(),  // how many more there are than in `sorted`
 }
-  claim is_in_order(@sorted)
+  claim is_in_order(@sorted), has_no_zeros(@changes)
+
+spec fn has_no_zeros(changes: Map<Int, Int>) -> Bool {
+  every value: Int { changes.get(value) != 0 }
+}
 
 spec fn is_in_order(items: [Int]) -> Bool {
   every j in 0..items.size, i in 0..j { items[i] <= items[j] }
@@ -32,14 +36,15 @@ pub fn Multiset.of(items: [Int]) -> Multiset {
     if changes.size > few_numbers {
       var sorted = copy items
       sorted.sort_by_int(each => each)
-      return Multiset { sorted }
+      return Multiset { sorted: Frozen.of(sorted) }
     }
   }
 
-  Multiset { sorted: [], changes }
+  Multiset { sorted: Frozen.of(List<Int>()), changes }
 }
 
 fn add(edit changes: Map<Int, Int>, value: Int, more: Int) {
+  claim if has_no_zeros(old changes) { has_no_zeros(changes) }
   claim every each: Int {
     (changes.get(each) else 0)
       == ((old changes).get(each) else 0) + if each == value { more } else { 0 }
@@ -58,7 +63,9 @@ pub fn Multiset.replace(edit self, before: Int, after: Int) {
 
   add(edit @changes, before, -1)
   add(edit @changes, after, 1)
-  if @changes.size > @sorted.size / 16 + 2 * few_numbers { self = Multiset { sorted: @merged() } }
+  if @changes.size > @sorted.size / 16 + 2 * few_numbers {
+    self = Multiset { sorted: Frozen.of(@merged()) }
+  }
 }
 
 // The numbers in order. Only those that have changed have to be sorted.
@@ -112,6 +119,41 @@ fn change_last(edit items: List<Int>, value: Int, change: Int) {
   }
 
   if change > 0 { items.grow_by(change, value) } else { items.truncate(items.size + change) }
+}
+
+// The numbers that there were before some were replaced by others.
+pub fn Multiset.undone(self, replaced: [Int], written: [Int]) -> Multiset {
+  claim every value: Int {
+    result.count_of(value) == @count_of(value) + replaced.count_of(value) - written.count_of(value)
+  }
+
+  var changes = copy @changes
+  for value in replaced { add(edit changes, value, 1) }
+  for value in written { add(edit changes, value, -1) }
+  Multiset { sorted: @sorted, changes }
+}
+
+pub fn Multiset.change_count(self) -> Size { @changes.size }
+
+// Takes the other's sorted copy in place of its own, if they're equal.
+pub fn Multiset.share_with(edit self, other: Multiset) {
+  claim every value: Int { @count_of(value) == (old self).count_of(value) }
+
+  if @sorted == other.sorted { @sorted = other.sorted }
+}
+
+// It's none if both of their parts differ, since those differences might cancel.
+pub fn Multiset.equals(self, other: Multiset) -> Bool? {
+  claim if result is some(is_equal) {
+    is_equal == every value: Int { @count_of(value) == other.count_of(value) }
+  }
+
+  proof if is_permutation(@sorted.value, other.sorted.value) {
+    permutation_sorted(@sorted.value, other.sorted.value, (first, second) => first < second)
+  }
+
+  (has_same_sorted, has_same_changes) = (@sorted == other.sorted, @changes == other.changes)
+  if has_same_sorted or has_same_changes { has_same_sorted and has_same_changes } else { none }
 }
 
 pub fn Multiset.count(self, value: Int) -> Int {

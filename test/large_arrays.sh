@@ -104,7 +104,7 @@ check:
   if i > 0 goto check
 end
 END
-expect_within 5 infer rank.asm <<'END'
+expect_within 2 infer rank.asm <<'END'
 rank(order[], ranks[], at) -> r: 100,003 calls
   on entry
     100003  size(order) == 100003

@@ -71,6 +71,18 @@ proof fn counts_change(writes: [Write], items: [Int], value: Int) {
   }
 }
 
+proof fn all_counts_change(writes: [Write], items: [Int]) {
+  require lead_to(writes, items)
+  claim every value: Int {
+    undo(items, writes).count_of(value)
+      == items.count_of(value)
+        + writes.map(write => write.before).count_of(value)
+        - writes.map(write => write.after).count_of(value)
+  } by {
+    counts_change(writes, items, value)
+  }
+}
+
 proof fn writes_rearrange(writes: [Write], items: [Int]) {
   require lead_to(writes, items)
 
