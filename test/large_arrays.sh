@@ -124,3 +124,66 @@ rank(order[], ranks[], at) -> r: 100,003 calls
     100003  order == old(order)
     100003  ranks == old(ranks)
 END
+
+# One call changes two items, and keeps their sum.
+cat > shuffle.asm <<'END'
+func swap(a[], i, j)
+  x = a[i]
+  y = a[j]
+  if i != 12345 goto fine
+  x = x + 1
+  y = y - 1
+fine:
+  a[i] = y
+  a[j] = x
+end
+test small
+  a = array(50)
+  i = 0
+  x = 1
+fill:
+  x = x * 48271
+  x = x % 2147483647
+  a[i] = x
+  i = i + 1
+  if i < 50 goto fill
+again:
+  x = x * 48271
+  x = x % 2147483647
+  j = x % i
+  i = i - 1
+  swap(a, i, j)
+  if i > 0 goto again
+end
+test big
+  a = array(30000)
+  i = 0
+  x = 1
+fill:
+  x = x * 48271
+  x = x % 2147483647
+  a[i] = x
+  i = i + 1
+  if i < 30000 goto fill
+again:
+  x = x * 48271
+  x = x % 2147483647
+  j = x % i
+  i = i - 1
+  swap(a, i, j)
+  if i > 0 goto again
+end
+END
+first='[48271, 182605794, 1291394886, 1914720637, 2078669041, 407355683, 1105902161, 854716505, 564586691, 1596680831, 192302371, 1203428207, 1250328747, 1738531149, 1271135913, 1098894339, 1882556969, 2136927794, 1559527823, 2075782095] and 29980 more'
+later='[2027377753, 841980683, 425606031, 1914720637, 1819179008, 1284844470, 1105902161, 854716505, 564586691, 1596680831, 1612128618, 1203428207, 1250328747, 1738531149, 1730627660, 2083886760, 1882556969, 2136927794, 977351356, 1277304606] and 29980 more'
+expect_within 20 explain shuffle.asm big <<END
+big passes
+  swap, on entry: size(a) == 50
+    support 50, broken by 30,000 calls, first at line 44: i = 29999, j = 22043, a = $first
+  swap, on entry: a[*] <= 2136927794
+    support 50, broken by 30,000 calls, first at line 44: i = 29999, j = 22043, a = $first
+  swap, on exit: a[*] <= 2136927794
+    support 50, broken by 30,000 calls, first at line 44: i = 29999, j = 22043, old(a) = $first, a = $first
+  swap, on exit: a is a permutation of old(a)
+    support 45, broken by 1 call, first at line 44: i = 12345, j = 5870, old(a) = $later, a = $later
+END
