@@ -1,6 +1,7 @@
 // Holds the work of a call to what it writes, however large its arrays are.
 import runtime
 import ./assembler
+import ./breaches
 import ./machine { Limits }
 import ./training
 
@@ -11,12 +12,16 @@ const limits = Limits { steps: Int.max_value() }
 const first_rounds = 400
 const later_rounds = 400
 
-// The work that training takes, as the test runner counts it. Semicolons separate lines.
+fn work_so_far() -> Int {
+  runtime.read(:test_steps) else panic("a test counts its steps")
+}
+
+// Semicolons separate lines.
 fn work_to_infer(source: Str) -> Int {
   program = assembler.assemble(source.replace(";", "\n"))
-  before = runtime.read(:test_steps) else panic("a test counts its steps")
+  before = work_so_far()
   expect training.train(program, program.tests, limits, 5).failures.is_empty()
-  (runtime.read(:test_steps) else panic("a test counts its steps")) - before
+  work_so_far() - before
 }
 
 // Runs `body` for each `i` below `count`.
@@ -103,4 +108,35 @@ test "arrays that are permutations of each other aren't sorted in each call" (
   // The test runner counts a step for each item in `==`, even where the two lists are one and it
   // takes no time. A round has up to eight of those, and one sort takes over 100 steps an item.
   expect work < 10 * size
+}
+
+// The work to explain the second test by the first one's facts, or all but their permutations.
+fn work_to_explain(source: Str, has_permutations: Bool) -> Int {
+  program = assembler.assemble(source.replace(";", "\n"))
+  var summaries = training.train(program, program.tests[..1], limits, 5).summaries
+  expect summaries[0].findings.any(finding => finding.fact is :permutation(_, _))
+  summaries[0].findings.retain(
+    finding => has_permutations or finding.fact is not :permutation(_, _)
+  )
+
+  before = work_so_far()
+  expect breaches.explain(
+    program,
+    program.tests[1],
+    limits,
+    breaches.checklists_of(summaries),
+  ).fault is none
+  work_so_far() - before
+}
+
+test "facts about permutations at most double the work to explain" (held: Numbers, change: Change) {
+  // A short array of those has just one number, so there'd be no such fact.
+  if held is :zeros | :stairs { return }
+  call = "f(a, b, at, to);f(c, d, to, at)"
+  known = "func f(a[], b[], at, to);{change.code}end;{permuting_test("small", held, 50, 50, call)}"
+  work = [true, false].map(has_permutations => work_of_a_round(calls => {
+    work_to_explain(known + permuting_test("big", held, 200, calls, call), has_permutations)
+  }))
+
+  expect work[0] <= 2 * work[1]
 }
