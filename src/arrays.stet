@@ -210,7 +210,7 @@ pub spec fn View.is_beside(self, other: View) -> Bool {
   @is_ready() and other.is_ready() and (@id != other.id or identical(@array, other.array))
 }
 
-// A returning call's arrays, first as they were on entry and then as they are now.
+// A call's arrays, first as they were on entry and then as they are now.
 pub type Views { pub readonly all: List<View> }
   claim every first in @all, second in @all { first.is_beside(second) }
 
@@ -227,7 +227,7 @@ pub inline fn Views.new(arrays: [Array], frame: [Int], passed: [Register]) -> Vi
     slot = frame[passed[if is_old { at } else { at - passed.size }]]
     array = arrays[slot]
     if not array.is_settled() or array.versions.is_empty() {
-      panic("a returning call has opened and settled its arrays")
+      panic("a call that's watched has opened and settled its arrays")
     }
 
     all.push(array.view(slot, is_old))
@@ -241,6 +241,20 @@ pub fn Views.are_same(self, first: Size, second: Size) -> Bool {
   claim result == (@all[first].items() == @all[second].items())
 
   @all[first].has_same_items(@all[second])
+}
+
+pub spec fn Views.match_copies(self, copies: [List<Int>]) -> Bool {
+  copies.size <= @all.size and every at, items in copies { items == @all[at].items() }
+}
+
+// Copies the first few views, into lists whose room is used again.
+pub inline fn Views.copy_into(self, edit copies: [List<Int>]) {
+  claim @match_copies(copies)
+
+  for at, edit own in copies {
+    own.clear()
+    @all[at].with_items(items => own.extend(items))
+  }
 }
 
 fn View.version(self) -> read Version { @array.versions[@array.versions.size - 1] }

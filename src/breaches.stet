@@ -1,6 +1,8 @@
 // Finds which of the learned facts one test breaks.
-import ./machine { Event, Fault, Limits }
-import ./observation { Layout, Observation }
+import ./arrays { Effort }
+import ./facts { Fact }
+import ./machine { Event, Fault, Limits, Sight }
+import ./observation { Layout }
 import ./program { Program, Routine }
 import ./sieve { Finding }
 import ./training { Summary }
@@ -45,14 +47,18 @@ pub fn explain(
   checklists: [Checklist],
 ) -> Explanation {
   var breaches = Map<(Size, Int?, Finding), Breach>()
-  fault = machine.run(program, test, limits, event => {
+  fault = machine.run_with_views(program, test, limits, sight => {
+    event = sight.event
+    var effort = 0
     checklist = checklists[event.function]
     findings = if event.point is :entry { checklist.entry[..] } else { checklist.exit[..] }
-    check(edit breaches, event, none, findings, checklist.layout)
-    if checklist.ways_out.is_empty() { return }
+    check(edit breaches, sight, none, findings, checklist.layout, edit effort)
+    if checklist.ways_out.is_empty() { return effort }
     if event.way_line is some(line) and checklist.ways_out.get(line) is some(own) {
-      check(edit breaches, event, line, own, checklist.layout)
+      check(edit breaches, sight, line, own, checklist.layout, edit effort)
     }
+
+    effort
   })
 
   Explanation { fault, breaches: breaches.values() }
@@ -60,12 +66,14 @@ pub fn explain(
 
 inline fn check(
   edit breaches: Map<(Size, Int?, Finding), Breach>,
-  event: Event,
+  sight: Sight,
   way_line: Int?,
   findings: [Finding],
   layout: Layout,
+  edit effort: Effort,
 ) {
-  for finding in broken_by(event.observation, findings) {
+  event = sight.event
+  for finding in broken_by(sight, findings, edit effort) {
     edit breach = breaches.get_or_insert_by((event.function, way_line, finding), () => {
       first_breach(event, way_line, finding, layout)
     })
@@ -74,10 +82,21 @@ inline fn check(
   }
 }
 
-fn broken_by(observation: Observation, findings: [Finding]) -> List<Finding> {
-  claim result == findings.filter(finding => not finding.fact.is_true_of(observation.call()))
+fn broken_by(sight: Sight, findings: [Finding], edit effort: Effort) -> List<Finding> {
+  claim result
+    == findings.filter(finding => not finding.fact.is_true_of(sight.event.observation.call()))
 
-  findings.filter(finding => not finding.fact.holds(observation))
+  findings.filter(finding => not holds(finding.fact, sight, edit effort))
+}
+
+// The views can tell a permutation from what was written, where the copies would have to be sorted.
+inline fn holds(fact: Fact, sight: Sight, edit effort: Effort) -> Bool {
+  claim result == fact.is_true_of(sight.event.observation.call())
+
+  observation = sight.event.observation
+  :permutation(array, other) = fact else return fact.holds(observation)
+  views = sight.views.all[..observation.arrays.size]
+  views[array].is_permutation_of(views[other], edit effort)
 }
 
 fn first_breach(event: Event, way_line: Int?, finding: Finding, layout: Layout) -> Breach {

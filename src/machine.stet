@@ -1,7 +1,7 @@
 // Runs a test on the invented machine. A run depends only on the program, the test and the limits,
 // so running it again makes the same calls.
 import fnv
-import ./arrays { Array, Effort, View, Views }
+import ./arrays { Array, Effort, Views }
 import ./batch { Batch, Batches, Called }
 import ./generator { Generator }
 import ./lanes { Progress }
@@ -33,6 +33,10 @@ pub data Event {
   way_line: Int? = none,  // at an exit, the line of the way out
   observation: Observation,
 }
+
+// An event, and views of the arrays that it has copies of.
+pub type Sight { pub readonly event: Event, pub readonly views: read Views }
+  claim @views.match_copies(@event.observation.arrays)
 
 // What `run_in_batches` reports. Every call that returns is in one batch, in no particular order.
 // `way` is which of the program's ways out it took.
@@ -78,20 +82,33 @@ const largest_reused_copy = 2048
 // Returns none if the test passes. Copies of the arrays in each observation count toward the
 // limits, whether or not they're made, so that watching a test can't change how it ends.
 pub fn run<E>(program: Program, test: Routine, limits: Limits, watch: fn(Event) fails E) -> Fault? {
+  run_with_views(program, test, limits, sight => {
+    watch(sight.event)
+    0
+  })
+}
+
+// Like `run`, but `watch` can ask the views questions, and returns the effort that those took.
+pub fn run_with_views<E>(
+  program: Program,
+  test: Routine,
+  limits: Limits,
+  watch: fn(Sight) -> Effort fails E,
+) -> Fault? {
   var machine = Machine(program, test, limits)
   var copies = List<List<Int>>()
   machine.run((stop, edit running) => if stop is :call(point) {
     count = running.array_count(point)
     copies.grow_to(count, [])
-    for at, edit own in copies[..count] {
-      own.clear()
-      running.view(at).with_items(items => own.extend(items))
-    }
+    views = running.views()
+    views.copy_into(edit copies[..count])
 
     observation = Observation { words: running.words(point), arrays: copies[..count] }
     line = running.callers[running.callers.size - 1].line()
     way_line: Int? = if point is :exit { running.line() } else { none }
-    watch(Event { function: running.current.function, point, line, way_line, observation })
+    event = Event { function: running.current.function, point, line, way_line, observation }
+    effort = watch(Sight { event, views })
+    running.note_effort(effort)
     for edit own in copies[..count] {
       if own.size > largest_reused_copy { own = [] }
     }
@@ -102,8 +119,7 @@ pub fn run<E>(program: Program, test: Routine, limits: Limits, watch: fn(Event) 
   none
 }
 
-// Like `run`, but much faster. It shows only exits, and copies no array. `tell` returns the effort
-// that its questions about arrays took.
+// Like `run_with_views`, but much faster. It shows only exits, and copies no array.
 pub fn run_in_batches(
   program: Program,
   test: Routine,
@@ -116,10 +132,9 @@ pub fn run_in_batches(
     :call(:entry) => {}
     :call(:exit) => {
       (way, words) = (running.current.routine.way_at(running.cursor.position), running.words(:exit))
-      passed = running.current.routine.array_parameters[..]
       var effort = 0
-      if passed.size > 0 {
-        views = Views(running.arrays, running.registers[running.current.base..], passed)
+      if running.array_count(:exit) > 0 {
+        views = running.views()
         effort = tell(:arrays(way, words, views))
       }
 
@@ -336,12 +351,8 @@ inline fn Machine.array_count(self, point: Point) -> Size {
   @current.routine.array_parameters.size * if point is :exit { 2 } else { 1 }
 }
 
-// One of the arrays in it.
-inline fn Machine.view(self, at: Size) -> View {
-  passed = @current.routine.array_parameters
-  is_old = at < passed.size
-  slot = @word(passed[if is_old { at } else { at - passed.size }])
-  @arrays[slot].view(slot, is_old)
+inline fn Machine.views(self) -> Views {
+  Views(@arrays, @registers[@current.base..], @current.routine.array_parameters)
 }
 
 inline fn Machine.leave(edit self, result: Int) {
