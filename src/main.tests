@@ -551,3 +551,22 @@ test "every command's work keeps in proportion, however a program grows" with sc
   )
   check_growth(each("test", "infer", "explain"), shape)
 }
+
+type CountedOutput { bytes: Int = 0 }
+
+CountedOutput is Stdout {
+  fn write_unbuffered(edit self, data: [u8], _more_ms: Int) -> Stdout.write_unbuffered {
+    @bytes += data.size
+    :done
+  }
+
+  fn write(edit self, data: [u8]) { @bytes += data.size }
+  fn flush(edit self) -> Stdout.flush { :done }
+}
+
+// Does what `trace` does to the test t, but only counts the bytes that it prints.
+pub fn trace_size(program: Program, limits: Limits) -> Int {
+  var output = CountedOutput {}
+  with Stdout = edit output { _ = trace_test(program, "t", limits) }
+  output.bytes
+}

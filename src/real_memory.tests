@@ -3,6 +3,7 @@ import tasks
 import ./assembler
 import ./breaches
 import ./machine { Fault, Limits }
+import ./main
 import ./training
 
 const limits = Limits { memory: 100_000 }
@@ -142,4 +143,20 @@ test "a run keeps to the limit, whatever it has done and given back" (stages: St
   }
 
   expect fault_of("{functions}test t;{body}end")?.is_out_of_memory() else true
+}
+
+// One array is passed `count` times, in a call that takes nearly all the memory.
+fn check_trace(count: Int, item: Int) {
+  size = 90_000 / (2 * count + 1)
+  function = "func f({several(count, at => "a{at}[]", ", ")});end"
+  fill = "a = array({size});i = 0;fill:;a[i] = {item};i = i + 1;if i < {size} goto fill"
+  source = "{function};test t;{fill};f({several(count, _ => "a", ", ")});end"
+  program = assembler.assemble(source.replace(";", "\n"))
+  printed =
+    tasks.isolated(tasks.Limits { memory: most_bytes }, () => main.trace_size(program, limits))
+  expect printed > 3 * count * size * "{item}, ".size
+}
+
+test "trace keeps to the limit on a large array of long numbers" {
+  check_trace(1, -9_000_000_000_000_000_000)
 }

@@ -187,3 +187,20 @@ big passes
   swap, on exit: a is a permutation of old(a)
     support 45, broken by 1 call, first at line 44: i = 12345, j = 5870, old(a) = $later, a = $later
 END
+
+# Every item of the largest array is printed. src/real_memory.tests limits the memory for that.
+cat > look.asm <<'END'
+func look(items[])
+end
+test big
+  items = array(11000000)
+  i = 0
+fill:
+  items[i] = -9000000000000000000
+  i = i + 1
+  if i < 11000000 goto fill
+  look(items)
+end
+END
+"$PROGRAM" trace look.asm big | cksum > out
+echo '2206277890 726000085' | diff - out
