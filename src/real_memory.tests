@@ -160,3 +160,7 @@ fn check_trace(count: Int, item: Int) {
 test "trace keeps to the limit on a large array of long numbers" {
   check_trace(1, -9_000_000_000_000_000_000)
 }
+
+test "trace keeps to the limit, however its longest line is made up" (more: Few, item: Int) {
+  check_trace(1 + more * more, item)
+}
