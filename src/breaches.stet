@@ -100,7 +100,8 @@ inline fn holds(fact: Fact, sight: Sight, edit effort: Effort) -> Bool {
 }
 
 fn first_breach(event: Event, way_line: Int?, finding: Finding, layout: Layout) -> Breach {
-  first_values = layout.describe(event.observation, event.point, max_items_shown)
+  var first_values = ""
+  layout.describe(event.observation, event.point, max_items_shown, piece => first_values.add(piece))
   Breach {
     function: event.function,
     way_line,

@@ -160,11 +160,13 @@ fn trace_test(program: Program, name: Str, limits: Limits) -> Bool {
   layouts = program.functions.map(function => Layout(function.signature))
   var unwritten = ""
   fault = machine.run(program, test, limits, event => {
-    unwritten.add(report.event(event, layouts[event.function]))
-    if unwritten.size >= bytes_per_write {
-      io.write_stdout(unwritten)
-      unwritten.clear()
-    }
+    report.event(event, layouts[event.function], piece => {
+      unwritten.add(piece)
+      if unwritten.size >= bytes_per_write {
+        io.write_stdout(unwritten)
+        unwritten.clear()
+      }
+    })
   })
 
   io.write_stdout(unwritten + report.outcome(name, fault))

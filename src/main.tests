@@ -89,6 +89,23 @@ test "a trace that takes several writes has each line once, in order" with scena
   })
 }
 
+test "trace prints every item, however many pieces that takes" with scenarios {
+  (size, item) = (each(22, 256, 257, 4000), -9_000_000_000_000_000_000)
+  fill = "i = 0;fill:;items[i] = {item};i = i + 1;if i < {size} goto fill"
+  source = "func look(items[]);end;test big;items = array({size});{fill};look(items);end"
+  items = List.filled(size, item)
+  stdout = """
+    line 10: entry look(items = {items})
+    line 10: exit look(old(items) = {items}, items = {items})
+    big passes
+
+    """
+  with_tool(() => {
+    write_file("look.asm", source.replace(";", "\n"))
+    expect run_command("trace look.asm big") == CommandResult { stdout }
+  })
+}
+
 test "infer prints each function's facts, and names the tests that it left out" with scenarios {
   with_tool(() => {
     write_file(

@@ -56,26 +56,43 @@ pub fn Layout.array_name(self, array: Size, point: Point) -> Text {
   if point is :exit { "old({@array_names[array]})" } else { @array_names[array] }
 }
 
-// Lists the values, as in "key = 3, items = [1, 3]".
-pub fn Layout.describe(
+// Lists the values, as in "key = 3, items = [1, 3]". The text can take several times the memory of
+// the arrays, so it's passed to `add` in short pieces.
+pub fn Layout.describe<E>(
   self,
   observation: Observation,
   point: Point,
-  max_items: Size? = none,
-) -> Text {
-  var parts = List<Text>()
+  max_items: Size?,
+  add: fn(Str) fails E,
+) {
+  var comma: Str = ""
   for word, value in observation.words {
-    if not @is_size(word) { parts.push("{@word_name(word)} = {value}") }
+    if @is_size(word) { continue }
+    add("{comma}{@word_name(word)} = {value}")
+    comma = ", "
   }
 
   for array, items in observation.arrays {
-    parts.push("{@array_name(array, point)} = {list_text(items, max_items)}")
+    add("{comma}{@array_name(array, point)} = ")
+    list_items(items, max_items, add)
+    comma = ", "
   }
-
-  parts.join(", ")
 }
 
-fn list_text(items: [Int], max_items: Size?) -> Text {
+const items_per_piece = 256
+
+fn list_items<E>(items: [Int], max_items: Size?, add: fn(Str) fails E) {
   shown = items.first_items(max_items else items.size)
-  if shown.size == items.size { "{items}" } else { "{shown} and {items.size - shown.size} more" }
+  var piece = "["
+  for at, item in shown {
+    if at > 0 { piece.add(", ") }
+    piece.add_int(item)
+    if (at + 1) % items_per_piece == 0 {
+      add(piece)
+      piece.clear()
+    }
+  }
+
+  add(piece)
+  if shown.size == items.size { add("]") } else { add("] and {items.size - shown.size} more") }
 }

@@ -10,9 +10,10 @@ pub fn outcome(test_name: Str, fault: Fault?) -> Text {
   "{test_name} fails at line {found.line}: {found.reason}\n"
 }
 
-pub fn event(seen: Event, layout: Layout) -> Text {
-  values = layout.describe(seen.observation, seen.point)
-  "line {seen.line}: {seen.point.name} {layout.signature.name}({values})\n"
+pub fn event<E>(seen: Event, layout: Layout, add: fn(Str) fails E) {
+  add("line {seen.line}: {seen.point.name} {layout.signature.name}(")
+  layout.describe(seen.observation, seen.point, none, add)
+  add(")\n")
 }
 
 pub fn training(learned: Training) -> Text {
