@@ -166,12 +166,22 @@ pub const small_effort: Effort = 2048
 const effort_to_sort: Effort = 128    // for each item
 const effort_to_look_up: Effort = 64  // for each change in a multiset
 
+// A test isn't charged for its multisets, so this limits the items that they have between them.
+// `spent` still counts those that have gone.
+pub data Allowance { items: Int, spent: Int = 0 }
+
 // Gives a call's arrays fresh multisets, once doing without has cost as much as that will. They're
 // made together, so that those which are equal can share their sorted items.
-pub fn note_effort(edit arrays: [Array], slots: [Int], effort: Effort) {
+pub fn note_effort(edit arrays: [Array], slots: [Int], effort: Effort, edit allowance: Allowance) {
   for slot in slots { arrays[slot].effort += effort }
-  price = effort_to_sort * slots.sum(slot => arrays[slot].items.size)
-  if slots.all(slot => arrays[slot].effort < price) { return }
+  size = slots.sum(slot => arrays[slot].items.size)
+  if slots.all(slot => arrays[slot].effort < effort_to_sort * size) { return }
+
+  allowance.spent += size
+  if allowance.spent > allowance.items {
+    for edit array in arrays { array.numbers = none }
+    allowance.spent = size
+  }
 
   for slot in slots {
     arrays[slot].effort = 0

@@ -28,9 +28,9 @@ test "an array remembers each open call's items, through short and long runs of 
 ) {
   var rng = random.new(seed), items = List.filled_by(size % 12, _ => rng.below(7))
   if rng.chance(0.3) { items.sort() }
-  var arrays = [Array(items)], entries = List<List<Int>>()
+  var arrays = [Array(items)], entries = List<List<Int>>(), allowance = Allowance { items: 1000 }
   for _ in 0..60 {
-    if rng.chance(0.05) { note_effort(edit arrays, [0], small_effort) }
+    if rng.chance(0.05) { note_effort(edit arrays, [0], small_effort, edit allowance) }
     edit array = arrays[0]
     match rng.below(4) {
       0 => {
@@ -58,9 +58,12 @@ test "two arrays are permutations just when their sorted items are equal" (seed:
   var rng = random.new(seed), effort = 0
   (size, kinds) = (each(6, 100), each(3, 200))
   items = List.filled_by(size, _ => rng.below(kinds))
-  var arrays = [Array(items), Array(items.reversed())]
+  var arrays = [Array(items), Array(items.reversed())], allowance = Allowance { items: 1000 }
   for _ in 0..12 {
-    if rng.chance(0.3) { note_effort(edit arrays, [0, 1][rng.below(2)..], 1_000_000) }
+    if rng.chance(0.3) {
+      note_effort(edit arrays, [0, 1][rng.below(2)..], 1_000_000, edit allowance)
+    }
+
     before = arrays.map(array => array.items)
     for edit array in arrays { array.open_version() }
 
@@ -81,5 +84,15 @@ test "two arrays are permutations just when their sorted items are equal" (seed:
     }
 
     for edit array in arrays { array.close_version() }
+  }
+}
+
+test "the multisets keep to their allowance, and the latest is kept" (slots: List<u8>) {
+  var arrays = List.filled_by(10, at => Array(List.filled(10 * at + 10, 7)))
+  var allowance = Allowance { items: 150 }
+  for slot in slots.map(each => Int(each % 10)) {
+    note_effort(edit arrays, [slot], 1_000_000, edit allowance)
+    expect arrays[slot].numbers is not none
+    expect arrays.sum(array => if array.numbers is none { 0 } else { array.items.size }) <= 150
   }
 }

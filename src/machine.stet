@@ -1,7 +1,7 @@
 // Runs a test on the invented machine. A run depends only on the program, the test and the limits,
 // so running it again makes the same calls.
 import fnv
-import ./arrays { Array, Effort, Views }
+import ./arrays { Allowance, Array, Effort, Views }
 import ./batch { Batch, Batches, Called }
 import ./generator { Generator }
 import ./lanes { Progress }
@@ -69,6 +69,7 @@ type Machine {
   rng: Generator,
   cursor: Cursor,
   memory_left: Int,
+  allowance: Allowance,
   current: Activation,
   callers: List<Caller> = [],
   registers: List<Int> = [],
@@ -198,6 +199,7 @@ fn Machine.new(program: Program, test: Routine, limits: Limits) -> Machine {
       jumps_until_stop: loops.first_interval,
     },
     memory_left: limits.memory,
+    allowance: Allowance { items: limits.memory / 3 },  // the most that one call can be passed
     current: Activation { routine: test, function: 0, base: 0 },
   }
 }
@@ -336,7 +338,7 @@ inline fn Machine.settle_arrays(edit self) {
 inline fn Machine.note_effort(edit self, effort: Effort) {
   if effort < arrays.small_effort { return }
   slots = @current.routine.array_parameters.map(array => @word(array))
-  arrays.note_effort(edit @arrays, slots, effort)
+  arrays.note_effort(edit @arrays, slots, effort, edit @allowance)
 }
 
 // The words in the current call's observation.
