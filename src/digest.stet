@@ -54,6 +54,7 @@ pub type Census {
   at_high: Int,
   step: u64,
   step_shown_by: Size?,  // this many first items and the extremes, if none has changed
+  searched: Int = 0,     // how many items have been looked at for the step, in all
   tree: SpanTree = SpanTree(),
   zeros: Int,
   units: Int,
@@ -186,19 +187,22 @@ fn Census.find_span(edit self, items: [Int]) {
 }
 
 // The real step is a multiple of the one that's kept, so the search can stop when it reaches that.
-// If the first few items show it, a write to any other leaves it known.
+// A write to an item after those that showed it leaves it known.
 fn Census.find_step(edit self, items: [Int]) {
   proved require @follows(items), @at_low > 0, @at_high > 0
   claim @follows(items), @step_shown_by is not none
 
+  // A few passes are cheaper than a tree, which adds to the cost of each later write.
+  most = if @searched < 8 * items.size { items.size } else { 16 }
   var step = distance(@low, @high), count: Size = 0
   while count < items.size and step != @step and step != 0 {
     invariant every modulus: u64 { divides(modulus, step) == @shows(items, count, modulus) }
 
-    if count == 16 { return @find_span(items) }
+    if count == most { return @find_span(items) }
     step = common_step(step, distance(@low, items[count]))
     count += 1
   }
 
   (@step, @step_shown_by) = (step, count)
+  @searched += count
 }
