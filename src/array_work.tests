@@ -106,8 +106,9 @@ test "arrays that are permutations of each other aren't sorted in each call" (
   })
 
   // The test runner counts a step for each item in `==`, even where the two lists are one and it
-  // takes no time. A round has up to eight of those, and one sort takes over 100 steps an item.
-  expect work < 10 * size
+  // takes no time. A round has up to eight of those, and eight writes that may each take what one
+  // does above. One sort takes over 100 steps an item.
+  expect work < 16 * size
 }
 
 // The work to explain the second test by the first one's facts, or all but their permutations.
