@@ -29,9 +29,7 @@ pub fn Multiset.of(items: [Int]) -> Multiset {
   claim result.is_of(items)
 
   var changes = Map<Int, Int>()
-  for at, item in items {
-    invariant every value: Int { (changes.get(value) else 0) == items[..at].count_of(value) }
-
+  for item in items {
     add(edit changes, item, 1)
     if changes.size > few_numbers {
       var sorted = copy items

@@ -78,8 +78,6 @@ proof fn all_counts_change(writes: [Write], items: [Int]) {
       == items.count_of(value)
         + writes.map(write => write.before).count_of(value)
         - writes.map(write => write.after).count_of(value)
-  } by {
-    counts_change(writes, items, value)
   }
 }
 
