@@ -1,12 +1,7 @@
 # Notes
 
 ## Open questions about the spec
-- **Should `a[i] == x` survive a call whose `i` is outside the array?** The ticket for `--indexed` drops
-  it only for "another number there", so a `find` that sometimes returns -1 would get
-  `old(items)[index] == key` for the whole function. That wasn't true of the calls that missed, so it
-  goes against SPEC.md and rule 1, which I kept. Such a call is a counterexample, and `explain` reports
-  it. The fact is still printed under a way out that only the hits take. To have it for the whole
-  function, it would need words that are true of a miss, such as "if index is in range".
+None.
 
 ## Rules that must always hold
 1. Every fact that I'm shown was true in every call of that function by a passing test. Under a
@@ -20,9 +15,9 @@
    broken only by a call that left there.
 7. A program that crashes, loops or recurses forever fails its own test, and the command carries on.
    On any number of cores, the tests that are running are never charged more than `--max-memory` in all.
-8. The memory that a run really takes stays within a few times `--max-memory`, apart from the program
-   and its tallies.
-9. Ten times the functions or tests take about ten times the work.
+8. Under every command, the memory that a run really takes stays within a few times `--max-memory`,
+   apart from the program and its tallies. For `trace`, that's four times.
+9. Ten times the functions or tests take about ten times the work, unless `--min-support` is very large.
 10. Every equation that I'm shown had enough different cases.
 11. I'm never shown an equation for a value that has a simpler candidate, and the simplest is always
     shown unless a rule for withholding applies. README.md says which is simplest.
@@ -38,6 +33,7 @@
 17. `--indexed` takes away none of `infer`'s lines, and adds only facts of that kind. Without it, nothing
     is slower for it. With it, examples/busy.asm takes at most twice as long.
 18. A program gives the same output and exit code, whichever of the three line endings it uses.
+19. No fact is kept or dropped by a check that's only almost always right, such as a hash or a sum.
 
 ## Other rules that a user would notice
 - A value that never changed is printed as a constant, and isn't compared with other values. An array
@@ -58,8 +54,11 @@
   charged memory for its registers and for two copies of each array that it's passed, whether or not
   those copies are made. It's also charged 64 words for each array of its own and 16 for each that
   it's passed, which cost no steps.
-- A `--max-memory` above what the computer has lets one test end the whole command, as any program
-  ends that runs out of memory.
+- A file with no tests isn't an error: `test` prints nothing, and exits with 0.
+- A ring buffer of 500,000 items that's filled three times, an item to a call, takes about a second at
+  most under `test` or `infer`, whatever its numbers. So does a bump allocator with a million words.
+- `infer` takes a few seconds at most on 100,000 calls that read a table of that size and its inverse.
+- Having learned `a is a permutation of old(a)` at most doubles the time to explain a shuffle.
 - The output is the same on any number of cores.
 - A hexadecimal number gives a word's 64 bits, and can't have a minus sign.
 - A register whose assignment was jumped over holds 0, or an empty array.

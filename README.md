@@ -34,7 +34,12 @@ In another example a test fails, and `./likely explain examples/search.asm` begi
 `--max-memory N` (2^25 words) limit each test, and the second also limits all that run at once.
 `--indexed` has `infer` and `explain` also look for `a[i] == x`, and the other commands ignore it.
 The exit code is 1 if a test that's reported on fails, 2 for a bad command line or program, and 3 if
-the output couldn't be written.
+the output couldn't be written. A `--max-memory` above what the computer has lets one test end the whole
+command, with exit code 102.
+
+A step is one instruction, or one word of memory that a test takes. A call costs steps for two copies of
+each array that it's passed, since that's what soon ends an endless loop over a large one. So one call
+for each of an array's 25,000 items is already past the default. The cure is a larger `--max-steps`.
 
 ## The facts
 `x` and `y` are arguments, results or `size(a)`. `a[*]` means every item of an array, and can stand
@@ -164,9 +169,11 @@ As many tests run at a time as there are cores, and `STET_CORES=1` runs one at a
 - **Ways out** each have a tally, so a call is tallied once, and a function's tally is their merge.
   src/ways_out.stet chooses what's printed under each.
 - **Arrays** (src/arrays.stet) log their writes and keep a digest of their items, so a call usually
-  costs time for what it writes, and not for the size of its arrays. The main exception is that an
-  unsorted array is searched for `x` in each call, for as long as `x is in a` or, in a function with
-  several ways out, `x is not in a` has held.
+  costs time for what it writes, and not for the size of its arrays. When a write takes away the least
+  or greatest item, or the one that set the modulus, a tree finds the new one (src/spans.stet).
+- **Multisets** (src/multiset.stet) count each number in an array. They say whether `x` is in it, whether
+  it has any new number, and whether it's a permutation of another. An array gets one only when going
+  through its items for those answers has cost as much as making it will.
 - **Places** (src/places.stet) keep the first `x` that was always at each `a[i]`, and which words were
   equal to it. So `--indexed` costs a call time for each array and word, and not for each pair of words.
 - **Busy loops** (src/lanes.stet) run 64 rounds side by side in vectors, along with the functions on
@@ -204,7 +211,8 @@ Proved:
   same form: not `x >= 0` with `x >= 1`, `x <= y` with `x < y`, or `sorted` with `sorted, with no repeats`.
 - These rules cover `a[i] == x` too, and there's no such fact without `--indexed`.
 - The calls of a test that fails are forgotten. Combining two cores' tallies keeps each call, once.
-- The shortcuts for watching an array give the answers that copies of its items would.
+- The shortcuts for watching an array give the answers that copies of its items would. That covers its
+  log, digest, tree and multiset. How much time they save is only tested.
 - The tests that run at once are never allowed more than `--max-memory` in all. That the machine keeps
   each to its share is only tested.
 - Of the facts that `explain` checks against a call, it picks out exactly those that are false.
@@ -229,18 +237,22 @@ Only tested:
   - The wording and the order of the lines.
 - That a test which crashes, loops or recurses forever fails alone, and that the output is the same on
   any number of cores. That the facts are the same in any order of the tests.
-- That a generated run fits in a heap of four times its memory limit (src/real_memory.tests), and that
-  each command's work grows in proportion to a program's functions, ways out, tests and loops
+- That every command gives the same answer with any mix of line endings (src/line_endings.tests).
+- That a call which writes one item takes no pass over its array, and that two permutations aren't sorted
+  in each call, by `infer` or by `explain` (src/array_work.tests, test/large_arrays.sh).
+- That a generated run or trace fits in a heap of four times its memory limit (src/real_memory.tests), and
+  that each command's work grows in proportion to a program's functions, ways out, tests and loops
   (src/main.tests). That `--indexed` at most doubles the work on examples/busy.asm.
 
 Checked as it runs, with a panic if it's false: a test that passed passes again in a second run, a
-test's calls are forgotten just when the machine says that it failed, a returning call's arrays have
+test's calls are forgotten just when the machine says that it failed, a watched call's arrays have
 up-to-date digests, and an equation's common factor divides it exactly.
 
+## Known limits
 The process's peak memory is measured by hand. The default limit is 256 MB. Eight tests that each
 recurse forever, rewriting an array of 1,000 items, peak at about 310 MB on 1, 4 or 16 cores. A
-test that fills each of the machine's stacks in turn takes 690 MB. The worst that's known is 1.4 GB, for
-`trace` on an array of 11 million long numbers (see REVIEWS.md).
+test that fills each of the machine's stacks in turn takes 720 MB. The worst that's known is 930 MB, if it
+then fills its memory with arrays that are searched. `trace` on 11 million long numbers takes 254 MB.
 
 The limits don't count the tallies, whose time grows steeply with a function's unrelated arguments.
 With random 64-bit ones, fitting equations takes 0.5 s for 80 of them and 20 s for 160. Choosing among
@@ -251,3 +263,13 @@ minute for 300. If those are just four calls repeated, it takes 0.3 s for 40 and
 Each way out that's taken pays those costs for itself, and has its own batch of calls. A function with
 200 returns and a million calls takes 0.1 to 0.7 s with up to 20 arguments. With 40 unrelated ones, it
 takes 1.4 s if they're small, and 5 s if they're random 64-bit words.
+
+These are slow too:
+- **Many calls that share a few large arguments.** With ten keys of 16 words, each used in ten million
+  calls, `infer` takes three minutes, against 6 s with a new key in each call.
+- **A very large `--min-support`.** At a million, ten times the tests can take 100 times as long: 10 s
+  for 10,000 tests of 300 calls.
+- **`explain` on an endless loop,** which it follows one call at a time until the steps run out. That
+  takes 10 to 20 s for each such test, unless you lower `--max-steps`.
+- **Two large arrays that are equal, or nearly so.** They're compared in each call that's passed both.
+  Two that stay permutations of each other as both are given new numbers are sorted again now and then.

@@ -1,5 +1,8 @@
 # Reviews
 
+Of the bugs below, 1, 2, 3 and 5 have been fixed, and so have bare carriage returns. The owner has settled
+the other points, and README.md gives those that stay as they are.
+
 ## 2027-01-07, after `--indexed`
 Two bugs, one in time and one in memory. Both show in a release build too. I found no wrong answer.
 
