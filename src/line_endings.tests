@@ -58,7 +58,8 @@ test "every command gives the same answer, whichever way each line ends" (seed: 
 
   main.with_tool(
     () => for command in ["test f.asm", "infer f.asm", "explain f.asm", "trace f.asm t0"] {
-      expect result_of(command, mixed) == result_of(command, lines.join("\n"))
+      limited = "{command} --max-steps 5000"  // A generated test may loop forever.
+      expect result_of(limited, mixed) == result_of(limited, lines.join("\n"))
     }
   )
 }
