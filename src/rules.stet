@@ -37,7 +37,7 @@ pub spec fn support_of(fact: Fact, history: [Call]) -> Int {
   history.count(call => fact.is_tested_by(call))
 }
 
-// Rules 1 to 3: the fact held in every call, in whole numbers, and its support is the real count.
+// Rules 1 and 2: the fact held in every call, in whole numbers, and its support is the real count.
 pub spec fn is_sound(finding: Finding, history: [Call], min_support: Int) -> Bool {
   always_held(finding.fact, history)
     and finding.support == support_of(finding.fact, history)
@@ -210,7 +210,7 @@ pub spec fn has_survived(fact: Fact, history: [Call], min_support: Int) -> Bool 
     and has_enough_numbers(fact, history, min_support)
 }
 
-// Rule 5: whether the fact is a candidate that there's no reason to drop or to withhold.
+// Rule 4: whether the fact is a candidate that there's no reason to drop or to withhold.
 pub spec fn is_due(fact: Fact, layout: Layout, calls: Calls, min_support: Int) -> Bool {
   if any word in 0..layout.word_count(:exit) {
     is_word_candidate(fact, word, layout, calls.words)

@@ -30,7 +30,7 @@ pub fn Summary.findings_at(self, point: Point) -> List<Finding> {
   @findings.filter(finding => finding.fact.point(@layout) == point)
 }
 
-// Rules 1 to 3. Each fact held in every call, in whole numbers. Its support is the real count, and
+// Rules 1 and 2. Each fact held in every call, in whole numbers. Its support is the real count, and
 // is enough.
 pub spec fn Summary.is_sound(self, min_support: Int) -> Bool {
   @calls == @history.words.size and every finding in @findings {
@@ -39,7 +39,7 @@ pub spec fn Summary.is_sound(self, min_support: Int) -> Bool {
   }
 }
 
-// Rules 4 and 5. No bound is beside a stronger one, and a candidate that survived is only left out
+// Rules 3 and 4. No bound is beside a stronger one, and a candidate that survived is only left out
 // for a stronger bound that's there. No fact is of a kind that the scope leaves out.
 pub spec fn Summary.is_complete(self, scope: Scope, min_support: Int) -> Bool {
   bounds.has_no_rivals(@findings)
@@ -51,7 +51,7 @@ pub spec fn Summary.is_complete(self, scope: Scope, min_support: Int) -> Bool {
     }
 }
 
-// Rules 13 to 15. What each way out's calls alone give keeps the same rules as a function's facts.
+// Rules 6 and 7. What each way out's calls alone give keeps the same rules as a function's facts.
 pub spec fn Summary.has_right_ways_out(self, min_support: Int, is_indexed: Bool) -> Bool {
   (@ways_out.is_empty() or @ways_out.sum(way => way.calls) == @calls)
     and ways_out.are_chosen_well(@ways_out, @findings)

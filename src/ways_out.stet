@@ -12,7 +12,7 @@ pub data WaySummary {
   alone: ProofOnly<Summary>,  // what its calls would give, if they were the function's only ones
 }
 
-// Rules 1 to 3, under a way out.
+// Rules 1 and 2, under a way out.
 pub spec fn WaySummary.is_sound(self, whole_calls: Int, min_support: Int) -> Bool {
   history = @alone.history
   @calls == history.words.size and every finding in @findings {
@@ -25,7 +25,7 @@ pub spec fn WaySummary.is_sound(self, whole_calls: Int, min_support: Int) -> Boo
   }
 }
 
-// Rules 14 and 15. A way out adds only `never taken` to what its calls alone give. It leaves out a
+// Rule 7. A way out adds only `never taken` to what its calls alone give. It leaves out a
 // fact only if the whole function covers it, or if it needs an opposite that no way out has.
 pub spec fn are_chosen_well(ways: [WaySummary], whole: [Finding]) -> Bool {
   every way in ways {
