@@ -1,12 +1,12 @@
 import random
-import ./assembler
+import ./helpers { assembled }
 
 // Each test passes an array of this size to f. The last recurses forever.
 fn program_of(sizes: [u8]) -> Program {
   var source = "func f(xs[]);end;func down(xs[]);down(xs);end;"
   for at, size in sizes { source.add("test t{at};xs = array({size});f(xs);end;") }
   source.add("test endless;xs = array(3);down(xs);end")
-  assembler.assemble(source.replace(";", "\n"))
+  assembled(source)
 }
 
 // Here jobs overlap and finish in any order, which they never do in a test of `train`.

@@ -1,7 +1,6 @@
 // Holds the work of a call to what it writes, however large its arrays are.
-import runtime
-import ./assembler
 import ./breaches
+import ./helpers { assembled, counted_loop, work_of }
 import ./machine { Limits }
 import ./training
 
@@ -12,21 +11,11 @@ const limits = Limits { steps: Int.max_value() }
 const first_rounds = 400
 const later_rounds = 400
 
-fn work_so_far() -> Int {
-  runtime.read(:test_steps) else panic("a test counts its steps")
-}
-
-// Semicolons separate lines.
 fn work_to_infer(source: Str) -> Int {
-  program = assembler.assemble(source.replace(";", "\n"))
-  before = work_so_far()
-  expect training.train(program, program.tests, limits, 5).failures.is_empty()
-  work_so_far() - before
-}
-
-// Runs `body` for each `i` below `count`.
-fn repeat(label: Str, count: Int, body: Str) -> Text {
-  "i = 0;{label}:;{body};i = i + 1;if i < {count} goto {label};"
+  program = assembled(source)
+  work_of(() => {
+    expect training.train(program, program.tests, limits, 5).failures.is_empty()
+  })
 }
 
 // `work` is given a number of rounds.
@@ -66,10 +55,10 @@ test "a call that writes one item takes no pass over its array, whatever the num
 ) {
   early = if has_two_ways_out { "if at >= 0 goto on;return;on:;" } else { "" }
   function = "func put(a[], at, x);{early}a[at] = x;end;"
-  fill = repeat("fill", size, "t = i;{held.code};a[i] = x")
+  fill = counted_loop(size, "t = i;{held.code};a[i] = x", "fill")
   call = "t = i + {size};{given.code};{place.code};put(a, at, x)"
   work = work_of_a_round(calls => {
-    work_to_infer("{function}test t;a = array({size});{fill}{repeat("again", calls, call)}end")
+    work_to_infer("{function}test t;a = array({size});{fill}{counted_loop(calls, call)}end")
   })
 
   expect work < size
@@ -86,8 +75,9 @@ table Change    | code: Str {
 // The test's arrays have `count` items, and what's at `at` in a and d starts at `to` in b and c.
 fn permuting_test(name: Str, held: Numbers, count: Int, calls: Int, call: Str) -> Text {
   places = "at = i % {count};to = at * 7919;to = to % {count}"
-  fill = repeat("fill", count, "t = i;{held.code};{places};a[at] = x;b[to] = x;c[to] = x;d[at] = x")
-  again = repeat("again", calls, "{places};{call}")
+  stores = "a[at] = x;b[to] = x;c[to] = x;d[at] = x"
+  fill = counted_loop(count, "t = i;{held.code};{places};{stores}", "fill")
+  again = counted_loop(calls, "{places};{call}")
   arrays = ["a", "b", "c", "d"].map(array => "{array} = array({count});").join("")
   "test {name};{arrays}{fill}{again}end;"
 }
@@ -113,21 +103,17 @@ test "arrays that are permutations of each other aren't sorted in each call" (
 
 // The work to explain the second test by the first one's facts, or all but their permutations.
 fn work_to_explain(source: Str, has_permutations: Bool) -> Int {
-  program = assembler.assemble(source.replace(";", "\n"))
+  program = assembled(source)
   var summaries = training.train(program, program.tests[..1], limits, 5).summaries
   expect summaries[0].findings.any(finding => finding.fact is :permutation(_, _))
   summaries[0].findings.retain(
     finding => has_permutations or finding.fact is not :permutation(_, _)
   )
 
-  before = work_so_far()
-  expect breaches.explain(
-    program,
-    program.tests[1],
-    limits,
-    breaches.checklists_of(summaries),
-  ).fault is none
-  work_so_far() - before
+  work_of(() => {
+    checklists = breaches.checklists_of(summaries)
+    expect breaches.explain(program, program.tests[1], limits, checklists).fault is none
+  })
 }
 
 test "facts about permutations at most double the work to explain" (held: Numbers, change: Change) {

@@ -1,3 +1,5 @@
+import ./helpers { assembled }
+
 const sample = """
   test first
     items = [4, -4]
@@ -47,14 +49,14 @@ test "each return is a way out, and so is an end that a call can return by" {
     ("f();return;unused:", [2, 4]),
     ("f();goto done;done:", [4]),
   )
-  expect assemble("func {function};end".replace(";", "\n")).ways_out.map(way => way.line) == lines
+  expect assembled("func {function};end").ways_out.map(way => way.line) == lines
 }
 
 test "ways out are numbered through all the functions, and a test's don't count" {
   source = "func f();end;test t;return;end;func g() -> r;end;func h();return;return;end"
-  assembled = assemble(source.replace(";", "\n"))
-  expect assembled.ways_out.map(way => (way.function, way.line)) == [(0, 2), (2, 9), (2, 10)]
-  expect [0, 1].map(position => assembled.functions[2].way_at(position)) == [1, 2]
+  whole = assembled(source)
+  expect whole.ways_out.map(way => (way.function, way.line)) == [(0, 2), (2, 9), (2, 10)]
+  expect [0, 1].map(position => whole.functions[2].way_at(position)) == [1, 2]
 }
 
 test "a mistake in the outline names its line" {

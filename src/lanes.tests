@@ -1,4 +1,4 @@
-import ./assembler
+import ./helpers { assembled }
 
 // Runs the loop `again: BODY; i = i + 1; if i < 1000 goto again` in lanes, with i and x at 0.
 // Returns what those two come to, and how many calls took one way out. That's f's unless it's
@@ -7,7 +7,7 @@ fn run_in_lanes(body: Str, steps_left: Int = 1_000_000, way: Size = 0) -> (Int, 
   functions =
     "func f(n);end;func g(n);if n >= 100 goto on;return;on:;if n < 300 goto out;return;out:;end"
   source = "{functions};test t;i = 0;x = 0;again:;{body};i = i + 1;if i < 1000 goto again;end"
-  program = assembler.assemble(source.replace(";", "\n"))
+  program = assembled(source)
   test = program.tests[0]
   var tried = Loop(loop_plan.of(program, test, 2) else panic("it's a small loop"))
   var frame = copy test.frame

@@ -1,4 +1,4 @@
-import ./assembler
+import ./helpers { assembled }
 
 const functions =
   "func twice(n) -> r;r = n + n;return r;end;func spin();spin();end;func take(xs[]);end"
@@ -6,7 +6,7 @@ const functions =
 // Plans the loop at the label `again`. Semicolons separate lines.
 fn planned(before: Str, body: Str) -> Plan? {
   source = "test t;{before};again:;{body};end;{functions}"
-  program = assembler.assemble(source.replace(";", "\n"))
+  program = assembled(source)
   of(program, program.tests[0], before.split(';').count())
 }
 

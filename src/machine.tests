@@ -1,4 +1,4 @@
-import ./assembler
+import ./helpers { assembled }
 import ./made_up
 import ./plain_machine
 
@@ -28,7 +28,7 @@ const small = Limits { steps: 1_000_000, memory: 1000 }
 
 // Runs a test whose lines are separated by semicolons. The first is line 2.
 fn outcome(body: Str, limits: Limits = small) -> Text {
-  program = assembler.assemble("test t\n{body.replace(";", "\n")}\nend\n{functions}")
+  program = assembled("test t;{body};end;{functions}")
   fault = run(program, program.tests[0], limits, _ => {}) else return "passed"
   "{fault.line}: {fault.reason}"
 }
@@ -118,8 +118,7 @@ test "a test that would never end runs into a limit" {
 }
 
 test "the watcher sees each call's entry and exit, with the arguments as they came in" {
-  program =
-    assembler.assemble("test t\nx = factorial(2)\na = [7, 0]\ncopy_first(a, a)\nend\n{functions}")
+  program = assembled("test t;x = factorial(2);a = [7, 0];copy_first(a, a);end;{functions}")
   var seen = List<Text>()
   fault = run(program, program.tests[0], small, event => {
     values = "{event.observation.words} {event.observation.arrays}"

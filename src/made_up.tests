@@ -2,6 +2,7 @@
 // seldom have: equal and extreme values, one array under two names, recursion and crashes.
 import random { Rng }
 import ./assembler
+import ./helpers { with_line_feeds }
 import ./program { Comparison, Operator, Program }
 
 const numbers: List<Int> = [
@@ -261,5 +262,5 @@ pub fn source_with_places(seed: Int) -> Text {
     text.add(writer.text)
   }
 
-  text.replace(";", "\n")
+  with_line_feeds(text)
 }

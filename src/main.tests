@@ -1,6 +1,6 @@
 // These tests run the real main on a simulated machine.
-import runtime
 import server/scenarios { CommandResult, run_command, start_command, write_file }
+import ./helpers { counted_loop, looping_test, with_line_feeds, work_of }
 
 const search_example: [u8] = embed "../examples/search.asm"
 const layout_example: [u8] = embed "../examples/layout.asm"
@@ -82,8 +82,8 @@ test "trace prints the values at each entry and exit" with scenarios {
 
 test "a trace that takes several writes has each line once, in order" with scenarios {
   with_tool(() => {
-    source = "func f(n);end;test t;i = 0;again:;f(i);i = i + 1;if i < 3000 goto again;end"
-    write_file("long.asm", source.replace(";", "\n"))
+    source = "func f(n);end;{looping_test("t", 3000, "f(i)")}"
+    write_file("long.asm", with_line_feeds(source))
     calls = List.filled_by(3000, n => "line 6: entry f(n = {n})\nline 6: exit f(n = {n})\n")
     expect run_command("trace long.asm t") == CommandResult { stdout: "{calls.join("")}t passes\n" }
   })
@@ -91,8 +91,8 @@ test "a trace that takes several writes has each line once, in order" with scena
 
 test "trace prints every item, however many pieces that takes" with scenarios {
   (size, item) = (each(22, 256, 257, 4000), -9_000_000_000_000_000_000)
-  fill = "i = 0;fill:;items[i] = {item};i = i + 1;if i < {size} goto fill"
-  source = "func look(items[]);end;test big;items = array({size});{fill};look(items);end"
+  fill = counted_loop(size, "items[i] = {item}")
+  source = "func look(items[]);end;test big;items = array({size});{fill}look(items);end"
   items = List.filled(size, item)
   stdout = """
     line 10: entry look(items = {items})
@@ -101,7 +101,7 @@ test "trace prints every item, however many pieces that takes" with scenarios {
 
     """
   with_tool(() => {
-    write_file("look.asm", source.replace(";", "\n"))
+    write_file("look.asm", with_line_feeds(source))
     expect run_command("trace look.asm big") == CommandResult { stdout }
   })
 }
@@ -506,16 +506,14 @@ test "an equation can still have more than three values" with scenarios {
 // each part of `shape` that's between two bars, and each copy has its number in place of N.
 fn work_on(command: Str, shape: Str, count: Int) -> Int {
   var source = ""
-  for at, part in shape.replace(";", "\n").split('|').list() {
+  for at, part in with_line_feeds(shape).split('|').list() {
     for number in 0..(if at % 2 == 0 { 1 } else { count }) {
       source.add(part.replace("N", "{number}"))
     }
   }
 
   write_file("many.asm", source)
-  before = runtime.read(:test_steps) else panic("a test counts its steps")
-  expect run_command("{command} many.asm").exit_code < 2
-  (runtime.read(:test_steps) else panic("a test counts its steps")) - before
+  work_of(() => { expect run_command("{command} many.asm").exit_code < 2 })
 }
 
 fn check_growth(command: Str, shape: Str) {

@@ -1,7 +1,7 @@
 // Holds the memory that a run really takes to the limit that it's given.
 import tasks
-import ./assembler
 import ./breaches
+import ./helpers { assembled, counted_loop }
 import ./machine { Fault, Limits }
 import ./main
 import ./training
@@ -14,7 +14,7 @@ const most_bytes = 4 * 8 * limits.memory
 // Does what `explain` does, on a heap of `most_bytes`, and returns why the program's one test
 // fails, if it does. Semicolons separate lines.
 fn fault_of(source: Str) -> Fault? {
-  program = assembler.assemble(source.replace(";", "\n"))
+  program = assembled(source)
   tasks.isolated(tasks.Limits { memory: most_bytes }, () => {
     learned = training.train(program, program.tests, limits, 5)
     breaches.explain(
@@ -149,9 +149,9 @@ test "a run keeps to the limit, whatever it has done and given back" (stages: St
 fn check_trace(count: Int, item: Int) {
   size = 90_000 / (2 * count + 1)
   function = "func f({several(count, at => "a{at}[]", ", ")});end"
-  fill = "a = array({size});i = 0;fill:;a[i] = {item};i = i + 1;if i < {size} goto fill"
-  source = "{function};test t;{fill};f({several(count, _ => "a", ", ")});end"
-  program = assembler.assemble(source.replace(";", "\n"))
+  fill = "a = array({size});{counted_loop(size, "a[i] = {item}")}"
+  source = "{function};test t;{fill}f({several(count, _ => "a", ", ")});end"
+  program = assembled(source)
   printed =
     tasks.isolated(tasks.Limits { memory: most_bytes }, () => main.trace_size(program, limits))
   expect printed > 3 * count * size * "{item}, ".size

@@ -1,6 +1,7 @@
 // Compares what the commands print with the plain model, on made-up programs.
 import random { Rng }
 import ./assembler
+import ./helpers { assembled, looping_test, with_line_feeds }
 import ./machine { Limits }
 import ./made_up
 import ./plain_machine
@@ -125,7 +126,7 @@ fn printed_facts(text: Str) -> Printed {
 
 // Semicolons may separate lines.
 fn check_program(text: Str, min_support: Int) {
-  source = text.replace(";", "\n")
+  source = with_line_feeds(text)
   without = checked_report(source, min_support, is_indexed: false)
   if not source.contains("[]") { return }
 
@@ -279,9 +280,9 @@ test "they agree on which equations are printed" {
     "c = a * 0x1000000;d = c * b",
   )
   draws = "a = random({low}, {high});b = random({low}, {high})"
+  calls = "f(xs, a, b, ys, c);f(xs, d, n, xs, c);g(d, c, b, a)"
   source = "func f(xs[], a, b, ys[], c) -> r;r = c + 1;return r;end;func g(d, c, b, a);end;"
-    + "test t;i = 0;again:;{draws};{formulas};n = i % 3;xs = array(n);ys = [c, d];"
-    + "f(xs, a, b, ys, c);f(xs, d, n, xs, c);g(d, c, b, a);i = i + 1;if i < 40 goto again;end"
+    + looping_test("t", 40, "{draws};{formulas};n = i % 3;xs = array(n);ys = [c, d];{calls}")
   check_program(source, each(1, 5, 6, 7))
 }
 
@@ -326,7 +327,7 @@ fn program_with_rivals(edit rng: Rng) -> Text {
     source.add("{call}i = i + 1;if i < {call_count} goto again;end;")
   }
 
-  source.replace(";", "\n")
+  with_line_feeds(source)
 }
 
 test "they agree on the simplest of rival equations, in any order and on any cores" (seed: Int) {
@@ -344,7 +345,7 @@ test "they agree on the simplest of rival equations, in any order and on any cor
 // Three numbers by three make nine cases, of which it takes three to fit the equation.
 test "they agree on an equation that has just enough cases, or one too few" {
   source = "func f(a, b) -> r;r = a + b;return r;end;"
-    + "test t;i = 0;again:;a = i % 3;b = i / 3;f(a, b);i = i + 1;if i < 9 goto again;end"
+    + looping_test("t", 9, "a = i % 3;b = i / 3;f(a, b)")
   check_program(source, each(6, 7))
 }
 
@@ -353,8 +354,7 @@ test "they agree when each way out has its own cases of an equation" {
   sign = each("+", "-")
   source =
     "func f(a, b, c) -> r;if c > 0 goto on;r = a + b;return r;on:;r = a {sign} b;return r;end;"
-      + "test t;i = 0;again:;a = i % 3;b = i / 3;b = b % 3;c = i / 9;f(a, b, c);"
-      + "i = i + 1;if i < 17 goto again;end"
+      + looping_test("t", 17, "a = i % 3;b = i / 3;b = b % 3;c = i / 9;f(a, b, c)")
   check_program(source, each(5, 6, 7))
 }
 
@@ -368,14 +368,13 @@ test "they agree on when a value is not in an array" {
     "func f(xs[], ys[], key, same);at = size(xs);next:;if at > 1 goto on;{on_miss}return;"
       + "on:;at = at - 1;x = xs[at];if x != key goto next;{on_hit}end;"
   for at, range in [keys, keys, last_keys] {
-    source.add("test t{at};i = 0;again:;a = random(0, 5);b = random(0, 5);key = random({range});")
-    source.add(
-      "xs = [8, a, b];ys = [b, a];f(xs, {other}, key, key);i = i + 1;if i < 20 goto again;end;"
-    )
+    draws = "a = random(0, 5);b = random(0, 5);key = random({range})"
+    call = "xs = [8, a, b];ys = [b, a];f(xs, {other}, key, key)"
+    source.add(looping_test("t{at}", 20, "{draws};{call}"))
   }
 
   check_program(source, 5)
-  program = assembler.assemble(source.replace(";", "\n"))
+  program = assembled(source)
   expect training(training.train(program, program.tests, limits, 5, workers: 3))
     == training(training.train(program, program.tests, limits, 5))
 }
@@ -383,8 +382,8 @@ test "they agree on when a value is not in an array" {
 test "they agree on arrays that are equal, rearranged or passed twice" {
   arguments = each("xs, ys, zs", "xs, xs, ys", "zs, ys, xs", "ys, zs, ys")
   own = each("a", "b", "c")
+  arrays = "xs = [i, j, 4];ys = [4, j, i];zs = [j, i, 4]"
   source = "func f(n, a[], b[], c[]);p = {own}[0];q = {own}[2];{own}[0] = q;{own}[2] = p;end;"
-    + "test t;i = 0;again:;j = random(0, 9);xs = [i, j, 4];ys = [4, j, i];zs = [j, i, 4];"
-    + "f(j, {arguments});i = i + 1;if i < 12 goto again;end"
+    + looping_test("t", 12, "j = random(0, 9);{arrays};f(j, {arguments})")
   check_program(source, 5)
 }

@@ -1,14 +1,13 @@
 import ./assembler
+import ./helpers { assembled, looping_test }
 import ./made_up
 import ./plain_training
 import ./report
 
-// Returns the facts about f that start with `prefix`, after a test has run `step` for each i from 0
-// to
-// 39. Semicolons separate lines.
+// Returns the facts about f that start with `prefix`, after a test has run `step` for each i below
+// 40. Semicolons separate lines.
 fn learned(function: Str, step: Str, prefix: Str = "") -> List<Text> {
-  source = "{function};end;test t;i = 0;again:;{step};i = i + 1;if i < 40 goto again;end"
-  program = assembler.assemble(source.replace(";", "\n"))
+  program = assembled("{function};end;{looping_test("t", 40, step)}")
   training = train(program, program.tests, Limits {}, 5)
   expect training.failures.is_empty()
   summary = training.summaries[0]
@@ -85,13 +84,8 @@ test "it agrees with plain training on made-up programs" (seed: Int, support: u8
   check_against_plain(program, 1 + support % 5, Limits { steps: 100_000 })
 }
 
-// Runs the body for each i below `count`.
-fn looping_test(name: Str, count: Int, body: Str, rest: Str = "") -> Text {
-  "test {name};i = 0;again:;{body};i = i + 1;if i < {count} goto again;{rest};end;"
-}
-
 fn check_source(source: Str, min_support: MinSupport = 5) {
-  check_against_plain(assembler.assemble(source.replace(";", "\n")), min_support, Limits {})
+  check_against_plain(assembled(source), min_support, Limits {})
 }
 
 test "a long test that fails is forgotten, by a learner that has other tests before and after it" {
