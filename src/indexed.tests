@@ -1,7 +1,8 @@
 // Tests of `--indexed`, which run the real main on a simulated machine.
-import server/scenarios { CommandResult, run_command, write_file }
+import server/scenarios { CommandResult, run_command }
+import ./commands { check_command, run_on }
+import ./helpers { looping_test }
 import ./main
-import ./ways_out { check_command }
 
 test "a search returns the place where its key is" with scenarios {
   source = """
@@ -308,8 +309,7 @@ test "test and trace ignore the option, and the help describes it" with scenario
 
 // Returns the headings and the facts about places. Semicolons separate lines.
 fn place_lines(command: Str, source: Str) -> List<Text> {
-  write_file("f.asm", source.replace(";", "\n"))
-  run_command("{command} f.asm --indexed").stdout
+  run_on("{command} f.asm --indexed", source).stdout
     .lines()
     .filter(line => line.starts_with("  on ") or line.contains("] == "))
     .map(line => "{line.trim()}")
@@ -319,8 +319,11 @@ const find_and_hits =
   "func find(items[], key) -> index;index = size(items);next:;if index == 0 goto missing;"
     + "index = index - 1;item = items[index];if item != key goto next;return index;"
     + "missing:;return -1;end;"
-    + "test hits;i = 0;again:;at = i % 3;j = i + 9;k = i - 9;a = [j, k, i];key = a[at];find(a, key);"
-    + "i = i + 1;if i < 6 goto again;end;"
+    + looping_test(
+      "hits",
+      6,
+      "at = i % 3;j = i + 9;k = i - 9;a = [j, k, i];key = a[at];find(a, key)",
+    )
 
 test "a search that missed in training has the fact only under the way out of its hits"
     with scenarios {
@@ -338,8 +341,7 @@ test "a search that missed in training has the fact only under the way out of it
 test "one index outside the array is a counterexample, in training and to explain" with scenarios {
   outside = each("-1", "3", "{Int.min_value()}", "{Int.max_value()}")
   source = "func f(xs[], at, x);end;"
-    + "test good;i = 0;again:;at = i % 3;x = i + 10;xs = [7, 7, 7];xs[at] = x;f(xs, at, x);"
-    + "i = i + 1;if i < 6 goto again;end;"
+    + looping_test("good", 6, "at = i % 3;x = i + 10;xs = [7, 7, 7];xs[at] = x;f(xs, at, x)")
     + "test odd;xs = [12, 12, 12];f(xs, {outside}, 12);"
   main.with_tool(() => {
     expect place_lines("infer", "{source}end") == ["on entry", "on exit"]
@@ -350,9 +352,9 @@ test "one index outside the array is a counterexample, in training and to explai
 }
 
 test "a size can be the index or the value, but no value is both" with scenarios {
-  source = "func f(xs[], ys[], at);end;"
-    + "test t;i = 0;again:;n = i % 2;ys = array(n);at = i % 3;at = at + 2;"
-    + "xs = [9, 9, 2, 3, 4, 9];xs[n] = at;f(xs, ys, at);g(xs, ys, at);i = i + 1;if i < 6 goto again;end;"
+  round = "n = i % 2;ys = array(n);at = i % 3;at = at + 2;"
+    + "xs = [9, 9, 2, 3, 4, 9];xs[n] = at;f(xs, ys, at);g(xs, ys, at)"
+  source = "func f(xs[], ys[], at);end;{looping_test("t", 6, round)}"
     + "func g(xs[], ys[], at);n = size(ys);xs[n] = 9;xs[at] = n;end"
   main.with_tool(() => {
     expect place_lines("infer", source)

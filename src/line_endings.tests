@@ -1,20 +1,16 @@
 // Tests of the three line endings, which run the real main on a simulated machine.
 import random
-import server/scenarios { CommandResult, run_command, write_file }
+import server/scenarios { CommandResult }
+import ./commands { run_on }
 import ./made_up
 import ./main
-
-fn result_of(command: Str, source: Str) -> CommandResult {
-  write_file("f.asm", source)
-  run_command(command)
-}
 
 test "a comment ends at a bare carriage return" with scenarios {
   source = "# Two checks\rtest good\r  assert 1 == 1\rend\r\rtest bad\r  assert 1 == 2\rend\r"
   stdout = "good passes\nbad fails at line 7: assertion failed: 1 == 2\n"
   main.with_tool(() => {
-    expect result_of("test f.asm", source) == CommandResult { exit_code: 1, stdout }
-    expect result_of("infer f.asm", "# A typo\rtest t\r  x = 1 2\rend\r")
+    expect run_on("test f.asm", source) == CommandResult { exit_code: 1, stdout }
+    expect run_on("infer f.asm", "# A typo\rtest t\r  x = 1 2\rend\r")
       == CommandResult { exit_code: 2, stderr: "likely: line 3: expected the end of the line\n" }
   })
 }
@@ -34,7 +30,7 @@ test "a file may mix its line endings" with scenarios {
 
     """
   main.with_tool(() => {
-    expect result_of("explain f.asm", source) == CommandResult { exit_code: 1, stdout }
+    expect run_on("explain f.asm", source) == CommandResult { exit_code: 1, stdout }
   })
 }
 
@@ -59,7 +55,7 @@ test "every command gives the same answer, whichever way each line ends" (seed: 
   main.with_tool(
     () => for command in ["test f.asm", "infer f.asm", "explain f.asm", "trace f.asm t0"] {
       limited = "{command} --max-steps 5000"  // A generated test may loop forever.
-      expect result_of(limited, mixed) == result_of(limited, lines.join("\n"))
+      expect run_on(limited, mixed) == run_on(limited, lines.join("\n"))
     }
   )
 }

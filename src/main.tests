@@ -1,6 +1,7 @@
 // These tests run the real main on a simulated machine.
 import server/scenarios { CommandResult, run_command, start_command, write_file }
-import ./helpers { counted_loop, looping_test, with_line_feeds, work_of }
+import ./commands { check_command, write_source }
+import ./helpers { counted_loop, looping_test, work_of }
 
 const search_example: [u8] = embed "../examples/search.asm"
 const layout_example: [u8] = embed "../examples/layout.asm"
@@ -81,12 +82,9 @@ test "trace prints the values at each entry and exit" with scenarios {
 }
 
 test "a trace that takes several writes has each line once, in order" with scenarios {
-  with_tool(() => {
-    source = "func f(n);end;{looping_test("t", 3000, "f(i)")}"
-    write_file("long.asm", with_line_feeds(source))
-    calls = List.filled_by(3000, n => "line 6: entry f(n = {n})\nline 6: exit f(n = {n})\n")
-    expect run_command("trace long.asm t") == CommandResult { stdout: "{calls.join("")}t passes\n" }
-  })
+  source = "func f(n);end;{looping_test("t", 3000, "f(i)")}"
+  calls = List.filled_by(3000, n => "line 6: entry f(n = {n})\nline 6: exit f(n = {n})\n")
+  check_command("trace f.asm t", source, CommandResult { stdout: "{calls.join("")}t passes\n" })
 }
 
 test "trace prints every item, however many pieces that takes" with scenarios {
@@ -100,10 +98,7 @@ test "trace prints every item, however many pieces that takes" with scenarios {
     big passes
 
     """
-  with_tool(() => {
-    write_file("look.asm", with_line_feeds(source))
-    expect run_command("trace look.asm big") == CommandResult { stdout }
-  })
+  check_command("trace f.asm big", source, CommandResult { stdout })
 }
 
 test "infer prints each function's facts, and names the tests that it left out" with scenarios {
@@ -506,14 +501,14 @@ test "an equation can still have more than three values" with scenarios {
 // each part of `shape` that's between two bars, and each copy has its number in place of N.
 fn work_on(command: Str, shape: Str, count: Int) -> Int {
   var source = ""
-  for at, part in with_line_feeds(shape).split('|').list() {
+  for at, part in shape.split('|').list() {
     for number in 0..(if at % 2 == 0 { 1 } else { count }) {
       source.add(part.replace("N", "{number}"))
     }
   }
 
-  write_file("many.asm", source)
-  work_of(() => { expect run_command("{command} many.asm").exit_code < 2 })
+  write_source(source)
+  work_of(() => { expect run_command("{command} f.asm").exit_code < 2 })
 }
 
 fn check_growth(command: Str, shape: Str) {

@@ -1,13 +1,6 @@
-// These tests run the real main on a simulated machine.
-import server/scenarios { CommandResult, run_command, write_file }
-import ./main
-
-pub fn check_command(command: Str, source: Str, expected: CommandResult) {
-  main.with_tool(() => {
-    write_file("f.asm", source)
-    expect run_command(command) == expected
-  })
-}
+// Tests of ways out, which run the real main on a simulated machine.
+import server/scenarios { CommandResult }
+import ./commands { check_command }
 
 test "an error result doesn't hide what the other way out gives" with scenarios {
   source = """
@@ -338,9 +331,7 @@ test "the same fact under two ways out is broken apart" with scenarios {
         support 1, broken by 1 call, first at line 14: n = 1
 
     """
-  check_command("explain f.asm odd --min-support 1", source.replace(";", "\n"), CommandResult {
-    stdout,
-  })
+  check_command("explain f.asm odd --min-support 1", source, CommandResult { stdout })
 }
 
 test "a key that's in the array at one way out is not in it at another" with scenarios {
