@@ -242,7 +242,7 @@ Only tested:
   in each call, by `infer` or by `explain` (src/array_work.tests, test/large_arrays.sh).
 - That a generated run or trace fits in a heap of four times its memory limit (src/real_memory.tests), and
   that each command's work grows in proportion to a program's functions, ways out, tests and loops
-  (src/main.tests). That `--indexed` at most doubles the work on examples/busy.asm.
+  (src/work_growth.tests). That `--indexed` at most doubles the work on examples/busy.asm.
 
 Checked as it runs, with a panic if it's false: a test that passed passes again in a second run, a
 test's calls are forgotten just when the machine says that it failed, a watched call's arrays have
