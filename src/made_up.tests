@@ -264,3 +264,119 @@ pub fn source_with_places(seed: Int) -> Text {
 
   with_line_feeds(text)
 }
+
+// How the values of one argument are drawn. `copied` and `scaled` follow the argument before it.
+pub type Pattern = constant | tiny | byte | negative | aligned | power | extreme | copied | scaled
+pub type Arrangement = shuffled | rising | falling
+
+pub table Body | code: Str {
+  identity     | "return a"
+  sum          | "r = a + b;return r"
+  affine       | "r = a * -3;r = r - b;r = r + 7;return r"
+  product      | "r = a * b;return r"
+  counted      | "r = size(xs);r = r * 8;return r"
+  first_item   | "n = size(xs);if n == 0 goto out;a = xs[0];out:;return a"
+  swap         | "n = size(xs);if n < 2 goto out;a = xs[0];b = xs[1];xs[0] = b;xs[1] = a;out:;return b"
+  overwrite    | "n = size(xs);if n == 0 goto out;xs[0] = b;out:;return 0"
+  distance     | "if a < b goto less;r = a - b;return r;less:;r = b - a;return r"
+  search       | "r = size(xs);next:;if r > 0 goto on;return -1;on:;r = r - 1;x = xs[r];if x != b goto next;return r"
+  raise        | "n = size(xs);if n > 0 goto on;return 0;on:;r = xs[0];if r < b goto put;return a;put:;xs[0] = b;return r"
+}
+
+// A program with one function, a test that passes and one that fails.
+pub data Plan {
+  seed: u32,
+  call_count: Int where 0 <= it <= 40,
+  min_support: Int where 1 <= it <= 5,
+  patterns: [Pattern; 3],
+  arrangement: Arrangement,
+  body: Body,
+  has_outlier: Bool,
+}
+
+fn draw_value(edit rng: Rng, pattern: Pattern, previous: Int) -> Int {
+  match pattern {
+    :constant => 4
+    :tiny => rng.between(-2, 3)
+    :byte => rng.between(0, 200)
+    :negative => rng.between(-9, -1)
+    :aligned => 8 * rng.between(-6, 6) + 3
+    :power => 1 << rng.between(0, 8)
+    :extreme => Int.max_value() +% rng.between(-4, 4)
+    :copied => previous
+    :scaled => previous *% 2 +% 1
+  }
+}
+
+// Returns a test's lines, with semicolons between them.
+fn calls_text(edit rng: Rng, plan: Plan, count: Int, outlier: Int?) -> Text {
+  var text = ""
+  for index in 0..count {
+    var patterns = plan.patterns
+    if index == outlier {
+      patterns[rng.below(3)] = Pattern.all[rng.below(Pattern.all.size)]
+    }
+
+    a = draw_value(edit rng, patterns[0], index)
+    b = draw_value(edit rng, patterns[1], a)
+    var xs = List.filled_by(rng.below(4), _ => draw_value(edit rng, patterns[2], b))
+    if plan.arrangement is not :shuffled and index != outlier { xs.sort() }
+    if plan.arrangement is :falling { xs.reverse() }
+    text.add("xs = {xs};f({a}, {b}, xs);")
+  }
+
+  text
+}
+
+pub fn source_from(plan: Plan) -> Text {
+  var rng = random.new(plan.seed)
+  outlier: Int? = if plan.has_outlier { rng.below(plan.call_count + 1) } else { none }
+  good = calls_text(edit rng, plan, plan.call_count, outlier)
+  bad = calls_text(edit rng, plan, 3, 1)
+  tests = "test bad;{bad}assert 0 == 1;end;test good;{good}end"
+  with_line_feeds("func f(a, b, xs[]) -> r;{plan.body.code};end;{tests}")
+}
+
+// How an argument gets its values. A setting keeps one for a whole test.
+type Habit = constant | setting | free | huge | follower
+
+// A small sum of up to four earlier arguments, which may be just a copy of one.
+fn follower_text(edit rng: Rng, word: Int) -> Text {
+  var text = "w{word} = {[0, 0, 1, -1, 10][rng.below(5)]};"
+  for _ in 0..min(word, 1 + rng.below(4)) {
+    factor = [1, 1, 1, -1, -1, 2, -3, 8][rng.below(8)]
+    text.add("part = w{rng.below(word)} * {factor};w{word} = w{word} + part;")
+  }
+
+  text
+}
+
+// Each test makes a few calls, with settings of its own, so that many equations fit by chance.
+pub fn source_with_rivals(edit rng: Rng) -> Text {
+  habits = List.filled_by(
+    3 + rng.below(5),
+    _ => Habit.all[[0, 1, 1, 1, 2, 2, 2, 3, 4, 4, 4][rng.below(11)]],
+  )
+  followers = List.filled_by(habits.size, word => follower_text(edit rng, word))
+  (range, call_count) = ([2, 5, 40][rng.below(3)], 1 + rng.below(6))
+  call = "f({List.filled_by(habits.size, word => "w{word}").join(", ")});"
+
+  body = if rng.chance(0.3) { "if w1 < w2 goto on;return;on:;" } else { "" }
+  var source = "func {call}{body}end;"
+  for test in 0..2 + rng.below(3) {
+    source.add("test t{test};i = 0;again:;")
+    for word, habit in habits {
+      source.add(match habit {
+        :constant => "w{word} = 7;"
+        :setting => "w{word} = {rng.between(-range, range)};"
+        :free => "w{word} = random({-range}, {range});"
+        :huge => "w{word} = random({Int.min_value()}, {Int.max_value()});"
+        :follower => followers[word]
+      })
+    }
+
+    source.add("{call}i = i + 1;if i < {call_count} goto again;end;")
+  }
+
+  with_line_feeds(source)
+}

@@ -1,83 +1,15 @@
 // Compares what the commands print with the plain model, on made-up programs.
-import random { Rng }
+import random
 import ./assembler
+import ./breaches
 import ./helpers { assembled, looping_test, with_line_feeds }
 import ./machine { Limits }
-import ./made_up
+import ./made_up { Arrangement, Body, Pattern, Plan }
 import ./plain_machine
 import ./plain_model { Call, Line, Names }
 import ./program { Program, Routine }
-
-// How the values of one argument are drawn. `copied` and `scaled` follow the argument before it.
-type Pattern = constant | tiny | byte | negative | aligned | power | extreme | copied | scaled
-type Arrangement = shuffled | rising | falling
-
-table Body   | code: Str {
-  identity   | "return a"
-  sum        | "r = a + b;return r"
-  affine     | "r = a * -3;r = r - b;r = r + 7;return r"
-  product    | "r = a * b;return r"
-  counted    | "r = size(xs);r = r * 8;return r"
-  first_item | "n = size(xs);if n == 0 goto out;a = xs[0];out:;return a"
-  swap       | "n = size(xs);if n < 2 goto out;a = xs[0];b = xs[1];xs[0] = b;xs[1] = a;out:;return b"
-  overwrite  | "n = size(xs);if n == 0 goto out;xs[0] = b;out:;return 0"
-  distance   | "if a < b goto less;r = a - b;return r;less:;r = b - a;return r"
-  search     | "r = size(xs);next:;if r > 0 goto on;return -1;on:;r = r - 1;x = xs[r];if x != b goto next;return r"
-  raise      | "n = size(xs);if n > 0 goto on;return 0;on:;r = xs[0];if r < b goto put;return a;put:;xs[0] = b;return r"
-}
-
-data Plan {
-  seed: u32,
-  call_count: Int where 0 <= it <= 40,
-  min_support: Int where 1 <= it <= 5,
-  patterns: [Pattern; 3],
-  arrangement: Arrangement,
-  body: Body,
-  has_outlier: Bool,
-}
-
-fn draw(edit rng: Rng, pattern: Pattern, previous: Int) -> Int {
-  match pattern {
-    :constant => 4
-    :tiny => rng.between(-2, 3)
-    :byte => rng.between(0, 200)
-    :negative => rng.between(-9, -1)
-    :aligned => 8 * rng.between(-6, 6) + 3
-    :power => 1 << rng.between(0, 8)
-    :extreme => Int.max_value() +% rng.between(-4, 4)
-    :copied => previous
-    :scaled => previous *% 2 +% 1
-  }
-}
-
-// Returns a test's lines, with semicolons between them.
-fn calls_text(edit rng: Rng, plan: Plan, count: Int, outlier: Int?) -> Text {
-  var text = ""
-  for index in 0..count {
-    var patterns = plan.patterns
-    if index == outlier {
-      patterns[rng.below(3)] = Pattern.all[rng.below(Pattern.all.size)]
-    }
-
-    a = draw(edit rng, patterns[0], index)
-    b = draw(edit rng, patterns[1], a)
-    var xs = List.filled_by(rng.below(4), _ => draw(edit rng, patterns[2], b))
-    if plan.arrangement is not :shuffled and index != outlier { xs.sort() }
-    if plan.arrangement is :falling { xs.reverse() }
-    text.add("xs = {xs};f({a}, {b}, xs);")
-  }
-
-  text
-}
-
-fn made_up_program(plan: Plan) -> Text {
-  var rng = random.new(plan.seed)
-  outlier: Int? = if plan.has_outlier { rng.below(plan.call_count + 1) } else { none }
-  good = calls_text(edit rng, plan, plan.call_count, outlier)
-  bad = calls_text(edit rng, plan, 3, 1)
-  tests = "test bad;{bad}assert 0 == 1;end;test good;{good}end"
-  "func f(a, b, xs[]) -> r;{plan.body.code};end;{tests}"
-}
+import ./report
+import ./training { Summary, Training }
 
 data Visit { function: Size, is_exit: Bool, way: Int?, call: Call }
 
@@ -103,7 +35,8 @@ fn visits_in(program: Program, test: Routine, names: [Names]) -> (List<Visit>, B
 data Printed { facts: Map<Line, Int> = Map(), ways: Map<Int, PrintedWay> = Map() }
 data PrintedWay { calls: Text, facts: Map<Line, Int> = Map() }
 
-fn printed_facts(text: Str) -> Printed {
+fn printed_facts(summary: Summary) -> Printed {
+  text = report.training(Training { summaries: [summary], failures: [] })
   var printed = Printed {}, is_exit = false, way: Int? = none
   for line in text.lines() {
     if line.starts_with("  on exit") { is_exit = true }
@@ -135,8 +68,8 @@ fn check_program(text: Str, min_support: Int) {
   expect other_lines(indexed) == other_lines(without)
 }
 
-fn other_lines(report: Str) -> List<Str> {
-  report.lines().filter(line => {
+fn other_lines(printed: Str) -> List<Str> {
+  printed.lines().filter(line => {
     is_place = line.contains("] == ") and not line.contains("[*]")
     not is_place and line != "  on entry" and line != "  on exit"
   })
@@ -146,7 +79,7 @@ fn other_lines(report: Str) -> List<Str> {
 fn checked_report(source: Str, min_support: Int, is_indexed: Bool) -> Text {
   program = assembler.assemble(source)
   learned = training.train(program, program.tests, limits, min_support, is_indexed: is_indexed)
-  printed = learned.summaries.map(each => printed_facts(summary(each)))
+  printed = learned.summaries.map(each => printed_facts(each))
   names = program.functions.map(function => Names(function.signature))
 
   var exits = List.filled(names.size, List<Visit>())
@@ -158,7 +91,7 @@ fn checked_report(source: Str, min_support: Int, is_indexed: Bool) -> Text {
       }
     } else {
       found = breaches.explain(program, test, limits, breaches.checklists_of(learned.summaries))
-      check_explanation(explanation("t", found, learned.summaries), program, visits, printed)
+      check_explanation(report.explanation("t", found, learned.summaries), program, visits, printed)
     }
   }
 
@@ -171,7 +104,7 @@ fn checked_report(source: Str, min_support: Int, is_indexed: Bool) -> Text {
       == expected_ways(names[function], lines, exits[function], min_support, is_indexed)
   }
 
-  training(learned)
+  report.training(learned)
 }
 
 fn expected_ways(
@@ -220,7 +153,7 @@ fn check_explanation(text: Str, program: Program, visits: [Visit], printed: [Pri
   }
 }
 
-fn check_against_model(plan: Plan) { check_program(made_up_program(plan), plan.min_support) }
+fn check_against_model(plan: Plan) { check_program(made_up.source_from(plan), plan.min_support) }
 
 test "infer and explain agree with the plain model" (plan: Plan) { check_against_model(plan) }
 
@@ -286,60 +219,16 @@ test "they agree on which equations are printed" {
   check_program(source, each(1, 5, 6, 7))
 }
 
-// How an argument gets its values. A setting keeps one for a whole test.
-type Habit = constant | setting | free | huge | follower
-
-// A small sum of up to four earlier arguments, which may be just a copy of one.
-fn follower_text(edit rng: Rng, word: Int) -> Text {
-  var text = "w{word} = {[0, 0, 1, -1, 10][rng.below(5)]};"
-  for _ in 0..min(word, 1 + rng.below(4)) {
-    factor = [1, 1, 1, -1, -1, 2, -3, 8][rng.below(8)]
-    text.add("part = w{rng.below(word)} * {factor};w{word} = w{word} + part;")
-  }
-
-  text
-}
-
-// Each test makes a few calls, with settings of its own, so that many equations fit by chance.
-fn program_with_rivals(edit rng: Rng) -> Text {
-  habits = List.filled_by(
-    3 + rng.below(5),
-    _ => Habit.all[[0, 1, 1, 1, 2, 2, 2, 3, 4, 4, 4][rng.below(11)]],
-  )
-  followers = List.filled_by(habits.size, word => follower_text(edit rng, word))
-  (range, call_count) = ([2, 5, 40][rng.below(3)], 1 + rng.below(6))
-  call = "f({List.filled_by(habits.size, word => "w{word}").join(", ")});"
-
-  body = if rng.chance(0.3) { "if w1 < w2 goto on;return;on:;" } else { "" }
-  var source = "func {call}{body}end;"
-  for test in 0..2 + rng.below(3) {
-    source.add("test t{test};i = 0;again:;")
-    for word, habit in habits {
-      source.add(match habit {
-        :constant => "w{word} = 7;"
-        :setting => "w{word} = {rng.between(-range, range)};"
-        :free => "w{word} = random({-range}, {range});"
-        :huge => "w{word} = random({Int.min_value()}, {Int.max_value()});"
-        :follower => followers[word]
-      })
-    }
-
-    source.add("{call}i = i + 1;if i < {call_count} goto again;end;")
-  }
-
-  with_line_feeds(source)
-}
-
 test "they agree on the simplest of rival equations, in any order and on any cores" (seed: Int) {
   var rng = random.new(seed)
-  (source, min_support) = (program_with_rivals(edit rng), 1 + rng.below(3))
+  (source, min_support) = (made_up.source_with_rivals(edit rng), 1 + rng.below(3))
   check_program(source, min_support)
 
   program = assembler.assemble(source)
   var shuffled = copy program.tests
   rng.shuffle(edit shuffled)
-  expect training(training.train(program, shuffled, limits, min_support, workers: 3))
-    == training(training.train(program, program.tests, limits, min_support))
+  expect report.training(training.train(program, shuffled, limits, min_support, workers: 3))
+    == report.training(training.train(program, program.tests, limits, min_support))
 }
 
 // Three numbers by three make nine cases, of which it takes three to fit the equation.
@@ -375,8 +264,8 @@ test "they agree on when a value is not in an array" {
 
   check_program(source, 5)
   program = assembled(source)
-  expect training(training.train(program, program.tests, limits, 5, workers: 3))
-    == training(training.train(program, program.tests, limits, 5))
+  expect report.training(training.train(program, program.tests, limits, 5, workers: 3))
+    == report.training(training.train(program, program.tests, limits, 5))
 }
 
 test "they agree on arrays that are equal, rearranged or passed twice" {
