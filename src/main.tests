@@ -1,6 +1,6 @@
 // Tests of the command line, which run the real main on a simulated machine.
 import server/scenarios { CommandResult, run_command, start_command, write_file }
-import ./commands { check_command }
+import ./commands { check_command, run_on }
 import ./helpers { counted_loop, looping_test }
 
 const search_example: [u8] = embed "../examples/search.asm"
@@ -204,6 +204,212 @@ test "explain checks a call that never returns, and a passing test that's named"
 
       """
     expect run_command("explain f.asm unusual --min-support 1") == CommandResult { stdout }
+  })
+}
+
+test "infer finds signs, widths and powers of two" with scenarios {
+  source = """
+    func mask(size_class, debt) -> bits
+      bits = size_class - 1
+      return bits
+    end
+    test classes
+      mask(1, -3)
+      mask(4, -90)
+      mask(16, -7)
+      mask(256, -41)
+      mask(64, -2)
+      mask(2, -18)
+      mask(8, -55)
+    end
+    func low_byte(x) -> byte
+      byte = x & 0xff
+      return byte
+    end
+    test bytes
+      low_byte(-2)
+      low_byte(130)
+      low_byte(-300)
+      low_byte(700)
+      low_byte(5)
+      low_byte(-100)
+      low_byte(1224)
+    end
+    """
+  stdout = """
+    mask(size_class, debt) -> bits: 7 calls
+      on entry
+        7  size_class >= 1
+        7  size_class is a power of two
+        7  debt <= -1
+        7  debt < size_class
+      on exit
+        7  bits >= 0
+        7  bits == size_class - 1
+        7  bits < size_class
+        7  bits > debt
+
+    low_byte(x) -> byte: 7 calls
+      on exit
+        7  byte >= 1
+        6  byte <= 255
+
+    """
+  check_command("infer f.asm", source, CommandResult { stdout })
+}
+
+test "infer finds an order that a call reverses, and arrays that are equal" with scenarios {
+  source = """
+    func flip(a[], copy[])
+      first = a[0]
+      last = a[2]
+      a[0] = last
+      a[2] = first
+    end
+    test flips
+      i = 0
+    again:
+      x = i * 12
+      y = x + 4
+      z = i * 20
+      z = z + 8
+      a = [x, y, z]
+      b = [x, y, z]
+      flip(a, b)
+      i = i + 1
+      if i < 6 goto again
+    end
+    """
+  stdout = """
+    flip(a[], copy[]): 6 calls
+      on entry
+        6  size(a) == 3
+        6  size(copy) == 3
+        6  a[*] >= 0
+        6  a[*] mod 4 == 0
+        6  a is sorted, with no repeats
+        6  copy == a
+      on exit
+        6  a[*] >= 0
+        6  a[*] mod 4 == 0
+        6  a is sorted in reverse, with no repeats
+        6  a is a permutation of old(a)
+        6  copy == old(a)
+
+    """
+  check_command("infer f.asm", source, CommandResult { stdout })
+}
+
+test "test gives the line and the reason for each kind of crash" with scenarios {
+  source = """
+    func down(n)
+      down(n)
+    end
+    func forgets(n) -> r
+    end
+    test shifts
+      x = 1 << 64
+    end
+    test strays
+      a = [4, 5]
+      a[2] = 6
+    end
+    test no_result
+      forgets(1)
+    end
+    test spins
+    again:
+      goto again
+    end
+    test recurses
+      down(1)
+    end
+    test skips
+      goto on
+      x = 5
+      a = [1]
+    on:
+      n = size(a)
+      assert n == x
+    end
+    """
+  stdout = """
+    shifts fails at line 7: a shift by 64
+    strays fails at line 11: index 2 is outside an array of size 2
+    no_result fails at line 5: 'forgets' ended without a result
+    spins fails at line 18: out of steps (see --max-steps)
+    recurses fails at line 2: out of memory (see --max-memory)
+    skips passes
+
+    """
+  check_command("test f.asm --max-steps 100000 --max-memory 1000", source, CommandResult {
+    exit_code: 1,
+    stdout,
+  })
+}
+
+test "trace shows an array that has two names, and stops at a crash" with scenarios {
+  source = """
+    func put(to[], at, x)
+      to[at] = x
+    end
+    func move(from[], to[], at) -> x
+      x = from[0]
+      put(to, at, x)
+      return x
+    end
+    test twice
+      a = [7, 0]
+      move(a, a, 1)
+      move(a, a, 2)
+    end
+    """
+  stdout = """
+    line 11: entry move(at = 1, from = [7, 0], to = [7, 0])
+    line 6: entry put(at = 1, x = 7, to = [7, 0])
+    line 6: exit put(at = 1, x = 7, old(to) = [7, 0], to = [7, 7])
+    line 11: exit move(at = 1, x = 7, old(from) = [7, 0], old(to) = [7, 0], from = [7, 7], to = [7, 7])
+    line 12: entry move(at = 2, from = [7, 7], to = [7, 7])
+    line 6: entry put(at = 2, x = 7, to = [7, 7])
+    twice fails at line 2: index 2 is outside an array of size 2
+
+    """
+  check_command("trace f.asm twice", source, CommandResult { exit_code: 1, stdout })
+}
+
+test "explain shows a fact that wrapping breaks, but only in a test that's named" with scenarios {
+  source = """
+    func next(n) -> r
+      r = n + 1
+      return r
+    end
+    test small
+      next(-7)
+      next(0)
+      next(3)
+      next(12)
+      next(-30)
+      next(45)
+      next(8)
+    end
+    test largest
+      r = next(0x7fffffffffffffff)
+      assert r < 0
+    end
+    """
+  stdout = """
+    largest passes
+      next, on exit: r == n + 1
+        support 7, broken by 1 call, first at line 15: n = 9223372036854775807, r = -9223372036854775808
+      next, on exit: r > n
+        support 7, broken by 1 call, first at line 15: n = 9223372036854775807, r = -9223372036854775808
+
+    """
+  with_tool(() => {
+    expect run_on("explain f.asm largest", source) == CommandResult { stdout }
+    expect run_on("explain f.asm", source) == CommandResult { stdout: "No test fails.\n" }
+    expect run_on("explain f.asm larger", source)
+      == CommandResult { exit_code: 2, stderr: "likely: there's no test 'larger'\n" }
   })
 }
 

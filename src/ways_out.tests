@@ -446,3 +446,47 @@ test "explain shows a key that was missed" with scenarios {
     """
   check_command("explain f.asm", source, CommandResult { exit_code: 1, stdout })
 }
+
+test "a way out's equation needs enough cases of its own" with scenarios {
+  source = """
+    func step(a, b, down) -> r
+      if down > 0 goto back
+      r = a + b
+      return r
+    back:
+      r = a - b
+      return r
+    end
+    test grid
+      i = 0
+    again:
+      a = i % 3
+      b = i / 3
+      b = b % 3
+      down = i / 9
+      step(a, b, down)
+      i = i + 1
+      if i < 17 goto again
+      step(0, 0, 1)
+    end
+    """
+  stdout = """
+    step(a, b, down) -> r: 18 calls
+      on entry
+        18  a >= 0
+        18  b >= 0
+        18  down >= 0
+         9  down <= 1
+      on exit at line 4: 9 calls
+         9  down == 0
+         9  r >= 0
+         9  r == a + b
+         9  r >= a
+         9  r >= b
+      on exit at line 7: 9 calls
+         9  down == 1
+         9  r <= a
+
+    """
+  check_command("infer f.asm --min-support 6", source, CommandResult { stdout })
+}
