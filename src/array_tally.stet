@@ -2,7 +2,7 @@
 // drops a candidate at its first counterexample, and counts the support of the rest.
 import ./arrays { Effort, View, Views }
 import ./digest { Digest }
-import ./facts { Fact, Order, Scope, Subject }
+import ./facts { Fact, Finding, Order, Scope, Subject }
 import ./groups { Groups, Split }
 import ./observation { Call }
 import ./outcomes { Outcomes }
@@ -10,7 +10,7 @@ import ./pair { total_support }
 import ./places { Places }
 import ./program { Comparison }
 import ./rules { series }
-import ./sieve { Finding, MinSupport }
+import ./settings { MinSupport }
 import ./spread { Spread, awaits_nothing_new }
 
 part proofs/array_tally

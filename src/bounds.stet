@@ -1,8 +1,7 @@
 // Leaves out each bound that a stronger one on the same value implies.
-import ./facts { Fact }
+import ./facts { Fact, Finding }
 import ./observation { Call }
 import ./program { Comparison }
-import ./sieve { Finding }
 
 // Whether two facts bound one value from the same side, and no call could break just the second.
 spec fn is_stronger(strong: Fact, weak: Fact) -> Bool {

@@ -1,10 +1,9 @@
 // Finds which of the learned facts one test breaks.
 import ./arrays { Effort }
-import ./facts { Fact }
+import ./facts { Fact, Finding }
 import ./machine { Event, Fault, Limits, Sight }
 import ./observation { Layout }
 import ./program { Program, Routine }
-import ./sieve { Finding }
 import ./training { Summary }
 
 pub data Breach {

@@ -2,6 +2,7 @@
 import ./equation { Equation }
 import ./observation { Call, Layout, Observation, Point }
 import ./program { Comparison }
+import ./settings { MinSupport }
 
 // What a fact is about: one word, or each item of an array.
 pub type Subject = word(Size) | items(Size)
@@ -30,6 +31,9 @@ pub type Fact =
   | same_items(array: Size, other: Size)
   | permutation(array: Size, other: Size)
   | never_taken  // of a way out, so any call that leaves there breaks it
+
+// A fact that held in every call, and how many of those were evidence for it.
+pub data Finding { fact: Fact, support: Int }
 
 // Whether the facts are about just one way out's calls, and whether `--indexed` was given.
 pub data Scope { is_way_out: Bool, is_indexed: Bool }
@@ -227,6 +231,11 @@ pub fn Fact.cases_to_fit(self) -> Size? {
     :linear(equation) => equation.terms.size
     else => none
   }
+}
+
+// How many different cases it needs in all.
+pub fn Fact.cases_needed(self, min_support: MinSupport) -> i128 {
+  if @cases_to_fit() is some(count) { i128(count) + min_support } else { 0 }
 }
 
 // Passes on the cases in this call, if the fact is one that needs different cases.

@@ -7,7 +7,7 @@ import ./facts { Scope }
 import ./machine { Fault, Limits, News }
 import ./program { Program, Routine }
 import ./rules { Calls }
-import ./sieve { MinSupport }
+import ./settings { MinSupport }
 import ./word_tally { WordTally }
 
 pub type Tally { pub readonly words: WordTally, pub readonly arrays: ArrayTally }

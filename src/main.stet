@@ -9,7 +9,7 @@ import ./machine { Limits }
 import ./observation { Layout }
 import ./program { Program, Routine }
 import ./report
-import ./sieve { MinSupport }
+import ./settings { MinSupport }
 import ./source_line { SourceError }
 import ./training
 

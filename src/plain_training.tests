@@ -6,7 +6,8 @@ import ./observation { Layout, Observation }
 import ./plain_machine
 import ./plain_survey { Survey }
 import ./program { Program, Routine }
-import ./sieve { MinSupport, Sieve }
+import ./settings { MinSupport }
+import ./sieve { Sieve }
 import ./training { FailedTest, Summary, Training }
 import ./ways_out
 

@@ -1,8 +1,8 @@
 // Lays out what the commands print.
 import ./breaches { Explanation }
+import ./facts { Finding }
 import ./machine { Event, Fault }
 import ./observation { Layout, Point }
-import ./sieve { Finding }
 import ./training { Summary, Training }
 
 pub fn outcome(test_name: Str, fault: Fault?) -> Text {

@@ -1,10 +1,9 @@
 // The rules in NOTES.md, in terms of a history: the list of a function's calls. Only claims use
 // these, and none of them mentions a tally.
-import ./facts { Fact, Subject }
+import ./facts { Fact, Finding, Subject }
 import ./observation { Call, Layout }
 import ./program { Kind }
 import ./remainders
-import ./sieve { Finding }
 
 // A claim can range over all of these.
 pub spec data History { calls: [Call] }

@@ -1,14 +1,10 @@
 // Checks candidate facts against one function's calls, one call at a time. It's slow but proved,
 // and the tests hold the tallies to its answers. Training only uses it to count an equation's
 // cases.
-import ./facts { Fact }
+import ./facts { Fact, Finding }
 import ./observation { Call, Observation }
 import ./rules { always_held }
-
-pub type MinSupport = Int where it >= 1
-
-// A fact that held in every call, and how many of those were evidence for it.
-pub data Finding { fact: Fact, support: Int }
+import ./settings { MinSupport }
 
 data Candidate {
   fact: Fact,
@@ -35,15 +31,11 @@ pub fn Sieve.new(proposals: [Fact], min_support: MinSupport) -> Sieve {
   claim result.proposed == proposals, result.history.is_empty(), result.min_support == min_support
 
   candidates =
-    proposals.map(fact => Candidate { fact, missing_cases: cases_needed(fact, min_support) })
+    proposals.map(fact => Candidate { fact, missing_cases: fact.cases_needed(min_support) })
   Sieve { min_support, candidates, proposed: proof_only(proposals) }
 }
 
 pub fn Sieve.is_empty(self) -> Bool { @candidates.is_empty() }
-
-pub fn cases_needed(fact: Fact, min_support: MinSupport) -> i128 {
-  if fact.cases_to_fit() is some(count) { i128(count) + min_support } else { 0 }
-}
 
 pub fn Sieve.observe(edit self, observation: Observation) {
   claim @history == old @history + [observation.call()], @proposed == old @proposed

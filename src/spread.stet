@@ -1,12 +1,12 @@
 // The numbers that one value has taken, in just enough detail to say which facts about it held in
 // every call, and what support each has.
 import ./digest { Digest, are_alike, is_power, stays_alike }
-import ./facts { Fact, Modulus, Subject, is_a_power }
+import ./facts { Fact, Finding, Modulus, Subject, is_a_power }
 import ./observation { Call }
 import ./remainders { common_step, distance, divides, residue }
 import ./rules { History, occurs, values_of }
 import ./scans { Extremes }
-import ./sieve { Finding, MinSupport }
+import ./settings { MinSupport }
 
 part proofs/spread
 
@@ -344,7 +344,7 @@ pub spec fn are_all_about(
 }
 
 fn Spread.finding(self, proposal: Fact, min_support: MinSupport) -> Finding? {
-  if @different.size < sieve.cases_needed(proposal, min_support) { return none }
+  if @different.size < proposal.cases_needed(min_support) { return none }
   Finding { fact: proposal, support: try @support(proposal) }
 }
 

@@ -4,13 +4,14 @@ import ./agenda { Agenda, Workers }
 import ./batch { Batch }
 import ./bounds
 import ./equation { Equation }
-import ./facts { Fact, Scope }
+import ./facts { Fact, Finding, Scope }
 import ./learner { Learner, Tally, calls_in }
 import ./machine { Fault, Limits }
 import ./observation { Layout, Observation, Point }
 import ./program { Program, Routine }
 import ./rules { Calls }
-import ./sieve { Finding, MinSupport, Sieve }
+import ./settings { MinSupport }
+import ./sieve { Sieve }
 import ./ways_out { WaySummary }
 
 pub data Summary {

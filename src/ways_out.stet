@@ -1,8 +1,8 @@
 // Chooses the facts that are printed under each of a function's ways out.
 import ./bounds
-import ./facts { Fact }
+import ./facts { Fact, Finding }
 import ./rules
-import ./sieve { Finding, MinSupport }
+import ./settings { MinSupport }
 import ./training { Summary }
 
 pub data WaySummary {

@@ -2,7 +2,7 @@
 // drops a candidate at the first batch that breaks it, and counts the support of the rest.
 import ./batch { Batch }
 import ./equation { Equation, lies_within }
-import ./facts { Fact, Subject }
+import ./facts { Fact, Finding, Subject }
 import ./groups { Groups, Split }
 import ./linear_fit { LinearFit }
 import ./observation { Call, Layout, column }
@@ -11,7 +11,7 @@ import ./program { Comparison }
 import ./relations { Relation }
 import ./rules { series }
 import ./scans { Extremes }
-import ./sieve { Finding, MinSupport }
+import ./settings { MinSupport }
 import ./spread { Spread, singles }
 
 part proofs/word_tally
@@ -326,7 +326,7 @@ pub spec fn WordTally.satisfies(self, equations: [Equation]) -> Bool {
 // least as many as any one of its words has numbers, and no more than those can be combined in.
 // Returns none if that doesn't decide it.
 fn WordTally.has_enough_cases(self, equation: Equation) -> Bool? {
-  needed = sieve.cases_needed(:linear(equation), @min_support)
+  needed = Fact.linear(equation).cases_needed(@min_support)
   if equation.terms.any(term => @spread_of(term.word).different_count() >= needed) { return true }
 
   // The last word follows from the others.
