@@ -1,5 +1,5 @@
 import random
-import ./helpers { assembled }
+import ./helpers { assembled, unindexed }
 
 // Each test passes an array of this size to f. The last recurses forever.
 fn program_of(sizes: [u8]) -> Program {
@@ -17,7 +17,7 @@ test "running tests share the memory limit, and each ends as it would alone" (
 ) {
   (program, workers) = (program_of(sizes), 1 + Int(cores % 8))
   limits = Limits { memory: each(1, 5, 600, 3000) }
-  var agenda = Agenda(program.tests.size, limits.memory, workers, Learner(program, 1))
+  var agenda = Agenda(program.tests.size, limits.memory, workers, Learner(program, unindexed(1)))
   var running = List<Job>(), rng = random.new(seed)
   loop {
     while agenda.next() is some(job) { running.push(job) }
@@ -36,14 +36,14 @@ test "running tests share the memory limit, and each ends as it would alone" (
 }
 
 test "every worker gets a test at the start" {
-  var agenda = Agenda(9, 100, 4, Learner(program_of([]), 1))
+  var agenda = Agenda(9, 100, 4, Learner(program_of([]), unindexed(1)))
   for test in 0..4 { expect agenda.next()?.turn == Turn { test, memory: 25 } }
   expect agenda.next() is none
 }
 
 test "learners take turns, even if each job ends before the next starts" {
   program = program_of([1, 1, 1])
-  var agenda = Agenda(3, 9000, 3, Learner(program, 1))
+  var agenda = Agenda(3, 9000, 3, Learner(program, unindexed(1)))
   while agenda.next() is some(next) {
     var job = copy next
     job.run(program, program.tests, Limits {})

@@ -38,7 +38,6 @@ type Permutations = Map<(Size, Size), Int>
 pub type ArrayTally {
   calls: Int = 0,
   pub readonly word_count: Size,
-  pub readonly min_support: MinSupport,
   pub readonly scope: Scope,
   groups: Groups,
   items: List<Items>,
@@ -48,37 +47,30 @@ pub type ArrayTally {
 
 pub fn ArrayTally.array_count(self) -> Size { @items.size }
 
+fn ArrayTally.min_support(self) -> MinSupport { @scope.settings.min_support }
+
 // Whether each part says the truth about the calls in `history`.
 pub spec fn ArrayTally.is_exact(self) -> Bool {
   @groups.are_of(:array, @history) and @covers(@groups.leading())
 }
 
 pub spec fn ArrayTally.is_like(self, other: ArrayTally) -> Bool {
-  @items.size == other.items.size
-    and @word_count == other.word_count
-    and @min_support == other.min_support
-    and @scope == other.scope
+  @items.size == other.items.size and @word_count == other.word_count and @scope == other.scope
 }
 
-pub fn ArrayTally.new(
-  array_count: Size,
-  word_count: Size,
-  min_support: MinSupport,
-  scope: Scope,
-) -> ArrayTally {
+pub fn ArrayTally.new(array_count: Size, word_count: Size, scope: Scope) -> ArrayTally {
   claim result.is_exact(), result.history.is_empty(), result.array_count() == array_count
-  claim result.word_count == word_count, result.min_support == min_support, result.scope == scope
+  claim result.word_count == word_count, result.scope == scope
 
   standing = Standing { is_absent: if scope.is_way_out { true } else { none } }
   items = Items {
-    spread: Spread(2, min_support),
+    spread: Spread(2, scope.settings.min_support),
     standings: List.filled(word_count, standing),
-    places: if scope.is_indexed { Places(word_count) } else { none },
+    places: if scope.settings.is_indexed { Places(word_count) } else { none },
   }
 
   ArrayTally {
     word_count,
-    min_support,
     scope,
     groups: Groups(array_count),
     items: List.filled(array_count, items),
@@ -323,10 +315,7 @@ fn ordered(array: Size, other: Size) -> (Size, Size) { (max(array, other), min(a
 
 // Takes in the calls that another has seen.
 pub fn ArrayTally.merge(edit self, take other: ArrayTally) {
-  require other.items.size == @items.size,
-    other.word_count == @word_count,
-    other.min_support == @min_support,
-    other.scope == @scope
+  require other.items.size == @items.size, other.word_count == @word_count, other.scope == @scope
   proved require @is_exact(), other.is_exact()
   claim @is_exact(), @history == old @history + other.history, @is_like(old self)
 
@@ -413,7 +402,7 @@ pub fn ArrayTally.findings(self, words: [Size]) -> List<Finding> {
 
 pub spec fn ArrayTally.are_sound(self, findings: [Finding]) -> Bool {
   every finding in findings {
-    not finding.fact.is_about_words() and rules.is_sound(finding, @history, @min_support)
+    not finding.fact.is_about_words() and rules.is_sound(finding, @history, @min_support())
   }
 }
 
@@ -429,7 +418,7 @@ pub spec fn ArrayTally.has_survivors(
         and @scope.allows(fact)
         and (if rules.compared_word(fact) is some(word) { words.has(word) } else { true })
         and rules.is_indexed_by(fact, words)
-        and rules.has_survived(fact, @history, @min_support) {
+        and rules.has_survived(fact, @history, @min_support()) {
       rules.is_among(fact, findings)
     }
   }
@@ -455,8 +444,8 @@ fn ArrayTally.array_findings(self, array: Size, words: [Size]) -> List<Finding> 
     return [Finding { fact: :same_items(array, leader), support: own.calls }]
   }
 
-  var found = own.findings(:items(array), @min_support)
-  prove spread.are_all_about(:items(array), found, @history, @min_support)
+  var found = own.findings(:items(array), @min_support())
+  prove spread.are_all_about(:items(array), found, @history, @min_support())
   if not own.varies() { return found }
 
   (with_words, orders, permutations) =

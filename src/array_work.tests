@@ -1,6 +1,6 @@
 // Holds the work of a call to what it writes, however large its arrays are.
 import ./breaches
-import ./helpers { assembled, counted_loop, work_of }
+import ./helpers { assembled, counted_loop, unindexed, work_of }
 import ./machine { Limits }
 import ./training
 
@@ -14,7 +14,7 @@ const later_rounds = 400
 fn work_to_infer(source: Str) -> Int {
   program = assembled(source)
   work_of(() => {
-    expect training.train(program, program.tests, limits, 5).failures.is_empty()
+    expect training.train(program, program.tests, limits, unindexed(5)).failures.is_empty()
   })
 }
 
@@ -104,7 +104,7 @@ test "arrays that are permutations of each other aren't sorted in each call" (
 // The work to explain the second test by the first one's facts, or all but their permutations.
 fn work_to_explain(source: Str, has_permutations: Bool) -> Int {
   program = assembled(source)
-  var summaries = training.train(program, program.tests[..1], limits, 5).summaries
+  var summaries = training.train(program, program.tests[..1], limits, unindexed(5)).summaries
   expect summaries[0].findings.any(finding => finding.fact is :permutation(_, _))
   summaries[0].findings.retain(
     finding => has_permutations or finding.fact is not :permutation(_, _)

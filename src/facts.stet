@@ -2,7 +2,7 @@
 import ./equation { Equation }
 import ./observation { Call, Layout, Observation, Point }
 import ./program { Comparison }
-import ./settings { MinSupport }
+import ./settings { MinSupport, Settings }
 
 // What a fact is about: one word, or each item of an array.
 pub type Subject = word(Size) | items(Size)
@@ -35,14 +35,15 @@ pub type Fact =
 // A fact that held in every call, and how many of those were evidence for it.
 pub data Finding { fact: Fact, support: Int }
 
-// Whether the facts are about just one way out's calls, and whether `--indexed` was given.
-pub data Scope { is_way_out: Bool, is_indexed: Bool }
+// Where facts are looked for, in a whole function's calls or in one way out's, and by which
+// settings.
+pub data Scope { is_way_out: Bool, settings: Settings }
 
 // Most words aren't in most arrays, so that's only worth saying to tell one way out from another.
 pub fn Scope.allows(self, fact: Fact) -> Bool {
   match fact {
     :lacks(_, _) => @is_way_out
-    :item_at(_, _, _) => @is_indexed
+    :item_at(_, _, _) => @settings.is_indexed
     else => true
   }
 }

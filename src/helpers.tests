@@ -2,6 +2,11 @@
 import runtime
 import ./assembler
 import ./program { Program }
+import ./settings { MinSupport, Settings }
+
+pub fn unindexed(min_support: MinSupport) -> Settings {
+  Settings { min_support, is_indexed: false }
+}
 
 pub fn with_line_feeds(source: Str) -> Text { source.replace(";", "\n") }
 

@@ -7,7 +7,7 @@ import ./facts { Scope }
 import ./machine { Fault, Limits, News }
 import ./program { Program, Routine }
 import ./rules { Calls }
-import ./settings { MinSupport }
+import ./settings { Settings }
 import ./word_tally { WordTally }
 
 pub type Tally { pub readonly words: WordTally, pub readonly arrays: ArrayTally }
@@ -32,8 +32,7 @@ data Record {
 }
 
 pub type Learner {
-  min_support: MinSupport,
-  is_indexed: Bool,
+  settings: Settings,
   records: List<Record>,
   may_forget: Bool = false,  // whether a test is running, and isn't yet known to pass
   changed: List<Size> = [],  // the ways out whose tallies have calls that may have to be forgotten
@@ -59,10 +58,10 @@ pub spec fn Learner.calls_of(self, function: Routine) -> [Calls] {
     .map(own => @calls().get(function.first_way + own) else Calls {})
 }
 
-pub fn Learner.new(program: Program, min_support: MinSupport, is_indexed: Bool = false) -> Learner {
+pub fn Learner.new(program: Program, settings: Settings) -> Learner {
   claim every calls in result.calls() { calls == Calls {} }
 
-  Learner { min_support, is_indexed, records: List.filled(program.ways_out.size, Record {}) }
+  Learner { settings, records: List.filled(program.ways_out.size, Record {}) }
 }
 
 pub fn Learner.tally(self, way: Size) -> read Box<Tally>? { @records[way].tally }
@@ -144,7 +143,7 @@ fn Learner.open(edit self, program: Program, way: Size) {
 
   if record.tally is none {
     function = program.functions[program.ways_out[way].function]
-    record.tally = Box.of(Tally(function, @min_support, @is_indexed))
+    record.tally = Box.of(Tally(function, @settings))
   }
 }
 
@@ -186,14 +185,14 @@ pub fn Learner.merge(edit self, take other: Learner) {
   }
 }
 
-fn Tally.new(function: Routine, min_support: MinSupport, is_indexed: Bool) -> Tally {
+fn Tally.new(function: Routine, settings: Settings) -> Tally {
   claim result.calls() == Calls {}
 
   word_count = function.signature.word_count()
-  scope = Scope { is_way_out: function.has_several_ways_out(), is_indexed }
+  scope = Scope { is_way_out: function.has_several_ways_out(), settings }
   Tally {
-    words: WordTally(word_count, min_support),
-    arrays: ArrayTally(2 * function.array_parameters.size, word_count, min_support, scope),
+    words: WordTally(word_count, settings.min_support),
+    arrays: ArrayTally(2 * function.array_parameters.size, word_count, scope),
   }
 }
 

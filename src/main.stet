@@ -9,7 +9,7 @@ import ./machine { Limits }
 import ./observation { Layout }
 import ./program { Program, Routine }
 import ./report
-import ./settings { MinSupport }
+import ./settings { MinSupport, Settings }
 import ./source_line { SourceError }
 import ./training
 
@@ -68,16 +68,17 @@ fn report_lost_output(reason: io.Error) -> u8 {
 
 // Returns whether every test that the command reports on passed.
 fn run(options: Options) -> Bool {
-  claim before training.train(_, _, given, least, _, is_indexed) {
+  claim before training.train(_, _, given, chosen, _) {
     given.memory == options.max_memory
-      and least == options.min_support
-      and is_indexed == options.indexed
+      and chosen.min_support == options.min_support
+      and chosen.is_indexed == options.indexed
   }
 
   limits = Limits { steps: options.max_steps, memory: options.max_memory }
+  settings = Settings { min_support: options.min_support, is_indexed: options.indexed }
   match options.command {
-    :infer(file) => infer(load(file), limits, options.min_support, options.indexed)
-    :explain(file, name) => explain(load(file), name, limits, options.min_support, options.indexed)
+    :infer(file) => infer(load(file), limits, settings)
+    :explain(file, name) => explain(load(file), name, limits, settings)
     :test(file) => run_tests(load(file), limits)
     :trace(file, name) => trace_test(load(file), name, limits)
   }
@@ -90,31 +91,21 @@ fn load(file: cli.File) -> Program {
   }
 }
 
-fn infer(program: Program, limits: Limits, min_support: MinSupport, is_indexed: Bool) -> Bool {
-  claim before report.training(shown) {
-    training.keep_the_rules(shown.summaries, min_support, is_indexed)
-  }
+fn infer(program: Program, limits: Limits, settings: Settings) -> Bool {
+  claim before report.training(shown) { training.keep_the_rules(shown.summaries, settings) }
 
-  learned = training.train(program, program.tests, limits, min_support, cores.count(), is_indexed)
+  learned = training.train(program, program.tests, limits, settings, cores.count())
   io.write_stdout(report.training(learned))
   learned.failures.is_empty()
 }
 
 // A test that's named is left out of training even if it passes, or it could break nothing.
-fn explain(
-  program: Program,
-  named: Text?,
-  limits: Limits,
-  min_support: MinSupport,
-  is_indexed: Bool,
-) -> Bool {
-  claim before breaches.checklists_of(summaries) {
-    training.keep_the_rules(summaries, min_support, is_indexed)
-  }
+fn explain(program: Program, named: Text?, limits: Limits, settings: Settings) -> Bool {
+  claim before breaches.checklists_of(summaries) { training.keep_the_rules(summaries, settings) }
 
   if named is some(name) { _ = find_test(program, name) }
   others = program.tests.filter(test => test.signature.name != named)
-  learned = training.train(program, others, limits, min_support, cores.count(), is_indexed)
+  learned = training.train(program, others, limits, settings, cores.count())
   names: Set<Text> = if named is some(name) {
     Set.of([name])
   } else {

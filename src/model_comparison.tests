@@ -2,13 +2,14 @@
 import random
 import ./assembler
 import ./breaches
-import ./helpers { assembled, looping_test, with_line_feeds }
+import ./helpers { assembled, looping_test, unindexed, with_line_feeds }
 import ./machine { Limits }
 import ./made_up { Arrangement, Body, Pattern, Plan }
 import ./plain_machine
 import ./plain_model { Call, Line, Names }
 import ./program { Program, Routine }
 import ./report
+import ./settings { Settings }
 import ./training { Summary, Training }
 
 data Visit { function: Size, is_exit: Bool, way: Int?, call: Call }
@@ -78,7 +79,7 @@ fn other_lines(printed: Str) -> List<Str> {
 // Returns what `infer` prints.
 fn checked_report(source: Str, min_support: Int, is_indexed: Bool) -> Text {
   program = assembler.assemble(source)
-  learned = training.train(program, program.tests, limits, min_support, is_indexed: is_indexed)
+  learned = training.train(program, program.tests, limits, Settings { min_support, is_indexed })
   printed = learned.summaries.map(each => printed_facts(each))
   names = program.functions.map(function => Names(function.signature))
 
@@ -187,10 +188,11 @@ test "they agree on which item a value is" (seed: Int, support: u8) {
 }
 
 test "the programs that are made up for that often have such facts, at each point" {
+  settings = Settings { min_support: 3, is_indexed: true }
   var counts = Map<Text, Int>()
   for seed in 0..100 {
     program = assembler.assemble(made_up.source_with_places(seed))
-    function = training.train(program, program.tests, limits, 3, is_indexed: true).summaries[0]
+    function = training.train(program, program.tests, limits, settings).summaries[0]
     under_ways = function.ways_out.flat_map(way => way.findings)
     for (name, findings) in [
       ("entry", function.findings_at(:entry)),
@@ -227,8 +229,9 @@ test "they agree on the simplest of rival equations, in any order and on any cor
   program = assembler.assemble(source)
   var shuffled = copy program.tests
   rng.shuffle(edit shuffled)
-  expect report.training(training.train(program, shuffled, limits, min_support, workers: 3))
-    == report.training(training.train(program, program.tests, limits, min_support))
+  settings = unindexed(min_support)
+  expect report.training(training.train(program, shuffled, limits, settings, workers: 3))
+    == report.training(training.train(program, program.tests, limits, settings))
 }
 
 // Three numbers by three make nine cases, of which it takes three to fit the equation.
@@ -264,8 +267,8 @@ test "they agree on when a value is not in an array" {
 
   check_program(source, 5)
   program = assembled(source)
-  expect report.training(training.train(program, program.tests, limits, 5, workers: 3))
-    == report.training(training.train(program, program.tests, limits, 5))
+  expect report.training(training.train(program, program.tests, limits, unindexed(5), workers: 3))
+    == report.training(training.train(program, program.tests, limits, unindexed(5)))
 }
 
 test "they agree on arrays that are equal, rearranged or passed twice" {

@@ -6,18 +6,13 @@ import ./observation { Layout, Observation }
 import ./plain_machine
 import ./plain_survey { Survey }
 import ./program { Program, Routine }
-import ./settings { MinSupport }
+import ./settings { Settings }
 import ./sieve { Sieve }
 import ./training { FailedTest, Summary, Training }
 import ./ways_out
 
-pub fn train(
-  program: Program,
-  tests: [Routine],
-  limits: Limits,
-  min_support: MinSupport,
-  is_indexed: Bool,
-) -> Training {
+pub fn train(program: Program, tests: [Routine], limits: Limits, settings: Settings) -> Training {
+  Settings { min_support, is_indexed } = settings
   var passing = List<Routine>(), failures = List<FailedTest>()
   for test in tests {
     match plain_machine.run(program, test, limits, _ => {}) {

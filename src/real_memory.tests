@@ -1,7 +1,7 @@
 // Holds the memory that a run really takes to the limit that it's given.
 import tasks
 import ./breaches
-import ./helpers { assembled, counted_loop }
+import ./helpers { assembled, counted_loop, unindexed }
 import ./machine { Fault, Limits }
 import ./main
 import ./training
@@ -16,7 +16,7 @@ const most_bytes = 4 * 8 * limits.memory
 fn fault_of(source: Str) -> Fault? {
   program = assembled(source)
   tasks.isolated(tasks.Limits { memory: most_bytes }, () => {
-    learned = training.train(program, program.tests, limits, 5)
+    learned = training.train(program, program.tests, limits, unindexed(5))
     breaches.explain(
       program,
       program.tests[0],

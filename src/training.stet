@@ -10,7 +10,7 @@ import ./machine { Fault, Limits }
 import ./observation { Layout, Observation, Point }
 import ./program { Program, Routine }
 import ./rules { Calls }
-import ./settings { MinSupport }
+import ./settings { MinSupport, Settings }
 import ./sieve { Sieve }
 import ./ways_out { WaySummary }
 
@@ -42,24 +42,24 @@ pub spec fn Summary.is_sound(self, min_support: Int) -> Bool {
 
 // Rules 3 and 4. No bound is beside a stronger one, and a candidate that survived is only left out
 // for a stronger bound that's there. No fact is of a kind that the scope leaves out.
-pub spec fn Summary.is_complete(self, scope: Scope, min_support: Int) -> Bool {
+pub spec fn Summary.is_complete(self, scope: Scope) -> Bool {
   bounds.has_no_rivals(@findings)
     and (every finding in @findings { scope.allows(finding.fact) })
     and every fact: Fact {
-      if scope.allows(fact) and rules.is_due(fact, @layout, @history, min_support) {
+      if scope.allows(fact) and rules.is_due(fact, @layout, @history, scope.settings.min_support) {
         bounds.is_covered(fact, @findings)
       }
     }
 }
 
 // Rules 6 and 7. What each way out's calls alone give keeps the same rules as a function's facts.
-pub spec fn Summary.has_right_ways_out(self, min_support: Int, is_indexed: Bool) -> Bool {
+pub spec fn Summary.has_right_ways_out(self, settings: Settings) -> Bool {
   (@ways_out.is_empty() or @ways_out.sum(way => way.calls) == @calls)
     and ways_out.are_chosen_well(@ways_out, @findings)
     and every way in @ways_out {
-      way.is_sound(@calls, min_support)
+      way.is_sound(@calls, settings.min_support)
         and way.alone.layout == @layout
-        and way.alone.is_complete(Scope { is_way_out: true, is_indexed }, min_support)
+        and way.alone.is_complete(Scope { is_way_out: true, settings })
     }
 }
 
@@ -75,15 +75,15 @@ spec fn Summary.is_of(self, function: Routine, calls: [Calls]) -> Bool {
     }
 }
 
-pub spec fn Summary.keeps_the_rules(self, min_support: Int, is_indexed: Bool) -> Bool {
+pub spec fn Summary.keeps_the_rules(self, settings: Settings) -> Bool {
   opaque
-  @is_sound(min_support)
-    and @is_complete(Scope { is_way_out: false, is_indexed }, min_support)
-    and @has_right_ways_out(min_support, is_indexed)
+  @is_sound(settings.min_support)
+    and @is_complete(Scope { is_way_out: false, settings })
+    and @has_right_ways_out(settings)
 }
 
-pub spec fn keep_the_rules(summaries: [Summary], min_support: Int, is_indexed: Bool) -> Bool {
-  every summary in summaries { summary.keeps_the_rules(min_support, is_indexed) }
+pub spec fn keep_the_rules(summaries: [Summary], settings: Settings) -> Bool {
+  every summary in summaries { summary.keeps_the_rules(settings) }
 }
 
 // Runs up to `workers` tests at once, which makes no difference to the result.
@@ -91,11 +91,10 @@ pub fn train(
   program: Program,
   tests: [Routine],
   limits: Limits,
-  min_support: MinSupport,
+  settings: Settings,
   workers: Workers = 1,
-  is_indexed: Bool = false,
 ) -> Training {
-  claim keep_the_rules(result.summaries, min_support, is_indexed)
+  claim keep_the_rules(result.summaries, settings)
 
   // One agenda lends out the memory, and it has no more than the limit.
   claim Agenda.new.calls.size <= 1
@@ -108,7 +107,7 @@ pub fn train(
     }
   }
 
-  (learned, faults) = learn_all(program, tests, limits, min_support, workers, is_indexed)
+  (learned, faults) = learn_all(program, tests, limits, settings, workers)
   var passing = List<read Routine>(), failures = List<FailedTest>()
   for at, test in tests {
     match faults[at] {
@@ -117,7 +116,7 @@ pub fn train(
     }
   }
 
-  summaries = summarize_all(learned, program, passing, limits, min_support, is_indexed)
+  summaries = summarize_all(learned, program, passing, limits, settings)
   Training { summaries, failures }
 }
 
@@ -126,12 +125,11 @@ fn learn_all(
   program: Program,
   tests: [Routine],
   limits: Limits,
-  min_support: MinSupport,
+  settings: Settings,
   workers: Workers,
-  is_indexed: Bool,
 ) -> (Learner, List<Fault?>) {
   done = parallel.work_through(
-    Agenda(tests.size, limits.memory, workers, Learner(program, min_support, is_indexed)),
+    Agenda(tests.size, limits.memory, workers, Learner(program, settings)),
     at_once: workers,
     next: (edit pending) => pending.next(),
     run: (take job) => {
@@ -141,7 +139,7 @@ fn learn_all(
     finish: (edit pending, take job) => pending.finish(job),
   )
 
-  var learned = Learner(program, min_support, is_indexed)
+  var learned = Learner(program, settings)
   var (learners, faults) = done.results()
   while learners.pop_front() is some(part) { learned.merge(part) }
   (learned, faults)
@@ -152,10 +150,9 @@ fn summarize_all(
   program: Program,
   passing: [read Routine],
   limits: Limits,
-  min_support: MinSupport,
-  is_indexed: Bool,
+  settings: Settings,
 ) -> List<Summary> {
-  claim keep_the_rules(result, min_support, is_indexed), result.size == program.functions.size
+  claim keep_the_rules(result, settings), result.size == program.functions.size
   claim every at, function in program.functions {
     result[at].is_of(function, learned.calls_of(function))
   }
@@ -167,11 +164,11 @@ fn summarize_all(
 
   drafts =
     List.filled_by(program.functions.size, at => Drafts(learned, program.functions[at], merged[at]))
-  var sieves = drafts.map(each => each.sieves(min_support))
+  var sieves = drafts.map(each => each.sieves(settings.min_support))
   count_cases(edit sieves, program, passing, limits)
   List.filled_by(
     program.functions.size,
-    at => drafts[at].summary(program.functions[at], sieves[at], min_support, is_indexed),
+    at => drafts[at].summary(program.functions[at], sieves[at], settings),
   )
 }
 
@@ -209,34 +206,23 @@ fn Drafts.sieves(self, min_support: MinSupport) -> Sieves {
   }
 }
 
-fn Drafts.summary(
-  self,
-  function: Routine,
-  sieves: Sieves,
-  min_support: MinSupport,
-  is_indexed: Bool,
-) -> Summary {
+fn Drafts.summary(self, function: Routine, sieves: Sieves, settings: Settings) -> Summary {
   claim every parts: Parts {
     if @are_of(parts.calls) {
-      result.keeps_the_rules(min_support, is_indexed) and result.is_of(function, parts.calls)
+      result.keeps_the_rules(settings) and result.is_of(function, parts.calls)
     }
   }
 
-  scope = Scope { is_way_out: false, is_indexed }
-  whole = @whole.summary(scope, Layout(function.signature), sieves.whole, min_support)
+  scope = Scope { is_way_out: false, settings }
+  whole = @whole.summary(scope, Layout(function.signature), sieves.whole)
   if @ways.is_empty() or whole.calls == 0 { return whole }
 
   alone = List.filled_by(
     @ways.size,
-    own => @ways[own].summary(
-      Scope { ..scope, is_way_out: true },
-      whole.layout,
-      sieves.ways[own],
-      min_support,
-    ),
+    own => @ways[own].summary(Scope { ..scope, is_way_out: true }, whole.layout, sieves.ways[own]),
   )
   lines = function.ways_out.map(position => function.lines[position])
-  ways = ways_out.summarize(whole, alone, lines, min_support)
+  ways = ways_out.summarize(whole, alone, lines, settings.min_support)
   prove ways.map(way => way.calls) == @ways.map(way => way.calls().words.size)
   Summary { ..whole, ways_out: ways }
 }
@@ -257,19 +243,13 @@ fn Draft.undecided(self) -> List<Fact> {
   if @tally is some(tally) { tally.words.undecided(@equations) } else { [] }
 }
 
-fn Draft.summary(
-  self,
-  scope: Scope,
-  take layout: Layout,
-  counted: Sieve,
-  min_support: MinSupport,
-) -> Summary {
-  claim result.is_sound(min_support), result.is_complete(scope, min_support)
+fn Draft.summary(self, scope: Scope, take layout: Layout, counted: Sieve) -> Summary {
+  claim result.is_sound(scope.settings.min_support), result.is_complete(scope)
   claim result.history == @calls(), result.layout == old layout, result.ways_out.is_empty()
 
   some(tally) = @tally else return never_called(layout)
   confirmed = counted.findings().map(finding => finding.fact)
-  summarize(tally, scope, layout, @equations, confirmed, min_support)
+  summarize(tally, scope, layout, @equations, confirmed)
 }
 
 fn summarize(
@@ -278,20 +258,20 @@ fn summarize(
   take layout: Layout,
   equations: [Equation],
   confirmed: [Fact],
-  min_support: MinSupport,
 ) -> Summary {
-  require tally.words.min_support == min_support, tally.arrays.min_support == min_support
+  require tally.words.min_support == scope.settings.min_support
   require tally.words.word_count() == layout.word_count(:exit),
     tally.arrays.array_count() == layout.array_count(:exit)
   require not scope.is_way_out or tally.arrays.scope.is_way_out
-  require tally.arrays.scope.is_indexed == scope.is_indexed
+  require tally.arrays.scope.settings == scope.settings
   proved require tally.words.satisfies(equations)
-  claim result.is_sound(min_support),
-    result.is_complete(scope, min_support),
+  claim result.is_sound(scope.settings.min_support),
+    result.is_complete(scope),
     result.layout == old layout,
     result.ways_out.is_empty(),
     result.history == tally.calls()
 
+  min_support = scope.settings.min_support
   leaders = tally.words.varying_leaders()
   of_words = tally.words.findings(layout, equations, confirmed)
   of_arrays = tally.arrays.findings(leaders)
@@ -319,8 +299,8 @@ fn summarize(
 }
 
 fn never_called(take layout: Layout) -> Summary {
-  claim every scope: Scope, min_support: MinSupport {
-    result.is_sound(min_support) and result.is_complete(scope, min_support)
+  claim every scope: Scope {
+    result.is_sound(scope.settings.min_support) and result.is_complete(scope)
   }
 
   claim result.history == Calls {}

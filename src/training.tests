@@ -1,5 +1,5 @@
 import ./assembler
-import ./helpers { assembled, looping_test }
+import ./helpers { assembled, looping_test, unindexed }
 import ./made_up
 import ./plain_training
 import ./report
@@ -8,7 +8,7 @@ import ./report
 // 40. Semicolons separate lines.
 fn learned(function: Str, step: Str, prefix: Str = "") -> List<Text> {
   program = assembled("{function};end;{looping_test("t", 40, step)}")
-  training = train(program, program.tests, Limits {}, 5)
+  training = train(program, program.tests, Limits {}, unindexed(5))
   expect training.failures.is_empty()
   summary = training.summaries[0]
   summary.findings
@@ -62,9 +62,10 @@ test "an array that's changed has facts of its own" {
 
 fn check_against_plain(program: Program, min_support: MinSupport, limits: Limits) {
   for is_indexed in [false, true] {
-    expected = plain_training.train(program, program.tests, limits, min_support, is_indexed)
+    settings = Settings { min_support, is_indexed }
+    expected = plain_training.train(program, program.tests, limits, settings)
     for workers in [1, 3] {
-      learned = train(program, program.tests, limits, min_support, workers, is_indexed)
+      learned = train(program, program.tests, limits, settings, workers)
       expect report.training(learned) == report.training(expected)
     }
   }

@@ -17,8 +17,8 @@ spec fn ArrayTally.covers(self, ready: [Bool]) -> Bool {
 spec fn ArrayTally.describes(self, items: Items, array: Int, history: [Call]) -> Bool {
   items.are_of(array, history)
     and items.standings.size == @word_count
-    and items.place_count() == (if @scope.is_indexed { some(@word_count) } else { none })
-    and items.spread.wanted == @min_support + 2
+    and items.place_count() == (if @scope.settings.is_indexed { some(@word_count) } else { none })
+    and items.spread.wanted == @min_support() + 2
     and every standing in items.standings { standing.seeks_absence() == @scope.is_way_out }
 }
 
@@ -318,7 +318,7 @@ spec fn ArrayTally.has_places(
   indexes: [Size],
   word: Size,
 ) -> Bool {
-  not @scope.is_indexed or every index in indexes {
+  not @scope.settings.is_indexed or every index in indexes {
     if index != word and rules.always_held(:item_at(array, index, word), @history) {
       rules.is_among(:item_at(array, index, word), findings)
     }
