@@ -1,0 +1,48 @@
+// Decides which arrays have multisets. One is made when it has been shown to be worth its time, and
+// they're dropped when they'd take too much memory.
+part of arrays
+
+// The work of answering questions by going through an array's items, counted in items.
+pub type Effort = Int
+
+// Any less than this in a call is about what it costs to keep a multiset up to date.
+pub const small_effort: Effort = 2048
+
+const effort_to_sort: Effort = 128    // for each item
+const effort_to_look_up: Effort = 64  // for each change in a multiset
+
+// A test isn't charged for its multisets, so this limits the items that they have between them.
+// `spent` still counts those that have gone.
+pub data Allowance { items: Int, spent: Int = 0 }
+
+// Gives a call's arrays fresh multisets, once doing without has cost as much as that will. They're
+// made together, so that those which are equal can share their sorted items.
+pub fn note_effort(edit arrays: [Array], slots: [Int], effort: Effort, edit allowance: Allowance) {
+  for slot in slots { arrays[slot].effort += effort }
+  size = slots.sum(slot => arrays[slot].items.size)
+  if slots.all(slot => arrays[slot].effort < effort_to_sort * size) { return }
+
+  allowance.spent += size
+  if allowance.spent > allowance.items {
+    for edit array in arrays { array.numbers = none }
+    allowance.spent = size
+  }
+
+  for slot in slots {
+    arrays[slot].effort = 0
+    if arrays[slot].numbers?.change_count() == 0 { continue }
+    var numbers = Multiset.of(arrays[slot].items)
+    for other in slots {
+      if arrays[other].numbers is some(others) { numbers.share_with(others) }
+    }
+
+    arrays[slot].keep(numbers)
+  }
+}
+
+fn Array.keep(edit self, take numbers: Multiset) {
+  proved require numbers.is_of(@items)
+
+  @settle()
+  @numbers = Box.of(numbers)
+}
