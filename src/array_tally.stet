@@ -1,6 +1,6 @@
 // What one function's calls have shown about its arrays. It sees each call once, in any order. It
 // drops a candidate at its first counterexample, and counts the support of the rest.
-import ./arrays { Effort, View, Views }
+import ./arrays { Views }
 import ./digest { Digest }
 import ./facts { Fact, Finding, Order, Scope, Subject }
 import ./groups { Groups, Split }
@@ -86,10 +86,10 @@ pub spec fn call_of(words: [Int], views: Views) -> Call {
 }
 
 // Takes a call's exit.
-pub fn ArrayTally.observe(edit self, words: [Int], views: Views, edit effort: Effort) {
+pub fn ArrayTally.observe(edit self, words: [Int], edit views: Views) {
   require views.all.size == @items.size
   proved require @is_exact()
-  claim @is_exact(), @history == old @history + [call_of(words, views)], @is_like(old self)
+  claim @is_exact(), @history == old @history + [call_of(words, old views)], @is_like(old self)
 
   spec (before, call) = (@groups, call_of(words, views))
   spec keys = groups.keys_in(:array, @items.size, [call])
@@ -112,25 +112,20 @@ pub fn ArrayTally.observe(edit self, words: [Int], views: Views, edit effort: Ef
     if @groups.is_leader(array) {
       @items[array].observe(
         words,
-        views.all[array],
-        edit effort,
+        edit views,
+        array,
         proof_only(Place { array, history: @history, call }),
       )
     }
   }
 
-  observe_permutations(edit @permutations, views, edit effort, proof_only(call))
+  observe_permutations(edit @permutations, edit views, proof_only(call))
   proof permutations_grow(permutations, @permutations, ready, @history, [call])
   @calls += 1
   @history = proof_only(@history + [call])
 }
 
-fn observe_permutations(
-  edit permutations: Permutations,
-  views: Views,
-  edit effort: Effort,
-  call: ProofOnly<Call>,
-) {
+fn observe_permutations(edit permutations: Permutations, edit views: Views, call: ProofOnly<Call>) {
   proved require every at, view in views.all { call.array(at) == view.items() }
   claim every key: (Size, Size) {
     permutations.get(key)
@@ -149,13 +144,8 @@ fn observe_permutations(
     invariant every key in broken { rearranged_in([call], key.0, key.1) is none }
 
     proof rearranged_once(call, array, other)
-    (first, second) = (views.all[array], views.all[other])
-    if first.has_same_items(second) { continue }
-    if first.is_permutation_of(second, edit effort) {
-      support += 1
-    } else {
-      broken.push((array, other))
-    }
+    if views.are_same(array, other) { continue }
+    if views.are_permutations(array, other) { support += 1 } else { broken.push((array, other)) }
   }
 
   spec counted = permutations
@@ -168,41 +158,35 @@ fn observe_permutations(
   }
 }
 
-fn Items.observe(
-  edit self,
-  words: [Int],
-  array: View,
-  edit effort: Effort,
-  place: ProofOnly<Place>,
-) {
-  proved require @are_of(place.array, place.history), array.is_ready()
-  proved require place.call.words == words, place.call.array(place.array) == array.items()
+fn Items.observe(edit self, words: [Int], edit views: Views, array: Size, place: ProofOnly<Place>) {
+  proved require @are_of(place.array, place.history), array < views.all.size
+  proved require place.call.words == words,
+    place.call.array(place.array) == views.all[array].items()
   claim @are_of(place.array, place.history + [place.call]), @is_like(old self)
 
   spec before = self
-  digest = array.digest()
-  @spread.add_array(digest, proof_only(array.items()))
-  if digest.size > 0 and @spread.needs_items() { note_items(edit @spread, array, edit effort) }
+  digest = views.all[array].digest()
+  @spread.add_array(digest, proof_only(views.all[array].items()))
+  if digest.size > 0 and @spread.needs_items() { note_items(edit @spread, edit views, array) }
 
   @neighbors.add(digest.neighbors)
   @calls_with_different_ends += Int(digest.do_ends_differ)
-  observe_standings(edit @standings, words, array, edit effort, place)
-  if edit @places is some(own) { own.observe(words, array) }
+  observe_standings(edit @standings, words, edit views, array, place)
+  if edit @places is some(own) { own.observe(words, views.all[array]) }
   proof items_take_call(before, self, digest, place)
 }
 
-fn note_items(edit spread: Spread, array: View, edit effort: Effort) {
-  proved require array.is_ready(), spread.awaits(array.items())
+fn note_items(edit spread: Spread, edit views: Views, array: Size) {
+  proved require array < views.all.size, spread.awaits(views.all[array].items())
   claim spread.is_exact(), spread.seen == (old spread).seen, spread.wanted == (old spread).wanted
 
-  if array.surely_has_only(spread.different) {
-    proof awaits_nothing_new(spread, array.items())
+  if views.all[array].surely_has_only(spread.different) {
+    proof awaits_nothing_new(spread, views.all[array].items())
     return
   }
 
-  effort += array.digest().size
-  array.with_items(items => {
-    prove items == array.items()
+  views.go_through(array, items => {
+    prove items == views.all[array].items()
     spread.note_numbers(items)
   })
 }
@@ -210,13 +194,13 @@ fn note_items(edit spread: Spread, array: View, edit effort: Effort) {
 inline fn observe_standings(
   edit standings: [Standing],
   words: [Int],
-  array: View,
-  edit effort: Effort,
+  edit views: Views,
+  array: Size,
   place: ProofOnly<Place>,
 ) {
-  proved require array.is_ready(),
+  proved require array < views.all.size,
     place.call.words == words,
-    place.call.array(place.array) == array.items()
+    place.call.array(place.array) == views.all[array].items()
   proved require every word, standing in standings {
     standing.is_of(place.array, word, place.history)
   }
@@ -228,12 +212,12 @@ inline fn observe_standings(
   }
 
   // An item that's equal to the word only matters if no item is on one side of it.
-  digest = array.digest()
+  digest = views.all[array].digest()
   (low, high) = (digest.low, digest.high)
   var last_sought: Int? = none, was_found = false
   for at, edit standing in standings {
     invariant standings.size == old standings.size,
-      if last_sought is some(known) { was_found == array.items().has(known) }
+      if last_sought is some(known) { was_found == views.all[array].items().has(known) }
 
     invariant every i in at..standings.size { standings[i] == (old standings)[i] }
 
@@ -245,9 +229,7 @@ inline fn observe_standings(
     }
 
     if standing.is_contained or standing.is_absent == true {
-      if last_sought != word {
-        (last_sought, was_found) = (word, array.has(word, edit effort))
-      }
+      if last_sought != word { (last_sought, was_found) = (word, views.has(array, word)) }
 
       standing.is_contained &= was_found
       if was_found and standing.is_absent == true { standing.is_absent = false }

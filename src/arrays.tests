@@ -30,7 +30,7 @@ test "an array remembers each open call's items, through short and long runs of 
   if rng.chance(0.3) { items.sort() }
   var arrays = [Array(items)], entries = List<List<Int>>(), allowance = Allowance { items: 1000 }
   for _ in 0..60 {
-    if rng.chance(0.05) { note_effort(edit arrays, [0], small_effort, edit allowance) }
+    if rng.chance(0.05) { allowance.grant_if_due(edit arrays, [0], small_effort) }
     edit array = arrays[0]
     match rng.below(4) {
       0 => {
@@ -61,7 +61,7 @@ test "two arrays are permutations just when their sorted items are equal" (seed:
   var arrays = [Array(items), Array(items.reversed())], allowance = Allowance { items: 1000 }
   for _ in 0..12 {
     if rng.chance(0.3) {
-      note_effort(edit arrays, [0, 1][rng.below(2)..], 1_000_000, edit allowance)
+      allowance.grant_if_due(edit arrays, [0, 1][rng.below(2)..], 1_000_000)
     }
 
     before = arrays.map(array => array.items)
@@ -91,7 +91,7 @@ test "the multisets keep to their allowance, and the latest is kept" (slots: Lis
   var arrays = List.filled_by(10, at => Array(List.filled(10 * at + 10, 7)))
   var allowance = Allowance { items: 150 }
   for slot in slots.map(each => Int(each % 10)) {
-    note_effort(edit arrays, [slot], 1_000_000, edit allowance)
+    allowance.grant_if_due(edit arrays, [slot], 1_000_000)
     expect arrays[slot].numbers is not none
     expect arrays.sum(array => if array.numbers is none { 0 } else { array.items.size }) <= 150
   }

@@ -1,8 +1,8 @@
 // Finds which of the learned facts one test breaks.
-import ./arrays { Effort }
+import ./arrays { Views }
 import ./facts { Fact, Finding }
-import ./machine { Event, Fault, Limits, Sight }
-import ./observation { Layout }
+import ./machine { Event, Fault, Limits }
+import ./observation { Layout, Observation }
 import ./program { Program, Routine }
 import ./training { Summary }
 
@@ -39,6 +39,12 @@ pub fn checklists_of(summaries: [Summary]) -> List<Checklist> {
   })
 }
 
+// The findings under the way out at this line. A function with just one way out has none, which is
+// quicker to see than to look up in each call.
+inline fn Checklist.under(self, line: Int) -> read List<Finding>? {
+  if @ways_out.is_empty() { none } else { @ways_out.get(line) }
+}
+
 pub fn explain(
   program: Program,
   test: Routine,
@@ -46,18 +52,13 @@ pub fn explain(
   checklists: [Checklist],
 ) -> Explanation {
   var breaches = Map<(Size, Int?, Finding), Breach>()
-  fault = machine.run_with_views(program, test, limits, sight => {
-    event = sight.event
-    var effort = 0
+  fault = machine.run_with_views(program, test, limits, (event, edit views) => {
     checklist = checklists[event.function]
     findings = if event.point is :entry { checklist.entry[..] } else { checklist.exit[..] }
-    check(edit breaches, sight, none, findings, checklist.layout, edit effort)
-    if checklist.ways_out.is_empty() { return effort }
-    if event.way_line is some(line) and checklist.ways_out.get(line) is some(own) {
-      check(edit breaches, sight, line, own, checklist.layout, edit effort)
+    check(edit breaches, event, edit views, none, findings, checklist.layout)
+    if event.way_line is some(line) and checklist.under(line) is some(own) {
+      check(edit breaches, event, edit views, line, own, checklist.layout)
     }
-
-    effort
   })
 
   Explanation { fault, breaches: breaches.values() }
@@ -65,14 +66,13 @@ pub fn explain(
 
 inline fn check(
   edit breaches: Map<(Size, Int?, Finding), Breach>,
-  sight: Sight,
+  event: Event,
+  edit views: Views,
   way_line: Int?,
   findings: [Finding],
   layout: Layout,
-  edit effort: Effort,
 ) {
-  event = sight.event
-  for finding in broken_by(sight, findings, edit effort) {
+  for finding in broken_by(event.observation, edit views, findings) {
     edit breach = breaches.get_or_insert_by((event.function, way_line, finding), () => {
       first_breach(event, way_line, finding, layout)
     })
@@ -81,21 +81,24 @@ inline fn check(
   }
 }
 
-fn broken_by(sight: Sight, findings: [Finding], edit effort: Effort) -> List<Finding> {
-  claim result
-    == findings.filter(finding => not finding.fact.is_true_of(sight.event.observation.call()))
+fn broken_by(observation: Observation, edit views: Views, findings: [Finding]) -> List<Finding> {
+  proved require views.match_copies(observation.arrays)
+  claim result == findings.filter(finding => not finding.fact.is_true_of(observation.call()))
 
-  findings.filter(finding => not holds(finding.fact, sight, edit effort))
+  findings.filter(finding => not holds(finding.fact, observation, edit views))
 }
 
 // The views can tell a permutation from what was written, where the copies would have to be sorted.
-inline fn holds(fact: Fact, sight: Sight, edit effort: Effort) -> Bool {
-  claim result == fact.is_true_of(sight.event.observation.call())
+inline fn holds(fact: Fact, observation: Observation, edit views: Views) -> Bool {
+  proved require views.match_copies(observation.arrays)
+  claim result == fact.is_true_of(observation.call())
 
-  observation = sight.event.observation
   :permutation(array, other) = fact else return fact.holds(observation)
-  views = sight.views.all[..observation.arrays.size]
-  views[array].is_permutation_of(views[other], edit effort)
+  if max(array, other) >= observation.arrays.size {
+    panic("a fact is checked where its arrays are known")
+  }
+
+  views.are_permutations(array, other)
 }
 
 fn first_breach(event: Event, way_line: Int?, finding: Finding, layout: Layout) -> Breach {

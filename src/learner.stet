@@ -1,7 +1,7 @@
 // Tallies the calls of the tests that pass, and forgets those of a test that fails. Each way out
 // has its own tally, and a function's is made by merging those.
 import ./array_tally { ArrayTally, call_of }
-import ./arrays { Effort, Views }
+import ./arrays { Views }
 import ./batch { Batch }
 import ./facts { Scope }
 import ./machine { Fault, Limits, News }
@@ -85,42 +85,49 @@ pub fn Learner.merged_tally(self, function: Routine) -> Box<Tally>? {
 pub fn Learner.learn(edit self, program: Program, test: Routine, limits: Limits) -> Fault? {
   require @changed.is_empty()
 
-  claim before machine.run_in_batches(_, _, given, _) { given == limits }
+  claim before machine.run_in_batches_with_views(_, _, given, _, _, _) { given == limits }
 
   // A test that fails teaches nothing.
   claim if result is not none { @calls() == (old self).calls() }
 
   (@kept, @may_forget) = (proof_only(@calls()), true)
-  fault = machine.run_in_batches(program, test, limits, news => @hear(program, news))
+  fault = machine.run_in_batches_with_views(
+    program,
+    test,
+    limits,
+    edit self,
+    tell: (edit learner, news) => learner.hear(program, news),
+    show: (edit learner, way, words, edit views) => learner.see(program, way, words, edit views),
+  )
   if @may_forget != (fault is not none) { panic("the machine says so when a test passes") }
   @end_test()
   fault
 }
 
-// Each call that the machine reports is added to its own way out's, and to no other's.
-fn Learner.hear(edit self, program: Program, news: News) -> Effort {
+// These two add each call that the machine reports to its own way out's, and to no other's.
+fn Learner.hear(edit self, program: Program, news: News) {
   claim @calls() == with_news((old self).calls(), news)
 
-  var effort = 0
   match news {
     :calls(way, batch) => {
       @open(program, way)
       if edit @records[way].tally is some(tally) { tally.observe_words(batch) }
     }
-    :arrays(way, words, views) => {
-      @open(program, way)
-      if edit @records[way].tally is some(tally) { tally.observe_arrays(words, views, edit effort) }
-    }
     :passed => @may_forget = false
   }
+}
 
-  effort
+fn Learner.see(edit self, program: Program, way: Size, words: [Int], edit views: Views) {
+  claim @calls()
+    == with_more((old self).calls(), way, Calls { arrays: [call_of(words, old views)] })
+
+  @open(program, way)
+  if edit @records[way].tally is some(tally) { tally.observe_arrays(words, edit views) }
 }
 
 spec fn with_news(calls: [Calls], news: News) -> [Calls] {
   match news {
     :calls(way, batch) => with_more(calls, way, Calls { words: batch.history() })
-    :arrays(way, words, views) => with_more(calls, way, Calls { arrays: [call_of(words, views)] })
     :passed => calls
   }
 }
@@ -202,10 +209,10 @@ fn Tally.observe_words(edit self, batch: Batch) {
   @words.observe(batch)
 }
 
-fn Tally.observe_arrays(edit self, words: [Int], views: Views, edit effort: Effort) {
-  claim @calls() == (old self).calls().joined(Calls { arrays: [call_of(words, views)] })
+fn Tally.observe_arrays(edit self, words: [Int], edit views: Views) {
+  claim @calls() == (old self).calls().joined(Calls { arrays: [call_of(words, old views)] })
 
-  @arrays.observe(words, views, edit effort)
+  @arrays.observe(words, edit views)
 }
 
 fn Tally.merge(edit self, take other: Tally) {

@@ -34,16 +34,11 @@ pub data Event {
   observation: Observation,
 }
 
-// An event, and views of the arrays that it has copies of.
-pub type Sight { pub readonly event: Event, pub readonly views: read Views }
-  claim @views.match_copies(@event.observation.arrays)
-
 // What `run_in_batches` reports. Every call that returns is in one batch, in no particular order.
 // `way` is which of the program's ways out it took.
 pub type News =
   | calls(way: Size, read Batch)
-  | arrays(way: Size, words: [Int], arrays: read Views)  // a call that has arrays is returning
-  | passed                                               // the last batches come after this
+  | passed  // the last batches come after this
 
 // Where the machine lets its caller act.
 type Stop = call(Point) | loop_head
@@ -83,33 +78,30 @@ const largest_reused_copy = 2048
 // Returns none if the test passes. Copies of the arrays in each observation count toward the
 // limits, whether or not they're made, so that watching a test can't change how it ends.
 pub fn run<E>(program: Program, test: Routine, limits: Limits, watch: fn(Event) fails E) -> Fault? {
-  run_with_views(program, test, limits, sight => {
-    watch(sight.event)
-    0
-  })
+  run_with_views(program, test, limits, (event, edit _) => watch(event))
 }
 
-// Like `run`, but `watch` can ask the views questions, and returns the effort that those took.
+// Like `run`, but `watch` can also question views of the arrays that the event has copies of.
 pub fn run_with_views<E>(
   program: Program,
   test: Routine,
   limits: Limits,
-  watch: fn(Sight) -> Effort fails E,
+  watch: fn(Event, edit Views) fails E,
 ) -> Fault? {
   var machine = Machine(program, test, limits)
   var copies = List<List<Int>>()
   machine.run((stop, edit running) => if stop is :call(point) {
     count = running.array_count(point)
     copies.grow_to(count, [])
-    views = running.views()
+    var views = running.views()
     views.copy_into(edit copies[..count])
 
     observation = Observation { words: running.words(point), arrays: copies[..count] }
     line = running.callers[running.callers.size - 1].line()
     way_line: Int? = if point is :exit { running.line() } else { none }
     event = Event { function: running.current.function, point, line, way_line, observation }
-    effort = watch(Sight { event, views })
-    running.note_effort(effort)
+    watch(event, edit views)
+    running.note_effort(views.effort)
     for edit own in copies[..count] {
       if own.size > largest_reused_copy { own = [] }
     }
@@ -120,12 +112,29 @@ pub fn run_with_views<E>(
   none
 }
 
-// Like `run_with_views`, but much faster. It shows only exits, and copies no array.
-pub fn run_in_batches(
+// Like `run`, but much faster. It reports only the words at each exit.
+pub fn run_in_batches(program: Program, test: Routine, limits: Limits, tell: fn(News)) -> Fault? {
+  var nobody = ()
+  run_in_batches_with_views(
+    program,
+    test,
+    limits,
+    edit nobody,
+    tell: (edit _, news) => tell(news),
+    show: (edit _, _, _, edit _) => {},
+  )
+}
+
+// Like `run_in_batches`, but as each call that has arrays returns, `show` is given its way out, its
+// words and its views. No array is copied. Both closures are passed `listener`, so that both can
+// change it.
+pub fn run_in_batches_with_views<Listener: Owned>(
   program: Program,
   test: Routine,
   limits: Limits,
-  tell: fn(News) -> Effort,
+  edit listener: Listener,
+  tell: fn(edit Listener, News),
+  show: fn(edit Listener, Size, [Int], edit Views),
 ) -> Fault? {
   var machine = Machine(program, test, limits)
   var batches = Batches(), busy_loops = Loops()
@@ -133,43 +142,37 @@ pub fn run_in_batches(
     :call(:entry) => {}
     :call(:exit) => {
       (way, words) = (running.current.routine.way_at(running.cursor.position), running.words(:exit))
-      var effort = 0
-      if running.array_count(:exit) > 0 {
-        views = running.views()
-        effort = tell(:arrays(way, words, views))
-      }
-
       edit batch = batches.of(way, words.size)
       batch.push(words)
-      drain(way, edit batch, tell)
-      running.note_effort(effort)
+      drain(way, edit batch, news => tell(edit listener, news))
+      if running.array_count(:exit) > 0 {
+        var views = running.views()
+        show(edit listener, way, words, edit views)
+        running.note_effort(views.effort)
+      }
     }
-    :loop_head => running.try_lanes(edit busy_loops, edit batches, tell)
+    :loop_head =>
+      running.try_lanes(edit busy_loops, edit batches, news => tell(edit listener, news))
   }) catch Trap(trap) {
     return machine.fault(trap)
   }
 
-  _ = tell(:passed)
+  tell(edit listener, :passed)
   for Called { way, batch } in batches.all {
-    if batch.calls > 0 { _ = tell(:calls(way, batch)) }
+    if batch.calls > 0 { tell(edit listener, :calls(way, batch)) }
   }
 
   none
 }
 
-inline fn drain(way: Size, edit batch: Batch, tell: fn(News) -> Effort) {
+inline fn drain(way: Size, edit batch: Batch, tell: fn(News)) {
   if batch.is_ready() {
-    _ = tell(:calls(way, batch))
+    tell(:calls(way, batch))
     batch.resize(0)
   }
 }
 
-fn Machine.try_lanes(
-  edit self,
-  edit busy_loops: Loops,
-  edit batches: Batches,
-  tell: fn(News) -> Effort,
-) {
+fn Machine.try_lanes(edit self, edit busy_loops: Loops, edit batches: Batches, tell: fn(News)) {
   function: Size? = if @callers.is_empty() { none } else { @current.function }
   head = Head { function, position: @cursor.position }
   var progress = Progress { rng: @rng, steps_left: @cursor.steps_left }
@@ -335,10 +338,11 @@ inline fn Machine.settle_arrays(edit self) {
   }
 }
 
+// Takes what the current call's views have counted, which may earn its arrays multisets.
 inline fn Machine.note_effort(edit self, effort: Effort) {
   if effort < arrays.small_effort { return }
   slots = @current.routine.array_parameters.map(array => @word(array))
-  arrays.note_effort(edit @arrays, slots, effort, edit @allowance)
+  @allowance.grant_if_due(edit @arrays, slots, effort)
 }
 
 // The words in the current call's observation.

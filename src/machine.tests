@@ -158,10 +158,9 @@ fn check_against_plain(seed: Int, limits: Limits) {
 fn check_batches(program: Program, test: Routine, limits: Limits) {
   var seen = List<(Size, Int, List<Int>)>(), expected = List<(Size, Int, List<Int>)>()
   fault = run_in_batches(program, test, limits, news => {
-    :calls(way, batch) = news else return 0
+    :calls(way, batch) = news else return
     taken = program.ways_out[way]
     for call in 0..batch.calls { seen.push((taken.function, taken.line, batch.row(call))) }
-    0
   })
 
   expected_fault = plain_machine.run(

@@ -131,7 +131,7 @@ fn explain(program: Program, named: Text?, limits: Limits, settings: Settings) -
 fn run_tests(program: Program, limits: Limits) -> Bool {
   var all_passed = true
   for test in program.tests {
-    fault = machine.run_in_batches(program, test, limits, _ => 0)
+    fault = machine.run_in_batches(program, test, limits, _ => {})
     if fault is not none { all_passed = false }
     io.write_stdout(report.outcome(test.signature.name, fault))
   }

@@ -315,15 +315,13 @@ fn count_cases(edit sieves: [Sieves], program: Program, passing: [read Routine],
 
   for test in passing {
     fault = machine.run_in_batches(program, test, limits, news => {
-      :calls(way, batch) = news else return 0
+      :calls(way, batch) = news else return
       at = program.ways_out[way].function
       function = program.functions[at]
       sift(edit sieves[at].whole, batch)
       if function.has_several_ways_out() {
         sift(edit sieves[at].ways[way - function.first_way], batch)
       }
-
-      0  // It has asked nothing about arrays.
     })
 
     if fault is not none { panic("a test that has passed passes again") }

@@ -15,17 +15,18 @@ const effort_to_look_up: Effort = 64  // for each change in a multiset
 // `spent` still counts those that have gone.
 pub data Allowance { items: Int, spent: Int = 0 }
 
-// Gives a call's arrays fresh multisets, once doing without has cost as much as that will. They're
-// made together, so that those which are equal can share their sorted items.
-pub fn note_effort(edit arrays: [Array], slots: [Int], effort: Effort, edit allowance: Allowance) {
+// Adds a call's effort to its arrays', and gives them fresh multisets once doing without has cost
+// as much as that will. They're made together, so that those which are equal can share their sorted
+// items.
+pub fn Allowance.grant_if_due(edit self, edit arrays: [Array], slots: [Int], effort: Effort) {
   for slot in slots { arrays[slot].effort += effort }
   size = slots.sum(slot => arrays[slot].items.size)
   if slots.all(slot => arrays[slot].effort < effort_to_sort * size) { return }
 
-  allowance.spent += size
-  if allowance.spent > allowance.items {
+  @spent += size
+  if @spent > @items {
     for edit array in arrays { array.numbers = none }
-    allowance.spent = size
+    @spent = size
   }
 
   for slot in slots {

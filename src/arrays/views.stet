@@ -20,8 +20,9 @@ pub spec fn View.is_beside(self, other: View) -> Bool {
   @is_ready() and other.is_ready() and (@id != other.id or identical(@array, other.array))
 }
 
-// A call's arrays, first as they were on entry and then as they are now.
-pub type Views { pub readonly all: List<View> }
+// A call's arrays, first as they were on entry and then as they are now. A question that may
+// take a pass over the items is put to these, and not to one view, so that its effort is counted.
+pub type Views { pub readonly all: List<View>, pub readonly effort: Effort = 0 }
   claim every first in @all, second in @all { first.is_beside(second) }
 
 // `passed` has the registers in the call's frame that say which arrays it was given.
@@ -51,6 +52,25 @@ pub fn Views.are_same(self, first: Size, second: Size) -> Bool {
   claim result == (@all[first].items() == @all[second].items())
 
   @all[first].has_same_items(@all[second])
+}
+
+pub inline fn Views.has(edit self, array: Size, value: Int) -> Bool {
+  require array < @all.size
+  claim result == @all[array].items().has(value)
+
+  @all[array].has(value, edit @effort)
+}
+
+pub inline fn Views.are_permutations(edit self, first: Size, second: Size) -> Bool {
+  require first < @all.size, second < @all.size
+  claim result == is_permutation(@all[first].items(), @all[second].items())
+
+  @all[first].is_permutation_of(@all[second], edit @effort)
+}
+
+pub inline fn Views.go_through(edit self, array: Size, use: fn([Int])) {
+  @effort += @all[array].digest().size
+  @all[array].with_items(use)
 }
 
 pub spec fn Views.match_copies(self, copies: [List<Int>]) -> Bool {
@@ -89,7 +109,7 @@ fn View.writes(self) -> [Write]? {
 }
 
 // This has to copy the items of an old view, if they've changed since.
-pub fn View.with_items<T: Owned>(self, use: fn([Int]) -> T) -> T {
+fn View.with_items<T: Owned>(self, use: fn([Int]) -> T) -> T {
   if not @is_old { return use(@array.items) }
   if @version().items is some(items) { return use(items) }
   writes = @array.log[@version().first_write..]
@@ -107,7 +127,7 @@ pub fn View.get(self, at: Int) -> Int? {
   writes.first_where(write => write.at == at)?.before else @array.items.get(at)
 }
 
-pub fn View.has(self, value: Int, edit effort: Effort) -> Bool {
+fn View.has(self, value: Int, edit effort: Effort) -> Bool {
   proved require @is_ready()
   claim result == @items().has(value)
 
@@ -197,7 +217,7 @@ fn View.quick_count(self, value: Int) -> Int? {
   count - gain_of(value, writes)
 }
 
-pub fn View.has_same_items(self, other: View) -> Bool {
+fn View.has_same_items(self, other: View) -> Bool {
   proved require @is_beside(other)
   claim result == (@items() == other.items())
 
@@ -239,7 +259,7 @@ fn do_cancel(writes: [Write], items: [Int]) -> Bool {
   true
 }
 
-pub fn View.is_permutation_of(self, other: View, edit effort: Effort) -> Bool {
+fn View.is_permutation_of(self, other: View, edit effort: Effort) -> Bool {
   proved require @is_beside(other)
   claim result == is_permutation(@items(), other.items())
 
