@@ -60,8 +60,18 @@ pub inline fn Array.store(edit self, at: Size, value: Int) {
   prove @census is none or @items == before
 }
 
-// Following this many writes costs about as much as going through all the items.
-fn Array.patience(self) -> Size { @items.size / 16 + 8 }
+// Following one write in the census and the log costs about as much as going through this many
+// items.
+const items_per_write = 16
+
+// A short array still follows a few writes, since counting or copying it afresh has a fixed cost
+// too.
+const least_patience = 8
+
+// How many small steps, such as following a write, cost about as much as going through all the
+// items. It limits the log, the writes between digests, and the lookups in `View.surely_has_only`.
+// No other tuning number, here or in the digest or the multiset, has to change with it.
+fn Array.patience(self) -> Size { @items.size / items_per_write + least_patience }
 
 fn Array.store_and_note(edit self, at: Size, value: Int) {
   require at < @items.size
@@ -142,6 +152,9 @@ pub fn Array.open_version(edit self) {
   @entries = proof_only(@entries + [@items])
 }
 
+// Room for this many more is kept, so that shallow calls don't allocate it again each time.
+const spare_versions = 4
+
 pub fn Array.close_version(edit self) {
   require not @versions.is_empty()
   claim @items == old @items, @entries == (old @entries)[..old @entries.size - 1]
@@ -150,7 +163,7 @@ pub fn Array.close_version(edit self) {
   _ = @versions.pop()
 
   // The machine gives a version's memory back to the test, so the list mustn't hold on to it.
-  if @most_versions > 2 * @versions.size + 4 {
+  if @most_versions > 2 * @versions.size + spare_versions {
     @versions.shrink_to_fit()
     @most_versions = @versions.size
   }

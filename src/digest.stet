@@ -186,14 +186,19 @@ fn Census.find_span(edit self, items: [Int]) {
   (@step, @step_shown_by) = (span.step, items.size)
 }
 
+// A few passes are cheaper than a tree, which adds to the cost of each later write.
+const passes_before_tree = 8
+
+// After those, only this many items are tried before the tree is asked. They usually show the step.
+const short_search = 16
+
 // The real step is a multiple of the one that's kept, so the search can stop when it reaches that.
 // A write to an item after those that showed it leaves it known.
 fn Census.find_step(edit self, items: [Int]) {
   proved require @follows(items), @at_low > 0, @at_high > 0
   claim @follows(items), @step_shown_by is not none
 
-  // A few passes are cheaper than a tree, which adds to the cost of each later write.
-  most = if @searched < 8 * items.size { items.size } else { 16 }
+  most = if @searched < passes_before_tree * items.size { items.size } else { short_search }
   var step = distance(@low, @high), count: Size = 0
   while count < items.size and step != @step and step != 0 {
     invariant every modulus: u64 { divides(modulus, step) == @shows(items, count, modulus) }

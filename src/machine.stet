@@ -202,7 +202,7 @@ fn Machine.new(program: Program, test: Routine, limits: Limits) -> Machine {
       jumps_until_stop: loops.first_interval,
     },
     memory_left: limits.memory,
-    allowance: Allowance { items: limits.memory / 3 },  // the most that one call can be passed
+    allowance: Allowance(limits.memory),
     current: Activation { routine: test, function: 0, base: 0 },
   }
 }

@@ -53,6 +53,14 @@ fn add(edit changes: Map<Int, Int>, value: Int, more: Int) {
   if change == 0 { changes.swap_remove(value) }
 }
 
+// The changes are merged in once there's one for this many sorted items. That keeps the Map small,
+// and shares the cost of a merge among many writes.
+const items_per_change = 16
+
+// A short or empty sorted copy still allows this many, so that an array of few numbers can have
+// them all replaced without a merge.
+const least_changes = 2 * few_numbers
+
 pub fn Multiset.replace(edit self, before: Int, after: Int) {
   proved require every value: Int { @count_of(value) >= Int(value == before) }
   claim every value: Int {
@@ -61,7 +69,7 @@ pub fn Multiset.replace(edit self, before: Int, after: Int) {
 
   add(edit @changes, before, -1)
   add(edit @changes, after, 1)
-  if @changes.size > @sorted.size / 16 + 2 * few_numbers {
+  if @changes.size > @sorted.size / items_per_change + least_changes {
     self = Multiset { sorted: Frozen.of(@merged()) }
   }
 }

@@ -90,13 +90,16 @@ pub fn has(values: [Int], value: Int) -> Bool {
   search_length(values, value) < values.size
 }
 
+// A search checks this many values in vectors before it looks at whether it can stop.
+const search_block = 256
+
 // Roughly how far a search has to go. That's all the way only if the value isn't there.
 pub simd fn search_length(values: [Int], value: Int) -> Size {
   claim (result < values.size) == values.has(value)
 
   var start: Size = 0
   while start < values.size {
-    block = values[start..min(start + 256, values.size)]
+    block = values[start..min(start + search_block, values.size)]
     matches = count(block.size, at => block[at] == value)
     prove matches == block.count(each => each == value)
     if matches > 0 { return start }

@@ -14,14 +14,16 @@ pub spec fn Span.describes(self, items: [Int]) -> Bool {
     and (items.is_empty() or (@at_low > 0 and @at_high > 0 and is_step_of(@step, items, @low)))
 }
 
+// This many items usually give the step, and then the rest only have to be checked against it.
+const items_for_step = 4
+
 pub fn Span.of(items: [Int]) -> Span {
   claim result.describes(items)
 
   scans.Extremes { low, high } = scans.extremes(items)
 
-  // A few items usually give the step, and then the rest only have to be checked against it.
   var step = distance(low, high)
-  for item in items.first_items(4) { step = common_step(step, distance(low, item)) }
+  for item in items.first_items(items_for_step) { step = common_step(step, distance(low, item)) }
 
   Span {
     low,

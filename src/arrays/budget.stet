@@ -8,12 +8,20 @@ pub type Effort = Int
 // Any less than this in a call is about what it costs to keep a multiset up to date.
 pub const small_effort: Effort = 2048
 
-const effort_to_sort: Effort = 128    // for each item
+const effort_to_sort: Effort = 128    // for each item, which is what making a multiset costs
 const effort_to_look_up: Effort = 64  // for each change in a multiset
+
+// For each item of two arrays that are sorted to compare them. Only part of the cost is counted,
+// since many arrays are compared just a few times.
+const effort_to_compare: Effort = effort_to_sort / 8
 
 // A test isn't charged for its multisets, so this limits the items that they have between them.
 // `spent` still counts those that have gone.
 pub data Allowance { items: Int, spent: Int = 0 }
+
+// It's enough for the most that one call can be passed. That's a third of the test's memory, since
+// a call is charged for two copies of each array.
+pub fn Allowance.new(memory: Int) -> Allowance { Allowance { items: memory / 3 } }
 
 // Adds a call's effort to its arrays', and gives them fresh multisets once doing without has cost
 // as much as that will. They're made together, so that those which are equal can share their sorted

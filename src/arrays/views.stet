@@ -217,6 +217,13 @@ fn View.quick_count(self, value: Int) -> Int? {
   count - gain_of(value, writes)
 }
 
+// Two arrays are compared at about this many places first. Each may take a search of the log, so
+// they have to be few.
+const most_samples = 16
+
+// Samples are at least this far apart, since a short array is quicker to compare whole.
+const least_sample_gap = 256
+
 fn View.has_same_items(self, other: View) -> Bool {
   proved require @is_beside(other)
   claim result == (@items() == other.items())
@@ -231,7 +238,7 @@ fn View.has_same_items(self, other: View) -> Bool {
   if own != others_digest { return false }
 
   // A few items usually show a difference, without a copy of either old view.
-  for at in 0..own.size by max(own.size / 16, 256) {
+  for at in 0..own.size by max(own.size / most_samples, least_sample_gap) {
     if @get(at) != other.get(at) { return false }
   }
 
@@ -277,8 +284,7 @@ fn View.is_permutation_of(self, other: View, edit effort: Effort) -> Bool {
     if own.equals(others) is some(is_equal) { return is_equal }
   }
 
-  // Only part of the cost is counted, since many arrays are compared just a few times.
-  if @id != other.id { effort += effort_to_sort / 8 * @digest().size }
+  if @id != other.id { effort += effort_to_compare * @digest().size }
   are_rearranged(@copy_items(), other.copy_items())
 }
 
