@@ -192,7 +192,7 @@ examples/busy.asm makes three million calls on words and 80,000 on arrays. On fo
 ## What's proved, and what's tested
 The machine reports each call, and the finder tallies it. The proofs go from those tallied calls to the
 facts that `infer` goes on to print and `explain` to check. They hold for any calls, on any number of
-cores, but don't rule out a panic. src/rules.stet and src/ways_out.stet state the rules, and `train` in
+cores, but don't rule out a panic. src/rules.stet, src/summary.stet and src/ways_out.stet state the rules, and `train` in
 src/training.stet claims them.
 
 Proved:

@@ -4,7 +4,7 @@ import ./facts { Fact, Finding }
 import ./machine { Event, Fault, Limits }
 import ./observation { Layout, Observation }
 import ./program { Program, Routine }
-import ./training { Summary }
+import ./summary { Summary }
 
 pub data Breach {
   function: Size,

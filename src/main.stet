@@ -11,6 +11,7 @@ import ./program { Program, Routine }
 import ./report
 import ./settings { MinSupport, Settings }
 import ./source_line { SourceError }
+import ./summary
 import ./training
 
 // Runs a program's tests on an invented machine, and proposes the facts that held in every call.
@@ -92,7 +93,7 @@ fn load(file: cli.File) -> Program {
 }
 
 fn infer(program: Program, limits: Limits, settings: Settings) -> Bool {
-  claim before report.training(shown) { training.keep_the_rules(shown.summaries, settings) }
+  claim before report.training(shown) { summary.keep_the_rules(shown.summaries, settings) }
 
   learned = training.train(program, program.tests, limits, settings, cores.count())
   io.write_stdout(report.training(learned))
@@ -101,7 +102,7 @@ fn infer(program: Program, limits: Limits, settings: Settings) -> Bool {
 
 // A test that's named is left out of training even if it passes, or it could break nothing.
 fn explain(program: Program, named: Text?, limits: Limits, settings: Settings) -> Bool {
-  claim before breaches.checklists_of(summaries) { training.keep_the_rules(summaries, settings) }
+  claim before breaches.checklists_of(summaries) { summary.keep_the_rules(summaries, settings) }
 
   if named is some(name) { _ = find_test(program, name) }
   others = program.tests.filter(test => test.signature.name != named)

@@ -10,7 +10,8 @@ import ./plain_model { Call, Line, Names }
 import ./program { Program, Routine }
 import ./report
 import ./settings { Settings }
-import ./training { Summary, Training }
+import ./summary { Summary }
+import ./training { Training }
 
 data Visit { function: Size, is_exit: Bool, way: Int?, call: Call }
 

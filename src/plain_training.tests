@@ -8,7 +8,8 @@ import ./plain_survey { Survey }
 import ./program { Program, Routine }
 import ./settings { Settings }
 import ./sieve { Sieve }
-import ./training { FailedTest, Summary, Training }
+import ./summary { Summary }
+import ./training { FailedTest, Training }
 import ./ways_out
 
 pub fn train(program: Program, tests: [Routine], limits: Limits, settings: Settings) -> Training {

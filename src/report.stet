@@ -3,7 +3,8 @@ import ./breaches { Explanation }
 import ./facts { Finding }
 import ./machine { Event, Fault }
 import ./observation { Layout, Point }
-import ./training { Summary, Training }
+import ./summary { Summary }
+import ./training { Training }
 
 pub fn outcome(test_name: Str, fault: Fault?) -> Text {
   some(found) = fault else return "{test_name} passes\n"
@@ -17,7 +18,7 @@ pub fn event<E>(seen: Event, layout: Layout, add: fn(Str) fails E) {
 }
 
 pub fn training(learned: Training) -> Text {
-  var sections = learned.summaries.map(function => summary(function))
+  var sections = learned.summaries.map(function => function_text(function))
   if not learned.failures.is_empty() {
     lines = learned.failures.map(test => "  {outcome(test.name, test.fault)}")
     sections.push("Left out of training:\n{lines.join("")}")
@@ -26,7 +27,7 @@ pub fn training(learned: Training) -> Text {
   sections.join("\n")
 }
 
-fn summary(function: Summary) -> Text {
+fn function_text(function: Summary) -> Text {
   layout = function.layout
   var text = "{layout.signature.text()}: {function.calls.with_noun("call")}\n"
   width = "{function.calls}".size

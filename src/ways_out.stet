@@ -3,7 +3,7 @@ import ./bounds
 import ./facts { Fact, Finding }
 import ./rules
 import ./settings { MinSupport }
-import ./training { Summary }
+import ./summary { Summary }
 
 pub data WaySummary {
   line: Int,
