@@ -182,7 +182,7 @@ As many tests run at a time as there are cores, and `STET_CORES=1` runs one at a
 - **Equations** are fitted from the earliest values as calls arrive (src/linear_fit.stet). At the end,
   the few calls that shaped the fit are searched for simpler ones (src/simplest.stet).
 - **A second run** is needed only to count an equation's different cases, when each of its words has
-  been just a few numbers (src/training.stet).
+  been just a few numbers (src/second_run.stet).
 
 examples/busy.asm makes three million calls on words and 80,000 on arrays. On four cores with AVX-512,
 `infer` and `explain` each take about 20 ms and 3.6 MB on it, of which 2 MB is the program's own code.

@@ -32,7 +32,7 @@ pub fn train(program: Program, tests: [Routine], limits: Limits, settings: Setti
     lines = program.ways_out.filter(way => way.function == function).map(way => way.line)
     if lines.size < 2 or whole.calls == 0 { return whole }
     alone = lines.map(line => summary_at(Place { function, line }, surveys, sieves, is_indexed))
-    Summary { ..whole, ways_out: ways_out.summarize(whole, alone, lines, min_support) }
+    Summary { ..whole, ways_out: ways_out.choose(whole, alone, lines, min_support) }
   })
 
   Training { summaries, failures }

@@ -40,6 +40,11 @@ pub spec fn Summary.is_complete(self, scope: Scope) -> Bool {
     }
 }
 
+// Rules 1 to 4, of a summary that's made from one tally, and so has no ways out.
+pub spec fn Summary.is_right_in(self, scope: Scope) -> Bool {
+  @is_sound(scope.settings.min_support) and @is_complete(scope) and @ways_out.is_empty()
+}
+
 // Rules 6 and 7. What each way out's calls alone give keeps the same rules as a function's facts.
 pub spec fn Summary.has_right_ways_out(self, settings: Settings) -> Bool {
   (@ways_out.is_empty() or @ways_out.sum(way => way.calls) == @calls)

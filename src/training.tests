@@ -3,6 +3,7 @@ import ./helpers { assembled, looping_test, unindexed }
 import ./made_up
 import ./plain_training
 import ./report
+import ./settings { MinSupport }
 
 // Returns the facts about f that start with `prefix`, after a test has run `step` for each i below
 // 40. Semicolons separate lines.

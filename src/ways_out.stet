@@ -47,7 +47,7 @@ spec fn may_print(fact: Fact, ways: [WaySummary]) -> Bool {
 }
 
 // `alone` has a summary for each way out, as if the calls that left there were the only ones.
-pub fn summarize(
+pub fn choose(
   whole: Summary,
   alone: [Summary],
   lines: [Int],

@@ -346,13 +346,8 @@ pub fn WordTally.undecided(self, equations: [Equation]) -> List<Fact> {
 }
 
 // Each word's facts about itself, and about the words before it. Their support may be too low.
-// `confirmed` has those of the undecided facts that turned out to have enough cases.
-pub fn WordTally.findings(
-  self,
-  layout: Layout,
-  equations: [Equation],
-  confirmed: [Fact],
-) -> List<Finding> {
+// They include the undecided equations, which may turn out to have too few cases.
+pub fn WordTally.findings(self, layout: Layout, equations: [Equation]) -> List<Finding> {
   proved require @is_exact(), @satisfies(equations)
   claim @calls == @history.size,
     @are_sound(result),
@@ -361,7 +356,7 @@ pub fn WordTally.findings(
   var found = List<Finding>()
   leaders = @varying_leaders()
   for word in 0..@spreads.size {
-    more = @word_findings(word, layout, leaders, @equation_for(word, equations, confirmed))
+    more = @word_findings(word, layout, leaders, @equation_for(word, equations))
 
     found.append(more)
   }
@@ -385,15 +380,14 @@ pub spec fn WordTally.has_survivors(self, findings: [Finding], word: Size, layou
   }
 }
 
-// The one that gives this word, if it has enough cases.
-fn WordTally.equation_for(self, word: Size, equations: [Equation], confirmed: [Fact]) -> Finding? {
+// The one that gives this word, unless it's known to have too few cases.
+fn WordTally.equation_for(self, word: Size, equations: [Equation]) -> Finding? {
   proved require @calls == @history.size, @satisfies(equations)
   claim if result is some(finding) { @are_sound([finding]) }
 
   equation = try equations.first_where(each => each.terms.last()?.word == word)
-  fact = Fact.linear(equation)
-  if not (@has_enough_cases(equation) else confirmed.has(fact)) { return none }
-  Finding { fact, support: @calls }
+  if @has_enough_cases(equation) == false { return none }
+  Finding { fact: :linear(equation), support: @calls }
 }
 
 fn WordTally.word_findings(

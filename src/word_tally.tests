@@ -51,9 +51,10 @@ test "batches and merging give what the survey and the sieve do" (seed: Int) {
   for words in calls { survey.observe(Observation { words, arrays: [] }) }
 
   equations = tally.equations()
-  confirmed = sieved(tally.undecided(equations), calls, min_support).map(finding => finding.fact)
-  found =
-    tally.findings(layout, equations, confirmed).filter(finding => finding.support >= min_support)
+  withheld =
+    tally.undecided(equations).filter(fact => sieved([fact], calls, min_support).is_empty())
+  found = tally.findings(layout, equations)
+    .filter(finding => finding.support >= min_support and not withheld.has(finding.fact))
   expect found == sieved(survey.propose(), calls, min_support)
 }
 
