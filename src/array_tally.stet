@@ -1,5 +1,6 @@
-// What one function's calls have shown about its arrays. It sees each call once, in any order. It
-// drops a candidate at its first counterexample, and counts the support of the rest.
+// What some calls have shown about their arrays. They're one way out's calls, or a whole function's
+// once its ways out are merged. A tally sees each call once, in any order. It drops a candidate at
+// its first counterexample, and counts the support of the rest.
 import ./arrays { Views }
 import ./digest { Digest }
 import ./facts { Fact, Finding, Order, Scope, Subject }
@@ -114,7 +115,7 @@ pub fn ArrayTally.observe(edit self, words: [Int], edit views: Views) {
         words,
         edit views,
         array,
-        proof_only(Place { array, history: @history, call }),
+        proof_only(Sighting { array, history: @history, call }),
       )
     }
   }
@@ -158,11 +159,17 @@ fn observe_permutations(edit permutations: Permutations, edit views: Views, call
   }
 }
 
-fn Items.observe(edit self, words: [Int], edit views: Views, array: Size, place: ProofOnly<Place>) {
-  proved require @are_of(place.array, place.history), array < views.all.size
-  proved require place.call.words == words,
-    place.call.array(place.array) == views.all[array].items()
-  claim @are_of(place.array, place.history + [place.call]), @is_like(old self)
+fn Items.observe(
+  edit self,
+  words: [Int],
+  edit views: Views,
+  array: Size,
+  sighting: ProofOnly<Sighting>,
+) {
+  proved require @are_of(sighting.array, sighting.history), array < views.all.size
+  proved require sighting.call.words == words,
+    sighting.call.array(sighting.array) == views.all[array].items()
+  claim @are_of(sighting.array, sighting.history + [sighting.call]), @is_like(old self)
 
   spec before = self
   digest = views.all[array].digest()
@@ -171,9 +178,9 @@ fn Items.observe(edit self, words: [Int], edit views: Views, array: Size, place:
 
   @neighbors.add(digest.neighbors)
   @calls_with_different_ends += Int(digest.do_ends_differ)
-  observe_standings(edit @standings, words, edit views, array, place)
+  observe_standings(edit @standings, words, edit views, array, sighting)
   if edit @places is some(own) { own.observe(words, views.all[array]) }
-  proof items_take_call(before, self, digest, place)
+  proof items_take_call(before, self, digest, sighting)
 }
 
 fn note_items(edit spread: Spread, edit views: Views, array: Size) {
@@ -196,18 +203,18 @@ inline fn observe_standings(
   words: [Int],
   edit views: Views,
   array: Size,
-  place: ProofOnly<Place>,
+  sighting: ProofOnly<Sighting>,
 ) {
   proved require array < views.all.size,
-    place.call.words == words,
-    place.call.array(place.array) == views.all[array].items()
+    sighting.call.words == words,
+    sighting.call.array(sighting.array) == views.all[array].items()
   proved require every word, standing in standings {
-    standing.is_of(place.array, word, place.history)
+    standing.is_of(sighting.array, word, sighting.history)
   }
 
   claim standings.size == old standings.size
   claim every word, standing in standings {
-    standing.is_of(place.array, word, place.history + [place.call])
+    standing.is_of(sighting.array, word, sighting.history + [sighting.call])
       and standing.seeks_absence() == (old standings)[word].seeks_absence()
   }
 
@@ -235,7 +242,7 @@ inline fn observe_standings(
       if was_found and standing.is_absent == true { standing.is_absent = false }
     }
 
-    proof standing_takes_call(before, standing, at, place)
+    proof standing_takes_call(before, standing, at, sighting)
   }
 }
 

@@ -1,5 +1,5 @@
-// The words from a number of one function's calls, with a column for each word, so that vector
-// instructions can check a fact against many calls at once.
+// The words from a number of calls that took one way out, with a column for each word, so that
+// vector instructions can check a fact against many calls at once.
 import ./observation { Call, column }
 
 // A batch is worth checking once it has this many calls.

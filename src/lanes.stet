@@ -9,7 +9,7 @@ import ./arrays { Array }
 import ./batch { Batch, Batches }
 import ./generator { Generator }
 import ./lane_ops { Lanes, all_lanes, each_lane, first_lanes, lane_count }
-import ./loop_plan { Binding, Column, Exit, Plan }
+import ./loop_plan { Binding, LaneColumn, Exit, Plan }
 
 // The parts of the machine that a loop changes, apart from its frame.
 pub data Progress { rng: Generator, steps_left: Int }
@@ -157,16 +157,16 @@ inline fn Loop.wrong_guesses(self, frame: [Int]) -> u64 {
   wrong
 }
 
-inline fn Loop.note_read(edit self, column: Column, active: u64) {
+inline fn Loop.note_read(edit self, column: LaneColumn, active: u64) {
   edit usage = @usages[column]
   usage.is_carried |= usage.unset & active != 0
 }
 
-inline fn Loop.note_write(edit self, column: Column, active: u64) {
+inline fn Loop.note_write(edit self, column: LaneColumn, active: u64) {
   @usages[column].unset &= ~active
 }
 
-inline fn Loop.set(edit self, column: Column, active: u64, values: Lanes) {
+inline fn Loop.set(edit self, column: LaneColumn, active: u64, values: Lanes) {
   @note_write(column, active)
   lane_ops.blend(edit @columns[column], active, values)
 }
@@ -296,7 +296,7 @@ simd fn Loop.attempt(
 }
 
 // Adds a call to the batch for each active lane.
-inline fn record(edit batch: Batch, columns: [Lanes], words: [Column], active: u64) {
+inline fn record(edit batch: Batch, columns: [Lanes], words: [LaneColumn], active: u64) {
   first = batch.calls
   batch.resize(first + active.count_ones())
   for word, column in words {

@@ -1,4 +1,4 @@
-// Finds the linear equations that all of a function's calls satisfy, among any number of words.
+// Finds the linear equations that all of a tally's calls satisfy, among any number of words.
 //
 // It keeps an equation for each word that the words before it determine. A call that breaks some of
 // them costs just one: the first is dropped, and a multiple of it mends each of the others. So it

@@ -3,25 +3,25 @@
 import ./program { Comparison, Instruction, Operator, Program, Register, Routine }
 
 // A position in the list of columns.
-pub type Column = Size
+pub type LaneColumn = Size
 
 pub type Action =
-  | move(to: Column, source: Column)
-  | compute(to: Column, left: Column, operator: Operator, right: Column)
-  | draw(to: Column, low: Column, high: Column, ordinal: Size, is_range_fixed: Bool)
+  | move(to: LaneColumn, source: LaneColumn)
+  | compute(to: LaneColumn, left: LaneColumn, operator: Operator, right: LaneColumn)
+  | draw(to: LaneColumn, low: LaneColumn, high: LaneColumn, ordinal: Size, is_range_fixed: Bool)
   | jump(label: Size)
-  | jump_if(left: Column, comparison: Comparison, right: Column, label: Size)
-  | assert(left: Column, comparison: Comparison, right: Column)
-  | measure(to: Column, array: Register)
-  | load(to: Column, array: Register, index: Column)
-  | record(way: Size, words: List<Column>)  // a call is returning by this way out
+  | jump_if(left: LaneColumn, comparison: Comparison, right: LaneColumn, label: Size)
+  | assert(left: LaneColumn, comparison: Comparison, right: LaneColumn)
+  | measure(to: LaneColumn, array: Register)
+  | load(to: LaneColumn, array: Register, index: LaneColumn)
+  | record(way: Size, words: List<LaneColumn>)  // a call is returning by this way out
   | stop  // the round leaves the loop, or does something that only the machine can
 
 // `cost` is in the machine's steps.
 pub data Step { action: Action, cost: Int }
 
 // The column for a register in the loop's own frame.
-pub data Binding { register: Register, column: Column }
+pub data Binding { register: Register, column: LaneColumn }
 
 // One of the program's ways out, and how many words each of its calls has.
 pub data Exit { way: Size, width: Size }
@@ -35,7 +35,7 @@ pub data Plan {
   sums: List<Binding> = [],
   xors: List<Binding> = [],       // the same for xor
   variables: List<Binding> = [],  // the rest
-  constants: Map<Int, Column> = Map(),
+  constants: Map<Int, LaneColumn> = Map(),
   draws: Size = 0,
   exits: List<Exit> = [],  // those that it records calls at
   memory: Int = 0,         // the most that its calls take at once
@@ -47,20 +47,16 @@ const max_steps = 1000
 // Plans the loop that goes from `head` to the last jump back there.
 pub fn of(program: Program, routine: Routine, head: Size) -> Plan? {
   ahead = routine.code[head..].first_items(max_steps)
-  body = ahead[..=try ahead.find_last_where(instruction => target_of(instruction, routine) == head)]
+  code = ahead[..=try ahead.find_last_where(instruction => target_of(instruction, routine) == head)]
 
   var planner = Planner { program }
-  var scope = Scope {
-    routine,
-    first: head,
-    labels: List.filled_by(body.size, _ => planner.label()),
-  }
+  var body = Body { routine, first: head, labels: List.filled_by(code.size, _ => planner.label()) }
 
-  for register, role in roles_in(body) { scope.columns.put(register, planner.bind(register, role)) }
+  for register, role in roles_in(code) { body.columns.put(register, planner.bind(register, role)) }
 
   // A jump to the head ends the round.
-  (outside, next_round) = (planner.label(), scope.labels[0])
-  planner.add_body(scope, outside)
+  (outside, next_round) = (planner.label(), body.labels[0])
+  planner.add_body(body, outside)
   planner.place(outside)
   planner.add(:stop, 0)
   planner.place(next_round)
@@ -73,9 +69,9 @@ fn target_of(instruction: Instruction, routine: Routine) -> Size? {
 
 type Role = fixed | sum | xor | variable
 
-fn roles_in(body: [Instruction]) -> Map<Register, Role> {
+fn roles_in(code: [Instruction]) -> Map<Register, Role> {
   var mentions = Map<Register, Int>(), roles = Map<Register, Role>()
-  for instruction in body {
+  for instruction in code {
     // No lane gets past this, and its items could take a great many columns.
     if instruction is :list_array(_, _) { continue }
     for register in instruction.words_used() {
@@ -84,7 +80,7 @@ fn roles_in(body: [Instruction]) -> Map<Register, Role> {
     }
   }
 
-  for instruction in body {
+  for instruction in code {
     to = instruction.word_set() else continue
     roles[to] = match instruction {
       :compute(_, left, _, _) if left != to or mentions[to] > 2 => :variable
@@ -98,34 +94,34 @@ fn roles_in(body: [Instruction]) -> Map<Register, Role> {
 }
 
 // The loop itself, or one copy of a function.
-data Scope {
+data Body {
   routine: read Routine,
   first: Size = 0,     // the position of its first instruction
   labels: List<Size>,  // one for each instruction
-  columns: Map<Register, Column> = Map(),
-  result: Column? = none,
+  columns: Map<Register, LaneColumn> = Map(),
+  result: LaneColumn? = none,
   exits: Map<Size, Size> = Map(),  // a call's label for each way out, by its position
   memory: Int = 0,                 // that's taken by this call and those around it
 }
 
-// the columns that are the same in every lane
+// Builds a plan, a step at a time.
 data Planner {
   program: read Program,
   plan: Plan = Plan {},
-  open_calls: List<Size> = [],
-  uniform: Set<Column> = Set(),
+  open_calls: List<Size> = [],       // the functions that are being copied in
+  uniform: Set<LaneColumn> = Set(),  // the columns that are the same in every lane
 }
 
 fn Planner.add(edit self, take action: Action, cost: Int) {
   @plan.steps.push(Step { action, cost })
 }
 
-fn Planner.column(edit self) -> Column {
+fn Planner.column(edit self) -> LaneColumn {
   @plan.columns += 1
   @plan.columns - 1
 }
 
-fn Planner.bind(edit self, register: Register, role: Role) -> Column {
+fn Planner.bind(edit self, register: Register, role: Role) -> LaneColumn {
   binding = Binding { register, column: @column() }
   match role {
     :fixed => @plan.fixed.push(binding)
@@ -138,7 +134,7 @@ fn Planner.bind(edit self, register: Register, role: Role) -> Column {
   binding.column
 }
 
-fn Planner.constant(edit self, value: Int) -> Column {
+fn Planner.constant(edit self, value: Int) -> LaneColumn {
   if @plan.constants.get(value) is some(known) { return known }
   column = @column()
   @plan.constants.put(value, column)
@@ -154,14 +150,14 @@ fn Planner.label(edit self) -> Size {
 fn Planner.place(edit self, label: Size) { @plan.labels[label] = @plan.steps.size }
 
 // The loop jumps to `outside` to leave. A call has all of its function, so it never does.
-fn Planner.add_body(edit self, scope: Scope, outside: Size? = none) {
-  columns = scope.columns
-  for at, own_label in scope.labels {
+fn Planner.add_body(edit self, body: Body, outside: Size? = none) {
+  columns = body.columns
+  for at, own_label in body.labels {
     @place(own_label)
-    instruction = scope.routine.code[scope.first + at]
-    target = target_of(instruction, scope.routine) else scope.first
+    instruction = body.routine.code[body.first + at]
+    target = target_of(instruction, body.routine) else body.first
     label =
-      scope.labels.get(target - scope.first) else outside else panic("a jump stays in its function")
+      body.labels.get(target - body.first) else outside else panic("a jump stays in its function")
 
     action: Action = match instruction {
       :move(to, source) => :move(columns[to], columns[source])
@@ -178,16 +174,16 @@ fn Planner.add_body(edit self, scope: Scope, outside: Size? = none) {
       :measure(to, array) => :measure(columns[to], array)
       :load(to, array, index) => :load(columns[to], array, columns[index])
       :call(to, function, arguments) if @can_copy_in(function) => {
-        result = @add_call(function, arguments.map(argument => columns[argument]), scope.memory)
+        result = @add_call(function, arguments.map(argument => columns[argument]), body.memory)
         if (to, result) is (some(register), some(source)) {
           @add(:move(columns[register], source), 0)
         }
 
         continue
       }
-      :leave(value) if scope.exits.has(at) => {
-        if (scope.result, value) is (some(to), some(source)) { @add(:move(to, columns[source]), 0) }
-        :jump(scope.exits[at])
+      :leave(value) if body.exits.has(at) => {
+        if (body.result, value) is (some(to), some(source)) { @add(:move(to, columns[source]), 0) }
+        :jump(body.exits[at])
       }
       else => :stop
     }
@@ -205,10 +201,15 @@ fn Planner.can_copy_in(self, function: Size) -> Bool {
 }
 
 // Returns the column that has the result.
-fn Planner.add_call(edit self, function: Size, arguments: [Column], memory: Int) -> Column? {
+fn Planner.add_call(
+  edit self,
+  function: Size,
+  arguments: [LaneColumn],
+  memory: Int,
+) -> LaneColumn? {
   program = @program
   routine = program.functions[function]
-  var scope = Scope {
+  var body = Body {
     routine,
     labels: List.filled_by(routine.code.size, _ => @label()),
     result: if routine.signature.result_name is none { none } else { @column() },
@@ -216,7 +217,7 @@ fn Planner.add_call(edit self, function: Size, arguments: [Column], memory: Int)
     memory: memory + routine.frame_words(),
   }
 
-  @plan.memory = max(@plan.memory, scope.memory)
+  @plan.memory = max(@plan.memory, body.memory)
 
   // A register that the function never sets needs no column of its own. Without a jump, none but an
   // argument can be read before it's set.
@@ -229,28 +230,28 @@ fn Planner.add_call(edit self, function: Size, arguments: [Column], memory: Int)
       @add(:move(column, source), 0)
     }
 
-    scope.columns.put(u32(register), column)
+    body.columns.put(u32(register), column)
   }
 
   @open_calls.push(function)
-  @add_body(scope)
+  @add_body(body)
   _ = @open_calls.pop()
 
   var words = copy arguments
-  if scope.result is some(result) { words.push(result) }
-  @add_exits(scope, words)
-  scope.result
+  if body.result is some(result) { words.push(result) }
+  @add_exits(body, words)
+  body.result
 }
 
 // The lanes gather at each way out to record their calls. All but the last then jump over the rest.
-fn Planner.add_exits(edit self, scope: Scope, words: [Column]) {
+fn Planner.add_exits(edit self, body: Body, words: [LaneColumn]) {
   var done: Size? = none
-  for position, label in scope.exits {
-    way = scope.routine.way_at(position)
+  for position, label in body.exits {
+    way = body.routine.way_at(position)
     _ = @plan.exits.push_unique(Exit { way, width: words.size })
     @place(label)
-    @add(:record(way, words), 1 + scope.routine.frame_words())
-    if position != scope.routine.ways_out.last() {
+    @add(:record(way, words), 1 + body.routine.frame_words())
+    if position != body.routine.ways_out.last() {
       after = done else @label()
       @add(:jump(after), 0)
       done = after

@@ -43,7 +43,7 @@ pub type News =
 // Where the machine lets its caller act.
 type Stop = call(Point) | loop_head
 
-// Stops the test. `run` adds the line.
+// Stops the test. `Machine.fault` adds the line.
 data Trap { reason: Text }
 
 // A call in progress.

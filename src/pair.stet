@@ -9,9 +9,9 @@ import ./scans { Extremes }
 part proofs/pair
 
 // One word's values in a batch of calls.
-pub data Column { values: [Int], extremes: Extremes }
+pub data BatchColumn { values: [Int], extremes: Extremes }
 
-pub spec fn are_side_by_side(first: Column, second: Column) -> Bool {
+pub spec fn are_side_by_side(first: BatchColumn, second: BatchColumn) -> Bool {
   first.values.size > 0
     and first.values.size == second.values.size
     and first.extremes.are_of(first.values)
@@ -84,7 +84,7 @@ pub fn Pair.is_spent(self) -> Bool {
   @outcomes.less and @outcomes.greater and @first_multiple is none and @second_multiple is none
 }
 
-pub fn Pair.observe(edit self, first: Column, second: Column) {
+pub fn Pair.observe(edit self, first: BatchColumn, second: BatchColumn) {
   proved require are_side_by_side(first, second)
   claim @verdict() == (old self).verdict().joined(verdict_on(first.values, second.values))
 
@@ -111,7 +111,7 @@ fn add_support(edit support: Int?, more: Int?) {
 }
 
 // It may leave out an outcome that's already `known`.
-fn compare(first: Column, second: Column, known: Outcomes) -> Outcomes {
+fn compare(first: BatchColumn, second: BatchColumn, known: Outcomes) -> Outcomes {
   proved require are_side_by_side(first, second)
   claim (known.less or result.less) == (known.less or is_ever_below(first.values, second.values))
   claim (known.greater or result.greater)
@@ -133,7 +133,7 @@ fn compare(first: Column, second: Column, known: Outcomes) -> Outcomes {
 }
 
 // Returns how many calls support the fact, or none if one breaks it.
-fn count_multiples(multiples: Column, factors: Column) -> Int? {
+fn count_multiples(multiples: BatchColumn, factors: BatchColumn) -> Int? {
   proved require are_side_by_side(multiples, factors)
   claim result == multiple_support(multiples.values, factors.values)
 
@@ -143,7 +143,7 @@ fn count_multiples(multiples: Column, factors: Column) -> Int? {
   count_evidence(multiples.values, factors.values)
 }
 
-fn are_multiples(multiples: Column, factors: Column) -> Bool {
+fn are_multiples(multiples: BatchColumn, factors: BatchColumn) -> Bool {
   proved require are_side_by_side(multiples, factors), factors.extremes.low > 0
   claim result == are_always_multiples(multiples.values, factors.values)
 

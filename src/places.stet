@@ -1,4 +1,4 @@
-// What one function's calls have shown about `a[i] == x`, for one array and any two words. The
+// What a tally's calls have shown about `a[i] == x`, for one array and any two words. The
 // words that were always at one place are equal to each other, so only the first of them is kept.
 // That way a call costs time for each word, and not for each pair.
 import ./arrays { View }

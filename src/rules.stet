@@ -1,5 +1,5 @@
-// The rules in NOTES.md, in terms of a history: the list of a function's calls. Only claims use
-// these, and none of them mentions a tally.
+// The rules in NOTES.md, in terms of a history: the list of a function's calls, or of a way out's.
+// Only claims use these, and none of them mentions a tally.
 import ./facts { Fact, Finding, Subject }
 import ./observation { Call, Layout }
 import ./program { Kind }

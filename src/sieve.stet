@@ -1,6 +1,6 @@
-// Checks candidate facts against one function's calls, one call at a time. It's slow but proved,
-// and the tests hold the tallies to its answers. Training only uses it to count an equation's
-// cases.
+// Checks candidate facts against the calls of a function or a way out, one call at a time. It's
+// slow but proved, and the tests hold the tallies to its answers. Training only uses it to count an
+// equation's cases.
 import ./facts { Fact, Finding }
 import ./observation { Call, Observation }
 import ./rules { always_held }

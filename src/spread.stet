@@ -212,13 +212,13 @@ pub proof fn awaits_nothing_new(spread: Spread, numbers: [Int]) {
 fn Spread.lacks_numbers(self) -> Bool {
   claim if not result and @is_counted() { @is_exact() }
 
-  proof if @is_counted() { fills_places(self) }
-  @different.size < min(@wanted, @places())
+  proof if @is_counted() { fills_capacity(self) }
+  @different.size < min(@wanted, @capacity())
 }
 
-// How many numbers in the range are in step.
-fn Spread.places(self) -> i128 {
-  claim result == @place_count()
+// How many different numbers it could have, which is how many in the range are in step.
+fn Spread.capacity(self) -> i128 {
+  claim result == @exact_capacity()
 
   if @is_empty() { 0 } else { i128(distance(@low, @high) / max(@step, 1)) + 1 }
 }
@@ -231,7 +231,7 @@ pub fn Spread.note_numbers(edit self, numbers: [Int]) {
   claim @is_exact(), @seen == old @seen, @wanted == old @wanted
 
   spec before = self
-  add_different(edit @different, numbers, min(@wanted, @places()))
+  add_different(edit @different, numbers, min(@wanted, @capacity()))
   proof has_noted(before, self, numbers)
 }
 

@@ -1,12 +1,13 @@
-// What one function's calls have shown about its words. It sees each call once, in any order. It
-// drops a candidate at the first batch that breaks it, and counts the support of the rest.
+// What some calls have shown about their words. They're one way out's calls, or a whole function's
+// once its ways out are merged. A tally sees each call once, in any order. It drops a candidate at
+// the first batch that breaks it, and counts the support of the rest.
 import ./batch { Batch }
 import ./equation { Equation, lies_within }
 import ./facts { Fact, Finding, Subject }
 import ./groups { Groups, Split }
 import ./linear_fit { LinearFit }
 import ./observation { Call, Layout, column }
-import ./pair { Column, Pair, Verdict, spent, verdict_on }
+import ./pair { BatchColumn, Pair, Verdict, spent, verdict_on }
 import ./program { Comparison }
 import ./relations { Relation }
 import ./rules { series }
@@ -135,8 +136,8 @@ fn observe_pairs(edit pairs: Pairs, calls: Batch, extremes: [Extremes]) {
   var is_any_spent = false
   for (word, other), edit each in pairs {
     each.observe(
-      Column { values: calls.values(word), extremes: extremes[word] },
-      Column { values: calls.values(other), extremes: extremes[other] },
+      BatchColumn { values: calls.values(word), extremes: extremes[word] },
+      BatchColumn { values: calls.values(other), extremes: extremes[other] },
     )
 
     is_any_spent |= each.is_spent()

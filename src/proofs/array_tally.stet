@@ -2,7 +2,7 @@
 part of array_tally
 
 // Which array is being observed, in which call, and after which others.
-spec data Place { array: Int, history: [Call], call: Call }
+spec data Sighting { array: Int, history: [Call], call: Call }
 
 // Whether the items and permutations of the arrays that are `ready` are right.
 spec fn ArrayTally.covers(self, ready: [Bool]) -> Bool {
@@ -157,10 +157,10 @@ proof fn arrays_are_keys(count: Int, call: Call) {
   }
 }
 
-proof fn standing_takes_call(before: Standing, after: Standing, word: Int, place: Place) {
-  spec (call, array) = (place.call, place.array)
+proof fn standing_takes_call(before: Standing, after: Standing, word: Int, sighting: Sighting) {
+  spec (call, array) = (sighting.call, sighting.array)
 
-  require before.is_of(array, word, place.history)
+  require before.is_of(array, word, sighting.history)
   require after.outcomes.less == (before.outcomes.less or has_item(call, array, :below, word))
   require after.outcomes.greater == (before.outcomes.greater or has_item(call, array, :above, word))
   require (after.outcomes.less and after.outcomes.greater)
@@ -170,25 +170,25 @@ proof fn standing_takes_call(before: Standing, after: Standing, word: Int, place
   require (after.is_absent == true)
     == (before.is_absent == true and not has_item(call, array, :equal, word))
 
-  claim after.is_of(array, word, place.history + [call])
+  claim after.is_of(array, word, sighting.history + [call])
 }
 
-proof fn items_take_call(before: Items, after: Items, digest: Digest, place: Place) {
-  spec items = place.call.array(place.array)
+proof fn items_take_call(before: Items, after: Items, digest: Digest, sighting: Sighting) {
+  spec items = sighting.call.array(sighting.array)
 
-  require before.are_of(place.array, place.history), digest.describes(items)
+  require before.are_of(sighting.array, sighting.history), digest.describes(items)
   require after.spread.is_exact(), after.spread.seen == before.spread.seen + [items]
-  require are_places_of(after.places, place.array, place.history + [place.call])
+  require are_places_of(after.places, sighting.array, sighting.history + [sighting.call])
   require is_union(after.neighbors, before.neighbors, digest.neighbors)
   require after.calls_with_different_ends
     == before.calls_with_different_ends + Int(digest.do_ends_differ)
   require every word, standing in after.standings {
-    standing.is_of(place.array, word, place.history + [place.call])
+    standing.is_of(sighting.array, word, sighting.history + [sighting.call])
   }
 
-  claim after.are_of(place.array, place.history + [place.call])
+  claim after.are_of(sighting.array, sighting.history + [sighting.call])
 
-  unfold before.are_of(place.array, place.history)
+  unfold before.are_of(sighting.array, sighting.history)
   prove digest.neighbors.less == has_neighbors(items, :below)
     and digest.neighbors.equal == has_neighbors(items, :equal)
     and digest.neighbors.greater == has_neighbors(items, :above)

@@ -80,7 +80,7 @@ spec fn Spread.knows_all_but(self, fresh: [Int]) -> Bool {
     or every values in @seen, value in values { @different.has(value) or fresh.has(value) }
 }
 
-spec fn Spread.place_count(self) -> Int {
+spec fn Spread.exact_capacity(self) -> Int {
   if @low > @high { 0 } else { (@high - @low) / max(@step, 1) + 1 }
 }
 
@@ -238,10 +238,10 @@ proof fn ignores_blanks(before: Spread, after: Spread, blanks: [[Int]]) {
   prove after.has_counts()
 }
 
-// If it knows as many numbers as the range has places, there's no room for another.
-proof fn fills_places(spread: Spread) {
+// If it knows as many numbers as the range can hold, there's no room for another.
+proof fn fills_capacity(spread: Spread) {
   require spread.is_counted()
-  claim if spread.different.size >= spread.place_count() {
+  claim if spread.different.size >= spread.exact_capacity() {
     every values in spread.seen, value in values { spread.different.has(value) }
   }
 
@@ -255,15 +255,15 @@ proof fn fills_places(spread: Spread) {
   }
 
   prove every values in spread.seen, value in values {
-    spread.different.has(value) or spread.different.size < spread.place_count()
+    spread.different.has(value) or spread.different.size < spread.exact_capacity()
   } by {
     if not spread.different.has(value) {
-      fit_places(members(spread.different) + [value], spread.low, spread.high, step)
+      fit_capacity(members(spread.different) + [value], spread.low, spread.high, step)
     }
   }
 }
 
-proof fn fit_places(numbers: [Int], low: Int, high: Int, step: Int) {
+proof fn fit_capacity(numbers: [Int], low: Int, high: Int, step: Int) {
   require step > 0, low <= high, numbers.all_distinct(number => number)
   require every number in numbers { low <= number <= high and (number - low) % step == 0 }
   claim numbers.size <= (high - low) / step + 1
@@ -274,13 +274,13 @@ proof fn fit_places(numbers: [Int], low: Int, high: Int, step: Int) {
 proof fn has_noted(before: Spread, after: Spread, numbers: [Int]) {
   require before.awaits(numbers), identical(after, Spread { ..before, different: after.different })
   require has_grown(after.different, before.different, numbers)
-  require after.different.size >= min(after.wanted, after.place_count())
+  require after.different.size >= min(after.wanted, after.exact_capacity())
     or every number in numbers { after.different.has(number) }
   claim after.is_exact()
 
   unfold before.awaits(numbers)
   prove after.is_counted()
-  fills_places(after)
+  fills_capacity(after)
   unfold after.is_exact()
 }
 
