@@ -418,10 +418,7 @@ fn ArrayTally.array_findings(self, array: Size, words: [Size]) -> List<Finding> 
   proved require @is_exact()
   claim @are_sound(result), @has_survivors(result, array, words)
 
-  proof {
-    groups.leaders_tell(@groups, :array, @history)
-    rules.series_are_values(array, @history)
-  }
+  proof groups.leaders_tell(@groups, :array, @history)
 
   leader = @groups.leader_of(array)
   own = @items[leader].spread

@@ -111,10 +111,6 @@ fn copy_all(
   claim are_all_copied(versions), are_versions_of(versions, entries, [], items)
 
   for at in reverse 0..versions.size {
-    invariant every i in at..versions.size {
-      versions[i].items is not none and versions[i].is_of(entries[i], [], items)
-    }
-
     edit version = versions[at]
     if version.items is not none { break }
     version.items = undone(items, log[version.first_write..])

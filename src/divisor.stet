@@ -51,7 +51,6 @@ proof fn doubles_bits(odd: u64, inverse: u64, round: Int) {
   (a, b, error) =
     ((factor - 2 + product) / word_size(), (inverse * factor) / word_size(), product / half)
   prove factor == 2 - product + a * word_size()
-  prove next == inverse * factor - b * word_size()
   prove odd * next == product * factor - odd * b * word_size()
   prove product * factor == 1 - error * error * (half * half) + product * a * word_size()
 }
@@ -81,7 +80,6 @@ proof fn test_is_exact(value: Int, odd: Int, power: Int, inverse: Int, quotient:
   if value % (odd * power) == 0 {
     times = value / (odd * power)
     prove value * inverse == times * power * wraps * word_size() + times * power
-    prove quotient == times * power
   } else if value % power == 0 and quotient <= (word_size() - 1) / odd {
     prove quotient * odd == value + (value * wraps - more * odd) * word_size()
     prove quotient * odd == value

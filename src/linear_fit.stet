@@ -99,8 +99,6 @@ fn mend(edit rows: List<Row>, first_broken: Size, words: [Int]) {
   pivot_error = pivot.error(words)
   prove every at in 0..rest.size {
     if rest[at].relation().holds(words) { is_mended(rest[at], rest[at], pivot, words) }
-  } by {
-    needs_no_mending(rest[at], pivot, words)
   }
 
   for at in first_broken..rows.size {
@@ -121,8 +119,6 @@ pub fn LinearFit.observe_batch(edit self, calls: Batch, extremes: [Extremes]) {
     // A call that satisfies the rows satisfies every relation that has held.
     prove every call in history {
       if lies_within(call, extremes) { follows(call, @witnesses) }
-    } by {
-      adds_nothing(rows, @witnesses, call.words)
     }
 
     return

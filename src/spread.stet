@@ -134,11 +134,7 @@ inline fn Spread.count_words(edit self, words: [Int], low: Int, high: Int) {
   claim @adds_counts(old self, singles(words)), @step == old @step, @seen == old @seen
   claim identical(@different, old @different), @wanted == old @wanted
 
-  proof {
-    words_as_calls(words, low, high)
-    counts_singles(words, @high, @high)
-    counts_singles(words, -1, 1)
-  }
+  proof words_as_calls(words, low, high)
 
   proof if narrowest_width(@high) is some(limit) { counts_singles(words, limit / 2 + 1, limit) }
   @calls += words.size

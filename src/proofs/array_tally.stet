@@ -200,9 +200,7 @@ proof fn items_carry_over(items: Items, parent: Int, leader: Int, history: [Call
   claim items.are_of(leader, history)
 
   equal_arrays(parent, leader, history)
-  prove every word, standing in items.standings { standing.is_of(leader, word, history) } by {
-    unfold standing.is_of(parent, word, history)
-  }
+  prove every word, standing in items.standings { standing.is_of(leader, word, history) }
 }
 
 proof fn items_join(
@@ -346,8 +344,6 @@ proof fn counts_filled(own: Spread, array: Size, fact: Fact, history: [Call]) {
   require own.is_exact(), own.seen == series(:array, array, history)
   require every call in history { fact.is_tested_by(call) == (call.array(array).size > 0) }
   claim rules.support_of(fact, history) == own.calls
-
-  spread.fields_tell(own)
 }
 
 proof fn standing_tells(standing: Standing, own: Spread, array: Size, word: Size, history: [Call]) {

@@ -58,11 +58,6 @@ spec fn are_mended(mended: [Row], rows: [Row], pivot: Int, words: [Int]) -> Bool
   }
 }
 
-proof fn needs_no_mending(row: Row, pivot: Row, words: [Int]) {
-  require row.relation().holds(words), pivot.relation().error(words) != 0
-  claim is_mended(row, row, pivot, words)
-}
-
 proof fn one_more(before: [[Int]], words: [Int], after: [[Int]]) {
   require after == before + [words]
   claim every relation: Relation {
