@@ -4,6 +4,8 @@ import ./commands { check_command, run_on }
 import ./helpers { counted_loop, looping_test }
 
 const search_example: [u8] = embed "../examples/search.asm"
+const round_up_example: [u8] = embed "../examples/round_up.asm"
+const readme: [u8] = embed "../README.md"
 const layout_example: [u8] = embed "../examples/layout.asm"
 
 pub fn with_tool(scene: fn()) {
@@ -15,6 +17,22 @@ pub fn with_tool(scene: fn()) {
 }
 
 const search_failure = "finds_a_new_price fails at line 68: assertion failed: -1 == 0\n"
+
+fn as_code_block(text: Str) -> Text {
+  text.lines().map(line => if line.is_empty() { "\n" } else { "    {line}\n" }).join("")
+}
+
+test "the example in README.md runs as it's shown" with scenarios {
+  source = try round_up_example.utf8()
+  expect readme.contains(as_code_block(source))
+  with_tool(
+    () => for command in ["infer", "explain"] {
+      ended = run_on("{command} f.asm", source)
+      shown = as_code_block("$ ./likely {command} examples/round_up.asm\n{ended.stdout}")
+      expect ended.exit_code == 1 and readme.contains("\n\n{shown}\n")
+    }
+  )
+}
 
 test "test says which tests pass" with scenarios {
   with_tool(() => {
