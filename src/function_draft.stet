@@ -77,6 +77,7 @@ pub fn FunctionDraft.finish(take self, function: Routine) -> Summary {
   if ways.is_empty() { return finished }
 
   var alone = List<Summary>()
+  alone.reserve(ways.size)
   for way in take ways { alone.push(way.finish()) }
   lines = function.ways_out.map(position => function.lines[position])
   chosen = ways_out.choose(finished, alone, lines, settings.min_support)

@@ -50,6 +50,7 @@ pub fn train(
   )
   second_run.count_cases(edit drafts, program, passing, limits)
   var summaries = List<Summary>()
+  summaries.reserve(drafts.size)
   for at, draft in take drafts { summaries.push(draft.finish(program.functions[at])) }
   Training { summaries, failures }
 }
