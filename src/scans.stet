@@ -18,6 +18,8 @@ pub simd fn extremes(values: [Int]) -> Extremes {
 
   var lows = [Int.max_value(); width], highs = [Int.min_value(); width], at: Size = 0
   while at + width <= values.size {
+    // This function's claim doesn't need the first, but the proof of `Span.of` is steadier with it.
+    invariant at % width == 0
     invariant every k in 0..width { highs[k] == Int.min_value() or values.has(highs[k]) }
 
     for k in 0..width {
